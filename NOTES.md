@@ -1,0 +1,31 @@
+# Notes
+
+## Open questions
+- **Is a neighbor named for a parcel, or for a person?** For a parcel. A resident can name one neighbor for all that's waiting at once, but a parcel that arrives later has nobody named.
+- **May a clerk overrule the suggestion?** Yes, but only with another cubby that has room and nobody of the same surname. The brief asks that only of suggestions, and we hold it for every parcel.
+- **What if no cubby will do?** Nothing is suggested, and the parcel is kept "behind the desk", which has no limit and may mix surnames. A clerk can also put a bulky parcel there.
+- **How does the clerk know who is at the desk?** By sight or by an ID. The app trusts the clerk to pick the right name.
+
+## Rules that always hold
+
+### Parcels
+- A parcel is released once. After it has left the room, its record never changes.
+- A parcel is released only to its owner, or to the neighbor who is named for it at that moment.
+- Only a parcel's owner can name a neighbor for it. The desk can't.
+- A parcel never changes owner, and is never erased from the log.
+
+### Cubbies
+- A suggested cubby always has room, and never holds parcels for a different resident with the same surname.
+- If such a cubby already has the resident's parcels, one of those is suggested. Nothing is suggested only when no cubby will do.
+- No cubby ever has more parcels than it holds, or parcels for two residents with the same surname.
+- A cubby that has parcels in it can't be removed.
+
+### Who may see and do what
+- **A visitor** can sign in, or create an account with a code that's mailed to them.
+- **Someone whose email address isn't in the directory** sees nothing about the building.
+- **A resident** sees their own parcels, and names or withdraws a neighbor for each. They can look up their neighbors' names and units, but not their email addresses or their parcels.
+- **A named neighbor** sees whose parcel they may collect and when it came, but not what's on its label.
+- **Desk staff** see every parcel. Only they keep the cubbies and the directory, log deliveries, move parcels and release them.
+- **A manager** is desk staff who can also give out roles, and load the sample building into an empty app.
+
+## Other rules
