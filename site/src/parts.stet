@@ -1,0 +1,15 @@
+// Small views that several screens use.
+import icons { Icon }
+
+// An input and its label. If what's typed is refused, Stet puts the reason after the label, inside
+// the div.
+pub view Field(label: Str, ...input) {<div><label>{label} <input .../></label></div>}
+
+// Takes the place of a list that has nothing in it.
+pub view Empty(icon: icons.Drawing, title: Str, children: view()) {
+  <div class="empty">
+    <Icon name={icon}/>
+    <h2>{title}</h2>
+    <p>children()</p>
+  </div>
+}
