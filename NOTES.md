@@ -29,3 +29,5 @@
 - **A manager** is desk staff who can also give out roles, and load the sample building into an empty app.
 
 ## Other rules
+- An account belongs to the resident who has its email address, so no two residents may share one.
+- No two cubbies have the same label, whatever its case. A row of cubbies that would repeat one is refused whole.

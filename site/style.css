@@ -12,3 +12,4 @@
 fieldset[name=code] { display: contents }
 
 .field-row { display: grid; grid-template-columns: repeat(auto-fit, minmax(7rem, 1fr)); gap: 1rem }
+.who { font-weight: 600 }

@@ -1,21 +1,23 @@
 // Joining, signing in, and a user's own account.
 import calls
+import email { Email }
 import server/backend { Password, Session, User }
 import ../share/joining { anyone_may_join }
 import ./account_mail
 import ./roles { Role }
-import ./state { database, State }
+import ./state { Account, database, State }
 
 pub type UserName = state.UserName
 
-pub fn name_of(db: State, user_id: Str) -> Text { db.names.get(user_id) else "" }
+pub fn name_of(db: State, user_id: Str) -> Text { db.accounts.get(user_id)?.name else "" }
 
 // What the page needs to know about whoever is signed in.
-pub data Me { name: Text, is_staff: Bool, is_admin: Bool }
+pub data Me { name: Text, is_resident: Bool, is_staff: Bool, is_admin: Bool }
 
 export query me(user: User, db: State) -> Me {
   Me {
     name: name_of(db, user.id),
+    is_resident: db.resident_id_of(user.id) is not none,
     is_staff: user.role >= Role.staff.rank(),
     is_admin: user.role >= Role.admin.rank(),
   }
@@ -37,7 +39,7 @@ export mutation join(
   if not anyone_may_join { fail calls.forbidden("You need an invitation to join.") }
   account_mail.check_can_send()
   backend.sign_up_with_code(edit session, email, password, code, database, (draft, user) => {
-    draft.state.names.insert(user.id, name)
+    draft.state.accounts.insert(user.id, Account { name, email: Email.read(user.name) })
   })
 }
 

@@ -1,5 +1,6 @@
 // What the server saves, and the rules that it follows. Rows are held in memory, and each change is
 // synced to a log on disk before the reply is sent.
+import email { Email }
 import unicode
 import server/members
 import server/saved_state
@@ -9,6 +10,39 @@ import ./roles { Role }
 // A form shows the message that follows each `where`.
 pub type UserName = Text
   where not it.is_blank() and it.char_count() <= 100, "Enter a name of up to 100 characters."
+
+// Someone who can sign in. Nobody gets an account without reading a mail that's sent to its
+// address.
+pub data Account { name: UserName, email: Email? }
+
+pub data AccountIndexes { email: store.Index<Text> }
+
+pub AccountIndexes is store.Indexes<Text, Account> {
+  fn add_keys(edit self, _id: Text, account: Account) {
+    if account.email is some(address) { @email.add("{address}") }
+  }
+}
+
+// This may be blank, since some people have only one name.
+pub type GivenName = Text where it.char_count() <= 50, "Keep the name to 50 characters."
+
+pub type Surname = Text
+  where not it.is_blank() and it.char_count() <= 50, "Enter a surname of up to 50 characters."
+
+pub type Unit = Text
+  where not it.is_blank() and it.char_count() <= 12, "Enter a unit of up to 12 characters."
+
+pub data Resident { given_name: GivenName, surname: Surname, unit: Unit, email: Email? = none }
+
+pub fn Resident.name(self) -> Text { Text("{@given_name.trim()} {@surname.trim()}".trim()) }
+
+pub data ResidentIndexes { email: store.Index<Text> }
+
+pub ResidentIndexes is store.Indexes<Text, Resident> {
+  fn add_keys(edit self, _id: Text, resident: Resident) {
+    if resident.email is some(address) { @email.add_unique("{address}") }
+  }
+}
 
 pub type CubbyLabel = Text
   where not it.is_blank() and it.char_count() <= 12, "Enter a label of up to 12 characters."
@@ -26,12 +60,18 @@ pub CubbyIndexes is store.Indexes<Text, Cubby> {
 }
 
 pub type State {
-  // By user id. Show these to others, and not email addresses.
-  pub names: store.Table<Text, UserName> = store.Table(),
+  pub accounts: store.Table<Text, Account, store.InMemory, AccountIndexes> = store.Table(),
+  pub residents: store.Table<Text, Resident, store.InMemory, ResidentIndexes> = store.Table(),
   pub cubbies: store.Table<Text, Cubby, store.InMemory, CubbyIndexes> = store.Table(),
 }
 
 pub State is store.Tables
+
+// Returns the id of the resident whose account this is. That's the one who has its email address.
+pub fn State.resident_id_of(self, user_id: Str) -> Text? {
+  address = try @accounts.get(user_id)?.email
+  (try @residents.find(it => it.email, "{address}")).0
+}
 
 pub const database = saved_state.Database<State>.new()
 
@@ -55,15 +95,14 @@ pub State is saved_state.Stored {
   // nothing is saved. To add a rule, copy one of these, and test it in state.tests.
   fn rules(before: State, after: State, edit tx: saved_state.Tx) {
     // A new table won't compile until it's listed here. Give it a rule, or write `name: _`.
-    State { names, cubbies } = after
+    State { accounts, residents, cubbies } = after
+    is_desk = tx.role >= Role.staff.rank()
 
-    only_own_name = names.all_changes(before.names, (member_id, _, _) => member_id == tx.user_id)
-    tx.guard_rule(
-      "only staff can set someone else's name",
-      only_own_name or tx.role >= Role.staff.rank(),
-    )
+    only_own_account = accounts.all_changes(before.accounts, (id, _, _) => id == tx.user_id)
+    tx.guard_rule("only the desk can change someone else's account", is_desk or only_own_account)
 
-    same_cubbies = cubbies.all_changes(before.cubbies, (_, _, _) => false)
-    tx.guard_rule("only the desk keeps the cubbies", same_cubbies or tx.role >= Role.staff.rank())
+    same_building = cubbies.all_changes(before.cubbies, (_, _, _) => false)
+      and residents.all_changes(before.residents, (_, _, _) => false)
+    tx.guard_rule("only the desk keeps the cubbies and the directory", is_desk or same_building)
   }
 }

@@ -10,14 +10,19 @@ fn is_allowed(user_id: Str, role: Int = 0, make_edit: fn(edit State)) -> Bool {
   tx.broken_rule is none  // It's an Error, whose text() is the rule's message, or else its name.
 }
 
-test "only staff can set someone else's name" {
-  expect is_allowed("ann", current => current.names.put("ann", "Ann"))
-  expect not is_allowed("bo", current => current.names.put("ann", "Ann"))
-  expect is_allowed("bo", Role.staff.rank(), current => current.names.put("ann", "Ann"))
+test "only the desk can change someone else's account" {
+  account = Account { name: "Ann", email: none }
+  expect is_allowed("ann", db => db.accounts.put("ann", account))
+  expect not is_allowed("bo", db => db.accounts.put("ann", account))
+  expect is_allowed("bo", Role.staff.rank(), db => db.accounts.put("ann", account))
 }
 
-test "only the desk keeps the cubbies" {
+test "only the desk keeps the cubbies and the directory" {
   cubby = Cubby { label: "A1", capacity: 2 }
-  expect is_allowed("clerk", Role.staff.rank(), current => current.cubbies.put("a1", cubby))
-  expect not is_allowed("ann", current => current.cubbies.put("a1", cubby))
+  expect is_allowed("clerk", Role.staff.rank(), db => db.cubbies.put("a1", cubby))
+  expect not is_allowed("ann", db => db.cubbies.put("a1", cubby))
+
+  resident = Resident { given_name: "Di", surname: "Wu", unit: "4D" }
+  expect is_allowed("clerk", Role.staff.rank(), db => db.residents.put("di", resident))
+  expect not is_allowed("ann", db => db.residents.put("di", resident))
 }

@@ -3,7 +3,7 @@ import editing { Draft }
 import widgets/dialog
 import ../../share/labels
 import ../../src/cubbies { Capacity, CubbyLabel, RowLength }
-import ./parts { Field }
+import ./parts { Field, FormButtons }
 
 data NewRow { label: CubbyLabel, count: RowLength = 1, capacity: Capacity = 4 }
 
@@ -32,10 +32,7 @@ pub view AddCubbies(on.close) {
           "The labels count up from the first."
         }
       </p>
-      <footer>
-        <button type="button" on.click={on.close()}>"Cancel"</button>
-        <button class="primary">"Add"</button>
-      </footer>
+      <FormButtons accept="Add" on.cancel={on.close()}/>
     </form>
   </dialog.Dialog>
 }

@@ -36,6 +36,7 @@ pub view Shell(children: view()) in Layout {
       if @me.is_staff {
         <nav>
           <NavLink section="cubbies" icon={icons.layout_grid} label="Cubbies"/>
+          <NavLink section="residents" icon={icons.users} label="Residents"/>
         </nav>
       }
       <AccountMenu me={@me}/>

@@ -1,5 +1,6 @@
 // Small views that several screens use.
 import icons { Icon }
+import widgets/menus
 
 // An input and its label. If what's typed is refused, Stet puts the reason after the label, inside
 // the div.
@@ -12,4 +13,20 @@ pub view Empty(icon: icons.Drawing, title: Str, children: view()) {
     <h2>{title}</h2>
     <p>children()</p>
   </div>
+}
+
+// The end of a form that's in a dialog.
+pub view FormButtons(accept: Str, on.cancel) {
+  <footer>
+    <button type="button" on.click={on.cancel()}>"Cancel"</button>
+    <button class="primary">{accept}</button>
+  </footer>
+}
+
+// The menu at the end of a table's row.
+pub view RowMenu(about: Str, children: view()) {
+  <menus.Menu class="ghost icon small" aria-label="Actions for {about}">
+    view label() { <Icon name={icons.ellipsis}/> }
+    children()
+  </menus.Menu>
 }

@@ -1,0 +1,55 @@
+// The forms that add a resident and edit one.
+import editing { Draft }
+import widgets/dialog
+import ../../src/residents { Details, Listing }
+import ./parts { Field, FormButtons }
+
+pub view AddResident(on.close) {
+  var draft = Draft<Details>.blank()
+
+  <dialog.Dialog aria-label="New resident" on.close={on.close()}>
+    <form
+      edits={edit @draft}
+      key={1}
+      on.submit={
+        _ = await Server.residents.add(form)
+        on.close()
+      }
+    >
+      <h2>"New resident"</h2>
+      <ResidentFields details={edit @draft}/>
+      <FormButtons accept="Add" on.cancel={on.close()}/>
+    </form>
+  </dialog.Dialog>
+}
+
+pub view EditResident(listing: Listing, on.close) {
+  var draft = Draft.of(listing.details)
+
+  <dialog.Dialog aria-label="Edit resident" on.close={on.close()}>
+    <form
+      edits={edit @draft}
+      key={listing.id}
+      on.submit={
+        await Server.residents.update(listing.id, form)
+        on.close()
+      }
+    >
+      <h2>"Edit {listing.name}"</h2>
+      <ResidentFields details={edit @draft}/>
+      <FormButtons accept="Save" on.cancel={on.close()}/>
+    </form>
+  </dialog.Dialog>
+}
+
+view ResidentFields(edit details: Draft<Details>) {
+  <div class="field-row">
+    <Field label="Given name" value={edit @details.given_name} autocomplete="off" autofocus/>
+    <Field label="Surname" value={edit @details.surname} autocomplete="off" required/>
+    <Field label="Unit" value={edit @details.unit} autocomplete="off" required/>
+  </div>
+  <Field label="Email" value={edit @details.email} type="email" autocomplete="off"/>
+  <p class="muted">
+    "An email address is optional. Whoever signs in with it sees this resident's parcels, and can name a neighbor to collect them."
+  </p>
+}

@@ -1,0 +1,30 @@
+// The building that most scenes start from.
+import email { Email }
+import server/scenarios { TestClient }
+import ./account { signed_in }
+import ./cubbies
+import ./residents { Details }
+
+// The desk's client, and the ids of the residents and the cubbies.
+pub data Building { desk: TestClient, ann: Text, bo: Text, cy: Text, a1: Text, a2: Text, a3: Text }
+
+// Ann Lee, Bo Lee and Cy Park live here, and there are three cubbies that hold two parcels each.
+pub fn building() -> Building {
+  desk = signed_in("admin")
+  desk.send(Server.cubbies.add("A1", 3, 2))
+  wall = desk.send(Server.cubbies.wall())
+  Building {
+    ann: desk.send(Server.residents.add(details("Ann", "Lee", "1A"))),
+    bo: desk.send(Server.residents.add(details("Bo", "Lee", "2B"))),
+    cy: desk.send(Server.residents.add(details("Cy", "Park", "3C"))),
+    a1: wall[0].id,
+    a2: wall[1].id,
+    a3: wall[2].id,
+    desk,
+  }
+}
+
+// Their address is the one that `joined` uses for their given name.
+pub fn details(given_name: Str, surname: Str, unit: Str) -> Details {
+  Details { given_name, surname, unit, email: Email.read("{given_name}@example.com") }
+}

@@ -1,0 +1,58 @@
+// The directory of who lives in the building, which the desk keeps. A resident needs no account.
+import calls { Edit }
+import email { Email }
+import fields
+import extra/text_order
+import server/backend { Staff, Tx }
+import ./access
+import ./state { GivenName, Resident, State, Surname, Unit }
+
+pub data Details { given_name: GivenName, surname: Surname, unit: Unit, email: Email? = none }
+
+pub data Listing { key id: Text, name: Text, details: Details, has_account: Bool }
+
+pub Details is fields.Fields
+pub Listing is fields.Fields
+
+fn Details.new(resident: Resident) -> Details {
+  Resident { given_name, surname, unit, email: address, .. } = resident
+  Details { given_name, surname, unit, email: address }
+}
+
+// Gives everyone in the order of their surnames.
+export query list(staff: Staff, db: State) -> List<Listing> {
+  var listings = access.residents(db, staff).map(((id, resident)) => Listing {
+    id,
+    name: resident.name(),
+    details: Details(resident),
+    has_account: resident.email is some(address)
+      and db.accounts.count_by(it => it.email, "{address}") > 0,
+  })
+
+  text_order.sort_by(edit listings, it => "{it.details.surname} {it.details.given_name}")
+  listings
+}
+
+export mutation add(_: Staff, edit db: State, edit tx: Tx, details: Details) -> Text {
+  id = tx.new_id()
+  check_email_is_free(db, id, details)
+  Details { given_name, surname, unit, email: address } = details
+  db.residents.insert(id, Resident { given_name, surname, unit, email: address })
+  id
+}
+
+export mutation update(staff: Staff, edit db: State, id: Text, change: Edit<Details>) -> Details {
+  saved = access.resident(db, staff, id)
+  details = change.over(Details(saved))
+  check_email_is_free(db, id, details)
+  Details { given_name, surname, unit, email: address } = details
+  db.residents.put(id, Resident { given_name, surname, unit, email: address })
+  details
+}
+
+fn check_email_is_free(db: State, id: Str, details: Details) {
+  address = details.email else return
+  if db.residents.find(it => it.email, "{address}") is some((other_id, other)) and other_id != id {
+    fail calls.invalid("{other.name()} in {other.unit} already has that address.", field: "email")
+  }
+}
