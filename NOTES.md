@@ -31,3 +31,4 @@
 ## Other rules
 - An account belongs to the resident who has its email address, so no two residents may share one.
 - No two cubbies have the same label, whatever its case. A row of cubbies that would repeat one is refused whole.
+- Surnames are the same if they differ only in case, accents, spaces or punctuation. They look alike if they start with the same four letters, are one letter apart, or share a word.
