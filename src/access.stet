@@ -3,7 +3,8 @@
 // the desk.
 import calls
 import server/backend { Staff, User }
-import ./state { Resident, State }
+import ./rows { Resident }
+import ./state { State }
 
 // ## The desk
 

@@ -4,10 +4,11 @@ import unicode
 import extra/text_order
 import server/backend { Staff, Tx }
 import ../share/labels
-import ./state { Cubby, State }
+import ./rows { Cubby }
+import ./state { State }
 
-pub type CubbyLabel = state.CubbyLabel
-pub type Capacity = state.Capacity
+pub type CubbyLabel = rows.CubbyLabel
+pub type Capacity = rows.Capacity
 pub type RowLength = Int where 1 <= it <= 50, "Add from 1 to 50 cubbies at a time."
 
 pub data WallCubby { key id: Text, label: Text, capacity: Int }

@@ -5,7 +5,8 @@ import fields
 import extra/text_order
 import server/backend { Staff, Tx }
 import ./access
-import ./state { GivenName, Resident, State, Surname, Unit }
+import ./rows { GivenName, Resident, Surname, Unit }
+import ./state { State }
 
 pub data Details { given_name: GivenName, surname: Surname, unit: Unit, email: Email? = none }
 

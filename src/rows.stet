@@ -1,0 +1,56 @@
+// The rows that the server saves, and the indexes that find them.
+import email { Email }
+import unicode
+import server/store
+
+// A form shows the message that follows each `where`.
+pub type UserName = Text
+  where not it.is_blank() and it.char_count() <= 100, "Enter a name of up to 100 characters."
+
+// Someone who can sign in. Nobody gets an account without reading a mail that's sent to its
+// address.
+pub data Account { name: UserName, email: Email? }
+
+pub data AccountIndexes { email: store.Index<Text> }
+
+pub AccountIndexes is store.Indexes<Text, Account> {
+  fn add_keys(edit self, _id: Text, account: Account) {
+    if account.email is some(address) { @email.add("{address}") }
+  }
+}
+
+// This may be blank, since some people have only one name.
+pub type GivenName = Text where it.char_count() <= 50, "Keep the name to 50 characters."
+
+pub type Surname = Text
+  where not it.is_blank() and it.char_count() <= 50, "Enter a surname of up to 50 characters."
+
+pub type Unit = Text
+  where not it.is_blank() and it.char_count() <= 12, "Enter a unit of up to 12 characters."
+
+pub data Resident { given_name: GivenName, surname: Surname, unit: Unit, email: Email? = none }
+
+pub fn Resident.name(self) -> Text { Text("{@given_name.trim()} {@surname.trim()}".trim()) }
+
+pub data ResidentIndexes { email: store.Index<Text> }
+
+pub ResidentIndexes is store.Indexes<Text, Resident> {
+  fn add_keys(edit self, _id: Text, resident: Resident) {
+    if resident.email is some(address) { @email.add_unique("{address}") }
+  }
+}
+
+pub type CubbyLabel = Text
+  where not it.is_blank() and it.char_count() <= 12, "Enter a label of up to 12 characters."
+
+pub type Capacity = Int where 1 <= it <= 99, "A cubby holds from 1 to 99 parcels."
+
+pub data Cubby { label: CubbyLabel, capacity: Capacity }
+
+pub data CubbyIndexes { label: store.Index<Text> }
+
+pub CubbyIndexes is store.Indexes<Text, Cubby> {
+  fn add_keys(edit self, _id: Text, cubby: Cubby) {
+    @label.add_unique(unicode.name_key(cubby.label))
+  }
+}
