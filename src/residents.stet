@@ -6,6 +6,7 @@ import extra/text_order
 import server/backend { Staff, Tx }
 import ./access
 import ./rows { GivenName, Resident, Surname, Unit }
+import ./shelving
 import ./state { State }
 
 pub data Details { given_name: GivenName, surname: Surname, unit: Unit, email: Email? = none }
@@ -48,6 +49,13 @@ export mutation update(staff: Staff, edit db: State, id: Text, change: Edit<Deta
   check_email_is_free(db, id, details)
   Details { given_name, surname, unit, email: address } = details
   db.residents.put(id, Resident { given_name, surname, unit, email: address })
+  if shelving.cubby_shared_with_namesake(db, id) is some(cubby_id) {
+    label = shelving.place_name(db, cubby_id)
+    fail calls.invalid(
+      "They share {label} with someone who has that surname. Move their parcels first."
+    )
+  }
+
   details
 }
 

@@ -54,3 +54,40 @@ pub CubbyIndexes is store.Indexes<Text, Cubby> {
     @label.add_unique(unicode.name_key(cubby.label))
   }
 }
+
+// Why a parcel is no longer waiting. `released` has the id of the resident who took it.
+pub type Outcome = released(Text) | sent_back | logged_by_mistake
+
+pub data Departure { outcome: Outcome, at: Moment, clerk_id: Text }
+
+// Once a parcel has left, it keeps the cubby and the neighbor that it last had, for the log.
+pub data Parcel {
+  owner_id: Text,
+  cubby_id: Text?,  // This is none for one that's kept behind the desk.
+  arrived_at: Moment,
+  neighbor_id: Text? = none,
+  departure: Departure? = none,
+}
+
+pub fn Parcel.is_waiting(self) -> Bool { @departure is none }
+
+// The cubby in which it takes up room now.
+pub fn Parcel.occupied_cubby(self) -> Text? {
+  if @is_waiting() { @cubby_id } else { none }
+}
+
+pub data ParcelIndexes {
+  // These three have only the parcels that are waiting.
+  cubby: store.Index<Text>,
+  owner: store.Index<Text>,
+  neighbor: store.Index<Text>,
+}
+
+pub ParcelIndexes is store.Indexes<Text, Parcel> {
+  fn add_keys(edit self, _id: Text, parcel: Parcel) {
+    if not parcel.is_waiting() { return }
+    @owner.add(parcel.owner_id)
+    if parcel.cubby_id is some(id) { @cubby.add(id) }
+    if parcel.neighbor_id is some(id) { @neighbor.add(id) }
+  }
+}

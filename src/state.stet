@@ -3,13 +3,18 @@
 import server/members
 import server/saved_state
 import server/store
+import ./parcel_changes
 import ./roles { Role }
-import ./rows { Account, AccountIndexes, Cubby, CubbyIndexes, Resident, ResidentIndexes }
+import ./rows {
+  Account, AccountIndexes, Cubby, CubbyIndexes, Parcel, ParcelIndexes, Resident, ResidentIndexes,
+}
+import ./shelving
 
 pub type State {
   pub accounts: store.Table<Text, Account, store.InMemory, AccountIndexes> = store.Table(),
   pub residents: store.Table<Text, Resident, store.InMemory, ResidentIndexes> = store.Table(),
   pub cubbies: store.Table<Text, Cubby, store.InMemory, CubbyIndexes> = store.Table(),
+  pub parcels: store.Table<Text, Parcel, store.InMemory, ParcelIndexes> = store.Table(),
 }
 
 pub State is store.Tables
@@ -38,18 +43,91 @@ pub State is saved_state.Stored {
   keeps_jobs = true
   staff_role = Role.staff.rank()  // The lowest rank for an export that takes `Staff`.
 
-  // This runs after every change, whichever mutation, job or sign-up made it. If a rule is broken,
-  // nothing is saved. To add a rule, copy one of these, and test it in state.tests.
+  // These run after every change, and one that breaks a rule isn't saved. They're also proved for
+  // every mutation, including any that's added later.
   fn rules(before: State, after: State, edit tx: saved_state.Tx) {
-    // A new table won't compile until it's listed here. Give it a rule, or write `name: _`.
-    State { accounts, residents, cubbies } = after
+    State { accounts, residents, cubbies, parcels } = after
     is_desk = tx.role >= Role.staff.rank()
+    acting_resident = before.resident_id_of(tx.user_id)
 
     only_own_account = accounts.all_changes(before.accounts, (id, _, _) => id == tx.user_id)
     tx.guard_rule("only the desk can change someone else's account", is_desk or only_own_account)
 
     same_building = cubbies.all_changes(before.cubbies, (_, _, _) => false)
       and residents.all_changes(before.residents, (_, _, _) => false)
-    tx.guard_rule("only the desk keeps the cubbies and the directory", is_desk or same_building)
+    kept_building =
+      tx.keeps_rule("only the desk keeps the cubbies and the directory", is_desk or same_building)
+    proved require kept_building
+
+    were_waiting = parcels.all_old_rows(before.parcels, parcel => parcel.departure is none)
+    kept_once = tx.keeps_rule("a parcel that has left never changes", were_waiting)
+    proved require kept_once
+
+    same_owners =
+      parcels.all_changes(before.parcels, (_, was, now) => { parcel_changes.keeps_owner(was, now) })
+    kept_owners = tx.keeps_rule("a parcel never changes owner, and is never erased", same_owners)
+    proved require kept_owners
+
+    in_right_hands = parcels.all_changes(before.parcels, (_, was, now) => {
+      parcel_changes.is_in_right_hands(was, now)
+    })
+
+    kept_hands =
+      tx.keeps_rule("a parcel goes only to its owner or the named neighbor", in_right_hands)
+    proved require kept_hands
+
+    named_by_owner = parcels.all_changes(before.parcels, (_, was, now) => {
+      parcel_changes.is_named_by_owner(was, now, acting_resident)
+    })
+
+    kept_naming = tx.keeps_rule("only a parcel's owner can name a neighbor", named_by_owner)
+    proved require kept_naming
+
+    only_own_neighbor = parcels.all_changes(before.parcels, (_, was, now) => {
+      parcel_changes.only_changes_own_neighbor(was, now, acting_resident)
+    })
+
+    kept_desk =
+      tx.keeps_rule("only the desk logs, moves and releases parcels", is_desk or only_own_neighbor)
+    proved require kept_desk
+  }
+
+  // These are proved too, and a new release tests them on the rows that it starts with.
+  fn invariants(before: State, after: State, edit checks: saved_state.Checks) {
+    State { residents, cubbies, parcels, .. } = after
+
+    all_listed = parcels.all_new_values(before.parcels, it => it.owner_id, id => residents.has(id))
+      and residents.all_changes(before.residents, (_, _, now) => now is not none)
+    kept_listed = checks.keeps_rule("a parcel's owner is in the directory, and stays", all_listed)
+    proved require kept_listed
+
+    // A cubby can be overfilled by a parcel that's put in it, or by being shrunk or removed.
+    placed_with_room = parcels.all_new_values(
+      before.parcels,
+      parcel => parcel.occupied_cubby(),
+      cubby => cubby is not some(id) or shelving.room_in(after, id) >= 0,
+    )
+    still_fit = cubbies.all_changes(before.cubbies, (id, was, _) => {
+      was is none or shelving.room_in(after, id) >= 0
+    })
+
+    kept_room =
+      checks.keeps_rule("no cubby has more parcels than it holds", placed_with_room and still_fit)
+    proved require kept_room
+
+    // Namesakes can meet because a parcel is put in a cubby, or because a resident is renamed.
+    placed_apart = parcels.all_new_values(
+      before.parcels,
+      parcel => (parcel.occupied_cubby(), parcel.owner_id),
+      ((cubby, owner)) => cubby is not some(id) or not shelving.has_namesake(after, id, owner),
+    )
+    still_apart = residents.all_changes(before.residents, (id, was, now) => {
+      was is none
+        or was?.surname == now?.surname
+        or shelving.cubby_shared_with_namesake(after, id) is none
+    })
+
+    kept_apart = checks.keeps_rule("namesakes never share a cubby", placed_apart and still_apart)
+    proved require kept_apart
   }
 }

@@ -1,28 +1,122 @@
-// These tests break each rule in `State.rules` on purpose. The mutations never do, so nothing else
-// would notice if a rule were weakened or removed. The same works for a rule that you add.
+// These tests break each rule on purpose. The mutations never do, so nothing else would notice if
+// one were weakened.
+import email { Email }
+import ./rows { Departure, Outcome }
 
-// Returns whether the rules let `user_id` make this edit.
-fn is_allowed(user_id: Str, role: Int = 0, make_edit: fn(edit State)) -> Bool {
-  before = State {}
-  var after = copy before, tx = saved_state.fake_tx(user_id, Moment.epoch(), role)
-  make_edit(edit after)
-  saved_state.run_rules(before, after, edit tx)
-  tx.broken_rule is none  // It's an Error, whose text() is the rule's message, or else its name.
+// Ann Lee, Bo Lee and Cy Park have accounts with the same ids. Cubbies a1 to a3 hold two parcels.
+pub fn empty_room() -> State {
+  var db = State {}
+  for (id, surname) in [("ann", "Lee"), ("bo", "LEE"), ("cy", "Park")] {
+    move_in(edit db, id, surname)
+  }
+
+  for id in ["a1", "a2", "a3"] { db.cubbies.put(id, Cubby { label: id, capacity: 2 }) }
+  db
 }
 
-test "only the desk can change someone else's account" {
-  account = Account { name: "Ann", email: none }
-  expect is_allowed("ann", db => db.accounts.put("ann", account))
-  expect not is_allowed("bo", db => db.accounts.put("ann", account))
-  expect is_allowed("bo", Role.staff.rank(), db => db.accounts.put("ann", account))
+pub fn move_in(edit db: State, id: Str, surname: Str) {
+  address = Email.read("{id}@example.com")
+  db.accounts.put(id, Account { name: id, email: address })
+  db.residents.put(id, Resident { given_name: id, surname, unit: "1", email: address })
+}
+
+pub fn shelve(edit db: State, id: Str, owner_id: Str, cubby_id: Text?) {
+  db.parcels.put(id, Parcel { owner_id, cubby_id, arrived_at: Moment.epoch() })
+}
+
+pub fn depart(edit db: State, id: Str, outcome: Outcome) {
+  departure = Departure { outcome, at: Moment.epoch(), clerk_id: "clerk" }
+  _ = db.parcels.update(id, parcel => { parcel.departure = departure })
+}
+
+fn name(edit db: State, id: Str, neighbor_id: Text?) {
+  _ = db.parcels.update(id, parcel => { parcel.neighbor_id = neighbor_id })
+}
+
+// Returns the name of the rule that this edit breaks, or "". Ann's "box" and Cy's "tube" fill a1,
+// and she has named Cy for the box. Bo's "bag" is in a2, and Ann has collected "gone".
+fn broken_by(user_id: Str, make_edit: fn(edit State)) -> Text {
+  var before = empty_room()
+  shelve(edit before, "box", "ann", "a1")
+  name(edit before, "box", "cy")
+  shelve(edit before, "tube", "cy", "a1")
+  shelve(edit before, "bag", "bo", "a2")
+  shelve(edit before, "gone", "ann", "a3")
+  name(edit before, "gone", "cy")
+  depart(edit before, "gone", :released("ann"))
+
+  role = if user_id == "clerk" { Role.staff } else { Role.member }
+  var after = copy before, tx = saved_state.fake_tx(user_id, Moment.epoch(), role.rank())
+  make_edit(edit after)
+  saved_state.run_rules(before, after, edit tx)
+  if tx.broken_rule is some(rule) { "{rule.text()}" } else { "" }
+}
+
+test "a parcel that has left never changes" {
+  rule = "a parcel that has left never changes"
+  expect broken_by("clerk", db => depart(edit db, "gone", :released("cy"))) == rule
+  expect broken_by("clerk", db => shelve(edit db, "gone", "ann", "a3")) == rule
+}
+
+test "a parcel never changes owner, and is never erased" {
+  rule = "a parcel never changes owner, and is never erased"
+  expect broken_by("clerk", db => shelve(edit db, "bag", "cy", "a2")) == rule
+  expect broken_by("clerk", db => db.parcels.remove("bag")) == rule
+}
+
+test "a parcel goes only to its owner or the named neighbor" {
+  rule = "a parcel goes only to its owner or the named neighbor"
+  expect broken_by("clerk", db => depart(edit db, "box", :released(each("ann", "cy")))) == ""
+  expect broken_by("clerk", db => depart(edit db, "box", :released("bo"))) == rule
+  expect broken_by("clerk", db => depart(edit db, "tube", :released("ann"))) == rule
+}
+
+test "only a parcel's owner can name a neighbor" {
+  rule = "only a parcel's owner can name a neighbor"
+  expect broken_by("ann", db => name(edit db, "box", "bo")) == ""
+  expect broken_by(each("ann", "clerk"), db => name(edit db, "box", none)) == ""
+  expect broken_by(each("bo", "cy", "clerk", ""), db => name(edit db, "box", "bo")) == rule
+}
+
+test "only the desk logs, moves and releases parcels" {
+  rule = "only the desk logs, moves and releases parcels"
+  expect broken_by("bo", db => shelve(edit db, each("new", "bag"), "bo", "a3")) == rule
+  expect broken_by("bo", db => depart(edit db, "bag", :released("bo"))) == rule
+  expect broken_by("bo", db => name(edit db, "box", none)) == rule
+}
+
+test "no cubby has more parcels than it holds" {
+  rule = "no cubby has more parcels than it holds"
+  expect broken_by("clerk", db => shelve(edit db, "new", "cy", "a2")) == ""
+  expect broken_by("clerk", db => db.cubbies.remove("a3")) == ""
+  expect broken_by("clerk", db => shelve(edit db, "new", "cy", each("a1", "z9"))) == rule
+  expect broken_by("clerk", db => db.cubbies.put("a1", Cubby { label: "a1", capacity: 1 })) == rule
+  expect broken_by("clerk", db => db.cubbies.remove("a2")) == rule
+}
+
+test "namesakes never share a cubby" {
+  rule = "namesakes never share a cubby"
+  expect broken_by("clerk", db => shelve(edit db, "new", "bo", each("a2", "a3"))) == ""
+  expect broken_by("clerk", db => shelve(edit db, each("new", "box"), "ann", "a2")) == rule
+  expect broken_by("clerk", db => move_in(edit db, "cy", "Lée")) == rule
 }
 
 test "only the desk keeps the cubbies and the directory" {
-  cubby = Cubby { label: "A1", capacity: 2 }
-  expect is_allowed("clerk", Role.staff.rank(), db => db.cubbies.put("a1", cubby))
-  expect not is_allowed("ann", db => db.cubbies.put("a1", cubby))
+  rule = "only the desk keeps the cubbies and the directory"
+  expect broken_by("clerk", db => move_in(edit db, "di", "Wu")) == ""
+  expect broken_by("ann", db => move_in(edit db, "ann", "Wu")) == rule
+  expect broken_by("ann", db => db.cubbies.remove("a3")) == rule
+}
 
-  resident = Resident { given_name: "Di", surname: "Wu", unit: "4D" }
-  expect is_allowed("clerk", Role.staff.rank(), db => db.residents.put("di", resident))
-  expect not is_allowed("ann", db => db.residents.put("di", resident))
+test "only the desk can change someone else's account" {
+  rule = "only the desk can change someone else's account"
+  account = Account { name: "Annie", email: Email.read("ann@example.com") }
+  expect broken_by(each("ann", "clerk"), db => db.accounts.put("ann", account)) == ""
+  expect broken_by("bo", db => db.accounts.put("ann", account)) == rule
+}
+
+test "a parcel's owner is in the directory, and stays" {
+  rule = "a parcel's owner is in the directory, and stays"
+  expect broken_by("clerk", db => shelve(edit db, "new", "nobody", "a3")) == rule
+  expect broken_by("clerk", db => db.residents.remove("bo")) == rule
 }

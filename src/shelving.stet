@@ -1,0 +1,51 @@
+// Which cubbies a resident's parcel may go in. The rules and the exports both call these, so each
+// has a claim that says what it means in terms of the saved rows.
+import ./rows { Parcel }
+import ./state { State }
+import ./surnames
+
+pub fn parcels_in(db: State, cubby_id: Str) -> List<Parcel> {
+  db.parcels.all_with_key(it => it.cubby, cubby_id).values()
+}
+
+// How many more parcels a cubby holds. One that doesn't exist holds none.
+pub fn room_in(db: State, cubby_id: Str) -> Int {
+  capacity: Int = db.cubbies.get(cubby_id)?.capacity else 0
+  capacity - db.parcels.count_by(it => it.cubby, cubby_id)
+}
+
+// Namesakes are different residents who have the same surname.
+pub fn are_namesakes(db: State, one_id: Str, other_id: Str) -> Bool {
+  one_id != other_id
+    and db.residents.get(one_id) is some(one)
+    and db.residents.get(other_id) is some(other)
+    and surnames.key(one.surname) == surnames.key(other.surname)
+}
+
+pub fn has_namesake(db: State, cubby_id: Str, resident_id: Str) -> Bool {
+  claim result == any id: Text {
+    db.parcels.row(id) is some(parcel)
+      and parcel.departure is none
+      and parcel.cubby_id == cubby_id
+      and are_namesakes(db, parcel.owner_id, resident_id)
+  }
+
+  ids = db.parcels.all_with_key(it => it.cubby, cubby_id).keys()
+  ids.any(
+    id => db.parcels.get(id) is some(parcel) and are_namesakes(db, parcel.owner_id, resident_id)
+  )
+}
+
+// Returns the id of a cubby that has parcels for both this resident and a namesake, if there is
+// one.
+pub fn cubby_shared_with_namesake(db: State, resident_id: Str) -> Text? {
+  own = db.parcels.all_with_key(it => it.owner, resident_id).values()
+  own.first_where(
+    parcel => parcel.cubby_id is some(id) and has_namesake(db, id, resident_id)
+  )?.cubby_id
+}
+
+pub fn place_name(db: State, cubby_id: Text?) -> Text {
+  id = cubby_id else return "Behind the desk"
+  db.cubbies.get(id)?.label else "A removed cubby"
+}
