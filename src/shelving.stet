@@ -14,6 +14,18 @@ pub fn room_in(db: State, cubby_id: Str) -> Int {
   capacity - db.parcels.count_by(it => it.cubby, cubby_id)
 }
 
+pub fn has_parcel_for(db: State, cubby_id: Str, resident_id: Str) -> Bool {
+  claim result == any id: Text {
+    db.parcels.row(id) is some(parcel)
+      and parcel.departure is none
+      and parcel.cubby_id == cubby_id
+      and parcel.owner_id == resident_id
+  }
+
+  ids = db.parcels.all_with_key(it => it.cubby, cubby_id).keys()
+  ids.any(id => db.parcels.get(id) is some(parcel) and parcel.owner_id == resident_id)
+}
+
 // Namesakes are different residents who have the same surname.
 pub fn are_namesakes(db: State, one_id: Str, other_id: Str) -> Bool {
   one_id != other_id

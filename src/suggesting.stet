@@ -1,0 +1,70 @@
+// Choosing a cubby for a resident's next parcel.
+import extra/text_order
+import ./shelving
+import ./state { State }
+import ./surnames
+
+// How well a cubby suits a resident, from best to worst.
+pub type Fit =
+  | together  // It already has a parcel of theirs.
+  | empty
+  | shared      // It has only other people's parcels.
+  | look_alike  // One of those is for a surname that could be mistaken for theirs.
+  | full
+  | namesake  // It has a parcel for another resident with their surname.
+
+pub fn fit(db: State, cubby_id: Str, resident_id: Str) -> Fit {
+  if shelving.has_namesake(db, cubby_id, resident_id) { return :namesake }
+  if shelving.room_in(db, cubby_id) <= 0 { return :full }
+  if shelving.has_parcel_for(db, cubby_id, resident_id) { return :together }
+
+  others = shelving.parcels_in(db, cubby_id)
+  if others.is_empty() { return :empty }
+  if others.any(parcel => look_alike(db, parcel.owner_id, resident_id)) {
+    :look_alike
+  } else {
+    :shared
+  }
+}
+
+pub fn look_alike(db: State, one_id: Str, other_id: Str) -> Bool {
+  db.residents.get(one_id) is some(one)
+    and db.residents.get(other_id) is some(other)
+    and surnames.look_alike(one.surname, other.surname)
+}
+
+// Returns the id of the cubby that fits best. Of those that fit equally well, it takes the one with
+// the fewest parcels, and then the first along the wall.
+pub fn suggest(db: State, resident_id: Str) -> Text? {
+  claim if result is some(id) { will_do(db, id, resident_id) }
+  claim if result is none {
+    every id: Text { not will_do(db, id, resident_id) }
+  }
+
+  claim every id: Text {
+    if will_do(db, id, resident_id) and shelving.has_parcel_for(db, id, resident_id) {
+      result is some(chosen) and shelving.has_parcel_for(db, chosen, resident_id)
+    }
+  }
+
+  allowed =
+    db.cubbies.all().keys().filter(id => fit(db, id, resident_id) is not (:full | :namesake))
+  theirs = allowed.filter(id => shelving.has_parcel_for(db, id, resident_id))
+  choices = if theirs.is_empty() { allowed } else { theirs }
+  choices.min_by(id => preference(db, id, resident_id))
+}
+
+fn preference(db: State, cubby_id: Str, resident_id: Str) -> (Int, Int, Text) {
+  (
+    Int(fit(db, cubby_id, resident_id)),
+    db.parcels.count_by(it => it.cubby, cubby_id),
+    text_order.sort_key(shelving.place_name(db, Text(cubby_id))),
+  )
+}
+
+// What the brief asks of a suggested cubby.
+spec fn will_do(db: State, cubby_id: Str, resident_id: Str) -> Bool {
+  db.cubbies.row(cubby_id) is some(cubby)
+    and db.parcels.count_by(it => it.cubby, cubby_id) < cubby.capacity
+    and not shelving.has_namesake(db, cubby_id, resident_id)
+}
