@@ -33,3 +33,5 @@
 - No two cubbies have the same label, whatever its case. A row of cubbies that would repeat one is refused whole.
 - Surnames are the same if they differ only in case, accents, spaces or punctuation. They look alike if they start with the same four letters, are one letter apart, or share a word.
 - If no cubby with room has the resident's parcels, an empty one is suggested, then a shared one, and last one with a surname that looks alike. A tie goes to the one with the fewest parcels, and then to the first along the wall.
+- If a cubby stops suiting while a clerk is logging a parcel, the delivery is refused, and never sent to another cubby unasked.
+- A resident can't be renamed to the surname of someone whose cubby they share, until the parcels are moved.

@@ -3,6 +3,7 @@ import email { Email }
 import server/scenarios { TestClient }
 import ./account { signed_in }
 import ./cubbies
+import ./deliveries { Description }
 import ./residents { Details }
 
 // The desk's client, and the ids of the residents and the cubbies.
@@ -27,4 +28,20 @@ pub fn building() -> Building {
 // Their address is the one that `joined` uses for their given name.
 pub fn details(given_name: Str, surname: Str, unit: Str) -> Details {
   Details { given_name, surname, unit, email: Email.read("{given_name}@example.com") }
+}
+
+pub const a_box = Description { carrier: :ups, shape: :box }
+
+// Logs a parcel in the cubby that's suggested for it, and returns its id.
+pub fn Building.deliver(self, owner_id: Str, description: Description = a_box) -> Text {
+  plan = @desk.send(Server.deliveries.plan(owner_id))
+  @desk.send(Server.deliveries.log(owner_id, plan.suggested_id, description))
+}
+
+// Describes each cubby that isn't empty, as in "A1: Ann Lee 2".
+pub fn shelves(b: Building) -> List<Text> {
+  b.desk.send(Server.cubbies.wall()).filter(cubby => cubby.count > 0).map(cubby => {
+    owners = cubby.occupants.map(it => "{it.resident.name} {it.count}")
+    "{cubby.label}: {owners.join(", ")}"
+  })
 }

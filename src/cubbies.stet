@@ -4,22 +4,37 @@ import unicode
 import extra/text_order
 import server/backend { Staff, Tx }
 import ../share/labels
+import ./residents { name_tag, NameTag }
 import ./rows { Cubby }
+import ./shelving
 import ./state { State }
 
 pub type CubbyLabel = rows.CubbyLabel
 pub type Capacity = rows.Capacity
 pub type RowLength = Int where 1 <= it <= 50, "Add from 1 to 50 cubbies at a time."
 
-pub data WallCubby { key id: Text, label: Text, capacity: Int }
+pub data Occupant { resident: NameTag, count: Int }
+
+pub data WallCubby {
+  key id: Text,
+  label: Text,
+  capacity: Int,
+  count: Int,
+  occupants: List<Occupant>,
+}
 
 export query wall(_: Staff, db: State) -> List<WallCubby> {
-  var cubbies = db.cubbies.all().to_list().map(((id, cubby)) => {
-    WallCubby { id, label: cubby.label, capacity: cubby.capacity }
-  })
-
+  var cubbies = db.cubbies.all().to_list().map(((id, cubby)) => on_wall(db, id, cubby))
   text_order.sort_by(edit cubbies, cubby => cubby.label)
   cubbies
+}
+
+fn on_wall(db: State, id: Str, cubby: Cubby) -> WallCubby {
+  parcels = shelving.parcels_in(db, id)
+  var counts = Map<Text, Int>()
+  for parcel in parcels { counts.get_or_insert(parcel.owner_id, 0) += 1 }
+  occupants = counts.map((owner_id, count) => Occupant { resident: name_tag(db, owner_id), count })
+  WallCubby { id, label: cubby.label, capacity: cubby.capacity, count: parcels.size, occupants }
 }
 
 // Adds `count` cubbies, whose labels count up from `label`.

@@ -21,6 +21,26 @@ fn Details.new(resident: Resident) -> Details {
   Details { given_name, surname, unit, email: address }
 }
 
+// All that's shown of a resident beside a parcel or in a picker.
+pub data NameTag { key id: Text, name: Text, unit: Text }
+
+pub NameTag is fields.Fields
+
+pub fn name_tag(db: State, id: Str) -> NameTag {
+  resident = db.residents.get(id) else panic("residents are never removed")
+  NameTag { id, name: resident.name(), unit: resident.unit }
+}
+
+pub fn name_tags(residents: [(Text, Resident)]) -> List<NameTag> {
+  var tags = residents.map(((id, it)) => NameTag { id, name: it.name(), unit: it.unit })
+  text_order.sort_by(edit tags, tag => tag.name)
+  tags
+}
+
+export query names(staff: Staff, db: State) -> List<NameTag> {
+  name_tags(access.residents(db, staff))
+}
+
 // Gives everyone in the order of their surnames.
 export query list(staff: Staff, db: State) -> List<Listing> {
   var listings = access.residents(db, staff).map(((id, resident)) => Listing {

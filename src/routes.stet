@@ -4,6 +4,7 @@ import server/http
 import ./account
 import ./account_mail
 import ./cubbies
+import ./deliveries
 import ./people
 import ./reset
 import ./residents
@@ -20,6 +21,7 @@ pub fn config() -> http.Config {
 pub fn add(edit router: backend.Router) {
   account.add_routes(edit router)
   cubbies.add_routes(edit router)
+  deliveries.add_routes(edit router)
   people.add_routes(edit router)
   reset.add_routes(edit router)
   residents.add_routes(edit router)

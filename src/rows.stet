@@ -91,3 +91,11 @@ pub ParcelIndexes is store.Indexes<Text, Parcel> {
     if parcel.neighbor_id is some(id) { @neighbor.add(id) }
   }
 }
+
+pub type Carrier = amazon | usps | ups | fedex | dhl | other
+pub type Shape = box | envelope | bag | tube
+pub type Tracking = Text where it.char_count() <= 60, "Keep the tracking number to 60 characters."
+pub type Note = Text where it.char_count() <= 200, "Keep the note to 200 characters."
+
+// What the clerk copied from a parcel. It can say a lot about its owner, so it's saved apart.
+pub data Label { carrier: Carrier, shape: Shape, tracking: Tracking = "", note: Note = "" }

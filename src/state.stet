@@ -1,12 +1,14 @@
 // What the server saves, and the rules that it follows. Rows are held in memory, and each change is
 // synced to a log on disk before the reply is sent.
 import server/members
+import server/private_rows { Private }
 import server/saved_state
 import server/store
 import ./parcel_changes
 import ./roles { Role }
 import ./rows {
-  Account, AccountIndexes, Cubby, CubbyIndexes, Parcel, ParcelIndexes, Resident, ResidentIndexes,
+  Account, AccountIndexes, Cubby, CubbyIndexes, Label, Parcel, ParcelIndexes, Resident,
+  ResidentIndexes,
 }
 import ./shelving
 
@@ -15,6 +17,7 @@ pub type State {
   pub residents: store.Table<Text, Resident, store.InMemory, ResidentIndexes> = store.Table(),
   pub cubbies: store.Table<Text, Cubby, store.InMemory, CubbyIndexes> = store.Table(),
   pub parcels: store.Table<Text, Parcel, store.InMemory, ParcelIndexes> = store.Table(),
+  pub labels: store.Table<Text, Private<Label>> = store.Table(),  // by parcel id
 }
 
 pub State is store.Tables
@@ -46,7 +49,7 @@ pub State is saved_state.Stored {
   // These run after every change, and one that breaks a rule isn't saved. They're also proved for
   // every mutation, including any that's added later.
   fn rules(before: State, after: State, edit tx: saved_state.Tx) {
-    State { accounts, residents, cubbies, parcels } = after
+    State { accounts, residents, cubbies, parcels, labels } = after
     is_desk = tx.role >= Role.staff.rank()
     acting_resident = before.resident_id_of(tx.user_id)
 
@@ -90,6 +93,12 @@ pub State is saved_state.Stored {
     kept_desk =
       tx.keeps_rule("only the desk logs, moves and releases parcels", is_desk or only_own_neighbor)
     proved require kept_desk
+
+    labels_match = labels.all_changes(before.labels, (id, was, now) => {
+      was is none and now?.owner == parcels.get(id)?.owner_id
+    })
+
+    tx.guard_rule("a label belongs to its parcel's owner, and never changes", labels_match)
   }
 
   // These are proved too, and a new release tests them on the rows that it starts with.

@@ -41,6 +41,7 @@ fn broken_by(user_id: Str, make_edit: fn(edit State)) -> Text {
   name(edit before, "box", "cy")
   shelve(edit before, "tube", "cy", "a1")
   shelve(edit before, "bag", "bo", "a2")
+  before.labels.put("bag", Private("bo", Label { carrier: :dhl, shape: :bag }))
   shelve(edit before, "gone", "ann", "a3")
   name(edit before, "gone", "cy")
   depart(edit before, "gone", :released("ann"))
@@ -119,4 +120,11 @@ test "a parcel's owner is in the directory, and stays" {
   rule = "a parcel's owner is in the directory, and stays"
   expect broken_by("clerk", db => shelve(edit db, "new", "nobody", "a3")) == rule
   expect broken_by("clerk", db => db.residents.remove("bo")) == rule
+}
+
+test "a label belongs to its parcel's owner, and never changes" {
+  rule = "a label belongs to its parcel's owner, and never changes"
+  label = Label { carrier: :ups, shape: :box }
+  expect broken_by("clerk", db => db.labels.put("box", Private("ann", label))) == ""
+  expect broken_by("clerk", db => db.labels.put(each("box", "bag"), Private("bo", label))) == rule
 }

@@ -1,0 +1,65 @@
+// Logging a parcel that has arrived, and choosing where it goes.
+import calls
+import server/backend { Staff, Tx }
+import server/private_rows { Private }
+import ./access
+import ./residents { NameTag }
+import ./rows { Label, Note, Parcel, Tracking }
+import ./shelving
+import ./state { State }
+import ./suggesting
+
+pub type Carrier = rows.Carrier
+pub type Shape = rows.Shape
+pub type Fit = suggesting.Fit
+
+// A parcel's label, as the page has it.
+pub data Description { carrier: Carrier, shape: Shape, tracking: Tracking = "", note: Note = "" }
+
+// `fits` is by cubby id. `look_alikes` are the residents for whom this one could be mistaken.
+pub data Plan { suggested_id: Text?, fits: Map<Text, Fit>, look_alikes: List<NameTag> }
+
+export query plan(staff: Staff, db: State, resident_id: Text) -> Plan {
+  _ = access.resident(db, staff, resident_id)
+  Plan {
+    suggested_id: suggesting.suggest(db, resident_id),
+    fits: Map.of(db.cubbies.all().keys(), id => (id, suggesting.fit(db, id, resident_id))),
+    look_alikes: residents.name_tags(access.residents(db, staff)).filter(
+      other => other.id != resident_id and suggesting.look_alike(db, other.id, resident_id)
+    ),
+  }
+}
+
+// The clerk says which cubby, since they're the one who puts the parcel there. If it no longer
+// suits, this refuses, and doesn't quietly choose another.
+export mutation log(
+  staff: Staff,
+  edit db: State,
+  edit tx: Tx,
+  resident_id: Text,
+  cubby_id: Text?,
+  description: Description,
+) -> Text {
+  _ = access.resident(db, staff, resident_id)
+  if cubby_id is some(chosen) { check_suits(db, chosen, resident_id) }
+
+  id = tx.new_id()
+  db.parcels.insert(id, Parcel { owner_id: resident_id, cubby_id, arrived_at: tx.now })
+  Description { carrier, shape, tracking, note } = description
+  db.labels.insert(id, Private(resident_id, Label { carrier, shape, tracking, note }))
+  id
+}
+
+fn check_suits(db: State, cubby_id: Str, resident_id: Str) {
+  cubby =
+    db.cubbies.get(cubby_id) else fail calls.invalid("That cubby has been removed. Choose another.")
+  if shelving.has_namesake(db, cubby_id, resident_id) {
+    fail calls.invalid(
+      "{cubby.label} now has a parcel for someone with the same surname. Use another cubby."
+    )
+  }
+
+  if shelving.room_in(db, cubby_id) <= 0 {
+    fail calls.invalid("{cubby.label} is now full. Use another cubby.")
+  }
+}

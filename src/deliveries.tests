@@ -1,0 +1,73 @@
+import calls { Edit }
+import tasks
+import server/scenarios
+import ./account { joined }
+import ./building { a_box, building, details, shelves }
+import ./main { play }
+
+with scenarios
+
+test "arrivals keep one person's parcels together, and the two Lees apart" {
+  play(() => {
+    b = building()
+    for owner in [b.ann, b.bo, b.cy, b.ann, b.ann] { _ = b.deliver(owner) }
+    expect shelves(b) == ["A1: Ann Lee 2", "A2: Bo Lee 1", "A3: Cy Park 1, Ann Lee 1"]
+    expect b.desk.send(Server.deliveries.plan(b.ann)).suggested_id is none
+  })
+}
+
+test "a clerk can't choose a cubby that's full, has a namesake or doesn't exist" {
+  play(() => {
+    b = building()
+    for owner in [b.cy, b.cy, b.bo] { _ = b.deliver(owner) }
+    (cubby_id, message) = each(
+      (b.a1, "A1 is now full. Use another cubby."),
+      (b.a2, "A2 now has a parcel for someone with the same surname. Use another cubby."),
+      (Text("z9"), "That cubby has been removed. Choose another."),
+    )
+    expect b.desk.send(Server.deliveries.log(b.ann, cubby_id, a_box)) fails e
+      and e.message == message
+  })
+}
+
+test "when six deliveries race for one cubby, it ends up with two for the same Lee" {
+  play(() => {
+    b = building()
+    simulate(only: [], () => {
+      replies = tasks.map_index(6, i => {
+        b.desk.post_call(Server.deliveries.log(if i % 2 == 0 { b.ann } else { b.bo }, b.a1, a_box))
+      })
+
+      expect replies.count(reply => reply.status() == 200) == 2
+      expect shelves(b)[0] is "A1: Ann Lee 2" | "A1: Bo Lee 2"
+    })
+  })
+}
+
+test "a delivery is logged once, even if the server crashes and it's sent again" {
+  play(() => {
+    b = building()
+    same_call = b.desk.with_header("idempotency-key", "first-delivery")
+    _ = simulate(() => same_call.post_call(Server.deliveries.log(b.ann, b.a1, a_box)))
+    _ = same_call.send(Server.deliveries.log(b.ann, b.a1, a_box))
+    expect shelves(b) == ["A1: Ann Lee 1"]
+  })
+}
+
+test "a resident can't take the surname of someone whose cubby they share" {
+  play(() => {
+    b = building()
+    for owner in [b.ann, b.cy] { _ = b.desk.send(Server.deliveries.log(owner, b.a1, a_box)) }
+    renaming = Edit.of(details("Cy", "Park", "3C"), details("Cy", "lee", "3C"))
+    expect b.desk.send(Server.residents.update(b.cy, renaming)) fails e
+      and e.message == "They share A1 with someone who has that surname. Move their parcels first."
+  })
+}
+
+test "a resident can't log a delivery, or ask where one would go" {
+  play(() => {
+    (b, ann) = (building(), joined("ann"))
+    expect ann.send(Server.deliveries.plan(b.ann)) fails e and e.kind is :forbidden
+    expect ann.send(Server.deliveries.log(b.ann, b.a1, a_box)) fails e and e.kind is :forbidden
+  })
+}
