@@ -1,5 +1,5 @@
 // The wall of cubbies, which the desk keeps.
-import calls
+import calls { Edit }
 import unicode
 import extra/text_order
 import server/backend { Staff, Tx }
@@ -13,12 +13,13 @@ pub type CubbyLabel = rows.CubbyLabel
 pub type Capacity = rows.Capacity
 pub type RowLength = Int where 1 <= it <= 50, "Add from 1 to 50 cubbies at a time."
 
+pub data Settings { label: CubbyLabel, capacity: Capacity }
 pub data Occupant { resident: NameTag, count: Int }
 
 pub data WallCubby {
   key id: Text,
-  label: Text,
-  capacity: Int,
+  label: CubbyLabel,
+  capacity: Capacity,
   count: Int,
   occupants: List<Occupant>,
 }
@@ -50,6 +51,28 @@ export mutation add(
     id = tx.new_id()
     db.cubbies.insert(id, Cubby { label: free_label(db, id, next), capacity })
   }
+}
+
+export mutation update(_: Staff, edit db: State, id: Text, change: Edit<Settings>) -> Settings {
+  saved = db.cubbies.get(id) else fail calls.not_found("That cubby has been removed.")
+  Settings { label: typed, capacity } =
+    change.over(Settings { label: saved.label, capacity: saved.capacity })
+  count = db.parcels.count_by(it => it.cubby, id)
+  if capacity < count {
+    fail calls.invalid("It has {count} parcels in it. Move some first.", field: "capacity")
+  }
+
+  label = free_label(db, id, typed)
+  db.cubbies.put(id, Cubby { label, capacity })
+  Settings { label, capacity }
+}
+
+export mutation remove(_: Staff, edit db: State, id: Text) {
+  if db.parcels.count_by(it => it.cubby, id) > 0 {
+    fail calls.invalid("That cubby isn't empty. Move what's in it first.")
+  }
+
+  db.cubbies.remove(id)
 }
 
 // Returns the label as it's saved, unless another cubby has it.

@@ -1,7 +1,9 @@
 import test_tabs { css }
 import server/scenarios
 import ./account { joined, signed_in }
+import ./building { a_box, building }
 import ./main { play }
+import ./deliveries
 
 with scenarios
 
@@ -30,10 +32,53 @@ test "a row that repeats a label is refused whole" {
   })
 }
 
-test "only the desk can see or add cubbies" {
+test "the wall shows how full each cubby is, and whose parcels it has" with test_tabs {
   play(() => {
-    ann = joined("ann")
+    b = building()
+    for owner in [b.ann, b.bo, b.ann] { _ = b.deliver(owner) }
+    _ = b.desk.send(Server.deliveries.log(b.cy, none, a_box))
+    tab = b.desk.open_tab("/cubbies")
+    expect tab.has_text(css("hgroup"), "3 of 6 places taken")
+    expect tab.texts(css(".cubby-count")) == ["2 of 2", "1 of 2", "0 of 2"]
+    expect tab.texts(css(".occupant")) == ["Ann Lee × 2", "Bo Lee"]
+    expect tab.count(css(".slots i")) == 6 and tab.count(css(".slots .taken")) == 3
+  })
+}
+
+test "a cubby can be relabeled and resized, but not below what's in it" with test_tabs {
+  play(() => {
+    b = building()
+    for _ in 0..2 { _ = b.deliver(b.ann) }
+    tab = b.desk.open_tab("/cubbies")
+    tab.click(css(".cubby-label", text: "A1"))
+    tab.type("Label", "B1")
+    tab.type("Parcels it holds", "1")
+    tab.click("Save")
+    expect tab.is_visible("It has 2 parcels in it. Move some first.")
+    tab.type("Parcels it holds", "5")
+    tab.click("Save")
+    expect tab.texts(css(".cubby-label")) == ["A2", "A3", "B1"]
+    expect tab.texts(css(".cubby-count")) == ["0 of 2", "0 of 2", "2 of 5"]
+  })
+}
+
+test "only an empty cubby can be removed" with test_tabs {
+  play(() => {
+    b = building()
+    _ = b.deliver(b.ann)
+    expect b.desk.send(Server.cubbies.remove(b.a1)) fails e and e.message.contains("isn't empty")
+    tab = b.desk.open_tab("/cubbies")
+    tab.click(css(".cubby-label", text: "A2"))
+    tab.click("Remove")
+    expect tab.texts(css(".cubby-label")) == ["A1", "A3"]
+  })
+}
+
+test "only the desk can see or change the cubbies" {
+  play(() => {
+    (b, ann) = (building(), joined("ann"))
     expect ann.send(Server.cubbies.wall()) fails e and e.kind is :forbidden
-    expect ann.send(Server.cubbies.add("A1", 1, 4)) fails e and e.kind is :forbidden
+    expect ann.send(Server.cubbies.add("B1", 1, 4)) fails e and e.kind is :forbidden
+    expect ann.send(Server.cubbies.remove(b.a1)) fails e and e.kind is :forbidden
   })
 }

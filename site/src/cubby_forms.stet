@@ -2,7 +2,7 @@
 import editing { Draft }
 import widgets/dialog
 import ../../share/labels
-import ../../src/cubbies { Capacity, CubbyLabel, RowLength }
+import ../../src/cubbies { Capacity, CubbyLabel, RowLength, Settings, WallCubby }
 import ./parts { Field, FormButtons }
 
 data NewRow { label: CubbyLabel, count: RowLength = 1, capacity: Capacity = 4 }
@@ -41,4 +41,37 @@ fn preview(row: NewRow) -> Text {
   all = labels.counting_from(row.label.trim(), row.count)
   range = if all.size == 1 { "{all[0]}" } else { "{all[0]} to {all[all.size - 1]}" }
   "This adds {range}, with room for {(row.count * row.capacity).with_noun("parcel", "parcels")}."
+}
+
+pub view EditCubby(cubby: WallCubby, on.close) {
+  var draft = Draft.of(Settings { label: cubby.label, capacity: cubby.capacity })
+
+  <dialog.Dialog aria-label="Edit cubby" on.close={on.close()}>
+    <form
+      edits={edit @draft}
+      key={cubby.id}
+      on.submit={
+        await Server.cubbies.update(cubby.id, form)
+        on.close()
+      }
+    >
+      <div class="row">
+        <h2>"Cubby {cubby.label}"</h2>
+        if cubby.count == 0 {
+          <button
+            type="button"
+            class="ghost danger small end"
+            on.click={await Server.cubbies.remove(cubby.id)}
+          >
+            "Remove"
+          </button>
+        }
+      </div>
+      <div class="field-row">
+        <Field label="Label" value={edit @draft.label} required autofocus/>
+        <Field label="Parcels it holds" value={edit @draft.capacity} type="number" required/>
+      </div>
+      <FormButtons accept="Save" on.cancel={on.close()}/>
+    </form>
+  </dialog.Dialog>
 }
