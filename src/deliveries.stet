@@ -41,13 +41,25 @@ export mutation log(
   description: Description,
 ) -> Text {
   _ = access.resident(db, staff, resident_id)
-  if cubby_id is some(chosen) { check_suits(db, chosen, resident_id) }
-
   id = tx.new_id()
-  db.parcels.insert(id, Parcel { owner_id: resident_id, cubby_id, arrived_at: tx.now })
-  Description { carrier, shape, tracking, note } = description
-  db.labels.insert(id, Private(resident_id, Label { carrier, shape, tracking, note }))
+  add_parcel(edit db, id, resident_id, cubby_id, description, tx.now)
   id
+}
+
+pub fn add_parcel(
+  edit db: State,
+  id: Str,
+  owner_id: Str,
+  cubby_id: Text?,
+  description: Description,
+  arrived_at: Moment,
+) {
+  require db.residents.has(owner_id)
+
+  if cubby_id is some(chosen) { check_suits(db, chosen, owner_id) }
+  db.parcels.insert(id, Parcel { owner_id, cubby_id, arrived_at })
+  Description { carrier, shape, tracking, note } = description
+  db.labels.insert(id, Private(owner_id, Label { carrier, shape, tracking, note }))
 }
 
 fn check_suits(db: State, cubby_id: Str, resident_id: Str) {

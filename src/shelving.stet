@@ -57,6 +57,20 @@ pub fn cubby_shared_with_namesake(db: State, resident_id: Str) -> Text? {
   )?.cubby_id
 }
 
+// No two waiting parcels in any cubby belong to namesakes.
+pub spec fn namesakes_are_apart(db: State) -> Bool {
+  every one_id: Text {
+    every other_id: Text {
+      if db.parcels.row(one_id) is some(one)
+          and db.parcels.row(other_id) is some(other)
+          and one.occupied_cubby() is some(cubby_id)
+          and other.occupied_cubby() == cubby_id {
+        not are_namesakes(db, one.owner_id, other.owner_id)
+      }
+    }
+  }
+}
+
 pub fn place_name(db: State, cubby_id: Text?) -> Text {
   id = cubby_id else return "Behind the desk"
   db.cubbies.get(id)?.label else "A removed cubby"
