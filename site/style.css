@@ -33,6 +33,27 @@ button.cubby:enabled:hover { box-shadow: 0 0 0 2px var(--primary) }
 .cubby-label { font-size: 1.125rem }
 .cubby-count { font-size: .75rem; opacity: .75; white-space: nowrap }
 .cubby-text { display: grid; align-content: start; flex: 1; min-height: 2lh; font-size: .8125rem; line-height: 1.3; white-space: normal; overflow-wrap: anywhere }
+.cubby-text b { font-size: .75rem }
 .slots { display: flex; flex-wrap: wrap-reverse; gap: 3px }
 .slots i { width: var(--slot-size, 1.25rem); aspect-ratio: 5 / 4; border: 1px dashed color-mix(in srgb, currentColor 30%, transparent); border-radius: 2px }
 .slots .taken { border: 0; background: linear-gradient(var(--tape) 0 0) top / 24% 50% no-repeat, var(--cardboard) }
+.wall.compact { --cubby-width: 6.25rem; --slot-size: 1rem }
+.cubby:disabled { opacity: 1 }
+.cubby.ruled-out { color: var(--muted-foreground); background: repeating-linear-gradient(135deg, var(--muted) 0 6px, var(--card) 6px 12px) }
+.cubby[aria-pressed=true], .cubby.visit { background: var(--primary); color: var(--primary-foreground) }
+.cubby[aria-pressed=true] b { color: inherit }
+.cubby.floor { flex-flow: row wrap; gap: 0 .75rem; padding-block: .75rem }
+
+/* A cubby's label, as it's stuck on the shelf */
+.place { display: inline-block; flex: none; min-width: 2.5rem; padding: .125rem .5rem; border-radius: .375rem; background: var(--wood); font-weight: 700; text-align: center }
+.place.large { min-width: 4rem; padding: .625rem .75rem; font-size: 1.75rem; line-height: 1.2 }
+.place.no-cubby { font-weight: 500 }
+.place.large.no-cubby { width: 5.25rem; font-size: .875rem; font-weight: 700 }
+
+/* A job on the left, and the wall on the right */
+.workbench { display: grid; gap: 1.5rem; align-items: start; grid-template-columns: minmax(0, 1fr) }
+@media (min-width: 60rem) { .workbench { grid-template-columns: var(--job-width, 24rem) minmax(0, 1fr) } }
+.workbench form > .primary { width: 100%; min-height: 2.75rem; font-size: 1rem }
+.destination { display: flex; align-items: center; gap: 1rem }
+.destination .place { background: var(--primary); color: var(--primary-foreground) }
+.just-logged { display: flex; align-items: center; gap: .75rem; font-size: 1rem }

@@ -1,5 +1,6 @@
 // The building that most scenes start from.
 import email { Email }
+import test_tabs { BrowserTab }
 import server/scenarios { TestClient }
 import ./account { signed_in }
 import ./cubbies
@@ -44,4 +45,10 @@ pub fn shelves(b: Building) -> List<Text> {
     owners = cubby.occupants.map(it => "{it.resident.name} {it.count}")
     "{cubby.label}: {owners.join(", ")}"
   })
+}
+
+// Picks the best match in a field that finds residents.
+pub fn pick(tab: BrowserTab, field: Str, typed: Str) {
+  tab.type(field, typed)
+  tab.press_in(field, "enter")
 }

@@ -2,6 +2,7 @@
 import calls
 import server/backend { Staff, Tx }
 import server/private_rows { Private }
+import ../share/parcel_kinds { Carrier, Shape }
 import ./access
 import ./residents { NameTag }
 import ./rows { Label, Note, Parcel, Tracking }
@@ -9,8 +10,6 @@ import ./shelving
 import ./state { State }
 import ./suggesting
 
-pub type Carrier = rows.Carrier
-pub type Shape = rows.Shape
 pub type Fit = suggesting.Fit
 
 // A parcel's label, as the page has it.
@@ -19,7 +18,9 @@ pub data Description { carrier: Carrier, shape: Shape, tracking: Tracking = "", 
 // `fits` is by cubby id. `look_alikes` are the residents for whom this one could be mistaken.
 pub data Plan { suggested_id: Text?, fits: Map<Text, Fit>, look_alikes: List<NameTag> }
 
-export query plan(staff: Staff, db: State, resident_id: Text) -> Plan {
+// The plan is empty until the clerk has said whose parcel it is.
+export query plan(staff: Staff, db: State, owner_id: Text?) -> Plan {
+  resident_id = owner_id else return Plan { suggested_id: none, fits: Map(), look_alikes: [] }
   _ = access.resident(db, staff, resident_id)
   Plan {
     suggested_id: suggesting.suggest(db, resident_id),

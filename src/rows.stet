@@ -2,6 +2,7 @@
 import email { Email }
 import unicode
 import server/store
+import ../share/parcel_kinds { Carrier, Shape }
 
 // A form shows the message that follows each `where`.
 pub type UserName = Text
@@ -92,8 +93,6 @@ pub ParcelIndexes is store.Indexes<Text, Parcel> {
   }
 }
 
-pub type Carrier = amazon | usps | ups | fedex | dhl | other
-pub type Shape = box | envelope | bag | tube
 pub type Tracking = Text where it.char_count() <= 60, "Keep the tracking number to 60 characters."
 pub type Note = Text where it.char_count() <= 200, "Keep the note to 200 characters."
 

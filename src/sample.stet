@@ -1,9 +1,10 @@
 // A made-up building, for trying the app.
 import calls
 import server/backend { Staff, Tx }
+import ../share/parcel_kinds { Carrier, Shape }
 import ./deliveries { Description }
 import ./roles
-import ./rows { Carrier, Cubby, Resident, Shape }
+import ./rows { Cubby, Resident }
 import ./shelving
 import ./state { State }
 import ./suggesting

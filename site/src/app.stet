@@ -5,6 +5,7 @@ import site
 import ./layout { Plain }
 import ./account_screen
 import ./cubbies_screen
+import ./delivery_screen
 import ./home_screen
 import ./people_screen
 import ./reset_screens

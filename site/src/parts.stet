@@ -30,3 +30,8 @@ pub view RowMenu(about: Str, children: view()) {
     children()
   </menus.Menu>
 }
+
+// Where a parcel is kept. `place` is a cubby's label, or none for behind the desk.
+pub view PlaceTag(place: Text?, ...span) {
+  <span class="place" class.no-cubby={place is none} ...>{place else "Behind the desk"}</span>
+}

@@ -2,14 +2,16 @@
 import ../../share/labels
 import ../../src/cubbies { WallCubby }
 
-// Cubbies whose labels differ only in their number share a row. `tile` draws one.
-pub view Wall(cubbies: [WallCubby], tile: view(WallCubby), ...div) {
+// Cubbies whose labels differ only in their number share a row. `tile` draws one, and `children` go
+// below them all.
+pub view Wall(cubbies: [WallCubby], tile: view(WallCubby), children: view(), ...div) {
   <div class="wall" ...>
     for i, row in rows_of(cubbies) key i {
       <div class="wall-row">
         for cubby in row { tile(cubby) }
       </div>
     }
+    children()
   </div>
 }
 
@@ -39,7 +41,7 @@ pub view Occupants(cubby: WallCubby) {
   for occupant in cubby.occupants key occupant.resident.id {
     <span class="occupant">
       {occupant.resident.name}
-      if occupant.count > 1 { " × {occupant.count}" }
+      if occupant.count > 1 { " ×{occupant.count}" }
     </span>
   }
 }

@@ -1,0 +1,105 @@
+// Where a clerk logs what has arrived, one parcel after another.
+import ../../share/parcel_kinds { Carrier, Shape }
+import ../../src/cubbies
+import ../../src/deliveries { Description }
+import ../../src/residents { NameTag }
+import ./layout { Shell }
+import ./parts { Field, PlaceTag }
+import ./place_picker { Choice, PlacePicker, reason_for }
+import ./resident_picker { ResidentPicker, with_unit }
+
+// `place` is a cubby's label, or none for behind the desk.
+data Logged { id: Text, owner: NameTag, place: Text? }
+
+view DeliveryScreen() at "/delivery" in Shell {
+  live everyone = await Server.residents.names()
+  live wall = await Server.cubbies.wall()
+  var owner: NameTag? = none
+  var choice = Choice.suggested
+  var last_carrier = Carrier.amazon
+  var last_logged: Logged? = none
+
+  live answer = Server.deliveries.plan(@owner?.id)
+  live plan = if @owner is not none { @answer } else { none }
+  live cubby_id = @choice.cubby_id(@plan)
+  live place: Text? =
+    @wall.first_where(cubby => cubby.id == @cubby_id).map(cubby => Text(cubby.label))
+
+  // The place is read before the call, since logging a parcel can change what's suggested.
+  fn log(description: Description) {
+    (resident, where_to) = (copy (@owner else return), copy @place)
+    id = await Server.deliveries.log(resident.id, @cubby_id, description)
+    @last_logged = Logged { id, owner: resident, place: where_to }
+    @last_carrier = description.carrier
+    @owner = none
+  }
+
+  <title>"Log a delivery"</title>
+  <h1>"Log a delivery"</h1>
+  <div class="workbench">
+    <form
+      class="card"
+      on.submit={
+        await log(form)
+        form.reset()
+        Window.focus("owner")
+      }
+    >
+      <ResidentPicker
+        id="owner"
+        label="Who is it for?"
+        among={@everyone}
+        chosen={@owner}
+        autofocus
+        on.choose={(@owner, @choice) = (value, :suggested)}
+        on.clear={@owner = none}
+      />
+      if @plan is some(plan) and not plan.look_alikes.is_empty() {
+        <p class="alert warning">
+          "Check the label. It's easy to mix up with {plan.look_alikes.map(it => "{it.name} in {it.unit}").join(" or ")}."
+        </p>
+      }
+      <LabelFields carrier={@last_carrier}/>
+      if @plan is some(plan) {
+        <div class="destination" role="status">
+          <PlaceTag place={@place} class="large"/>
+          <p>{reason_for(plan, @cubby_id)}</p>
+        </div>
+      }
+      <button class="primary" disabled={@plan is none}>"Log the parcel"</button>
+    </form>
+    <div class="stack">
+      if @last_logged is some(logged) { <JustLogged logged={logged}/> }
+      <PlacePicker cubbies={@wall} plan={@plan} choice={edit @choice}/>
+    </div>
+  </div>
+}
+
+// A driver usually brings several parcels, so each starts with the last one's carrier.
+view LabelFields(carrier: Carrier) {
+  <div class="field-row">
+    <label>
+      "Carrier"
+      <select name="carrier" value={carrier.name}>
+        for option in Carrier.all { <option value={option.name}>{option.title}</option> }
+      </select>
+    </label>
+    <label>
+      "Shape"
+      <select name="shape" value="box">
+        for option in Shape.all { <option value={option.name}>{option.title}</option> }
+      </select>
+    </label>
+  </div>
+  <div class="field-row">
+    <Field label="Tracking number" name="tracking" placeholder="Optional" autocomplete="off"/>
+    <Field label="Note to the resident" name="note" placeholder="Optional" autocomplete="off"/>
+  </div>
+}
+
+view JustLogged(logged: Logged) {
+  <div class="alert success just-logged" role="status">
+    <PlaceTag place={logged.place}/>
+    <b>"Logged for {with_unit(logged.owner)}"</b>
+  </div>
+}

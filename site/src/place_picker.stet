@@ -1,0 +1,74 @@
+// Choosing where a parcel goes, on a picture of the wall.
+import ../../src/cubbies { WallCubby }
+import ../../src/deliveries { Fit, Plan }
+import ./wall { CubbyFace, Occupants, Wall }
+
+pub type Choice = suggested | cubby(Text) | behind_desk
+
+pub fn Choice.cubby_id(self, plan: Plan?) -> Text? {
+  match self {
+    :suggested => plan?.suggested_id
+    :cubby(id) => id
+    :behind_desk => none
+  }
+}
+
+// Nothing can be chosen until there's a plan.
+pub view PlacePicker(cubbies: [WallCubby], plan: Plan?, edit choice: Choice) {
+  live chosen_id = @choice.cubby_id(plan)
+
+  <Wall cubbies={cubbies} class="compact">
+    view tile(cubby) {
+      fit = plan?.fits.get(cubby.id)
+      <button
+        type="button"
+        class="plain cubby"
+        class.ruled-out={fit is some(:full | :namesake)}
+        disabled={fit is none | some(:full | :namesake)}
+        aria-pressed={plan is not none and @chosen_id == cubby.id}
+        on.click={@choice = :cubby(cubby.id)}
+      >
+        <CubbyFace cubby={cubby}>
+          <Occupants cubby={cubby}/>
+          match fit {
+            some(:namesake) => <b class="danger">"Same surname"</b>
+            some(:look_alike) => <b class="warning">"Similar name"</b>
+            some(:full) => <b>"Full"</b>
+            else => if plan?.suggested_id == cubby.id { <b>"Suggested"</b> }
+          }
+        </CubbyFace>
+      </button>
+    }
+    <button
+      type="button"
+      class="plain cubby floor"
+      disabled={plan is none}
+      aria-pressed={plan is not none and @chosen_id is none}
+      on.click={@choice = :behind_desk}
+    >
+      <b>"Behind the desk"</b><span>"For anything that's too big for a cubby"</span>
+    </button>
+  </Wall>
+}
+
+pub fn reason_for(plan: Plan, cubby_id: Text?) -> Text {
+  if cubby_id is some(id) {
+    return plan.fits.get(id).map(fit => Text(explain(fit)))
+      else "That cubby has been removed. Choose another."
+  }
+
+  if plan.suggested_id is none {
+    "No cubby both has room and is free of this surname."
+  } else {
+    "It won't take up a cubby."
+  }
+}
+
+table explain(fit: Fit) -> Str {
+  :together   => "It joins their other parcels."
+  :empty      => "This cubby is empty."
+  :shared     => "There's room, and nobody with a similar name."
+  :look_alike => "There's room, but take care: a similar name is in there."
+  :full       => "This cubby is now full. Choose another."
+  :namesake   => "The same surname is now in there. Choose another."
+}

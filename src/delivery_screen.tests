@@ -1,0 +1,83 @@
+import test_tabs { BrowserTab, css }
+import server/scenarios { becomes_true, wait }
+import ./building { a_box, building, details, pick, shelves }
+import ./deliveries
+import ./main { play }
+import ./residents
+
+with scenarios, test_tabs
+
+fn advice(tab: BrowserTab) -> Text { tab.texts(css(".destination > *")).join(": ") }
+
+test "a clerk logs a van's parcels, and is told where each one goes and why" {
+  play(() => {
+    b = building()
+    tab = b.desk.open_tab("/delivery")
+    expect tab.is_disabled("Log the parcel")
+    tab.type("Carrier", "DHL")
+    for (typed, expected) in [
+      ("ann", "A1: This cubby is empty."),
+      ("2b", "A2: This cubby is empty."),
+      ("lee ann", "A1: It joins their other parcels."),
+      ("park", "A3: This cubby is empty."),
+      ("ann", "A3: There's room, and nobody with a similar name."),
+      ("ann", "Behind the desk: No cubby both has room and is free of this surname."),
+    ] {
+      pick(tab, "Who is it for?", typed)
+      expect advice(tab) == expected
+      tab.click("Log the parcel")
+      expect tab.texts(css(".just-logged .place"))[0] == expected.cut(':').0
+      expect tab.value("Who is it for?") == "" and tab.is_focused("Who is it for?")
+    }
+
+    expect tab.value("Carrier") == "dhl"
+    expect shelves(b) == ["A1: Ann Lee 2", "A2: Bo Lee 1", "A3: Cy Park 1, Ann Lee 1"]
+  })
+}
+
+test "a clerk is warned of similar names, and can choose any cubby but a namesake's" {
+  play(() => {
+    b = building()
+    _ = b.deliver(b.bo)
+    _ = b.deliver(b.desk.send(Server.residents.add(details("Di", "Le", "4D"))))
+    tab = b.desk.open_tab("/delivery")
+    pick(tab, "Who is it for?", "ann")
+    expect tab.is_visible("Check the label. It's easy to mix up with Bo Lee in 2B or Di Le in 4D.")
+    expect tab.texts(css(".cubby-text b")) == ["Same surname", "Similar name", "Suggested"]
+    expect tab.texts(css(".cubby[disabled] .cubby-label")) == ["A1"]
+
+    tab.click(css(".cubby-label", text: "A2"))
+    tab.click("Log the parcel")
+    expect shelves(b) == ["A1: Bo Lee 1", "A2: Di Le 1, Ann Lee 1"]
+
+    pick(tab, "Who is it for?", "le")
+    expect tab.value("Who is it for?") == "Di Le, 4D" and advice(tab) == "A3: This cubby is empty."
+  })
+}
+
+test "if another clerk gets to the cubby first, this one is told and given a new suggestion" {
+  play(() => {
+    b = building()
+    tab = b.desk.open_tab("/delivery")
+    pick(tab, "Who is it for?", "ann")
+    tab.set_network(:late_request(2s))
+    tab.click("Log the parcel")
+    _ = b.desk.send(Server.deliveries.log(b.bo, b.a1, a_box))
+    expect becomes_true(20s, () => advice(tab) == "A2: This cubby is empty.")
+    wait(5s)
+    expect tab.has_text(css("body"), "A1 now has a parcel for someone with the same surname.")
+    expect shelves(b) == ["A1: Bo Lee 1"]
+  })
+}
+
+test "a parcel is logged once, whatever the network does" {
+  play(() => {
+    b = building()
+    tab = b.desk.open_tab("/delivery")
+    pick(tab, "Who is it for?", "ann")
+    tab.set_network(each(:lost_request(1), :lost_reply(1), :repeat(5s)))
+    tab.click("Log the parcel")
+    wait(45s)
+    expect shelves(b) == ["A1: Ann Lee 1"] and tab.is_visible("Logged for Ann Lee, 1A")
+  })
+}
