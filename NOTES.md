@@ -5,6 +5,7 @@
 - **May a clerk overrule the suggestion?** Yes, but only with another cubby that has room and nobody of the same surname. The brief asks that only of suggestions, and we hold it for every parcel.
 - **What if no cubby will do?** Nothing is suggested, and the parcel is kept "behind the desk", which has no limit and may mix surnames. A clerk can also put a bulky parcel there.
 - **How does the clerk know who is at the desk?** By sight or by an ID. The app trusts the clerk to pick the right name.
+- **May residents see who lives in the building?** They need to, to name a neighbor, so any resident can look up every name and unit.
 
 ## Rules that always hold
 
@@ -35,3 +36,4 @@
 - If no cubby with room has the resident's parcels, an empty one is suggested, then a shared one, and last one with a surname that looks alike. A tie goes to the one with the fewest parcels, and then to the first along the wall.
 - If a cubby stops suiting while a clerk is logging a parcel, the delivery is refused, and never sent to another cubby unasked.
 - A resident can't be renamed to the surname of someone whose cubby they share, until the parcels are moved.
+- A parcel has at most one named neighbor, who is another resident and needs no account. They aren't asked to accept, and the owner can still collect it.

@@ -57,3 +57,13 @@ button.cubby:enabled:hover { box-shadow: 0 0 0 2px var(--primary) }
 .destination { display: flex; align-items: center; gap: 1rem }
 .destination .place { background: var(--primary); color: var(--primary-foreground) }
 .just-logged { display: flex; align-items: center; gap: .75rem; font-size: 1rem }
+
+/* A resident's parcels */
+.reading-column { display: grid; gap: 1.75rem; width: 100%; max-width: 40rem; margin-inline: auto }
+.parcel-card { display: grid; grid-template-columns: auto minmax(0, 1fr); align-items: center; gap: .875rem }
+.parcel-card > footer { grid-column: 1 / -1; padding-top: .875rem; border-top: 1px dashed var(--border) }
+.parcel-card .status { white-space: normal }
+.parcel-text { display: grid; overflow-wrap: anywhere }
+.parcel-text b { font-size: 1rem }
+.shape { display: grid; place-items: center; width: 3.25rem; height: 3.25rem; border-radius: var(--radius); background: var(--wood) }
+.shape svg { width: 1.625rem; height: 1.625rem }

@@ -3,7 +3,8 @@
 // the desk.
 import calls
 import server/backend { Staff, User }
-import ./rows { Resident }
+import server/private_rows
+import ./rows { Label, Parcel, Resident }
 import ./state { State }
 
 // ## The desk
@@ -13,3 +14,60 @@ pub fn resident(db: State, _: Staff, id: Str) -> Resident {
 }
 
 pub fn residents(db: State, _: Staff) -> List<(Text, Resident)> { db.residents.all().to_list() }
+
+// ## A resident
+
+// A caller who lives in the building. Only this file can make one, so an export can't skip the
+// check or ask as someone else. `id` is the resident's, and not their account's.
+pub check Viewer { pub readonly id: Text }
+
+pub fn find_viewer(db: State, user: User) -> Viewer? {
+  Viewer { id: try db.resident_id_of(user.id) }
+}
+
+pub fn viewer(db: State, user: User) -> Viewer {
+  find_viewer(db, user)
+    else fail calls.forbidden("Only someone in the directory of residents can do that.")
+}
+
+pub fn neighbors(db: State, me: Viewer) -> List<(Text, Resident)> {
+  db.residents.all().to_list().filter(((id, _)) => id != me.id)
+}
+
+pub fn own_waiting(db: State, me: Viewer) -> List<(Text, Parcel)> {
+  db.parcels.all_with_key(it => it.owner, me.id).to_list()
+}
+
+// The parcels that they've been named to collect.
+pub fn errands(db: State, me: Viewer) -> List<(Text, Parcel)> {
+  db.parcels.all_with_key(it => it.neighbor, me.id).to_list()
+}
+
+// Someone else's parcel gets the same answer as one that doesn't exist.
+pub fn own_waiting_parcel(db: State, me: Viewer, id: Str) -> Parcel {
+  parcel = db.parcels.get(id) else fail calls.not_found(no_such_parcel)
+  if parcel.owner_id != me.id { fail calls.not_found(no_such_parcel) }
+  check_is_waiting(db, parcel)
+  parcel
+}
+
+// Returns none if the parcel is someone else's.
+pub fn own_label(db: State, me: Viewer, id: Str) -> Label? {
+  claim (result is not none) == (db.labels.row(id)?.owner == me.id)
+
+  stored = try db.labels.get(id)
+  copy try stored.read(private_rows.read_as(me.id))
+}
+
+// ## Both
+
+const no_such_parcel = "That parcel can't be found."
+
+fn check_is_waiting(db: State, parcel: Parcel) {
+  departure = parcel.departure else return
+  fail calls.invalid(match departure.outcome {
+    :released(id) => "{db.resident(id).name()} has already collected that parcel."
+    :sent_back => "That parcel has been sent back."
+    :logged_by_mistake => "That parcel was logged by mistake, and has been struck out."
+  })
+}

@@ -1,9 +1,17 @@
+import calls { Edit }
+import email { Email }
 import server/access_test { Customer }
-import server/scenarios { anonymous }
+import server/scenarios { TestClient, anonymous }
 import server/two_worlds
 import ./account { joined, signed_in }
+import ./building { a_box, building, details }
+import ./deliveries { Description }
 import ./main { play }
+import ./my_parcels
+import ./residents { Details }
+import ./sample
 import ./people { invited }
+import ./reset
 
 // This fails if a user can see or change what's another's, or use what's only for staff. It finds
 // each export by itself.
@@ -12,12 +20,13 @@ test "each route keeps users apart" with scenarios {
   access_test.run(play, set_up_users, [
     :shared("/_calls/account/join"),
     :shared("/_calls/reset/*"),
+    :shared_reply("/_calls/my_parcels/neighbors"),
+    :shared_input("/_calls/my_parcels/name_neighbor", "neighbor_id"),
   ])
 }
 
 // The test above lets a `:shared` route send anything. This one plays a scene twice, changing only
-// a secret, and fails if any route then sends an outsider something different. Copy it for each
-// thing that your app hides, such as a private title or a bid.
+// a secret, and fails if any route then sends an outsider something different.
 test "only staff can tell what a member's email address is" with scenarios {
   set_time_limit(5m)
   two_worlds.run(play, worlds => {
@@ -28,7 +37,63 @@ test "only staff can tell what a member's email address is" with scenarios {
       () => admin.post_call(Server.people.invite("Ann", "ann@example.com", :member)),
       () => admin.post_call(Server.people.invite("Ann", "amy@example.com", :member)),
     )
+    try_other_calls([bo, anonymous()])
   })
+}
+
+test "a resident can't tell what a neighbor's email address is" with scenarios {
+  set_time_limit(5m)
+  two_worlds.run(play, worlds => {
+    (b, bo, di) = (building(), joined("bo"), details("Di", "Wu", "4D"))
+    _ = worlds.secretly_either(
+      owner: b.desk,
+      outsiders: [bo],
+      () => b.desk.post_call(Server.residents.add(di)),
+      () => b.desk.post_call(Server.residents.add(Details {
+        ..di,
+        email: Email.read("wu@example.com"),
+      })),
+    )
+    try_other_calls([bo])
+  })
+}
+
+test "neither a neighbor nor a stranger can tell that a resident has a parcel" with scenarios {
+  set_time_limit(5m)
+  two_worlds.run(play, worlds => {
+    (b, outsiders) = (building(), [joined("bo"), joined("mal"), anonymous()])
+    logging = Server.deliveries.log(b.ann, b.a1, a_box)
+    _ = worlds.secretly(owner: joined("ann"), outsiders: outsiders, () => b.desk.post_call(logging))
+    try_other_calls(outsiders)
+  })
+}
+
+test "a named neighbor can't tell what's on the parcel's label" with scenarios {
+  set_time_limit(5m)
+  two_worlds.run(play, worlds => {
+    (b, ann, cy) = (building(), joined("ann"), joined("cy"))
+    pills = Description { carrier: :dhl, shape: :bag, tracking: "77", note: "From the pharmacy" }
+    _ = worlds.secretly_either(
+      owner: ann,
+      outsiders: [cy],
+      () => b.desk.post_call(Server.deliveries.log(b.ann, b.a1, a_box)),
+      () => b.desk.post_call(Server.deliveries.log(b.ann, b.a1, pills)),
+    )
+    waiting = ann.send(Server.my_parcels.overview())?.waiting else []
+    ann.send(Server.my_parcels.name_neighbor([waiting[0].id], b.cy))
+    try_other_calls([cy])
+  })
+}
+
+// `two_worlds` can't make up these calls by itself.
+fn try_other_calls(outsiders: [TestClient]) {
+  ann = details("Ann", "Lee", "1A")
+  for outsider in outsiders {
+    expect outsider.send(Server.residents.update("ann", Edit.of(ann, ann))) fails _
+    expect outsider.send(Server.my_parcels.name_neighbor(["box"], "ann")) fails _
+    expect outsider.send(Server.reset.set_password("a-guess", "a-password")) fails _
+    expect outsider.send(Server.sample.load()) fails _
+  }
 }
 
 // List what a lower role may use after `except`, so that a route that's added later is refused too.
@@ -44,6 +109,13 @@ fn set_up_users(name: Str) -> Customer {
   expect signed_out.post("/_calls/sign_out", "").status() == 204
   ((clerk, _), (leaver, leaver_id)) =
     (invited("clerk-{name}", :staff), invited("left-{name}", :staff))
+
+  resident_id = admin.send(Server.residents.add(details(name, name, "1A")))
+  neighbor_id = admin.send(Server.residents.add(details("next-{name}", "Next", "1B")))
+  description = Description { ..a_box, note: "A present for {name}" }
+  parcel_id = admin.send(Server.deliveries.log(resident_id, none, description))
+  user.send(Server.my_parcels.name_neighbor([parcel_id], neighbor_id))
+
   Customer {
     people: [user],
     staff: [copy admin, copy clerk],  // They may see every user's data.

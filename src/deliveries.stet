@@ -15,6 +15,11 @@ pub type Fit = suggesting.Fit
 // A parcel's label, as the page has it.
 pub data Description { carrier: Carrier, shape: Shape, tracking: Tracking = "", note: Note = "" }
 
+pub fn Description.new(label: Label) -> Description {
+  Label { carrier, shape, tracking, note } = label
+  Description { carrier, shape, tracking, note }
+}
+
 // `fits` is by cubby id. `look_alikes` are the residents for whom this one could be mistaken.
 pub data Plan { suggested_id: Text?, fits: Map<Text, Fit>, look_alikes: List<NameTag> }
 

@@ -27,7 +27,7 @@ pub data NameTag { key id: Text, name: Text, unit: Text }
 pub NameTag is fields.Fields
 
 pub fn name_tag(db: State, id: Str) -> NameTag {
-  resident = db.residents.get(id) else panic("residents are never removed")
+  resident = db.resident(id)
   NameTag { id, name: resident.name(), unit: resident.unit }
 }
 

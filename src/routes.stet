@@ -5,6 +5,7 @@ import ./account
 import ./account_mail
 import ./cubbies
 import ./deliveries
+import ./my_parcels
 import ./people
 import ./reset
 import ./residents
@@ -23,6 +24,7 @@ pub fn add(edit router: backend.Router) {
   account.add_routes(edit router)
   cubbies.add_routes(edit router)
   deliveries.add_routes(edit router)
+  my_parcels.add_routes(edit router)
   people.add_routes(edit router)
   reset.add_routes(edit router)
   residents.add_routes(edit router)

@@ -22,6 +22,11 @@ pub type State {
 
 pub State is store.Tables
 
+// For an id that's in a saved row.
+pub fn State.resident(self, id: Str) -> Resident {
+  @residents.get(id) else panic("residents are never removed")
+}
+
 // Returns the id of the resident whose account this is. That's the one who has its email address.
 pub fn State.resident_id_of(self, user_id: Str) -> Text? {
   address = try @accounts.get(user_id)?.email

@@ -7,6 +7,7 @@ import ./account_screen
 import ./cubbies_screen
 import ./delivery_screen
 import ./home_screen
+import ./my_parcels_screen
 import ./people_screen
 import ./reset_screens
 import ./residents_screen

@@ -60,6 +60,9 @@ view AccountMenu(me: account.Me) {
       view label() {
         <Avatar name={me.name}/><span class="wide-only">{me.name}</span>
       }
+      if me.is_resident {
+        <menus.MenuLink href="/my-parcels">"My parcels"</menus.MenuLink>
+      }
       <menus.MenuLink href="/account">"Your account"</menus.MenuLink>
       if me.is_staff {
         <menus.MenuLink href="/people">"Accounts and roles"</menus.MenuLink>

@@ -1,0 +1,108 @@
+// What's waiting for a resident, and what they've been asked to collect.
+import icons { Icon }
+import widgets/relative_time { RelativeTime }
+import ../../src/my_parcels { Errand, Overview, OwnParcel }
+import ./layout { Shell }
+import ./neighbor_form { NameNeighbor }
+import ./parcel_text { ParcelText, ShapeIcon }
+import ./parts { Empty }
+import ./resident_picker { with_unit }
+
+view MyParcelsScreen() at "/my-parcels" in Shell {
+  live overview = await Server.my_parcels.overview()
+
+  <title>"My parcels"</title>
+  if @overview is some(overview) {
+    <MyParcels overview={overview}/>
+  } else {
+    <Empty icon={icons.concierge_bell} title="You aren't in the directory yet">
+      "Give the front desk the email address that you signed in with. Once they've listed it, your parcels will appear here."
+    </Empty>
+  }
+}
+
+view MyParcels(overview: Overview) {
+  live waiting = overview.waiting
+  var naming_ids: List<Text>? = none
+
+  <div class="reading-column">
+    <header class="row">
+      <hgroup>
+        <h1>{headline(@waiting.size)}</h1>
+        <p>{with_unit(overview.me)}</p>
+      </hgroup>
+      if @waiting.size > 1 {
+        <button class="end" on.click={@naming_ids = @waiting.map(parcel => parcel.id)}>
+          "Name a neighbor for all"
+        </button>
+      }
+    </header>
+    if @waiting.is_empty() {
+      <Empty icon={icons.package_open} title="You're all caught up">
+        "When the desk logs a parcel for you, it appears here."
+      </Empty>
+    } else {
+      <div class="stack">
+        for parcel in @waiting {
+          <ParcelCard parcel={parcel} on.name={@naming_ids = [parcel.id]}/>
+        }
+      </div>
+    }
+    if not overview.errands.is_empty() { <Errands errands={overview.errands}/> }
+  </div>
+  if @naming_ids is some(ids) {
+    <NameNeighbor parcel_ids={ids} on.close={@naming_ids = none}/>
+  }
+}
+
+fn headline(count: Int) -> Text {
+  match count {
+    0 => "Nothing is waiting"
+    1 => "1 parcel is waiting"
+    else => "{count} parcels are waiting"
+  }
+}
+
+view ParcelCard(parcel: OwnParcel, on.name) {
+  live title = parcel_text.title(parcel.description)
+
+  <article class="card parcel-card">
+    <ShapeIcon shape={parcel.description.shape}/>
+    <ParcelText description={parcel.description} arrived_at={parcel.arrived_at}/>
+    <footer class="row">
+      if parcel.neighbor is some(neighbor) {
+        <span class="status success">
+          "You or {neighbor.name} in {neighbor.unit} can collect it"
+        </span>
+        <button
+          class="small end"
+          aria-label="Withdraw {neighbor.name} from {@title}"
+          on.click={await Server.my_parcels.withdraw_neighbor(parcel.id)}
+        >
+          "Withdraw"
+        </button>
+      } else {
+        <span class="status">"Only you can collect it"</span>
+        <button class="small end" aria-label="Name a neighbor for {@title}" on.click={on.name()}>
+          "Name a neighbor"
+        </button>
+      }
+    </footer>
+  </article>
+}
+
+view Errands(errands: [Errand]) {
+  <section>
+    <h2>"To collect for your neighbors"</h2>
+    <ul class="list errands">
+      for errand in errands {
+        <li>
+          <div>
+            <b>"A parcel for {with_unit(errand.owner)}"</b>
+            <small>"Arrived " <RelativeTime at={errand.arrived_at} is_past={true}/></small>
+          </div>
+        </li>
+      }
+    </ul>
+  </section>
+}

@@ -1,0 +1,31 @@
+// How a parcel is described, wherever it's listed.
+import icons { Icon }
+import widgets/relative_time { RelativeTime }
+import ../../share/parcel_kinds { Shape }
+import ../../src/deliveries { Description }
+
+pub fn title(description: Description) -> Text {
+  parcel_kinds.summary(description.carrier, description.shape)
+}
+
+pub view ParcelText(description: Description, arrived_at: Moment) {
+  <span class="parcel-text">
+    <b>{title(description)}</b>
+    if not description.note.is_blank() { <span>{description.note}</span> }
+    <small class="muted">
+      "Arrived " <RelativeTime at={arrived_at} is_past={true}/>
+      if not description.tracking.is_blank() { " · {description.tracking}" }
+    </small>
+  </span>
+}
+
+pub view ShapeIcon(shape: Shape) {
+  <span class="shape">
+    match shape {
+      :box => <Icon name={icons.package}/>
+      :envelope => <Icon name={icons.mail}/>
+      :bag => <Icon name={icons.shopping_bag}/>
+      :tube => <Icon name={icons.cylinder}/>
+    }
+  </span>
+}

@@ -1,0 +1,71 @@
+// What a resident sees of the package room, and naming a neighbor to collect for them.
+import calls
+import server/backend { User }
+import ./access { Viewer }
+import ./deliveries { Description }
+import ./residents { name_tag, NameTag }
+import ./rows { Parcel }
+import ./state { State }
+
+pub data OwnParcel {
+  key id: Text,
+  description: Description,
+  arrived_at: Moment,
+  neighbor: NameTag?,
+}
+
+// Someone else's parcel, which this resident has been named to collect.
+pub data Errand { key id: Text, owner: NameTag, arrived_at: Moment }
+
+pub data Overview { me: NameTag, waiting: List<OwnParcel>, errands: List<Errand> }
+
+// This is none for someone who isn't in the directory.
+export query overview(user: User, db: State) -> Overview? {
+  viewer = try access.find_viewer(db, user)
+  Overview {
+    me: name_tag(db, viewer.id),
+    waiting: access.own_waiting(db, viewer).map(((id, parcel)) => shown(db, viewer, id, parcel)),
+    errands: access.errands(db, viewer).map(((id, parcel)) => Errand {
+      id,
+      owner: name_tag(db, parcel.owner_id),
+      arrived_at: parcel.arrived_at,
+    }),
+  }
+}
+
+fn shown(db: State, viewer: Viewer, id: Str, parcel: Parcel) -> OwnParcel {
+  OwnParcel {
+    id,
+    description: Description(access.own_label(db, viewer, id) else panic("it's their own parcel")),
+    arrived_at: parcel.arrived_at,
+    neighbor: parcel.neighbor_id.map(neighbor_id => name_tag(db, neighbor_id)),
+  }
+}
+
+export query neighbors(user: User, db: State) -> List<NameTag> {
+  residents.name_tags(access.neighbors(db, access.viewer(db, user)))
+}
+
+// The neighbor takes the place of any who was named before.
+export mutation name_neighbor(
+  user: User,
+  edit db: State,
+  parcel_ids: List<Text>,
+  neighbor_id: Text,
+) {
+  viewer = access.viewer(db, user)
+  if not access.neighbors(db, viewer).any(((id, _)) => id == neighbor_id) {
+    fail calls.invalid("Choose someone else who lives in the building.")
+  }
+
+  for id in parcel_ids { set_neighbor(edit db, viewer, id, neighbor_id) }
+}
+
+export mutation withdraw_neighbor(user: User, edit db: State, id: Text) {
+  set_neighbor(edit db, access.viewer(db, user), id, none)
+}
+
+fn set_neighbor(edit db: State, viewer: Viewer, id: Str, neighbor_id: Text?) {
+  parcel = access.own_waiting_parcel(db, viewer, id)
+  db.parcels.put(id, Parcel { ..parcel, neighbor_id })
+}

@@ -1,0 +1,80 @@
+import test_tabs { css, open_tab }
+import server/scenarios { becomes_true, wait }
+import ./account { join_by_form, joined }
+import ./building { building, details, pick }
+import ./main { play }
+
+with scenarios
+
+const a_letter = Description {
+  carrier: :usps,
+  shape: :envelope,
+  tracking: "9400",
+  note: "Signed for",
+}
+
+test "a resident joins, and sees just their own parcels" with test_tabs {
+  play(() => {
+    b = building()
+    _ = (b.deliver(b.ann, description: a_letter), b.deliver(b.bo))
+    wait(3h)
+    _ = b.deliver(b.ann)
+    tab = open_tab("/")
+    join_by_form(tab, "ann")
+    expect tab.is_visible("2 parcels are waiting")
+    expect tab.texts(css(".parcel-text b")) == ["USPS envelope", "UPS box"]
+    expect tab.is_visible("Arrived 3 hours ago · 9400") and tab.is_visible("Signed for")
+  })
+}
+
+test "someone who isn't in the directory sees nothing, until the desk lists them" with test_tabs {
+  play(() => {
+    (b, di) = (building(), joined("di"))
+    tab = di.open_tab("/")
+    expect tab.is_visible("You aren't in the directory yet")
+    expect di.send(Server.my_parcels.neighbors()) fails e and e.kind is :forbidden
+    _ = b.desk.send(Server.residents.add(details("Di", "Wu", "4D")))
+    expect becomes_true(15s, () => tab.is_visible("Nothing is waiting"))
+  })
+}
+
+test "a resident names a neighbor for everything, and then withdraws them from one parcel"
+    with test_tabs {
+  play(() => {
+    b = building()
+    _ = (b.deliver(b.ann), b.deliver(b.ann, description: a_letter))
+    (ann, cy) = (joined("ann").open_tab("/"), joined("cy").open_tab("/"))
+    ann.click("Name a neighbor for all")
+    ann.click("Let them collect")
+    expect ann.is_visible("Choose a neighbor from the list.")
+    pick(ann, "Neighbor", "3c")
+    ann.click("Let them collect")
+    expect becomes_true(15s, () => cy.count(css(".errands li")) == 2)
+
+    ann.click("Withdraw Cy Park from UPS box")
+    expect ann.texts(css(".parcel-card .status"))
+      == ["Only you can collect it", "You or Cy Park in 3C can collect it"]
+    expect becomes_true(15s, () => cy.texts(css(".errands b")) == ["A parcel for Ann Lee, 1A"])
+  })
+}
+
+test "nobody but the owner can name or withdraw a neighbor, not even the one who is named" {
+  play(() => {
+    (b, ann, cy) = (building(), joined("ann"), joined("cy"))
+    box = b.deliver(b.ann)
+    ann.send(Server.my_parcels.name_neighbor([box], b.cy))
+    naming = Server.my_parcels.name_neighbor([box], b.bo)
+    expect cy.send(naming) fails e and e.kind is :not_found
+    expect cy.send(Server.my_parcels.withdraw_neighbor(box)) fails e and e.kind is :not_found
+    expect b.desk.send(naming) fails e and e.kind is :forbidden
+  })
+}
+
+test "a neighbor has to be another resident" {
+  play(() => {
+    b = building()
+    naming = Server.my_parcels.name_neighbor([b.deliver(b.ann)], each(b.ann, Text("nobody")))
+    expect joined("ann").send(naming) fails e
+      and e.message == "Choose someone else who lives in the building."
+  })
+}
