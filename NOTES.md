@@ -37,3 +37,5 @@
 - If a cubby stops suiting while a clerk is logging a parcel, the delivery is refused, and never sent to another cubby unasked.
 - A resident can't be renamed to the surname of someone whose cubby they share, until the parcels are moved.
 - A parcel has at most one named neighbor, who is another resident and needs no account. They aren't asked to accept, and the owner can still collect it.
+- The desk can move a waiting parcel, send it back to its carrier, or strike it out as logged by mistake. Only a move can be undone.
+- The sample building can't be unloaded. Its first resident gets the manager's email address, and the rest have none.

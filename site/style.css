@@ -18,6 +18,7 @@
 fieldset[name=code] { display: contents }
 
 .field-row { display: grid; grid-template-columns: repeat(auto-fit, minmax(7rem, 1fr)); gap: 1rem }
+dialog.roomy { width: 52rem }
 .who { font-weight: 600 }
 
 /* The wall of cubbies */

@@ -4,6 +4,7 @@
 import calls
 import server/backend { Staff, User }
 import server/private_rows
+import ./roles { Role }
 import ./rows { Label, Parcel, Resident }
 import ./state { State }
 
@@ -14,6 +15,24 @@ pub fn resident(db: State, _: Staff, id: Str) -> Resident {
 }
 
 pub fn residents(db: State, _: Staff) -> List<(Text, Resident)> { db.residents.all().to_list() }
+
+pub fn waiting(db: State, _: Staff) -> List<(Text, Parcel)> {
+  db.parcels.all_by(it => it.owner).to_list()
+}
+
+pub fn waiting_parcel(db: State, _: Staff, id: Str) -> Parcel {
+  parcel = db.parcels.get(id) else fail calls.not_found(no_such_parcel)
+  check_is_waiting(db, parcel)
+  parcel
+}
+
+// The desk may read every label.
+pub fn label(db: State, _: Staff, parcel_id: Str) -> Label {
+  stored = db.labels.get(parcel_id) else panic("a label is saved with each parcel")
+  copy (stored.read(private_rows.read_as(stored.owner)) else never)
+}
+
+pub fn may_load_sample(staff: Staff) -> Bool { staff.role >= Role.admin.rank() }
 
 // ## A resident
 

@@ -1,5 +1,6 @@
 // Logging a parcel that has arrived, and choosing where it goes.
 import calls
+import fields
 import server/backend { Staff, Tx }
 import server/private_rows { Private }
 import ../share/parcel_kinds { Carrier, Shape }
@@ -14,6 +15,8 @@ pub type Fit = suggesting.Fit
 
 // A parcel's label, as the page has it.
 pub data Description { carrier: Carrier, shape: Shape, tracking: Tracking = "", note: Note = "" }
+
+pub Description is fields.Fields
 
 pub fn Description.new(label: Label) -> Description {
   Label { carrier, shape, tracking, note } = label
@@ -68,7 +71,7 @@ pub fn add_parcel(
   db.labels.insert(id, Private(owner_id, Label { carrier, shape, tracking, note }))
 }
 
-fn check_suits(db: State, cubby_id: Str, resident_id: Str) {
+pub fn check_suits(db: State, cubby_id: Str, resident_id: Str) {
   cubby =
     db.cubbies.get(cubby_id) else fail calls.invalid("That cubby has been removed. Choose another.")
   if shelving.has_namesake(db, cubby_id, resident_id) {

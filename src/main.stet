@@ -18,7 +18,7 @@ import ./routes
 import ./state { database }
 
 // No other code can read what's saved from a parcel's label.
-claim never uses private_rows.read_as except [access.own_label]
+claim never uses private_rows.read_as except [access.label, access.own_label]
 
 fn main() {
   system.private_file_modes()  // so that this machine's other users can't read what it saves

@@ -70,7 +70,7 @@ export mutation update(staff: Staff, edit db: State, id: Text, change: Edit<Deta
   Details { given_name, surname, unit, email: address } = details
   db.residents.put(id, Resident { given_name, surname, unit, email: address })
   if shelving.cubby_shared_with_namesake(db, id) is some(cubby_id) {
-    label = shelving.place_name(db, cubby_id)
+    label = shelving.label_of(db, cubby_id)
     fail calls.invalid(
       "They share {label} with someone who has that surname. Move their parcels first."
     )

@@ -5,6 +5,7 @@ import ./account
 import ./account_mail
 import ./cubbies
 import ./deliveries
+import ./desk
 import ./my_parcels
 import ./people
 import ./reset
@@ -24,6 +25,7 @@ pub fn add(edit router: backend.Router) {
   account.add_routes(edit router)
   cubbies.add_routes(edit router)
   deliveries.add_routes(edit router)
+  desk.add_routes(edit router)
   my_parcels.add_routes(edit router)
   people.add_routes(edit router)
   reset.add_routes(edit router)

@@ -2,8 +2,8 @@
 import calls
 import server/backend { Staff, Tx }
 import ../share/parcel_kinds { Carrier, Shape }
+import ./access
 import ./deliveries { Description }
-import ./roles
 import ./rows { Cubby, Resident }
 import ./shelving
 import ./state { State }
@@ -59,7 +59,7 @@ pub fn is_blank(db: State) -> Bool {
 // The first resident gets the manager's email address, so that they can try a resident's side too.
 // The rest have none, so no mail goes to a stranger.
 export mutation load(staff: Staff, edit db: State, edit tx: Tx) {
-  roles.check_at_least(staff.role, :admin)
+  if not access.may_load_sample(staff) { fail calls.forbidden("Only a manager can do that.") }
   if not is_blank(db) {
     fail calls.invalid("The sample can only be loaded before any cubbies or residents are added.")
   }

@@ -71,7 +71,5 @@ pub spec fn namesakes_are_apart(db: State) -> Bool {
   }
 }
 
-pub fn place_name(db: State, cubby_id: Text?) -> Text {
-  id = cubby_id else return "Behind the desk"
-  db.cubbies.get(id)?.label else "A removed cubby"
-}
+// Only the history can name a cubby that's gone.
+pub fn label_of(db: State, cubby_id: Str) -> Text { db.cubbies.get(cubby_id)?.label else "Removed" }

@@ -58,7 +58,7 @@ fn preference(db: State, cubby_id: Str, resident_id: Str) -> (Int, Int, Text) {
   (
     Int(fit(db, cubby_id, resident_id)),
     db.parcels.count_by(it => it.cubby, cubby_id),
-    text_order.sort_key(shelving.place_name(db, Text(cubby_id))),
+    text_order.sort_key(shelving.label_of(db, cubby_id)),
   )
 }
 

@@ -6,6 +6,7 @@ import ./layout { Plain }
 import ./account_screen
 import ./cubbies_screen
 import ./delivery_screen
+import ./desk_screen
 import ./home_screen
 import ./my_parcels_screen
 import ./people_screen

@@ -1,7 +1,9 @@
 // Where a clerk logs what has arrived, one parcel after another.
+import widgets/toasts
 import ../../share/parcel_kinds { Carrier, Shape }
 import ../../src/cubbies
 import ../../src/deliveries { Description }
+import ../../src/desk
 import ../../src/residents { NameTag }
 import ./layout { Shell }
 import ./parts { Field, PlaceTag }
@@ -22,8 +24,7 @@ view DeliveryScreen() at "/delivery" in Shell {
   live answer = Server.deliveries.plan(@owner?.id)
   live plan = if @owner is not none { @answer } else { none }
   live cubby_id = @choice.cubby_id(@plan)
-  live place: Text? =
-    @wall.first_where(cubby => cubby.id == @cubby_id).map(cubby => Text(cubby.label))
+  live place = place_picker.label_on(@wall, @cubby_id)
 
   // The place is read before the call, since logging a parcel can change what's suggested.
   fn log(description: Description) {
@@ -69,7 +70,9 @@ view DeliveryScreen() at "/delivery" in Shell {
       <button class="primary" disabled={@plan is none}>"Log the parcel"</button>
     </form>
     <div class="stack">
-      if @last_logged is some(logged) { <JustLogged logged={logged}/> }
+      if @last_logged is some(logged) {
+        <JustLogged logged={logged} key={logged.id} on.undone={@last_logged = none}/>
+      }
       <PlacePicker cubbies={@wall} plan={@plan} choice={edit @choice}/>
     </div>
   </div>
@@ -97,9 +100,16 @@ view LabelFields(carrier: Carrier) {
   </div>
 }
 
-view JustLogged(logged: Logged) {
+view JustLogged(logged: Logged, on.undone) {
+  fn undo() {
+    await Server.desk.strike_out(logged.id)
+    toasts.show("That parcel has been struck out.")
+    await on.undone()
+  }
+
   <div class="alert success just-logged" role="status">
     <PlaceTag place={logged.place}/>
     <b>"Logged for {with_unit(logged.owner)}"</b>
+    <button class="small end" on.click={await undo()}>"Undo"</button>
   </div>
 }

@@ -7,7 +7,7 @@ view HomeScreen() at "/" in Shell {
   live me = await Server.account.me()
 
   task move_on {
-    if @me.is_staff { router.replace("/cubbies") } else { router.replace("/my-parcels") }
+    if @me.is_staff { router.replace("/desk") } else { router.replace("/my-parcels") }
   }
 
   <p class="sr-only">"Opening…"</p>

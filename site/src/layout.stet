@@ -35,6 +35,7 @@ pub view Shell(children: view()) in Layout {
       <a class="brand" href="/"><Icon name={icons.package}/>"The Package Room"</a>
       if @me.is_staff {
         <nav>
+          <NavLink section="desk" icon={icons.concierge_bell} label="Desk"/>
           <NavLink section="delivery" icon={icons.package_plus} label="Delivery"/>
           <NavLink section="cubbies" icon={icons.layout_grid} label="Cubbies"/>
           <NavLink section="residents" icon={icons.users} label="Residents"/>

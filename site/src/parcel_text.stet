@@ -19,6 +19,14 @@ pub view ParcelText(description: Description, arrived_at: Moment) {
   </span>
 }
 
+// The same in less room, for a table that has a column for the date.
+pub view ParcelCell(description: Description) {
+  live extras =
+    [description.tracking[..], description.note[..]].filter(it => not it.is_blank()).join(" · ")
+
+  <span class="parcel-text">{title(description)}<small class="muted">{@extras}</small></span>
+}
+
 pub view ShapeIcon(shape: Shape) {
   <span class="shape">
     match shape {

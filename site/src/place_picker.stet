@@ -13,6 +13,10 @@ pub fn Choice.cubby_id(self, plan: Plan?) -> Text? {
   }
 }
 
+pub fn label_on(cubbies: [WallCubby], cubby_id: Text?) -> Text? {
+  cubbies.first_where(cubby => cubby.id == cubby_id).map(cubby => Text(cubby.label))
+}
+
 // Nothing can be chosen until there's a plan.
 pub view PlacePicker(cubbies: [WallCubby], plan: Plan?, edit choice: Choice) {
   live chosen_id = @choice.cubby_id(plan)

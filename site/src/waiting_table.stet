@@ -1,0 +1,102 @@
+// The desk's table of waiting parcels, and what can be done from each row.
+import extra/data_table { DataTable }
+import widgets/dialog
+import widgets/menus
+import widgets/relative_time { RelativeTime }
+import widgets/toasts
+import ../../src/cubbies
+import ../../src/deliveries
+import ../../src/desk { DeskParcel }
+import ./parcel_text { ParcelCell }
+import ./parts { FormButtons, PlaceTag, RowMenu }
+import ./place_picker { Choice, PlacePicker }
+import ./resident_picker { with_unit }
+
+pub view WaitingTable(parcels: List<DeskParcel>) {
+  live columns = [
+    data_table.column("owner.name", "Resident"),
+    data_table.column("owner.unit", "Unit"),
+    data_table.column("place", "Cubby", cell_class: "card-top"),
+    data_table.column("description.carrier", "Parcel", cell_class: "wrap", also_shows: [
+      "description.shape", "description.tracking", "description.note",
+    ]),
+    data_table.column("arrived_at", "Arrived"),
+    data_table.column("neighbor.name", "Named neighbor"),
+    data_table.actions_column("Actions"),
+  ]
+  live table = data_table.table(parcels, parcel => parcel.id, @columns)
+  var moving_id: Text? = none
+
+  <DataTable table={@table} label="Waiting parcels">
+    view cell(parcel, field) {
+      match field {
+        "owner.name" => <span class="who">{parcel.owner.name}</span>
+        "place" => <PlaceTag place={parcel.place}/>
+        "description.carrier" => <ParcelCell description={parcel.description}/>
+        "arrived_at" => <span class={if parcel.is_overdue { "badge warning" }}>
+          <RelativeTime at={parcel.arrived_at} is_past={true}/>
+        </span>
+        "actions" => <ParcelMenu parcel={parcel} on.move={@moving_id = parcel.id}/>
+        else => "{@table.cell_text(parcel, field)}"
+      }
+    }
+  </DataTable>
+  if parcels.first_where(parcel => parcel.id == @moving_id) is some(parcel) {
+    <MoveParcel parcel={parcel} on.close={@moving_id = none}/>
+  }
+}
+
+view ParcelMenu(parcel: DeskParcel, on.move) {
+  live about = "{parcel.owner.name}'s {parcel_text.title(parcel.description)}"
+
+  fn is_sure(verb: Str) -> Bool {
+    detail = "It can't be collected after that. It stays in the history."
+    await dialog.confirm("{verb} {@about}?", detail: detail, accept: verb, is_destructive: true)
+  }
+
+  action send_back() {
+    skip if running
+
+    if await is_sure("Send back") { await Server.desk.send_back(parcel.id) }
+  }
+
+  action strike_out() {
+    skip if running
+
+    if await is_sure("Strike out") { await Server.desk.strike_out(parcel.id) }
+  }
+
+  <RowMenu about={@about}>
+    <menus.MenuItem on.click={on.move()}>"Move to another cubby"</menus.MenuItem>
+    <menus.MenuItem on.click={send_back()}>"Send back to the carrier"</menus.MenuItem>
+    <menus.MenuItem on.click={strike_out()}>"Logged by mistake"</menus.MenuItem>
+  </RowMenu>
+}
+
+view MoveParcel(parcel: DeskParcel, on.close) {
+  live wall = Server.cubbies.wall()
+  live plan = Server.deliveries.plan(parcel.owner.id)
+  var choice = Choice.suggested
+
+  <dialog.Dialog class="roomy" aria-label="Move a parcel" on.close={on.close()}>
+    if @wall is some(wall) and @plan is some(plan) {
+      <form
+        on.submit={
+          place = place_picker.label_on(wall, @choice.cubby_id(plan)) else "behind the desk"
+          await Server.desk.move(parcel.id, @choice.cubby_id(plan))
+          toasts.show("Moved to {place}.", kind: :success)
+          on.close()
+        }
+      >
+        <hgroup>
+          <h2>"Where is it going?"</h2>
+          <p>
+            "{parcel_text.title(parcel.description)} for {with_unit(parcel.owner)}, from {parcel.place else "behind the desk"}"
+          </p>
+        </hgroup>
+        <PlacePicker cubbies={wall} plan={plan} choice={edit @choice}/>
+        <FormButtons accept="Move" on.cancel={on.close()}/>
+      </form>
+    }
+  </dialog.Dialog>
+}

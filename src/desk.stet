@@ -1,0 +1,74 @@
+// The desk's list of what's waiting, and what it can do with a parcel short of handing it over.
+import fields
+import server/backend { Now, Staff, Tx }
+import ./access
+import ./deliveries { Description }
+import ./residents { name_tag, NameTag }
+import ./rows { Departure, Outcome, Parcel }
+import ./sample
+import ./shelving
+import ./state { State }
+
+const a_week = 168h
+
+// `place` is its cubby's label, or none if it's behind the desk.
+pub data DeskParcel {
+  key id: Text,
+  owner: NameTag,
+  description: Description,
+  place: Text?,
+  arrived_at: Moment,
+  neighbor: NameTag?,
+  is_overdue: Bool,
+}
+
+pub DeskParcel is fields.Fields
+
+pub fn shown(db: State, staff: Staff, now: Moment, id: Str, parcel: Parcel) -> DeskParcel {
+  DeskParcel {
+    id,
+    owner: name_tag(db, parcel.owner_id),
+    description: Description(access.label(db, staff, id)),
+    place: parcel.cubby_id.map(cubby_id => shelving.label_of(db, cubby_id)),
+    arrived_at: parcel.arrived_at,
+    neighbor: parcel.neighbor_id.map(neighbor_id => name_tag(db, neighbor_id)),
+    is_overdue: now - parcel.arrived_at > a_week,
+  }
+}
+
+// Gives the newest first.
+export query waiting(staff: Staff, db: State, now: Now) -> List<DeskParcel> {
+  var parcels = access.waiting(db, staff).map(((id, parcel)) => shown(db, staff, now, id, parcel))
+  parcels.sort_by(parcel => (parcel.arrived_at, parcel.id[..]))
+  parcels.reversed()
+}
+
+pub data Room { cubby_count: Int, resident_count: Int, free_places: Int, may_load_sample: Bool }
+
+export query room(staff: Staff, db: State) -> Room {
+  Room {
+    cubby_count: db.cubbies.size(),
+    resident_count: db.residents.size(),
+    free_places: db.cubbies.all().keys().sum(id => shelving.room_in(db, id)),
+    may_load_sample: access.may_load_sample(staff) and sample.is_blank(db),
+  }
+}
+
+export mutation move(staff: Staff, edit db: State, id: Text, cubby_id: Text?) {
+  parcel = access.waiting_parcel(db, staff, id)
+  if cubby_id == parcel.cubby_id { return }
+  if cubby_id is some(chosen) { deliveries.check_suits(db, chosen, parcel.owner_id) }
+  db.parcels.put(id, Parcel { ..parcel, cubby_id })
+}
+
+export mutation send_back(staff: Staff, edit db: State, edit tx: Tx, id: Text) {
+  db.parcels.put(id, departed(access.waiting_parcel(db, staff, id), tx, :sent_back))
+}
+
+export mutation strike_out(staff: Staff, edit db: State, edit tx: Tx, id: Text) {
+  db.parcels.put(id, departed(access.waiting_parcel(db, staff, id), tx, :logged_by_mistake))
+}
+
+pub fn departed(parcel: Parcel, tx: Tx, outcome: Outcome) -> Parcel {
+  Parcel { ..parcel, departure: Departure { outcome, at: tx.now, clerk_id: tx.user_id } }
+}

@@ -1,0 +1,113 @@
+import test_tabs { css }
+import server/scenarios { wait }
+import ./account { joined, signed_in }
+import ./building { a_box, building, pick, shelves }
+import ./main { play }
+import ./my_parcels
+import ./people { invited }
+
+with scenarios
+
+test "the desk sees what's waiting, how much room is left, and what's over a week old"
+    with test_tabs {
+  play(() => {
+    b = building()
+    _ = b.deliver(b.ann)
+    wait(2h)
+    _ = (
+      b.deliver(b.bo),
+      b.desk.send(Server.deliveries.log(b.cy, none, Description { ..a_box, tracking: "1Z77" })),
+    )
+    b.desk.send(Server.desk.send_back(b.deliver(b.cy)))
+    wait(167h)
+
+    tab = signed_in("admin").open_tab("/")
+    expect tab.texts(css(".stats dd")) == ["3", "4", "1", "1"]
+    expect tab.texts(css("tbody .who")) == ["Cy Park", "Bo Lee", "Ann Lee"]
+    expect tab.texts(css("tbody .place")) == ["Behind the desk", "A2", "A1"]
+    expect tab.count(css("tbody .warning")) == 1
+    tab.type("Search", "1z77")
+    wait(1s)
+    expect tab.texts(css("tbody .who")) == ["Cy Park"]
+  })
+}
+
+test "a clerk moves a parcel, and later sends it back" with test_tabs {
+  play(() => {
+    b = building()
+    _ = b.deliver(b.ann)
+    tab = b.desk.open_tab("/")
+    tab.click("Actions for Ann Lee's UPS box")
+    tab.click("Move to another cubby")
+    tab.click(css(".cubby-label", text: "A3"))
+    tab.click("Move")
+    expect shelves(b) == ["A3: Ann Lee 1"] and tab.is_visible("Moved to A3.")
+
+    tab.click("Actions for Ann Lee's UPS box")
+    tab.click("Send back to the carrier")
+    tab.click("Send back")
+    expect shelves(b).is_empty() and tab.is_visible("The room is empty")
+  })
+}
+
+test "a clerk undoes a delivery that they've just logged for the wrong Lee" with test_tabs {
+  play(() => {
+    b = building()
+    tab = b.desk.open_tab("/delivery")
+    pick(tab, "Who is it for?", "lee")
+    tab.click("Log the parcel")
+    tab.click("Undo")
+    expect shelves(b).is_empty() and not tab.is_visible("Undo")
+  })
+}
+
+test "a parcel can't be moved in with a namesake or to a full cubby, but can stay in one" {
+  play(() => {
+    b = building()
+    ids = [b.cy, b.cy, b.bo, b.ann].map(owner => b.deliver(owner))
+    expect b.desk.send(Server.desk.move(ids[3], b.a1)) fails e and e.message.contains("full")
+    expect b.desk.send(Server.desk.move(ids[3], b.a2)) fails e
+      and e.message.contains("same surname")
+    b.desk.send(Server.desk.move(ids[0], b.a1))
+  })
+}
+
+test "nothing more can be done with a parcel that has been sent back" {
+  play(() => {
+    b = building()
+    box = b.deliver(b.ann)
+    b.desk.send(Server.desk.send_back(box))
+    message = "That parcel has been sent back."
+    expect b.desk.send(each(Server.desk.move(box, b.a2), Server.desk.strike_out(box))) fails e
+      and e.message == message
+    expect joined("ann").send(Server.my_parcels.name_neighbor([box], b.cy)) fails e
+      and e.message == message
+  })
+}
+
+test "a resident can't do the desk's work, even on their own parcel" {
+  play(() => {
+    (b, ann) = (building(), joined("ann"))
+    box = b.deliver(b.ann)
+    expect ann.send(Server.desk.waiting()) fails e and e.kind is :forbidden
+    for call in [
+      Server.desk.move(box, b.a2),
+      Server.desk.send_back(box),
+      Server.desk.strike_out(box),
+    ] {
+      expect ann.send(call) fails e and e.kind is :forbidden
+    }
+  })
+}
+
+test "an empty app says how to begin, and offers the sample only to a manager" with test_tabs {
+  play(() => {
+    clerk = invited("clerk", :staff).0.open_tab("/")
+    expect clerk.is_visible("List the cubbies") and not clerk.is_visible("Or try a sample building")
+    manager = signed_in("admin").open_tab("/")
+    manager.click("Or try a sample building")
+    manager.click("Load the sample")
+    expect manager.texts(css(".stats dd")) == ["22", "38", "0", "2"]
+    expect not manager.is_visible("List the cubbies")
+  })
+}
