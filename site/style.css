@@ -19,6 +19,7 @@ fieldset[name=code] { display: contents }
 
 .field-row { display: grid; grid-template-columns: repeat(auto-fit, minmax(7rem, 1fr)); gap: 1rem }
 dialog.roomy { width: 52rem }
+.stats { margin-block: 1.5rem }
 .who { font-weight: 600 }
 
 /* The wall of cubbies */
@@ -62,9 +63,22 @@ button.cubby:enabled:hover { box-shadow: 0 0 0 2px var(--primary) }
 /* A resident's parcels */
 .reading-column { display: grid; gap: 1.75rem; width: 100%; max-width: 40rem; margin-inline: auto }
 .parcel-card { display: grid; grid-template-columns: auto minmax(0, 1fr); align-items: center; gap: .875rem }
-.parcel-card > footer { grid-column: 1 / -1; padding-top: .875rem; border-top: 1px dashed var(--border) }
+.parcel-card > footer { grid-column: 1 / -1; margin: 0; padding-top: .875rem; border-top: 1px dashed var(--border) }
 .parcel-card .status { white-space: normal }
 .parcel-text { display: grid; overflow-wrap: anywhere }
 .parcel-text b { font-size: 1rem }
 .shape { display: grid; place-items: center; width: 3.25rem; height: 3.25rem; border-radius: var(--radius); background: var(--wood) }
 .shape svg { width: 1.625rem; height: 1.625rem }
+
+/* Pickups */
+.counter { display: grid; grid-template-columns: max-content minmax(0, 32rem); align-items: center; gap: 1.25rem; padding: 1rem 1.5rem 1.25rem; border-radius: calc(var(--radius) + .375rem); background: var(--wood) }
+.counter > svg { width: 2.75rem; height: 2.75rem; stroke-width: 1.5 }
+.counter label { font-size: 1rem; font-weight: 600 }
+.counter input { min-height: 2.5rem; font-size: 1rem; font-weight: 400 }
+.pickup { --job-width: 25.5rem }
+.stop { display: grid; grid-template-columns: auto minmax(0, 1fr); align-items: start; gap: .75rem }
+.stop + .stop { padding-top: 1rem; border-top: 1px dashed var(--border) }
+.tick { display: flex; align-items: center; gap: .75rem; width: 100%; margin-bottom: 2px; padding: .375rem .625rem; border-radius: var(--radius); cursor: pointer }
+.tick input { flex: none; width: 1.375rem; height: 1.375rem }
+.tick:hover, .tick:has(:checked) { background: var(--muted) }
+.keep-back { display: grid; justify-items: start; gap: .5rem }

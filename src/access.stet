@@ -26,6 +26,29 @@ pub fn waiting_parcel(db: State, _: Staff, id: Str) -> Parcel {
   parcel
 }
 
+// A resident's own waiting parcels, and those that they've been named for.
+pub fn collectable(db: State, _: Staff, collector_id: Str) -> List<(Text, Parcel)> {
+  collector = Viewer { id: collector_id }
+  own_waiting(db, collector) + errands(db, collector)
+}
+
+pub fn parcel_to_release(db: State, staff: Staff, id: Str, collector_id: Str) -> Parcel {
+  // The rules would all hold if every pickup were refused, so this says exactly when one isn't.
+  claim succeeds
+    == (db.parcels.row(id) is some(saved)
+      and saved.departure is none
+      and (saved.owner_id == collector_id or saved.neighbor_id == collector_id))
+
+  parcel = waiting_parcel(db, staff, id)
+  if parcel.owner_id == collector_id or parcel.neighbor_id == collector_id { return parcel }
+
+  (collector, owner) =
+    (resident(db, staff, collector_id).name(), db.resident(parcel.owner_id).name())
+  fail calls.invalid(
+    "Nothing was handed over. {collector} isn't named to collect that parcel for {owner}."
+  )
+}
+
 // The desk may read every label.
 pub fn label(db: State, _: Staff, parcel_id: Str) -> Label {
   stored = db.labels.get(parcel_id) else panic("a label is saved with each parcel")

@@ -33,6 +33,13 @@ pub fn details(given_name: Str, surname: Str, unit: Str) -> Details {
 
 pub const a_box = Description { carrier: :ups, shape: :box }
 
+pub const a_letter = Description {
+  carrier: :usps,
+  shape: :envelope,
+  tracking: "9400",
+  note: "Signed for",
+}
+
 // Logs a parcel in the cubby that's suggested for it, and returns its id.
 pub fn Building.deliver(self, owner_id: Str, description: Description = a_box) -> Text {
   plan = @desk.send(Server.deliveries.plan(owner_id))

@@ -58,7 +58,21 @@ export mutation name_neighbor(
     fail calls.invalid("Choose someone else who lives in the building.")
   }
 
-  for id in parcel_ids { set_neighbor(edit db, viewer, id, neighbor_id) }
+  spec before = db
+  for id in parcel_ids {
+    // Only neighbors have changed, and only on the viewer's own parcels.
+    invariant every other: Text {
+      if db.parcels.row(other) is some(now) {
+        before.parcels.row(other) is some(was)
+          and identical(now, Parcel { ..was, neighbor_id: now.neighbor_id })
+          and (was.owner_id == viewer.id or identical(now, was))
+      } else {
+        before.parcels.row(other) is none
+      }
+    }
+
+    set_neighbor(edit db, viewer, id, neighbor_id)
+  }
 }
 
 export mutation withdraw_neighbor(user: User, edit db: State, id: Text) {

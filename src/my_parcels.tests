@@ -1,17 +1,10 @@
 import test_tabs { css, open_tab }
 import server/scenarios { becomes_true, wait }
 import ./account { join_by_form, joined }
-import ./building { building, details, pick }
+import ./building { a_letter, building, details, pick }
 import ./main { play }
 
 with scenarios
-
-const a_letter = Description {
-  carrier: :usps,
-  shape: :envelope,
-  tracking: "9400",
-  note: "Signed for",
-}
 
 test "a resident joins, and sees just their own parcels" with test_tabs {
   play(() => {

@@ -8,6 +8,7 @@ import ./deliveries
 import ./desk
 import ./my_parcels
 import ./people
+import ./pickups
 import ./reset
 import ./residents
 import ./sample
@@ -28,6 +29,7 @@ pub fn add(edit router: backend.Router) {
   desk.add_routes(edit router)
   my_parcels.add_routes(edit router)
   people.add_routes(edit router)
+  pickups.add_routes(edit router)
   reset.add_routes(edit router)
   residents.add_routes(edit router)
   sample.add_routes(edit router)

@@ -10,6 +10,7 @@ import ./desk_screen
 import ./home_screen
 import ./my_parcels_screen
 import ./people_screen
+import ./pickup_screen
 import ./reset_screens
 import ./residents_screen
 import ./sign_in { SignInForm }

@@ -38,6 +38,7 @@ view DeliveryScreen() at "/delivery" in Shell {
   <title>"Log a delivery"</title>
   <h1>"Log a delivery"</h1>
   <div class="workbench">
+    // allow(unchecked-edit): This only adds a parcel, and the last carrier is just a default.
     <form
       class="card"
       on.submit={

@@ -1,15 +1,19 @@
 // The desk's first screen, with everything that's waiting.
 import icons { Icon }
+import router
 import widgets/dialog
 import ../../src/desk { Room }
+import ../../src/residents
 import ../../src/sample
 import ./layout { Shell }
 import ./parts { Empty }
+import ./resident_picker { ResidentPicker }
 import ./waiting_table { WaitingTable }
 
 view DeskScreen() at "/desk" in Shell {
   live room = await Server.desk.room()
   live parcels = await Server.desk.waiting()
+  live everyone = await Server.residents.names()
   live overdue_count = @parcels.count(parcel => parcel.is_overdue)
 
   <title>"Front desk"</title>
@@ -18,6 +22,16 @@ view DeskScreen() at "/desk" in Shell {
     <a class="button primary" href="/delivery"><Icon name={icons.package_plus}/>"Log a delivery"</a>
   </header>
   if @room.cubby_count == 0 or @room.resident_count == 0 { <GettingStarted room={@room}/> }
+  if not @everyone.is_empty() {
+    <div class="counter">
+      <Icon name={icons.concierge_bell}/>
+      <ResidentPicker
+        label="Who is picking up?"
+        among={@everyone}
+        on.choose={router.push("/desk/pickup/{value.id}")}
+      />
+    </div>
+  }
   <dl class="stats">
     <div><dt>"Parcels waiting"</dt><dd>{@parcels.size}</dd></div>
     <div><dt>"Free places in cubbies"</dt><dd>{@room.free_places}</dd></div>

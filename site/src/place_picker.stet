@@ -14,7 +14,8 @@ pub fn Choice.cubby_id(self, plan: Plan?) -> Text? {
 }
 
 pub fn label_on(cubbies: [WallCubby], cubby_id: Text?) -> Text? {
-  cubbies.first_where(cubby => cubby.id == cubby_id).map(cubby => Text(cubby.label))
+  found = try cubbies.first_where(cubby => cubby.id == cubby_id)
+  found.label
 }
 
 // Nothing can be chosen until there's a plan.

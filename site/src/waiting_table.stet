@@ -30,7 +30,7 @@ pub view WaitingTable(parcels: List<DeskParcel>) {
   <DataTable table={@table} label="Waiting parcels">
     view cell(parcel, field) {
       match field {
-        "owner.name" => <span class="who">{parcel.owner.name}</span>
+        "owner.name" => <a class="who" href="/desk/pickup/{parcel.owner.id}">{parcel.owner.name}</a>
         "place" => <PlaceTag place={parcel.place}/>
         "description.carrier" => <ParcelCell description={parcel.description}/>
         "arrived_at" => <span class={if parcel.is_overdue { "badge warning" }}>

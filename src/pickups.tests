@@ -1,0 +1,134 @@
+import tasks
+import test_tabs { BrowserTab, css }
+import server/scenarios { becomes_true, kill, start, wait }
+import ./account { joined }
+import ./building { a_box, a_letter, building, pick, shelves }
+import ./deliveries { Description }
+import ./main { play }
+import ./my_parcels
+
+with scenarios
+
+fn tick(tab: BrowserTab, title: Str) { tab.click(css(".tick b", text: title)) }
+
+test "the clerk sees every cubby to visit, and only what's ticked is released" with test_tabs {
+  play(() => {
+    b = building()
+    _ = b.desk.send(Server.deliveries.log(b.cy, none, Description { carrier: :dhl, shape: :tube }))
+    _ = b.desk.send(Server.deliveries.log(b.cy, b.a3, a_box))
+    (letter, _, _) = (b.deliver(b.ann, description: a_letter), b.deliver(b.ann), b.deliver(b.bo))
+    joined("ann").send(Server.my_parcels.name_neighbor([letter], b.cy))
+
+    tab = b.desk.open_tab("/")
+    pick(tab, "Who is picking up?", "cy")
+    expect tab.texts(css(".stop .place")) == ["A1", "A3", "Behind the desk"]
+    expect tab.texts(css(".visit .cubby-label")) == ["A1", "A3"]
+    expect tab.texts(css(".tick b")) == ["USPS envelope", "UPS box", "DHL tube"]
+    expect tab.texts(css(".tick .badge")) == ["On behalf of Ann Lee, 1A"]
+    expect tab.is_disabled("Hand over 0 of 3")
+
+    for title in ["USPS envelope", "UPS box", "DHL tube", "UPS box"] { tick(tab, title) }
+    tab.click("Hand over 2 of 3")
+    expect tab.is_visible("Handed 2 parcels to Cy Park.")
+    expect shelves(b) == ["A1: Ann Lee 1", "A2: Bo Lee 1", "A3: Cy Park 1"]
+
+    tick(tab, "UPS box")
+    tab.click("Hand over 1 of 1")
+    expect tab.address() == "/desk"
+  })
+}
+
+test "the clerk is stopped if the neighbor is withdrawn after a parcel is ticked" with test_tabs {
+  play(() => {
+    (b, ann) = (building(), joined("ann"))
+    (letter, _) = (b.deliver(b.ann, description: a_letter), b.deliver(b.cy))
+    ann.send(Server.my_parcels.name_neighbor([letter], b.cy))
+    tab = b.desk.open_tab("/desk/pickup/{b.cy}")
+    for title in ["USPS envelope", "UPS box"] { tick(tab, title) }
+
+    // The withdrawal comes before the clerk's press, or overtakes it.
+    if each(false, true) {
+      tab.set_network(:late_request(2s))
+      tab.click("Hand over 2 of 2")
+    }
+
+    ann.send(Server.my_parcels.withdraw_neighbor(letter))
+    expect becomes_true(15s, () => tab.is_visible("Don't hand over Ann Lee's USPS envelope."))
+    expect tab.is_disabled("Hand over 1 of 1") and shelves(b).size == 2
+    tab.click("I've kept it back")
+    tab.click("Hand over 1 of 1")
+    wait(5s)
+    expect shelves(b) == ["A1: Ann Lee 1"]
+  })
+}
+
+test "a hand-over whose reply is lost still counts, and raises no alarm" with test_tabs {
+  play(() => {
+    b = building()
+    _ = (b.deliver(b.ann), b.deliver(b.ann, description: a_letter))
+    tab = b.desk.open_tab("/desk/pickup/{b.ann}")
+    tick(tab, "UPS box")
+    tab.set_network(:lost_reply(1))
+    tab.click("Hand over 1 of 2")
+    expect becomes_true(45s, () => tab.is_visible("Handed 1 parcel to Ann Lee."))
+    expect tab.count(css(".keep-back")) == 0 and shelves(b) == ["A1: Ann Lee 1"]
+  })
+}
+
+test "a parcel goes only to the neighbor who is named now, and only once, even after a restart" {
+  play(() => {
+    (b, ann) = (building(), joined("ann"))
+    box = b.deliver(b.ann)
+    refusal = "Nothing was handed over. Bo Lee isn't named to collect that parcel for Ann Lee."
+    expect b.desk.send(Server.pickups.hand_over(b.bo, [box])) fails e and e.message == refusal
+    for neighbor in [b.bo, b.cy] { ann.send(Server.my_parcels.name_neighbor([box], neighbor)) }
+    expect b.desk.send(Server.pickups.hand_over(b.bo, [box])) fails e and e.message == refusal
+
+    b.desk.send(Server.pickups.hand_over(b.cy, [box]))
+    kill()
+    start([])
+    too_late = "Cy Park has already collected that parcel."
+    expect b.desk.send(Server.pickups.hand_over(each(b.ann, b.cy), [box])) fails e
+      and e.message == too_late
+    expect ann.send(Server.my_parcels.withdraw_neighbor(box)) fails e and e.message == too_late
+  })
+}
+
+test "if the owner and the neighbor are served at the same moment, just one gets the parcel" {
+  play(() => {
+    b = building()
+    box = b.deliver(b.ann)
+    joined("ann").send(Server.my_parcels.name_neighbor([box], b.cy))
+    simulate(only: [], () => {
+      collectors = [b.ann, b.cy, b.ann, b.cy]
+      replies =
+        tasks.map_index(4, i => b.desk.post_call(Server.pickups.hand_over(collectors[i], [box])))
+      expect replies.count(reply => reply.status() == 200) == 1
+    })
+  })
+}
+
+test "if a withdrawal races a pickup, just one of them succeeds" {
+  play(() => {
+    (b, ann) = (building(), joined("ann"))
+    box = b.deliver(b.ann)
+    ann.send(Server.my_parcels.name_neighbor([box], b.cy))
+    simulate(only: [], () => {
+      racers = [
+        (ann, Server.my_parcels.withdraw_neighbor(box)),
+        (b.desk, Server.pickups.hand_over(b.cy, [box])),
+      ]
+      won = tasks.map_index(2, i => racers[i].0.post_call(racers[i].1).status() == 200)
+      expect won[0] != won[1] and won[1] == shelves(b).is_empty()
+    })
+  })
+}
+
+test "a resident can't release their own parcel, or see the desk's list" {
+  play(() => {
+    (b, ann) = (building(), joined("ann"))
+    expect ann.send(Server.pickups.hand_over(b.ann, [b.deliver(b.ann)])) fails e
+      and e.kind is :forbidden
+    expect ann.send(Server.pickups.prepare(b.ann)) fails e and e.kind is :forbidden
+  })
+}
