@@ -40,3 +40,4 @@
 - The desk can move a waiting parcel, send it back to its carrier, or strike it out as logged by mistake. Only a move can be undone.
 - The sample building can't be unloaded. Its first resident gets the manager's email address, and the rest have none.
 - A pickup releases just the parcels that are ticked, and none of them if any may not go. If a ticked parcel drops off the list, the clerk has to say that they've kept it back before going on.
+- A resident sees the last 20 of their parcels to have left, but none that was logged by mistake. The desk's history has them all.

@@ -20,8 +20,17 @@ pub fn waiting(db: State, _: Staff) -> List<(Text, Parcel)> {
   db.parcels.all_by(it => it.owner).to_list()
 }
 
-pub fn waiting_parcel(db: State, _: Staff, id: Str) -> Parcel {
-  parcel = db.parcels.get(id) else fail calls.not_found(no_such_parcel)
+// Gives the latest first.
+pub fn departed_ids(db: State, _: Staff) -> List<Text> {
+  db.parcels.all_by(it => it.departed).reversed().keys()
+}
+
+pub fn any_parcel(db: State, _: Staff, id: Str) -> Parcel {
+  db.parcels.get(id) else fail calls.not_found(no_such_parcel)
+}
+
+pub fn waiting_parcel(db: State, staff: Staff, id: Str) -> Parcel {
+  parcel = any_parcel(db, staff, id)
   check_is_waiting(db, parcel)
   parcel
 }
@@ -78,6 +87,11 @@ pub fn neighbors(db: State, me: Viewer) -> List<(Text, Resident)> {
 
 pub fn own_waiting(db: State, me: Viewer) -> List<(Text, Parcel)> {
   db.parcels.all_with_key(it => it.owner, me.id).to_list()
+}
+
+// The last 20 of their parcels to have left, latest first.
+pub fn own_departed(db: State, me: Viewer) -> List<(Text, Parcel)> {
+  db.parcels.all_by(it => it.departed_by_owner).under(me.id).reversed().limit(20).to_list()
 }
 
 // The parcels that they've been named to collect.

@@ -120,8 +120,8 @@ fn set_up_users(name: Str) -> Customer {
     people: [user],
     staff: [copy admin, copy clerk],  // They may see every user's data.
     staff_only: [
-      "/_calls/cubbies/*", "/_calls/deliveries/*", "/_calls/desk/*", "/_calls/people/*",
-      "/_calls/pickups/*", "/_calls/residents/*", "/_calls/sample/*",
+      "/_calls/cubbies/*", "/_calls/deliveries/*", "/_calls/desk/*", "/_calls/history/*",
+      "/_calls/people/*", "/_calls/pickups/*", "/_calls/residents/*", "/_calls/sample/*",
     ],
     refused: [(signed_out, "/_calls/account/me"), (clerk, only_for_admins)],
     leavers: [(leaver, admin.new_call(Server.people.set_disabled(leaver_id, true)))],

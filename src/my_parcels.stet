@@ -3,6 +3,7 @@ import calls
 import server/backend { User }
 import ./access { Viewer }
 import ./deliveries { Description }
+import ./history { Exit }
 import ./residents { name_tag, NameTag }
 import ./rows { Parcel }
 import ./state { State }
@@ -17,7 +18,14 @@ pub data OwnParcel {
 // Someone else's parcel, which this resident has been named to collect.
 pub data Errand { key id: Text, owner: NameTag, arrived_at: Moment }
 
-pub data Overview { me: NameTag, waiting: List<OwnParcel>, errands: List<Errand> }
+pub data EarlierParcel { key id: Text, description: Description, exit: Exit }
+
+pub data Overview {
+  me: NameTag,
+  waiting: List<OwnParcel>,
+  errands: List<Errand>,
+  earlier: List<EarlierParcel>,
+}
 
 // This is none for someone who isn't in the directory.
 export query overview(user: User, db: State) -> Overview? {
@@ -30,16 +38,25 @@ export query overview(user: User, db: State) -> Overview? {
       owner: name_tag(db, parcel.owner_id),
       arrived_at: parcel.arrived_at,
     }),
+    earlier: access.own_departed(db, viewer).map(((id, parcel)) => EarlierParcel {
+      id,
+      description: describe(db, viewer, id),
+      exit: history.exit_of(db, parcel),
+    }),
   }
 }
 
 fn shown(db: State, viewer: Viewer, id: Str, parcel: Parcel) -> OwnParcel {
   OwnParcel {
     id,
-    description: Description(access.own_label(db, viewer, id) else panic("it's their own parcel")),
+    description: describe(db, viewer, id),
     arrived_at: parcel.arrived_at,
     neighbor: parcel.neighbor_id.map(neighbor_id => name_tag(db, neighbor_id)),
   }
+}
+
+fn describe(db: State, viewer: Viewer, id: Str) -> Description {
+  Description(access.own_label(db, viewer, id) else panic("a label belongs to its parcel's owner"))
 }
 
 export query neighbors(user: User, db: State) -> List<NameTag> {

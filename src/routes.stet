@@ -6,6 +6,7 @@ import ./account_mail
 import ./cubbies
 import ./deliveries
 import ./desk
+import ./history
 import ./my_parcels
 import ./people
 import ./pickups
@@ -27,6 +28,7 @@ pub fn add(edit router: backend.Router) {
   cubbies.add_routes(edit router)
   deliveries.add_routes(edit router)
   desk.add_routes(edit router)
+  history.add_routes(edit router)
   my_parcels.add_routes(edit router)
   people.add_routes(edit router)
   pickups.add_routes(edit router)

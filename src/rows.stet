@@ -82,11 +82,25 @@ pub data ParcelIndexes {
   cubby: store.Index<Text>,
   owner: store.Index<Text>,
   neighbor: store.Index<Text>,
+
+  // These two have those that have left, by when they did.
+  departed: store.Index<Moment>,
+  departed_by_owner: store.Index<(Text, Moment)>,
 }
 
 pub ParcelIndexes is store.Indexes<Text, Parcel> {
   fn add_keys(edit self, _id: Text, parcel: Parcel) {
-    if not parcel.is_waiting() { return }
+    if parcel.departure is some(departure) {
+      @departed.add(departure.at)
+
+      // One that was logged by mistake may really be someone else's.
+      if departure.outcome is not :logged_by_mistake {
+        @departed_by_owner.add((parcel.owner_id, departure.at))
+      }
+
+      return
+    }
+
     @owner.add(parcel.owner_id)
     if parcel.cubby_id is some(id) { @cubby.add(id) }
     if parcel.neighbor_id is some(id) { @neighbor.add(id) }

@@ -7,6 +7,7 @@ import ./account_screen
 import ./cubbies_screen
 import ./delivery_screen
 import ./desk_screen
+import ./history_screen
 import ./home_screen
 import ./my_parcels_screen
 import ./people_screen

@@ -39,6 +39,7 @@ pub view Shell(children: view()) in Layout {
           <NavLink section="delivery" icon={icons.package_plus} label="Delivery"/>
           <NavLink section="cubbies" icon={icons.layout_grid} label="Cubbies"/>
           <NavLink section="residents" icon={icons.users} label="Residents"/>
+          <NavLink section="history" icon={icons.book_open} label="History"/>
         </nav>
       }
       <AccountMenu me={@me}/>

@@ -1,10 +1,11 @@
 // What's waiting for a resident, and what they've been asked to collect.
-import icons { Icon }
+import icons
+import locale
 import widgets/relative_time { RelativeTime }
-import ../../src/my_parcels { Errand, Overview, OwnParcel }
+import ../../src/my_parcels { EarlierParcel, Errand, Overview, OwnParcel }
 import ./layout { Shell }
 import ./neighbor_form { NameNeighbor }
-import ./parcel_text { ParcelText, ShapeIcon }
+import ./parcel_text { ExitStatus, ParcelText, ShapeIcon }
 import ./parts { Empty }
 import ./resident_picker { with_unit }
 
@@ -49,6 +50,7 @@ view MyParcels(overview: Overview) {
       </div>
     }
     if not overview.errands.is_empty() { <Errands errands={overview.errands}/> }
+    if not overview.earlier.is_empty() { <Earlier parcels={overview.earlier}/> }
   </div>
   if @naming_ids is some(ids) {
     <NameNeighbor parcel_ids={ids} on.close={@naming_ids = none}/>
@@ -101,6 +103,22 @@ view Errands(errands: [Errand]) {
             <b>"A parcel for {with_unit(errand.owner)}"</b>
             <small>"Arrived " <RelativeTime at={errand.arrived_at} is_past={true}/></small>
           </div>
+        </li>
+      }
+    </ul>
+  </section>
+}
+
+view Earlier(parcels: [EarlierParcel]) {
+  <section>
+    <h2>"Earlier parcels"</h2>
+    <ul class="list earlier">
+      for parcel in parcels {
+        <li>
+          <div>
+            {parcel_text.title(parcel.description)}<small>{locale.date_time(parcel.exit.at)}</small>
+          </div>
+          <ExitStatus exit={parcel.exit}/>
         </li>
       }
     </ul>

@@ -3,6 +3,8 @@ import icons { Icon }
 import widgets/relative_time { RelativeTime }
 import ../../share/parcel_kinds { Shape }
 import ../../src/deliveries { Description }
+import ../../src/history { Exit }
+import ./resident_picker { with_unit }
 
 pub fn title(description: Description) -> Text {
   parcel_kinds.summary(description.carrier, description.shape)
@@ -36,4 +38,15 @@ pub view ShapeIcon(shape: Shape) {
       :tube => <Icon name={icons.cylinder}/>
     }
   </span>
+}
+
+pub view ExitStatus(exit: Exit) {
+  match exit.ending {
+    :collected => <span class="status success">"Collected in person"</span>
+    :collected_by(neighbor) => <span class="status primary">
+      "Collected by {with_unit(neighbor)}"
+    </span>
+    :sent_back => <span class="status warning">"Sent back"</span>
+    :logged_by_mistake => <span class="status">"Logged by mistake"</span>
+  }
 }

@@ -1,0 +1,51 @@
+// The desk's record of who took each parcel, and when.
+import locale
+import extra/data_table { DataTable, Query }
+import ../../src/history
+import ./layout { Shell }
+import ./parcel_text { ExitStatus, ParcelCell }
+import ./resident_picker { with_unit }
+
+view HistoryScreen(
+  edit search: Text = "",
+  edit page: Int = 1,
+  edit page_size: Int = 25,
+) at "/history" in Shell {
+  live found =
+    await Server.history.list(Query { search: @search, page: @page, page_size: @page_size })
+  live query = Query { search: @search, page: @page, page_size: @page_size }
+  live columns = [
+    data_table.column("owner", "For", sortable: false),
+    data_table.column("parcel", "Parcel", sortable: false, cell_class: "wrap"),
+    data_table.column("arrived", "Arrived", sortable: false),
+    data_table.column("left", "Left", sortable: false),
+    data_table.column("ending", "What happened", sortable: false),
+    data_table.column("clerk", "Signed out by", sortable: false),
+  ]
+  live table = data_table.table(
+    @found.rows,
+    entry => entry.id,
+    @columns,
+    @query,
+    server_total: @found.total,
+    is_loading: @found.query != @query,
+    on.query: (@search, @page, @page_size) = (value.search, value.page, value.page_size),
+  )
+
+  <title>"History"</title>
+  <header>
+    <hgroup><h1>"History"</h1><p>"Every parcel that has left the room, latest first."</p></hgroup>
+  </header>
+  <DataTable table={@table} label="History" empty="No parcel has left the room yet.">
+    view cell(entry, field) {
+      match field {
+        "owner" => <span class="who">{with_unit(entry.owner)}</span>
+        "parcel" => <ParcelCell description={entry.description}/>
+        "arrived" => "{locale.moment_date(entry.arrived_at)}"
+        "left" => "{locale.date_time(entry.exit.at)}"
+        "ending" => <ExitStatus exit={entry.exit}/>
+        else => "{entry.clerk}"
+      }
+    }
+  </DataTable>
+}
