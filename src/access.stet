@@ -16,6 +16,10 @@ pub fn resident(db: State, _: Staff, id: Str) -> Resident {
 
 pub fn residents(db: State, _: Staff) -> List<(Text, Resident)> { db.residents.all().to_list() }
 
+pub fn current_residents(db: State, staff: Staff) -> List<(Text, Resident)> {
+  residents(db, staff).filter(((_, it)) => not it.has_moved_out)
+}
+
 pub fn waiting(db: State, _: Staff) -> List<(Text, Parcel)> {
   db.parcels.all_by(it => it.owner).to_list()
 }
@@ -82,7 +86,7 @@ pub fn viewer(db: State, user: User) -> Viewer {
 }
 
 pub fn neighbors(db: State, me: Viewer) -> List<(Text, Resident)> {
-  db.residents.all().to_list().filter(((id, _)) => id != me.id)
+  db.residents.all().to_list().filter(((id, it)) => id != me.id and not it.has_moved_out)
 }
 
 pub fn own_waiting(db: State, me: Viewer) -> List<(Text, Parcel)> {

@@ -33,7 +33,7 @@ export query plan(staff: Staff, db: State, owner_id: Text?) -> Plan {
   Plan {
     suggested_id: suggesting.suggest(db, resident_id),
     fits: Map.of(db.cubbies.all().keys(), id => (id, suggesting.fit(db, id, resident_id))),
-    look_alikes: residents.name_tags(access.residents(db, staff)).filter(
+    look_alikes: residents.name_tags(access.current_residents(db, staff)).filter(
       other => other.id != resident_id and suggesting.look_alike(db, other.id, resident_id)
     ),
   }
@@ -49,7 +49,9 @@ export mutation log(
   cubby_id: Text?,
   description: Description,
 ) -> Text {
-  _ = access.resident(db, staff, resident_id)
+  owner = access.resident(db, staff, resident_id)
+  if owner.has_moved_out { fail calls.invalid("{owner.name()} has moved out.") }
+
   id = tx.new_id()
   add_parcel(edit db, id, resident_id, cubby_id, description, tx.now)
   id

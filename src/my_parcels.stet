@@ -4,6 +4,7 @@ import server/backend { User }
 import ./access { Viewer }
 import ./deliveries { Description }
 import ./history { Exit }
+import ./parcel_changes
 import ./residents { name_tag, NameTag }
 import ./rows { Parcel }
 import ./state { State }
@@ -77,15 +78,10 @@ export mutation name_neighbor(
 
   spec before = db
   for id in parcel_ids {
-    // Only neighbors have changed, and only on the viewer's own parcels.
+    invariant parcel_changes.only_neighbors_differ(before, db)
     invariant every other: Text {
-      if db.parcels.row(other) is some(now) {
-        before.parcels.row(other) is some(was)
-          and identical(now, Parcel { ..was, neighbor_id: now.neighbor_id })
-          and (was.owner_id == viewer.id or identical(now, was))
-      } else {
-        before.parcels.row(other) is none
-      }
+      before.parcels.row(other)?.owner_id == viewer.id
+        or identical(db.parcels.row(other), before.parcels.row(other))
     }
 
     set_neighbor(edit db, viewer, id, neighbor_id)

@@ -2,6 +2,7 @@
 // `now` is none for one that's being removed. `by` is the resident who is making the change, if
 // any.
 import ./rows { Parcel }
+import ./state { State }
 
 pub fn keeps_owner(was: Parcel?, now: Parcel?) -> Bool {
   was is none or was?.owner_id == now?.owner_id
@@ -22,4 +23,16 @@ pub fn only_changes_own_neighbor(was: Parcel?, now: Parcel?, by: Text?) -> Bool 
   was is some(parcel)
     and by == parcel.owner_id
     and now == Parcel { ..parcel, neighbor_id: now?.neighbor_id }
+}
+
+// A loop that names or withdraws neighbors states this, so that a proof knows that nothing moved.
+pub spec fn only_neighbors_differ(before: State, after: State) -> Bool {
+  every id: Text {
+    if after.parcels.row(id) is some(now) {
+      before.parcels.row(id) is some(was)
+        and identical(now, Parcel { ..was, neighbor_id: now.neighbor_id })
+    } else {
+      before.parcels.row(id) is none
+    }
+  }
 }

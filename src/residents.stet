@@ -5,13 +5,16 @@ import fields
 import extra/text_order
 import server/backend { Staff, Tx }
 import ./access
+import ./parcel_changes
 import ./rows { GivenName, Resident, Surname, Unit }
 import ./shelving
 import ./state { State }
 
 pub data Details { given_name: GivenName, surname: Surname, unit: Unit, email: Email? = none }
 
-pub data Listing { key id: Text, name: Text, details: Details, has_account: Bool }
+pub type Status = has_account | no_account | moved_out
+
+pub data Listing { key id: Text, name: Text, details: Details, status: Status }
 
 pub Details is fields.Fields
 pub Listing is fields.Fields
@@ -38,7 +41,7 @@ pub fn name_tags(residents: [(Text, Resident)]) -> List<NameTag> {
 }
 
 export query names(staff: Staff, db: State) -> List<NameTag> {
-  name_tags(access.residents(db, staff))
+  name_tags(access.current_residents(db, staff))
 }
 
 // Gives everyone in the order of their surnames.
@@ -47,12 +50,17 @@ export query list(staff: Staff, db: State) -> List<Listing> {
     id,
     name: resident.name(),
     details: Details(resident),
-    has_account: resident.email is some(address)
-      and db.accounts.count_by(it => it.email, "{address}") > 0,
+    status: status_of(db, resident),
   })
 
   text_order.sort_by(edit listings, it => "{it.details.surname} {it.details.given_name}")
   listings
+}
+
+fn status_of(db: State, resident: Resident) -> Status {
+  if resident.has_moved_out { return :moved_out }
+  address = resident.email else return :no_account
+  if db.accounts.count_by(it => it.email, "{address}") > 0 { :has_account } else { :no_account }
 }
 
 export mutation add(_: Staff, edit db: State, edit tx: Tx, details: Details) -> Text {
@@ -67,8 +75,14 @@ export mutation update(staff: Staff, edit db: State, id: Text, change: Edit<Deta
   saved = access.resident(db, staff, id)
   details = change.over(Details(saved))
   check_email_is_free(db, id, details)
+
+  // The old address may have been a stranger's, so whoever was named from it can't be trusted.
+  if details.email != saved.email {
+    withdraw_neighbors(edit db, db.parcels.all_with_key(it => it.owner, id).keys())
+  }
+
   Details { given_name, surname, unit, email: address } = details
-  db.residents.put(id, Resident { given_name, surname, unit, email: address })
+  db.residents.put(id, Resident { ..saved, given_name, surname, unit, email: address })
   if shelving.cubby_shared_with_namesake(db, id) is some(cubby_id) {
     label = shelving.label_of(db, cubby_id)
     fail calls.invalid(
@@ -79,9 +93,35 @@ export mutation update(staff: Staff, edit db: State, id: Text, change: Edit<Deta
   details
 }
 
+// They stay in the directory for the history's sake, but get no parcels and collect none.
+export mutation move_out(staff: Staff, edit db: State, id: Text) {
+  saved = access.resident(db, staff, id)
+  if db.parcels.count_by(it => it.owner, id) > 0 {
+    fail calls.invalid("Hand over or send back what's waiting for {saved.name()} first.")
+  }
+
+  withdraw_neighbors(edit db, db.parcels.all_with_key(it => it.neighbor, id).keys())
+  db.residents.put(id, Resident { ..saved, has_moved_out: true })
+}
+
+export mutation move_back_in(staff: Staff, edit db: State, id: Text) {
+  saved = access.resident(db, staff, id)
+  check_email_is_free(db, id, Details(saved))
+  db.residents.put(id, Resident { ..saved, has_moved_out: false })
+}
+
+fn withdraw_neighbors(edit db: State, parcel_ids: [Text]) {
+  spec before = db
+  for id in parcel_ids {
+    invariant parcel_changes.only_neighbors_differ(before, db)
+
+    _ = db.parcels.update(id, parcel => { parcel.neighbor_id = none })
+  }
+}
+
 fn check_email_is_free(db: State, id: Str, details: Details) {
   address = details.email else return
   if db.residents.find(it => it.email, "{address}") is some((other_id, other)) and other_id != id {
-    fail calls.invalid("{other.name()} in {other.unit} already has that address.", field: "email")
+    fail calls.invalid("{other.name()} in {other.unit} already has {address}.", field: "email")
   }
 }

@@ -1,8 +1,10 @@
-import test_tabs { css }
+import test_tabs { BrowserTab, css }
 import server/scenarios
 import ./account { joined, signed_in }
 import ./building { building, details }
 import ./main { play }
+import ./my_parcels
+import ./pickups
 
 with scenarios
 
@@ -30,14 +32,67 @@ test "an account belongs to the resident who has its address" {
     (b, ann, stranger) = (building(), joined("ann"), joined("mal"))
     expect ann.send(Server.account.me()).is_resident
     expect not stranger.send(Server.account.me()).is_resident
-    expect b.desk.send(Server.residents.list()).map(it => it.has_account) == [true, false, false]
+    expect b.desk.send(Server.residents.list()).map(it => it.status)
+      == [:has_account, :no_account, :no_account]
   })
 }
 
 test "two residents can't share an address, however it's typed" {
   play(() => {
     expect building().desk.send(Server.residents.add(details("ANN", "Wu", "9Z"))) fails e
-      and e.message == "Ann Lee in 1A already has that address."
+      and e.message == "Ann Lee in 1A already has ann@example.com."
+  })
+}
+
+fn move_out_by_menu(tab: BrowserTab, who: Str) {
+  tab.click("Actions for {who}")
+  tab.click("Move out")
+  tab.click("Yes, moved out")
+}
+
+test "someone can move out once nothing is waiting for them, and can move back in" with test_tabs {
+  play(() => {
+    b = building()
+    _ = b.deliver(b.ann)
+    tab = b.desk.open_tab("/residents")
+    move_out_by_menu(tab, "Ann Lee, 1A")
+    expect tab.has_text(css("body"), "Hand over or send back what's waiting for Ann Lee first.")
+    move_out_by_menu(tab, "Cy Park, 3C")
+    expect tab.texts(css("tbody .status")) == ["No account", "No account", "Moved out"]
+    tab.click("Actions for Cy Park, 3C")
+    tab.click("Move back in")
+    expect not tab.is_visible("Moved out")
+  })
+}
+
+test "someone who has moved out can't get parcels, collect them, be named or see the building" {
+  play(() => {
+    (b, ann, cy) = (building(), joined("ann"), joined("cy"))
+    box = b.deliver(b.ann)
+    ann.send(Server.my_parcels.name_neighbor([box], b.cy))
+    b.desk.send(Server.residents.move_out(b.cy))
+
+    expect b.deliver(b.cy) fails e and e.message == "Cy Park has moved out."
+    expect b.desk.send(Server.pickups.hand_over(b.cy, [box])) fails e
+      and e.message.contains("isn't named")
+    expect ann.send(Server.my_parcels.name_neighbor([box], b.cy)) fails e and e.kind is :invalid
+    expect cy.send(Server.my_parcels.neighbors()) fails e and e.kind is :forbidden
+    expect b.desk.send(Server.residents.names()).map(it => it.name) == ["Ann Lee", "Bo Lee"]
+  })
+}
+
+test "correcting an address withdraws whoever was named from it, but correcting a unit doesn't" {
+  play(() => {
+    (b, ann, saved) = (building(), joined("ann"), details("Ann", "Lee", "1A"))
+    ann.send(Server.my_parcels.name_neighbor([b.deliver(b.ann)], b.cy))
+    upstairs = Details { ..saved, unit: "9A" }
+    _ = b.desk.send(Server.residents.update(b.ann, Edit.of(saved, upstairs)))
+    expect b.desk.send(Server.pickups.prepare(b.cy)).stops.size == 1
+
+    corrected = Details { ..upstairs, email: Email.read("ann.lee@example.com") }
+    _ = b.desk.send(Server.residents.update(b.ann, Edit.of(upstairs, corrected)))
+    expect b.desk.send(Server.pickups.prepare(b.cy)).stops.is_empty()
+    expect ann.send(Server.my_parcels.overview()) is none
   })
 }
 
@@ -45,6 +100,7 @@ test "a resident can't read or change the directory" {
   play(() => {
     (b, ann) = (building(), joined("ann"))
     change = Edit.of(details("Bo", "Lee", "2B"), details("Mal", "Lee", "2B"))
+    expect ann.send(Server.residents.move_out(b.bo)) fails e and e.kind is :forbidden
     expect ann.send(Server.residents.list()) fails e and e.kind is :forbidden
     expect ann.send(Server.residents.update(b.bo, change)) fails e and e.kind is :forbidden
   })

@@ -29,7 +29,13 @@ pub type Surname = Text
 pub type Unit = Text
   where not it.is_blank() and it.char_count() <= 12, "Enter a unit of up to 12 characters."
 
-pub data Resident { given_name: GivenName, surname: Surname, unit: Unit, email: Email? = none }
+pub data Resident {
+  given_name: GivenName,
+  surname: Surname,
+  unit: Unit,
+  email: Email? = none,
+  has_moved_out: Bool = false,
+}
 
 pub fn Resident.name(self) -> Text { Text("{@given_name.trim()} {@surname.trim()}".trim()) }
 
@@ -37,7 +43,9 @@ pub data ResidentIndexes { email: store.Index<Text> }
 
 pub ResidentIndexes is store.Indexes<Text, Resident> {
   fn add_keys(edit self, _id: Text, resident: Resident) {
-    if resident.email is some(address) { @email.add_unique("{address}") }
+    if not resident.has_moved_out and resident.email is some(address) {
+      @email.add_unique("{address}")
+    }
   }
 }
 

@@ -37,6 +37,13 @@ pub view EditResident(listing: Listing, on.close) {
     >
       <h2>"Edit {listing.name}"</h2>
       <ResidentFields details={edit @draft}/>
+      if listing.details.email is not none
+          and @draft.value() is some(typed)
+          and typed.email != listing.details.email {
+        <p class="alert warning">
+          "Changing the address withdraws any neighbors that they've named."
+        </p>
+      }
       <FormButtons accept="Save" on.cancel={on.close()}/>
     </form>
   </dialog.Dialog>

@@ -1,8 +1,9 @@
 // The directory of residents.
 import icons { Icon }
 import extra/data_table { DataTable }
+import widgets/dialog
 import widgets/menus
-import ../../src/residents { Listing }
+import ../../src/residents { Listing, Status }
 import ./layout { Shell }
 import ./parts { Empty, RowMenu }
 import ./resident_forms { AddResident, EditResident }
@@ -13,7 +14,7 @@ view ResidentsScreen() at "/residents" in Shell {
     data_table.column("details.surname", "Name", also_shows: ["name"]),
     data_table.column("details.unit", "Unit"),
     data_table.column("details.email", "Email"),
-    data_table.column("has_account", "Account"),
+    data_table.column("status", "Status"),
     data_table.actions_column("Actions"),
   ]
   live table = data_table.table(@listings, listing => listing.id, @columns)
@@ -36,9 +37,7 @@ view ResidentsScreen() at "/residents" in Shell {
       view cell(listing, field) {
         match field {
           "details.surname" => <span class="who">{listing.name}</span>
-          "has_account" => if listing.has_account {
-            <span class="status success">"Has an account"</span>
-          }
+          "status" => <StatusDot status={listing.status}/>
           "actions" => <ResidentMenu listing={listing} on.change={@editing_id = listing.id}/>
           else => "{@table.cell_text(listing, field)}"
         }
@@ -51,8 +50,37 @@ view ResidentsScreen() at "/residents" in Shell {
   }
 }
 
+view StatusDot(status: Status) {
+  match status {
+    :has_account => <span class="status success">"Has an account"</span>
+    :no_account => <span class="status muted">"No account"</span>
+    :moved_out => <span class="status warning">"Moved out"</span>
+  }
+}
+
 view ResidentMenu(listing: Listing, on.change) {
+  action move_out() {
+    skip if running
+
+    detail =
+      "They can't get parcels after that, and are withdrawn wherever a neighbor has named them."
+    if await dialog.confirm(
+      "Has {listing.name} moved out?",
+      detail: detail,
+      accept: "Yes, moved out",
+    ) {
+      await Server.residents.move_out(listing.id)
+    }
+  }
+
   <RowMenu about="{listing.name}, {listing.details.unit}">
     <menus.MenuItem on.click={on.change()}>"Edit"</menus.MenuItem>
+    if listing.status is :moved_out {
+      <menus.MenuItem on.click={Server.residents.move_back_in(listing.id)}>
+        "Move back in"
+      </menus.MenuItem>
+    } else {
+      <menus.MenuItem on.click={move_out()}>"Move out"</menus.MenuItem>
+    }
   </RowMenu>
 }
