@@ -5,6 +5,7 @@ import server/backend { Staff, Tx }
 import server/private_rows { Private }
 import ../share/parcel_kinds { Carrier, Shape }
 import ./access
+import ./parcel_mail
 import ./residents { NameTag }
 import ./rows { Label, Note, Parcel, Tracking }
 import ./shelving
@@ -54,6 +55,7 @@ export mutation log(
 
   id = tx.new_id()
   add_parcel(edit db, id, resident_id, cubby_id, description, tx.now)
+  parcel_mail.tell_of_arrival(edit tx, resident_id)
   id
 }
 

@@ -3,6 +3,7 @@ import fields
 import server/backend { Now, Staff, Tx }
 import ./access
 import ./deliveries { Description }
+import ./parcel_mail
 import ./residents { name_tag, NameTag }
 import ./rows { Departure, Outcome, Parcel }
 import ./sample
@@ -62,7 +63,9 @@ export mutation move(staff: Staff, edit db: State, id: Text, cubby_id: Text?) {
 }
 
 export mutation send_back(staff: Staff, edit db: State, edit tx: Tx, id: Text) {
-  db.parcels.put(id, departed(access.waiting_parcel(db, staff, id), tx, :sent_back))
+  parcel = access.waiting_parcel(db, staff, id)
+  db.parcels.put(id, departed(parcel, tx, :sent_back))
+  parcel_mail.tell_of_departure(edit tx, parcel.owner_id, id)
 }
 
 export mutation strike_out(staff: Staff, edit db: State, edit tx: Tx, id: Text) {

@@ -4,6 +4,7 @@ import extra/text_order
 import server/backend { Now, Staff, Tx }
 import ./access
 import ./desk { DeskParcel }
+import ./parcel_mail
 import ./residents { name_tag, NameTag }
 import ./state { State }
 
@@ -50,5 +51,8 @@ export mutation hand_over(
 
     parcel = access.parcel_to_release(db, staff, id, collector_id)
     db.parcels.put(id, desk.departed(parcel, tx, :released(collector_id)))
+    if collector_id != parcel.owner_id {
+      parcel_mail.tell_of_departure(edit tx, parcel.owner_id, id)
+    }
   }
 }

@@ -8,6 +8,7 @@ import ./deliveries
 import ./desk
 import ./history
 import ./my_parcels
+import ./parcel_mail
 import ./people
 import ./pickups
 import ./reset
@@ -38,6 +39,7 @@ pub fn add(edit router: backend.Router) {
   backend.add_sign_out(edit router, database)
   router.background(() => account_mail.send_codes(database))
   router.background(() => account_mail.send_links(database))
+  parcel_mail.add_senders(edit router)
 }
 
 // Says who sent each request.

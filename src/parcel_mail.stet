@@ -1,0 +1,89 @@
+// Tells residents by email what has happened to their parcels. A job holds only an id, and its
+// letter is written when it's sent, so it goes to their current address and is still true.
+import email { Email }
+import error
+import smtp
+import server/backend { Tx }
+import server/jobs
+import server/mail
+import ./mail_settings
+import ./state { database, State }
+
+// A clerk has this long to undo a mistake, or to log more for the same resident.
+const quiet_time = 2m
+
+// Each job has a resident's id.
+data Arrivals {}
+Arrivals is jobs.Queue { name = "arrivals" }
+
+// Each job has a parcel's id.
+data Departures {}
+Departures is jobs.Queue { name = "departures" }
+
+data Letter { to: Email, subject: Text, body: Text }
+
+pub fn tell_of_arrival(edit tx: Tx, owner_id: Str) {
+  Arrivals {}.remove_for(edit tx, owner_id)
+  Arrivals {}.add(edit tx, owner_id, Text(owner_id))
+}
+
+pub fn tell_of_departure(edit tx: Tx, owner_id: Str, parcel_id: Str) {
+  Departures {}.add(edit tx, owner_id, Text(parcel_id))
+}
+
+pub fn add_senders(edit router: backend.Router) {
+  router.background(() => Arrivals {}.run_calls(database, :one_peer, job => {
+    send(arrival_letter(database.state(), job.value, Clock.now()))
+  }))
+
+  router.background(() => Departures {}.run_calls(database, :one_peer, job => {
+    send(departure_letter(database.state(), job.value))
+  }))
+}
+
+fn arrival_letter(db: State, owner_id: Str, now: Moment) -> Letter? {
+  waiting = db.parcels.all_with_key(it => it.owner, owner_id).values()
+  latest = try waiting.map(parcel => parcel.arrived_at).max()
+  if now < latest + quiet_time { fail jobs.again_in(quiet_time) }
+
+  Letter {
+    to: try db.resident(owner_id).email,
+    subject: "You have {waiting.size.with_noun("parcel", "parcels")} at the front desk",
+    body: "You can come yourself, or name a neighbor to collect for you.",
+  }
+}
+
+fn departure_letter(db: State, parcel_id: Str) -> Letter? {
+  parcel = try db.parcels.get(parcel_id)
+  to = try db.resident(parcel.owner_id).email
+  match try parcel.departure?.outcome {
+    :released(id) => Letter {
+      to,
+      subject: "A neighbor has collected a parcel for you",
+      body: "{db.resident(id).name()} in {db.resident(id).unit} has it.",
+    }
+    :sent_back => Letter {
+      to,
+      subject: "A parcel of yours has been sent back",
+      body: "The front desk has returned it to the carrier.",
+    }
+    :logged_by_mistake => none
+  }
+}
+
+fn send(written: Letter?) {
+  letter = written else return
+  mailer = mail_settings.mailer()
+  address = smtp.Address.parse_international("{letter.to}")
+    else fail jobs.give_up(error.other("bad address"))
+  message = smtp.Mail {
+    sender: smtp.Mailbox { name: "The Package Room", address: mailer.sender },
+    to: [smtp.Mailbox { name: "", address }],
+    subject: letter.subject,
+    text: "{letter.subject}. {letter.body}\n\n{invitation}\n{mail_settings.site_url()}\n",
+  }
+
+  with mail.Transport = mailer.relay { jobs.require_sent(mail.try_send("", message)) }
+}
+
+const invitation = "To see your parcels, sign in or create an account with this email address:"

@@ -1,0 +1,47 @@
+import server/scenarios { Checkpoint, checkpoint, kill, last_as_reply, start, wait }
+import ./account { joined }
+import ./building { building }
+import ./desk
+import ./main { play }
+import ./my_parcels
+import ./pickups
+
+with scenarios
+
+// Returns the first line of the only mail to them.
+fn only_mail(since: Checkpoint, name: Str) -> Text {
+  sent = since.outgoing_calls("MAIL {name}@example.com")
+  expect sent.size == 1
+  Text(last_as_reply(sent).body.lines()[0])
+}
+
+test "parcels that arrive together make one mail, even across a crash, and an undone one makes none" {
+  play(() => {
+    (b, since) = (building(), checkpoint())
+    ids = [b.ann, b.bo, b.ann].map(owner => b.deliver(owner))
+    wait(1m)
+    b.desk.send(Server.desk.strike_out(ids[1]))
+    kill()
+    start([])
+    wait(5m)
+    expect only_mail(since, "ann").starts_with("You have 2 parcels at the front desk.")
+    expect since.outgoing_calls("MAIL bo@example.com").is_empty()
+  })
+}
+
+test "an owner is told if a neighbor collects or a parcel is sent back, but not of their own pickup" {
+  play(() => {
+    (b, ann) = (building(), joined("ann"))
+    ids = [b.ann, b.bo, b.cy].map(owner => b.deliver(owner))
+    ann.send(Server.my_parcels.name_neighbor([ids[0]], b.cy))
+    wait(5m)
+
+    since = checkpoint()
+    b.desk.send(Server.pickups.hand_over(b.cy, [ids[0], ids[2]]))
+    b.desk.send(Server.desk.send_back(ids[1]))
+    wait(1m)
+    expect only_mail(since, "ann").ends_with("Cy Park in 3C has it.")
+    expect only_mail(since, "bo").starts_with("A parcel of yours has been sent back.")
+    expect since.outgoing_calls("MAIL cy@example.com").is_empty()
+  })
+}
