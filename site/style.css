@@ -9,7 +9,13 @@
   --tape: light-dark(#efd9b4, #dcc193);
 }
 
+/* Signing in */
+.visitor { padding-block: min(10vh, 5rem) }
+.sign-in button { width: 100% }
 .sign-in { width: 100%; max-width: 24rem; margin-inline: auto }
+.welcome { display: grid; justify-items: center; gap: .5rem; padding: 1.75rem 1rem; border-radius: var(--radius); background: var(--wood); text-align: center }
+.welcome > * { margin: 0 }
+.welcome svg { width: 3rem; height: 3rem; stroke-width: 1.5 }
 .signed-out { visibility: hidden }
 .sign-in-again { width: 26rem; border: 0; background: none; box-shadow: none }
 .sign-in-again[open] { display: grid; gap: 1rem }
@@ -17,7 +23,9 @@
 .sign-in-again::backdrop { background: var(--background) }
 fieldset[name=code] { display: contents }
 
+/* Forms and tables */
 .field-row { display: grid; grid-template-columns: repeat(auto-fit, minmax(7rem, 1fr)); gap: 1rem }
+.short-form { max-width: 26rem }
 dialog.roomy { width: 52rem }
 .stats { margin-block: 1.5rem }
 .who { font-weight: 600 }

@@ -1,5 +1,6 @@
 // Signing in and joining. Either one loads the page afresh, at the same address.
 import calls
+import icons { Icon }
 import ../../share/joining { anyone_may_join }
 import ../../src/account
 import ./parts { Field }
@@ -8,8 +9,13 @@ pub view SignInForm() {
   var is_joining = false
 
   <div class="card stack sign-in">
-    <h1>"Welcome"</h1>
+    <div class="welcome">
+      <Icon name={icons.package}/>
+      <h1>"The Package Room"</h1>
+      <p>"See what's waiting for you at the front desk, or send a neighbor to fetch it."</p>
+    </div>
     if @is_joining {
+      <p class="muted">"Use the email address that the front desk has for you."</p>
       <JoinForm/>
     } else {
       <form on.submit={await Server.account.sign_in(form)}>
