@@ -44,3 +44,4 @@
 - Changing a resident's email address withdraws the neighbors that they've named, since the old address may have been a stranger's.
 - A resident can be moved out only when nothing is waiting for them. They then get no parcels, are withdrawn wherever they're named, and see nothing of the building.
 - A resident is emailed about two minutes after the last of their parcels is logged, if any is still waiting. They're also emailed when a neighbor collects one, or it's sent back. A named neighbor gets no email.
+- A pasted list of residents is added whole or not at all. Anyone whose name and unit are listed already is skipped, even if they've moved out.

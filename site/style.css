@@ -26,6 +26,7 @@ fieldset[name=code] { display: contents }
 /* Forms and tables */
 .field-row { display: grid; grid-template-columns: repeat(auto-fit, minmax(7rem, 1fr)); gap: 1rem }
 .short-form { max-width: 26rem }
+textarea.tall { min-height: 10rem; max-height: 45vh }
 dialog.roomy { width: 52rem }
 .stats { margin-block: 1.5rem }
 .who { font-weight: 600 }

@@ -2,10 +2,12 @@
 import calls { Edit }
 import email { Email }
 import fields
+import unicode
 import extra/text_order
 import server/backend { Staff, Tx }
 import ./access
 import ./parcel_changes
+import ./resident_list
 import ./rows { GivenName, Resident, Surname, Unit }
 import ./shelving
 import ./state { State }
@@ -65,10 +67,30 @@ fn status_of(db: State, resident: Resident) -> Status {
 
 export mutation add(_: Staff, edit db: State, edit tx: Tx, details: Details) -> Text {
   id = tx.new_id()
+  insert(edit db, id, details)
+  id
+}
+
+// Returns how many were added. It skips anyone whose name and unit are listed already, so that a
+// list can be pasted again once it has grown.
+export mutation add_list(staff: Staff, edit db: State, edit tx: Tx, text: Text) -> Int {
+  var listed = Set.of(access.residents(db, staff).map(((_, it)) => Details(it).identity()))
+  count_before = listed.size
+  for details in resident_list.parse(text) {
+    if listed.add(details.identity()) { insert(edit db, tx.new_id(), details) }
+  }
+
+  listed.size - count_before
+}
+
+fn Details.identity(self) -> (Text, Text, Text) {
+  (unicode.name_key(@given_name), unicode.name_key(@surname), unicode.name_key(@unit))
+}
+
+fn insert(edit db: State, id: Str, details: Details) {
   check_email_is_free(db, id, details)
   Details { given_name, surname, unit, email: address } = details
   db.residents.insert(id, Resident { given_name, surname, unit, email: address })
-  id
 }
 
 export mutation update(staff: Staff, edit db: State, id: Text, change: Edit<Details>) -> Details {

@@ -27,6 +27,21 @@ test "the desk adds a resident, and corrects their unit" with test_tabs {
   })
 }
 
+test "a pasted list is added whole or not at all, and repeats are skipped" with test_tabs {
+  play(() => {
+    (tab, field) = (building().desk.open_tab("/residents"), "Given name, surname, unit and email")
+    tab.click("Paste a list")
+    tab.type(field, "Di, Wu, 4D\nEd, Abe, 5E, bo@example.com")
+    tab.click("Add")
+    expect tab.has_text(css("body"), "Bo Lee in 2B already has bo@example.com.")
+
+    tab.type(field, "Di, Wu, 4D\nEd, Abe, 5E\nann, lee, 1a\nDi, Wu, 4D")
+    tab.click("Add")
+    expect tab.is_visible("Added 2 residents.")
+    expect tab.texts(css("tbody .who")) == ["Ed Abe", "Ann Lee", "Bo Lee", "Cy Park", "Di Wu"]
+  })
+}
+
 test "an account belongs to the resident who has its address" {
   play(() => {
     (b, ann, stranger) = (building(), joined("ann"), joined("mal"))

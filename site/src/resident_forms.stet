@@ -1,6 +1,7 @@
-// The forms that add a resident and edit one.
+// The forms that add residents and edit them.
 import editing { Draft }
 import widgets/dialog
+import widgets/toasts
 import ../../src/residents { Details, Listing }
 import ./parts { Field, FormButtons }
 
@@ -18,6 +19,34 @@ pub view AddResident(on.close) {
     >
       <h2>"New resident"</h2>
       <ResidentFields details={edit @draft}/>
+      <FormButtons accept="Add" on.cancel={on.close()}/>
+    </form>
+  </dialog.Dialog>
+}
+
+pub view PasteResidents(on.close) {
+  <dialog.Dialog class="roomy" aria-label="List of residents" on.close={on.close()}>
+    <form
+      on.submit={
+        count = await Server.residents.add_list(form)
+        toasts.show("Added {count.with_noun("resident", "residents")}.", kind: :success)
+        on.close()
+      }
+    >
+      <h2>"Add a list of residents"</h2>
+      <p class="muted">
+        "Paste rows from a spreadsheet without their headings, or type them with commas. Anyone who is listed already is skipped."
+      </p>
+      <label>
+        "Given name, surname, unit and email"
+        <textarea
+          class="tall"
+          name="text"
+          placeholder="Maya, Okafor, 4B, maya@example.com"
+          required
+          autofocus
+        ></textarea>
+      </label>
       <FormButtons accept="Add" on.cancel={on.close()}/>
     </form>
   </dialog.Dialog>

@@ -6,7 +6,7 @@ import widgets/menus
 import ../../src/residents { Listing, Status }
 import ./layout { Shell }
 import ./parts { Empty, RowMenu }
-import ./resident_forms { AddResident, EditResident }
+import ./resident_forms { AddResident, EditResident, PasteResidents }
 
 view ResidentsScreen() at "/residents" in Shell {
   live listings = await Server.residents.list()
@@ -19,11 +19,13 @@ view ResidentsScreen() at "/residents" in Shell {
   ]
   live table = data_table.table(@listings, listing => listing.id, @columns)
   var is_adding = false
+  var is_pasting = false
   var editing_id: Text? = none
 
   <title>"Residents"</title>
   <header>
     <h1>"Residents"</h1>
+    <button on.click={@is_pasting = true}>"Paste a list"</button>
     <button class="primary" on.click={@is_adding = true}>
       <Icon name={icons.plus}/>"Add a resident"
     </button>
@@ -45,6 +47,7 @@ view ResidentsScreen() at "/residents" in Shell {
     </DataTable>
   }
   if @is_adding { <AddResident on.close={@is_adding = false}/> }
+  if @is_pasting { <PasteResidents on.close={@is_pasting = false}/> }
   if @listings.first_where(listing => listing.id == @editing_id) is some(listing) {
     <EditResident listing={listing} on.close={@editing_id = none}/>
   }
