@@ -1,0 +1,100 @@
+#!/usr/bin/env node
+// Runs the built server for a tower of 1,000 residents and 100 cubbies, which is busy enough that
+// the wall fills up. It checks each suggestion and each pickup against its own record of the shelves.
+import assert from "node:assert/strict";
+import { spawn } from "node:child_process";
+import { once } from "node:events";
+import { mkdtempSync, rmSync } from "node:fs";
+import { tmpdir } from "node:os";
+import { join } from "node:path";
+import { setTimeout as sleep } from "node:timers/promises";
+
+const deliveryCount = Number(process.env.DELIVERIES ?? 700);
+const capacity = 4;
+const manager = { email: "manager@example.com", password: "a-long-password" };
+let cookie = "";
+
+async function call(name, args = {}) {
+  const reply = await fetch(`${process.env.URL}/_calls/${name}`, {
+    method: "POST",
+    headers: { "content-type": "application/json", cookie },
+    body: JSON.stringify(args),
+  });
+  const body = await reply.text();
+  assert.equal(reply.status, 200, `${name}: ${body}`);
+  cookie ||= reply.headers.getSetCookie().map((line) => line.split(";")[0]).join("; ");
+  return JSON.parse(body);
+}
+
+async function waitForServer() {
+  for (let tries = 0; tries < 300; tries++) {
+    if (await fetch(`${process.env.URL}/healthz`).then((reply) => reply.ok, () => false)) return;
+    await sleep(100);
+  }
+  assert.fail("the server didn't start");
+}
+
+async function setUp() {
+  await call("account/sign_in", manager);
+  for (const label of ["A", "B"]) await call("cubbies/add", { label, count: 50, capacity });
+  const surnames = ["Kim", "Lee", "Patel", "Garcia", "Smith", "Nguyen", "Okafor"];
+  const lines = Array.from({ length: 1000 }, (_, i) => `Resident ${i}, ${surnames[i % 7]}, ${i}`);
+  await call("residents/add_list", { text: lines.join("\n") });
+}
+
+async function deliver(shelves, owner) {
+  const isNamesake = (other) => other !== owner && other.details.surname === owner.details.surname;
+  const suitable = [...shelves.values()].filter((it) => it.length < capacity && !it.some(isNamesake));
+  const theirs = suitable.filter((it) => it.includes(owner));
+  const expected = theirs.length > 0 ? theirs : suitable;
+
+  const { suggested_id } = await call("deliveries/plan", { owner_id: owner.id });
+  const shelf = shelves.get(suggested_id);
+  assert.ok(shelf ? expected.includes(shelf) : expected.length === 0, "a suggestion is wrong");
+
+  const description = { carrier: "ups", shape: "box" };
+  await call("deliveries/log", { resident_id: owner.id, cubby_id: suggested_id, description });
+  shelf?.push(owner);
+  owner.waiting = (owner.waiting ?? 0) + 1;
+}
+
+async function collect(shelves, owner) {
+  const { stops } = await call("pickups/prepare", { collector_id: owner.id });
+  const parcel_ids = stops.flatMap((stop) => stop.parcels.map((parcel) => parcel.id));
+  assert.equal(parcel_ids.length, owner.waiting);
+
+  await call("pickups/hand_over", { collector_id: owner.id, parcel_ids });
+  for (const [id, shelf] of shelves) shelves.set(id, shelf.filter((other) => other !== owner));
+  owner.waiting = 0;
+}
+
+async function run() {
+  await waitForServer();
+  await setUp();
+  const residents = await call("residents/list");
+  const shelves = new Map((await call("cubbies/wall")).map((cubby) => [cubby.id, []]));
+
+  let seed = 1;
+  for (let i = 0; i < deliveryCount; i++) {
+    seed = (seed * 48271) % 2147483647;
+    const owner = residents[seed % residents.length];
+    await deliver(shelves, owner);
+    if (i % 5 === 0) await collect(shelves, owner);
+  }
+
+  const waiting = await call("desk/waiting");
+  const history = await call("history/list", { query: { search: "ups" } });
+  assert.equal(waiting.length + history.total, deliveryCount);
+}
+
+const data = mkdtempSync(join(tmpdir(), "package-room-"));
+const settings = { DATA: data, SMTP: "log", ADMIN_EMAIL: manager.email, ADMIN_PASSWORD: manager.password };
+const server = spawn(process.env.PROGRAM, { env: { ...process.env, ...settings }, stdio: "ignore", timeout: 300_000 });
+const exited = once(server, "exit");
+try {
+  await run();
+} finally {
+  server.kill();
+  await exited;
+  rmSync(data, { recursive: true });
+}
