@@ -72,7 +72,8 @@ button.cubby:enabled:hover { box-shadow: 0 0 0 2px var(--primary) }
 /* A resident's parcels */
 .reading-column { display: grid; gap: 1.75rem; width: 100%; max-width: 40rem; margin-inline: auto }
 .parcel-card { display: grid; grid-template-columns: auto minmax(0, 1fr); align-items: center; gap: .875rem }
-.parcel-card > footer { grid-column: 1 / -1; margin: 0; padding-top: .875rem; border-top: 1px dashed var(--border) }
+.parcel-card > *, .workbench .alert { margin: 0 }
+.parcel-card > .row { grid-column: 1 / -1; padding-top: .875rem; border-top: 1px dashed var(--border) }
 .parcel-card .status { white-space: normal }
 .parcel-text { display: grid; overflow-wrap: anywhere }
 .parcel-text b { font-size: 1rem }

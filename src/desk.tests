@@ -39,6 +39,8 @@ test "a clerk moves a parcel, and later sends it back" with test_tabs {
     tab = b.desk.open_tab("/")
     tab.click("Actions for Ann Lee's UPS box")
     tab.click("Move to another cubby")
+    tab.click("Move")
+    expect tab.has_text(css("dialog"), "It's there already. Choose another place.")
     tab.click(css(".cubby-label", text: "A3"))
     tab.click("Move")
     expect shelves(b) == ["A3: Ann Lee 1"] and tab.is_visible("Moved to A3.")

@@ -71,7 +71,7 @@ view ParcelCard(parcel: OwnParcel, on.name) {
   <article class="card parcel-card">
     <ShapeIcon shape={parcel.description.shape}/>
     <ParcelText description={parcel.description} arrived_at={parcel.arrived_at}/>
-    <footer class="row">
+    <div class="row">
       if parcel.neighbor is some(neighbor) {
         <span class="status success">
           "You or {neighbor.name} in {neighbor.unit} can collect it"
@@ -89,7 +89,7 @@ view ParcelCard(parcel: OwnParcel, on.name) {
           "Name a neighbor"
         </button>
       }
-    </footer>
+    </div>
   </article>
 }
 

@@ -3,14 +3,10 @@ import extra/data_table { DataTable }
 import widgets/dialog
 import widgets/menus
 import widgets/relative_time { RelativeTime }
-import widgets/toasts
-import ../../src/cubbies
-import ../../src/deliveries
 import ../../src/desk { DeskParcel }
+import ./move_form { MoveParcel }
 import ./parcel_text { ParcelCell }
-import ./parts { FormButtons, PlaceTag, RowMenu }
-import ./place_picker { Choice, PlacePicker }
-import ./resident_picker { with_unit }
+import ./parts { PlaceTag, RowMenu }
 
 pub view WaitingTable(parcels: List<DeskParcel>) {
   live columns = [
@@ -71,32 +67,4 @@ view ParcelMenu(parcel: DeskParcel, on.move) {
     <menus.MenuItem on.click={send_back()}>"Send back to the carrier"</menus.MenuItem>
     <menus.MenuItem on.click={strike_out()}>"Logged by mistake"</menus.MenuItem>
   </RowMenu>
-}
-
-view MoveParcel(parcel: DeskParcel, on.close) {
-  live wall = Server.cubbies.wall()
-  live plan = Server.deliveries.plan(parcel.owner.id)
-  var choice = Choice.suggested
-
-  <dialog.Dialog class="roomy" aria-label="Move a parcel" on.close={on.close()}>
-    if @wall is some(wall) and @plan is some(plan) {
-      <form
-        on.submit={
-          place = place_picker.label_on(wall, @choice.cubby_id(plan)) else "behind the desk"
-          await Server.desk.move(parcel.id, @choice.cubby_id(plan))
-          toasts.show("Moved to {place}.", kind: :success)
-          on.close()
-        }
-      >
-        <hgroup>
-          <h2>"Where is it going?"</h2>
-          <p>
-            "{parcel_text.title(parcel.description)} for {with_unit(parcel.owner)}, from {parcel.place else "behind the desk"}"
-          </p>
-        </hgroup>
-        <PlacePicker cubbies={wall} plan={plan} choice={edit @choice}/>
-        <FormButtons accept="Move" on.cancel={on.close()}/>
-      </form>
-    }
-  </dialog.Dialog>
 }

@@ -1,0 +1,43 @@
+// The form that moves a waiting parcel to another place.
+import calls
+import widgets/dialog
+import widgets/toasts
+import ../../src/cubbies
+import ../../src/deliveries
+import ../../src/desk { DeskParcel }
+import ./parcel_text
+import ./parts { FormButtons }
+import ./place_picker { Choice, PlacePicker }
+import ./resident_picker { with_unit }
+
+pub view MoveParcel(parcel: DeskParcel, on.close) {
+  live wall = Server.cubbies.wall()
+  live plan = Server.deliveries.plan(parcel.owner.id)
+  live about = "{parcel_text.title(parcel.description)} for {with_unit(parcel.owner)}"
+  var choice = Choice.suggested
+
+  fn move() {
+    cubby_id = @choice.cubby_id(@plan)
+    place = place_picker.label_on(@wall else [], cubby_id)
+    if place == parcel.place {
+      fail calls.invalid("It's there already. Choose another place.")
+    }
+
+    await Server.desk.move(parcel.id, cubby_id)
+    toasts.show("Moved to {place else "behind the desk"}.", kind: :success)
+    await on.close()
+  }
+
+  <dialog.Dialog class="roomy" aria-label="Move a parcel" on.close={on.close()}>
+    if @wall is some(wall) and @plan is some(plan) {
+      <form on.submit={await move()}>
+        <hgroup>
+          <h2>"Where is it going?"</h2>
+          <p>"{@about}, from {parcel.place else "behind the desk"}"</p>
+        </hgroup>
+        <PlacePicker cubbies={wall} plan={plan} choice={edit @choice}/>
+        <FormButtons accept="Move" on.cancel={on.close()}/>
+      </form>
+    }
+  </dialog.Dialog>
+}
