@@ -30,7 +30,7 @@
 - **A manager** is desk staff who can also give out roles, and load the sample building into an empty app.
 
 ## Other rules
-- An account belongs to the resident who has its email address, so no two residents may share one.
+- An account belongs to the resident who has its email address, so no two current residents may share one. An account's own address never changes.
 - No two cubbies have the same label, whatever its case. A row of cubbies that would repeat one is refused whole.
 - Surnames are the same if they differ only in case, accents, spaces or punctuation. They look alike if they start with the same four letters, are one letter apart, or share a word.
 - If no cubby with room has the resident's parcels, an empty one is suggested, then a shared one, and last one with a surname that looks alike. A tie goes to the one with the fewest parcels, and then to the first along the wall.

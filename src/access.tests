@@ -8,10 +8,10 @@ import ./building { a_box, building, details }
 import ./deliveries { Description }
 import ./main { play }
 import ./my_parcels
+import ./pickups
 import ./residents { Details }
 import ./sample
 import ./people { invited }
-import ./reset
 
 // This fails if a user can see or change what's another's, or use what's only for staff. It finds
 // each export by itself.
@@ -62,7 +62,8 @@ test "neither a neighbor nor a stranger can tell that a resident has a parcel" w
   set_time_limit(5m)
   two_worlds.run(play, worlds => {
     (b, outsiders) = (building(), [joined("bo"), joined("mal"), anonymous()])
-    logging = Server.deliveries.log(b.ann, b.a1, a_box)
+    outsiders[0].send(Server.my_parcels.name_neighbor([b.deliver(b.bo)], b.cy))
+    logging = Server.deliveries.log(b.ann, b.a2, a_box)
     _ = worlds.secretly(owner: joined("ann"), outsiders: outsiders, () => b.desk.post_call(logging))
     try_other_calls(outsiders)
   })
@@ -90,8 +91,7 @@ fn try_other_calls(outsiders: [TestClient]) {
   ann = details("Ann", "Lee", "1A")
   for outsider in outsiders {
     expect outsider.send(Server.residents.update("ann", Edit.of(ann, ann))) fails _
-    expect outsider.send(Server.my_parcels.name_neighbor(["box"], "ann")) fails _
-    expect outsider.send(Server.reset.set_password("a-guess", "a-password")) fails _
+    expect outsider.send(Server.residents.add_list("Di, Wu, 4D, wu@example.com")) fails _
     expect outsider.send(Server.sample.load()) fails _
   }
 }
@@ -115,6 +115,9 @@ fn set_up_users(name: Str) -> Customer {
   description = Description { ..a_box, note: "A present for {name}" }
   parcel_id = admin.send(Server.deliveries.log(resident_id, none, description))
   user.send(Server.my_parcels.name_neighbor([parcel_id], neighbor_id))
+  collected =
+    List.filled_by(2, _ => admin.send(Server.deliveries.log(resident_id, none, description)))
+  admin.send(Server.pickups.hand_over(resident_id, collected))
 
   Customer {
     people: [user],

@@ -1,5 +1,5 @@
-// Which cubbies a resident's parcel may go in. The rules and the exports both call these, so each
-// has a claim that says what it means in terms of the saved rows.
+// What's in each cubby. The rules and the exports both call these, so a slip here could fool both.
+// That's why each search has a claim that says what it means in terms of the saved rows.
 import ./rows { Parcel }
 import ./state { State }
 import ./surnames
@@ -51,10 +51,22 @@ pub fn has_namesake(db: State, cubby_id: Str, resident_id: Str) -> Bool {
 // Returns the id of a cubby that has parcels for both this resident and a namesake, if there is
 // one.
 pub fn cubby_shared_with_namesake(db: State, resident_id: Str) -> Text? {
-  own = db.parcels.all_with_key(it => it.owner, resident_id).values()
-  own.first_where(
-    parcel => parcel.cubby_id is some(id) and has_namesake(db, id, resident_id)
-  )?.cubby_id
+  claim if result is none {
+    every id: Text {
+      if db.parcels.row(id) is some(parcel)
+          and parcel.owner_id == resident_id
+          and parcel.occupied_cubby() is some(cubby_id) {
+        not has_namesake(db, cubby_id, resident_id)
+      }
+    }
+  }
+
+  for id in db.parcels.all_with_key(it => it.owner, resident_id).keys() {
+    cubby_id = db.parcels.get(id)?.cubby_id else continue
+    if has_namesake(db, cubby_id, resident_id) { return cubby_id }
+  }
+
+  none
 }
 
 // No two waiting parcels in any cubby belong to namesakes.

@@ -29,6 +29,15 @@ pub fn State.resident(self, id: Str) -> Resident {
 
 // Returns the id of the resident whose account this is. That's the one who has its email address.
 pub fn State.resident_id_of(self, user_id: Str) -> Text? {
+  // The rules and the exports both call this, so only this claim would notice a mistake in it.
+  claim if result is some(id) {
+    @residents.row(id) is some(resident)
+      and not resident.has_moved_out
+      and resident.email is some(listed)
+      and @accounts.row(user_id)?.email is some(own)
+      and "{listed}" == "{own}"
+  }
+
   address = try @accounts.get(user_id)?.email
   (try @residents.find(it => it.email, "{address}")).0
 }
@@ -60,6 +69,13 @@ pub State is saved_state.Stored {
 
     only_own_account = accounts.all_changes(before.accounts, (id, _, _) => id == tx.user_id)
     tx.guard_rule("only the desk can change someone else's account", is_desk or only_own_account)
+
+    // The address is what makes an account a resident's.
+    same_addresses = accounts.all_changes(before.accounts, (_, was, now) => {
+      was is none or now is none or was?.email == now?.email
+    })
+
+    tx.guard_rule("an account's address never changes", same_addresses)
 
     same_building = cubbies.all_changes(before.cubbies, (_, _, _) => false)
       and residents.all_changes(before.residents, (_, _, _) => false)

@@ -128,3 +128,9 @@ test "a label belongs to its parcel's owner, and never changes" {
   expect broken_by("clerk", db => db.labels.put("box", Private("ann", label))) == ""
   expect broken_by("clerk", db => db.labels.put(each("box", "bag"), Private("bo", label))) == rule
 }
+
+test "an account's address never changes" {
+  account = Account { name: "Bo", email: Email.read("ann@example.com") }
+  expect broken_by(each("bo", "clerk"), db => db.accounts.put("bo", account))
+    == "an account's address never changes"
+}
