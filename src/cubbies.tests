@@ -11,14 +11,21 @@ test "rows of cubbies are added, and listed in the order of the wall" with test_
   play(() => {
     tab = signed_in("admin").open_tab("/cubbies")
     expect tab.is_visible("No cubbies yet")
-    for (label, count) in [("B", "2"), ("A9", "2")] {
+    for (label, range) in [("B", "B1 to B2"), ("A9", "A9 to A10")] {
       tab.click("Add cubbies")
       tab.type("First label", label)
-      tab.type("How many", count)
+      tab.type("How many", "2")
+      expect tab.is_visible("This adds {range}, with room for 8 parcels.")
       tab.click("Add")
     }
 
     expect tab.texts(css(".cubby-label")) == ["A9", "A10", "B1", "B2"]
+    expect tab.count(css(".wall-row")) == 2
+
+    tab.click("Add cubbies")
+    tab.type("First label", "b2")
+    tab.click("Add")
+    expect tab.is_visible("There's already a cubby called B2.")
   })
 }
 

@@ -1,7 +1,8 @@
 import test_tabs { BrowserTab, css }
 import server/scenarios { becomes_true, wait }
-import ./building { a_box, building, details, pick, shelves }
-import ./deliveries
+import ./building { a_box, a_letter, building, details, pick, shelves }
+import ./deliveries { Description }
+import ./desk
 import ./main { play }
 import ./residents
 
@@ -35,6 +36,24 @@ test "a clerk logs a van's parcels, and is told where each one goes and why" {
   })
 }
 
+test "a label is saved as it's typed, and only its carrier carries over to the next" {
+  play(() => {
+    b = building()
+    tab = b.desk.open_tab("/delivery")
+    tab.type("Carrier", "USPS")
+    tab.type("Shape", "Envelope")
+    tab.type("Tracking number", "9400")
+    tab.type("Note to the resident", "Signed for")
+    for typed in ["ann", "cy"] {
+      pick(tab, "Who is it for?", typed)
+      tab.click("Log the parcel")
+    }
+
+    saved = b.desk.send(Server.desk.waiting()).map(parcel => parcel.description)
+    expect saved == [Description { carrier: :usps, shape: :box }, a_letter]
+  })
+}
+
 test "a clerk is warned of similar names, and can choose any cubby but a namesake's" {
   play(() => {
     b = building()
@@ -47,6 +66,7 @@ test "a clerk is warned of similar names, and can choose any cubby but a namesak
     expect tab.texts(css(".cubby[disabled] .cubby-label")) == ["A1"]
 
     tab.click(css(".cubby-label", text: "A2"))
+    expect tab.texts(css(".cubby[aria-pressed=true] .cubby-label")) == ["A2"]
     tab.click("Log the parcel")
     expect shelves(b) == ["A1: Bo Lee 1", "A2: Di Le 1, Ann Lee 1"]
 

@@ -52,6 +52,23 @@ test "a clerk moves a parcel, and later sends it back" with test_tabs {
   })
 }
 
+test "a clerk sees who is named for a parcel, and strikes it out" with test_tabs {
+  play(() => {
+    (b, ann) = (building(), joined("ann"))
+    ann.send(Server.my_parcels.name_neighbor([b.deliver(b.ann)], b.cy))
+    wait(2h)
+    tab = b.desk.open_tab("/")
+    expect tab.texts(css("tbody td"))[..6]
+      == ["Ann Lee", "1A", "A1", "UPS box", "2 hours ago", "Cy Park"]
+
+    tab.click("Actions for Ann Lee's UPS box")
+    tab.click("Logged by mistake")
+    tab.click("Strike out")
+    tab.click("History")
+    expect tab.texts(css("tbody .status")) == ["Logged by mistake"]
+  })
+}
+
 test "a clerk undoes a delivery that they've just logged for the wrong Lee" with test_tabs {
   play(() => {
     b = building()

@@ -51,6 +51,19 @@ test "a resident names a neighbor for everything, and then withdraws them from o
   })
 }
 
+test "a neighbor who is named for one parcel isn't named for the rest" with test_tabs {
+  play(() => {
+    b = building()
+    _ = (b.deliver(b.ann), b.deliver(b.ann, description: a_letter))
+    tab = joined("ann").open_tab("/")
+    tab.click("Name a neighbor for UPS box")
+    pick(tab, "Neighbor", "lee")
+    tab.click("Let them collect")
+    expect tab.texts(css(".parcel-card .status"))
+      == ["You or Bo Lee in 2B can collect it", "Only you can collect it"]
+  })
+}
+
 test "nobody but the owner can name or withdraw a neighbor, not even the one who is named" {
   play(() => {
     (b, ann, cy) = (building(), joined("ann"), joined("cy"))
