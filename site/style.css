@@ -10,7 +10,7 @@
 }
 
 /* Signing in */
-.visitor { padding-block: min(10vh, 5rem) }
+.visitor { max-width: 36rem; margin-inline: auto; padding: min(10vh, 5rem) 1rem }
 .sign-in button { width: 100% }
 .sign-in { width: 100%; max-width: 24rem; margin-inline: auto }
 .welcome { display: grid; justify-items: center; gap: .5rem; padding: 1.75rem 1rem; border-radius: var(--radius); background: var(--wood); text-align: center }

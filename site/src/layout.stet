@@ -21,7 +21,7 @@ pub view Layout(children: view()) {
 }
 
 // Goes around a short form that needs no account.
-pub view Plain(children: view()) in Layout { <main class="flow narrow visitor">children()</main> }
+pub view Plain(children: view()) in Layout { <main class="stack visitor">children()</main> }
 
 // Goes around the screens that need an account.
 pub view Shell(children: view()) in Layout {
