@@ -6,13 +6,14 @@
 - **What if no cubby will do?** Nothing is suggested, and the parcel is kept "behind the desk", which has no limit and may mix surnames. A clerk can also put a bulky parcel there.
 - **How does the clerk know who is at the desk?** By sight or by an ID. The app trusts the clerk to pick the right name.
 - **May residents see who lives in the building?** They need to, to name a neighbor, so any resident can look up every name and unit.
+- **How far is the desk trusted?** It keeps the directory, so a clerk could list their own address for a resident and then act as them. Nothing records that.
 
 ## Rules that always hold
 
 ### Parcels
 - A parcel is released once. After it has left the room, its record never changes.
 - A parcel is released only to its owner, or to the neighbor who is named for it at that moment.
-- Only a parcel's owner can name a neighbor for it. The desk can't.
+- Only a parcel's owner can name a neighbor for it, from their own account. Working at the desk gives no such right.
 - A parcel never changes owner, and is never erased from the log.
 
 ### Cubbies

@@ -49,8 +49,7 @@ pub const store_options: saved_state.Options = saved_state.Options {
   members: members.Options {
     token_transport: :cookie,
     names: :confirmed_emails,
-    // So that an admin who leaves can be removed by another. Any admin can then demote or disable
-    // the rest, so say that in your README.
+    // So that an admin who leaves can be removed by another.
     top_role: Role.admin.rank(),
   },
 }
@@ -60,8 +59,8 @@ pub State is saved_state.Stored {
   keeps_jobs = true
   staff_role = Role.staff.rank()  // The lowest rank for an export that takes `Staff`.
 
-  // These run after every change, and one that breaks a rule isn't saved. They're also proved for
-  // every mutation, including any that's added later.
+  // These run after every change, and one that breaks a rule isn't saved. Those that say
+  // `keeps_rule` are also proved for every mutation, including any that's added later.
   fn rules(before: State, after: State, edit tx: saved_state.Tx) {
     State { accounts, residents, cubbies, parcels, labels } = after
     is_desk = tx.role >= Role.staff.rank()
@@ -88,7 +87,7 @@ pub State is saved_state.Stored {
     proved require kept_once
 
     same_owners =
-      parcels.all_changes(before.parcels, (_, was, now) => { parcel_changes.keeps_owner(was, now) })
+      parcels.all_changes(before.parcels, (_, was, now) => parcel_changes.keeps_owner(was, now))
     kept_owners = tx.keeps_rule("a parcel never changes owner, and is never erased", same_owners)
     proved require kept_owners
 
