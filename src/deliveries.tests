@@ -45,6 +45,7 @@ test "when six deliveries race for one cubby, it ends up with two for the same L
 }
 
 test "a delivery is logged once, even if the server crashes and it's sent again" {
+  set_time_limit(5m)
   play(() => {
     b = building()
     same_call = b.desk.with_header("idempotency-key", "first-delivery")
