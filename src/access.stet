@@ -39,6 +39,13 @@ pub fn waiting_parcel(db: State, staff: Staff, id: Str) -> Parcel {
   parcel
 }
 
+// What the brief says that a resident may take from the desk.
+pub spec fn may_collect(db: State, collector_id: Str, parcel_id: Str) -> Bool {
+  db.parcels.row(parcel_id) is some(saved)
+    and saved.departure is none
+    and (saved.owner_id == collector_id or saved.neighbor_id == collector_id)
+}
+
 // A resident's own waiting parcels, and those that they've been named for.
 pub fn collectable(db: State, _: Staff, collector_id: Str) -> List<(Text, Parcel)> {
   collector = Viewer { id: collector_id }
@@ -47,10 +54,7 @@ pub fn collectable(db: State, _: Staff, collector_id: Str) -> List<(Text, Parcel
 
 pub fn parcel_to_release(db: State, staff: Staff, id: Str, collector_id: Str) -> Parcel {
   // The rules would all hold if every pickup were refused, so this says exactly when one isn't.
-  claim succeeds
-    == (db.parcels.row(id) is some(saved)
-      and saved.departure is none
-      and (saved.owner_id == collector_id or saved.neighbor_id == collector_id))
+  claim succeeds == may_collect(db, collector_id, id)
 
   parcel = waiting_parcel(db, staff, id)
   if parcel.owner_id == collector_id or parcel.neighbor_id == collector_id { return parcel }

@@ -6,6 +6,7 @@ import ./access
 import ./desk { DeskParcel }
 import ./parcel_mail
 import ./residents { name_tag, NameTag }
+import ./rows { Departure, Parcel }
 import ./state { State }
 
 // Somewhere that the clerk has to go. `place` is a cubby's label, or none for behind the desk.
@@ -36,23 +37,54 @@ export mutation hand_over(
   collector_id: Text,
   parcel_ids: List<Text>,
 ) {
+  // It's refused only if nothing is ticked, or a parcel is ticked twice or may not go.
+  claim succeeds
+    == (not parcel_ids.is_empty() and every i in 0..parcel_ids.size {
+      access.may_collect(old db, collector_id, parcel_ids[i])
+        and not parcel_ids[..i].has(parcel_ids[i])
+    })
+
+  // The rules would let it record the owner when the neighbor came, or release more than was
+  // ticked.
+  claim if succeeds {
+    are_released(old db, db, parcel_ids, collector_id, old tx.now, old tx.user_id)
+  }
+
   if parcel_ids.is_empty() {
     fail calls.invalid("Tick the parcels that you're handing over.")
   }
 
   spec before = db
-  for id in parcel_ids {
-    // A parcel that's still waiting is untouched, so its neighbor is the one named at the start.
-    invariant every other: Text {
-      if db.parcels.row(other)?.is_waiting() == true {
-        identical(db.parcels.row(other), before.parcels.row(other))
-      }
-    }
+  for done, id in parcel_ids {
+    invariant are_released(before, db, parcel_ids[..done], collector_id, tx.now, tx.user_id)
 
     parcel = access.parcel_to_release(db, staff, id, collector_id)
     db.parcels.put(id, desk.departed(parcel, tx, :released(collector_id)))
     if collector_id != parcel.owner_id {
       parcel_mail.tell_of_departure(edit tx, parcel.owner_id, id)
+    }
+  }
+}
+
+// These parcels now say who took them, when, and from which clerk. No parcel differs in any other
+// way.
+spec fn are_released(
+  before: State,
+  after: State,
+  ids: [Text],
+  collector_id: Text,
+  at: Moment,
+  clerk_id: Text,
+) -> Bool {
+  every id: Text {
+    if ids.has(id) {
+      before.parcels.row(id) is some(was)
+        and after.parcels.row(id) == Parcel {
+          ..was,
+          departure: Departure { outcome: :released(collector_id), at, clerk_id },
+        }
+    } else {
+      identical(after.parcels.row(id), before.parcels.row(id))
     }
   }
 }
