@@ -4,7 +4,6 @@ import server/backend { User }
 import ./access { Viewer }
 import ./deliveries { Description }
 import ./history { Exit }
-import ./parcel_changes
 import ./residents { name_tag, NameTag }
 import ./rows { Parcel }
 import ./state { State }
@@ -71,28 +70,52 @@ export mutation name_neighbor(
   parcel_ids: List<Text>,
   neighbor_id: Text,
 ) {
+  claim succeeds
+    == ((old db).resident_id_of(user.id) is some(me)
+      and neighbor_id != me
+      and (old db).residents.row(neighbor_id)?.has_moved_out == false
+      and every id in parcel_ids { is_waiting_for(old db, id, me) })
+  claim if succeeds { are_named(old db, db, parcel_ids, neighbor_id) }
+
   viewer = access.viewer(db, user)
   if not access.neighbors(db, viewer).any(((id, _)) => id == neighbor_id) {
     fail calls.invalid("Choose someone else who lives in the building.")
   }
 
   spec before = db
-  for id in parcel_ids {
-    invariant parcel_changes.only_neighbors_differ(before, db)
-    invariant every other: Text {
-      before.parcels.row(other)?.owner_id == viewer.id
-        or identical(db.parcels.row(other), before.parcels.row(other))
-    }
+  for done, id in parcel_ids {
+    invariant are_named(before, db, parcel_ids[..done], neighbor_id)
 
     set_neighbor(edit db, viewer, id, neighbor_id)
   }
 }
 
 export mutation withdraw_neighbor(user: User, edit db: State, id: Text) {
+  claim succeeds
+    == ((old db).resident_id_of(user.id) is some(me) and is_waiting_for(old db, id, me))
+  claim if succeeds { are_named(old db, db, [id], none) }
+
   set_neighbor(edit db, access.viewer(db, user), id, none)
 }
 
 fn set_neighbor(edit db: State, viewer: Viewer, id: Str, neighbor_id: Text?) {
   parcel = access.own_waiting_parcel(db, viewer, id)
   db.parcels.put(id, Parcel { ..parcel, neighbor_id })
+}
+
+spec fn is_waiting_for(db: State, parcel_id: Str, owner_id: Str) -> Bool {
+  db.parcels.row(parcel_id) is some(parcel)
+    and parcel.departure is none
+    and parcel.owner_id == owner_id
+}
+
+// These parcels now have this neighbor, or nobody. No parcel differs in any other way.
+spec fn are_named(before: State, after: State, ids: [Text], neighbor_id: Text?) -> Bool {
+  every id: Text {
+    if ids.has(id) {
+      before.parcels.row(id) is some(was) and after.parcels.row(id) == Parcel { ..was, neighbor_id }
+    } else {
+      identical(after.parcels.row(id), before.parcels.row(id))
+    }
+  }
 }

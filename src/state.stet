@@ -29,13 +29,21 @@ pub fn State.resident(self, id: Str) -> Resident {
 
 // Returns the id of the resident whose account this is. That's the one who has its email address.
 pub fn State.resident_id_of(self, user_id: Str) -> Text? {
-  // The rules and the exports both call this, so only this claim would notice a mistake in it.
+  // The rules and the exports both call this, so only these claims would notice a mistake in it.
   claim if result is some(id) {
     @residents.row(id) is some(resident)
       and not resident.has_moved_out
       and resident.email is some(listed)
       and @accounts.row(user_id)?.email is some(own)
       and "{listed}" == "{own}"
+  }
+
+  claim if result is none and @accounts.row(user_id)?.email is some(own) {
+    every id: Text {
+      if @residents.row(id) is some(resident) and resident.email is some(listed) {
+        resident.has_moved_out or "{listed}" != "{own}"
+      }
+    }
   }
 
   address = try @accounts.get(user_id)?.email
