@@ -17,16 +17,74 @@ pub data Pickup { collector: NameTag, stops: List<Stop> }
 // Gives all that this resident may collect, in the order of the wall, and last what's behind the
 // desk.
 export query prepare(staff: Staff, db: State, now: Now, collector_id: Text) -> Pickup {
-  _ = access.resident(db, staff, collector_id)
-  var by_place = Map<Text?, List<DeskParcel>>()
-  for (id, parcel) in access.collectable(db, staff, collector_id) {
-    shown = desk.shown(db, staff, now, id, parcel)
-    by_place.get_or_insert(shown.place, []).push(shown)
+  claim succeeds == (db.residents.row(collector_id) is not none)
+  claim if succeeds { result.collector.id == collector_id }
+
+  // It lists all that they may take, and nothing else. Each parcel is under its own cubby.
+  claim if succeeds {
+    every id: Text {
+      if access.may_collect(db, collector_id, id) {
+        any stop in result.stops {
+          any it in stop.parcels { it.id == id }
+        }
+      }
+    }
   }
 
-  var stops = by_place.map((place, parcels) => Stop { place, parcels })
+  claim if succeeds {
+    every stop in result.stops {
+      every it in stop.parcels {
+        access.may_collect(db, collector_id, it.id) and is_kept_at(db, it.id, stop.place)
+      }
+    }
+  }
+
+  // The clerk is never sent anywhere for nothing, or twice.
+  claim if succeeds {
+    every stop in result.stops { not stop.parcels.is_empty() }
+  }
+
+  claim if succeeds { result.stops.all_distinct(stop => stop.place) }
+
+  _ = access.resident(db, staff, collector_id)
+  parcels = access.collectable(db, staff, collector_id)
+    .map(((id, parcel)) => desk.shown(db, staff, now, id, parcel))
+  Pickup { collector: name_tag(db, collector_id), stops: stops_for(parcels) }
+}
+
+fn stops_for(parcels: [DeskParcel]) -> List<Stop> {
+  claim every parcel in parcels {
+    any stop in result { stop.parcels.has(parcel) }
+  }
+
+  claim every stop in result {
+    not stop.parcels.is_empty()
+      and every it in stop.parcels { parcels.has(it) and it.place == stop.place }
+  }
+
+  claim result.all_distinct(stop => stop.place)
+
+  var by_place = Map<Text?, List<DeskParcel>>()
+  for done, parcel in parcels {
+    invariant every it in parcels[..done] {
+      by_place.get(it.place) is some(group) and group.has(it)
+    }
+
+    invariant every place, group in by_place {
+      not group.is_empty() and every it in group { parcels.has(it) and it.place == place }
+    }
+
+    by_place.get_or_insert(parcel.place, []).push(parcel)
+  }
+
+  var stops = by_place.map((place, group) => Stop { place, parcels: group })
   stops.sort_by(stop => (stop.place is none, text_order.sort_key(stop.place else "")))
-  Pickup { collector: name_tag(db, collector_id), stops }
+  stops
+}
+
+spec fn is_kept_at(db: State, parcel_id: Str, place: Text?) -> Bool {
+  cubby_id = db.parcels.row(parcel_id)?.cubby_id else return place is none
+  if db.cubbies.row(cubby_id) is some(cubby) { place == cubby.label }
 }
 
 // Releases all of these parcels, or none if any of them may not go.
