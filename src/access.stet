@@ -48,8 +48,15 @@ pub spec fn may_collect(db: State, collector_id: Str, parcel_id: Str) -> Bool {
 
 // A resident's own waiting parcels, and those that they've been named for.
 pub fn collectable(db: State, _: Staff, collector_id: Str) -> List<(Text, Parcel)> {
-  claim every it in result { may_collect(db, collector_id, it.0) and db.parcels.row(it.0) == it.1 }
-  claim every id: Text { if may_collect(db, collector_id, id) { any it in result { it.0 == id } } }
+  claim every it in result {
+    may_collect(db, collector_id, it.0) and db.parcels.row(it.0) == it.1
+  }
+
+  claim every id: Text {
+    if may_collect(db, collector_id, id) {
+      any it in result { it.0 == id }
+    }
+  }
 
   collector = Viewer { id: collector_id }
   own_waiting(db, collector) + errands(db, collector)

@@ -76,6 +76,8 @@ pub fn add_parcel(
 }
 
 pub fn check_suits(db: State, cubby_id: Str, resident_id: Str) {
+  claim succeeds == suggesting.will_do(db, cubby_id, resident_id)
+
   cubby =
     db.cubbies.get(cubby_id) else fail calls.invalid("That cubby has been removed. Choose another.")
   if shelving.has_namesake(db, cubby_id, resident_id) {

@@ -7,6 +7,7 @@ import ./history { Exit }
 import ./residents { name_tag, NameTag }
 import ./rows { Parcel }
 import ./state { State }
+import ./parcel_changes
 
 pub data OwnParcel {
   key id: Text,
@@ -75,7 +76,9 @@ export mutation name_neighbor(
       and neighbor_id != me
       and (old db).residents.row(neighbor_id)?.has_moved_out == false
       and every id in parcel_ids { is_waiting_for(old db, id, me) })
-  claim if succeeds { are_named(old db, db, parcel_ids, neighbor_id) }
+  claim if succeeds {
+    parcel_changes.are_named(old db, db, parcel_ids, neighbor_id)
+  }
 
   viewer = access.viewer(db, user)
   if not access.neighbors(db, viewer).any(((id, _)) => id == neighbor_id) {
@@ -84,7 +87,7 @@ export mutation name_neighbor(
 
   spec before = db
   for done, id in parcel_ids {
-    invariant are_named(before, db, parcel_ids[..done], neighbor_id)
+    invariant parcel_changes.are_named(before, db, parcel_ids[..done], neighbor_id)
 
     set_neighbor(edit db, viewer, id, neighbor_id)
   }
@@ -93,7 +96,7 @@ export mutation name_neighbor(
 export mutation withdraw_neighbor(user: User, edit db: State, id: Text) {
   claim succeeds
     == ((old db).resident_id_of(user.id) is some(me) and is_waiting_for(old db, id, me))
-  claim if succeeds { are_named(old db, db, [id], none) }
+  claim if succeeds { parcel_changes.are_named(old db, db, [id], none) }
 
   set_neighbor(edit db, access.viewer(db, user), id, none)
 }
@@ -107,15 +110,4 @@ spec fn is_waiting_for(db: State, parcel_id: Str, owner_id: Str) -> Bool {
   db.parcels.row(parcel_id) is some(parcel)
     and parcel.departure is none
     and parcel.owner_id == owner_id
-}
-
-// These parcels now have this neighbor, or nobody. No parcel differs in any other way.
-spec fn are_named(before: State, after: State, ids: [Text], neighbor_id: Text?) -> Bool {
-  every id: Text {
-    if ids.has(id) {
-      before.parcels.row(id) is some(was) and after.parcels.row(id) == Parcel { ..was, neighbor_id }
-    } else {
-      identical(after.parcels.row(id), before.parcels.row(id))
-    }
-  }
 }

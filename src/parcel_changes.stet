@@ -19,20 +19,36 @@ pub fn is_named_by_owner(was: Parcel?, now: Parcel?, by: Text?) -> Bool {
   parcel.neighbor_id is none or parcel.neighbor_id == was?.neighbor_id or by == parcel.owner_id
 }
 
+// The desk can only withdraw a neighbor by changing the owner's address, or by moving the neighbor
+// out.
+pub fn is_withdrawn_with_cause(
+  was: Parcel?,
+  now: Parcel?,
+  by: Text?,
+  before: State,
+  after: State,
+) -> Bool {
+  parcel = was else return true
+  neighbor_id = parcel.neighbor_id else return true
+  now?.neighbor_id == neighbor_id
+    or by == parcel.owner_id
+    or before.residents.get(parcel.owner_id)?.email != after.residents.get(parcel.owner_id)?.email
+    or after.residents.get(neighbor_id)?.has_moved_out == true
+}
+
 pub fn only_changes_own_neighbor(was: Parcel?, now: Parcel?, by: Text?) -> Bool {
   was is some(parcel)
     and by == parcel.owner_id
     and now == Parcel { ..parcel, neighbor_id: now?.neighbor_id }
 }
 
-// A loop that names or withdraws neighbors states this, so that a proof knows that nothing moved.
-pub spec fn only_neighbors_differ(before: State, after: State) -> Bool {
+// These parcels now have this neighbor, or nobody. No parcel differs in any other way.
+pub spec fn are_named(before: State, after: State, ids: [Text], neighbor_id: Text?) -> Bool {
   every id: Text {
-    if after.parcels.row(id) is some(now) {
-      before.parcels.row(id) is some(was)
-        and identical(now, Parcel { ..was, neighbor_id: now.neighbor_id })
+    if ids.has(id) {
+      before.parcels.row(id) is some(was) and after.parcels.row(id) == Parcel { ..was, neighbor_id }
     } else {
-      before.parcels.row(id) is none
+      identical(after.parcels.row(id), before.parcels.row(id))
     }
   }
 }

@@ -133,9 +133,12 @@ export mutation move_back_in(staff: Staff, edit db: State, id: Text) {
 }
 
 fn withdraw_neighbors(edit db: State, parcel_ids: [Text]) {
+  proved require every id in parcel_ids { db.parcels.row(id) is not none }
+  claim parcel_changes.are_named(old db, db, parcel_ids, none)
+
   spec before = db
-  for id in parcel_ids {
-    invariant parcel_changes.only_neighbors_differ(before, db)
+  for done, id in parcel_ids {
+    invariant parcel_changes.are_named(before, db, parcel_ids[..done], none)
 
     _ = db.parcels.update(id, parcel => { parcel.neighbor_id = none })
   }

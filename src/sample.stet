@@ -98,8 +98,12 @@ fn add_cubbies(edit db: State, edit tx: Tx) {
 }
 
 fn add_residents(edit db: State, edit tx: Tx) -> List<Text> {
+  proved require every other: Text { db.residents.row(other) is none }
+
   var ids = List<Text>()
   for (given_name, surname, unit) in people {
+    invariant every other: Text { db.residents.row(other)?.has_moved_out != true }
+
     address = if ids.is_empty() { db.accounts.get(tx.user_id)?.email } else { none }
     id = tx.new_id()
     db.residents.insert(id, Resident { given_name, surname, unit, email: address })

@@ -4,6 +4,7 @@ import server/members
 import server/private_rows { Private }
 import server/saved_state
 import server/store
+import ./involvement
 import ./parcel_changes
 import ./roles { Role }
 import ./rows {
@@ -122,6 +123,24 @@ pub State is saved_state.Stored {
       tx.keeps_rule("only the desk logs, moves and releases parcels", is_desk or only_own_neighbor)
     proved require kept_desk
 
+    withdrawn_with_cause = parcels.all_changes(before.parcels, (_, was, now) => {
+      parcel_changes.is_withdrawn_with_cause(was, now, acting_resident, before, after)
+    })
+
+    kept_withdrawal = tx.keeps_rule(
+      "only the owner, a new address or a move out withdraws a neighbor",
+      withdrawn_with_cause,
+    )
+    proved require kept_withdrawal
+
+    none_left_named = residents.all_changes(before.residents, (id, was, now) => {
+      was is none or was?.email == now?.email or involvement.has_named_nobody(after, id)
+    })
+
+    kept_address =
+      tx.keeps_rule("a resident's new address withdraws their neighbors", none_left_named)
+    proved require kept_address
+
     labels_match = labels.all_changes(before.labels, (id, was, now) => {
       was is none and now?.owner == parcels.get(id)?.owner_id
     })
@@ -137,6 +156,38 @@ pub State is saved_state.Stored {
       and residents.all_changes(before.residents, (_, _, now) => now is not none)
     kept_listed = checks.keeps_rule("a parcel's owner is in the directory, and stays", all_listed)
     proved require kept_listed
+
+    // A parcel can be logged for someone who has gone, or they can go while it's waiting.
+    for_current_residents = parcels.all_new_values(
+      before.parcels,
+      parcel => (parcel.is_waiting(), parcel.owner_id),
+      ((is_waiting, id)) => not is_waiting or residents.get(id)?.has_moved_out == false,
+    )
+    nothing_left_behind = residents.all_changes(before.residents, (id, was, now) => {
+      was?.has_moved_out == true
+        or now?.has_moved_out != true
+        or involvement.can_collect_nothing(after, id)
+    })
+
+    kept_current = checks.keeps_rule(
+      "nothing waits for someone who has moved out",
+      for_current_residents and nothing_left_behind,
+    )
+    proved require kept_current
+
+    real_neighbors = parcels.all_new_values(
+      before.parcels,
+      parcel => (parcel.is_waiting(), parcel.owner_id, parcel.neighbor_id),
+      ((is_waiting, owner_id, neighbor_id)) => {
+        not is_waiting
+          or neighbor_id is not some(id)
+          or (id != owner_id and residents.get(id)?.has_moved_out == false)
+      },
+    )
+
+    kept_neighbors =
+      checks.keeps_rule("a named neighbor is another current resident", real_neighbors)
+    proved require kept_neighbors
 
     // A cubby can be overfilled by a parcel that's put in it, or by being shrunk or removed.
     placed_with_room = parcels.all_new_values(

@@ -33,8 +33,21 @@ fn name(edit db: State, id: Str, neighbor_id: Text?) {
   _ = db.parcels.update(id, parcel => { parcel.neighbor_id = neighbor_id })
 }
 
+fn move(edit db: State, id: Str, cubby_id: Text?) {
+  _ = db.parcels.update(id, parcel => { parcel.cubby_id = cubby_id })
+}
+
+fn move_out(edit db: State, id: Str) {
+  _ = db.residents.update(id, resident => { resident.has_moved_out = true })
+}
+
+fn readdress(edit db: State, id: Str, address: Str) {
+  _ = db.residents.update(id, resident => { resident.email = Email.read(address) })
+}
+
 // Returns the name of the rule that this edit breaks, or "". Ann's "box" and Cy's "tube" fill a1,
-// and she has named Cy for the box. Bo's "bag" is in a2, and Ann has collected "gone".
+// and she has named Cy for the box. Bo's "bag" is in a2, Ann has collected "gone", and Ex has moved
+// out.
 fn broken_by(user_id: Str, make_edit: fn(edit State)) -> Text {
   var before = empty_room()
   shelve(edit before, "box", "ann", "a1")
@@ -45,6 +58,8 @@ fn broken_by(user_id: Str, make_edit: fn(edit State)) -> Text {
   shelve(edit before, "gone", "ann", "a3")
   name(edit before, "gone", "cy")
   depart(edit before, "gone", :released("ann"))
+  move_in(edit before, "ex", "Gray")
+  move_out(edit before, "ex")
 
   role = if user_id == "clerk" { Role.staff } else { Role.member }
   var after = copy before, tx = saved_state.fake_tx(user_id, Moment.epoch(), role.rank())
@@ -75,8 +90,53 @@ test "a parcel goes only to its owner or the named neighbor" {
 test "only a parcel's owner can name a neighbor" {
   rule = "only a parcel's owner can name a neighbor"
   expect broken_by("ann", db => name(edit db, "box", "bo")) == ""
-  expect broken_by(each("ann", "clerk"), db => name(edit db, "box", none)) == ""
   expect broken_by(each("bo", "cy", "clerk", ""), db => name(edit db, "box", "bo")) == rule
+}
+
+// The clerk makes this edit, and withdraws Cy from Ann's box in the same change.
+fn broken_by_withdrawing_with(make_edit: fn(edit State)) -> Text {
+  broken_by("clerk", db => {
+    make_edit(edit db)
+    name(edit db, "box", none)
+  })
+}
+
+test "only the owner, a new address or a move out withdraws a neighbor" {
+  rule = "only the owner, a new address or a move out withdraws a neighbor"
+  expect broken_by("ann", db => name(edit db, "box", none)) == ""
+  expect broken_by_withdrawing_with(db => readdress(edit db, "ann", "new@example.com")) == ""
+  expect broken_by("clerk", db => name(edit db, "box", none)) == rule
+  expect broken_by_withdrawing_with(db => move(edit db, "box", "a3")) == rule
+  expect broken_by_withdrawing_with(db => depart(edit db, "box", :released("cy"))) == rule
+  expect broken_by_withdrawing_with(db => move_in(edit db, "ann", "Wu")) == rule
+  expect broken_by_withdrawing_with(db => readdress(edit db, "cy", "new@example.com")) == rule
+}
+
+test "a resident's new address withdraws their neighbors" {
+  rule = "a resident's new address withdraws their neighbors"
+  address = each("new@example.com", "")
+  expect broken_by("clerk", db => readdress(edit db, "ann", address)) == rule
+  expect broken_by("clerk", db => readdress(edit db, "cy", address)) == ""
+}
+
+test "nothing waits for someone who has moved out" {
+  rule = "nothing waits for someone who has moved out"
+  (has_collected, is_withdrawn, gets_another) =
+    (each(false, true), each(false, true), each(false, true))
+  broken = broken_by("clerk", db => {
+    if has_collected { depart(edit db, "tube", :released("cy")) }
+    if is_withdrawn { name(edit db, "box", none) }
+    move_out(edit db, "cy")
+    if gets_another { shelve(edit db, "new", "cy", none) }
+  })
+
+  expect broken == if has_collected and is_withdrawn and not gets_another { "" } else { rule }
+  expect broken_by("clerk", db => shelve(edit db, "new", "ex", none)) == rule
+}
+
+test "a named neighbor is another current resident" {
+  expect broken_by("ann", db => name(edit db, "box", Text(each("ann", "ex", "nobody"))))
+    == "a named neighbor is another current resident"
 }
 
 test "only the desk logs, moves and releases parcels" {
@@ -98,7 +158,8 @@ test "no cubby has more parcels than it holds" {
 test "namesakes never share a cubby" {
   rule = "namesakes never share a cubby"
   expect broken_by("clerk", db => shelve(edit db, "new", "bo", each("a2", "a3"))) == ""
-  expect broken_by("clerk", db => shelve(edit db, each("new", "box"), "ann", "a2")) == rule
+  expect broken_by("clerk", db => shelve(edit db, "new", "ann", "a2")) == rule
+  expect broken_by("clerk", db => move(edit db, "box", "a2")) == rule
   expect broken_by("clerk", db => move_in(edit db, "cy", "Lée")) == rule
 }
 

@@ -63,7 +63,7 @@ fn preference(db: State, cubby_id: Str, resident_id: Str) -> (Int, Int, Text) {
 }
 
 // What the brief asks of a suggested cubby.
-spec fn will_do(db: State, cubby_id: Str, resident_id: Str) -> Bool {
+pub spec fn will_do(db: State, cubby_id: Str, resident_id: Str) -> Bool {
   db.cubbies.row(cubby_id) is some(cubby)
     and db.parcels.count_by(it => it.cubby, cubby_id) < cubby.capacity
     and not shelving.has_namesake(db, cubby_id, resident_id)
