@@ -38,7 +38,7 @@ fn words(surname: Str) -> List<Text> {
   unicode.split_where(plain, is_separator).map(word => Text(word))
 }
 
-// Unicode counts these two apostrophes as letters.
+// Unicode counts the apostrophes and stress marks in this range as letters, such as the ʿ of Saʿid.
 fn is_separator(c: Char) -> Bool {
-  not unicode.is_word_char(c) or unicode.is_default_ignorable(c) or c is 'ʻ' | 'ʼ' | '_'
+  not unicode.is_word_char(c) or unicode.is_default_ignorable(c) or c is '\u{2b9}'..='\u{2ff}' | '_'
 }
