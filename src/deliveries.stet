@@ -29,6 +29,24 @@ pub data Plan { suggested_id: Text?, fits: Map<Text, Fit>, look_alikes: List<Nam
 
 // The plan is empty until the clerk has said whose parcel it is.
 export query plan(staff: Staff, db: State, owner_id: Text?) -> Plan {
+  claim succeeds == (owner_id is not some(id) or db.residents.row(id) is not none)
+  claim if succeeds and owner_id is none { result.suggested_id is none }
+  claim if succeeds and owner_id is some(id) {
+    suggesting.is_as_briefed(db, id, result.suggested_id)
+  }
+
+  claim if succeeds and owner_id is some(id) and result.suggested_id is some(cubby_id) {
+    not suggesting.has_same_spelling(db, cubby_id, id)
+  }
+
+  // The cubbies that the screen rules out are just those that won't do.
+  claim if succeeds and owner_id is some(id) {
+    every cubby_id: Text {
+      (result.fits.get(cubby_id) is some(fit) and fit is not (:full | :namesake))
+        == suggesting.will_do(db, cubby_id, id)
+    }
+  }
+
   resident_id = owner_id else return Plan { suggested_id: none, fits: Map(), look_alikes: [] }
   _ = access.resident(db, staff, resident_id)
   Plan {

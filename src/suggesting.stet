@@ -14,6 +14,9 @@ pub type Fit =
   | namesake  // It has a parcel for another resident with their surname.
 
 pub fn fit(db: State, cubby_id: Str, resident_id: Str) -> Fit {
+  claim (result is not (:full | :namesake)) == will_do(db, cubby_id, resident_id)
+  claim if has_same_spelling(db, cubby_id, resident_id) { result is :namesake }
+
   if shelving.has_namesake(db, cubby_id, resident_id) { return :namesake }
   if shelving.room_in(db, cubby_id) <= 0 { return :full }
   if shelving.has_parcel_for(db, cubby_id, resident_id) { return :together }
@@ -47,6 +50,8 @@ pub fn suggest(db: State, resident_id: Str) -> Text? {
     }
   }
 
+  claim if result is some(id) { not has_same_spelling(db, id, resident_id) }
+
   allowed =
     db.cubbies.all().keys().filter(id => fit(db, id, resident_id) is not (:full | :namesake))
   theirs = allowed.filter(id => shelving.has_parcel_for(db, id, resident_id))
@@ -67,4 +72,24 @@ pub spec fn will_do(db: State, cubby_id: Str, resident_id: Str) -> Bool {
   db.cubbies.row(cubby_id) is some(cubby)
     and db.parcels.count_by(it => it.cubby, cubby_id) < cubby.capacity
     and not shelving.has_namesake(db, cubby_id, resident_id)
+}
+
+// The suggestion will do, and there's one if any cubby will. It has the resident's parcels if any
+// such cubby does.
+pub spec fn is_as_briefed(db: State, resident_id: Str, suggested_id: Text?) -> Bool {
+  chosen = suggested_id else return every id: Text { not will_do(db, id, resident_id) }
+  will_do(db, chosen, resident_id) and every id: Text {
+    if will_do(db, id, resident_id) and shelving.has_parcel_for(db, id, resident_id) {
+      shelving.has_parcel_for(db, chosen, resident_id)
+    }
+  }
+}
+
+// The harm, in words that share no helper or index with the code: the cubby has a parcel for
+// someone else whose surname is spelled the same.
+pub spec fn has_same_spelling(db: State, cubby_id: Str, resident_id: Str) -> Bool {
+  any id: Text {
+    db.parcels.row(id) is some(parcel) and parcel.departure is none and parcel.cubby_id == cubby_id and parcel.owner_id != resident_id
+      and db.residents.row(parcel.owner_id) is some(other) and db.residents.row(resident_id)?.surname == other.surname
+  }
 }
