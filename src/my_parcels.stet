@@ -30,6 +30,23 @@ pub data Overview {
 
 // This is none for someone who isn't in the directory.
 export query overview(user: User, db: State) -> Overview? {
+  claim succeeds and result?.me.id == db.resident_id_of(user.id)
+  claim if succeeds and result is some(seen) {
+    every id: Text {
+      seen.waiting.any(it => it.id == id) == is_waiting_for(db, id, seen.me.id)
+    }
+  }
+
+  claim if succeeds and result is some(seen) {
+    every id: Text {
+      seen.errands.any(it => it.id == id) == is_errand_for(db, id, seen.me.id)
+    }
+  }
+
+  claim if succeeds and result is some(seen) {
+    every it in seen.earlier { access.was_for(db, it.id, seen.me.id) }
+  }
+
   viewer = try access.find_viewer(db, user)
   Overview {
     me: name_tag(db, viewer.id),
@@ -61,6 +78,8 @@ fn describe(db: State, viewer: Viewer, id: Str) -> Description {
 }
 
 export query neighbors(user: User, db: State) -> List<NameTag> {
+  claim succeeds == (db.resident_id_of(user.id) is not none)
+
   residents.name_tags(access.neighbors(db, access.viewer(db, user)))
 }
 
@@ -110,4 +129,10 @@ spec fn is_waiting_for(db: State, parcel_id: Str, owner_id: Str) -> Bool {
   db.parcels.row(parcel_id) is some(parcel)
     and parcel.departure is none
     and parcel.owner_id == owner_id
+}
+
+spec fn is_errand_for(db: State, parcel_id: Str, neighbor_id: Str) -> Bool {
+  db.parcels.row(parcel_id) is some(parcel)
+    and parcel.departure is none
+    and parcel.neighbor_id == neighbor_id
 }
