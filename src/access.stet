@@ -109,13 +109,17 @@ pub fn own_waiting(db: State, me: Viewer) -> List<(Text, Parcel)> {
 
 // The last 20 of their parcels to have left, latest first.
 pub fn own_departed(db: State, me: Viewer) -> List<(Text, Parcel)> {
-  claim if succeeds { every it in result { was_for(db, it.0, me.id) } }
+  claim if succeeds {
+    every it in result { was_for(db, it.0, me.id) }
+  }
 
   db.parcels.all_by(it => it.departed_by_owner).under(me.id).reversed().limit(20).to_list()
 }
 
 pub spec fn was_for(db: State, parcel_id: Str, owner_id: Str) -> Bool {
-  db.parcels.row(parcel_id) is some(parcel) and parcel.departure?.outcome is some(:released(_) | :sent_back) and parcel.owner_id == owner_id
+  db.parcels.row(parcel_id) is some(parcel)
+    and parcel.departure?.outcome is some(:released(_) | :sent_back)
+    and parcel.owner_id == owner_id
 }
 
 // The parcels that they've been named to collect.

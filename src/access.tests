@@ -1,9 +1,9 @@
 import calls { Edit }
 import email { Email }
 import server/access_test { Customer }
-import server/scenarios { TestClient, anonymous }
+import server/scenarios { TestClient, anonymous, checkpoint }
 import server/two_worlds
-import ./account { joined, signed_in }
+import ./account { joined, mailed_code, signed_in }
 import ./building { a_box, building, details }
 import ./deliveries { Description }
 import ./main { play }
@@ -12,6 +12,7 @@ import ./pickups
 import ./residents { Details }
 import ./sample
 import ./people { invited }
+import ./reset
 
 // This fails if a user can see or change what's another's, or use what's only for staff. It finds
 // each export by itself.
@@ -86,13 +87,68 @@ test "a named neighbor can't tell what's on the parcel's label" with scenarios {
   })
 }
 
+// Their account stays signed in, and their address stays in the directory.
+test "someone who has moved out can't tell who has moved in" with scenarios {
+  set_time_limit(5m)
+  two_worlds.run(play, worlds => {
+    (b, ann, cy) = (building(), joined("ann"), joined("cy"))
+    ann.send(Server.my_parcels.name_neighbor([b.deliver(b.ann)], b.cy))
+    b.desk.send(Server.residents.move_out(b.cy))
+    adding = Server.residents.add(details("Di", "Wu", "3C"))
+    _ = worlds.secretly(owner: ann, outsiders: [cy], () => b.desk.post_call(adding))
+    try_other_calls([cy])
+  })
+}
+
+test "someone who has moved out can't tell what became of a parcel that they were named for"
+    with scenarios {
+  set_time_limit(5m)
+  two_worlds.run(play, worlds => {
+    (b, ann, cy) = (building(), joined("ann"), joined("cy"))
+    box = b.deliver(b.ann)
+    ann.send(Server.my_parcels.name_neighbor([box], b.cy))
+    b.desk.send(Server.residents.move_out(b.cy))
+    collecting = Server.pickups.hand_over(b.ann, [box])
+    _ = worlds.secretly(owner: ann, outsiders: [cy], () => b.desk.post_call(collecting))
+    try_other_calls([cy])
+  })
+}
+
+test "someone whose address was replaced can't tell what became of that resident's parcel"
+    with scenarios {
+  set_time_limit(5m)
+  two_worlds.run(play, worlds => {
+    (b, stranger, saved) = (building(), joined("ann"), details("Ann", "Lee", "1A"))
+    box = b.deliver(b.ann)
+    stranger.send(Server.my_parcels.name_neighbor([box], b.cy))
+    corrected = Details { ..saved, email: Email.read("annie@example.com") }
+    _ = b.desk.send(Server.residents.update(b.ann, Edit.of(saved, corrected)))
+
+    collecting = Server.pickups.hand_over(b.ann, [box])
+    _ = worlds.secretly(
+      owner: joined("annie"),
+      outsiders: [stranger],
+      () => b.desk.post_call(collecting),
+    )
+    expect stranger.send(Server.my_parcels.name_neighbor([box], b.cy)) fails e
+      and e.kind is :forbidden
+    try_other_calls([stranger])
+  })
+}
+
 // `two_worlds` can't make up these calls by itself.
 fn try_other_calls(outsiders: [TestClient]) {
-  ann = details("Ann", "Lee", "1A")
-  for outsider in outsiders {
+  (admin, ann) = (signed_in("admin"), details("Ann", "Lee", "1A"))
+  for i, outsider in outsiders {
     expect outsider.send(Server.residents.update("ann", Edit.of(ann, ann))) fails _
     expect outsider.send(Server.residents.add_list("Di, Wu, 4D, wu@example.com")) fails _
     expect outsider.send(Server.sample.load()) fails _
+    expect outsider.send(Server.reset.set_password("a-guess", "a-password")) fails _
+
+    // Only a code that was really mailed gets any further.
+    since = checkpoint()
+    admin.send(Server.people.invite("Guest", "guest{i}@example.com", :member))
+    outsider.send(Server.reset.set_password(mailed_code("guest{i}", since), "a-password"))
   }
 }
 
@@ -118,6 +174,12 @@ fn set_up_users(name: Str) -> Customer {
   collected =
     List.filled_by(2, _ => admin.send(Server.deliveries.log(resident_id, none, description)))
   admin.send(Server.pickups.hand_over(resident_id, collected))
+
+  // The leaver lives here too, and has been asked to collect a parcel.
+  errand_id = admin.send(Server.deliveries.log(resident_id, none, description))
+  leaver_home = admin.send(Server.residents.add(details("left-{name}", "Left", "1C")))
+  user.send(Server.my_parcels.name_neighbor([errand_id], leaver_home))
+  _ = leaver.send(Server.pickups.prepare(resident_id))
 
   Customer {
     people: [user],
