@@ -68,6 +68,17 @@ export mutation log(
   cubby_id: Text?,
   description: Description,
 ) -> Text {
+  claim succeeds
+    == ((old db).residents.row(resident_id)?.has_moved_out == false
+      and (cubby_id is not some(chosen) or suggesting.will_do(old db, chosen, resident_id)))
+  claim if succeeds {
+    (old db).parcels.row(result) is none
+      and db.parcels.row(result)
+        == Parcel { owner_id: resident_id, cubby_id, arrived_at: old tx.now }
+      and db.parcels.differs_only_at((old db).parcels, result)
+      and db.labels.row(result)?.owner == resident_id
+  }
+
   owner = access.resident(db, staff, resident_id)
   if owner.has_moved_out { fail calls.invalid("{owner.name()} has moved out.") }
 

@@ -9,6 +9,7 @@ import ./rows { Departure, Outcome, Parcel }
 import ./sample
 import ./shelving
 import ./state { State }
+import ./suggesting
 
 const a_week = 168h
 
@@ -56,6 +57,18 @@ export query room(staff: Staff, db: State) -> Room {
 }
 
 export mutation move(staff: Staff, edit db: State, id: Text, cubby_id: Text?) {
+  claim succeeds
+    == ((old db).parcels.row(id) is some(was)
+      and was.departure is none
+      and (cubby_id == was.cubby_id
+        or cubby_id is not some(chosen)
+        or suggesting.will_do(old db, chosen, was.owner_id)))
+  claim if succeeds {
+    (old db).parcels.row(id) is some(was) and db.parcels.row(id) == Parcel { ..was, cubby_id }
+  }
+
+  claim db.parcels.differs_only_at((old db).parcels, id)
+
   parcel = access.waiting_parcel(db, staff, id)
   if cubby_id == parcel.cubby_id { return }
   if cubby_id is some(chosen) { deliveries.check_suits(db, chosen, parcel.owner_id) }
