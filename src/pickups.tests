@@ -38,6 +38,37 @@ test "the clerk sees every cubby to visit, and only what's ticked is released" w
   })
 }
 
+test "a neighbor who takes one of two parcels in a cubby is the one on record" with test_tabs {
+  play(() => {
+    b = building()
+    ids = [b.deliver(b.ann), b.deliver(b.ann, description: a_letter)]
+    joined("ann").send(Server.my_parcels.name_neighbor(ids, b.cy))
+    wait(2h)
+
+    tab = b.desk.open_tab("/desk/pickup/{b.cy}")
+    expect tab.texts(css("h1")) == ["Pickup for Cy Park, 3C"]
+    expect tab.texts(css(".stop .place")) == ["A1"]
+    expect tab.texts(css(".tick small")) == ["Arrived 2 hours ago", "Arrived 2 hours ago · 9400"]
+    tick(tab, "USPS envelope")
+    tab.click("Hand over 1 of 2")
+    expect tab.texts(css(".tick b")) == ["UPS box"]
+
+    tab.click("History")
+    expect tab.texts(css("tbody .status")) == ["Collected by Cy Park, 3C"]
+    expect tab.texts(css("tbody small")) == ["9400 · Signed for"]
+  })
+}
+
+test "a namesake is offered nothing" with test_tabs {
+  play(() => {
+    b = building()
+    _ = b.deliver(b.ann)
+    tab = b.desk.open_tab("/desk/pickup/{b.bo}")
+    expect tab.is_visible("Nothing to collect")
+    expect tab.count(css(".tick")) == 0 and tab.count(css(".visit")) == 0
+  })
+}
+
 test "the clerk is stopped if the neighbor is withdrawn after a parcel is ticked" with test_tabs {
   play(() => {
     (b, ann) = (building(), joined("ann"))
@@ -54,6 +85,7 @@ test "the clerk is stopped if the neighbor is withdrawn after a parcel is ticked
 
     ann.send(Server.my_parcels.withdraw_neighbor(letter))
     expect becomes_true(15s, () => tab.is_visible("Don't hand over Ann Lee's USPS envelope."))
+    expect tab.has_text(css(".keep-back"), "It came from A1.")
     expect tab.is_disabled("Hand over 1 of 1") and shelves(b).size == 2
     tab.click("I've kept it back")
     tab.click("Hand over 1 of 1")
@@ -70,7 +102,11 @@ test "a hand-over whose reply is lost still counts, and raises no alarm" with te
     tick(tab, "UPS box")
     tab.set_network(:lost_reply(1))
     tab.click("Hand over 1 of 2")
-    expect becomes_true(45s, () => tab.is_visible("Handed 1 parcel to Ann Lee."))
+    expect becomes_true(45s, () => {
+      expect tab.count(css(".keep-back")) == 0
+      tab.is_visible("Handed 1 parcel to Ann Lee.")
+    })
+
     expect tab.count(css(".keep-back")) == 0 and shelves(b) == ["A1: Ann Lee 1"]
   })
 }
@@ -91,6 +127,20 @@ test "a parcel goes only to the neighbor who is named now, and only once, even a
     expect b.desk.send(Server.pickups.hand_over(each(b.ann, b.cy), [box])) fails e
       and e.message == too_late
     expect ann.send(Server.my_parcels.withdraw_neighbor(box)) fails e and e.message == too_late
+  })
+}
+
+// The proof says that these are refused. That a refusal undoes the earlier ticks is up to the
+// store.
+test "nothing is released if one tick is for someone else's parcel, for none, or is a repeat" {
+  play(() => {
+    b = building()
+    (own, other) = (b.deliver(b.ann), b.deliver(b.bo))
+    expect b.desk.send(Server.pickups.hand_over(b.ann, [
+      own,
+      each(other, Text("nothing"), own),
+    ])) fails _
+    expect shelves(b) == ["A1: Ann Lee 1", "A2: Bo Lee 1"]
   })
 }
 
