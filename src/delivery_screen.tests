@@ -90,6 +90,71 @@ test "if another clerk gets to the cubby first, this one is told and given a new
   })
 }
 
+test "a cubby that the clerk chose is never swapped for another when it stops suiting" {
+  play(() => {
+    b = building()
+    tab = b.desk.open_tab("/delivery")
+    pick(tab, "Who is it for?", "ann")
+    tab.click(css(".cubby-label", text: "A3"))
+    (owner, warning) = each(
+      (b.bo, "A3: The same surname is now in there. Choose another."),
+      (b.cy, "A3: This cubby is now full. Choose another."),
+    )
+    for _ in 0..2 { _ = b.desk.send(Server.deliveries.log(owner, b.a3, a_box)) }
+    expect becomes_true(20s, () => advice(tab) == warning)
+    tab.click("Log the parcel")
+    expect tab.has_text(css("body"), "Use another cubby.")
+    expect b.desk.send(Server.desk.waiting()).size == 2
+  })
+}
+
+test "a full cubby can't be chosen, and one with a similar name comes with a warning" {
+  play(() => {
+    b = building()
+    di = b.desk.send(Server.residents.add(details("Di", "Parks", "4D")))
+    for owner in [b.ann, b.ann, di] { _ = b.deliver(owner) }
+    tab = b.desk.open_tab("/delivery")
+    pick(tab, "Who is it for?", "cy")
+    expect tab.is_visible("Check the label. It's easy to mix up with Di Parks in 4D.")
+    expect tab.texts(css(".cubby-text b")) == ["Full", "Similar name", "Suggested"]
+    expect tab.texts(css(".cubby[disabled] .cubby-label")) == ["A1"]
+    tab.click(css(".cubby-label", text: "A2"))
+    expect advice(tab) == "A2: There's room, but take care: a similar name is in there."
+  })
+}
+
+test "a bulky parcel goes behind the desk, though a cubby is suggested" {
+  play(() => {
+    b = building()
+    tab = b.desk.open_tab("/delivery")
+    pick(tab, "Who is it for?", "ann")
+    tab.click(css(".floor"))
+    expect advice(tab) == "Behind the desk: It won't take up a cubby."
+    tab.click("Log the parcel")
+    expect b.desk.send(Server.desk.waiting()).map(parcel => parcel.place) == [none]
+  })
+}
+
+test "the wall points behind the desk if no cubby will do" {
+  play(() => {
+    b = building()
+    for cubby in [b.a1, b.a2, b.a3] { _ = b.desk.send(Server.deliveries.log(b.bo, cubby, a_box)) }
+    tab = b.desk.open_tab("/delivery")
+    pick(tab, "Who is it for?", "ann")
+    expect tab.texts(css(".cubby[aria-pressed=true] b")) == ["Behind the desk"]
+  })
+}
+
+test "typing over a name forgets who was chosen, and half a match finds nobody" {
+  play(() => {
+    tab = building().desk.open_tab("/delivery")
+    pick(tab, "Who is it for?", "ann")
+    tab.type("Who is it for?", "ann park")
+    expect tab.is_disabled("Log the parcel") and advice(tab) == ""
+    expect tab.has_text(css("body"), "Nobody in the directory matches.")
+  })
+}
+
 test "a parcel is logged once, whatever the network does" {
   play(() => {
     b = building()

@@ -77,6 +77,8 @@ test "a clerk undoes a delivery that they've just logged for the wrong Lee" with
     tab.click("Log the parcel")
     tab.click("Undo")
     expect shelves(b).is_empty() and not tab.is_visible("Undo")
+    tab.click("History")
+    expect tab.texts(css("tbody .status")) == ["Logged by mistake"]
   })
 }
 
