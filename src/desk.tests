@@ -5,6 +5,7 @@ import ./building { a_box, building, pick, shelves }
 import ./main { play }
 import ./my_parcels
 import ./people { invited }
+import ./cubbies
 
 with scenarios
 
@@ -26,6 +27,7 @@ test "the desk sees what's waiting, how much room is left, and what's over a wee
     expect tab.texts(css("tbody .who")) == ["Cy Park", "Bo Lee", "Ann Lee"]
     expect tab.texts(css("tbody .place")) == ["Behind the desk", "A2", "A1"]
     expect tab.count(css("tbody .warning")) == 1
+    expect tab.count(css("tbody tr:last-child .warning")) == 1
     tab.type("Search", "1z77")
     wait(1s)
     expect tab.texts(css("tbody .who")) == ["Cy Park"]
@@ -49,6 +51,40 @@ test "a clerk moves a parcel, and later sends it back" with test_tabs {
     tab.click("Send back to the carrier")
     tab.click("Send back")
     expect shelves(b).is_empty() and tab.is_visible("The room is empty")
+    tab.click("History")
+    expect tab.texts(css("tbody .status")) == ["Sent back"]
+  })
+}
+
+test "a row's move and its link are for that parcel's owner, and not for the neighbor"
+    with test_tabs {
+  play(() => {
+    (b, ann) = (building(), joined("ann"))
+    ann.send(Server.my_parcels.name_neighbor([b.deliver(b.ann)], b.cy))
+    _ = b.deliver(b.bo)
+    tab = b.desk.open_tab("/")
+    tab.click("Actions for Ann Lee's UPS box")
+    tab.click("Move to another cubby")
+    expect tab.is_visible("UPS box for Ann Lee, 1A, from A1")
+    expect tab.texts(css(".cubby[disabled] .cubby-label")) == ["A2"]
+    tab.click(css(".floor"))
+    tab.click("Move")
+    expect shelves(b) == ["A2: Bo Lee 1"] and tab.is_visible("Moved to behind the desk.")
+
+    tab.click("Ann Lee")
+    expect tab.texts(css("h1")) == ["Pickup for Ann Lee, 1A"]
+  })
+}
+
+test "a parcel stays if the clerk thinks better of removing it" with test_tabs {
+  play(() => {
+    b = building()
+    _ = b.deliver(b.ann)
+    tab = b.desk.open_tab("/")
+    tab.click("Actions for Ann Lee's UPS box")
+    tab.click(each("Send back to the carrier", "Logged by mistake"))
+    tab.click("Cancel")
+    expect shelves(b) == ["A1: Ann Lee 1"]
   })
 }
 
@@ -127,8 +163,19 @@ test "an empty app says how to begin, and offers the sample only to a manager" w
     expect clerk.is_visible("List the cubbies") and not clerk.is_visible("Or try a sample building")
     manager = signed_in("admin").open_tab("/")
     manager.click("Or try a sample building")
+    manager.click("Cancel")
+    expect manager.texts(css(".stats dd")) == ["0", "0", "0", "0"]
+    manager.click("Or try a sample building")
     manager.click("Load the sample")
     expect manager.texts(css(".stats dd")) == ["22", "38", "0", "2"]
     expect not manager.is_visible("List the cubbies")
+  })
+}
+
+test "a room with cubbies and no residents says what's left to do" with test_tabs {
+  play(() => {
+    desk = signed_in("admin")
+    desk.send(Server.cubbies.add("A1", 1, 2))
+    expect desk.open_tab("/").texts(css(".card .row > *")) == ["List the residents"]
   })
 }

@@ -2,6 +2,9 @@
 // import that file here.
 import calls { CallError }
 import site
+import widgets/dialog
+import ../../src/desk
+import ../../src/sample
 import ./layout { Layout }
 import ./account_screen
 import ./cubbies_screen
@@ -15,6 +18,10 @@ import ./pickup_screen
 import ./reset_screens
 import ./residents_screen
 import ./sign_in { SignInForm }
+
+// These can't be undone, so no screen does them without asking.
+claim before Server.desk.send_back(_) { dialog.confirm returned true }
+claim before Server.sample.load() { dialog.confirm returned true }
 
 // The page's settings, which an ordinary app leaves as they are.
 const config = site.Config {}
