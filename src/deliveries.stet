@@ -41,17 +41,14 @@ export query plan(staff: Staff, db: State, owner_id: Text?) -> Plan {
 
   // The cubbies that the screen rules out are just those that won't do.
   claim if succeeds and owner_id is some(id) {
-    every cubby_id: Text {
-      (result.fits.get(cubby_id) is some(fit) and fit is not (:full | :namesake))
-        == suggesting.will_do(db, cubby_id, id)
-    }
+    suggesting.offers_just_what_will_do(db, id, result.fits)
   }
 
   resident_id = owner_id else return Plan { suggested_id: none, fits: Map(), look_alikes: [] }
   _ = access.resident(db, staff, resident_id)
   Plan {
     suggested_id: suggesting.suggest(db, resident_id),
-    fits: Map.of(db.cubbies.all().keys(), id => (id, suggesting.fit(db, id, resident_id))),
+    fits: suggesting.fits(db, resident_id),
     look_alikes: residents.name_tags(access.current_residents(db, staff)).filter(
       other => other.id != resident_id and suggesting.look_alike(db, other.id, resident_id)
     ),

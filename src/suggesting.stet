@@ -30,6 +30,23 @@ pub fn fit(db: State, cubby_id: Str, resident_id: Str) -> Fit {
   }
 }
 
+// How well each cubby suits them, by its id.
+pub fn fits(db: State, resident_id: Str) -> Map<Text, Fit> {
+  claim offers_just_what_will_do(db, resident_id, result)
+
+  ids = db.cubbies.all().keys()
+  var found = Map<Text, Fit>()
+  for done, id in ids {
+    invariant every other: Text {
+      is_offered(found, other) == (ids[..done].has(other) and will_do(db, other, resident_id))
+    }
+
+    found[id] = fit(db, id, resident_id)
+  }
+
+  found
+}
+
 pub fn look_alike(db: State, one_id: Str, other_id: Str) -> Bool {
   db.residents.get(one_id) is some(one)
     and db.residents.get(other_id) is some(other)
@@ -92,4 +109,12 @@ pub spec fn has_same_spelling(db: State, cubby_id: Str, resident_id: Str) -> Boo
     db.parcels.row(id) is some(parcel) and parcel.departure is none and parcel.cubby_id == cubby_id and parcel.owner_id != resident_id
       and db.residents.row(parcel.owner_id) is some(other) and db.residents.row(resident_id)?.surname == other.surname
   }
+}
+
+pub spec fn offers_just_what_will_do(db: State, resident_id: Str, by_cubby: Map<Text, Fit>) -> Bool {
+  every id: Text { is_offered(by_cubby, id) == will_do(db, id, resident_id) }
+}
+
+spec fn is_offered(by_cubby: Map<Text, Fit>, cubby_id: Str) -> Bool {
+  by_cubby.get(cubby_id) is not (none | some(:full | :namesake))
 }
