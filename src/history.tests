@@ -55,6 +55,7 @@ test "the history says who took each parcel, and can be searched" with test_tabs
     wait(1s)
     cells = tab.texts(css("tbody td"))
     expect cells.size == 6 and cells[0] == "Ann Lee, 1A" and cells[5] == "dee"
+    expect tab.texts(css("tbody small")) == ["9400 · Signed for"]
     expect cells[2] == "Mar 1, 2027" and cells[3].starts_with("Mar 2, 2027")
   })
 }
@@ -64,7 +65,9 @@ test "a resident sees what became of their own parcels, but not one that was nev
   play(() => {
     (b, ann) = (building(), joined("ann"))
     a_busy_day(b, ann)
-    expect ann.open_tab("/").texts(css(".earlier .status"))
+    tab = ann.open_tab("/")
+    expect tab.texts(css(".earlier small")).count(date => date.starts_with("Mar 2, 2027")) == 3
+    expect tab.texts(css(".earlier .status"))
       == ["Collected in person", "Sent back", "Collected by Cy Park, 3C"]
     expect ann.send(Server.history.list(Query {})) fails e and e.kind is :forbidden
   })
@@ -77,5 +80,26 @@ test "the second page starts where the first one ends" {
     page = b.desk.send(Server.history.list(Query { page: 2, page_size: 3 }))
     expect page.total == 5
     expect page.rows.map(row => row.exit.ending) is [:sent_back, :collected_by(_)]
+  })
+}
+
+test "of 26 parcels, their owner sees the last 20, and the desk pages through them all"
+    with test_tabs {
+  play(() => {
+    b = building()
+    for number in 1..=26 {
+      id = b.deliver(b.ann, description: Description { ..a_letter, tracking: "{number}", note: "" })
+      b.desk.send(Server.pickups.hand_over(b.ann, [id]))
+    }
+
+    b.desk.send(Server.desk.strike_out(b.deliver(b.ann)))
+    earlier = joined("ann").send(Server.my_parcels.overview())?.earlier else []
+    expect earlier.map(it => it.description.tracking.to_int())
+      == List.filled_by(20, i => some(26 - i))
+
+    tab = b.desk.open_tab("/history")
+    expect tab.count(css("tbody tr")) == 25
+    tab.click("Next page")
+    expect tab.texts(css("tbody small")) == ["2", "1"]
   })
 }

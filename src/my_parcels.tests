@@ -14,7 +14,8 @@ test "a resident joins, and sees just their own parcels" with test_tabs {
     _ = b.deliver(b.ann)
     tab = open_tab("/")
     join_by_form(tab, "ann")
-    expect tab.is_visible("2 parcels are waiting")
+    expect tab.texts(css("hgroup > *")) == ["2 parcels are waiting", "Ann Lee, 1A"]
+    expect tab.count(css("nav")) == 0
     expect tab.texts(css(".parcel-text b")) == ["USPS envelope", "UPS box"]
     expect tab.is_visible("Arrived 3 hours ago · 9400") and tab.is_visible("Signed for")
   })
@@ -38,6 +39,7 @@ test "a resident names a neighbor for everything, and then withdraws them from o
     _ = (b.deliver(b.ann), b.deliver(b.ann, description: a_letter))
     (ann, cy) = (joined("ann").open_tab("/"), joined("cy").open_tab("/"))
     ann.click("Name a neighbor for all")
+    expect ann.is_visible("Who can collect these 2 parcels?")
     ann.click("Let them collect")
     expect ann.is_visible("Choose a neighbor from the list.")
     pick(ann, "Neighbor", "3c")
@@ -61,6 +63,40 @@ test "a neighbor who is named for one parcel isn't named for the rest" with test
     tab.click("Let them collect")
     expect tab.texts(css(".parcel-card .status"))
       == ["You or Bo Lee in 2B can collect it", "Only you can collect it"]
+  })
+}
+
+test "naming is for the parcel that was pressed, and the neighbor who is in the field"
+    with test_tabs {
+  play(() => {
+    b = building()
+    _ = b.deliver(b.ann)
+    wait(1h)
+    _ = (b.deliver(b.ann, description: a_letter), b.deliver(b.cy))
+    wait(2h)
+    ann = joined("ann").open_tab("/")
+    ann.click("Name a neighbor for USPS envelope")
+    pick(ann, "Neighbor", "bo")
+    ann.type("Neighbor", "nobody")
+    ann.click("Let them collect")
+    expect ann.is_visible("Choose a neighbor from the list.")
+    pick(ann, "Neighbor", "cy")
+    ann.click("Let them collect")
+    expect ann.texts(css(".parcel-card .status"))
+      == ["Only you can collect it", "You or Cy Park in 3C can collect it"]
+
+    cy = joined("cy").open_tab("/")
+    expect cy.texts(css("h1")) == ["1 parcel is waiting"]
+    expect cy.texts(css(".errands small")) == ["Arrived 2 hours ago"]
+  })
+}
+
+test "a resident is offered everyone else who lives here now" {
+  play(() => {
+    (b, ann) = (building(), joined("ann"))
+    b.desk.send(Server.residents.move_out(b.bo))
+    expect ann.send(Server.my_parcels.neighbors())
+      == [NameTag { id: b.cy, name: "Cy Park", unit: "3C" }]
   })
 }
 
