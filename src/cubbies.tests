@@ -29,6 +29,23 @@ test "rows of cubbies are added, and listed in the order of the wall" with test_
   })
 }
 
+test "a cubby holds as many as the clerk typed, and offers no Remove while it's in use"
+    with test_tabs {
+  play(() => {
+    b = building()
+    _ = b.deliver(b.ann)
+    tab = b.desk.open_tab("/cubbies")
+    tab.click("Add cubbies")
+    tab.type("First label", "Fridge")
+    tab.type("Parcels in each", "7")
+    tab.click("Add")
+    expect tab.has_text(css("hgroup"), "1 of 13 places taken")
+    expect tab.count(css(".slots .taken")) == 1
+    tab.click(css(".cubby-label", text: "A1"))
+    expect tab.is_visible("Cubby A1") and not tab.is_visible("Remove")
+  })
+}
+
 test "a row that repeats a label is refused whole" {
   play(() => {
     desk = signed_in("admin")

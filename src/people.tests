@@ -1,6 +1,7 @@
-import test_tabs { open_tab }
-import server/scenarios { TestClient, anonymous, checkpoint }
+import test_tabs { css, open_tab }
+import server/scenarios { TestClient, anonymous, becomes_true, checkpoint }
 import ./account { mailed_code, signed_in }
+import ./building { building }
 import ./main { play }
 import ./people
 import ./reset
@@ -38,6 +39,42 @@ test "an admin invites someone as staff, demotes them, and disables them"
     office.click("Actions for ann@example.com")
     office.click("Disable")
     expect ann.send(Server.people.list()) fails e and e.kind is :signed_out
+  })
+}
+
+test "an admin sees each role, enables an account again, and withdraws an invitation"
+    with scenarios, test_tabs {
+  play(() => {
+    ((_, ann_id), admin) = (invited("ann", :staff), signed_in("admin"))
+    admin.send(Server.people.set_disabled(ann_id, true))
+    admin.send(Server.people.invite("bo", "bo@example.com", :member))
+    office = admin.open_tab("/people")
+    expect office.texts(css("tbody .row")) == ["Manager", "Clerk Disabled", "Member Invited"]
+    expect not office.is_visible("Actions for admin@example.com")
+
+    office.click("Actions for ann@example.com")
+    office.click("Enable")
+    office.click("Actions for bo@example.com")
+    office.click("Withdraw the invitation")
+    expect office.texts(css("tbody .row")) == ["Manager", "Clerk"]
+  })
+}
+
+test "a resident's screen is hidden once they sign out or are disabled" with scenarios, test_tabs {
+  play(() => {
+    (b, (ann, ann_id)) = (building(), invited("ann"))
+    _ = b.deliver(b.ann)
+    tab = ann.open_tab("/")
+    expect tab.is_visible("UPS box")
+    if each(false, true) {
+      tab.click("Account menu")
+      tab.click("Sign out")
+      expect tab.is_visible("Create an account") and not tab.is_visible("UPS box")
+    } else {
+      b.desk.send(Server.people.set_disabled(ann_id, true))
+      expect becomes_true(2m, () => tab.is_visible("Your session has ended."))
+      expect tab.count(css(".signed-out")) == 1
+    }
   })
 }
 

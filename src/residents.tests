@@ -27,6 +27,24 @@ test "the desk adds a resident, and corrects their unit" with test_tabs {
   })
 }
 
+test "the desk is warned before it replaces an address, and then the new one counts"
+    with test_tabs {
+  play(() => {
+    (b, _) = (building(), joined("cyrus"))
+    (tab, warning) = (
+      b.desk.open_tab("/residents"),
+      "Changing the address withdraws any neighbors that they've named.",
+    )
+    tab.click("Actions for Cy Park, 3C")
+    tab.click("Edit")
+    expect not tab.is_visible(warning)
+    tab.type(css("dialog input[type=email]"), "cyrus@example.com")
+    expect tab.is_visible(warning)
+    tab.click("Save")
+    expect tab.texts(css("tbody .status")) == ["No account", "No account", "Has an account"]
+  })
+}
+
 test "a pasted list is added whole or not at all, and repeats are skipped" with test_tabs {
   play(() => {
     (tab, field) = (building().desk.open_tab("/residents"), "Given name, surname, unit and email")
@@ -72,6 +90,7 @@ test "someone can move out once nothing is waiting for them, and can move back i
     tab = b.desk.open_tab("/residents")
     move_out_by_menu(tab, "Ann Lee, 1A")
     expect tab.has_text(css("body"), "Hand over or send back what's waiting for Ann Lee first.")
+    for step in ["Actions for Bo Lee, 2B", "Move out", "Cancel"] { tab.click(step) }
     move_out_by_menu(tab, "Cy Park, 3C")
     expect tab.texts(css("tbody .status")) == ["No account", "No account", "Moved out"]
     tab.click("Actions for Cy Park, 3C")
