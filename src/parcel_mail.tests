@@ -1,10 +1,12 @@
+import calls { Edit }
 import server/scenarios { Checkpoint, checkpoint, kill, last_as_reply, start, wait }
 import ./account { joined }
-import ./building { building }
+import ./building { building, details }
 import ./desk
 import ./main { play }
 import ./my_parcels
 import ./pickups
+import ./residents { Details }
 
 with scenarios
 
@@ -43,5 +45,17 @@ test "an owner is told if a neighbor collects or a parcel is sent back, but not 
     expect only_mail(since, "ann").ends_with("Cy Park in 3C has it.")
     expect only_mail(since, "bo").starts_with("A parcel of yours has been sent back.")
     expect since.outgoing_calls("MAIL cy@example.com").is_empty()
+  })
+}
+
+test "a mail that's still to be sent doesn't go to an address that has been replaced" {
+  play(() => {
+    (b, since, saved) = (building(), checkpoint(), details("Ann", "Lee", "1A"))
+    _ = b.deliver(b.ann)
+    corrected = Details { ..saved, email: Email.read("annie@example.com") }
+    _ = b.desk.send(Server.residents.update(b.ann, Edit.of(saved, corrected)))
+    wait(5m)
+    expect only_mail(since, "annie").starts_with("You have 1 parcel at the front desk.")
+    expect since.outgoing_calls("MAIL ann@example.com").is_empty()
   })
 }

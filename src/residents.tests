@@ -1,10 +1,12 @@
+import tasks
 import test_tabs { BrowserTab, css }
 import server/scenarios
 import ./account { joined, signed_in }
-import ./building { building, details }
+import ./building { a_box, building, details }
 import ./main { play }
 import ./my_parcels
 import ./pickups
+import ./deliveries
 
 with scenarios
 
@@ -112,6 +114,34 @@ test "someone who has moved out can't get parcels, collect them, be named or see
     expect ann.send(Server.my_parcels.name_neighbor([box], b.cy)) fails e and e.kind is :invalid
     expect cy.send(Server.my_parcels.neighbors()) fails e and e.kind is :forbidden
     expect b.desk.send(Server.residents.names()).map(it => it.name) == ["Ann Lee", "Bo Lee"]
+  })
+}
+
+test "if moving out races a delivery and a naming, nothing is left for someone who has gone" {
+  play(() => {
+    (b, ann) = (building(), joined("ann"))
+    box = b.deliver(b.ann)
+    simulate(only: [], () => {
+      statuses = tasks.map_index(3, i => match i {
+        0 => b.desk.post_call(Server.residents.move_out(b.cy)).status()
+        1 => b.desk.post_call(Server.deliveries.log(b.cy, none, a_box)).status()
+        else => ann.post_call(Server.my_parcels.name_neighbor([box], b.cy)).status()
+      })
+
+      has_left = statuses[0] == 200
+      expect statuses.all(status => status < 500) and has_left != (statuses[1] == 200)
+      expect b.desk.send(Server.pickups.prepare(b.cy)).stops.size == if has_left { 0 } else { 2 }
+    })
+  })
+}
+
+test "nobody moves back in while another resident has their address" {
+  play(() => {
+    b = building()
+    b.desk.send(Server.residents.move_out(b.cy))
+    _ = b.desk.send(Server.residents.add(details("Cy", "Young", "5E")))
+    expect b.desk.send(Server.residents.move_back_in(b.cy)) fails e
+      and e.message == "Cy Young in 5E already has cy@example.com."
   })
 }
 
