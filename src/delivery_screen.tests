@@ -5,6 +5,7 @@ import ./deliveries { Description }
 import ./desk
 import ./main { play }
 import ./residents
+import ./cubbies
 
 with scenarios, test_tabs
 
@@ -105,6 +106,20 @@ test "a cubby that the clerk chose is never swapped for another when it stops su
     tab.click("Log the parcel")
     expect tab.has_text(css("body"), "Use another cubby.")
     expect b.desk.send(Server.desk.waiting()).size == 2
+  })
+}
+
+test "the clerk is told if the cubby that they chose is removed" {
+  play(() => {
+    b = building()
+    tab = b.desk.open_tab("/delivery")
+    pick(tab, "Who is it for?", "ann")
+    tab.click(css(".cubby-label", text: "A3"))
+    b.desk.send(Server.cubbies.remove(b.a3))
+    expect becomes_true(
+      20s,
+      () => advice(tab).ends_with("That cubby has been removed. Choose another."),
+    )
   })
 }
 

@@ -71,8 +71,16 @@ test "a row's move and its link are for that parcel's owner, and not for the nei
     tab.click("Move")
     expect shelves(b) == ["A2: Bo Lee 1"] and tab.is_visible("Moved to behind the desk.")
 
+    tab.click("Actions for Ann Lee's UPS box")
+    tab.click("Move to another cubby")
+    tab.click(css(".floor"))
+    tab.click("Move")
+    expect tab.has_text(css("dialog"), "It's there already.")
+    tab.click("Cancel")
+
     tab.click("Ann Lee")
     expect tab.texts(css("h1")) == ["Pickup for Ann Lee, 1A"]
+    expect tab.count(css(".tick")) == 1 and tab.count(css(".tick .badge")) == 0
   })
 }
 
@@ -83,6 +91,7 @@ test "a parcel stays if the clerk thinks better of removing it" with test_tabs {
     tab = b.desk.open_tab("/")
     tab.click("Actions for Ann Lee's UPS box")
     tab.click(each("Send back to the carrier", "Logged by mistake"))
+    expect tab.has_text(css("dialog"), "Ann Lee's UPS box?")
     tab.click("Cancel")
     expect shelves(b) == ["A1: Ann Lee 1"]
   })
@@ -113,6 +122,7 @@ test "a clerk undoes a delivery that they've just logged for the wrong Lee" with
     tab.click("Log the parcel")
     tab.click("Undo")
     expect shelves(b).is_empty() and not tab.is_visible("Undo")
+    expect tab.value("Who is it for?") == ""
     tab.click("History")
     expect tab.texts(css("tbody .status")) == ["Logged by mistake"]
   })
@@ -169,6 +179,8 @@ test "an empty app says how to begin, and offers the sample only to a manager" w
     manager.click("Load the sample")
     expect manager.texts(css(".stats dd")) == ["22", "38", "0", "2"]
     expect not manager.is_visible("List the cubbies")
+    manager.visit("/")
+    expect manager.address() == "/desk"
   })
 }
 

@@ -3,6 +3,7 @@ import server/scenarios { becomes_true, wait }
 import ./account { join_by_form, joined }
 import ./building { a_letter, building, details, pick }
 import ./main { play }
+import ./pickups
 
 with scenarios
 
@@ -88,6 +89,23 @@ test "naming is for the parcel that was pressed, and the neighbor who is in the 
     cy = joined("cy").open_tab("/")
     expect cy.texts(css("h1")) == ["1 parcel is waiting"]
     expect cy.texts(css(".errands small")) == ["Arrived 2 hours ago"]
+  })
+}
+
+test "a neighbor who is named for all replaces any other, and is shown once they've collected"
+    with test_tabs {
+  play(() => {
+    (b, ann) = (building(), joined("ann"))
+    ids = [b.deliver(b.ann), b.deliver(b.ann)]
+    ann.send(Server.my_parcels.name_neighbor([ids[0]], b.bo))
+    tab = ann.open_tab("/")
+    tab.click("Name a neighbor for all")
+    pick(tab, "Neighbor", "cy")
+    tab.click("Let them collect")
+    b.desk.send(Server.pickups.hand_over(b.cy, ids))
+    expect becomes_true(15s, () => tab.is_visible("Nothing is waiting"))
+    expect tab.texts(css(".earlier .status"))
+      == ["Collected by Cy Park, 3C", "Collected by Cy Park, 3C"]
   })
 }
 

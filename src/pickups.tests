@@ -45,7 +45,8 @@ test "a neighbor who takes one of two parcels in a cubby is the one on record" w
     joined("ann").send(Server.my_parcels.name_neighbor(ids, b.cy))
     wait(2h)
 
-    tab = b.desk.open_tab("/desk/pickup/{b.cy}")
+    tab = b.desk.open_tab("/")
+    pick(tab, "Who is picking up?", "cy")
     expect tab.texts(css("h1")) == ["Pickup for Cy Park, 3C"]
     expect tab.texts(css(".stop .place")) == ["A1"]
     expect tab.texts(css(".tick small")) == ["Arrived 2 hours ago", "Arrived 2 hours ago · 9400"]
@@ -62,7 +63,7 @@ test "a neighbor who takes one of two parcels in a cubby is the one on record" w
 test "a namesake is offered nothing" with test_tabs {
   play(() => {
     b = building()
-    _ = b.deliver(b.ann)
+    for _ in 0..2 { _ = b.deliver(b.ann) }
     tab = b.desk.open_tab("/desk/pickup/{b.bo}")
     expect tab.is_visible("Nothing to collect")
     expect tab.count(css(".tick")) == 0 and tab.count(css(".visit")) == 0
