@@ -68,6 +68,7 @@ export mutation load(staff: Staff, edit db: State, edit tx: Tx) {
   resident_ids = add_residents(edit db, edit tx)
   for i, arrival in arrivals {
     invariant shelving.namesakes_are_apart(db)
+    invariant shelving.everything_fits(db)
 
     Arrival { owner, age, carrier, shape, note } = arrival
     description = Description {

@@ -71,6 +71,15 @@ pub fn cubby_shared_with_namesake(db: State, resident_id: Str) -> Text? {
   none
 }
 
+pub spec fn everything_fits(db: State) -> Bool {
+  every id: Text { not is_overfull(db, id) }
+}
+
+pub spec fn is_overfull(db: State, id: Text) -> Bool {
+  count = db.parcels.rows_with(it => it.cubby, id).size()
+  if db.cubbies.row(id) is some(cubby) { count > cubby.capacity } else { count > 0 }
+}
+
 // No two waiting parcels in any cubby belong to namesakes.
 pub spec fn namesakes_are_apart(db: State) -> Bool {
   every one_id: Text {
