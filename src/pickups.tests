@@ -43,12 +43,14 @@ test "a neighbor who takes one of two parcels in a cubby is the one on record" w
     b = building()
     ids = [b.deliver(b.ann), b.deliver(b.ann, description: a_letter)]
     joined("ann").send(Server.my_parcels.name_neighbor(ids, b.cy))
+    for _ in 0..2 { _ = b.deliver(b.bo) }
     wait(2h)
 
     tab = b.desk.open_tab("/")
     pick(tab, "Who is picking up?", "cy")
     expect tab.texts(css("h1")) == ["Pickup for Cy Park, 3C"]
     expect tab.texts(css(".stop .place")) == ["A1"]
+    expect tab.texts(css(".visit .cubby-label")) == ["A1"]
     expect tab.texts(css(".tick small")) == ["Arrived 2 hours ago", "Arrived 2 hours ago · 9400"]
     tick(tab, "USPS envelope")
     tab.click("Hand over 1 of 2")
