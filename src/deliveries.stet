@@ -99,7 +99,10 @@ pub fn add_parcel(
   if cubby_id is some(chosen) { check_suits(db, chosen, owner_id) }
   spec before = db
   db.parcels.insert(id, Parcel { owner_id, cubby_id, arrived_at })
-  prove every other: Text { if not shelving.is_overfull(before, other) { not shelving.is_overfull(db, other) } }
+  prove every other: Text {
+    if not shelving.is_overfull(before, other) { not shelving.is_overfull(db, other) }
+  }
+
   Description { carrier, shape, tracking, note } = description
   db.labels.insert(id, Private(owner_id, Label { carrier, shape, tracking, note }))
 }

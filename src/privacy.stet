@@ -36,6 +36,7 @@ pub fn label_is_hidden(user: User, db: State, parcel_id: Str, other_label: Label
   if db.resident_id_of(user.id) == stored.owner { return proof_only(true) }
 
   var relabeled = copy db
+
   // allow(lost-edit): The copy is only compared with the original.
   relabeled.labels.put(parcel_id, Private(stored.owner, other_label))
   look_the_same(user, db, relabeled)

@@ -28,7 +28,11 @@ pub fn has_parcel_for(db: State, cubby_id: Str, resident_id: Str) -> Bool {
 
 // Namesakes are different residents who have the same surname.
 pub fn are_namesakes(db: State, one_id: Str, other_id: Str) -> Bool {
-  claim result == (one_id != other_id and db.residents.row(one_id) is some(one) and db.residents.row(other_id) is some(other) and surnames.key(one.surname) == surnames.key(other.surname))
+  claim result
+    == (one_id != other_id
+      and db.residents.row(one_id) is some(one)
+      and db.residents.row(other_id) is some(other)
+      and surnames.key(one.surname) == surnames.key(other.surname))
 
   one_id != other_id
     and db.residents.get(one_id) is some(one)

@@ -106,12 +106,20 @@ pub spec fn is_as_briefed(db: State, resident_id: Str, suggested_id: Text?) -> B
 // someone else whose surname is spelled the same.
 pub spec fn has_same_spelling(db: State, cubby_id: Str, resident_id: Str) -> Bool {
   any id: Text {
-    db.parcels.row(id) is some(parcel) and parcel.departure is none and parcel.cubby_id == cubby_id and parcel.owner_id != resident_id
-      and db.residents.row(parcel.owner_id) is some(other) and db.residents.row(resident_id)?.surname == other.surname
+    db.parcels.row(id) is some(parcel)
+      and parcel.departure is none
+      and parcel.cubby_id == cubby_id
+      and parcel.owner_id != resident_id
+      and db.residents.row(parcel.owner_id) is some(other)
+      and db.residents.row(resident_id)?.surname == other.surname
   }
 }
 
-pub spec fn offers_just_what_will_do(db: State, resident_id: Str, by_cubby: Map<Text, Fit>) -> Bool {
+pub spec fn offers_just_what_will_do(
+  db: State,
+  resident_id: Str,
+  by_cubby: Map<Text, Fit>,
+) -> Bool {
   every id: Text { is_offered(by_cubby, id) == will_do(db, id, resident_id) }
 }
 
