@@ -14,6 +14,9 @@
 - A parcel is released once. After it has left the room, its record never changes.
 - A parcel is released only to its owner, or to the neighbor who is named for it at that moment.
 - Only a parcel's owner can name a neighbor for it, from their own account. Working at the desk gives no such right.
+- A named neighbor is another current resident. Only the owner can withdraw them, unless the owner's address changes or the neighbor moves out, and then they're always withdrawn.
+- Nothing waits for someone who has moved out.
+- A pickup lists all that the collector may take and nothing else, each under its own cubby. The log records who took each parcel.
 - A parcel never changes owner, and is never erased from the log.
 
 ### Cubbies
@@ -33,7 +36,7 @@
 ## Other rules
 - An account belongs to the resident who has its email address, so no two current residents may share one. An account's own address never changes.
 - No two cubbies have the same label, whatever its case. A row of cubbies that would repeat one is refused whole.
-- Surnames are the same if they differ only in case, accents, spaces or punctuation. They look alike if they start with the same four letters, are one letter apart, or share a word.
+- Surnames are the same if they differ only in case, accents, spaces or punctuation, which includes any kind of apostrophe, as in Saʿid and Sa'id. They look alike if they start with the same four letters, are one letter apart, or share a word.
 - If no cubby with room has the resident's parcels, an empty one is suggested, then a shared one, and last one with a surname that looks alike. A tie goes to the one with the fewest parcels, and then to the first along the wall.
 - If a cubby stops suiting while a clerk is logging a parcel, the delivery is refused, and never sent to another cubby unasked.
 - A resident can't be renamed to the surname of someone whose cubby they share, until the parcels are moved.
