@@ -91,6 +91,19 @@ test "if another clerk gets to the cubby first, this one is told and given a new
   })
 }
 
+test "a parcel is logged where the clerk was told to put it, though a better cubby turns up" {
+  play(() => {
+    b = building()
+    tab = b.desk.open_tab("/delivery")
+    pick(tab, "Who is it for?", "ann")
+    expect advice(tab) == "A1: This cubby is empty."
+    _ = b.deliver(b.cy)
+    wait(20s)
+    tab.click("Log the parcel")
+    expect shelves(b) == ["A1: Cy Park 1, Ann Lee 1"]
+  })
+}
+
 test "a cubby that the clerk chose is never swapped for another when it stops suiting" {
   play(() => {
     b = building()
