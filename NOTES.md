@@ -38,7 +38,7 @@
 - No two cubbies have the same label, whatever its case. A row of cubbies that would repeat one is refused whole.
 - Surnames are the same if they differ only in case, accents, spaces or punctuation, which includes any kind of apostrophe, as in Saʿid and Sa'id. They look alike if they start with the same four letters, are one letter apart, or share a word.
 - If no cubby with room has the resident's parcels, an empty one is suggested, then a shared one, and last one with a surname that looks alike. A tie goes to the one with the fewest parcels, and then to the first along the wall.
-- If a cubby stops suiting while a clerk is logging a parcel, the delivery is refused, and never sent to another cubby unasked.
+- Once a clerk who is logging or moving a parcel has been shown a place, only they can change it. If it stops suiting, the parcel is refused there, and the wall marks a new suggestion.
 - A resident can't be renamed to the surname of someone whose cubby they share, until the parcels are moved.
 - A parcel has at most one named neighbor, who is another resident and needs no account. They aren't asked to accept, and the owner can still collect it.
 - The desk can move a waiting parcel, send it back to its carrier, or strike it out as logged by mistake. Only a move can be undone.

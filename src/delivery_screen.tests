@@ -84,10 +84,16 @@ test "if another clerk gets to the cubby first, this one is told and given a new
     tab.set_network(:late_request(2s))
     tab.click("Log the parcel")
     _ = b.desk.send(Server.deliveries.log(b.bo, b.a1, a_box))
-    expect becomes_true(20s, () => advice(tab) == "A2: This cubby is empty.")
-    wait(5s)
+    wait(25s)
     expect tab.has_text(css("body"), "A1 now has a parcel for someone with the same surname.")
     expect shelves(b) == ["A1: Bo Lee 1"]
+    expect advice(tab) == "A1: The same surname is now in there. Choose another."
+    expect tab.texts(css(".cubby-text b")) == ["Same surname", "Suggested"]
+
+    tab.click(css(".cubby-text b", text: "Suggested"))
+    expect advice(tab) == "A2: This cubby is empty."
+    tab.click("Log the parcel")
+    expect shelves(b) == ["A1: Bo Lee 1", "A2: Ann Lee 1"]
   })
 }
 

@@ -17,22 +17,23 @@ view DeliveryScreen() at "/delivery" in Shell {
   live everyone = await Server.residents.names()
   live wall = await Server.cubbies.wall()
   var owner: NameTag? = none
-  var choice = Choice.suggested
+  var choice: Choice? = none
   var last_carrier = Carrier.amazon
   var last_logged: Logged? = none
 
   live answer = Server.deliveries.plan(@owner?.id)
   live plan = if @owner is not none { @answer } else { none }
-  live cubby_id = @choice.cubby_id(@plan)
+  live cubby_id = @choice?.cubby_id()
   live place = place_picker.label_on(@wall, @cubby_id)
 
-  // The place is read before the call, since logging a parcel can change what's suggested.
+  fn set_owner(resident: NameTag?) { (@owner, @choice) = (resident, none) }
+
   fn log(description: Description) {
     (resident, where_to) = (copy (@owner else return), copy @place)
     id = await Server.deliveries.log(resident.id, @cubby_id, description)
     @last_logged = Logged { id, owner: resident, place: where_to }
     @last_carrier = description.carrier
-    @owner = none
+    set_owner(none)
   }
 
   <title>"Log a delivery"</title>
@@ -53,8 +54,8 @@ view DeliveryScreen() at "/delivery" in Shell {
         among={@everyone}
         chosen={@owner}
         autofocus
-        on.choose={(@owner, @choice) = (value, :suggested)}
-        on.clear={@owner = none}
+        on.choose={set_owner(value)}
+        on.clear={set_owner(none)}
       />
       if @plan is some(plan) and not plan.look_alikes.is_empty() {
         <p class="alert warning">
@@ -62,13 +63,13 @@ view DeliveryScreen() at "/delivery" in Shell {
         </p>
       }
       <LabelFields carrier={@last_carrier}/>
-      if @plan is some(plan) {
+      if @plan is some(plan) and @choice is not none {
         <div class="destination" role="status">
           <PlaceTag place={@place} class="large"/>
           <p>{reason_for(plan, @cubby_id)}</p>
         </div>
       }
-      <button class="primary" disabled={@plan is none}>"Log the parcel"</button>
+      <button class="primary" disabled={@choice is none}>"Log the parcel"</button>
     </form>
     <div class="stack">
       if @last_logged is some(logged) {

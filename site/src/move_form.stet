@@ -14,10 +14,10 @@ pub view MoveParcel(parcel: DeskParcel, on.close) {
   live wall = Server.cubbies.wall()
   live plan = Server.deliveries.plan(parcel.owner.id)
   live about = "{parcel_text.title(parcel.description)} for {with_unit(parcel.owner)}"
-  var choice = Choice.suggested
+  var choice: Choice? = none
 
   fn move() {
-    cubby_id = @choice.cubby_id(@plan)
+    cubby_id = (@choice else return).cubby_id()
     place = place_picker.label_on(@wall else [], cubby_id)
     if place == parcel.place {
       fail calls.invalid("It's there already. Choose another place.")

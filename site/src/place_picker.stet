@@ -3,11 +3,10 @@ import ../../src/cubbies { WallCubby }
 import ../../src/deliveries { Fit, Plan }
 import ./wall { CubbyFace, Occupants, Wall }
 
-pub type Choice = suggested | cubby(Text) | behind_desk
+pub type Choice = cubby(Text) | behind_desk
 
-pub fn Choice.cubby_id(self, plan: Plan?) -> Text? {
+pub fn Choice.cubby_id(self) -> Text? {
   match self {
-    :suggested => plan?.suggested_id
     :cubby(id) => id
     :behind_desk => none
   }
@@ -19,8 +18,13 @@ pub fn label_on(cubbies: [WallCubby], cubby_id: Text?) -> Text? {
 }
 
 // Nothing can be chosen until there's a plan.
-pub view PlacePicker(cubbies: [WallCubby], plan: Plan?, edit choice: Choice) {
-  live chosen_id = @choice.cubby_id(plan)
+pub view PlacePicker(cubbies: [WallCubby], plan: Plan?, edit choice: Choice?) {
+  // The choice doesn't follow later suggestions, since the parcel may be on the shelf by then.
+  task start_from_suggestion {
+    run while plan is not none and @choice is none
+
+    @choice = if plan?.suggested_id is some(id) { Choice.cubby(id) } else { Choice.behind_desk }
+  }
 
   <Wall cubbies={cubbies} class="compact">
     view tile(cubby) {
@@ -30,7 +34,7 @@ pub view PlacePicker(cubbies: [WallCubby], plan: Plan?, edit choice: Choice) {
         class="plain cubby"
         class.ruled-out={fit is some(:full | :namesake)}
         disabled={fit is none | some(:full | :namesake)}
-        aria-pressed={plan is not none and @chosen_id == cubby.id}
+        aria-pressed={@choice == Choice.cubby(cubby.id)}
         on.click={@choice = :cubby(cubby.id)}
       >
         <CubbyFace cubby={cubby}>
@@ -48,7 +52,7 @@ pub view PlacePicker(cubbies: [WallCubby], plan: Plan?, edit choice: Choice) {
       type="button"
       class="plain cubby floor"
       disabled={plan is none}
-      aria-pressed={plan is not none and @chosen_id is none}
+      aria-pressed={@choice == Choice.behind_desk}
       on.click={@choice = :behind_desk}
     >
       <b>"Behind the desk"</b><span>"For anything that's too big for a cubby"</span>
