@@ -135,10 +135,8 @@ test "the clerk is told if the cubby that they chose is removed" {
     pick(tab, "Who is it for?", "ann")
     tab.click(css(".cubby-label", text: "A3"))
     b.desk.send(Server.cubbies.remove(b.a3))
-    expect becomes_true(
-      20s,
-      () => advice(tab).ends_with("That cubby has been removed. Choose another."),
-    )
+    wait(20s)
+    expect advice(tab) == "?: That cubby has been removed. Choose another."
   })
 }
 
