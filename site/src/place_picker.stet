@@ -13,6 +13,9 @@ pub fn Choice.cubby_id(self) -> Text? {
 }
 
 pub fn label_on(cubbies: [WallCubby], cubby_id: Text?) -> Text? {
+  // Every screen shows none as "behind the desk".
+  claim (result is none) == (cubby_id is none)
+
   found = try cubbies.first_where(cubby => cubby.id == cubby_id)
   found.label
 }
