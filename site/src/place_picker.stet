@@ -16,7 +16,8 @@ pub fn label_on(cubbies: [WallCubby], cubby_id: Text?) -> Text? {
   // Every screen shows none as "behind the desk".
   claim (result is none) == (cubby_id is none)
 
-  found = try cubbies.first_where(cubby => cubby.id == cubby_id)
+  id = try cubby_id
+  found = cubbies.first_where(cubby => cubby.id == id) else return "?"  // It may have been removed.
   found.label
 }
 
