@@ -98,5 +98,7 @@ pub spec fn namesakes_are_apart(db: State) -> Bool {
   }
 }
 
-// Only the history can name a cubby that's gone.
-pub fn label_of(db: State, cubby_id: Str) -> Text { db.cubbies.get(cubby_id)?.label else "Removed" }
+// Don't ask this about a parcel that has left, since its cubby may be gone.
+pub fn label_of(db: State, cubby_id: Str) -> Text {
+  db.cubbies.get(cubby_id)?.label else panic("a cubby that's in use is never removed")
+}
