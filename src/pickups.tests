@@ -114,6 +114,23 @@ test "a hand-over whose reply is lost still counts, and raises no alarm" with te
   })
 }
 
+test "a clerk isn't told to keep back a parcel that they signed out during an outage"
+    with test_tabs {
+  play(() => {
+    b = building()
+    _ = b.deliver(b.ann)
+    tab = b.desk.open_tab("/desk/pickup/{b.ann}")
+    tick(tab, "UPS box")
+    tab.set_network(:lost_reply(100))
+    tab.click("Hand over 1 of 1")
+    wait(2m)
+    expect shelves(b).is_empty() and tab.count(css(".keep-back")) == 0
+    expect tab.is_visible("Hand over Ann Lee's UPS box.")
+    tab.click("I've handed it over")
+    expect tab.count(css("form .alert")) == 0
+  })
+}
+
 test "a parcel goes only to the neighbor who is named now, and only once, even after a restart" {
   play(() => {
     (b, ann) = (building(), joined("ann"))
