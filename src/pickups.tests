@@ -1,11 +1,14 @@
 import tasks
 import test_tabs { BrowserTab, css }
+import extra/data_table { Query }
 import server/scenarios { becomes_true, kill, start, wait }
 import ./account { joined }
 import ./building { a_box, a_letter, building, pick, shelves }
 import ./deliveries { Description }
+import ./history
 import ./main { play }
 import ./my_parcels
+import ./people { invited }
 
 with scenarios
 
@@ -128,6 +131,43 @@ test "a clerk isn't told to keep back a parcel that they signed out during an ou
     expect tab.is_visible("Hand over Ann Lee's UPS box.")
     tab.click("I've handed it over")
     expect tab.count(css("form .alert")) == 0
+  })
+}
+
+// What becomes of Ann's box after it's ticked for Cy, and before the clerk's press arrives.
+type Meanwhile = nothing | withdrawn | sent_back | given_to_owner | given_by_colleague
+
+test "whatever is lost, the clerk is told to give out a parcel just if the log says that they did"
+    with test_tabs {
+  set_time_limit(5m)
+  play(() => {
+    (b, ann) = (building(), joined("ann"))
+    box = b.deliver(b.ann)
+    ann.send(Server.my_parcels.name_neighbor([box], b.cy))
+    tab = b.desk.open_tab("/desk/pickup/{b.cy}")
+    tick(tab, "UPS box")
+
+    tab.set_network(:offline)  // so that the page doesn't hear of it in time
+    match each(Meanwhile.all) {
+      :nothing => {}
+      :withdrawn => ann.send(Server.my_parcels.withdraw_neighbor(box))
+      :sent_back => b.desk.send(Server.desk.send_back(box))
+      :given_to_owner => b.desk.send(Server.pickups.hand_over(b.ann, [box]))
+      :given_by_colleague => invited("dee", :staff).0.send(Server.pickups.hand_over(b.cy, [box]))
+    }
+
+    tab.set_network(each(:lost_reply(1), :lost_reply(100), :lost_request(100)))
+    tab.click("Hand over 1 of 1")
+    is_told_to_give = becomes_true(2m, () => {
+      tab.is_visible("Handed 1 parcel to Cy Park.")
+        or tab.is_visible("Hand over Ann Lee's UPS box.")
+    })
+
+    is_logged = b.desk.send(Server.history.list(Query {})).rows
+      .any(entry => entry.exit.ending is :collected_by(_) and entry.clerk == "Manager")
+    is_offered = not b.desk.send(Server.pickups.prepare(b.cy)).stops.is_empty()
+    expect is_told_to_give == is_logged
+    expect tab.is_visible("I've kept it back") == (not is_logged and not is_offered)
   })
 }
 
