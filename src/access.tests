@@ -1,7 +1,7 @@
 import calls { Edit }
 import email { Email }
 import server/access_test { Customer }
-import server/scenarios { TestClient, anonymous, checkpoint }
+import server/scenarios { TestClient, anonymous, checkpoint, wait }
 import server/two_worlds
 import ./account { joined, mailed_code, signed_in }
 import ./building { a_box, building, details }
@@ -67,6 +67,14 @@ test "neither a neighbor nor a stranger can tell that a resident has a parcel" w
     logging = Server.deliveries.log(b.ann, b.a2, a_box)
     _ = worlds.secretly(owner: joined("ann"), outsiders: outsiders, () => b.desk.post_call(logging))
     try_other_calls(outsiders)
+    for outsider in outsiders {
+      _ = outsider.post_call(Server.account.me())
+      _ = outsider.post_call(Server.my_parcels.overview())
+      _ = outsider.post_call(Server.my_parcels.neighbors())
+    }
+
+    // Until Ann's mail has gone, its job can give the two worlds different random session tokens.
+    wait(5m)
   })
 }
 
