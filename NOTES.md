@@ -43,7 +43,7 @@
 - A parcel has at most one named neighbor, who is another resident and needs no account. They aren't asked to accept, and the owner can still collect it.
 - The desk can move a waiting parcel, send it back to its carrier, or strike it out as logged by mistake. Only a move can be undone.
 - The sample building can't be unloaded. Its first resident gets the manager's email address, and the rest have none.
-- A pickup releases just the parcels that are ticked, and none of them if any may not go. If a ticked parcel drops off the list, the clerk has to say that they've kept it back before going on.
+- A pickup releases just the parcels that are ticked, and none of them if any may not go. If a ticked parcel drops off the list, the clerk has to say that they've kept it back before going on. But if that was by their own press, whose reply was lost, they're told to hand it over.
 - A resident sees the last 20 of their parcels to have left, but none that was logged by mistake. The desk's history has them all.
 - Changing a resident's email address withdraws the neighbors that they've named, since the old address may have been a stranger's.
 - A resident can be moved out only when nothing is waiting for them. They then get no parcels, are withdrawn wherever they're named, and see nothing of the building.

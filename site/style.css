@@ -91,4 +91,4 @@ button.cubby:enabled:hover { box-shadow: 0 0 0 2px var(--primary) }
 .tick { display: flex; align-items: center; gap: .75rem; width: 100%; margin-bottom: 2px; padding: .375rem .625rem; border-radius: var(--radius); cursor: pointer }
 .tick input { flex: none; width: 1.375rem; height: 1.375rem }
 .tick:hover, .tick:has(:checked) { background: var(--muted) }
-.keep-back { display: grid; justify-items: start; gap: .5rem }
+.dropped { display: grid; justify-items: start; gap: .5rem }

@@ -146,3 +146,10 @@ spec fn are_released(
     }
   }
 }
+
+// Whether this clerk released the parcel to this resident, for a page that never got the reply.
+export query was_handed_over(staff: Staff, db: State, collector_id: Text, parcel_id: Text) -> Bool {
+  access.any_parcel(db, staff, parcel_id).departure is some(departure)
+    and departure.outcome == :released(collector_id)
+    and departure.clerk_id == staff.id
+}

@@ -91,7 +91,7 @@ test "the clerk is stopped if the neighbor is withdrawn after a parcel is ticked
 
     ann.send(Server.my_parcels.withdraw_neighbor(letter))
     expect becomes_true(15s, () => tab.is_visible("Don't hand over Ann Lee's USPS envelope."))
-    expect tab.has_text(css(".keep-back"), "It came from A1.")
+    expect tab.has_text(css(".dropped"), "It came from A1.")
     expect tab.is_disabled("Hand over 1 of 1") and shelves(b).size == 2
     tab.click("I've kept it back")
     tab.click("Hand over 1 of 1")
@@ -109,11 +109,11 @@ test "a hand-over whose reply is lost still counts, and raises no alarm" with te
     tab.set_network(:lost_reply(1))
     tab.click("Hand over 1 of 2")
     expect becomes_true(45s, () => {
-      expect tab.count(css(".keep-back")) == 0
+      expect tab.count(css(".dropped")) == 0
       tab.is_visible("Handed 1 parcel to Ann Lee.")
     })
 
-    expect tab.count(css(".keep-back")) == 0 and shelves(b) == ["A1: Ann Lee 1"]
+    expect tab.count(css(".dropped")) == 0 and shelves(b) == ["A1: Ann Lee 1"]
   })
 }
 
@@ -127,10 +127,10 @@ test "a clerk isn't told to keep back a parcel that they signed out during an ou
     tab.set_network(:lost_reply(100))
     tab.click("Hand over 1 of 1")
     wait(2m)
-    expect shelves(b).is_empty() and tab.count(css(".keep-back")) == 0
+    expect shelves(b).is_empty() and not tab.is_visible("I've kept it back")
     expect tab.is_visible("Hand over Ann Lee's UPS box.")
     tab.click("I've handed it over")
-    expect tab.count(css("form .alert")) == 0
+    expect tab.count(css(".dropped")) == 0
   })
 }
 
@@ -147,7 +147,8 @@ test "whatever is lost, the clerk is told to give out a parcel just if the log s
     tab = b.desk.open_tab("/desk/pickup/{b.cy}")
     tick(tab, "UPS box")
 
-    tab.set_network(:offline)  // so that the page doesn't hear of it in time
+    tab.set_network(:lost_request(100))
+    tab.click("Hand over 1 of 1")
     match each(Meanwhile.all) {
       :nothing => {}
       :withdrawn => ann.send(Server.my_parcels.withdraw_neighbor(box))
@@ -156,8 +157,7 @@ test "whatever is lost, the clerk is told to give out a parcel just if the log s
       :given_by_colleague => invited("dee", :staff).0.send(Server.pickups.hand_over(b.cy, [box]))
     }
 
-    tab.set_network(each(:lost_reply(1), :lost_reply(100), :lost_request(100)))
-    tab.click("Hand over 1 of 1")
+    tab.set_network(each(:ok, :lost_reply(100), :lost_request(100)))
     is_told_to_give = becomes_true(2m, () => {
       tab.is_visible("Handed 1 parcel to Cy Park.")
         or tab.is_visible("Hand over Ann Lee's UPS box.")

@@ -5,6 +5,7 @@ import widgets/toasts
 import ../../src/cubbies { WallCubby }
 import ../../src/desk { DeskParcel }
 import ../../src/pickups { Pickup, Stop }
+import ../../src/residents { NameTag }
 import ./layout { Shell }
 import ./parcel_text { ParcelText }
 import ./parts { Empty, PlaceTag }
@@ -57,7 +58,7 @@ view Checklist(pickup: Pickup) {
 
   <form class="card" on.submit={hand_over()}>
     for parcel in @dropped {
-      <KeepBack parcel={parcel} on.dismiss={set_ticked(parcel, false)}/>
+      <DroppedParcel parcel={parcel} collector={pickup.collector} on.dismiss={set_ticked(parcel, false)}/>
     }
     for stop in pickup.stops key (stop.place else "") {
       <div class="stop">
@@ -98,14 +99,26 @@ view ParcelTick(parcel: DeskParcel, is_own: Bool, ...input) {
   </label>
 }
 
-view KeepBack(parcel: DeskParcel, on.dismiss) {
-  <div class="alert danger keep-back" role="alert">
-    <b>"Don't hand over {parcel.owner.name}'s {parcel_text.title(parcel.description)}."</b>
-    <p>
-      "Since you ticked it, it has been signed out, or its owner has changed who may collect it. It came from {parcel.place else "behind the desk"}."
-    </p>
-    <button type="button" class="small" on.click={on.dismiss()}>"I've kept it back"</button>
-  </div>
+// It may have dropped off the list by the clerk's own press, if the reply to that never came.
+view DroppedParcel(parcel: DeskParcel, collector: NameTag, on.dismiss) {
+  live was_handed_over = Server.pickups.was_handed_over(collector.id, parcel.id)
+  live about = "{parcel.owner.name}'s {parcel_text.title(parcel.description)}"
+
+  match @was_handed_over {
+    none => <p class="alert warning" role="alert">"Hold on to {@about} while it's checked."</p>
+    some(true) => <div class="alert success dropped" role="alert">
+      <b>"Hand over {@about}."</b>
+      <p>"It did get signed out to {collector.name}."</p>
+      <button type="button" class="small" on.click={on.dismiss()}>"I've handed it over"</button>
+    </div>
+    some(false) => <div class="alert danger dropped" role="alert">
+      <b>"Don't hand over {@about}."</b>
+      <p>
+        "Since you ticked it, it has been signed out, or its owner has changed who may collect it. It came from {parcel.place else "behind the desk"}."
+      </p>
+      <button type="button" class="small" on.click={on.dismiss()}>"I've kept it back"</button>
+    </div>
+  }
 }
 
 view RouteMap(cubbies: [WallCubby], stops: [Stop]) {
