@@ -6,6 +6,7 @@ test "a surname is the same however it's typed" {
     ("Nguyễn", "Nguyen"),
     ("O'Brien", "O’Brien"),
     ("OʼBrien", "Obrien"),
+    ("Kaꞌai", "Ka'ai"),
     ("de la Cruz", "DeLaCruz"),
     ("Smith-Jones", "Smith Jones"),
     ("Weiß", "Weiss"),
