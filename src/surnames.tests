@@ -77,6 +77,13 @@ const fillers: [Str] = [
   "ʾ",
   "ʹ",
   "ˈ",
+  "\u{02ee}",
+  "\u{559}",
+  "\u{7f4}",
+  "\u{7f5}",
+  "\u{a67f}",
+  "\u{a78b}",
+  "\u{a78c}",
 ]
 
 data Written { letter: Letter, spelling: u8, filler: u8 }
@@ -101,9 +108,12 @@ test "nothing between the letters makes a different surname" {
 }
 
 test "no character's case, composition or punctuation makes a different surname" {
+  set_time_limit(2m)
   var told_apart = List<Text>()
-  for code in 0..0x3100 {
+  for code in 0..0x110000 {
     c = Char.of(code) else continue
+    if unicode.category(c).label is "Cn" | "Co" { continue }  // unassigned, or for private use
+
     name: Text = "Le{c}e"
     forms = [unicode.upper(name), unicode.lower(name), unicode.nfd(name), unicode.nfc(name)]
     is_punctuation = unicode.category(c).label.starts_with("P")
