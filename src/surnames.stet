@@ -38,7 +38,11 @@ fn words(surname: Str) -> List<Text> {
   unicode.split_where(plain, is_separator).map(word => Text(word))
 }
 
-// Unicode counts the apostrophes and stress marks in this range as letters, such as the ʿ of Saʿid.
 fn is_separator(c: Char) -> Bool {
-  not unicode.is_word_char(c) or unicode.is_default_ignorable(c) or c is '\u{2b9}'..='\u{2ff}' | '_'
+  not unicode.is_word_char(c) or unicode.is_default_ignorable(c) or c == '_' or is_apostrophe(c)
+}
+
+// Unicode counts these apostrophes and stress marks as letters, such as the ʿ of Saʿid.
+fn is_apostrophe(c: Char) -> Bool {
+  c is '\u{2b9}'..='\u{2ff}' | '\u{559}' | '\u{7f4}' | '\u{7f5}' | '\u{a67f}' | '\u{a78c}'
 }
