@@ -145,6 +145,16 @@ test "nobody moves back in while another resident has their address" {
   })
 }
 
+test "a former resident's listing can be corrected after their address has gone to another" {
+  play(() => {
+    (b, saved) = (building(), details("Cy", "Park", "3C"))
+    b.desk.send(Server.residents.move_out(b.cy))
+    _ = b.desk.send(Server.residents.add(details("Cy", "Young", "5E")))
+    corrected = Details { ..saved, unit: "3D" }
+    expect b.desk.send(Server.residents.update(b.cy, Edit.of(saved, corrected))) == corrected
+  })
+}
+
 test "correcting an address withdraws whoever was named from it, but correcting a unit doesn't" {
   play(() => {
     (b, ann, saved) = (building(), joined("ann"), details("Ann", "Lee", "1A"))
