@@ -155,6 +155,32 @@ test "a former resident's listing can be corrected after their address has gone 
   })
 }
 
+type Change = add | paste | update | move_back_in
+
+test "a change to the directory is refused just if two current residents would share an address" {
+  play(() => {
+    (b, saved) = (building(), details("Cy", "Park", "3C"))
+    as_ann = Details { ..saved, email: Email.read("ann@example.com") }
+    readdressing = Server.residents.update(b.cy, Edit.of(saved, as_ann))
+    (change, ann_is_here, cy_is_here) = (each(Change.all), each(true, false), each(true, false))
+    if not ann_is_here { b.desk.send(Server.residents.move_out(b.ann)) }
+    if not cy_is_here { b.desk.send(Server.residents.move_out(b.cy)) }
+
+    (reply, would_share) = match change {
+      :add => (b.desk.post_call(Server.residents.add(as_ann)), ann_is_here)
+      :paste =>
+        (b.desk.post_call(Server.residents.add_list("Di, Wu, 4D, ann@example.com")), ann_is_here)
+      :update => (b.desk.post_call(readdressing), ann_is_here and cy_is_here)
+      :move_back_in => {
+        has_her_address = b.desk.post_call(readdressing).status() == 200
+        (b.desk.post_call(Server.residents.move_back_in(b.cy)), ann_is_here and has_her_address)
+      }
+    }
+
+    expect reply.status() == if would_share { 400 } else { 200 }
+  })
+}
+
 test "correcting an address withdraws whoever was named from it, but correcting a unit doesn't" {
   play(() => {
     (b, ann, saved) = (building(), joined("ann"), details("Ann", "Lee", "1A"))
