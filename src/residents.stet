@@ -96,7 +96,7 @@ fn insert(edit db: State, id: Str, details: Details) {
 export mutation update(staff: Staff, edit db: State, id: Text, change: Edit<Details>) -> Details {
   saved = access.resident(db, staff, id)
   details = change.over(Details(saved))
-  check_email_is_free(db, id, details)
+  if not saved.has_moved_out { check_email_is_free(db, id, details) }
 
   // The old address may have been a stranger's, so whoever was named from it can't be trusted.
   if details.email != saved.email {
