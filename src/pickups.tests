@@ -134,6 +134,18 @@ test "a clerk isn't told to keep back a parcel that they signed out during an ou
   })
 }
 
+test "a ticked parcel is kept back if the same account signs it out from another screen"
+    with test_tabs {
+  play(() => {
+    b = building()
+    box = b.deliver(b.ann)
+    tab = b.desk.open_tab("/desk/pickup/{b.ann}")
+    tick(tab, "UPS box")
+    b.desk.send(Server.pickups.hand_over(b.ann, [box]))
+    expect becomes_true(15s, () => tab.is_visible("Don't hand over Ann Lee's UPS box."))
+  })
+}
+
 // What becomes of Ann's box after it's ticked for Cy, and before the clerk's press arrives.
 type Meanwhile = nothing | withdrawn | sent_back | given_to_owner | given_by_colleague
 
