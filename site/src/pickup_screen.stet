@@ -33,6 +33,7 @@ view PickupScreen(collector_id: Text) at "/desk/pickup/{collector_id}" in Shell 
 view Checklist(pickup: Pickup) {
   // These are kept whole, since one may drop off the list while it's in the clerk's hands.
   var ticked: List<DeskParcel> = []
+  var sent_ids: List<Text> = []  // Those that this screen has asked the server to release.
 
   live offered_ids = pickup.stops.flat_map(stop => stop.parcels.map(parcel => parcel.id))
   live ready_ids = @ticked.map(parcel => parcel.id).filter(id => @offered_ids.has(id))
@@ -47,6 +48,7 @@ view Checklist(pickup: Pickup) {
     skip if running
 
     (ids, is_everything) = (copy @ready_ids, @ready_ids.size == @offered_ids.size)
+    @sent_ids.extend(ids)
     await Server.pickups.hand_over(pickup.collector.id, ids)
     @ticked.retain(parcel => not ids.has(parcel.id))
     toasts.show(
@@ -58,7 +60,15 @@ view Checklist(pickup: Pickup) {
 
   <form class="card" on.submit={hand_over()}>
     for parcel in @dropped {
-      <DroppedParcel parcel={parcel} collector={pickup.collector} on.dismiss={set_ticked(parcel, false)}/>
+      if @sent_ids.has(parcel.id) {
+        <CheckWithLog
+          parcel={parcel}
+          collector={pickup.collector}
+          on.dismiss={set_ticked(parcel, false)}
+        />
+      } else {
+        <KeepBack parcel={parcel} on.dismiss={set_ticked(parcel, false)}/>
+      }
     }
     for stop in pickup.stops key (stop.place else "") {
       <div class="stop">
@@ -99,26 +109,33 @@ view ParcelTick(parcel: DeskParcel, is_own: Bool, ...input) {
   </label>
 }
 
-// It may have dropped off the list by the clerk's own press, if the reply to that never came.
-view DroppedParcel(parcel: DeskParcel, collector: NameTag, on.dismiss) {
+view KeepBack(parcel: DeskParcel, on.dismiss) {
+  <div class="alert danger dropped" role="alert">
+    <b>"Don't hand over {whose(parcel)}."</b>
+    <p>
+      "Since you ticked it, it has been signed out, or its owner has changed who may collect it. It came from {parcel.place else "behind the desk"}."
+    </p>
+    <button type="button" class="small" on.click={on.dismiss()}>"I've kept it back"</button>
+  </div>
+}
+
+// For a parcel that may have dropped off the list by the clerk's own press, whose reply never came.
+view CheckWithLog(parcel: DeskParcel, collector: NameTag, on.dismiss) {
   live was_handed_over = Server.pickups.was_handed_over(collector.id, parcel.id)
-  live about = "{parcel.owner.name}'s {parcel_text.title(parcel.description)}"
 
   match @was_handed_over {
-    none => <p class="alert warning" role="alert">"Hold on to {@about} while it's checked."</p>
+    none => <p class="alert warning" role="alert">"Hold on to {whose(parcel)} for a moment."</p>
+    some(false) => <KeepBack parcel={parcel} on.dismiss={on.dismiss()}/>
     some(true) => <div class="alert success dropped" role="alert">
-      <b>"Hand over {@about}."</b>
+      <b>"Hand over {whose(parcel)}."</b>
       <p>"It did get signed out to {collector.name}."</p>
       <button type="button" class="small" on.click={on.dismiss()}>"I've handed it over"</button>
     </div>
-    some(false) => <div class="alert danger dropped" role="alert">
-      <b>"Don't hand over {@about}."</b>
-      <p>
-        "Since you ticked it, it has been signed out, or its owner has changed who may collect it. It came from {parcel.place else "behind the desk"}."
-      </p>
-      <button type="button" class="small" on.click={on.dismiss()}>"I've kept it back"</button>
-    </div>
   }
+}
+
+fn whose(parcel: DeskParcel) -> Text {
+  "{parcel.owner.name}'s {parcel_text.title(parcel.description)}"
 }
 
 view RouteMap(cubbies: [WallCubby], stops: [Stop]) {
