@@ -1,12 +1,18 @@
 # Notes
 
 ## Open questions
+Please answer the first three before a release. Each is a harm that all the proofs permit.
+
+- **May a listing be edited into someone else?** It can be. If a clerk types a new tenant's name and address over the old one's, in place of moving them out, the newcomer gets their waiting parcels, sees their earlier ones, and may collect wherever they were named. We could refuse to change a name and an address together, or withdraw a neighbor who is renamed, but either would also hit honest corrections.
+- **How far is the desk trusted?** It keeps the directory, so a clerk can list their own address for a resident, name a neighbor, release the parcel and put the address back. The resident gets no email, and the history shows an ordinary pickup. We could email an address when it's replaced, and keep a history of the directory.
+- **Does disabling an account withdraw the neighbors that it named?** No. So if it was stolen, the thief's choice can still collect, and the owner can't sign in to stop them. The desk has to clear the resident's address as well. Disabling could withdraw them itself.
 - **Is a neighbor named for a parcel, or for a person?** For a parcel. A resident can name one neighbor for all that's waiting at once, but a parcel that arrives later has nobody named.
 - **May a clerk overrule the suggestion?** Yes, but only with another cubby that has room and nobody of the same surname. The brief asks that only of suggestions, and we hold it for every parcel.
 - **What if no cubby will do?** Nothing is suggested, and the parcel is kept "behind the desk", which has no limit and may mix surnames. A clerk can also put a bulky parcel there.
 - **How does the clerk know who is at the desk?** By sight or by an ID. The app trusts the clerk to pick the right name.
 - **May residents see who lives in the building?** They need to, to name a neighbor, so any resident can look up every name and unit.
-- **How far is the desk trusted?** It keeps the directory, so a clerk could list their own address for a resident and then act as them. Nothing records that.
+- **May two residents have the same name and unit?** "Add a resident" allows it, and then no picker can tell them apart, and a pickup lists only one's parcels. A pasted list skips the second, even if their address differs. Both could refuse.
+- **Are Müller and Mueller, or Smith and Smith Jr., the same surname?** No, they only look alike, so they share a cubby if no other will do. The app could refuse that for all look-alikes, and more parcels would go behind the desk.
 
 ## Rules that always hold
 
@@ -48,4 +54,5 @@
 - Changing a resident's email address withdraws the neighbors that they've named, since the old address may have been a stranger's.
 - A resident can be moved out only when nothing is waiting for them. They then get no parcels, are withdrawn wherever they're named, and see nothing of the building.
 - A resident is emailed about two minutes after the last of their parcels is logged, if any is still waiting. They're also emailed when a neighbor collects one, or it's sent back. A named neighbor gets no email.
-- A pasted list of residents is added whole or not at all. Anyone whose name and unit are listed already is skipped, even if they've moved out.
+- A pasted list of residents is added whole or not at all. Anyone whose name and unit are listed already is skipped, even if they've moved out. Quotation marks are kept as they're pasted.
+- The directory says "Has an account" even if that's only an invitation, or is disabled.
