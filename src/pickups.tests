@@ -170,10 +170,13 @@ test "whatever is lost, the clerk is told to give out a parcel just if the log s
     }
 
     tab.set_network(each(:ok, :lost_reply(100), :lost_request(100)))
-    is_told_to_give = becomes_true(2m, () => {
-      tab.is_visible("Handed 1 parcel to Cy Park.")
+    var is_told_to_give = false
+    for _ in 0..60 {
+      wait(2s)  // A toast doesn't stay for long.
+      is_told_to_give = is_told_to_give
+        or tab.is_visible("Handed 1 parcel to Cy Park.")
         or tab.is_visible("Hand over Ann Lee's UPS box.")
-    })
+    }
 
     is_logged = b.desk.send(Server.history.list(Query {})).rows
       .any(entry => entry.exit.ending is :collected_by(_) and entry.clerk == "Manager")
