@@ -1,10 +1,13 @@
 // The building that most scenes start from.
+import calls { Edit }
 import email { Email }
 import test_tabs { BrowserTab }
 import server/scenarios { TestClient }
-import ./account { signed_in }
+import ./account { joined, signed_in }
 import ./cubbies
 import ./deliveries { Description }
+import ./my_parcels
+import ./pickups
 import ./residents { Details }
 
 // The desk's client, and the ids of the residents and the cubbies.
@@ -58,4 +61,45 @@ pub fn shelves(b: Building) -> List<Text> {
 pub fn pick(tab: BrowserTab, field: Str, typed: Str) {
   tab.type(field, typed)
   tab.press_in(field, "enter")
+}
+
+// A second building, in which neighbors have been named already.
+pub data Neighbors {
+  desk: TestClient,
+  ann: Text,
+  bo: Text,
+  ed: Text,
+  ann_client: TestClient,
+  ann_parcel: Text,
+  bo_parcel: Text,
+}
+
+// Ann Lee and Bo Park have accounts, and a parcel each. Ed Gray has no address. Ann has named Ed,
+// and Bo has named Ann. The mail about their parcels has gone.
+pub fn neighbors() -> Neighbors {
+  (desk, ann_client, bo_client) = (signed_in("admin"), joined("ann"), joined("bo"))
+  ann = desk.send(Server.residents.add(details("Ann", "Lee", "4A")))
+  bo = desk.send(Server.residents.add(details("Bo", "Park", "4B")))
+  ed = desk.send(Server.residents.add(Details { given_name: "Ed", surname: "Gray", unit: "5B" }))
+  ann_parcel = desk.send(Server.deliveries.log(ann, none, a_box))
+  bo_parcel = desk.send(Server.deliveries.log(bo, none, a_box))
+  ann_client.send(Server.my_parcels.name_neighbor([ann_parcel], ed))
+  bo_client.send(Server.my_parcels.name_neighbor([bo_parcel], ann))
+  scenarios.wait(5m)
+  Neighbors { desk, ann, bo, ed, ann_client, ann_parcel, bo_parcel }
+}
+
+// The ids of the parcels that a pickup lists for them.
+pub fn Neighbors.pickup(self, collector_id: Str) -> List<Text> {
+  stops = @desk.send(Server.pickups.prepare(collector_id)).stops
+  stops.flat_map(stop => stop.parcels.map(parcel => parcel.id))
+}
+
+pub fn Neighbors.listed(self, id: Str) -> Details {
+  listings = @desk.send(Server.residents.list())
+  copy (listings.first_where(it => it.id == id) else panic("not listed")).details
+}
+
+pub fn Neighbors.save(self, id: Str, changed: Details) {
+  _ = @desk.send(Server.residents.update(id, Edit.of(@listed(id), changed)))
 }

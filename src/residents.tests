@@ -1,8 +1,8 @@
 import tasks
 import test_tabs { BrowserTab, css }
-import server/scenarios
+import server/scenarios { checkpoint, wait }
 import ./account { joined, signed_in }
-import ./building { a_box, building, details }
+import ./building { a_box, building, details, neighbors }
 import ./main { play }
 import ./my_parcels
 import ./pickups
@@ -203,5 +203,25 @@ test "a resident can't read or change the directory" {
     expect ann.send(Server.residents.move_out(b.bo)) fails e and e.kind is :forbidden
     expect ann.send(Server.residents.list()) fails e and e.kind is :forbidden
     expect ann.send(Server.residents.update(b.bo, change)) fails e and e.kind is :forbidden
+  })
+}
+
+test "a new tenant can't be typed over an old listing, but a surname and a unit can be corrected" {
+  play(() => {
+    (n, since, ann) = (neighbors(), checkpoint(), details("Ann", "Lee", "4A"))
+    cy = details("Cy", "Diaz", "4A")
+    for typed in [cy, Details { ..cy, email: ann.email }, Details { ..cy, given_name: "Ann" }] {
+      expect n.save(n.ann, typed) fails e
+        and e.message.contains("move the old resident out and add the new one")
+        and e.message.contains("save each correction on its own")
+    }
+
+    wait(5m)
+    expect n.listed(n.ann) == ann and n.pickup(n.ed) == [n.ann_parcel]
+    expect since.outgoing_calls("MAIL").is_empty()
+
+    n.save(n.ann, details("Ann", "Diaz", "6C"))
+    expect n.listed(n.ann) == details("Ann", "Diaz", "6C")
+    expect n.pickup(n.ed) == [n.ann_parcel] and n.pickup(n.ann) == [n.ann_parcel, n.bo_parcel]
   })
 }
