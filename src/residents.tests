@@ -225,3 +225,26 @@ test "a new tenant can't be typed over an old listing, but a surname and a unit 
     expect n.pickup(n.ed) == [n.ann_parcel] and n.pickup(n.ann) == [n.ann_parcel, n.bo_parcel]
   })
 }
+
+test "an edit is refused just if it changes more than one of the given name, surname and address" {
+  play(() => {
+    n = neighbors()
+    (has_address, has_moved_out) = (each(false, true), each(false, true))
+    if has_address { n.save(n.ed, details("Ed", "Gray", "5B")) }
+    if has_moved_out { n.desk.send(Server.residents.move_out(n.ed)) }
+
+    saved = n.listed(n.ed)
+    typed = Details {
+      given_name: each("Ed", "Edwin", "ED"),
+      surname: each("Gray", "Grey"),
+      unit: each("5B", "6C"),
+      email: Email.read(each("ed@example.com", "edwin@example.com", "")),
+    }
+
+    differences = [typed.given_name != "Ed", typed.surname != "Gray", typed.email != saved.email]
+    is_allowed = differences.count(it => it) <= 1
+    reply = n.desk.post_call(Server.residents.update(n.ed, Edit.of(saved, typed)))
+    expect reply.status() == if is_allowed { 200 } else { 400 }
+    expect n.listed(n.ed) == if is_allowed { typed } else { saved }
+  })
+}

@@ -5,6 +5,7 @@ import server/private_rows { Private }
 import server/saved_state
 import server/store
 import ./involvement
+import ./listing_changes
 import ./parcel_changes
 import ./roles { Role }
 import ./rows {
@@ -90,6 +91,13 @@ pub State is saved_state.Stored {
     kept_building =
       tx.keeps_rule("only the desk keeps the cubbies and the directory", is_desk or same_building)
     proved require kept_building
+
+    same_people = residents.all_changes(before.residents, (_, was, now) => {
+      listing_changes.is_same_person(was, now)
+    })
+
+    kept_people = tx.keeps_rule("a listing is never edited into someone else", same_people)
+    proved require kept_people
 
     were_waiting = parcels.all_old_rows(before.parcels, parcel => parcel.departure is none)
     kept_once = tx.keeps_rule("a parcel that has left never changes", were_waiting)

@@ -170,6 +170,17 @@ test "only the desk keeps the cubbies and the directory" {
   expect broken_by("ann", db => db.cubbies.remove("a3")) == rule
 }
 
+test "a listing is never edited into someone else" {
+  (given_name, surname, unit) = (each("bo", "Di"), each("LEE", "Wu"), each("1", "2"))
+  address = each("bo@example.com", "di@example.com", "")
+  broken = broken_by("clerk", db => {
+    db.residents.put("bo", Resident { given_name, surname, unit, email: Email.read(address) })
+  })
+
+  kept = [given_name == "bo", surname == "LEE", address == "bo@example.com"].count(it => it)
+  expect broken == if kept >= 2 { "" } else { "a listing is never edited into someone else" }
+}
+
 test "only the desk can change someone else's account" {
   rule = "only the desk can change someone else's account"
   account = Account { name: "Annie", email: Email.read("ann@example.com") }
