@@ -3,7 +3,6 @@
 ## Open questions
 Please answer the first three before a release. Each is a harm that all the proofs permit.
 
-- **May a listing be edited into someone else?** It can be. If a clerk types a new tenant's name and address over the old one's, in place of moving them out, the newcomer gets their waiting parcels, sees their earlier ones, and may collect wherever they were named. We could refuse to change a name and an address together, or withdraw a neighbor who is renamed, but either would also hit honest corrections.
 - **How far is the desk trusted?** It keeps the directory, so a clerk can list their own address for a resident, name a neighbor, release the parcel and put the address back. The resident gets no email, and the history shows an ordinary pickup. We could email an address when it's replaced, and keep a history of the directory.
 - **Does disabling an account withdraw the neighbors that it named?** No. So if it was stolen, the thief's choice can still collect, and the owner can't sign in to stop them. The desk has to clear the resident's address as well. Disabling could withdraw them itself.
 - **Is a neighbor named for a parcel, or for a person?** For a parcel. A resident can name one neighbor for all that's waiting at once, but a parcel that arrives later has nobody named.
@@ -25,6 +24,9 @@ Please answer the first three before a release. Each is a harm that all the proo
 - A pickup lists all that the collector may take and nothing else, each under its own cubby. The log records who took each parcel.
 - A parcel never changes owner, and is never erased from the log.
 
+### The directory
+- One edit changes at most one of a listing's given name, surname and email address. Adding or clearing an address is a change, and the unit may change with any one.
+
 ### Cubbies
 - A suggested cubby always has room, and never holds parcels for a different resident with the same surname.
 - If such a cubby already has the resident's parcels, one of those is suggested. Nothing is suggested only when no cubby will do.
@@ -45,6 +47,7 @@ Please answer the first three before a release. Each is a harm that all the proo
 - Surnames are the same if they differ only in case, accents, spaces or punctuation, which includes any kind of apostrophe, as in Saʿid and Sa'id. They look alike if they start with the same four letters, are one letter apart, or share a word.
 - If no cubby with room has the resident's parcels, an empty one is suggested, then a shared one, and last one with a surname that looks alike. A tie goes to the one with the fewest parcels, and then to the first along the wall.
 - Once a clerk who is logging or moving a parcel has been shown a place, only they can change it. If it stops suiting, the parcel is refused there, and the wall marks a new suggestion.
+- Any difference in a name counts as a change in an edit, even of case or spacing, and a former resident's listing has the same limit.
 - A resident can't be renamed to the surname of someone whose cubby they share, until the parcels are moved.
 - A parcel has at most one named neighbor, who is another resident and needs no account. They aren't asked to accept, and the owner can still collect it.
 - The desk can move a waiting parcel, send it back to its carrier, or strike it out as logged by mistake. Only a move can be undone.

@@ -96,6 +96,7 @@ fn insert(edit db: State, id: Str, details: Details) {
 export mutation update(staff: Staff, edit db: State, id: Text, change: Edit<Details>) -> Details {
   saved = access.resident(db, staff, id)
   details = change.over(Details(saved))
+  check_is_one_correction(saved, details)
   if not saved.has_moved_out { check_email_is_free(db, id, details) }
 
   // The old address may have been a stranger's, so whoever was named from it can't be trusted.
@@ -141,6 +142,19 @@ fn withdraw_neighbors(edit db: State, parcel_ids: [Text]) {
     invariant parcel_changes.are_named(before, db, parcel_ids[..done], none)
 
     _ = db.parcels.update(id, parcel => { parcel.neighbor_id = none })
+  }
+}
+
+fn check_is_one_correction(saved: Resident, details: Details) {
+  differences = [
+    details.given_name != saved.given_name,
+    details.surname != saved.surname,
+    details.email != saved.email,
+  ]
+  if differences.count(it => it) > 1 {
+    fail calls.invalid(
+      "An edit can change only one of the given name, the surname and the email address. If this is someone else, move the old resident out and add the new one. Otherwise, save each correction on its own."
+    )
   }
 }
 
