@@ -1,9 +1,11 @@
 import test_tabs { css, open_tab }
 import server/scenarios { TestClient, anonymous, becomes_true, checkpoint }
 import ./account { mailed_code, signed_in }
-import ./building { building }
+import ./building { building, neighbors }
 import ./main { play }
+import ./my_parcels
 import ./people
+import ./pickups
 import ./reset
 import ./roles { Role }
 
@@ -15,7 +17,7 @@ pub fn invited(name: Str, role: Role = :member) -> (TestClient, Text) {
   (signed_in(name), id_of(admin, name))
 }
 
-fn id_of(staff: TestClient, name: Str) -> Text {
+pub fn id_of(staff: TestClient, name: Str) -> Text {
   everyone = staff.send(Server.people.list())
   copy (everyone.first_where(it => it.email == "{name}@example.com") else panic("not listed")).id
 }
@@ -95,5 +97,27 @@ test "an admin can disable another, even the first, but not themselves" with sce
     ann.send(Server.people.set_disabled(id_of(ann, "admin"), true))
     expect first.send(Server.people.list()) fails e and e.kind is :signed_out
     expect ann.send(Server.people.set_disabled(ann_id, true)) fails e and e.kind is :forbidden
+  })
+}
+
+test "disabling an account withdraws the neighbor that it named, and enabling it brings nobody back"
+    with scenarios, test_tabs {
+  play(() => {
+    n = neighbors()
+    (office, counter) = (n.desk.open_tab("/people"), n.desk.open_tab("/desk/pickup/{n.ed}"))
+    counter.click(css(".tick input"))
+    office.click("Actions for ann@example.com")
+    office.click("Disable")
+    expect n.pickup(n.ed).is_empty()
+    expect n.desk.send(Server.pickups.hand_over(n.ed, [n.ann_parcel])) fails e
+      and e.message.contains("Ed Gray isn't named")
+    expect becomes_true(10s, () => counter.is_visible("Don't hand over Ann Lee's UPS box."))
+    expect n.pickup(n.ann) == [n.ann_parcel, n.bo_parcel]
+
+    office.click("Actions for ann@example.com")
+    office.click("Enable")
+    expect n.pickup(n.ed).is_empty()
+    signed_in("ann").send(Server.my_parcels.name_neighbor([n.ann_parcel], n.ed))
+    expect n.pickup(n.ed) == [n.ann_parcel]
   })
 }
