@@ -4,12 +4,13 @@
 import calls { Edit }
 import email { Email }
 import server/scenarios { Reply, TestClient, kill, start }
-import ./account { joined }
+import ./account { joined, signed_in }
 import ./building { Building, a_box, building }
 import ./deliveries
 import ./desk
 import ./main { play }
 import ./my_parcels
+import ./people { id_of }
 import ./pickups
 import ./residents { Details }
 
@@ -24,6 +25,7 @@ type Step =
   | send_back(parcel: u8)
   | move_out_or_in(Who)
   | swap_address(Who)
+  | disable_or_enable(Who)
   | crash
 
 type Steps = List<Step> where it.size <= 25
@@ -36,6 +38,7 @@ data ModelResident {
   client: TestClient,
   has_left: Bool = false,
   is_readdressed: Bool = false,
+  is_disabled: Bool = false,
 }
 
 data Model { desk: TestClient, residents: List<ModelResident>, parcels: List<ModelParcel> = [] }
@@ -59,7 +62,8 @@ test "who may collect what agrees with a plain model" (steps: Steps) with scenar
 }
 
 fn Model.is_recognized(self, who: Who) -> Bool {
-  not @residents[Int(who)].has_left and not @residents[Int(who)].is_readdressed
+  ModelResident { has_left, is_readdressed, is_disabled, .. } = @residents[Int(who)]
+  not has_left and not is_readdressed and not is_disabled
 }
 
 fn ModelParcel.may_go_to(self, who: Who) -> Bool {
@@ -78,6 +82,7 @@ fn Model.follow(edit self, step: Step) {
     :send_back(parcel) => @send_back(Int(parcel) % count)
     :move_out_or_in(who) => @move_out_or_in(who)
     :swap_address(who) => @swap_address(who)
+    :disable_or_enable(who) => @disable_or_enable(who)
     :crash => {
       kill()
       start([])
@@ -154,11 +159,29 @@ fn Model.swap_address(edit self, who: Who) {
   }
 }
 
+fn Model.disable_or_enable(edit self, who: Who) {
+  edit resident = @residents[Int(who)]
+  resident.is_disabled = not resident.is_disabled
+  @desk.send(Server.people.set_disabled(id_of(@desk, who.name), resident.is_disabled))
+  if not resident.is_disabled {
+    resident.client = signed_in(who.name)
+    return
+  }
+
+  for edit parcel in @parcels {
+    if parcel.owner == who and not resident.is_readdressed { parcel.neighbor = none }
+  }
+}
+
 fn Model.compare_for(self, who: Who) {
   resident = @residents[Int(who)]
   expected = @parcels.filter(parcel => parcel.may_go_to(who)).map(parcel => parcel.id).sorted()
   stops = @desk.send(Server.pickups.prepare(resident.id)).stops
   expect stops.flat_map(stop => stop.parcels.map(parcel => parcel.id)).sorted() == expected
+
+  if resident.is_disabled {
+    return expect_outcome(resident.client.post_call(Server.my_parcels.overview()), false)
+  }
 
   overview = resident.client.send(Server.my_parcels.overview())
   expect (overview is not none) == @is_recognized(who)

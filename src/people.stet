@@ -14,7 +14,7 @@ import ./account { UserName }
 import ./account_mail
 import ./roles
 import ./roles { Role }
-import ./rows { Account }
+import ./rows { Account, Parcel }
 import ./state { database, State }
 
 // If the role went to whoever joined first, a stranger could take over a new server. If no admin
@@ -92,11 +92,25 @@ export mutation set_role(staff: Staff, edit _db: State, edit tx: Tx, id: Text, r
 // For someone who has left. They're signed out and can't sign in, and their rows stay.
 export mutation set_disabled(
   staff: Staff,
-  edit _db: State,
+  edit db: State,
   edit tx: Tx,
   id: Text,
   is_disabled: Bool,
 ) {
+  // Disabling withdraws the neighbors on its resident's waiting parcels. No other parcel changes.
+  claim if succeeds {
+    every parcel_id: Text {
+      if is_disabled
+          and (old db).parcels.row(parcel_id) is some(was)
+          and was.departure is none
+          and (old db).resident_id_of(id) == was.owner_id {
+        db.parcels.row(parcel_id) == Parcel { ..was, neighbor_id: none }
+      } else {
+        identical(db.parcels.row(parcel_id), (old db).parcels.row(parcel_id))
+      }
+    }
+  }
+
   if is_disabled {
     members.disable(edit tx, id, members.as_staff(staff), database)
   } else {

@@ -1,3 +1,4 @@
+import tasks
 import test_tabs { css, open_tab }
 import server/scenarios { TestClient, anonymous, becomes_true, checkpoint }
 import ./account { mailed_code, signed_in }
@@ -119,5 +120,23 @@ test "disabling an account withdraws the neighbor that it named, and enabling it
     expect n.pickup(n.ed).is_empty()
     signed_in("ann").send(Server.my_parcels.name_neighbor([n.ann_parcel], n.ed))
     expect n.pickup(n.ed) == [n.ann_parcel]
+  })
+}
+
+test "if disabling races a naming and a pickup, nobody is left named" with scenarios {
+  play(() => {
+    n = neighbors()
+    account_id = id_of(n.desk, "ann")
+    simulate(only: [], () => {
+      statuses = tasks.map_index(3, i => match i {
+        0 => n.desk.post_call(Server.people.set_disabled(account_id, true)).status()
+        1 => n.ann_client.post_call(Server.my_parcels.name_neighbor([n.ann_parcel], n.bo)).status()
+        else => n.desk.post_call(Server.pickups.hand_over(n.ed, [n.ann_parcel])).status()
+      })
+
+      expect statuses[0] == 200 and statuses.all(status => status < 500)
+      expect n.pickup(n.ed).is_empty() and n.pickup(n.bo) == [n.bo_parcel]
+      expect n.pickup(n.ann).has(n.ann_parcel) == (statuses[2] != 200)
+    })
   })
 }
