@@ -4,7 +4,6 @@
 Please answer the first three before a release. Each is a harm that all the proofs permit.
 
 - **How far is the desk trusted?** It keeps the directory, so a clerk can list their own address for a resident, name a neighbor, release the parcel and put the address back. The resident gets no email, and the history shows an ordinary pickup. We could email an address when it's replaced, and keep a history of the directory.
-- **Does disabling an account withdraw the neighbors that it named?** No. So if it was stolen, the thief's choice can still collect, and the owner can't sign in to stop them. The desk has to clear the resident's address as well. Disabling could withdraw them itself.
 - **Is a neighbor named for a parcel, or for a person?** For a parcel. A resident can name one neighbor for all that's waiting at once, but a parcel that arrives later has nobody named.
 - **May a clerk overrule the suggestion?** Yes, but only with another cubby that has room and nobody of the same surname. The brief asks that only of suggestions, and we hold it for every parcel.
 - **What if no cubby will do?** Nothing is suggested, and the parcel is kept "behind the desk", which has no limit and may mix surnames. A clerk can also put a bulky parcel there.
@@ -19,7 +18,8 @@ Please answer the first three before a release. Each is a harm that all the proo
 - A parcel is released once. After it has left the room, its record never changes.
 - A parcel is released only to its owner, or to the neighbor who is named for it at that moment.
 - Only a parcel's owner can name a neighbor for it, from their own account. Working at the desk gives no such right.
-- A named neighbor is another current resident. Only the owner can withdraw them, unless the owner's address changes or the neighbor moves out, and then they're always withdrawn.
+- A named neighbor is another current resident. Only the owner can withdraw them, unless the owner's address changes, the owner's account is disabled or the neighbor moves out, and then they're always withdrawn.
+- Disabling an account always withdraws the neighbors on its resident's waiting parcels, and on nobody else's. Enabling it brings nobody back.
 - Nothing waits for someone who has moved out.
 - A pickup lists all that the collector may take and nothing else, each under its own cubby. The log records who took each parcel.
 - A parcel never changes owner, and is never erased from the log.
@@ -55,6 +55,7 @@ Please answer the first three before a release. Each is a harm that all the proo
 - A pickup releases just the parcels that are ticked, and none of them if any may not go. If a ticked parcel drops off the list, the clerk has to say that they've kept it back before going on. But if that was by their own press, whose reply was lost, they're told to hand it over.
 - A resident sees the last 20 of their parcels to have left, but none that was logged by mistake. The desk's history has them all.
 - Changing a resident's email address withdraws the neighbors that they've named, since the old address may have been a stranger's.
+- A resident whose account is disabled can still collect in person, for themselves and wherever others have named them.
 - A resident can be moved out only when nothing is waiting for them. They then get no parcels, are withdrawn wherever they're named, and see nothing of the building.
 - A resident is emailed about two minutes after the last of their parcels is logged, if any is still waiting. They're also emailed when a neighbor collects one, or it's sent back. A named neighbor gets no email.
 - A pasted list of residents is added whole or not at all. Anyone whose name and unit are listed already is skipped, even if they've moved out. Quotation marks are kept as they're pasted.

@@ -1,6 +1,7 @@
 // How a parcel may change, for `State.rules`. `was` is none for a parcel that's being added, and
 // `now` is none for one that's being removed. `by` is the resident who is making the change, if
 // any.
+import server/members { Members }
 import ./rows { Parcel }
 import ./state { State }
 
@@ -19,14 +20,15 @@ pub fn is_named_by_owner(was: Parcel?, now: Parcel?, by: Text?) -> Bool {
   parcel.neighbor_id is none or parcel.neighbor_id == was?.neighbor_id or by == parcel.owner_id
 }
 
-// The desk can only withdraw a neighbor by changing the owner's address, or by moving the neighbor
-// out.
+// The desk can only withdraw a neighbor by changing the owner's address, disabling the owner's
+// account, or moving the neighbor out.
 pub fn is_withdrawn_with_cause(
   was: Parcel?,
   now: Parcel?,
   by: Text?,
   before: State,
   after: State,
+  members: Members,
 ) -> Bool {
   parcel = was else return true
   neighbor_id = parcel.neighbor_id else return true
@@ -34,6 +36,13 @@ pub fn is_withdrawn_with_cause(
     or by == parcel.owner_id
     or before.residents.get(parcel.owner_id)?.email != after.residents.get(parcel.owner_id)?.email
     or after.residents.get(neighbor_id)?.has_moved_out == true
+    or has_disabled_account(before, members, parcel.owner_id)
+}
+
+fn has_disabled_account(db: State, members: Members, resident_id: Str) -> Bool {
+  address = db.residents.get(resident_id)?.email else return false
+  account_ids = db.accounts.all_with_key(it => it.email, "{address}").keys()
+  account_ids.any(id => members.get(id)?.disabled == true)
 }
 
 pub fn only_changes_own_neighbor(was: Parcel?, now: Parcel?, by: Text?) -> Bool {

@@ -12,6 +12,7 @@ import server/password_reset
 import ./account
 import ./account { UserName }
 import ./account_mail
+import ./residents
 import ./roles
 import ./roles { Role }
 import ./rows { Account, Parcel }
@@ -89,7 +90,8 @@ export mutation set_role(staff: Staff, edit _db: State, edit tx: Tx, id: Text, r
   members.set_role(edit tx, id, role.rank(), members.as_staff(staff), database)
 }
 
-// For someone who has left. They're signed out and can't sign in, and their rows stay.
+// For someone who has left, or whose account was stolen. They're signed out and can't sign in. A
+// thief may have chosen their neighbors, so those are withdrawn.
 export mutation set_disabled(
   staff: Staff,
   edit db: State,
@@ -113,6 +115,12 @@ export mutation set_disabled(
 
   if is_disabled {
     members.disable(edit tx, id, members.as_staff(staff), database)
+
+    // The library doesn't claim this, and the proof that a withdrawal has a cause needs it.
+    if tx.members.get(id)?.disabled != true { panic("the account has just been disabled") }
+    if db.resident_id_of(id) is some(resident_id) {
+      residents.withdraw_named_by(edit db, resident_id)
+    }
   } else {
     members.enable(edit tx, id, members.as_staff(staff), database)
   }

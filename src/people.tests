@@ -107,6 +107,7 @@ test "disabling an account withdraws the neighbor that it named, and enabling it
     n = neighbors()
     (office, counter) = (n.desk.open_tab("/people"), n.desk.open_tab("/desk/pickup/{n.ed}"))
     counter.click(css(".tick input"))
+    expect office.has_text(css("hgroup"), "Disabling an account withdraws the neighbors")
     office.click("Actions for ann@example.com")
     office.click("Disable")
     expect n.pickup(n.ed).is_empty()

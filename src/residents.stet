@@ -100,9 +100,7 @@ export mutation update(staff: Staff, edit db: State, id: Text, change: Edit<Deta
   if not saved.has_moved_out { check_email_is_free(db, id, details) }
 
   // The old address may have been a stranger's, so whoever was named from it can't be trusted.
-  if details.email != saved.email {
-    withdraw_neighbors(edit db, db.parcels.all_with_key(it => it.owner, id).keys())
-  }
+  if details.email != saved.email { withdraw_named_by(edit db, id) }
 
   Details { given_name, surname, unit, email: address } = details
   db.residents.put(id, Resident { ..saved, given_name, surname, unit, email: address })
@@ -131,6 +129,10 @@ export mutation move_back_in(staff: Staff, edit db: State, id: Text) {
   saved = access.resident(db, staff, id)
   check_email_is_free(db, id, Details(saved))
   db.residents.put(id, Resident { ..saved, has_moved_out: false })
+}
+
+pub fn withdraw_named_by(edit db: State, owner_id: Str) {
+  withdraw_neighbors(edit db, db.parcels.all_with_key(it => it.owner, owner_id).keys())
 }
 
 fn withdraw_neighbors(edit db: State, parcel_ids: [Text]) {

@@ -132,11 +132,11 @@ pub State is saved_state.Stored {
     proved require kept_desk
 
     withdrawn_with_cause = parcels.all_changes(before.parcels, (_, was, now) => {
-      parcel_changes.is_withdrawn_with_cause(was, now, acting_resident, before, after)
+      parcel_changes.is_withdrawn_with_cause(was, now, acting_resident, before, after, tx.members)
     })
 
     kept_withdrawal = tx.keeps_rule(
-      "only the owner, a new address or a move out withdraws a neighbor",
+      "only the owner, a new address, a disabled account or a move out withdraws a neighbor",
       withdrawn_with_cause,
     )
     proved require kept_withdrawal

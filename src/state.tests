@@ -47,8 +47,8 @@ fn readdress(edit db: State, id: Str, address: Str) {
 
 // Returns the name of the rule that this edit breaks, or "". Ann's "box" and Cy's "tube" fill a1,
 // and she has named Cy for the box. Bo's "bag" is in a2, Ann has collected "gone", and Ex has moved
-// out.
-fn broken_by(user_id: Str, make_edit: fn(edit State)) -> Text {
+// out. The same change disables the account at `disabled_address`, if there is one.
+fn broken_by(user_id: Str, make_edit: fn(edit State), disabled_address: Str = "") -> Text {
   var before = empty_room()
   shelve(edit before, "box", "ann", "a1")
   name(edit before, "box", "cy")
@@ -62,7 +62,14 @@ fn broken_by(user_id: Str, make_edit: fn(edit State)) -> Text {
   move_out(edit before, "ex")
 
   role = if user_id == "clerk" { Role.staff } else { Role.member }
-  var after = copy before, tx = saved_state.fake_tx(user_id, Moment.epoch(), role.rank())
+  var tx = saved_state.fake_tx(user_id, Moment.epoch(), role.rank())
+  if not disabled_address.is_empty() {
+    member = members.add_account(edit tx, disabled_address, members.no_password(), database)
+    members.disable(edit tx, member.id, members.allowed_by_app(), database)
+    before.accounts.put(member.id, Account { name: "Any", email: Email.read(disabled_address) })
+  }
+
+  var after = copy before
   make_edit(edit after)
   saved_state.run_rules(before, after, edit tx)
   if tx.broken_rule is some(rule) { "{rule.text()}" } else { "" }
@@ -101,8 +108,8 @@ fn broken_by_withdrawing_with(make_edit: fn(edit State)) -> Text {
   })
 }
 
-test "only the owner, a new address or a move out withdraws a neighbor" {
-  rule = "only the owner, a new address or a move out withdraws a neighbor"
+test "only the owner, a new address, a disabled account or a move out withdraws a neighbor" {
+  rule = "only the owner, a new address, a disabled account or a move out withdraws a neighbor"
   expect broken_by("ann", db => name(edit db, "box", none)) == ""
   expect broken_by_withdrawing_with(db => readdress(edit db, "ann", "new@example.com")) == ""
   expect broken_by("clerk", db => name(edit db, "box", none)) == rule
@@ -110,6 +117,10 @@ test "only the owner, a new address or a move out withdraws a neighbor" {
   expect broken_by_withdrawing_with(db => depart(edit db, "box", :released("cy"))) == rule
   expect broken_by_withdrawing_with(db => move_in(edit db, "ann", "Wu")) == rule
   expect broken_by_withdrawing_with(db => readdress(edit db, "cy", "new@example.com")) == rule
+
+  address = each("ann@example.com", "cy@example.com", "stranger@example.com")
+  expect broken_by("clerk", db => name(edit db, "box", none), disabled_address: address)
+    == if address == "ann@example.com" { "" } else { rule }
 }
 
 test "a resident's new address withdraws their neighbors" {
