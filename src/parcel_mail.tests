@@ -1,7 +1,7 @@
 import calls { Edit }
 import server/scenarios { Checkpoint, checkpoint, kill, last_as_reply, start, wait }
 import ./account { joined }
-import ./building { building, details }
+import ./building { building, details, neighbors }
 import ./desk
 import ./main { play }
 import ./my_parcels
@@ -57,5 +57,37 @@ test "a mail that's still to be sent doesn't go to an address that has been repl
     wait(5m)
     expect only_mail(since, "annie").starts_with("You have 1 parcel at the front desk.")
     expect since.outgoing_calls("MAIL ann@example.com").is_empty()
+  })
+}
+
+test "an address is told that it came off a listing, even if it's put straight back" {
+  play(() => {
+    (n, since, ann) = (neighbors(), checkpoint(), details("Ann", "Lee", "4A"))
+    n.save(n.ann, Details { ..ann, email: Email.read("clerk@example.com") })
+    n.save(n.ann, ann)
+    wait(5s)
+    expect since.outgoing_calls("MAIL").size == 2
+    for name in ["ann", "clerk"] {
+      expect only_mail(since, name).contains("has taken this address off a resident's listing")
+      mail = last_as_reply(since.outgoing_calls("MAIL {name}@example.com"))
+      expect mail.body.contains("ask the building's manager") and mail.header("subject") != ""
+      for secret in ["ann", "lee", "4a", "@", "parcel"] {
+        expect not "{mail.header("subject")} {mail.body}".lower_ascii().contains(secret)
+      }
+    }
+  })
+}
+
+test "a first address sends no mail, and clearing it sends one" {
+  play(() => {
+    (n, since) = (neighbors(), checkpoint())
+    saved = n.listed(n.ed)
+    n.save(n.ed, details("Ed", "Gray", "5B"))
+    wait(5m)
+    expect since.outgoing_calls("MAIL").is_empty()
+
+    n.save(n.ed, saved)
+    wait(5s)
+    expect only_mail(since, "ed").contains("has taken this address off a resident's listing")
   })
 }
