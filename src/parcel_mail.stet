@@ -20,6 +20,10 @@ Arrivals is jobs.Queue { name = "arrivals" }
 data Departures {}
 Departures is jobs.Queue { name = "departures" }
 
+// Each job has an address that came off a listing. It's sent whatever the listing has by then.
+data Removals {}
+Removals is jobs.Queue { name = "removals" }
+
 data Letter { to: Email, subject: Text, body: Text }
 
 pub fn tell_of_arrival(edit tx: Tx, owner_id: Str) {
@@ -29,6 +33,14 @@ pub fn tell_of_arrival(edit tx: Tx, owner_id: Str) {
 
 pub fn tell_of_departure(edit tx: Tx, owner_id: Str, parcel_id: Str) {
   Departures {}.add(edit tx, owner_id, Text(parcel_id))
+}
+
+pub fn tell_of_removal(edit tx: Tx, address: Email) {
+  Removals {}.add(edit tx, "{address}", "{address}")
+}
+
+pub fn is_removal_queued(tx: Tx, address: Email) -> Bool {
+  Removals {}.count_for(tx, "{address}") > 0
 }
 
 pub fn add_senders(edit router: backend.Router) {

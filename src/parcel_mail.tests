@@ -1,5 +1,5 @@
 import calls { Edit }
-import server/scenarios { Checkpoint, checkpoint, kill, last_as_reply, start, wait }
+import server/scenarios { Checkpoint, checkpoint, kill, last_as_reply, set_peer, start, wait }
 import ./account { joined }
 import ./building { building, details, neighbors }
 import ./desk
@@ -90,4 +90,53 @@ test "a first address sends no mail, and clearing it sends one" {
     wait(5s)
     expect only_mail(since, "ed").contains("has taken this address off a resident's listing")
   })
+}
+
+type Address = no_address | first | second
+type Readdressing = give(Address) | give_with_new_name(Address) | move_out | crash
+type Readdressings = List<Readdressing> where it.size <= 12
+
+// The relay is down for all the edits, so each mail has to outlast the ones that follow.
+test "an address gets one mail for each time that it came off a listing" (steps: Readdressings) {
+  set_time_limit(5m)
+  play(() => {
+    n = neighbors()
+    set_peer("smtp", :down, optional: true)
+    var listed = Address.no_address, removed = List<Address>()
+    opening: List<Readdressing> = [:give(:first), :give(:second)]
+    for step in opening + steps {
+      saved = n.listed(n.ed)
+      match step {
+        :give(address) => {
+          n.save(n.ed, Details { ..saved, email: address.email() })
+          if listed is not :no_address and listed != address { removed.push(listed) }
+          listed = address
+        }
+        :give_with_new_name(address) => {
+          renamed = Details { ..saved, surname: "{saved.surname}s", email: address.email() }
+          reply = n.desk.post_call(Server.residents.update(n.ed, Edit.of(saved, renamed)))
+          expect reply.status() == if address == listed { 200 } else { 400 }
+        }
+        :move_out => n.desk.send(Server.residents.move_out(n.ed))
+        :crash => {
+          kill()
+          start([])
+        }
+      }
+    }
+
+    since = checkpoint()
+    set_peer("smtp", :ok)
+    wait(15m)
+    for address in [Address.first, Address.second] {
+      expect since.outgoing_calls("MAIL {address.name}@example.com").size
+        == removed.count(it => it == address)
+    }
+
+    expect since.outgoing_calls("MAIL").size == removed.size
+  })
+}
+
+fn Address.email(self) -> Email? {
+  if self is :no_address { none } else { Email.read("{@name}@example.com") }
 }

@@ -7,6 +7,7 @@ import server/store
 import ./involvement
 import ./listing_changes
 import ./parcel_changes
+import ./parcel_mail
 import ./roles { Role }
 import ./rows {
   Account, AccountIndexes, Cubby, CubbyIndexes, Label, Parcel, ParcelIndexes, Resident,
@@ -148,6 +149,14 @@ pub State is saved_state.Stored {
     kept_address =
       tx.keeps_rule("a resident's new address withdraws their neighbors", none_left_named)
     proved require kept_address
+
+    all_told = residents.all_changes(before.residents, (_, was, now) => {
+      was?.email is not some(address)
+        or now?.email == address
+        or parcel_mail.is_removal_queued(tx, address)
+    })
+
+    tx.guard_rule("an address that comes off a listing is mailed", all_told)
 
     labels_match = labels.all_changes(before.labels, (id, was, now) => {
       was is none and now?.owner == parcels.get(id)?.owner_id

@@ -47,8 +47,14 @@ fn readdress(edit db: State, id: Str, address: Str) {
 
 // Returns the name of the rule that this edit breaks, or "". Ann's "box" and Cy's "tube" fill a1,
 // and she has named Cy for the box. Bo's "bag" is in a2, Ann has collected "gone", and Ex has moved
-// out. The same change disables the account at `disabled_address`, if there is one.
-fn broken_by(user_id: Str, make_edit: fn(edit State), disabled_address: Str = "") -> Text {
+// out. The same change disables the account at `disabled_address`, if there is one, and queues a
+// mail of removal to everyone but `untold`.
+fn broken_by(
+  user_id: Str,
+  make_edit: fn(edit State),
+  disabled_address: Str = "",
+  untold: Str = "",
+) -> Text {
   var before = empty_room()
   shelve(edit before, "box", "ann", "a1")
   name(edit before, "box", "cy")
@@ -67,6 +73,12 @@ fn broken_by(user_id: Str, make_edit: fn(edit State), disabled_address: Str = ""
     member = members.add_account(edit tx, disabled_address, members.no_password(), database)
     members.disable(edit tx, member.id, members.allowed_by_app(), database)
     before.accounts.put(member.id, Account { name: "Any", email: Email.read(disabled_address) })
+  }
+
+  for id, resident in before.residents.all().to_map() {
+    if id != untold and resident.email is some(address) {
+      parcel_mail.tell_of_removal(edit tx, address)
+    }
   }
 
   var after = copy before
@@ -128,6 +140,13 @@ test "a resident's new address withdraws their neighbors" {
   address = each("new@example.com", "")
   expect broken_by("clerk", db => readdress(edit db, "ann", address)) == rule
   expect broken_by("clerk", db => readdress(edit db, "cy", address)) == ""
+}
+
+test "an address that comes off a listing is mailed" {
+  rule = "an address that comes off a listing is mailed"
+  (id, address) = (each("bo", "ex"), each("new@example.com", ""))
+  expect broken_by("clerk", db => readdress(edit db, id, address), untold: id) == rule
+  expect broken_by("clerk", db => readdress(edit db, id, address), untold: "cy") == ""
 }
 
 test "nothing waits for someone who has moved out" {
