@@ -3,7 +3,6 @@
 ## Open questions
 Please answer the first three before a release. Each is a harm that all the proofs permit.
 
-- **How far is the desk trusted?** It keeps the directory, so a clerk can list their own address for a resident, name a neighbor, release the parcel and put the address back. The resident gets no email, and the history shows an ordinary pickup. We could email an address when it's replaced, and keep a history of the directory.
 - **Is a neighbor named for a parcel, or for a person?** For a parcel. A resident can name one neighbor for all that's waiting at once, but a parcel that arrives later has nobody named.
 - **May a clerk overrule the suggestion?** Yes, but only with another cubby that has room and nobody of the same surname. The brief asks that only of suggestions, and we hold it for every parcel.
 - **What if no cubby will do?** Nothing is suggested, and the parcel is kept "behind the desk", which has no limit and may mix surnames. A clerk can also put a bulky parcel there.
@@ -26,6 +25,7 @@ Please answer the first three before a release. Each is a harm that all the proo
 
 ### The directory
 - One edit changes at most one of a listing's given name, surname and email address. Adding or clearing an address is a change, and the unit may change with any one.
+- An address never comes off a listing without a mail to it being sent or queued. That mail gives no name, unit, parcel or new address.
 
 ### Cubbies
 - A suggested cubby always has room, and never holds parcels for a different resident with the same surname.
@@ -55,6 +55,7 @@ Please answer the first three before a release. Each is a harm that all the proo
 - A pickup releases just the parcels that are ticked, and none of them if any may not go. If a ticked parcel drops off the list, the clerk has to say that they've kept it back before going on. But if that was by their own press, whose reply was lost, they're told to hand it over.
 - A resident sees the last 20 of their parcels to have left, but none that was logged by mistake. The desk's history has them all.
 - Changing a resident's email address withdraws the neighbors that they've named, since the old address may have been a stranger's.
+- An address that's replaced or cleared is emailed at once, each time, even if it has been put back or its resident has moved out. If the relay is down or refuses that mail, it's tried until it goes. A first address, a refused edit and a move out send nothing.
 - A resident whose account is disabled can still collect in person, for themselves and wherever others have named them.
 - A resident can be moved out only when nothing is waiting for them. They then get no parcels, are withdrawn wherever they're named, and see nothing of the building.
 - A resident is emailed about two minutes after the last of their parcels is logged, if any is still waiting. They're also emailed when a neighbor collects one, or it's sent back. A named neighbor gets no email.

@@ -1,5 +1,6 @@
-// Tells residents by email what has happened to their parcels. A job holds only an id, and its
-// letter is written when it's sent, so it goes to their current address and is still true.
+// Tells residents by email what has happened to their parcels. Such a job holds only an id, and its
+// letter is written when it's sent, so it goes to their current address and is still true. This
+// also tells an address that it has come off a listing.
 import email { Email }
 import error
 import smtp
@@ -51,7 +52,21 @@ pub fn add_senders(edit router: backend.Router) {
   router.background(() => Departures {}.run_calls(database, :one_peer, job => {
     send(departure_letter(database.state(), job.value))
   }))
+
+  // This may be a resident's only warning of a theft, so it outlasts any outage.
+  router.background(
+    () => Removals {}.run_calls(
+      database,
+      :one_peer,
+      job => send_text(job.value, removal_subject, removal_text),
+      options: jobs.Options { give_up: :not_ever },
+    )
+  )
 }
+
+// The address may be a stranger's, so these say nothing about the listing.
+const removal_subject = "Your email address was taken off a listing"
+const removal_text = "The front desk has taken this address off a resident's listing. If that's unexpected, ask the building's manager.\n"
 
 fn arrival_letter(db: State, owner_id: Str, now: Moment) -> Letter? {
   waiting = db.parcels.all_with_key(it => it.owner, owner_id).values()
@@ -85,14 +100,18 @@ fn departure_letter(db: State, parcel_id: Str) -> Letter? {
 
 fn send(written: Letter?) {
   letter = written else return
+  text = "{letter.subject}. {letter.body}\n\n{invitation}\n{mail_settings.site_url()}\n"
+  send_text("{letter.to}", letter.subject, text)
+}
+
+fn send_text(to: Str, subject: Str, text: Str) {
   mailer = mail_settings.mailer()
-  address = smtp.Address.parse_international("{letter.to}")
-    else fail jobs.give_up(error.other("bad address"))
+  address = smtp.Address.parse_international(to) else fail jobs.give_up(error.other("bad address"))
   message = smtp.Mail {
     sender: smtp.Mailbox { name: "The Package Room", address: mailer.sender },
     to: [smtp.Mailbox { name: "", address }],
-    subject: letter.subject,
-    text: "{letter.subject}. {letter.body}\n\n{invitation}\n{mail_settings.site_url()}\n",
+    subject,
+    text,
   }
 
   with mail.Transport = mailer.relay { jobs.require_sent(mail.try_send("", message)) }

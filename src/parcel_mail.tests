@@ -56,7 +56,7 @@ test "a mail that's still to be sent doesn't go to an address that has been repl
     _ = b.desk.send(Server.residents.update(b.ann, Edit.of(saved, corrected)))
     wait(5m)
     expect only_mail(since, "annie").starts_with("You have 1 parcel at the front desk.")
-    expect since.outgoing_calls("MAIL ann@example.com").is_empty()
+    expect only_mail(since, "ann").starts_with("The front desk has taken this address off")
   })
 }
 
@@ -139,4 +139,19 @@ test "an address gets one mail for each time that it came off a listing" (steps:
 
 fn Address.email(self) -> Email? {
   if self is :no_address { none } else { Email.read("{@name}@example.com") }
+}
+
+test "the mail about an address outlasts a relay that refuses it, or is down for days" {
+  set_time_limit(2m)
+  play(() => {
+    n = neighbors()
+    set_peer("smtp", each(:down, :status(550)))
+    n.save(n.ann, Details { ..n.listed(n.ann), email: none })
+    wait(100h)
+
+    since = checkpoint()
+    set_peer("smtp", :ok)
+    wait(15m)
+    expect only_mail(since, "ann").starts_with("The front desk has taken this address off")
+  })
 }

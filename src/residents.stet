@@ -7,6 +7,7 @@ import extra/text_order
 import server/backend { Staff, Tx }
 import ./access
 import ./parcel_changes
+import ./parcel_mail
 import ./resident_list
 import ./rows { GivenName, Resident, Surname, Unit }
 import ./shelving
@@ -93,14 +94,23 @@ fn insert(edit db: State, id: Str, details: Details) {
   db.residents.insert(id, Resident { given_name, surname, unit, email: address })
 }
 
-export mutation update(staff: Staff, edit db: State, id: Text, change: Edit<Details>) -> Details {
+export mutation update(
+  staff: Staff,
+  edit db: State,
+  edit tx: Tx,
+  id: Text,
+  change: Edit<Details>,
+) -> Details {
   saved = access.resident(db, staff, id)
   details = change.over(Details(saved))
   check_is_one_correction(saved, details)
   if not saved.has_moved_out { check_email_is_free(db, id, details) }
 
   // The old address may have been a stranger's, so whoever was named from it can't be trusted.
-  if details.email != saved.email { withdraw_named_by(edit db, id) }
+  if details.email != saved.email {
+    withdraw_named_by(edit db, id)
+    if saved.email is some(removed) { parcel_mail.tell_of_removal(edit tx, removed) }
+  }
 
   Details { given_name, surname, unit, email: address } = details
   db.residents.put(id, Resident { ..saved, given_name, surname, unit, email: address })

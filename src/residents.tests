@@ -35,11 +35,13 @@ test "the desk is warned before it replaces an address, and then the new one cou
     (b, _) = (building(), joined("cyrus"))
     (tab, warning) = (
       b.desk.open_tab("/residents"),
-      "Changing the address withdraws any neighbors that they've named.",
+      "Changing the address withdraws any neighbors that they've named. The old address is sent an email to say that it was taken off.",
     )
     tab.click("Actions for Cy Park, 3C")
     tab.click("Edit")
     expect not tab.is_visible(warning)
+    tab.type(css("dialog input[type=email]"), "")
+    expect tab.is_visible(warning)
     tab.type(css("dialog input[type=email]"), "cyrus@example.com")
     expect tab.is_visible(warning)
     tab.click("Save")
