@@ -250,3 +250,25 @@ test "an edit is refused just if it changes more than one of the given name, sur
     expect n.listed(n.ed) == if is_allowed { typed } else { saved }
   })
 }
+
+test "one person can't be listed twice, by an add, an edit or a move back in" {
+  play(() => {
+    (n, advice) = (neighbors(), `tell them apart, as with "Jr."`)
+    expect n.desk.send(Server.residents.add(Details {
+      given_name: "ed",
+      surname: "GRAY",
+      unit: "5b",
+    })) fails e
+      and e.message.contains("Ed Gray is already listed in 5B")
+      and e.message.contains(advice)
+
+    next_door = Details { given_name: "Ed", surname: "Gray", unit: "5C" }
+    second = n.desk.send(Server.residents.add(next_door))
+    expect n.save(second, Details { ..next_door, unit: "5B" }) fails e
+      and e.message.contains(advice)
+
+    n.desk.send(Server.residents.move_out(n.ed))
+    n.save(second, Details { ..next_door, unit: "5B" })
+    expect n.desk.send(Server.residents.move_back_in(n.ed)) fails e and e.message.contains(advice)
+  })
+}
