@@ -34,7 +34,9 @@ view PeopleScreen() at "/people" in Shell {
       <p>
         "Clerks and managers work the desk. A member sees parcels only if their address is in the directory."
       </p>
-      <p>"Disabling an account withdraws the neighbors who are named for its resident's waiting parcels. Enabling it doesn't bring them back."</p>
+      <p>
+        "Disabling an account withdraws the neighbors who are named for its resident's waiting parcels. Enabling it doesn't bring them back."
+      </p>
     </hgroup>
     <button class="primary" on.click={@is_inviting = true}>
       <Icon name={icons.plus}/>"Invite someone"
