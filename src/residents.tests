@@ -272,3 +272,22 @@ test "one person can't be listed twice, by an add, an edit or a move back in" {
     expect n.desk.send(Server.residents.move_back_in(n.ed)) fails e and e.message.contains(advice)
   })
 }
+
+test "if several clerks list the same person at once, only one of them does" {
+  play(() => {
+    n = neighbors()
+    (ed, next_door) = (n.listed(n.ed), Details { ..n.listed(n.ed), unit: "5C" })
+    second = n.desk.send(Server.residents.add(next_door))
+    n.desk.send(Server.residents.move_out(n.ed))
+    simulate(only: [], () => {
+      statuses = tasks.map_index(3, i => match i {
+        0 => n.desk.post_call(Server.residents.add(ed)).status()
+        1 => n.desk.post_call(Server.residents.update(second, Edit.of(next_door, ed))).status()
+        else => n.desk.post_call(Server.residents.move_back_in(n.ed)).status()
+      })
+
+      expect statuses.sorted() == [200, 400, 400]
+      expect n.desk.send(Server.residents.names()).count(it => it.unit == "5B") == 1
+    })
+  })
+}

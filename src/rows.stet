@@ -39,13 +39,19 @@ pub data Resident {
 
 pub fn Resident.name(self) -> Text { Text("{@given_name.trim()} {@surname.trim()}".trim()) }
 
-pub data ResidentIndexes { email: store.Index<Text> }
+// Two listings have the same name and unit if this is equal.
+pub fn Resident.identity(self) -> (Text, Text, Text) {
+  (unicode.name_key(@given_name), unicode.name_key(@surname), unicode.name_key(@unit))
+}
+
+// These have only current residents. An identity isn't unique, since older releases saved pairs.
+pub data ResidentIndexes { email: store.Index<Text>, identity: store.Index<(Text, Text, Text)> }
 
 pub ResidentIndexes is store.Indexes<Text, Resident> {
   fn add_keys(edit self, _id: Text, resident: Resident) {
-    if not resident.has_moved_out and resident.email is some(address) {
-      @email.add_unique("{address}")
-    }
+    if resident.has_moved_out { return }
+    @identity.add(resident.identity())
+    if resident.email is some(address) { @email.add_unique("{address}") }
   }
 }
 

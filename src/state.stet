@@ -100,6 +100,13 @@ pub State is saved_state.Stored {
     kept_people = tx.keeps_rule("a listing is never edited into someone else", same_people)
     proved require kept_people
 
+    no_new_pairs = residents.all_changes(before.residents, (id, was, now) => {
+      listing_changes.makes_no_new_pair(after, id, was, now)
+    })
+
+    kept_single = tx.keeps_rule("nobody comes to be listed twice", no_new_pairs)
+    proved require kept_single
+
     were_waiting = parcels.all_old_rows(before.parcels, parcel => parcel.departure is none)
     kept_once = tx.keeps_rule("a parcel that has left never changes", were_waiting)
     proved require kept_once

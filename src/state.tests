@@ -45,10 +45,12 @@ fn readdress(edit db: State, id: Str, address: Str) {
   _ = db.residents.update(id, resident => { resident.email = Email.read(address) })
 }
 
+const di = Resident { given_name: "Di", surname: "Wu", unit: "4d" }
+
 // Returns the name of the rule that this edit breaks, or "". Ann's "box" and Cy's "tube" fill a1,
-// and she has named Cy for the box. Bo's "bag" is in a2, Ann has collected "gone", and Ex has moved
-// out. The same change disables the account at `disabled_address`, if there is one, and queues a
-// mail of removal to everyone but `untold`.
+// and she has named Cy for the box. Bo's "bag" is in a2, Ann has collected "gone", Ex has moved
+// out, and an older release listed Di twice. The same change disables the account at
+// `disabled_address`, if there is one, and queues a mail of removal to everyone but `untold`.
 fn broken_by(
   user_id: Str,
   make_edit: fn(edit State),
@@ -66,6 +68,7 @@ fn broken_by(
   depart(edit before, "gone", :released("ann"))
   move_in(edit before, "ex", "Gray")
   move_out(edit before, "ex")
+  for id in ["di", "di again"] { before.residents.put(id, di) }
 
   role = if user_id == "clerk" { Role.staff } else { Role.member }
   var tx = saved_state.fake_tx(user_id, Moment.epoch(), role.rank())
@@ -195,7 +198,7 @@ test "namesakes never share a cubby" {
 
 test "only the desk keeps the cubbies and the directory" {
   rule = "only the desk keeps the cubbies and the directory"
-  expect broken_by("clerk", db => move_in(edit db, "di", "Wu")) == ""
+  expect broken_by("clerk", db => move_in(edit db, "flo", "Wu")) == ""
   expect broken_by("ann", db => move_in(edit db, "ann", "Wu")) == rule
   expect broken_by("ann", db => db.cubbies.remove("a3")) == rule
 }
@@ -209,6 +212,26 @@ test "a listing is never edited into someone else" {
 
   kept = [given_name == "bo", surname == "LEE", address == "bo@example.com"].count(it => it)
   expect broken == if kept >= 2 { "" } else { "a listing is never edited into someone else" }
+}
+
+test "nobody comes to be listed twice, but a pair that's saved can stay" {
+  rule = "nobody comes to be listed twice"
+  as_cy = Resident { given_name: " CY", surname: "park", unit: "1" }
+  expect broken_by("clerk", db => db.residents.put("new", each(as_cy, di))) == rule
+  expect broken_by("clerk", db => db.residents.put("new", Resident { ..as_cy, unit: "2" })) == ""
+  expect broken_by("clerk", db => db.residents.put("new", Resident { ..di, has_moved_out: true }))
+    == ""
+  expect broken_by("clerk", db => db.residents.put("di", Resident { ..di, unit: "4D" })) == ""
+  expect broken_by("clerk", db => readdress(edit db, "di", "di@example.com")) == ""
+  expect broken_by("clerk", db => move_out(edit db, "di")) == ""
+  expect broken_by("clerk", db => {
+    for id in ["di", "di again"] { db.residents.put(id, Resident { ..di, unit: "5e" }) }
+  }) == rule
+
+  expect broken_by("clerk", db => {
+    move_in(edit db, "ex", "Gray")
+    db.residents.put("new", Resident { given_name: "Ex", surname: "Gray", unit: "1" })
+  }) == rule
 }
 
 test "only the desk can change someone else's account" {
