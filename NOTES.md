@@ -8,7 +8,6 @@ Please answer the first three before a release. Each is a harm that all the proo
 - **What if no cubby will do?** Nothing is suggested, and the parcel is kept "behind the desk", which has no limit and may mix surnames. A clerk can also put a bulky parcel there.
 - **How does the clerk know who is at the desk?** By sight or by an ID. The app trusts the clerk to pick the right name.
 - **May residents see who lives in the building?** They need to, to name a neighbor, so any resident can look up every name and unit.
-- **May two residents have the same name and unit?** "Add a resident" allows it, and then no picker can tell them apart, and a pickup lists only one's parcels. A pasted list skips the second, even if their address differs. Both could refuse.
 - **Are Müller and Mueller, or Smith and Smith Jr., the same surname?** No, they only look alike, so they share a cubby if no other will do. The app could refuse that for all look-alikes, and more parcels would go behind the desk.
 
 ## Rules that always hold
@@ -26,6 +25,7 @@ Please answer the first three before a release. Each is a harm that all the proo
 ### The directory
 - One edit changes at most one of a listing's given name, surname and email address. Adding or clearing an address is a change, and the unit may change with any one.
 - An address never comes off a listing without a mail to it being sent or queued. That mail gives no name, unit, parcel or new address.
+- No change brings about two current residents with the same name and unit.
 
 ### Cubbies
 - A suggested cubby always has room, and never holds parcels for a different resident with the same surname.
@@ -47,6 +47,7 @@ Please answer the first three before a release. Each is a harm that all the proo
 - Surnames are the same if they differ only in case, accents, spaces or punctuation, which includes any kind of apostrophe, as in Saʿid and Sa'id. They look alike if they start with the same four letters, are one letter apart, or share a word.
 - If no cubby with room has the resident's parcels, an empty one is suggested, then a shared one, and last one with a surname that looks alike. A tie goes to the one with the fewest parcels, and then to the first along the wall.
 - Once a clerk who is logging or moving a parcel has been shown a place, only they can change it. If it stops suiting, the parcel is refused there, and the wall marks a new suggestion.
+- Two listings have the same name and unit if their given names, surnames and units differ only in case or in spaces at the ends. Accents count. A pair that an older release saved still opens, and either can be moved out, or edited in any way that makes no new pair.
 - Any difference in a name counts as a change in an edit, even of case or spacing, and a former resident's listing has the same limit.
 - A resident can't be renamed to the surname of someone whose cubby they share, until the parcels are moved.
 - A parcel has at most one named neighbor, who is another resident and needs no account. They aren't asked to accept, and the owner can still collect it.

@@ -2,10 +2,10 @@
 import calls { Edit }
 import email { Email }
 import fields
-import unicode
 import extra/text_order
 import server/backend { Staff, Tx }
 import ./access
+import ./listing_changes
 import ./parcel_changes
 import ./parcel_mail
 import ./resident_list
@@ -25,6 +25,10 @@ pub Listing is fields.Fields
 fn Details.new(resident: Resident) -> Details {
   Resident { given_name, surname, unit, email: address, .. } = resident
   Details { given_name, surname, unit, email: address }
+}
+
+fn Details.to_resident(self) -> Resident {
+  Resident { given_name: @given_name, surname: @surname, unit: @unit, email: @email }
 }
 
 // All that's shown of a resident beside a parcel or in a picker.
@@ -68,30 +72,29 @@ fn status_of(db: State, resident: Resident) -> Status {
 
 export mutation add(_: Staff, edit db: State, edit tx: Tx, details: Details) -> Text {
   id = tx.new_id()
-  insert(edit db, id, details)
+  insert(edit db, id, details.to_resident())
   id
 }
 
 // Returns how many were added. It skips anyone whose name and unit are listed already, so that a
 // list can be pasted again once it has grown.
 export mutation add_list(staff: Staff, edit db: State, edit tx: Tx, text: Text) -> Int {
-  var listed = Set.of(access.residents(db, staff).map(((_, it)) => Details(it).identity()))
+  var listed = Set.of(access.residents(db, staff).map(((_, it)) => it.identity()))
   count_before = listed.size
+  spec before = db
   for details in resident_list.parse(text) {
-    if listed.add(details.identity()) { insert(edit db, tx.new_id(), details) }
+    invariant listing_changes.only_adds_newcomers(before, db)
+
+    resident = details.to_resident()
+    if listed.add(resident.identity()) { insert(edit db, tx.new_id(), resident) }
   }
 
   listed.size - count_before
 }
 
-fn Details.identity(self) -> (Text, Text, Text) {
-  (unicode.name_key(@given_name), unicode.name_key(@surname), unicode.name_key(@unit))
-}
-
-fn insert(edit db: State, id: Str, details: Details) {
-  check_email_is_free(db, id, details)
-  Details { given_name, surname, unit, email: address } = details
-  db.residents.insert(id, Resident { given_name, surname, unit, email: address })
+pub fn insert(edit db: State, id: Str, resident: Resident) {
+  check_is_no_repeat(db, id, resident)
+  db.residents.insert(id, resident)
 }
 
 export mutation update(
@@ -104,7 +107,9 @@ export mutation update(
   saved = access.resident(db, staff, id)
   details = change.over(Details(saved))
   check_is_one_correction(saved, details)
-  if not saved.has_moved_out { check_email_is_free(db, id, details) }
+  Details { given_name, surname, unit, email: address } = details
+  edited = Resident { ..saved, given_name, surname, unit, email: address }
+  check_is_no_repeat(db, id, edited)
 
   // The old address may have been a stranger's, so whoever was named from it can't be trusted.
   if details.email != saved.email {
@@ -112,8 +117,7 @@ export mutation update(
     if saved.email is some(removed) { parcel_mail.tell_of_removal(edit tx, removed) }
   }
 
-  Details { given_name, surname, unit, email: address } = details
-  db.residents.put(id, Resident { ..saved, given_name, surname, unit, email: address })
+  db.residents.put(id, edited)
   if shelving.cubby_shared_with_namesake(db, id) is some(cubby_id) {
     label = shelving.label_of(db, cubby_id)
     fail calls.invalid(
@@ -136,9 +140,9 @@ export mutation move_out(staff: Staff, edit db: State, id: Text) {
 }
 
 export mutation move_back_in(staff: Staff, edit db: State, id: Text) {
-  saved = access.resident(db, staff, id)
-  check_email_is_free(db, id, Details(saved))
-  db.residents.put(id, Resident { ..saved, has_moved_out: false })
+  returned = Resident { ..access.resident(db, staff, id), has_moved_out: false }
+  check_is_no_repeat(db, id, returned)
+  db.residents.put(id, returned)
 }
 
 pub fn withdraw_named_by(edit db: State, owner_id: Str) {
@@ -170,8 +174,26 @@ fn check_is_one_correction(saved: Resident, details: Details) {
   }
 }
 
-fn check_email_is_free(db: State, id: Str, details: Details) {
-  address = details.email else return
+// Call this before saving `resident` under `id`. Only current residents can clash.
+fn check_is_no_repeat(db: State, id: Str, resident: Resident) {
+  if resident.has_moved_out { return }
+  check_email_is_free(db, id, resident)
+
+  // An older release may have saved a pair, and either of them can still be edited.
+  if db.residents.get(id) is some(saved)
+      and not saved.has_moved_out
+      and saved.identity() == resident.identity() {
+    return
+  }
+
+  other = db.resident(listing_changes.double_of(db, id, resident) else return)
+  fail calls.invalid(
+    "{other.name()} is already listed in {other.unit}. If these are two people, change a name to tell them apart, as with \"Jr.\""
+  )
+}
+
+fn check_email_is_free(db: State, id: Str, resident: Resident) {
+  address = resident.email else return
   if db.residents.find(it => it.email, "{address}") is some((other_id, other)) and other_id != id {
     fail calls.invalid("{other.name()} in {other.unit} already has {address}.", field: "email")
   }

@@ -169,7 +169,8 @@ test "a change to the directory is refused just if two current residents would s
     if not cy_is_here { b.desk.send(Server.residents.move_out(b.cy)) }
 
     (reply, would_share) = match change {
-      :add => (b.desk.post_call(Server.residents.add(as_ann)), ann_is_here)
+      :add =>
+        (b.desk.post_call(Server.residents.add(Details { ..as_ann, unit: "4D" })), ann_is_here)
       :paste =>
         (b.desk.post_call(Server.residents.add_list("Di, Wu, 4D, ann@example.com")), ann_is_here)
       :update => (b.desk.post_call(readdressing), ann_is_here and cy_is_here)
@@ -289,5 +290,36 @@ test "if several clerks list the same person at once, only one of them does" {
       expect statuses.sorted() == [200, 400, 400]
       expect n.desk.send(Server.residents.names()).count(it => it.unit == "5B") == 1
     })
+  })
+}
+
+test "one of a pair that an older release saved can be changed in any way that makes no new pair" {
+  ed = Resident { given_name: "Ed", surname: "Gray", unit: "5B" }
+  var db = State {}
+  for id in ["ed", "ed again"] { db.residents.put(id, ed) }
+  db.residents.put("next door", Resident { ..ed, unit: "5C" })
+
+  check_is_no_repeat(
+    db,
+    "ed",
+    each(
+      ed,
+      Resident { ..ed, email: Email.read("ed@example.com") },
+      Resident { ..ed, surname: "GRAY" },
+      Resident { ..ed, surname: "Gray Jr." },
+      Resident { ..ed, unit: "5C", has_moved_out: true },
+    ),
+  )
+  expect check_is_no_repeat(db, "ed", Resident { ..ed, unit: "5c" }) fails _
+  expect check_is_no_repeat(db, "next door", ed) fails _
+  expect check_is_no_repeat(db, "new", ed) fails _
+}
+
+test "a pasted list skips someone who has moved out, but the desk can add them afresh" {
+  play(() => {
+    n = neighbors()
+    n.desk.send(Server.residents.move_out(n.ed))
+    expect n.desk.send(Server.residents.add_list("Ed, Gray, 5B")) == 0
+    expect n.desk.send(Server.residents.add(n.listed(n.ed))) != n.ed
   })
 }

@@ -4,6 +4,8 @@ import server/backend { Staff, Tx }
 import ../share/parcel_kinds { Carrier, Shape }
 import ./access
 import ./deliveries { Description }
+import ./listing_changes
+import ./residents
 import ./rows { Cubby, Resident }
 import ./shelving
 import ./state { State }
@@ -102,12 +104,13 @@ fn add_residents(edit db: State, edit tx: Tx) -> List<Text> {
   proved require every other: Text { db.residents.row(other) is none }
 
   var ids = List<Text>()
+  spec before = db
   for (given_name, surname, unit) in people {
-    invariant every other: Text { db.residents.row(other)?.has_moved_out != true }
+    invariant listing_changes.only_adds_newcomers(before, db)
 
     address = if ids.is_empty() { db.accounts.get(tx.user_id)?.email } else { none }
     id = tx.new_id()
-    db.residents.insert(id, Resident { given_name, surname, unit, email: address })
+    residents.insert(edit db, id, Resident { given_name, surname, unit, email: address })
     ids.push(id)
   }
 
