@@ -323,3 +323,33 @@ test "a pasted list skips someone who has moved out, but the desk can add them a
     expect n.desk.send(Server.residents.add(n.listed(n.ed))) != n.ed
   })
 }
+
+test "a pasted list's quotation marks are read as a spreadsheet means them" {
+  play(() => {
+    n = neighbors()
+    lines = [
+      `"Gus","Ito","7A","gus@example.com"`,
+      `Jo, "King, Jr.", 5`,
+      `"Al ""Red""",Moss,8`,
+      `Al "Red",Moss,9`,
+    ]
+    expect n.desk.send(Server.residents.add_list(lines.join("\n"))) == 4
+    added = n.desk.send(Server.residents.list()).filter(it => not [n.ann, n.bo, n.ed].has(it.id))
+    expect added.map(it => it.details) == [
+      details("Gus", "Ito", "7A"),
+      Details { given_name: "Jo", surname: "King, Jr.", unit: "5" },
+      Details { given_name: `Al "Red"`, surname: "Moss", unit: "8" },
+      Details { given_name: `Al "Red"`, surname: "Moss", unit: "9" },
+    ]
+    expect n.desk.send(Server.residents.add_list(lines.join("\n"))) == 0
+  })
+}
+
+test "a pasted list is refused if a quoted cell isn't closed, or has more after it" {
+  play(() => {
+    (n, line) = (neighbors(), each(`"Hal,Ives,9`, `"Hal"x,Ives,9`))
+    expect n.desk.send(Server.residents.add_list("Kim,Ng,2\n{line}")) fails e
+      and e.message.starts_with("Nobody was added. Line 2 ")
+    expect n.desk.send(Server.residents.list()).size == 3
+  })
+}
