@@ -60,5 +60,7 @@ Please answer the first three before a release. Each is a harm that all the proo
 - A resident whose account is disabled can still collect in person, for themselves and wherever others have named them.
 - A resident can be moved out only when nothing is waiting for them. They then get no parcels, are withdrawn wherever they're named, and see nothing of the building.
 - A resident is emailed about two minutes after the last of their parcels is logged, if any is still waiting. They're also emailed when a neighbor collects one, or it's sent back. A named neighbor gets no email.
-- A pasted list of residents is added whole or not at all. Anyone whose name and unit are listed already is skipped, even if they've moved out. Quotation marks are kept as they're pasted.
+- A pasted list of residents is added whole or not at all. Anyone whose name and unit are listed already is skipped, even if they've moved out.
+- In a pasted list, a cell that starts with a double quote, after any spaces, runs to its closing quote, and two quotes inside it stand for one. If it isn't closed on that line, or more than spaces follow it, the list is refused with the line's number. Any other quote is kept.
+- A pasted line is split at tabs if it has one outside quotes, and else at commas. Every cell loses the spaces at its ends, even a quoted one.
 - The directory says "Has an account" even if that's only an invitation, or is disabled.

@@ -67,12 +67,18 @@ test "whatever is in a cell is read back, with commas or tabs" (
 }
 
 test "a quoted cell has to close on its line, with only spaces after it" (cell: Cell) {
-  (separator, quoted) = (each(",", "\t"), cell.quoted())
+  // With a tab that no good quotes hold, a line isn't split at commas. The next test has that.
+  (separator, quoted) = each((",", cell.quoted().replace("\t", " ")), ("\t", cell.quoted()))
   unclosed = quoted.cut_last('"').0
   var cells: List<Text> = ["Hal", "Ives", "9"]
   cells[each(0..3)] = each(Text(unclosed), "{quoted}x", "{quoted} \"\"")
   expect parse("Kim,Ng,2\n{cells.join(separator)}\nJo\",Ng,3") fails e
     and e.message.contains("Line 2 ")
+}
+
+test "a quote that follows a comma is only text, if the line is split at tabs" {
+  expect parse("Hal,\",\té\tx  ,9")
+    == [Details { given_name: `Hal,",`, surname: "é", unit: "x  ,9" }]
 }
 
 test "a quoted cell may be empty, and loses the spaces at its ends like any other" {
