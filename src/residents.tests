@@ -1,12 +1,14 @@
 import tasks
 import test_tabs { BrowserTab, css }
-import server/scenarios { checkpoint, wait }
-import ./account { joined, signed_in }
+import server/scenarios { anonymous, becomes_true, checkpoint, wait }
+import ./account { joined, mailed_code, signed_in }
 import ./building { a_box, building, details, neighbors }
 import ./main { play }
 import ./my_parcels
+import ./people { id_of }
 import ./pickups
 import ./deliveries
+import ./reset
 
 with scenarios
 
@@ -351,5 +353,31 @@ test "a pasted list is refused if a quoted cell isn't closed, or has more after 
     expect n.desk.send(Server.residents.add_list("Kim,Ng,2\n{line}")) fails e
       and e.message.starts_with("Nobody was added. Line 2 ")
     expect n.desk.send(Server.residents.list()).size == 3
+  })
+}
+
+// The directory is in the order Ed Gray, Ann Lee, Bo Park.
+fn expect_statuses(tab: BrowserTab, of_ed: Str, of_ann: Str) {
+  expect becomes_true(
+    10s,
+    () => tab.texts(css("tbody .status")) == [of_ed, of_ann, "Has an account"],
+  )
+}
+
+test "the directory says who is only invited, and whose account is disabled" with test_tabs {
+  play(() => {
+    n = neighbors()
+    (tab, since) = (n.desk.open_tab("/residents"), checkpoint())
+    n.save(n.ed, details("Ed", "Gray", "5B"))
+    expect_statuses(tab, "No account", "Has an account")
+    n.desk.send(Server.people.invite("Ed", "ed@example.com", :member))
+    expect_statuses(tab, "Invited", "Has an account")
+    anonymous().send(Server.reset.set_password(mailed_code("ed", since), "a-password"))
+    expect_statuses(tab, "Has an account", "Has an account")
+
+    n.desk.send(Server.people.set_disabled(id_of(n.desk, "ann"), true))
+    expect_statuses(tab, "Has an account", "Disabled")
+    n.desk.send(Server.people.set_disabled(id_of(n.desk, "ann"), false))
+    expect_statuses(tab, "Has an account", "Has an account")
   })
 }
