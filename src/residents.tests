@@ -381,3 +381,46 @@ test "the directory says who is only invited, and whose account is disabled" wit
     expect_statuses(tab, "Has an account", "Has an account")
   })
 }
+
+type Signup = nothing | invited | withdrawn | accepted | joined
+
+test "the directory says that someone has an account just if they can sign in" with test_tabs {
+  play(() => {
+    (desk, since, signup) = (signed_in("admin"), checkpoint(), each(Signup.all))
+    id = desk.send(Server.residents.add(details("Ed", "Gray", "5B")))
+    if signup is not (:nothing | :joined) {
+      desk.send(Server.people.invite("Ed", "Ed@Example.com", :member))
+    }
+
+    match signup {
+      :nothing | :invited => {}
+      :withdrawn => desk.send(Server.people.withdraw(id_of(desk, "ed")))
+      :accepted =>
+        anonymous().send(Server.reset.set_password(mailed_code("ed", since), "a-password"))
+      :joined => _ = joined("ed")
+    }
+
+    is_disabled = signup is not (:nothing | :withdrawn) and each(false, true)
+    if is_disabled {
+      desk.send(Server.people.set_disabled(id_of(desk, "ed"), true))
+    }
+
+    has_moved_out = each(false, true)
+    if has_moved_out { desk.send(Server.residents.move_out(id)) }
+
+    signing_in = anonymous().post_call(Server.account.sign_in("ed@example.com", "a-password"))
+    expected = if has_moved_out {
+      "Moved out"
+    } else if signing_in.status() == 200 {
+      "Has an account"
+    } else if is_disabled {
+      "Disabled"
+    } else if signup is :invited {
+      "Invited"
+    } else {
+      "No account"
+    }
+
+    expect desk.open_tab("/residents").texts(css("tbody .status")) == [expected]
+  })
+}
