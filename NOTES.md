@@ -63,4 +63,4 @@ Please answer the first three before a release. Each is a harm that all the proo
 - A pasted list of residents is added whole or not at all. Anyone whose name and unit are listed already is skipped, even if they've moved out.
 - In a pasted list, a cell that starts with a double quote, after any spaces, runs to its closing quote, and two quotes inside it stand for one. If it isn't closed on that line, or more than spaces follow it, the list is refused with the line's number. Any other quote is kept.
 - A pasted line is split at tabs if it has one outside quotes, and else at commas. Every cell loses the spaces at its ends, even a quoted one.
-- The directory says "Has an account" even if that's only an invitation, or is disabled.
+- A listing's status is the first of these that applies: "Moved out", "Disabled", "Invited" (until the invitation is accepted, even once it has expired), "Has an account" and "No account".

@@ -20,7 +20,8 @@ pub fn invited(name: Str, role: Role = :member) -> (TestClient, Text) {
 
 pub fn id_of(staff: TestClient, name: Str) -> Text {
   everyone = staff.send(Server.people.list())
-  copy (everyone.first_where(it => it.email == "{name}@example.com") else panic("not listed")).id
+  copy (everyone.first_where(it => it.email.lower_ascii() == "{name}@example.com")
+    else panic("not listed")).id
 }
 
 test "an admin invites someone as staff, demotes them, and disables them"

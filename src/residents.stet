@@ -4,6 +4,7 @@ import email { Email }
 import fields
 import extra/text_order
 import server/backend { Staff, Tx }
+import server/members { Members }
 import ./access
 import ./listing_changes
 import ./parcel_changes
@@ -11,11 +12,11 @@ import ./parcel_mail
 import ./resident_list
 import ./rows { GivenName, Resident, Surname, Unit }
 import ./shelving
-import ./state { State }
+import ./state { database, State }
 
 pub data Details { given_name: GivenName, surname: Surname, unit: Unit, email: Email? = none }
 
-pub type Status = has_account | no_account | moved_out
+pub type Status = has_account | invited | disabled | no_account | moved_out
 
 pub data Listing { key id: Text, name: Text, details: Details, status: Status }
 
@@ -52,22 +53,25 @@ export query names(staff: Staff, db: State) -> List<NameTag> {
 }
 
 // Gives everyone in the order of their surnames.
-export query list(staff: Staff, db: State) -> List<Listing> {
+export query list(staff: Staff) -> List<Listing> {
+  (db, members) = (database.state(), database.members())
   var listings = access.residents(db, staff).map(((id, resident)) => Listing {
     id,
     name: resident.name(),
     details: Details(resident),
-    status: status_of(db, resident),
+    status: status_of(db, members, resident),
   })
 
   text_order.sort_by(edit listings, it => "{it.details.surname} {it.details.given_name}")
   listings
 }
 
-fn status_of(db: State, resident: Resident) -> Status {
+fn status_of(db: State, members: Members, resident: Resident) -> Status {
   if resident.has_moved_out { return :moved_out }
   address = resident.email else return :no_account
-  if db.accounts.count_by(it => it.email, "{address}") > 0 { :has_account } else { :no_account }
+  account_ids = db.accounts.all_with_key(it => it.email, "{address}").keys()
+  [member, ..] = account_ids.filter_map(id => members.get(id)) else return :no_account
+  if member.disabled { :disabled } else if member.invited { :invited } else { :has_account }
 }
 
 export mutation add(_: Staff, edit db: State, edit tx: Tx, details: Details) -> Text {

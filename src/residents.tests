@@ -389,7 +389,9 @@ test "the directory says that someone has an account just if they can sign in" w
     (desk, since, signup) = (signed_in("admin"), checkpoint(), each(Signup.all))
     id = desk.send(Server.residents.add(details("Ed", "Gray", "5B")))
     if signup is not (:nothing | :joined) {
-      desk.send(Server.people.invite("Ed", "Ed@Example.com", :member))
+      // `mailed_code` only finds an address that's in lower case.
+      typed = if signup is :accepted { "ed@example.com" } else { "Ed@Example.com" }
+      desk.send(Server.people.invite("Ed", typed, :member))
     }
 
     match signup {

@@ -56,6 +56,8 @@ view ResidentsScreen() at "/residents" in Shell {
 view StatusDot(status: Status) {
   match status {
     :has_account => <span class="status success">"Has an account"</span>
+    :invited => <span class="status primary">"Invited"</span>
+    :disabled => <span class="status danger">"Disabled"</span>
     :no_account => <span class="status muted">"No account"</span>
     :moved_out => <span class="status warning">"Moved out"</span>
   }
