@@ -426,3 +426,25 @@ test "the directory says that someone has an account just if they can sign in" w
     expect desk.open_tab("/residents").texts(css("tbody .status")) == [expected]
   })
 }
+
+test "the desk is shown why an edit or a move back in is refused" with test_tabs {
+  play(() => {
+    n = neighbors()
+    n.desk.send(Server.residents.move_out(n.ed))
+    _ = n.desk.send(Server.residents.add(Details { ..n.listed(n.ed), given_name: "ED " }))
+    tab = n.desk.open_tab("/residents")
+    for step in ["Actions for Ed Gray, 5B", "Move back in"] { tab.click(step) }
+    expect tab.has_text(css("body"), "ED Gray is already listed in 5B.")
+
+    for step in ["Actions for ED Gray, 5B", "Edit"] { tab.click(step) }
+    tab.type("Surname", "Gray Jr.")
+    tab.type(css("dialog input[type=email]"), "ed@example.com")
+    tab.click("Save")
+    expect tab.has_text(css("dialog"), "save each correction on its own")
+
+    // The space after the given name was never touched, so it isn't a second change.
+    tab.type(css("dialog input[type=email]"), "")
+    tab.click("Save")
+    expect tab.is_visible("ED Gray Jr.")
+  })
+}

@@ -68,6 +68,13 @@ async function collect(shelves, owner) {
   owner.waiting = 0;
 }
 
+// This is close to the largest request that the server takes.
+async function pasteLongList() {
+  const text = Array.from({ length: 65_000 }, (_, i) => `"Jo","King, Jr.",${i}`).join("\n");
+  assert.equal(await call("residents/add_list", { text }), 65_000);
+  assert.equal(await call("residents/add_list", { text }), 0);
+}
+
 async function run() {
   await waitForServer();
   await setUp();
@@ -85,6 +92,7 @@ async function run() {
   const waiting = await call("desk/waiting");
   const history = await call("history/list", { query: { search: "ups" } });
   assert.equal(waiting.length + history.total, deliveryCount);
+  await pasteLongList();
 }
 
 const data = mkdtempSync(join(tmpdir(), "package-room-"));
