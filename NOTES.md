@@ -1,14 +1,7 @@
 # Notes
 
 ## Open questions
-Please answer the first three before a release. Each is a harm that all the proofs permit.
-
-- **Is a neighbor named for a parcel, or for a person?** For a parcel. A resident can name one neighbor for all that's waiting at once, but a parcel that arrives later has nobody named.
-- **May a clerk overrule the suggestion?** Yes, but only with another cubby that has room and nobody of the same surname. The brief asks that only of suggestions, and we hold it for every parcel.
-- **What if no cubby will do?** Nothing is suggested, and the parcel is kept "behind the desk", which has no limit and may mix surnames. A clerk can also put a bulky parcel there.
-- **How does the clerk know who is at the desk?** By sight or by an ID. The app trusts the clerk to pick the right name.
-- **May residents see who lives in the building?** They need to, to name a neighbor, so any resident can look up every name and unit.
-- **Are Müller and Mueller, or Smith and Smith Jr., the same surname?** No, they only look alike, so they share a cubby if no other will do. The app could refuse that for all look-alikes, and more parcels would go behind the desk.
+- **Should an upgrade withdraw the neighbors of accounts that are disabled already?** It doesn't, since the ticket makes disabling the cause. If an older release disabled a stolen account, the thief's choice can still collect until the desk enables it and disables it again.
 
 ## Rules that always hold
 
@@ -44,13 +37,17 @@ Please answer the first three before a release. Each is a harm that all the proo
 ## Other rules
 - An account belongs to the resident who has its email address, so no two current residents may share one. An account's own address never changes.
 - No two cubbies have the same label, whatever its case. A row of cubbies that would repeat one is refused whole.
-- Surnames are the same if they differ only in case, accents, spaces or punctuation, which includes any kind of apostrophe, as in Saʿid and Sa'id. They look alike if they start with the same four letters, are one letter apart, or share a word.
+- Surnames are the same if they differ only in case, accents, spaces or punctuation, which includes any kind of apostrophe, as in Saʿid and Sa'id. They look alike if they start with the same four letters, are one letter apart, or share a word. So Müller and Mueller, or Smith and Smith Jr., only look alike, and share a cubby if no other will do.
 - If no cubby with room has the resident's parcels, an empty one is suggested, then a shared one, and last one with a surname that looks alike. A tie goes to the one with the fewest parcels, and then to the first along the wall.
+- A clerk may overrule the suggestion, but only with another cubby that has room and nobody of the same surname.
+- If no cubby will do, the parcel is kept "behind the desk", which has no limit and may mix surnames. A clerk can also put a bulky parcel there.
 - Once a clerk who is logging or moving a parcel has been shown a place, only they can change it. If it stops suiting, the parcel is refused there, and the wall marks a new suggestion.
 - Two listings have the same name and unit if their given names, surnames and units differ only in case or in spaces at the ends. Accents count. A pair that an older release saved still opens, and either can be moved out, or edited in any way that makes no new pair.
 - Any difference in a name counts as a change in an edit, even of case or spacing, and a former resident's listing has the same limit.
 - A resident can't be renamed to the surname of someone whose cubby they share, until the parcels are moved.
 - A parcel has at most one named neighbor, who is another resident and needs no account. They aren't asked to accept, and the owner can still collect it.
+- A neighbor is named for a parcel. A resident can name one for all that's waiting at once, but a parcel that arrives later has nobody named.
+- The clerk knows who is at the desk by sight or by an ID, and the app trusts them to pick the right name.
 - The desk can move a waiting parcel, send it back to its carrier, or strike it out as logged by mistake. Only a move can be undone.
 - The sample building can't be unloaded. Its first resident gets the manager's email address, and the rest have none.
 - A pickup releases just the parcels that are ticked, and none of them if any may not go. If a ticked parcel drops off the list, the clerk has to say that they've kept it back before going on. But if that was by their own press, whose reply was lost, they're told to hand it over.
