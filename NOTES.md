@@ -1,16 +1,17 @@
 # Notes
 
 ## Open questions
-- **Should an upgrade withdraw the neighbors of accounts that are disabled already?** It doesn't, since the ticket makes disabling the cause. If an older release disabled a stolen account, the thief's choice can still collect until the desk enables it and disables it again.
+None.
 
 ## Rules that always hold
 
 ### Parcels
 - A parcel is released once. After it has left the room, its record never changes.
-- A parcel is released only to its owner, or to the neighbor who is named for it at that moment.
-- Only a parcel's owner can name a neighbor for it, from their own account. Working at the desk gives no such right.
-- A named neighbor is another current resident. Only the owner can withdraw them, unless the owner's address changes, the owner's account is disabled or the neighbor moves out, and then they're always withdrawn.
-- Disabling an account always withdraws the neighbors on its resident's waiting parcels, and on nobody else's. Enabling it brings nobody back.
+- A parcel is released only to its owner, or to its one neighbor at that moment. That's the one who is named for it, or else the owner's standing neighbor, but only on the chosen days and only if the parcel follows them.
+- Nobody ever comes to be able to collect another's parcel, except by a choice that its owner made from their own account and that hasn't ended. Working at the desk gives no such right, and a neighbor's own neighbors gain nothing.
+- A named neighbor is another current resident. Only the owner can withdraw them, unless the owner's address changes, the owner's account is disabled or the neighbor moves out, and then they're always withdrawn. Whatever the cause, that leaves the parcel on "Only me".
+- A standing neighbor is another current resident. The choice lasts until its last day is over, or the owner ends or replaces it. It also always ends, even before its first day, if the owner's address changes, the owner's account is disabled or either of them moves out. Undoing that brings nothing back.
+- Disabling an account always withdraws the neighbors on its resident's waiting parcels and ends their standing choice, and touches nobody else's. Enabling it brings nobody back.
 - Nothing waits for someone who has moved out.
 - A pickup lists all that the collector may take and nothing else, each under its own cubby. The log records who took each parcel.
 - A parcel never changes owner, and is never erased from the log.
@@ -29,8 +30,9 @@
 ### Who may see and do what
 - **A visitor** can sign in, or create an account with a code that's mailed to them.
 - **Someone whose email address isn't in the directory** sees nothing about the building.
-- **A resident** sees their own parcels, and names or withdraws a neighbor for each. They can look up their neighbors' names and units, but not their email addresses or their parcels.
+- **A resident** sees their own parcels, says who may collect each, and chooses their standing neighbor. They can look up their neighbors' names and units, but not their email addresses or their parcels.
 - **A named neighbor** sees whose parcel they may collect and when it came, but not what's on its label.
+- **A standing neighbor** sees who has chosen them and for which days, until that ends. They see the parcels that they may collect now as a named neighbor does, and learn nothing of the owner's others. The days show when a home is empty, so only the owner, that neighbor and the desk can learn them.
 - **Desk staff** see every parcel. Only they keep the cubbies and the directory, log deliveries, move parcels and release them.
 - **A manager** is desk staff who can also give out roles, and load the sample building into an empty app.
 
@@ -46,7 +48,12 @@
 - Any difference in a name counts as a change in an edit, even of case or spacing, and a former resident's listing has the same limit.
 - A resident can't be renamed to the surname of someone whose cubby they share, until the parcels are moved.
 - A parcel has at most one named neighbor, who is another resident and needs no account. They aren't asked to accept, and the owner can still collect it.
-- A neighbor is named for a parcel. A resident can name one for all that's waiting at once, but a parcel that arrives later has nobody named.
+- A waiting parcel follows its owner's standing neighbor, has a neighbor named for it in their place, or is on "Only me". Its owner can switch freely, and can name one neighbor for all that's waiting at once. A new parcel follows, and so does one that an older release saved with nobody named.
+- A resident has at most one standing neighbor, who needs no account, and can choose one with nothing waiting. On the chosen days that neighbor may collect each parcel that follows them, whenever it arrived.
+- A choice may have a first day, a last day, both or neither. Days are whole and inclusive, in the server's time zone. A last day that has passed or comes before the first is refused, and the old choice then stays.
+- If the server starts in another time zone, each choice that hasn't ended keeps its dates, in the new zone. One that has ended stays ended.
+- The form for choosing counts the waiting parcels that won't be covered. Those are all that don't follow, even one that names the same neighbor.
+- The desk's list and a pickup mark a standing neighbor as "standing", with the last day if there is one. A hand-over is judged at the moment that it's made.
 - The clerk knows who is at the desk by sight or by an ID, and the app trusts them to pick the right name.
 - The desk can move a waiting parcel, send it back to its carrier, or strike it out as logged by mistake. Only a move can be undone.
 - The sample building can't be unloaded. Its first resident gets the manager's email address, and the rest have none.
@@ -56,7 +63,9 @@
 - An address that's replaced or cleared is emailed at once, each time, even if it has been put back or its resident has moved out. If the relay is down or refuses that mail, it's tried until it goes. A first address, a refused edit and a move out send nothing.
 - A resident whose account is disabled can still collect in person, for themselves and wherever others have named them.
 - A resident can be moved out only when nothing is waiting for them. They then get no parcels, are withdrawn wherever they're named, and see nothing of the building.
-- A resident is emailed about two minutes after the last of their parcels is logged, if any is still waiting. They're also emailed when a neighbor collects one, or it's sent back. A named neighbor gets no email.
+- A resident is emailed about two minutes after the last of their parcels is logged, if any is still waiting. They're also emailed when a neighbor collects one, or it's sent back. The mail about arrivals names their standing neighbor, if that neighbor may collect any of what's waiting.
+- A neighbor who has an address, standing or named, is emailed when parcels become theirs to collect: by the owner's choice, a delivery or a first day beginning. They get one mail for each owner, about two minutes after the last such event. It has the owner's name and unit, how many of that owner's parcels they may collect by then, and nothing from a label. If that's none, it isn't sent.
+- A change that gives a neighbor no parcel that they couldn't already collect sends them nothing and delays nothing, as when they're named again or their last day is moved.
 - A pasted list of residents is added whole or not at all. Anyone whose name and unit are listed already is skipped, even if they've moved out.
 - In a pasted list, a cell that starts with a double quote, after any spaces, runs to its closing quote, and two quotes inside it stand for one. If it isn't closed on that line, or more than spaces follow it, the list is refused with the line's number. Any other quote is kept.
 - A pasted line is split at tabs if it has one outside quotes, and else at commas. Every cell loses the spaces at its ends, even a quoted one.
