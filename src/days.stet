@@ -1,0 +1,29 @@
+// The days for which a resident has chosen a standing neighbor.
+import time { Date }
+import zone { Zone }
+
+// Whole days, from `first` through `last`. An end that's none is open. The moments are saved too,
+// since `State.rules` has to judge a hand-over, and can't ask for the server's time zone.
+pub type Days {
+  pub readonly first: Date?,
+  pub readonly last: Date?,
+  pub readonly starts_at: Moment?,
+  pub readonly ends_at: Moment?,
+}
+
+pub fn Days.new(first: Date?, last: Date?, local: Zone) -> Days {
+  // No day follows the calendar's last, so that one never ends.
+  day_after = last?.plus_days(1)
+  Days {
+    first,
+    last,
+    starts_at: first.map(day => local.start_of_day(day)),
+    ends_at: day_after.map(day => local.start_of_day(day)),
+  }
+}
+
+pub fn Days.have_begun(self, now: Moment) -> Bool { @starts_at is not some(start) or start <= now }
+
+pub fn Days.have_ended(self, now: Moment) -> Bool { @ends_at is some(end) and end <= now }
+
+pub fn Days.include(self, now: Moment) -> Bool { @have_begun(now) and not @have_ended(now) }
