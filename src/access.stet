@@ -5,7 +5,7 @@ import calls
 import server/backend { Staff, User }
 import server/private_rows
 import ./roles { Role }
-import ./rows { Label, Parcel, Resident }
+import ./rows { Choice, Label, Parcel, Resident }
 import ./state { State }
 
 // ## The desk
@@ -101,6 +101,24 @@ pub fn viewer(db: State, user: User) -> Viewer {
 
 pub fn neighbors(db: State, me: Viewer) -> List<(Text, Resident)> {
   db.residents.all().to_list().filter(((id, it)) => id != me.id and not it.has_moved_out)
+}
+
+pub fn check_is_neighbor(db: State, me: Viewer, id: Str) {
+  if id == me.id or db.residents.get(id)?.has_moved_out != false {
+    fail calls.invalid("Choose someone else who lives in the building.")
+  }
+}
+
+// Their choice of a standing neighbor, unless it has ended.
+pub fn own_choice(db: State, me: Viewer, now: Moment) -> Choice? {
+  choice = try db.choices.get(me.id)
+  if choice.days.have_ended(now) { none } else { choice }
+}
+
+// The choices that make them a standing neighbor and haven't ended, each with its owner's id.
+pub fn choices_of(db: State, me: Viewer, now: Moment) -> List<(Text, Choice)> {
+  choices = db.choices.all_with_key(it => it.neighbor, me.id).to_list()
+  choices.filter(((_, choice)) => not choice.days.have_ended(now))
 }
 
 pub fn own_waiting(db: State, me: Viewer) -> List<(Text, Parcel)> {

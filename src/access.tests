@@ -13,6 +13,7 @@ import ./residents { Details }
 import ./sample
 import ./people { invited }
 import ./reset
+import ./standing
 
 // This fails if a user can see or change what's another's, or use what's only for staff. It finds
 // each export by itself.
@@ -23,6 +24,7 @@ test "each route keeps users apart" with scenarios {
     :shared("/_calls/reset/*"),
     :shared_reply("/_calls/my_parcels/neighbors"),
     :shared_input("/_calls/my_parcels/name_neighbor", "neighbor_id"),
+    :shared_input("/_calls/standing/choose", "neighbor_id"),
   ])
 }
 
@@ -179,6 +181,7 @@ fn set_up_users(name: Str) -> Customer {
   description = Description { ..a_box, note: "A present for {name}" }
   parcel_id = admin.send(Server.deliveries.log(resident_id, none, description))
   user.send(Server.my_parcels.name_neighbor([parcel_id], neighbor_id))
+  user.send(Server.standing.choose(neighbor_id, none, none))
   collected =
     List.filled_by(2, _ => admin.send(Server.deliveries.log(resident_id, none, description)))
   admin.send(Server.pickups.hand_over(resident_id, collected))

@@ -1,6 +1,7 @@
 // The building that most scenes start from.
 import calls { Edit }
 import email { Email }
+import time { Date }
 import test_tabs { BrowserTab }
 import server/scenarios { TestClient }
 import ./account { joined, signed_in }
@@ -9,6 +10,7 @@ import ./deliveries { Description }
 import ./my_parcels
 import ./pickups
 import ./residents { Details }
+import ./standing
 
 // The desk's client, and the ids of the residents and the cubbies.
 pub data Building { desk: TestClient, ann: Text, bo: Text, cy: Text, a1: Text, a2: Text, a3: Text }
@@ -102,4 +104,43 @@ pub fn Neighbors.listed(self, id: Str) -> Details {
 
 pub fn Neighbors.save(self, id: Str, changed: Details) {
   _ = @desk.send(Server.residents.update(id, Edit.of(@listed(id), changed)))
+}
+
+// A third building, for choosing standing neighbors.
+pub data Floors { desk: TestClient, ann: Tenant, bo: Tenant, cy: Tenant, ed: Text, medicine: Text }
+
+pub data Tenant { id: Text, client: TestClient }
+
+// Ann Lee, Bo Park and Cy Diaz have accounts, and Ed Gray has no address. One parcel waits for Ann.
+// The mail about it has gone, so it's a little after 09:00.
+pub fn floors() -> Floors {
+  desk = signed_in("admin")
+  tenants = [("Ann", "Lee", "4A"), ("Bo", "Park", "4B"), ("Cy", "Diaz", "5A")].map(it => Tenant {
+    id: desk.send(Server.residents.add(details(it.0, it.1, it.2))),
+    client: joined(it.0.lower_ascii()),
+  })
+
+  ed = desk.send(Server.residents.add(Details { given_name: "Ed", surname: "Gray", unit: "5B" }))
+  label = Description { ..a_box, note: "Medicine" }
+  medicine = desk.send(Server.deliveries.log(tenants[0].id, none, label))
+  scenarios.wait(3m)
+  Floors { desk, ann: tenants[0], bo: tenants[1], cy: tenants[2], ed, medicine }
+}
+
+pub fn Floors.deliver(self, owner_id: Str, description: Description = a_box) -> Text {
+  @desk.send(Server.deliveries.log(owner_id, none, description))
+}
+
+pub fn Tenant.choose(self, neighbor_id: Str, first: Date? = none, last: Date? = none) {
+  @client.send(Server.standing.choose(neighbor_id, first, last))
+}
+
+pub fn Tenant.overview(self) -> my_parcels.Overview {
+  @client.send(Server.my_parcels.overview()) else panic("they aren't in the directory")
+}
+
+// Sets the server's clock, and gives its jobs time to notice.
+pub fn skip_to(moment: Moment) {
+  scenarios.move_clock(Duration.from_ms(moment.ms() - scenarios.checkpoint().at))
+  scenarios.wait(3s)
 }

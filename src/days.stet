@@ -1,6 +1,7 @@
 // The days for which a resident has chosen a standing neighbor.
 import time { Date }
 import zone { Zone }
+import server/store
 
 // Whole days, from `first` through `last`. An end that's none is open. The moments are saved too,
 // since `State.rules` has to judge a hand-over, and can't ask for the server's time zone.
@@ -10,6 +11,8 @@ pub type Days {
   pub readonly starts_at: Moment?,
   pub readonly ends_at: Moment?,
 }
+
+pub Days is store.Row
 
 pub fn Days.new(first: Date?, last: Date?, local: Zone) -> Days {
   // No day follows the calendar's last, so that one never ends.

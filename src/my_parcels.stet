@@ -1,10 +1,11 @@
 // What a resident sees of the package room, and naming a neighbor to collect for them.
-import calls
-import server/backend { User }
+import time { Date }
+import server/backend { Now, User }
 import ./access { Viewer }
 import ./deliveries { Description }
 import ./history { Exit }
 import ./residents { name_tag, NameTag }
+import ./days { Days }
 import ./rows { Parcel }
 import ./state { State }
 import ./parcel_changes
@@ -21,15 +22,20 @@ pub data Errand { key id: Text, owner: NameTag, arrived_at: Moment }
 
 pub data EarlierParcel { key id: Text, description: Description, exit: Exit }
 
+// A choice of a standing neighbor, as one of its two residents sees it. `other` is the other one.
+pub data Arrangement { other: NameTag, first_day: Date?, last_day: Date? }
+
 pub data Overview {
   me: NameTag,
+  standing: Arrangement?,
+  chosen_by: List<Arrangement>,
   waiting: List<OwnParcel>,
   errands: List<Errand>,
   earlier: List<EarlierParcel>,
 }
 
 // This is none for someone who isn't in the directory.
-export query overview(user: User, db: State) -> Overview? {
+export query overview(user: User, db: State, now: Now) -> Overview? {
   claim succeeds and result?.me.id == db.resident_id_of(user.id)
   claim if succeeds and result is some(seen) {
     every id: Text {
@@ -50,6 +56,10 @@ export query overview(user: User, db: State) -> Overview? {
   viewer = try access.find_viewer(db, user)
   Overview {
     me: name_tag(db, viewer.id),
+    standing: access.own_choice(db, viewer, now)
+      .map(choice => arrangement(db, choice.neighbor_id, choice.days)),
+    chosen_by: access.choices_of(db, viewer, now)
+      .map(((owner_id, choice)) => arrangement(db, owner_id, choice.days)),
     waiting: access.own_waiting(db, viewer).map(((id, parcel)) => shown(db, viewer, id, parcel)),
     errands: access.errands(db, viewer).map(((id, parcel)) => Errand {
       id,
@@ -62,6 +72,10 @@ export query overview(user: User, db: State) -> Overview? {
       exit: history.exit_of(db, parcel),
     }),
   }
+}
+
+fn arrangement(db: State, other_id: Str, chosen: Days) -> Arrangement {
+  Arrangement { other: name_tag(db, other_id), first_day: chosen.first, last_day: chosen.last }
 }
 
 fn shown(db: State, viewer: Viewer, id: Str, parcel: Parcel) -> OwnParcel {
@@ -100,9 +114,7 @@ export mutation name_neighbor(
   }
 
   viewer = access.viewer(db, user)
-  if not access.neighbors(db, viewer).any(((id, _)) => id == neighbor_id) {
-    fail calls.invalid("Choose someone else who lives in the building.")
-  }
+  access.check_is_neighbor(db, viewer, neighbor_id)
 
   spec before = db
   for done, id in parcel_ids {

@@ -20,8 +20,6 @@ pub fn is_named_by_owner(was: Parcel?, now: Parcel?, by: Text?) -> Bool {
   parcel.neighbor_id is none or parcel.neighbor_id == was?.neighbor_id or by == parcel.owner_id
 }
 
-// The desk can only withdraw a neighbor by changing the owner's address, disabling the owner's
-// account, or moving the neighbor out.
 pub fn is_withdrawn_with_cause(
   was: Parcel?,
   now: Parcel?,
@@ -34,9 +32,21 @@ pub fn is_withdrawn_with_cause(
   neighbor_id = parcel.neighbor_id else return true
   now?.neighbor_id == neighbor_id
     or by == parcel.owner_id
-    or before.residents.get(parcel.owner_id)?.email != after.residents.get(parcel.owner_id)?.email
+    or has_cause_to_withdraw(parcel.owner_id, neighbor_id, before, after, members)
+}
+
+// The desk can only withdraw a neighbor by changing the owner's address, disabling the owner's
+// account, or moving the neighbor out.
+pub fn has_cause_to_withdraw(
+  owner_id: Str,
+  neighbor_id: Str,
+  before: State,
+  after: State,
+  members: Members,
+) -> Bool {
+  before.residents.get(owner_id)?.email != after.residents.get(owner_id)?.email
     or after.residents.get(neighbor_id)?.has_moved_out == true
-    or has_disabled_account(before, members, parcel.owner_id)
+    or has_disabled_account(before, members, owner_id)
 }
 
 fn has_disabled_account(db: State, members: Members, resident_id: Str) -> Bool {

@@ -1,6 +1,6 @@
 // Proves that what's hidden from someone makes no difference to what they're sent. Nothing calls
 // this code.
-import server/backend { User }
+import server/backend { Now, User }
 import server/private_rows { Private }
 import ./account
 import ./my_parcels
@@ -14,10 +14,10 @@ fn outcome<T, E>(query: fn() -> T fails E) -> Outcome<T, E> {
 }
 
 // This asks each query that doesn't take `Staff`, so add any new one here.
-fn look_the_same(user: User, one: State, other: State) -> ProofOnly<Bool> fails nothing {
+fn look_the_same(user: User, now: Now, one: State, other: State) -> ProofOnly<Bool> fails nothing {
   (me, other_me) = (outcome(() => account.me(user, one)), outcome(() => account.me(user, other)))
   (parcels, other_parcels) =
-    (outcome(() => my_parcels.overview(user, one)), outcome(() => my_parcels.overview(user, other)))
+    (outcome(() => my_parcels.overview(user, one, now)), outcome(() => my_parcels.overview(user, other, now)))
   (names, other_names) = (
     outcome(() => my_parcels.neighbors(user, one)),
     outcome(() => my_parcels.neighbors(user, other)),
@@ -28,7 +28,7 @@ fn look_the_same(user: User, one: State, other: State) -> ProofOnly<Bool> fails 
 }
 
 // Only its owner can tell what's on a label. The user may be the neighbor who is named for it.
-pub fn label_is_hidden(user: User, db: State, parcel_id: Str, other_label: Label) -> ProofOnly<Bool>
+pub fn label_is_hidden(user: User, now: Now, db: State, parcel_id: Str, other_label: Label) -> ProofOnly<Bool>
     fails nothing {
   claim result
 
@@ -39,14 +39,14 @@ pub fn label_is_hidden(user: User, db: State, parcel_id: Str, other_label: Label
 
   // allow(lost-edit): The copy is only compared with the original.
   relabeled.labels.put(parcel_id, Private(stored.owner, other_label))
-  look_the_same(user, db, relabeled)
+  look_the_same(user, now, db, relabeled)
 }
 
 // Someone who isn't a current resident can't tell the building from an empty one.
-pub fn building_is_hidden(user: User, db: State) -> ProofOnly<Bool> fails nothing {
+pub fn building_is_hidden(user: User, now: Now, db: State) -> ProofOnly<Bool> fails nothing {
   claim result
 
   if db.resident_id_of(user.id) is not none { return proof_only(true) }
 
-  look_the_same(user, db, State { accounts: copy db.accounts })
+  look_the_same(user, now, db, State { accounts: copy db.accounts })
 }

@@ -140,6 +140,11 @@ export mutation move_out(staff: Staff, edit db: State, id: Text) {
   }
 
   withdraw_neighbors(edit db, db.parcels.all_with_key(it => it.neighbor, id).keys())
+  for owner_id in db.choices.all_with_key(it => it.neighbor, id).keys() {
+    db.choices.remove(owner_id)
+  }
+
+  db.choices.remove(id)
   db.residents.put(id, Resident { ..saved, has_moved_out: true })
 }
 
@@ -149,7 +154,9 @@ export mutation move_back_in(staff: Staff, edit db: State, id: Text) {
   db.residents.put(id, returned)
 }
 
+// That includes their standing neighbor.
 pub fn withdraw_named_by(edit db: State, owner_id: Str) {
+  db.choices.remove(owner_id)
   withdraw_neighbors(edit db, db.parcels.all_with_key(it => it.owner, owner_id).keys())
 }
 

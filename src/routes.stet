@@ -14,6 +14,7 @@ import ./pickups
 import ./reset
 import ./residents
 import ./sample
+import ./standing
 import ./state { database }
 
 // To keep one user from filling the server, add `calls_per_tenant` (`stet doc OVERLOAD`).
@@ -36,6 +37,7 @@ pub fn add(edit router: backend.Router) {
   reset.add_routes(edit router)
   residents.add_routes(edit router)
   sample.add_routes(edit router)
+  standing.add_routes(edit router)
   backend.add_sign_out(edit router, database)
   router.background(() => account_mail.send_codes(database))
   router.background(() => account_mail.send_links(database))

@@ -3,6 +3,7 @@ import email { Email }
 import unicode
 import server/store
 import ../share/parcel_kinds { Carrier, Shape }
+import ./days { Days }
 
 // A form shows the message that follows each `where`.
 pub type UserName = Text
@@ -119,6 +120,16 @@ pub ParcelIndexes is store.Indexes<Text, Parcel> {
     if parcel.cubby_id is some(id) { @cubby.add(id) }
     if parcel.neighbor_id is some(id) { @neighbor.add(id) }
   }
+}
+
+// A resident's choice of a standing neighbor. It's removed when it's ended early, but stays after
+// its last day, so always ask its days.
+pub data Choice { neighbor_id: Text, days: Days }
+
+pub data ChoiceIndexes { neighbor: store.Index<Text> }
+
+pub ChoiceIndexes is store.Indexes<Text, Choice> {
+  fn add_keys(edit self, _owner_id: Text, choice: Choice) { @neighbor.add(choice.neighbor_id) }
 }
 
 pub type Tracking = Text where it.char_count() <= 60, "Keep the tracking number to 60 characters."

@@ -4,14 +4,15 @@ import server/members
 import server/private_rows { Private }
 import server/saved_state
 import server/store
+import ./choice_changes
 import ./involvement
 import ./listing_changes
 import ./parcel_changes
 import ./parcel_mail
 import ./roles { Role }
 import ./rows {
-  Account, AccountIndexes, Cubby, CubbyIndexes, Label, Parcel, ParcelIndexes, Resident,
-  ResidentIndexes,
+  Account, AccountIndexes, Choice, ChoiceIndexes, Cubby, CubbyIndexes, Label, Parcel, ParcelIndexes,
+  Resident, ResidentIndexes,
 }
 import ./shelving
 
@@ -21,6 +22,9 @@ pub type State {
   pub cubbies: store.Table<Text, Cubby, store.InMemory, CubbyIndexes> = store.Table(),
   pub parcels: store.Table<Text, Parcel, store.InMemory, ParcelIndexes> = store.Table(),
   pub labels: store.Table<Text, Private<Label>> = store.Table(),  // by parcel id
+
+  // These are by the id of the resident who chose.
+  pub choices: store.Table<Text, Choice, store.InMemory, ChoiceIndexes> = store.Table(),
 }
 
 pub State is store.Tables
@@ -73,7 +77,7 @@ pub State is saved_state.Stored {
   // These run after every change, and one that breaks a rule isn't saved. Those that say
   // `keeps_rule` are also proved for every mutation, including any that's added later.
   fn rules(before: State, after: State, edit tx: saved_state.Tx) {
-    State { accounts, residents, cubbies, parcels, labels } = after
+    State { accounts, residents, cubbies, parcels, labels, choices } = after
     is_desk = tx.role >= Role.staff.rank()
     acting_resident = before.resident_id_of(tx.user_id)
 
@@ -149,8 +153,27 @@ pub State is saved_state.Stored {
     )
     proved require kept_withdrawal
 
+    chosen_by_owner = choices.all_changes(before.choices, (id, was, now) => {
+      choice_changes.is_made_by_owner(id, was, now, acting_resident)
+    })
+
+    kept_choosing = tx.keeps_rule("nobody chooses a standing neighbor for another", chosen_by_owner)
+    proved require kept_choosing
+
+    ended_with_cause = choices.all_changes(before.choices, (id, was, now) => {
+      choice_changes.is_ended_with_cause(id, was, now, acting_resident, before, after, tx.members)
+    })
+
+    kept_ending = tx.keeps_rule(
+      "only the owner, a new address, a disabled account or a move out ends a standing choice",
+      ended_with_cause,
+    )
+    proved require kept_ending
+
     none_left_named = residents.all_changes(before.residents, (id, was, now) => {
-      was is none or was?.email == now?.email or involvement.has_named_nobody(after, id)
+      was is none
+        or was?.email == now?.email
+        or (involvement.has_named_nobody(after, id) and not choices.has(id))
     })
 
     kept_address =
@@ -174,7 +197,7 @@ pub State is saved_state.Stored {
 
   // These are proved too, and a new release tests them on the rows that it starts with.
   fn invariants(before: State, after: State, edit checks: saved_state.Checks) {
-    State { residents, cubbies, parcels, .. } = after
+    State { residents, cubbies, parcels, choices, .. } = after
 
     all_listed = parcels.all_new_values(before.parcels, it => it.owner_id, id => residents.has(id))
       and residents.all_changes(before.residents, (_, _, now) => now is not none)
@@ -212,6 +235,27 @@ pub State is saved_state.Stored {
     kept_neighbors =
       checks.keeps_rule("a named neighbor is another current resident", real_neighbors)
     proved require kept_neighbors
+
+    // A choice can be saved with someone who has gone, or either of them can go while it stands.
+    between_residents = choices.all_changes(before.choices, (id, was, now) => {
+      now is not some(choice)
+        or was?.neighbor_id == choice.neighbor_id
+        or (choice.neighbor_id != id
+          and residents.get(id)?.has_moved_out == false
+          and residents.get(choice.neighbor_id)?.has_moved_out == false)
+    })
+
+    none_left_standing = residents.all_changes(before.residents, (id, was, now) => {
+      was?.has_moved_out == true
+        or now?.has_moved_out != true
+        or involvement.is_in_no_choice(after, id)
+    })
+
+    kept_standing = checks.keeps_rule(
+      "a standing choice is between two current residents",
+      between_residents and none_left_standing,
+    )
+    proved require kept_standing
 
     // A cubby can be overfilled by a parcel that's put in it, or by being shrunk or removed.
     placed_with_room = parcels.all_new_values(

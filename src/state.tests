@@ -1,6 +1,8 @@
 // These tests break each rule on purpose. The mutations never do, so nothing else would notice if
 // one were weakened.
 import email { Email }
+import zone { Zone }
+import ./days { march, Days }
 import ./rows { Departure, Outcome }
 
 // Ann Lee, Bo Lee and Cy Park have accounts with the same ids. Cubbies a1 to a3 hold two parcels.
@@ -45,11 +47,17 @@ fn readdress(edit db: State, id: Str, address: Str) {
   _ = db.residents.update(id, resident => { resident.email = Email.read(address) })
 }
 
+fn choose(edit db: State, owner_id: Str, neighbor_id: Str, last_day: Int = 4) {
+  chosen = Days(march(3), march(last_day), Zone.new_utc())
+  db.choices.put(owner_id, Choice { neighbor_id, days: chosen })
+}
+
 const di = Resident { given_name: "Di", surname: "Wu", unit: "4d" }
 
 // Returns the name of the rule that this edit breaks, or "". Ann's "box" and Cy's "tube" fill a1,
 // and she has named Cy for the box. Bo's "bag" is in a2, Ann has collected "gone", Ex has moved
-// out, and an older release listed Di twice. The same change disables the account at
+// out, and an older release listed Di twice. Fay has chosen Gus as her standing neighbor for March
+// 3 and 4. The same change disables the account at
 // `disabled_address`, if there is one, and queues a mail of removal to everyone but `untold`.
 fn broken_by(
   user_id: Str,
@@ -69,6 +77,9 @@ fn broken_by(
   move_in(edit before, "ex", "Gray")
   move_out(edit before, "ex")
   for id in ["di", "di again"] { before.residents.put(id, di) }
+  move_in(edit before, "fay", "Cole")
+  move_in(edit before, "gus", "Dunn")
+  choose(edit before, "fay", "gus")
 
   role = if user_id == "clerk" { Role.staff } else { Role.member }
   var tx = saved_state.fake_tx(user_id, Moment.epoch(), role.rank())
@@ -138,11 +149,50 @@ test "only the owner, a new address, a disabled account or a move out withdraws 
     == if address == "ann@example.com" { "" } else { rule }
 }
 
+test "nobody chooses a standing neighbor for another" {
+  rule = "nobody chooses a standing neighbor for another"
+  other = each("gus", "bo", "clerk", "")
+  expect broken_by("fay", db => choose(edit db, "fay", "bo")) == ""
+  expect broken_by(other, db => choose(edit db, "fay", "bo")) == rule
+  expect broken_by(other, db => choose(edit db, "fay", "gus", last_day: 5)) == rule
+  expect broken_by(other, db => choose(edit db, "ann", "gus")) == rule
+}
+
+// The clerk makes this edit, and ends Fay's choice in the same change.
+fn broken_by_ending_with(make_edit: fn(edit State)) -> Text {
+  broken_by("clerk", db => {
+    make_edit(edit db)
+    db.choices.remove("fay")
+  })
+}
+
+test "only the owner, a new address, a disabled account or a move out ends a standing choice" {
+  rule = "only the owner, a new address, a disabled account or a move out ends a standing choice"
+  expect broken_by("fay", db => db.choices.remove("fay")) == ""
+  expect broken_by(each("gus", "clerk", ""), db => db.choices.remove("fay")) == rule
+  expect broken_by_ending_with(db => readdress(edit db, "fay", "new@example.com")) == ""
+  expect broken_by_ending_with(db => readdress(edit db, "gus", "new@example.com")) == rule
+  expect broken_by_ending_with(db => move_in(edit db, "fay", "Wu")) == rule
+  expect broken_by_ending_with(db => move_out(edit db, "gus")) == ""
+
+  address = each("fay@example.com", "gus@example.com")
+  expect broken_by("clerk", db => db.choices.remove("fay"), disabled_address: address)
+    == if address == "fay@example.com" { "" } else { rule }
+}
+
+test "a standing choice is between two current residents" {
+  rule = "a standing choice is between two current residents"
+  expect broken_by("fay", db => choose(edit db, "fay", each("fay", "ex", "nobody"))) == rule
+  expect broken_by("clerk", db => move_out(edit db, each("fay", "gus"))) == rule
+}
+
 test "a resident's new address withdraws their neighbors" {
   rule = "a resident's new address withdraws their neighbors"
   address = each("new@example.com", "")
   expect broken_by("clerk", db => readdress(edit db, "ann", address)) == rule
   expect broken_by("clerk", db => readdress(edit db, "cy", address)) == ""
+  expect broken_by("clerk", db => readdress(edit db, "fay", address)) == rule
+  expect broken_by("clerk", db => readdress(edit db, "gus", address)) == ""
 }
 
 test "an address that comes off a listing is mailed" {

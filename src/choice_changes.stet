@@ -1,0 +1,27 @@
+// How a resident's choice of a standing neighbor may change, for `State.rules`. `was` is none if
+// they had made none, and `now` is none if it's being ended. `by` is the resident who is making the
+// change, if any.
+import server/members { Members }
+import ./parcel_changes
+import ./rows { Choice }
+import ./state { State }
+
+pub fn is_made_by_owner(owner_id: Str, was: Choice?, now: Choice?, by: Text?) -> Bool {
+  now is none or by == owner_id or now == was
+}
+
+pub fn is_ended_with_cause(
+  owner_id: Str,
+  was: Choice?,
+  now: Choice?,
+  by: Text?,
+  before: State,
+  after: State,
+  members: Members,
+) -> Bool {
+  choice = was else return true
+  now is not none
+    or by == owner_id
+    or after.residents.get(owner_id)?.has_moved_out == true
+    or parcel_changes.has_cause_to_withdraw(owner_id, choice.neighbor_id, before, after, members)
+}
