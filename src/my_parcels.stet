@@ -6,7 +6,7 @@ import ./deliveries { Description }
 import ./history { Exit }
 import ./residents { name_tag, NameTag }
 import ./days { Days }
-import ./rows { Parcel }
+import ./rows { Parcel, Setting }
 import ./state { State }
 import ./parcel_changes
 
@@ -15,6 +15,7 @@ pub data OwnParcel {
   description: Description,
   arrived_at: Moment,
   neighbor: NameTag?,
+  follows_standing: Bool,
 }
 
 // Someone else's parcel, which this resident has been named to collect.
@@ -84,6 +85,7 @@ fn shown(db: State, viewer: Viewer, id: Str, parcel: Parcel) -> OwnParcel {
     description: describe(db, viewer, id),
     arrived_at: parcel.arrived_at,
     neighbor: parcel.neighbor_id.map(neighbor_id => name_tag(db, neighbor_id)),
+    follows_standing: parcel.setting() is :follows_standing,
   }
 }
 
@@ -110,7 +112,7 @@ export mutation name_neighbor(
       and (old db).residents.row(neighbor_id)?.has_moved_out == false
       and every id in parcel_ids { is_waiting_for(old db, id, me) })
   claim if succeeds {
-    parcel_changes.are_named(old db, db, parcel_ids, neighbor_id)
+    parcel_changes.are_set(old db, db, parcel_ids, :named(neighbor_id))
   }
 
   viewer = access.viewer(db, user)
@@ -118,23 +120,32 @@ export mutation name_neighbor(
 
   spec before = db
   for done, id in parcel_ids {
-    invariant parcel_changes.are_named(before, db, parcel_ids[..done], neighbor_id)
+    invariant parcel_changes.are_set(before, db, parcel_ids[..done], :named(neighbor_id))
 
-    set_neighbor(edit db, viewer, id, neighbor_id)
+    switch(edit db, viewer, id, :named(neighbor_id))
   }
 }
 
+// Puts the parcel on "Only me", whichever neighbor it had.
 export mutation withdraw_neighbor(user: User, edit db: State, id: Text) {
   claim succeeds
     == ((old db).resident_id_of(user.id) is some(me) and is_waiting_for(old db, id, me))
-  claim if succeeds { parcel_changes.are_named(old db, db, [id], none) }
+  claim if succeeds { parcel_changes.are_set(old db, db, [id], :only_me) }
 
-  set_neighbor(edit db, access.viewer(db, user), id, none)
+  switch(edit db, access.viewer(db, user), id, :only_me)
 }
 
-fn set_neighbor(edit db: State, viewer: Viewer, id: Str, neighbor_id: Text?) {
+export mutation follow_standing(user: User, edit db: State, id: Text) {
+  claim succeeds
+    == ((old db).resident_id_of(user.id) is some(me) and is_waiting_for(old db, id, me))
+  claim if succeeds { parcel_changes.are_set(old db, db, [id], :follows_standing) }
+
+  switch(edit db, access.viewer(db, user), id, :follows_standing)
+}
+
+fn switch(edit db: State, viewer: Viewer, id: Str, setting: Setting) {
   parcel = access.own_waiting_parcel(db, viewer, id)
-  db.parcels.put(id, Parcel { ..parcel, neighbor_id })
+  db.parcels.put(id, parcel.set_to(setting))
 }
 
 spec fn is_waiting_for(db: State, parcel_id: Str, owner_id: Str) -> Bool {

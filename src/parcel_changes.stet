@@ -2,7 +2,7 @@
 // `now` is none for one that's being removed. `by` is the resident who is making the change, if
 // any.
 import server/members { Members }
-import ./rows { Parcel }
+import ./rows { Parcel, Setting }
 import ./state { State }
 
 pub fn keeps_owner(was: Parcel?, now: Parcel?) -> Bool {
@@ -18,6 +18,15 @@ pub fn is_in_right_hands(was: Parcel?, now: Parcel?) -> Bool {
 pub fn is_named_by_owner(was: Parcel?, now: Parcel?, by: Text?) -> Bool {
   parcel = now else return true
   parcel.neighbor_id is none or parcel.neighbor_id == was?.neighbor_id or by == parcel.owner_id
+}
+
+// Otherwise the desk could open a parcel to the standing neighbor, or close one that follows them.
+pub fn is_switched_by_owner(was: Parcel?, now: Parcel?, by: Text?) -> Bool {
+  parcel = now else return true
+  earlier = was else return parcel.setting() is :follows_standing
+  by == parcel.owner_id
+    or parcel.setting() == earlier.setting()
+    or (earlier.setting() is :named(_) and parcel.setting() is :only_me)
 }
 
 pub fn is_withdrawn_with_cause(
@@ -55,17 +64,35 @@ fn has_disabled_account(db: State, members: Members, resident_id: Str) -> Bool {
   account_ids.any(id => members.get(id)?.disabled == true)
 }
 
-pub fn only_changes_own_neighbor(was: Parcel?, now: Parcel?, by: Text?) -> Bool {
-  was is some(parcel)
-    and by == parcel.owner_id
-    and now == Parcel { ..parcel, neighbor_id: now?.neighbor_id }
+pub fn only_changes_own_setting(was: Parcel?, now: Parcel?, by: Text?) -> Bool {
+  (some(earlier), some(later)) = (was, now) else return false
+  by == earlier.owner_id and differs_only_in_setting(earlier, later)
 }
 
-// These parcels now have this neighbor, or nobody. No parcel differs in any other way.
-pub spec fn are_named(before: State, after: State, ids: [Text], neighbor_id: Text?) -> Bool {
+fn differs_only_in_setting(was: Parcel, now: Parcel) -> Bool {
+  now == Parcel { ..was, neighbor_id: now.neighbor_id, is_owner_only: now.is_owner_only }
+}
+
+// These parcels now have this setting. No parcel differs in any other way.
+pub spec fn are_set(before: State, after: State, ids: [Text], setting: Setting) -> Bool {
   every id: Text {
     if ids.has(id) {
-      before.parcels.row(id) is some(was) and after.parcels.row(id) == Parcel { ..was, neighbor_id }
+      before.parcels.row(id) is some(was)
+        and after.parcels.row(id) is some(now)
+        and now.setting() == setting
+        and differs_only_in_setting(was, now)
+    } else {
+      identical(after.parcels.row(id), before.parcels.row(id))
+    }
+  }
+}
+
+// Those of these parcels that named a neighbor are now on "Only me". No parcel differs in any other
+// way.
+pub spec fn are_withdrawn(before: State, after: State, ids: [Text]) -> Bool {
+  every id: Text {
+    if ids.has(id) and before.parcels.row(id) is some(was) and was.neighbor_id is not none {
+      after.parcels.row(id) == Parcel { ..was, neighbor_id: none, is_owner_only: true }
     } else {
       identical(after.parcels.row(id), before.parcels.row(id))
     }

@@ -105,8 +105,9 @@ export mutation set_disabled(
       if is_disabled
           and (old db).parcels.row(parcel_id) is some(was)
           and was.departure is none
+          and was.neighbor_id is not none
           and (old db).resident_id_of(id) == was.owner_id {
-        db.parcels.row(parcel_id) == Parcel { ..was, neighbor_id: none }
+        db.parcels.row(parcel_id) == Parcel { ..was, neighbor_id: none, is_owner_only: true }
       } else {
         identical(db.parcels.row(parcel_id), (old db).parcels.row(parcel_id))
       }

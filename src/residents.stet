@@ -162,13 +162,14 @@ pub fn withdraw_named_by(edit db: State, owner_id: Str) {
 
 fn withdraw_neighbors(edit db: State, parcel_ids: [Text]) {
   proved require every id in parcel_ids { db.parcels.row(id) is not none }
-  claim parcel_changes.are_named(old db, db, parcel_ids, none)
+  claim parcel_changes.are_withdrawn(old db, db, parcel_ids)
 
   spec before = db
   for done, id in parcel_ids {
-    invariant parcel_changes.are_named(before, db, parcel_ids[..done], none)
+    invariant parcel_changes.are_withdrawn(before, db, parcel_ids[..done])
 
-    _ = db.parcels.update(id, parcel => { parcel.neighbor_id = none })
+    parcel = db.parcels.get(id) else never
+    if parcel.setting() is :named(_) { db.parcels.put(id, parcel.set_to(:only_me)) }
   }
 }
 

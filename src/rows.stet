@@ -76,13 +76,31 @@ pub type Outcome = released(Text) | sent_back | logged_by_mistake
 
 pub data Departure { outcome: Outcome, at: Moment, clerk_id: Text }
 
-// Once a parcel has left, it keeps the cubby and the neighbor that it last had, for the log.
+// Who besides its owner may collect a parcel. `named` has that neighbor's id.
+pub type Setting = follows_standing | named(Text) | only_me
+
+// Once a parcel has left, it keeps the cubby and the setting that it last had, for the log. The
+// setting is two fields, so that one which an older release saved with nobody named now follows.
 pub data Parcel {
   owner_id: Text,
   cubby_id: Text?,  // This is none for one that's kept behind the desk.
   arrived_at: Moment,
   neighbor_id: Text? = none,
+  is_owner_only: Bool = false,
   departure: Departure? = none,
+} where neighbor_id is none or not is_owner_only
+
+pub fn Parcel.setting(self) -> Setting {
+  if @neighbor_id is some(id) { return :named(id) }
+  if @is_owner_only { :only_me } else { :follows_standing }
+}
+
+pub fn Parcel.set_to(self, setting: Setting) -> Parcel {
+  match setting {
+    :follows_standing => Parcel { ..self, neighbor_id: none, is_owner_only: false }
+    :named(id) => Parcel { ..self, neighbor_id: id, is_owner_only: false }
+    :only_me => Parcel { ..self, neighbor_id: none, is_owner_only: true }
+  }
 }
 
 pub fn Parcel.is_waiting(self) -> Bool { @departure is none }

@@ -5,6 +5,7 @@ import ./account { signed_in }
 import ./building { Floors, details, floors, skip_to }
 import ./days { march, utc }
 import ./main { play }
+import ./my_parcels
 import ./people { id_of }
 import ./pickups
 import ./residents { Details }
@@ -109,5 +110,38 @@ test "a new address, a disabled account or a move out ends a choice for good, an
     expect (f.ann.overview().standing is not none) == stands
     expect f.bo.overview().chosen_by.size == if stands { 1 } else { 0 }
     expect f.cy.overview().standing?.other.id == f.ed
+  })
+}
+
+// Says for each of Ann's parcels whether it follows her standing neighbor, and who may collect it.
+fn settings(f: Floors) -> List<(Bool, Text)> {
+  f.ann.overview().waiting.map(it => (it.follows_standing, it.neighbor?.name else ""))
+}
+
+test "a parcel follows at first, and only its owner can switch it, from any setting to any other" {
+  play(() => {
+    f = floors()
+    expect settings(f) == [(true, "")]
+    switches = [
+      (Server.my_parcels.follow_standing(f.medicine), (true, Text(""))),
+      (Server.my_parcels.name_neighbor([f.medicine], f.ed), (false, Text("Ed Gray"))),
+      (Server.my_parcels.withdraw_neighbor(f.medicine), (false, Text(""))),
+    ]
+    for at in [0, 1, 1, 2, 2, 0, 2, 1, 0] {
+      (call, expected) = switches[at]
+      expect f.bo.client.send(call) fails e and e.kind is :not_found
+      expect f.desk.send(call) fails e and e.kind is :forbidden
+      f.ann.client.send(call)
+      expect settings(f) == [expected]
+    }
+  })
+}
+
+test "a parcel whose neighbor is withdrawn is left on Only me, and one that follows stays so" {
+  play(() => {
+    var f = floors()
+    f.ann.client.send(Server.my_parcels.name_neighbor([f.deliver(f.ann.id)], f.bo.id))
+    upset(edit f, each(Upset.readdressed, Upset.disabled, Upset.neighbor_left))
+    expect settings(f) == [(true, ""), (false, "")]
   })
 }

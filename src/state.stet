@@ -135,13 +135,21 @@ pub State is saved_state.Stored {
     kept_naming = tx.keeps_rule("only a parcel's owner can name a neighbor", named_by_owner)
     proved require kept_naming
 
-    only_own_neighbor = parcels.all_changes(before.parcels, (_, was, now) => {
-      parcel_changes.only_changes_own_neighbor(was, now, acting_resident)
+    only_own_setting = parcels.all_changes(before.parcels, (_, was, now) => {
+      parcel_changes.only_changes_own_setting(was, now, acting_resident)
     })
 
     kept_desk =
-      tx.keeps_rule("only the desk logs, moves and releases parcels", is_desk or only_own_neighbor)
+      tx.keeps_rule("only the desk logs, moves and releases parcels", is_desk or only_own_setting)
     proved require kept_desk
+
+    switched_by_owner = parcels.all_changes(before.parcels, (_, was, now) => {
+      parcel_changes.is_switched_by_owner(was, now, acting_resident)
+    })
+
+    kept_switching =
+      tx.keeps_rule("only its owner switches a parcel to or from following", switched_by_owner)
+    proved require kept_switching
 
     withdrawn_with_cause = parcels.all_changes(before.parcels, (_, was, now) => {
       parcel_changes.is_withdrawn_with_cause(was, now, acting_resident, before, after, tx.members)

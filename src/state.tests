@@ -3,7 +3,7 @@
 import email { Email }
 import zone { Zone }
 import ./days { march, Days }
-import ./rows { Departure, Outcome }
+import ./rows { Departure, Outcome, Setting }
 
 // Ann Lee, Bo Lee and Cy Park have accounts with the same ids. Cubbies a1 to a3 hold two parcels.
 pub fn empty_room() -> State {
@@ -31,8 +31,12 @@ pub fn depart(edit db: State, id: Str, outcome: Outcome) {
   _ = db.parcels.update(id, parcel => { parcel.departure = departure })
 }
 
+fn switch(edit db: State, id: Str, setting: Setting) {
+  _ = db.parcels.update(id, parcel => { parcel = parcel.set_to(setting) })
+}
+
 fn name(edit db: State, id: Str, neighbor_id: Text?) {
-  _ = db.parcels.update(id, parcel => { parcel.neighbor_id = neighbor_id })
+  switch(edit db, id, if neighbor_id is some(named) { :named(named) } else { :only_me })
 }
 
 fn move(edit db: State, id: Str, cubby_id: Text?) {
@@ -57,8 +61,9 @@ const di = Resident { given_name: "Di", surname: "Wu", unit: "4d" }
 // Returns the name of the rule that this edit breaks, or "". Ann's "box" and Cy's "tube" fill a1,
 // and she has named Cy for the box. Bo's "bag" is in a2, Ann has collected "gone", Ex has moved
 // out, and an older release listed Di twice. Fay has chosen Gus as her standing neighbor for March
-// 3 and 4. The same change disables the account at
-// `disabled_address`, if there is one, and queues a mail of removal to everyone but `untold`.
+// 3 and 4. Her parcel "follows" follows him, and "hers" is on "Only me". The same change disables
+// the account at `disabled_address`, if there is one, and queues a mail of removal to everyone but
+// `untold`.
 fn broken_by(
   user_id: Str,
   make_edit: fn(edit State),
@@ -80,6 +85,8 @@ fn broken_by(
   move_in(edit before, "fay", "Cole")
   move_in(edit before, "gus", "Dunn")
   choose(edit before, "fay", "gus")
+  for id in ["follows", "hers"] { shelve(edit before, id, "fay", none) }
+  switch(edit before, "hers", :only_me)
 
   role = if user_id == "clerk" { Role.staff } else { Role.member }
   var tx = saved_state.fake_tx(user_id, Moment.epoch(), role.rank())
@@ -124,6 +131,22 @@ test "only a parcel's owner can name a neighbor" {
   rule = "only a parcel's owner can name a neighbor"
   expect broken_by("ann", db => name(edit db, "box", "bo")) == ""
   expect broken_by(each("bo", "cy", "clerk", ""), db => name(edit db, "box", "bo")) == rule
+}
+
+test "only its owner switches a parcel to or from following" {
+  rule = "only its owner switches a parcel to or from following"
+  (id, setting) = each(("hers", Setting.follows_standing), ("follows", Setting.only_me))
+  expect broken_by("fay", db => switch(edit db, id, setting)) == ""
+  expect broken_by("clerk", db => switch(edit db, id, setting)) == rule
+  expect broken_by("clerk", db => {
+    readdress(edit db, "ann", "new@example.com")
+    switch(edit db, "box", :follows_standing)
+  }) == rule
+
+  expect broken_by("clerk", db => {
+    shelve(edit db, "new", "fay", none)
+    switch(edit db, "new", :only_me)
+  }) == rule
 }
 
 // The clerk makes this edit, and withdraws Cy from Ann's box in the same change.
@@ -183,7 +206,10 @@ test "only the owner, a new address, a disabled account or a move out ends a sta
 test "a standing choice is between two current residents" {
   rule = "a standing choice is between two current residents"
   expect broken_by("fay", db => choose(edit db, "fay", each("fay", "ex", "nobody"))) == rule
-  expect broken_by("clerk", db => move_out(edit db, each("fay", "gus"))) == rule
+  expect broken_by("clerk", db => {
+    for id in ["follows", "hers"] { depart(edit db, id, :sent_back) }
+    move_out(edit db, each("fay", "gus"))
+  }) == rule
 }
 
 test "a resident's new address withdraws their neighbors" {
