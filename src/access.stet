@@ -40,34 +40,45 @@ pub fn waiting_parcel(db: State, staff: Staff, id: Str) -> Parcel {
 }
 
 // What the brief says that a resident may take from the desk.
-pub spec fn may_collect(db: State, collector_id: Str, parcel_id: Str) -> Bool {
+pub spec fn may_collect(db: State, collector_id: Str, parcel_id: Str, now: Moment) -> Bool {
   db.parcels.row(parcel_id) is some(saved)
     and saved.departure is none
-    and (saved.owner_id == collector_id or saved.neighbor_id == collector_id)
+    and (saved.owner_id == collector_id or is_neighbor_for(db, collector_id, saved, now))
 }
 
-// A resident's own waiting parcels, and those that they've been named for.
-pub fn collectable(db: State, _: Staff, collector_id: Str) -> List<(Text, Parcel)> {
+// They're named for it, or else it follows the standing neighbor, who is them on a chosen day.
+pub spec fn is_neighbor_for(db: State, resident_id: Str, parcel: Parcel, now: Moment) -> Bool {
+  parcel.neighbor_id == resident_id
+    or (parcel.neighbor_id is none
+      and not parcel.is_owner_only
+      and db.choices.row(parcel.owner_id) is some(choice)
+      and choice.neighbor_id == resident_id
+      and (choice.days.starts_at is not some(start) or start <= now)
+      and (choice.days.ends_at is not some(end) or now < end))
+}
+
+// A resident's own waiting parcels, and those that they may collect for their neighbors now.
+pub fn collectable(db: State, _: Staff, collector_id: Str, now: Moment) -> List<(Text, Parcel)> {
   claim every it in result {
-    may_collect(db, collector_id, it.0) and db.parcels.row(it.0) == it.1
+    may_collect(db, collector_id, it.0, now) and db.parcels.row(it.0) == it.1
   }
 
   claim every id: Text {
-    if may_collect(db, collector_id, id) {
+    if may_collect(db, collector_id, id, now) {
       any it in result { it.0 == id }
     }
   }
 
   collector = Viewer { id: collector_id }
-  own_waiting(db, collector) + errands(db, collector)
+  own_waiting(db, collector) + errands(db, collector, now)
 }
 
-pub fn parcel_to_release(db: State, staff: Staff, id: Str, collector_id: Str) -> Parcel {
+pub fn parcel_to_release(db: State, staff: Staff, id: Str, collector_id: Str, now: Moment) -> Parcel {
   // The rules would all hold if every pickup were refused, so this says exactly when one isn't.
-  claim succeeds == may_collect(db, collector_id, id)
+  claim succeeds == may_collect(db, collector_id, id, now)
 
   parcel = waiting_parcel(db, staff, id)
-  if parcel.owner_id == collector_id or parcel.neighbor_id == collector_id { return parcel }
+  if parcel.owner_id == collector_id or db.neighbor_for(parcel, now) == collector_id { return parcel }
 
   (collector, owner) =
     (resident(db, staff, collector_id).name(), db.resident(parcel.owner_id).name())
@@ -140,9 +151,16 @@ pub spec fn was_for(db: State, parcel_id: Str, owner_id: Str) -> Bool {
     and parcel.owner_id == owner_id
 }
 
-// The parcels that they've been named to collect.
-pub fn errands(db: State, me: Viewer) -> List<(Text, Parcel)> {
-  db.parcels.all_with_key(it => it.neighbor, me.id).to_list()
+// The parcels that they may collect now for others, as a named neighbor or a standing one.
+pub fn errands(db: State, me: Viewer, now: Moment) -> List<(Text, Parcel)> {
+  named = db.parcels.all_with_key(it => it.neighbor, me.id).to_list()
+  begun = choices_of(db, me, now).filter(((_, choice)) => choice.days.have_begun(now))
+  named + begun.flat_map(((owner_id, _)) => following(db, owner_id))
+}
+
+fn following(db: State, owner_id: Str) -> List<(Text, Parcel)> {
+  waiting = db.parcels.all_with_key(it => it.owner, owner_id).to_list()
+  waiting.filter(((_, parcel)) => parcel.setting() is :follows_standing)
 }
 
 // Someone else's parcel gets the same answer as one that doesn't exist.

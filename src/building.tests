@@ -92,8 +92,10 @@ pub fn neighbors() -> Neighbors {
 }
 
 // The ids of the parcels that a pickup lists for them.
-pub fn Neighbors.pickup(self, collector_id: Str) -> List<Text> {
-  stops = @desk.send(Server.pickups.prepare(collector_id)).stops
+pub fn Neighbors.pickup(self, collector_id: Str) -> List<Text> { pickup(@desk, collector_id) }
+
+fn pickup(desk: TestClient, collector_id: Str) -> List<Text> {
+  stops = desk.send(Server.pickups.prepare(collector_id)).stops
   stops.flat_map(stop => stop.parcels.map(parcel => parcel.id))
 }
 
@@ -130,6 +132,8 @@ pub fn floors() -> Floors {
 pub fn Floors.deliver(self, owner_id: Str, description: Description = a_box) -> Text {
   @desk.send(Server.deliveries.log(owner_id, none, description))
 }
+
+pub fn Floors.pickup(self, collector_id: Str) -> List<Text> { pickup(@desk, collector_id) }
 
 pub fn Tenant.choose(self, neighbor_id: Str, first: Date? = none, last: Date? = none) {
   @client.send(Server.standing.choose(neighbor_id, first, last))

@@ -8,6 +8,7 @@ import ./residents { name_tag, NameTag }
 import ./rows { Departure, Outcome, Parcel }
 import ./sample
 import ./shelving
+import ./standing { Collector }
 import ./state { State }
 import ./suggesting
 
@@ -20,7 +21,7 @@ pub data DeskParcel {
   description: Description,
   place: Text?,
   arrived_at: Moment,
-  neighbor: NameTag?,
+  neighbor: Collector?,
   is_overdue: Bool,
 }
 
@@ -33,7 +34,7 @@ pub fn shown(db: State, staff: Staff, now: Moment, id: Str, parcel: Parcel) -> D
     description: Description(access.label(db, staff, id)),
     place: parcel.cubby_id.map(cubby_id => shelving.label_of(db, cubby_id)),
     arrived_at: parcel.arrived_at,
-    neighbor: parcel.neighbor_id.map(neighbor_id => name_tag(db, neighbor_id)),
+    neighbor: standing.collector_of(db, parcel, now),
     is_overdue: now - parcel.arrived_at > a_week,
   }
 }

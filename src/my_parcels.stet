@@ -7,6 +7,7 @@ import ./history { Exit }
 import ./residents { name_tag, NameTag }
 import ./days { Days }
 import ./rows { Parcel, Setting }
+import ./standing { Collector }
 import ./state { State }
 import ./parcel_changes
 
@@ -14,11 +15,11 @@ pub data OwnParcel {
   key id: Text,
   description: Description,
   arrived_at: Moment,
-  neighbor: NameTag?,
+  neighbor: Collector?,
   follows_standing: Bool,
 }
 
-// Someone else's parcel, which this resident has been named to collect.
+// Someone else's parcel, which this resident may collect now.
 pub data Errand { key id: Text, owner: NameTag, arrived_at: Moment }
 
 pub data EarlierParcel { key id: Text, description: Description, exit: Exit }
@@ -46,7 +47,7 @@ export query overview(user: User, db: State, now: Now) -> Overview? {
 
   claim if succeeds and result is some(seen) {
     every id: Text {
-      seen.errands.any(it => it.id == id) == is_errand_for(db, id, seen.me.id)
+      seen.errands.any(it => it.id == id) == is_errand_for(db, id, seen.me.id, now)
     }
   }
 
@@ -61,8 +62,9 @@ export query overview(user: User, db: State, now: Now) -> Overview? {
       .map(choice => arrangement(db, choice.neighbor_id, choice.days)),
     chosen_by: access.choices_of(db, viewer, now)
       .map(((owner_id, choice)) => arrangement(db, owner_id, choice.days)),
-    waiting: access.own_waiting(db, viewer).map(((id, parcel)) => shown(db, viewer, id, parcel)),
-    errands: access.errands(db, viewer).map(((id, parcel)) => Errand {
+    waiting: access.own_waiting(db, viewer)
+      .map(((id, parcel)) => shown(db, viewer, now, id, parcel)),
+    errands: access.errands(db, viewer, now).map(((id, parcel)) => Errand {
       id,
       owner: name_tag(db, parcel.owner_id),
       arrived_at: parcel.arrived_at,
@@ -79,12 +81,12 @@ fn arrangement(db: State, other_id: Str, chosen: Days) -> Arrangement {
   Arrangement { other: name_tag(db, other_id), first_day: chosen.first, last_day: chosen.last }
 }
 
-fn shown(db: State, viewer: Viewer, id: Str, parcel: Parcel) -> OwnParcel {
+fn shown(db: State, viewer: Viewer, now: Moment, id: Str, parcel: Parcel) -> OwnParcel {
   OwnParcel {
     id,
     description: describe(db, viewer, id),
     arrived_at: parcel.arrived_at,
-    neighbor: parcel.neighbor_id.map(neighbor_id => name_tag(db, neighbor_id)),
+    neighbor: standing.collector_of(db, parcel, now),
     follows_standing: parcel.setting() is :follows_standing,
   }
 }
@@ -154,8 +156,8 @@ spec fn is_waiting_for(db: State, parcel_id: Str, owner_id: Str) -> Bool {
     and parcel.owner_id == owner_id
 }
 
-spec fn is_errand_for(db: State, parcel_id: Str, neighbor_id: Str) -> Bool {
+spec fn is_errand_for(db: State, parcel_id: Str, neighbor_id: Str, now: Moment) -> Bool {
   db.parcels.row(parcel_id) is some(parcel)
     and parcel.departure is none
-    and parcel.neighbor_id == neighbor_id
+    and access.is_neighbor_for(db, neighbor_id, parcel, now)
 }

@@ -9,10 +9,17 @@ pub fn keeps_owner(was: Parcel?, now: Parcel?) -> Bool {
   was is none or was?.owner_id == now?.owner_id
 }
 
-// It's the neighbor in `was` who counts, since that's who is named at the moment of the release.
-pub fn is_in_right_hands(was: Parcel?, now: Parcel?) -> Bool {
+// It's `was` and `before` that count, since they say who may collect at the moment of the release.
+pub fn is_in_right_hands(was: Parcel?, now: Parcel?, before: State, at: Moment) -> Bool {
   some(:released(collector_id)) = now?.departure?.outcome else return true
-  was is some(parcel) and (parcel.owner_id == collector_id or parcel.neighbor_id == collector_id)
+  parcel = was else return false
+  parcel.owner_id == collector_id or match parcel.setting() {
+    :named(neighbor_id) => neighbor_id == collector_id
+    :follows_standing => before.choices.get(parcel.owner_id) is some(choice)
+      and choice.neighbor_id == collector_id
+      and choice.days.include(at)
+    :only_me => false
+  }
 }
 
 pub fn is_named_by_owner(was: Parcel?, now: Parcel?, by: Text?) -> Bool {

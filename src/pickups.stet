@@ -23,7 +23,7 @@ export query prepare(staff: Staff, db: State, now: Now, collector_id: Text) -> P
   // It lists all that they may take, and nothing else. Each parcel is under its own cubby.
   claim if succeeds {
     every id: Text {
-      if access.may_collect(db, collector_id, id) {
+      if access.may_collect(db, collector_id, id, now) {
         any stop in result.stops {
           any it in stop.parcels { it.id == id }
         }
@@ -34,7 +34,7 @@ export query prepare(staff: Staff, db: State, now: Now, collector_id: Text) -> P
   claim if succeeds {
     every stop in result.stops {
       every it in stop.parcels {
-        access.may_collect(db, collector_id, it.id) and is_kept_at(db, it.id, stop.place)
+        access.may_collect(db, collector_id, it.id, now) and is_kept_at(db, it.id, stop.place)
       }
     }
   }
@@ -47,7 +47,7 @@ export query prepare(staff: Staff, db: State, now: Now, collector_id: Text) -> P
   claim if succeeds { result.stops.all_distinct(stop => stop.place) }
 
   _ = access.resident(db, staff, collector_id)
-  parcels = access.collectable(db, staff, collector_id)
+  parcels = access.collectable(db, staff, collector_id, now)
     .map(((id, parcel)) => desk.shown(db, staff, now, id, parcel))
   Pickup { collector: name_tag(db, collector_id), stops: stops_for(parcels) }
 }
@@ -98,7 +98,7 @@ export mutation hand_over(
   // It's refused only if nothing is ticked, or a parcel is ticked twice or may not go.
   claim succeeds
     == (not parcel_ids.is_empty() and every i in 0..parcel_ids.size {
-      access.may_collect(old db, collector_id, parcel_ids[i])
+      access.may_collect(old db, collector_id, parcel_ids[i], old tx.now)
         and not parcel_ids[..i].has(parcel_ids[i])
     })
 
@@ -116,7 +116,7 @@ export mutation hand_over(
   for done, id in parcel_ids {
     invariant are_released(before, db, parcel_ids[..done], collector_id, tx.now, tx.user_id)
 
-    parcel = access.parcel_to_release(db, staff, id, collector_id)
+    parcel = access.parcel_to_release(db, staff, id, collector_id, tx.now)
     db.parcels.put(id, desk.departed(parcel, tx, :released(collector_id)))
     if collector_id != parcel.owner_id {
       parcel_mail.tell_of_departure(edit tx, parcel.owner_id, id)

@@ -1,9 +1,12 @@
 import calls { Edit }
 import email { Email }
-import server/scenarios { kill, start }
+import tasks
+import extra/data_table { Query }
+import server/scenarios { checkpoint, kill, start, wait }
 import ./account { signed_in }
 import ./building { Floors, details, floors, skip_to }
 import ./days { march, utc }
+import ./history
 import ./main { play }
 import ./my_parcels
 import ./people { id_of }
@@ -31,6 +34,7 @@ test "a refused choice leaves the old one, and a first day may have passed" {
     f.ann.choose(f.cy.id, first: Date.of(2027, 2, 20), last: march(1))
     expect f.ann.overview().standing?.other.name == "Cy Diaz"
     expect f.bo.overview().chosen_by.is_empty()
+    expect f.pickup(f.cy.id) == [f.medicine] and f.pickup(f.bo.id).is_empty()
   })
 }
 
@@ -110,6 +114,9 @@ test "a new address, a disabled account or a move out ends a choice for good, an
     expect (f.ann.overview().standing is not none) == stands
     expect f.bo.overview().chosen_by.size == if stands { 1 } else { 0 }
     expect f.cy.overview().standing?.other.id == f.ed
+
+    skip_to(utc("03-03T00:00:00"))
+    expect f.pickup(f.bo.id).size == if stands { 1 } else { 0 }
   })
 }
 
@@ -143,5 +150,102 @@ test "a parcel whose neighbor is withdrawn is left on Only me, and one that foll
     f.ann.client.send(Server.my_parcels.name_neighbor([f.deliver(f.ann.id)], f.bo.id))
     upset(edit f, each(Upset.readdressed, Upset.disabled, Upset.neighbor_left))
     expect settings(f) == [(true, ""), (false, "")]
+  })
+}
+
+test "a standing neighbor collects earlier and later parcels once, and their own neighbor gets none" {
+  play(() => {
+    f = floors()
+    f.ann.choose(f.bo.id)
+    f.bo.choose(f.cy.id)
+    ids = [f.medicine, f.deliver(f.ann.id)]
+    expect f.pickup(f.bo.id) == ids and f.pickup(f.cy.id).is_empty()
+    expect f.desk.send(Server.pickups.hand_over(f.cy.id, ids)) fails e and e.kind is :invalid
+
+    since = checkpoint()
+    f.desk.send(Server.pickups.hand_over(f.bo.id, ids))
+    endings = f.desk.send(Server.history.list(Query {})).rows.map(entry => entry.exit.ending)
+    expect endings.count(it => it is :collected_by(who) and who.name == "Bo Park") == 2
+    wait(5s)
+    mails = since.outgoing_calls("MAIL ann@example.com")
+    expect mails.size == 2 and scenarios.last_as_reply(mails).contains("Bo Park in 4B has it.")
+    for id in ids {
+      expect f.desk.send(Server.pickups.hand_over(f.bo.id, [id])) fails e
+        and e.message == "Bo Park has already collected that parcel."
+    }
+  })
+}
+
+test "a standing neighbor can collect only on the chosen days, and the owner always can" {
+  play(() => {
+    f = floors()
+    f.ann.choose(f.bo.id, first: march(3), last: march(4))
+    at = each("03-02T23:59:00", "03-03T00:00:00", "03-04T23:59:00", "03-05T00:00:00")
+    skip_to(utc(at))
+    is_chosen_day = at.starts_with("03-03") or at.starts_with("03-04")
+    expect f.pickup(f.bo.id).has(f.medicine) == is_chosen_day
+    expect f.bo.overview().errands.any(it => it.id == f.medicine) == is_chosen_day
+    expect f.pickup(f.ann.id) == [f.medicine]
+
+    collector_id = each(f.ann.id, f.bo.id)
+    expect f.desk.post_call(Server.pickups.hand_over(collector_id, [f.medicine])).status()
+      == if is_chosen_day or collector_id == f.ann.id { 200 } else { 400 }
+  })
+}
+
+test "a standing neighbor gets only the parcels that follow them" {
+  play(() => {
+    f = floors()
+    f.ann.choose(f.bo.id)
+    (first, second, third) = (f.medicine, f.deliver(f.ann.id), f.deliver(f.ann.id))
+    f.ann.client.send(Server.my_parcels.name_neighbor([second], f.ed))
+    f.ann.client.send(Server.my_parcels.withdraw_neighbor(third))
+    expect f.pickup(f.bo.id) == [first] and f.bo.overview().errands.map(it => it.id) == [first]
+    expect f.pickup(f.ed) == [second] and f.pickup(f.ann.id) == [first, second, third]
+    for id in [second, third] {
+      expect f.desk.send(Server.pickups.hand_over(f.bo.id, [id])) fails e and e.kind is :invalid
+    }
+
+    f.desk.send(Server.residents.move_out(f.ed))
+    expect settings(f) == [(true, "Bo Park"), (false, ""), (false, "")]
+    expect f.pickup(f.bo.id) == [first]
+    f.ann.client.send(Server.my_parcels.follow_standing(second))
+    expect f.pickup(f.bo.id) == [first, second]
+    f.ann.choose(f.cy.id)
+    expect f.pickup(f.cy.id) == [first, second] and f.pickup(f.bo.id).is_empty()
+  })
+}
+
+test "if a new choice races two pickups, at most one of the neighbors gets the parcel" {
+  play(() => {
+    f = floors()
+    f.ann.choose(f.bo.id)
+    simulate(only: [], () => {
+      statuses = tasks.map_index(3, i => match i {
+        0 => f.ann.client.post_call(Server.standing.choose(f.cy.id, none, none)).status()
+        1 => f.desk.post_call(Server.pickups.hand_over(f.bo.id, [f.medicine])).status()
+        else => f.desk.post_call(Server.pickups.hand_over(f.cy.id, [f.medicine])).status()
+      })
+
+      expect statuses[0] == 200 and statuses.all(status => status < 500)
+      expect statuses[1..].count(status => status == 200) + f.pickup(f.cy.id).size == 1
+      expect f.pickup(f.bo.id).is_empty()
+    })
+  })
+}
+
+test "if a choice races the disabling of its owner or its neighbor's move, no choice is left" {
+  play(() => {
+    f = floors()
+    (account_id, is_disabling) = (id_of(f.desk, "ann"), each(false, true))
+    simulate(only: [], () => {
+      statuses = tasks.map_index(2, i => match i {
+        0 if is_disabling => f.desk.post_call(Server.people.set_disabled(account_id, true)).status()
+        0 => f.desk.post_call(Server.residents.move_out(f.bo.id)).status()
+        else => f.ann.client.post_call(Server.standing.choose(f.bo.id, none, none)).status()
+      })
+
+      expect statuses[0] == 200 and statuses[1] < 500 and f.pickup(f.bo.id).is_empty()
+    })
   })
 }

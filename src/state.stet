@@ -34,6 +34,13 @@ pub fn State.resident(self, id: Str) -> Resident {
   @residents.get(id) else panic("residents are never removed")
 }
 
+// Returns the id of the one neighbor who may collect this waiting parcel at that moment, if any.
+pub fn State.neighbor_for(self, parcel: Parcel, now: Moment) -> Text? {
+  if parcel.setting() is not :follows_standing { return parcel.neighbor_id }
+  choice = try @choices.get(parcel.owner_id)
+  if choice.days.include(now) { choice.neighbor_id } else { none }
+}
+
 // Returns the id of the resident whose account this is. That's the one who has its email address.
 pub fn State.resident_id_of(self, user_id: Str) -> Text? {
   // The rules and the exports both call this, so only these claims would notice a mistake in it.
@@ -121,7 +128,7 @@ pub State is saved_state.Stored {
     proved require kept_owners
 
     in_right_hands = parcels.all_changes(before.parcels, (_, was, now) => {
-      parcel_changes.is_in_right_hands(was, now)
+      parcel_changes.is_in_right_hands(was, now, before, tx.now)
     })
 
     kept_hands =

@@ -2,7 +2,7 @@
 // one were weakened.
 import email { Email }
 import zone { Zone }
-import ./days { march, Days }
+import ./days { march, utc, Days }
 import ./rows { Departure, Outcome, Setting }
 
 // Ann Lee, Bo Lee and Cy Park have accounts with the same ids. Cubbies a1 to a3 hold two parcels.
@@ -69,6 +69,7 @@ fn broken_by(
   make_edit: fn(edit State),
   disabled_address: Str = "",
   untold: Str = "",
+  at: Str = "03-01T09:00:00",
 ) -> Text {
   var before = empty_room()
   shelve(edit before, "box", "ann", "a1")
@@ -89,7 +90,7 @@ fn broken_by(
   switch(edit before, "hers", :only_me)
 
   role = if user_id == "clerk" { Role.staff } else { Role.member }
-  var tx = saved_state.fake_tx(user_id, Moment.epoch(), role.rank())
+  var tx = saved_state.fake_tx(user_id, utc(at), role.rank())
   if not disabled_address.is_empty() {
     member = members.add_account(edit tx, disabled_address, members.no_password(), database)
     members.disable(edit tx, member.id, members.allowed_by_app(), database)
@@ -125,6 +126,15 @@ test "a parcel goes only to its owner or the named neighbor" {
   expect broken_by("clerk", db => depart(edit db, "box", :released(each("ann", "cy")))) == ""
   expect broken_by("clerk", db => depart(edit db, "box", :released("bo"))) == rule
   expect broken_by("clerk", db => depart(edit db, "tube", :released("ann"))) == rule
+}
+
+test "a parcel goes to a standing neighbor only on the chosen days, and only if it follows them" {
+  rule = "a parcel goes only to its owner or the named neighbor"
+  (id, collector) = (each("follows", "hers", "bag"), each("gus", "cy"))
+  at = each("03-02T23:59:59.999", "03-03T00:00:00", "03-04T23:59:59.999", "03-05T00:00:00")
+  is_chosen_day = at.starts_with("03-03") or at.starts_with("03-04")
+  expect broken_by("clerk", db => depart(edit db, id, :released(collector)), at: at)
+    == if id == "follows" and collector == "gus" and is_chosen_day { "" } else { rule }
 }
 
 test "only a parcel's owner can name a neighbor" {
