@@ -7,7 +7,8 @@ import ./rows { Choice }
 import ./state { State }
 
 pub fn is_made_by_owner(owner_id: Str, was: Choice?, now: Choice?, by: Text?) -> Bool {
-  now is none or by == owner_id or now == was
+  choice = now else return true
+  by == owner_id or (was?.neighbor_id == choice.neighbor_id and was?.days == choice.days)
 }
 
 pub fn is_ended_with_cause(

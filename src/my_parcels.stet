@@ -1,6 +1,6 @@
 // What a resident sees of the package room, and naming a neighbor to collect for them.
 import time { Date }
-import server/backend { Now, User }
+import server/backend { Now, Tx, User }
 import ./access { Viewer }
 import ./deliveries { Description }
 import ./history { Exit }
@@ -10,6 +10,7 @@ import ./rows { Parcel, Setting }
 import ./standing { Collector }
 import ./state { State }
 import ./parcel_changes
+import ./parcel_mail
 
 pub data OwnParcel {
   key id: Text,
@@ -105,6 +106,7 @@ export query neighbors(user: User, db: State) -> List<NameTag> {
 export mutation name_neighbor(
   user: User,
   edit db: State,
+  edit tx: Tx,
   parcel_ids: List<Text>,
   neighbor_id: Text,
 ) {
@@ -124,30 +126,33 @@ export mutation name_neighbor(
   for done, id in parcel_ids {
     invariant parcel_changes.are_set(before, db, parcel_ids[..done], :named(neighbor_id))
 
-    switch(edit db, viewer, id, :named(neighbor_id))
+    switch(edit db, edit tx, viewer, id, :named(neighbor_id))
   }
 }
 
 // Puts the parcel on "Only me", whichever neighbor it had.
-export mutation withdraw_neighbor(user: User, edit db: State, id: Text) {
+export mutation withdraw_neighbor(user: User, edit db: State, edit tx: Tx, id: Text) {
   claim succeeds
     == ((old db).resident_id_of(user.id) is some(me) and is_waiting_for(old db, id, me))
   claim if succeeds { parcel_changes.are_set(old db, db, [id], :only_me) }
 
-  switch(edit db, access.viewer(db, user), id, :only_me)
+  switch(edit db, edit tx, access.viewer(db, user), id, :only_me)
 }
 
-export mutation follow_standing(user: User, edit db: State, id: Text) {
+export mutation follow_standing(user: User, edit db: State, edit tx: Tx, id: Text) {
   claim succeeds
     == ((old db).resident_id_of(user.id) is some(me) and is_waiting_for(old db, id, me))
   claim if succeeds { parcel_changes.are_set(old db, db, [id], :follows_standing) }
 
-  switch(edit db, access.viewer(db, user), id, :follows_standing)
+  switch(edit db, edit tx, access.viewer(db, user), id, :follows_standing)
 }
 
-fn switch(edit db: State, viewer: Viewer, id: Str, setting: Setting) {
+fn switch(edit db: State, edit tx: Tx, viewer: Viewer, id: Str, setting: Setting) {
   parcel = access.own_waiting_parcel(db, viewer, id)
-  db.parcels.put(id, parcel.set_to(setting))
+  told_id = parcel_mail.neighbor_to_tell(db, parcel, tx.now)
+  switched = parcel.set_to(setting)
+  db.parcels.put(id, switched)
+  parcel_mail.tell_new_neighbor(edit tx, db, switched, told_id)
 }
 
 spec fn is_waiting_for(db: State, parcel_id: Str, owner_id: Str) -> Bool {

@@ -1,13 +1,15 @@
-// Tells residents by email what has happened to their parcels. Such a job holds only an id, and its
-// letter is written when it's sent, so it goes to their current address and is still true. This
-// also tells an address that it has come off a listing.
+// Tells residents by email what has happened to their parcels, and what they may collect for
+// others. Such a job holds only ids, and its letter is written when it's sent, so it goes to their
+// current address and is still true. This also tells an address that it has come off a listing.
 import email { Email }
 import error
+import json { Json }
 import smtp
 import server/backend { Tx }
 import server/jobs
 import server/mail
 import ./mail_settings
+import ./rows { Parcel }
 import ./state { database, State }
 
 // A clerk has this long to undo a mistake, or to log more for the same resident.
@@ -20,6 +22,16 @@ Arrivals is jobs.Queue { name = "arrivals" }
 // Each job has a parcel's id.
 data Departures {}
 Departures is jobs.Queue { name = "departures" }
+
+data Errand { owner_id: Text, neighbor_id: Text }
+Errand is Json { is_saved = true }
+
+data Errands {}
+
+Errands is jobs.Queue {
+  name = "errands"
+  Value = Errand
+}
 
 // Each job has an address that came off a listing. It's sent whatever the listing has by then.
 data Removals {}
@@ -34,6 +46,25 @@ pub fn tell_of_arrival(edit tx: Tx, owner_id: Str) {
 
 pub fn tell_of_departure(edit tx: Tx, owner_id: Str, parcel_id: Str) {
   Departures {}.add(edit tx, owner_id, Text(parcel_id))
+}
+
+// This is the parcel's neighbor, except that a first day only counts once its job has run. So a
+// change that comes just ahead of that job doesn't take the neighbor to have been told.
+pub fn neighbor_to_tell(db: State, parcel: Parcel, now: Moment) -> Text? {
+  is_early = parcel.setting() is :follows_standing
+    and db.choices.get(parcel.owner_id)?.awaits_first_day == true
+  if is_early { none } else { db.neighbor_for(parcel, now) }
+}
+
+// Call this after a change that may have given the parcel a new neighbor. `told_id` is what
+// `neighbor_to_tell` gave before it.
+pub fn tell_new_neighbor(edit tx: Tx, db: State, parcel: Parcel, told_id: Text?) {
+  neighbor_id = neighbor_to_tell(db, parcel, tx.now) else return
+  if neighbor_id == told_id { return }
+
+  pair = "{parcel.owner_id} {neighbor_id}"
+  Errands {}.remove_for(edit tx, pair)
+  Errands {}.add(edit tx, pair, Errand { owner_id: parcel.owner_id, neighbor_id })
 }
 
 pub fn tell_of_removal(edit tx: Tx, address: Email) {
@@ -51,6 +82,12 @@ pub fn add_senders(edit router: backend.Router) {
 
   router.background(() => Departures {}.run_calls(database, :one_peer, job => {
     send(departure_letter(database.state(), job.value))
+  }))
+
+  router.background(() => Errands {}.run_calls(database, :one_peer, job => {
+    (now, due) = (Clock.now(), job.added_at + quiet_time)
+    if now < due { fail jobs.again_in(due - now) }
+    send(errand_letter(database.state(), job.value, now))
   }))
 
   // This may be a resident's only warning of a theft, so it outlasts any outage.
@@ -76,7 +113,33 @@ fn arrival_letter(db: State, owner_id: Str, now: Moment) -> Letter? {
   Letter {
     to: try db.resident(owner_id).email,
     subject: "You have {waiting.size.with_noun("parcel", "parcels")} at the front desk",
-    body: "You can come yourself, or name a neighbor to collect for you.",
+    body: who_can_come(db, owner_id, waiting, now),
+  }
+}
+
+fn who_can_come(db: State, owner_id: Str, waiting: [Parcel], now: Moment) -> Text {
+  if db.choices.get(owner_id) is some(choice) and not choice.days.have_ended(now) {
+    count = waiting.count(parcel => db.neighbor_for(parcel, now) == choice.neighbor_id)
+    neighbor = db.resident(choice.neighbor_id)
+    which = if waiting.size == 1 { Text("it") } else { "{count} of them" }
+    if count > 0 {
+      return "You can come yourself, or your standing neighbor, {neighbor.name()} in {neighbor.unit}, can collect {which}."
+    }
+  }
+
+  "You can come yourself, or name a neighbor to collect for you."
+}
+
+fn errand_letter(db: State, errand: Errand, now: Moment) -> Letter? {
+  waiting = db.parcels.all_with_key(it => it.owner, errand.owner_id).values()
+  count = waiting.count(parcel => db.neighbor_for(parcel, now) == errand.neighbor_id)
+  if count == 0 { return none }
+
+  owner = db.resident(errand.owner_id)
+  Letter {
+    to: try db.resident(errand.neighbor_id).email,
+    subject: "You can collect {count.with_noun("parcel", "parcels")} for a neighbor",
+    body: "{owner.name()} in {owner.unit} has chosen you to collect from the front desk.",
   }
 }
 

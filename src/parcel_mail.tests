@@ -1,12 +1,14 @@
 import calls { Edit }
-import server/scenarios { Checkpoint, checkpoint, kill, last_as_reply, set_peer, start, wait }
+import server/scenarios { Checkpoint, checkpoint, day, kill, last_as_reply, set_peer, start, wait }
 import ./account { joined }
-import ./building { building, details, neighbors }
+import ./building { building, details, floors, neighbors, skip_to }
+import ./days { march, utc }
 import ./desk
 import ./main { play }
 import ./my_parcels
 import ./pickups
 import ./residents { Details }
+import ./standing
 
 with scenarios
 
@@ -153,5 +155,136 @@ test "the mail about an address outlasts a relay that refuses it, or is down for
     set_peer("smtp", :ok)
     wait(15m)
     expect only_mail(since, "ann").starts_with("The front desk has taken this address off")
+  })
+}
+
+fn errand_mail(count: Str, owner: Str = "Ann Lee in 4A") -> Text {
+  "You can collect {count} for a neighbor. {owner} has chosen you to collect from the front desk."
+}
+
+test "a standing neighbor gets one mail two minutes after the last event, unless the choice has ended" {
+  play(() => {
+    (f, since, is_ended) = (floors(), checkpoint(), each(false, true))
+    f.ann.choose(f.bo.id)
+    wait(1m)
+    _ = f.deliver(f.ann.id)
+    wait(1m)
+    if is_ended { f.ann.client.send(Server.standing.end()) }
+    wait(55s)
+    expect since.outgoing_calls("MAIL").is_empty()
+
+    wait(10s)
+    if is_ended {
+      expect only_mail(since, "ann").ends_with("or name a neighbor to collect for you.")
+    } else {
+      expect only_mail(since, "bo") == errand_mail("2 parcels")
+      expect only_mail(since, "ann").ends_with("neighbor, Bo Park in 4B, can collect 2 of them.")
+    }
+
+    wait(5m)
+    expect since.outgoing_calls("MAIL").size == if is_ended { 1 } else { 2 }
+    expect since.places_reached("Medicine").is_empty()
+  })
+}
+
+test "a first day mails the neighbor at about 00:02, even after a restart" {
+  play(() => {
+    (f, since) = (floors(), checkpoint())
+    f.ann.choose(f.bo.id, first: march(3))
+    _ = f.deliver(f.ann.id)
+    wait(3m)
+    expect not only_mail(since, "ann").contains("Bo")
+    skip_to(utc("03-02T12:00:00"))
+    kill()
+    start([])
+    skip_to(utc("03-02T23:59:00"))
+    wait(170s)
+    expect since.outgoing_calls("MAIL bo@example.com").is_empty()
+    wait(20s)
+    expect only_mail(since, "bo") == errand_mail("2 parcels")
+    wait(day * 2)
+    expect since.outgoing_calls("MAIL").size == 2
+  })
+}
+
+test "a first day that begins while the server is down is mailed, unless the days are over" {
+  play(() => {
+    (f, since, is_over) = (floors(), checkpoint(), each(false, true))
+    f.ann.choose(f.bo.id, first: march(3), last: march(3))
+    kill()
+    skip_to(utc(if is_over { "03-04T08:00:00" } else { "03-03T08:00:00" }))
+    start([])
+    wait(3m)
+    expect since.outgoing_calls("MAIL bo@example.com").size == if is_over { 0 } else { 1 }
+  })
+}
+
+test "a change that races the start of the first day doesn't lose its mail" {
+  play(() => {
+    (f, since) = (floors(), checkpoint())
+    f.ann.choose(f.bo.id, first: march(3))
+    scenarios.move_clock(48h)
+    if each(false, true) {
+      f.ann.choose(f.bo.id)
+    } else {
+      f.ann.client.send(Server.my_parcels.name_neighbor([f.medicine], f.bo.id))
+    }
+
+    wait(3m)
+    expect only_mail(since, "bo") == errand_mail("1 parcel")
+  })
+}
+
+test "a named neighbor gets a mail for each owner, which counts only what they may collect" {
+  play(() => {
+    (f, since) = (floors(), checkpoint())
+    ids = [f.deliver(f.bo.id), f.deliver(f.bo.id), f.deliver(f.ann.id)]
+    f.ann.client.send(Server.my_parcels.name_neighbor([f.medicine], f.cy.id))
+    f.ann.client.send(Server.my_parcels.name_neighbor([ids[2]], f.ed))
+    wait(1m)
+    f.bo.client.send(Server.my_parcels.name_neighbor(ids[..2], f.cy.id))
+    wait(65s)
+    expect only_mail(since, "cy") == errand_mail("1 parcel")
+
+    later = checkpoint()
+    wait(5m)
+    expect only_mail(later, "cy") == errand_mail("2 parcels", owner: "Bo Park in 4B")
+  })
+}
+
+test "a neighbor is mailed again only when they gain a parcel" {
+  play(() => {
+    f = floors()
+    f.ann.choose(f.bo.id)
+    second = f.deliver(f.ann.id)
+    f.ann.client.send(Server.my_parcels.withdraw_neighbor(second))
+    wait(3m)
+
+    since = checkpoint()
+    f.ann.choose(f.bo.id, last: march(9))
+    f.ann.client.send(Server.my_parcels.name_neighbor([f.medicine], f.bo.id))
+    f.ann.choose(f.bo.id, first: march(2))
+    skip_to(utc("03-02T00:00:00"))
+    wait(3m)
+    expect since.outgoing_calls("MAIL").is_empty()
+
+    f.ann.client.send(Server.my_parcels.follow_standing(second))
+    wait(3m)
+    expect only_mail(since, "bo") == errand_mail("2 parcels")
+  })
+}
+
+test "the mail about an arrival names a standing neighbor only if they may collect something" {
+  play(() => {
+    (f, since, follows) = (floors(), checkpoint(), each(false, true))
+    f.bo.choose(f.cy.id)
+    box = f.deliver(f.bo.id)
+    if not follows {
+      f.bo.client.send(Server.my_parcels.name_neighbor([box], f.ed))
+    }
+
+    wait(3m)
+    expect only_mail(since, "bo").contains("Cy Diaz in 5A, can collect it.") == follows
+    expect since.outgoing_calls("MAIL").size == if follows { 2 } else { 1 }
   })
 }

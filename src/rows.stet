@@ -141,13 +141,17 @@ pub ParcelIndexes is store.Indexes<Text, Parcel> {
 }
 
 // A resident's choice of a standing neighbor. It's removed when it's ended early, but stays after
-// its last day, so always ask its days.
-pub data Choice { neighbor_id: Text, days: Days }
+// its last day, so always ask its days. `awaits_first_day` is only for the mail, and is true until a
+// job has seen that day begin.
+pub data Choice { neighbor_id: Text, days: Days, awaits_first_day: Bool = false }
 
-pub data ChoiceIndexes { neighbor: store.Index<Text> }
+pub data ChoiceIndexes { neighbor: store.Index<Text>, first_day: store.Due }
 
 pub ChoiceIndexes is store.Indexes<Text, Choice> {
-  fn add_keys(edit self, _owner_id: Text, choice: Choice) { @neighbor.add(choice.neighbor_id) }
+  fn add_keys(edit self, _owner_id: Text, choice: Choice) {
+    @neighbor.add(choice.neighbor_id)
+    if choice.awaits_first_day { @first_day.add(choice.days.starts_at) }
+  }
 }
 
 pub type Tracking = Text where it.char_count() <= 60, "Keep the tracking number to 60 characters."

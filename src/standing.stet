@@ -3,10 +3,12 @@ import calls
 import fields
 import time { Date }
 import server/backend { ServerZone, Tx, User }
+import server/jobs
 import ./access
 import ./days { Days }
+import ./parcel_mail
 import ./rows { Choice, Parcel }
-import ./state { State }
+import ./state { database, State }
 
 // The neighbor who may collect a parcel now. Only a standing one can have a last day.
 pub data Collector { name: Text, unit: Text, is_standing: Bool, last_day: Date? }
@@ -42,7 +44,28 @@ export mutation choose(
     fail calls.invalid("The last day can't come before the first.", field: "last_day")
   }
 
-  db.choices.put(viewer.id, Choice { neighbor_id, days: chosen_days })
+  awaits_first_day = not chosen_days.have_begun(tx.now)
+  save(edit db, edit tx, viewer.id, Choice { neighbor_id, days: chosen_days, awaits_first_day })
 }
 
 export mutation end(user: User, edit db: State) { db.choices.remove(access.viewer(db, user).id) }
+
+// Only the mail waits for this. Who may collect is judged by the clock.
+pub fn watch_first_days() {
+  jobs.when_due(database, db => db.choices.times(it => it.first_day), begin_first_day)
+}
+
+fn begin_first_day(edit db: State, edit tx: Tx, owner_id: Str) {
+  choice = db.choices.get(owner_id) else panic("a row that's due is there")
+  save(edit db, edit tx, owner_id, Choice { ..choice, awaits_first_day: false })
+}
+
+fn save(edit db: State, edit tx: Tx, owner_id: Str, choice: Choice) {
+  // The parcels that follow all have the same neighbor, so any one of them speaks for the rest.
+  waiting = db.parcels.all_with_key(it => it.owner, owner_id).values()
+  parcel = waiting.first_where(it => it.setting() is :follows_standing)
+    else return db.choices.put(owner_id, choice)
+  told_id = parcel_mail.neighbor_to_tell(db, parcel, tx.now)
+  db.choices.put(owner_id, choice)
+  parcel_mail.tell_new_neighbor(edit tx, db, parcel, told_id)
+}

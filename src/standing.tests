@@ -115,8 +115,11 @@ test "a new address, a disabled account or a move out ends a choice for good, an
     expect f.bo.overview().chosen_by.size == if stands { 1 } else { 0 }
     expect f.cy.overview().standing?.other.id == f.ed
 
+    since = checkpoint()
     skip_to(utc("03-03T00:00:00"))
+    wait(3m)
     expect f.pickup(f.bo.id).size == if stands { 1 } else { 0 }
+    expect since.outgoing_calls("MAIL bo@example.com").size == if stands { 1 } else { 0 }
   })
 }
 
