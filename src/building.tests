@@ -2,6 +2,7 @@
 import calls { Edit }
 import email { Email }
 import time { Date }
+import tzdata
 import test_tabs { BrowserTab }
 import server/scenarios { TestClient }
 import ./account { joined, signed_in }
@@ -147,4 +148,10 @@ pub fn Tenant.overview(self) -> my_parcels.Overview {
 pub fn skip_to(moment: Moment) {
   scenarios.move_clock(Duration.from_ms(moment.ms() - scenarios.checkpoint().at))
   scenarios.wait(3s)
+}
+
+pub fn restart_in_new_york() {
+  name = "America/New_York"
+  scenarios.write_file("/usr/share/zoneinfo/{name}", tzdata.tzif(name) else panic("it's a zone"))
+  scenarios.start(["TZ={name}"])
 }

@@ -2,13 +2,23 @@
 // they had made none, and `now` is none if it's being ended. `by` is the resident who is making the
 // change, if any.
 import server/members { Members }
+import server/saved_state { Tx }
+import ./days { Days }
 import ./parcel_changes
 import ./rows { Choice }
 import ./state { State }
 
-pub fn is_made_by_owner(owner_id: Str, was: Choice?, now: Choice?, by: Text?) -> Bool {
+pub fn is_made_by_owner(owner_id: Str, was: Choice?, now: Choice?, by: Text?, tx: Tx) -> Bool {
   choice = now else return true
-  by == owner_id or (was?.neighbor_id == choice.neighbor_id and was?.days == choice.days)
+  by == owner_id
+    or (was is some(earlier)
+      and earlier.neighbor_id == choice.neighbor_id
+      and (earlier.days == choice.days or is_change_of_zone(earlier.days, choice.days, tx)))
+}
+
+// The server does this as it starts, so there's no caller. It can't bring back days that are over.
+fn is_change_of_zone(was: Days, now: Days, tx: Tx) -> Bool {
+  tx.user_id == "" and was.first == now.first and was.last == now.last and not was.have_ended(tx.now)
 }
 
 pub fn is_ended_with_cause(

@@ -50,6 +50,18 @@ export mutation choose(
 
 export mutation end(user: User, edit db: State) { db.choices.remove(access.viewer(db, user).id) }
 
+// The server may have been in another zone when a choice was made. Each keeps its dates.
+pub fn follow_zone(edit db: State, now: Moment, local: ServerZone) {
+  for owner_id in db.choices.all().keys() {
+    choice = db.choices.get(owner_id) else never
+    moved = Days(choice.days.first, choice.days.last, local)
+    if moved == choice.days or choice.days.have_ended(now) { continue }
+
+    awaits_first_day = choice.awaits_first_day or not moved.have_begun(now)
+    db.choices.put(owner_id, Choice { ..choice, days: moved, awaits_first_day })
+  }
+}
+
 // Only the mail waits for this. Who may collect is judged by the clock.
 pub fn watch_first_days() {
   jobs.when_due(database, db => db.choices.times(it => it.first_day), begin_first_day)

@@ -4,7 +4,7 @@ import tasks
 import extra/data_table { Query }
 import server/scenarios { checkpoint, kill, start, wait }
 import ./account { signed_in }
-import ./building { Floors, details, floors, skip_to }
+import ./building { Floors, details, floors, restart_in_new_york, skip_to }
 import ./days { march, utc }
 import ./history
 import ./main { play }
@@ -250,5 +250,40 @@ test "if a choice races the disabling of its owner or its neighbor's move, no ch
 
       expect statuses[0] == 200 and statuses[1] < 500 and f.pickup(f.bo.id).is_empty()
     })
+  })
+}
+
+test "days are in the server's zone, even if that was set after the choice was made" {
+  play(() => {
+    (f, is_set_first) = (floors(), each(true, false))
+    if is_set_first { restart_in_new_york() }
+    f.ann.choose(f.bo.id, first: march(14), last: march(14))
+    if not is_set_first { restart_in_new_york() }
+
+    since = checkpoint()
+    skip_to(utc("03-14T04:59:50"))
+    expect f.pickup(f.bo.id).is_empty()
+    skip_to(utc("03-14T05:00:00"))
+    expect f.pickup(f.bo.id) == [f.medicine] and since.outgoing_calls("MAIL").is_empty()
+    wait(2m)
+    expect since.outgoing_calls("MAIL bo@example.com").size == 1
+
+    // By UTC, her last day has passed.
+    skip_to(utc("03-15T03:59:50"))
+    expect f.pickup(f.bo.id) == [f.medicine]
+    expect f.cy.choose(f.bo.id, last: march(14)) succeeds
+    skip_to(utc("03-15T04:00:00"))
+    expect f.pickup(f.bo.id).is_empty()
+    expect f.cy.choose(f.bo.id, last: march(14)) fails e and e.kind is :invalid
+  })
+}
+
+test "a change of zone doesn't bring back a choice that has ended" {
+  play(() => {
+    f = floors()
+    f.ann.choose(f.bo.id, last: march(1))
+    skip_to(utc("03-02T01:00:00"))
+    restart_in_new_york()
+    expect f.pickup(f.bo.id).is_empty() and f.ann.overview().standing is none
   })
 }

@@ -169,7 +169,7 @@ pub State is saved_state.Stored {
     proved require kept_withdrawal
 
     chosen_by_owner = choices.all_changes(before.choices, (id, was, now) => {
-      choice_changes.is_made_by_owner(id, was, now, acting_resident)
+      choice_changes.is_made_by_owner(id, was, now, acting_resident, tx)
     })
 
     kept_choosing = tx.keeps_rule("nobody chooses a standing neighbor for another", chosen_by_owner)

@@ -191,6 +191,21 @@ test "nobody chooses a standing neighbor for another" {
   expect broken_by(other, db => choose(edit db, "ann", "gus")) == rule
 }
 
+test "only a change with no caller moves a choice to another zone, and not once it's over" {
+  moved = Days(march(3), march(4), zone.parse_posix("EST5") else panic("that's a zone"))
+  (user_id, at) = (each("", "gus", "clerk"), each("03-04T23:00:00", "03-05T01:00:00"))
+  expect broken_by(
+    user_id,
+    db => db.choices.put("fay", Choice { neighbor_id: "gus", days: moved }),
+    at: at,
+  )
+    == if user_id == "" and at.starts_with("03-04") {
+      ""
+    } else {
+      "nobody chooses a standing neighbor for another"
+    }
+}
+
 // The clerk makes this edit, and ends Fay's choice in the same change.
 fn broken_by_ending_with(make_edit: fn(edit State)) -> Text {
   broken_by("clerk", db => {
