@@ -3,7 +3,8 @@ import test_tabs { BrowserTab, css }
 import extra/data_table { Query }
 import server/scenarios { becomes_true, kill, start, wait }
 import ./account { joined }
-import ./building { a_box, a_letter, building, pick, shelves }
+import ./building { a_box, a_letter, building, floors, pick, shelves, skip_to }
+import ./days { march, utc }
 import ./deliveries { Description }
 import ./history
 import ./main { play }
@@ -255,5 +256,58 @@ test "a resident can't release their own parcel, or see the desk's list" {
     expect ann.send(Server.pickups.hand_over(b.ann, [b.deliver(b.ann)])) fails e
       and e.kind is :forbidden
     expect ann.send(Server.pickups.prepare(b.ann)) fails e and e.kind is :forbidden
+  })
+}
+
+test "the desk's list and the pickup mark a standing neighbor, with any last day" with test_tabs {
+  play(() => {
+    f = floors()
+    f.ann.choose(f.bo.id)
+    f.cy.choose(f.bo.id, last: march(4))
+    f.bo.choose(f.ann.id, first: march(2))
+    ids = [f.ann.id, f.cy.id, f.cy.id, f.bo.id].map(owner_id => f.deliver(owner_id))
+    f.cy.client.send(Server.my_parcels.name_neighbor([ids[2]], f.bo.id))
+
+    tab = f.desk.open_tab("/desk")
+    expect tab.texts(css("tbody td:nth-child(6)")) == [
+      "",
+      "Bo Park",
+      "Bo Park standing through Mar 4, 2027",
+      "Bo Park standing",
+      "Bo Park standing",
+    ]
+
+    tab.visit("/desk/pickup/{f.bo.id}")
+    expect tab.count(css(".tick")) == 5
+    expect tab.texts(css(".tick .badge")) == [
+      "On behalf of Cy Diaz, 5A",
+      "On behalf of Ann Lee, 4A", "standing",
+      "On behalf of Ann Lee, 4A", "standing",
+      "On behalf of Cy Diaz, 5A", "standing through Mar 4, 2027",
+    ]
+  })
+}
+
+test "a parcel that's ticked on a standing neighbor's last day isn't released after midnight"
+    with test_tabs {
+  play(() => {
+    f = floors()
+    f.ann.choose(f.bo.id, first: march(3), last: march(4))
+    skip_to(utc("03-04T23:59:00"))
+    tab = f.desk.open_tab("/desk/pickup/{f.bo.id}")
+    tick(tab, "UPS box")
+
+    // The screen follows the clock, unless it's cut off until the press.
+    is_cut_off = each(false, true)
+    if is_cut_off { tab.set_network(:offline) }
+    wait(2m)
+    if is_cut_off {
+      tab.click("Hand over 1 of 1")
+      tab.set_network(:ok)
+    }
+
+    expect becomes_true(45s, () => tab.is_visible("Don't hand over Ann Lee's UPS box."))
+    expect tab.has_text(css(".dropped"), "or this resident can no longer collect it.")
+    expect f.pickup(f.ann.id) == [f.medicine]
   })
 }

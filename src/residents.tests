@@ -37,7 +37,7 @@ test "the desk is warned before it replaces an address, and then the new one cou
     (b, _) = (building(), joined("cyrus"))
     (tab, warning) = (
       b.desk.open_tab("/residents"),
-      "Changing the address withdraws any neighbors that they've named. The old address is sent an email to say that it was taken off.",
+      "Changing the address withdraws any neighbors that they've named, and ends their choice of a standing neighbor. Putting it back doesn't undo that. The old address is sent an email to say that it was taken off.",
     )
     tab.click("Actions for Cy Park, 3C")
     tab.click("Edit")
@@ -446,5 +446,16 @@ test "the desk is shown why an edit or a move back in is refused" with test_tabs
     tab.type(css("dialog input[type=email]"), "")
     tab.click("Save")
     expect tab.is_visible("ED Gray Jr.")
+  })
+}
+
+test "the desk is warned that disabling or a move out ends a standing choice" with test_tabs {
+  play(() => {
+    tab = building().desk.open_tab("/people")
+    expect tab.has_text(css("hgroup"), "and ends their choice of a standing neighbor.")
+    tab.visit("/residents")
+    tab.click("Actions for Cy Park, 3C")
+    tab.click("Move out")
+    expect tab.screen().contains("Any choice of a standing neighbor, by them or of them, ends.")
   })
 }

@@ -1,9 +1,11 @@
 // How a parcel is described, wherever it's listed.
 import icons { Icon }
+import locale
 import widgets/relative_time { RelativeTime }
 import ../../share/parcel_kinds { Shape }
 import ../../src/deliveries { Description }
 import ../../src/history { Exit }
+import ../../src/standing { Collector }
 import ./resident_picker { with_unit }
 
 pub fn title(description: Description) -> Text {
@@ -38,6 +40,16 @@ pub view ShapeIcon(shape: Shape) {
       :tube => <Icon name={icons.cylinder}/>
     }
   </span>
+}
+
+// Shows nothing unless the parcel's neighbor is a standing one.
+pub view StandingMark(neighbor: Collector?) {
+  if neighbor is some(it) and it.is_standing {
+    " "
+    <span class="badge standing">
+      "standing" if it.last_day is some(day) { " through {locale.date(day)}" }
+    </span>
+  }
 }
 
 pub view ExitStatus(exit: Exit) {

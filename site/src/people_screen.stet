@@ -35,7 +35,7 @@ view PeopleScreen() at "/people" in Shell {
         "Clerks and managers work the desk. A member sees parcels only if their address is in the directory."
       </p>
       <p>
-        "Disabling an account withdraws the neighbors who are named for its resident's waiting parcels. Enabling it doesn't bring them back."
+        "Disabling an account withdraws the neighbors who are named for its resident's waiting parcels, and ends their choice of a standing neighbor. Enabling it doesn't bring them back."
       </p>
     </hgroup>
     <button class="primary" on.click={@is_inviting = true}>

@@ -7,7 +7,7 @@ import ../../src/desk { DeskParcel }
 import ../../src/pickups { Pickup, Stop }
 import ../../src/residents { NameTag }
 import ./layout { Shell }
-import ./parcel_text { ParcelText }
+import ./parcel_text { ParcelText, StandingMark }
 import ./parts { Empty, PlaceTag }
 import ./resident_picker { with_unit }
 import ./wall { CubbyFace, Occupants, Wall }
@@ -104,6 +104,7 @@ view ParcelTick(parcel: DeskParcel, is_own: Bool, ...input) {
       <ParcelText description={parcel.description} arrived_at={parcel.arrived_at}/>
       if not is_own {
         <span class="badge primary">"On behalf of {with_unit(parcel.owner)}"</span>
+        <StandingMark neighbor={parcel.neighbor}/>
       }
     </span>
   </label>
@@ -113,7 +114,7 @@ view KeepBack(parcel: DeskParcel, on.dismiss) {
   <div class="alert danger dropped" role="alert">
     <b>"Don't hand over {whose(parcel)}."</b>
     <p>
-      "Since you ticked it, it has been signed out, or its owner has changed who may collect it. It came from {parcel.place else "behind the desk"}."
+      "Since you ticked it, it has been signed out, or this resident can no longer collect it. It came from {parcel.place else "behind the desk"}."
     </p>
     <button type="button" class="small" on.click={on.dismiss()}>"I've kept it back"</button>
   </div>

@@ -70,7 +70,7 @@ pub view EditResident(listing: Listing, on.close) {
           and @draft.value() is some(typed)
           and typed.email != listing.details.email {
         <p class="alert warning">
-          "Changing the address withdraws any neighbors that they've named. The old address is sent an email to say that it was taken off."
+          "Changing the address withdraws any neighbors that they've named, and ends their choice of a standing neighbor. Putting it back doesn't undo that. The old address is sent an email to say that it was taken off."
         </p>
       }
       <FormButtons accept="Save" on.cancel={on.close()}/>

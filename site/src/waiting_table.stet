@@ -5,7 +5,7 @@ import widgets/menus
 import widgets/relative_time { RelativeTime }
 import ../../src/desk { DeskParcel }
 import ./move_form { MoveParcel }
-import ./parcel_text { ParcelCell }
+import ./parcel_text { ParcelCell, StandingMark }
 import ./parts { PlaceTag, RowMenu }
 
 pub view WaitingTable(parcels: List<DeskParcel>) {
@@ -17,7 +17,7 @@ pub view WaitingTable(parcels: List<DeskParcel>) {
       "description.shape", "description.tracking", "description.note",
     ]),
     data_table.column("arrived_at", "Arrived"),
-    data_table.column("neighbor.name", "Named neighbor"),
+    data_table.column("neighbor.name", "Named neighbor", cell_class: "wrap"),
     data_table.actions_column("Actions"),
   ]
   live table = data_table.table(parcels, parcel => parcel.id, @columns)
@@ -32,6 +32,9 @@ pub view WaitingTable(parcels: List<DeskParcel>) {
         "arrived_at" => <span class={if parcel.is_overdue { "badge warning" }}>
           <RelativeTime at={parcel.arrived_at} is_past={true}/>
         </span>
+        "neighbor.name" => if parcel.neighbor is some(neighbor) {
+          {neighbor.name} <StandingMark neighbor={neighbor}/>
+        }
         "actions" => <ParcelMenu parcel={parcel} on.move={@moving_id = parcel.id}/>
         else => "{@table.cell_text(parcel, field)}"
       }
