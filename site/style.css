@@ -30,6 +30,7 @@ textarea.tall { min-height: 10rem; max-height: 45vh }
 dialog.roomy { width: 52rem }
 .stats { margin-block: 1.5rem }
 .who { font-weight: 600 }
+td .badge.standing { margin-inline: 0 }
 
 /* The wall of cubbies */
 .wall { display: grid; gap: .75rem; padding: .75rem; border-radius: calc(var(--radius) + .375rem); background: var(--wood) }
@@ -74,6 +75,7 @@ button.cubby:enabled:hover { box-shadow: 0 0 0 2px var(--primary) }
 .parcel-card { display: grid; grid-template-columns: auto minmax(0, 1fr); align-items: center; gap: .875rem }
 .parcel-card > *, .workbench .alert { margin: 0 }
 .parcel-card > .row { grid-column: 1 / -1; padding-top: .875rem; border-top: 1px dashed var(--border) }
+.parcel-card .row.end { justify-content: end }
 .parcel-card .status { white-space: normal }
 .parcel-text { display: grid; overflow-wrap: anywhere }
 .parcel-text b { font-size: 1rem }

@@ -1,7 +1,8 @@
 import test_tabs { css, open_tab }
 import server/scenarios { becomes_true, wait }
 import ./account { join_by_form, joined }
-import ./building { a_letter, building, details, pick }
+import ./building { a_letter, building, details, floors, pick, restart_in_new_york, skip_to }
+import ./days { march, utc }
 import ./main { play }
 import ./pickups
 
@@ -136,5 +137,126 @@ test "a neighbor has to be another resident" {
     naming = Server.my_parcels.name_neighbor([b.deliver(b.ann)], each(b.ann, Text("nobody")))
     expect joined("ann").send(naming) fails e
       and e.message == "Choose someone else who lives in the building."
+  })
+}
+
+test "a resident with nothing waiting chooses a standing neighbor, changes the days and ends it"
+    with test_tabs {
+  play(() => {
+    f = floors()
+    tab = f.bo.client.open_tab("/")
+    tab.click("Choose a standing neighbor")
+    tab.click("Let them collect")
+    expect tab.is_visible("Choose a neighbor from the list.")
+    pick(tab, "Neighbor", "ed")
+    tab.type("Last day", "2027-02-28")
+    tab.click("Let them collect")
+    expect tab.is_visible("That last day has passed.")
+    tab.type("Last day", "2027-03-04")
+    tab.click("Let them collect")
+    expect tab.texts(css(".own-choice div > *")) == ["Ed Gray, 5B", "Through Mar 4, 2027"]
+
+    for (first, last, shown) in [
+      ("2027-03-02", "2027-03-04", "From Mar 2, 2027 through Mar 4, 2027"),
+      ("2027-03-02", "", "From Mar 2, 2027, with no last day"),
+      ("", "", "With no last day"),
+    ] {
+      tab.click("Change your standing neighbor")
+      expect tab.value("Neighbor") == "Ed Gray, 5B"
+      expect (tab.value("Last day") == "2027-03-04") == (first != "")
+      tab.type("First day", first)
+      tab.type("Last day", last)
+      tab.click("Let them collect")
+      expect tab.texts(css(".own-choice small")) == [shown]
+    }
+
+    tab.click("End your choice of Ed Gray")
+    expect tab.is_visible("Choose a standing neighbor") and f.bo.overview().standing is none
+  })
+}
+
+test "each parcel says who may collect it, and the form counts those that it won't cover"
+    with test_tabs {
+  play(() => {
+    f = floors()
+    f.ann.choose(f.bo.id)
+    _ = f.deliver(f.ann.id, description: a_letter)
+    _ = f.deliver(f.ann.id, description: Description { carrier: :dhl, shape: :tube })
+    tab = f.ann.client.open_tab("/")
+    tab.click("Change your standing neighbor")
+    expect tab.has_text(css("dialog .alert"), "This covers all that's waiting")
+    tab.click("Cancel")
+
+    tab.click("Name a neighbor for USPS envelope")
+    pick(tab, "Neighbor", "ed")
+    tab.click("Let them collect")
+    tab.click("Only me for DHL tube")
+    expect tab.texts(css(".parcel-card .status")) == [
+      "You or Bo Park in 4B can collect it",
+      "You or Ed Gray in 5B can collect it",
+      "Only you can collect it",
+    ]
+    expect tab.texts(css(".setting"))
+      == ["Follows your standing neighbor", "Named for this parcel", "Set to “Only me”"]
+    tab.click("Change your standing neighbor")
+    expect tab.has_text(css("dialog .alert"), "This won't cover 2 waiting parcels.")
+    tab.click("Cancel")
+
+    f.desk.send(Server.residents.move_out(f.ed))
+    expect becomes_true(15s, () => tab.texts(css(".setting"))[1] == "Set to “Only me”")
+    wait(1s)  // A click is dropped if the screen has only just changed.
+    tab.click("Follow my standing neighbor for USPS envelope")
+    tab.click("Change your standing neighbor")
+    expect tab.has_text(css("dialog .alert"), "This won't cover 1 waiting parcel.")
+    pick(tab, "Neighbor", "cy")
+    tab.click("Let them collect")
+    with_cy = "You or Cy Diaz in 5A can collect it"
+    expect tab.texts(css(".parcel-card .status")) == [with_cy, with_cy, "Only you can collect it"]
+  })
+}
+
+test "a standing neighbor's page has the days until they're over, and the parcel only on them"
+    with test_tabs {
+  play(() => {
+    f = floors()
+    f.ann.choose(f.bo.id, first: march(3), last: march(4))
+    (ann, bo, cy) =
+      (f.ann.client.open_tab("/"), f.bo.client.open_tab("/"), f.cy.client.open_tab("/"))
+    expect bo.texts(css(".chosen-by div > *"))
+      == ["Ann Lee, 4A", "From Mar 3, 2027 through Mar 4, 2027"]
+    expect bo.count(css(".errands li")) == 0 and ann.is_visible("Only you can collect it")
+    expect not cy.screen().contains("Ann") and not cy.received_text().contains("2027-03-04")
+
+    skip_to(utc("03-03T00:00:00"))
+    expect becomes_true(15s, () => bo.texts(css(".errands b")) == ["A parcel for Ann Lee, 4A"])
+    expect ann.is_visible("You or Bo Park in 4B can collect it")
+    expect bo.received_text().contains("2027-03-04") and not bo.received_text().contains("Medicine")
+
+    skip_to(utc("03-05T00:01:00"))
+    expect becomes_true(15s, () => not bo.screen().contains("Ann"))
+    expect ann.is_visible("Only you can collect it")
+      and ann.is_visible("Choose a standing neighbor")
+  })
+}
+
+test "the days that are typed are the server's, whatever zone the browser is in" with test_tabs {
+  play(() => {
+    f = floors()
+    restart_in_new_york()
+    f.ann.client.open_tab("/", browser: "laptop").close()  // This leaves her signed in there.
+    tab = test_tabs.open_blank_tab(browser: "laptop")
+    tab.set_time_zone(each("Asia/Tokyo", "Pacific/Honolulu"))
+    tab.visit("/")
+    tab.click("Choose a standing neighbor")
+    pick(tab, "Neighbor", "bo")
+    for field in ["First day", "Last day"] { tab.type(field, "2027-03-14") }
+    tab.click("Let them collect")
+    expect tab.texts(css(".own-choice small")) == ["On Mar 14, 2027"]
+    for (at, count) in [
+      ("03-14T04:59:50", 0), ("03-14T05:00:00", 1), ("03-15T03:59:50", 1), ("03-15T04:00:00", 0),
+    ] {
+      skip_to(utc(at))
+      expect f.pickup(f.bo.id).size == count
+    }
   })
 }

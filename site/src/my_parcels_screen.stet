@@ -8,6 +8,7 @@ import ./neighbor_form { NameNeighbor }
 import ./parcel_text { ExitStatus, ParcelText, ShapeIcon }
 import ./parts { Empty }
 import ./resident_picker { with_unit }
+import ./standing_neighbor { ChosenBy, StandingNeighbor }
 
 view MyParcelsScreen() at "/my-parcels" in Shell {
   live overview = await Server.my_parcels.overview()
@@ -49,6 +50,8 @@ view MyParcels(overview: Overview) {
         }
       </div>
     }
+    <StandingNeighbor current={overview.standing} waiting={@waiting}/>
+    if not overview.chosen_by.is_empty() { <ChosenBy choices={overview.chosen_by}/> }
     if not overview.errands.is_empty() { <Errands errands={overview.errands}/> }
     if not overview.earlier.is_empty() { <Earlier parcels={overview.earlier}/> }
   </div>
@@ -68,29 +71,56 @@ fn headline(count: Int) -> Text {
 view ParcelCard(parcel: OwnParcel, on.name) {
   live title = parcel_text.title(parcel.description)
 
+  fn withdraw() { await Server.my_parcels.withdraw_neighbor(parcel.id) }
+
   <article class="card parcel-card">
     <ShapeIcon shape={parcel.description.shape}/>
     <ParcelText description={parcel.description} arrived_at={parcel.arrived_at}/>
     <div class="row">
-      if parcel.neighbor is some(neighbor) {
-        <span class="status success">
-          "You or {neighbor.name} in {neighbor.unit} can collect it"
-        </span>
-        <button
-          class="small end"
-          aria-label="Withdraw {neighbor.name} from {@title}"
-          on.click={await Server.my_parcels.withdraw_neighbor(parcel.id)}
-        >
-          "Withdraw"
-        </button>
-      } else {
-        <span class="status">"Only you can collect it"</span>
-        <button class="small end" aria-label="Name a neighbor for {@title}" on.click={on.name()}>
+      <div class="parcel-text">
+        if parcel.neighbor is some(neighbor) {
+          <span class="status success">
+            "You or {neighbor.name} in {neighbor.unit} can collect it"
+          </span>
+        } else {
+          <span class="status">"Only you can collect it"</span>
+        }
+        <small class="muted setting">{setting_text(parcel)}</small>
+      </div>
+      <div class="row end">
+        if not parcel.follows_standing {
+          <button
+            class="small"
+            aria-label="Follow my standing neighbor for {@title}"
+            on.click={await Server.my_parcels.follow_standing(parcel.id)}
+          >
+            "Follow my standing neighbor"
+          </button>
+        }
+        <button class="small" aria-label="Name a neighbor for {@title}" on.click={on.name()}>
           "Name a neighbor"
         </button>
-      }
+        if parcel.follows_standing {
+          <button class="small" aria-label="Only me for {@title}" on.click={await withdraw()}>
+            "Only me"
+          </button>
+        } else if parcel.neighbor is some(named) {
+          <button
+            class="small"
+            aria-label="Withdraw {named.name} from {@title}"
+            on.click={await withdraw()}
+          >
+            "Withdraw"
+          </button>
+        }
+      </div>
     </div>
   </article>
+}
+
+fn setting_text(parcel: OwnParcel) -> Text {
+  if parcel.follows_standing { return "Follows your standing neighbor" }
+  if parcel.neighbor is none { "Set to “Only me”" } else { "Named for this parcel" }
 }
 
 view Errands(errands: [Errand]) {

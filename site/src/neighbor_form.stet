@@ -34,7 +34,7 @@ pub view NameNeighbor(parcel_ids: List<Text>, on.close) {
         on.clear={@chosen = none}
       />
       <p class="muted">
-        "You can still come yourself, or change your mind at any time before the pickup."
+        "They take the place of any standing neighbor. You can still come yourself, or change your mind at any time before the pickup."
       </p>
       <FormButtons accept="Let them collect" on.cancel={on.close()}/>
     </form>
