@@ -73,12 +73,20 @@ pub fn collectable(db: State, _: Staff, collector_id: Str, now: Moment) -> List<
   own_waiting(db, collector) + errands(db, collector, now)
 }
 
-pub fn parcel_to_release(db: State, staff: Staff, id: Str, collector_id: Str, now: Moment) -> Parcel {
+pub fn parcel_to_release(
+  db: State,
+  staff: Staff,
+  id: Str,
+  collector_id: Str,
+  now: Moment,
+) -> Parcel {
   // The rules would all hold if every pickup were refused, so this says exactly when one isn't.
   claim succeeds == may_collect(db, collector_id, id, now)
 
   parcel = waiting_parcel(db, staff, id)
-  if parcel.owner_id == collector_id or db.neighbor_for(parcel, now) == collector_id { return parcel }
+  if parcel.owner_id == collector_id or db.neighbor_for(parcel, now) == collector_id {
+    return parcel
+  }
 
   (collector, owner) =
     (resident(db, staff, collector_id).name(), db.resident(parcel.owner_id).name())

@@ -4,7 +4,8 @@ import server/access_test { Customer }
 import server/scenarios { TestClient, anonymous, checkpoint, wait }
 import server/two_worlds
 import ./account { joined, mailed_code, signed_in }
-import ./building { a_box, building, details }
+import ./building { a_box, building, details, floors }
+import ./days { march }
 import ./deliveries { Description }
 import ./main { play }
 import ./my_parcels
@@ -94,6 +95,48 @@ test "a named neighbor can't tell what's on the parcel's label" with scenarios {
     waiting = ann.send(Server.my_parcels.overview())?.waiting else []
     ann.send(Server.my_parcels.name_neighbor([waiting[0].id], b.cy))
     try_other_calls([cy])
+  })
+}
+
+// Cy is named for one of Ann's parcels, and is the standing neighbor of her own standing neighbor.
+test "no other resident can tell for which days a standing neighbor is chosen" with scenarios {
+  set_time_limit(5m)
+  two_worlds.run(play, worlds => {
+    f = floors()
+    f.ann.client.send(Server.my_parcels.name_neighbor([f.medicine], f.cy.id))
+    f.bo.choose(f.cy.id)
+    outsiders = [f.cy.client, anonymous()]
+    _ = worlds.secretly_either(
+      owner: f.ann.client,
+      outsiders: outsiders,
+      () => f.ann.client.post_call(Server.standing.choose(f.bo.id, march(1), march(4))),
+      () => f.ann.client.post_call(Server.standing.choose(f.bo.id, march(3), march(9))),
+    )
+    try_other_calls(outsiders)
+  })
+}
+
+// It's either before Bo's first day, or he may collect but the parcel is kept from him.
+test "a standing neighbor can't tell what becomes of a parcel that they may not collect"
+    with scenarios {
+  set_time_limit(5m)
+  has_begun = each(false, true)
+  two_worlds.run(play, worlds => {
+    f = floors()
+    f.ann.choose(f.bo.id, first: march(if has_begun { 1 } else { 3 }))
+    if has_begun {
+      f.ann.client.send(Server.my_parcels.withdraw_neighbor(f.medicine))
+    }
+
+    collecting = Server.pickups.hand_over(f.ann.id, [f.medicine])
+    _ = worlds.secretly(
+      owner: f.ann.client,
+      outsiders: [f.bo.client],
+      () => f.desk.post_call(collecting),
+    )
+    expect f.bo.client.send(Server.my_parcels.name_neighbor([f.medicine], f.cy.id)) fails e
+      and e.kind is :not_found
+    try_other_calls([f.bo.client])
   })
 }
 

@@ -3,9 +3,11 @@
 // refused one saves nothing, and that it all survives a restart.
 import calls { Edit }
 import email { Email }
-import server/scenarios { Reply, TestClient, kill, start }
+import time { Date }
+import server/scenarios { Checkpoint, Reply, TestClient, checkpoint, kill, move_clock, start, wait }
 import ./account { joined, signed_in }
 import ./building { Building, a_box, building }
+import ./days { march }
 import ./deliveries
 import ./desk
 import ./main { play }
@@ -13,14 +15,20 @@ import ./my_parcels
 import ./people { id_of }
 import ./pickups
 import ./residents { Details }
+import ./standing
 
 type Who = ann | bo | cy
+type DaysFromToday = Int where -1 <= it <= 2
 
 // A number picks one of the parcels that have been logged, whether or not it's still waiting.
 type Step =
   | deliver(Who)
   | name(parcel: u8, neighbor: Who)
   | withdraw(parcel: u8, by: Who)
+  | follow_standing(parcel: u8)
+  | choose(owner: Who, neighbor: Who, first: DaysFromToday?, last: DaysFromToday?)
+  | end_choice(Who)
+  | next_day
   | collect(parcel: u8, another: u8?, by: Who)
   | send_back(parcel: u8)
   | move_out_or_in(Who)
@@ -30,7 +38,12 @@ type Step =
 
 type Steps = List<Step> where it.size <= 25
 
-data ModelParcel { id: Text, owner: Who, neighbor: Who? = none, is_waiting: Bool = true }
+type Setting = follows | named(Who) | only_me
+
+data ModelParcel { id: Text, owner: Who, setting: Setting = :follows, is_waiting: Bool = true }
+
+// Days are counted from March 1.
+data ModelChoice { neighbor: Who, first: Int?, last: Int? }
 
 // While `is_readdressed`, the directory has an address for them that isn't their account's.
 data ModelResident {
@@ -39,9 +52,15 @@ data ModelResident {
   has_left: Bool = false,
   is_readdressed: Bool = false,
   is_disabled: Bool = false,
+  choice: ModelChoice? = none,
 }
 
-data Model { desk: TestClient, residents: List<ModelResident>, parcels: List<ModelParcel> = [] }
+data Model {
+  desk: TestClient,
+  residents: List<ModelResident>,
+  parcels: List<ModelParcel> = [],
+  today: Int = 0,
+}
 
 test "who may collect what agrees with a plain model" (steps: Steps) with scenarios {
   set_time_limit(5m)
@@ -53,10 +72,12 @@ test "who may collect what agrees with a plain model" (steps: Steps) with scenar
     })
 
     var model = Model { desk: b.desk, residents }
-    opening: List<Step> = [:deliver(:ann), :deliver(:bo), :name(0, :cy)]
+    opening: List<Step> = [:deliver(:ann), :deliver(:bo), :name(0, :cy), :choose(:bo, :ann, 1, 2)]
     for step in opening + steps {
+      (earlier, since) = (copy model, checkpoint())
       model.follow(step)
       for who in Who.all { model.compare_for(who) }
+      model.compare_mail(earlier, since)
     }
   })
 }
@@ -66,9 +87,22 @@ fn Model.is_recognized(self, who: Who) -> Bool {
   not has_left and not is_readdressed and not is_disabled
 }
 
-fn ModelParcel.may_go_to(self, who: Who) -> Bool {
-  @is_waiting and (@owner == who or @neighbor == who)
+fn Model.neighbor_of(self, parcel: ModelParcel) -> Who? {
+  match parcel.setting {
+    :named(who) => who
+    :only_me => none
+    :follows => {
+      choice = try @residents[Int(parcel.owner)].choice
+      if (choice.first else @today) <= @today { choice.neighbor } else { none }
+    }
+  }
 }
+
+fn Model.may_go_to(self, parcel: ModelParcel, who: Who) -> Bool {
+  parcel.is_waiting and (parcel.owner == who or @neighbor_of(parcel) == who)
+}
+
+fn date_of(day: Int?) -> Date? { march(1).plus_days(try day) }
 
 fn Model.follow(edit self, step: Step) {
   count = @parcels.size
@@ -76,6 +110,14 @@ fn Model.follow(edit self, step: Step) {
     :deliver(who) => @deliver(who)
     :name(parcel, neighbor) => @name(Int(parcel) % count, neighbor)
     :withdraw(parcel, who) => @withdraw(Int(parcel) % count, who)
+    :follow_standing(parcel) => @follow_standing(Int(parcel) % count)
+    :choose(owner, neighbor, first, last) => @choose(owner, ModelChoice {
+      neighbor,
+      first: first.map(it => @today + it),
+      last: last.map(it => @today + it),
+    })
+    :end_choice(who) => @end_choice(who)
+    :next_day => @next_day()
     :collect(parcel, none, who) => @collect([Int(parcel) % count], who)
     :collect(parcel, some(another), who) =>
       @collect([Int(parcel) % count, Int(another) % count], who)
@@ -109,18 +151,58 @@ fn Model.name(edit self, at: Int, neighbor: Who) {
     and not @residents[Int(neighbor)].has_left
   naming = Server.my_parcels.name_neighbor([id], @residents[Int(neighbor)].id)
   expect_outcome(@residents[Int(owner)].client.post_call(naming), is_allowed)
-  if is_allowed { @parcels[at].neighbor = neighbor }
+  if is_allowed { @parcels[at].setting = :named(neighbor) }
 }
 
 fn Model.withdraw(edit self, at: Int, who: Who) {
   is_allowed = @parcels[at].is_waiting and @parcels[at].owner == who and @is_recognized(who)
   withdrawing = Server.my_parcels.withdraw_neighbor(@parcels[at].id)
   expect_outcome(@residents[Int(who)].client.post_call(withdrawing), is_allowed)
-  if is_allowed { @parcels[at].neighbor = none }
+  if is_allowed { @parcels[at].setting = :only_me }
+}
+
+fn Model.follow_standing(edit self, at: Int) {
+  ModelParcel { id, owner, is_waiting, .. } = @parcels[at]
+  is_allowed = is_waiting and @is_recognized(owner)
+  following = Server.my_parcels.follow_standing(id)
+  expect_outcome(@residents[Int(owner)].client.post_call(following), is_allowed)
+  if is_allowed { @parcels[at].setting = :follows }
+}
+
+fn Model.choose(edit self, owner: Who, choice: ModelChoice) {
+  ModelChoice { neighbor, first, last } = choice
+  is_allowed = @is_recognized(owner)
+    and neighbor != owner
+    and not @residents[Int(neighbor)].has_left
+    and (last is not some(day) or (day >= @today and day >= (first else day)))
+  choosing = Server.standing.choose(@residents[Int(neighbor)].id, date_of(first), date_of(last))
+  expect_outcome(@residents[Int(owner)].client.post_call(choosing), is_allowed)
+  if is_allowed { @residents[Int(owner)].choice = choice }
+}
+
+fn Model.end_choice(edit self, who: Who) {
+  expect_outcome(@residents[Int(who)].client.post_call(Server.standing.end()), @is_recognized(who))
+  if @is_recognized(who) { @residents[Int(who)].choice = none }
+}
+
+fn Model.next_day(edit self) {
+  move_clock(24h)
+  @today += 1
+  for edit resident in @residents {
+    if resident.choice?.last is some(last) and last < @today { resident.choice = none }
+  }
+}
+
+fn Model.withdraw_all_of(edit self, owner: Who) {
+  @residents[Int(owner)].choice = none
+  for edit parcel in @parcels {
+    if parcel.owner == owner and parcel.setting is :named(_) { parcel.setting = :only_me }
+  }
 }
 
 fn Model.collect(edit self, ticked: [Int], who: Who) {
-  is_allowed = Set.of(ticked).size == ticked.size and ticked.all(at => @parcels[at].may_go_to(who))
+  is_allowed =
+    Set.of(ticked).size == ticked.size and ticked.all(at => @may_go_to(@parcels[at], who))
   handing = Server.pickups.hand_over(@residents[Int(who)].id, ticked.map(at => @parcels[at].id))
   expect_outcome(@desk.post_call(handing), is_allowed)
   if not is_allowed { return }
@@ -142,8 +224,15 @@ fn Model.move_out_or_in(edit self, who: Who) {
 
   resident.has_left = not @parcels.any(parcel => parcel.is_waiting and parcel.owner == who)
   expect_outcome(@desk.post_call(Server.residents.move_out(resident.id)), resident.has_left)
+  if not resident.has_left { return }
+
+  resident.choice = none
+  for edit other in @residents {
+    if other.choice?.neighbor == who { other.choice = none }
+  }
+
   for edit parcel in @parcels {
-    if resident.has_left and parcel.neighbor == who { parcel.neighbor = none }
+    if parcel.setting == :named(who) { parcel.setting = :only_me }
   }
 }
 
@@ -154,9 +243,7 @@ fn Model.swap_address(edit self, who: Who) {
   saved = @desk.send(Server.residents.list())[Int(who)].details
   changed = Details { ..saved, email: Email.read("{who.name}@{domain}") }
   _ = @desk.send(Server.residents.update(resident.id, Edit.of(saved, changed)))
-  for edit parcel in @parcels {
-    if parcel.owner == who { parcel.neighbor = none }
-  }
+  @withdraw_all_of(who)
 }
 
 fn Model.disable_or_enable(edit self, who: Who) {
@@ -168,14 +255,12 @@ fn Model.disable_or_enable(edit self, who: Who) {
     return
   }
 
-  for edit parcel in @parcels {
-    if parcel.owner == who and not resident.is_readdressed { parcel.neighbor = none }
-  }
+  if not resident.is_readdressed { @withdraw_all_of(who) }
 }
 
 fn Model.compare_for(self, who: Who) {
   resident = @residents[Int(who)]
-  expected = @parcels.filter(parcel => parcel.may_go_to(who)).map(parcel => parcel.id).sorted()
+  expected = @parcels.filter(parcel => @may_go_to(parcel, who)).map(parcel => parcel.id).sorted()
   stops = @desk.send(Server.pickups.prepare(resident.id)).stops
   expect stops.flat_map(stop => stop.parcels.map(parcel => parcel.id)).sorted() == expected
 
@@ -189,4 +274,46 @@ fn Model.compare_for(self, who: Who) {
   expect (seen.waiting.map(it => it.id) + seen.errands.map(it => it.id)).sorted() == expected
   expect seen.earlier.size
     == @parcels.count(parcel => parcel.owner == who and not parcel.is_waiting)
+  expect seen.waiting.map(it => (it.follows_standing, it.neighbor?.name))
+    == @parcels
+      .filter(parcel => parcel.owner == who and parcel.is_waiting)
+      .map(parcel => (parcel.setting is :follows, @neighbor_of(parcel).map(it => name_of(it))))
+
+  expect seen.standing.map(it => (it.other.name, it.first_day, it.last_day))
+    == resident.choice.map(it => (name_of(it.neighbor), date_of(it.first), date_of(it.last)))
+  expect seen.chosen_by.map(it => (it.other.name, it.first_day, it.last_day))
+    == Who.all.filter_map(owner => {
+      choice = try @residents[Int(owner)].choice
+      if choice.neighbor != who { return none }
+      some((name_of(owner), date_of(choice.first), date_of(choice.last)))
+    })
+}
+
+table name_of(who: Who) -> Text {
+  :ann => "Ann Lee"
+  :bo  => "Bo Lee"
+  :cy  => "Cy Park"
+}
+
+// A neighbor gets one mail for each owner of whose parcels the step gave them any.
+fn Model.compare_mail(self, earlier: Model, since: Checkpoint) {
+  wait(3s)
+  move_clock(2m)
+  wait(3s)
+  for neighbor in Who.all {
+    domain = if @residents[Int(neighbor)].is_readdressed { "example.org" } else { "example.com" }
+    bodies = since.outgoing_calls("MAIL {neighbor.name}@{domain}")
+      .map(call => scenarios.last_as_reply([call]).body)
+    for owner in Who.all.filter(it => it != neighbor) {
+      ids = @errand_ids(owner, neighbor)
+      has_gained = ids.any(id => not earlier.errand_ids(owner, neighbor).has(id))
+      mails = bodies.filter(it => it.contains("for a neighbor. {name_of(owner)} in"))
+      expect mails.size == if has_gained { 1 } else { 0 }
+      expect mails.all(it => it.starts_with("You can collect {ids.size} parcel"))
+    }
+  }
+}
+
+fn Model.errand_ids(self, owner: Who, neighbor: Who) -> List<Text> {
+  @parcels.filter(it => it.owner == owner and @may_go_to(it, neighbor)).map(it => it.id)
 }
