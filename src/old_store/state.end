@@ -1,0 +1,2 @@
+
+67962265 11033 5 3 10873
