@@ -136,6 +136,18 @@ pub fn own_choice(db: State, me: Viewer, now: Moment) -> Choice? {
 
 // The choices that make them a standing neighbor and haven't ended, each with its owner's id.
 pub fn choices_of(db: State, me: Viewer, now: Moment) -> List<(Text, Choice)> {
+  claim every it in result {
+    db.choices.row(it.0) == it.1 and it.1.neighbor_id == me.id and not it.1.days.have_ended(now)
+  }
+
+  claim every id: Text {
+    if db.choices.row(id) is some(choice)
+        and choice.neighbor_id == me.id
+        and not choice.days.have_ended(now) {
+      result.has((id, choice))
+    }
+  }
+
   choices = db.choices.all_with_key(it => it.neighbor, me.id).to_list()
   choices.filter(((_, choice)) => not choice.days.have_ended(now))
 }
@@ -161,14 +173,60 @@ pub spec fn was_for(db: State, parcel_id: Str, owner_id: Str) -> Bool {
 
 // The parcels that they may collect now for others, as a named neighbor or a standing one.
 pub fn errands(db: State, me: Viewer, now: Moment) -> List<(Text, Parcel)> {
-  named = db.parcels.all_with_key(it => it.neighbor, me.id).to_list()
-  begun = choices_of(db, me, now).filter(((_, choice)) => choice.days.have_begun(now))
-  named + begun.flat_map(((owner_id, _)) => following(db, owner_id))
+  claim every it in result {
+    db.parcels.row(it.0) == it.1 and is_errand_for(db, it.0, me.id, now)
+  }
+
+  claim every id: Text {
+    if is_errand_for(db, id, me.id, now) {
+      any it in result { it.0 == id }
+    }
+  }
+
+  var found = db.parcels.all_with_key(it => it.neighbor, me.id).to_list()
+  choices = choices_of(db, me, now)
+  for done, (owner_id, choice) in choices {
+    invariant every it in found {
+      db.parcels.row(it.0) == it.1 and is_errand_for(db, it.0, me.id, now)
+    }
+
+    invariant every id: Text {
+      if is_errand_for(db, id, me.id, now)
+          and db.parcels.row(id) is some(parcel)
+          and (parcel.neighbor_id == me.id or choices[..done].any(it => it.0 == parcel.owner_id)) {
+        found.has((id, parcel))
+      }
+    }
+
+    if choice.days.have_begun(now) { found.append(following(db, owner_id)) }
+  }
+
+  found
+}
+
+pub spec fn is_errand_for(db: State, parcel_id: Str, neighbor_id: Str, now: Moment) -> Bool {
+  db.parcels.row(parcel_id) is some(parcel)
+    and parcel.departure is none
+    and is_neighbor_for(db, neighbor_id, parcel, now)
 }
 
 fn following(db: State, owner_id: Str) -> List<(Text, Parcel)> {
+  claim every it in result {
+    db.parcels.row(it.0) == it.1 and is_following(it.1, owner_id)
+  }
+
+  claim every id: Text {
+    if db.parcels.row(id) is some(parcel) and is_following(parcel, owner_id) {
+      result.has((id, parcel))
+    }
+  }
+
   waiting = db.parcels.all_with_key(it => it.owner, owner_id).to_list()
   waiting.filter(((_, parcel)) => parcel.setting() is :follows_standing)
+}
+
+spec fn is_following(parcel: Parcel, owner_id: Str) -> Bool {
+  parcel.departure is none and parcel.owner_id == owner_id and parcel.setting() is :follows_standing
 }
 
 // Someone else's parcel gets the same answer as one that doesn't exist.

@@ -1,9 +1,9 @@
 // The building that most scenes start from.
 import calls { Edit }
 import email { Email }
+import test_tabs { BrowserTab }
 import time { Date }
 import tzdata
-import test_tabs { BrowserTab }
 import server/scenarios { TestClient }
 import ./account { joined, signed_in }
 import ./cubbies

@@ -15,6 +15,19 @@ pub type Days {
 pub Days is store.Row
 
 pub fn Days.new(first: Date?, last: Date?, local: Zone) -> Days {
+  claim result.first == first and result.last == last
+  claim (result.starts_at is none) == (first is none)
+  claim if last is none { result.ends_at is none }
+
+  // They begin at the first moment of the first day, and end at that of the day after the last.
+  claim if first is some(day) and 0 < day.year < 9999 {
+    result.starts_at is some(start) and is_first_moment(start, day, local)
+  }
+
+  claim if last?.plus_days(1) is some(day) and 0 < day.year < 9999 {
+    result.ends_at is some(end) and is_first_moment(end, day, local)
+  }
+
   // No day follows the calendar's last, so that one never ends.
   day_after = last?.plus_days(1)
   Days {
@@ -22,6 +35,12 @@ pub fn Days.new(first: Date?, last: Date?, local: Zone) -> Days {
     last,
     starts_at: first.map(day => local.start_of_day(day)),
     ends_at: day_after.map(day => local.start_of_day(day)),
+  }
+}
+
+spec fn is_first_moment(moment: Moment, day: Date, local: Zone) -> Bool {
+  not local.to_local(moment).date.is_before(day) and every earlier: Moment {
+    if earlier < moment { local.to_local(earlier).date.is_before(day) }
   }
 }
 

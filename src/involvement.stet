@@ -1,6 +1,6 @@
-// What ties a resident to waiting parcels and standing choices, for `State.rules`. These use the same
-// indexes as the mutations that the rules judge, so each has a claim that says what it means in
-// terms of the rows.
+// What ties a resident to waiting parcels and standing choices, for `State.rules`. These use the
+// same indexes as the mutations that the rules judge, so each has a claim that says what it means
+// in terms of the rows.
 import ./state { State }
 
 // No waiting parcel is theirs, or has them as its neighbor.

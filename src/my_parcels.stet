@@ -48,12 +48,21 @@ export query overview(user: User, db: State, now: Now) -> Overview? {
 
   claim if succeeds and result is some(seen) {
     every id: Text {
-      seen.errands.any(it => it.id == id) == is_errand_for(db, id, seen.me.id, now)
+      seen.errands.any(it => it.id == id) == access.is_errand_for(db, id, seen.me.id, now)
     }
   }
 
   claim if succeeds and result is some(seen) {
     every it in seen.earlier { access.was_for(db, it.id, seen.me.id) }
+  }
+
+  // The only days that they're sent are of their own choice, or of one that chooses them.
+  claim if succeeds and result is some(seen) {
+    if seen.standing is some(it) { is_chosen(db, seen.me.id, it.other.id, it, now) }
+  }
+
+  claim if succeeds and result is some(seen) {
+    every it in seen.chosen_by { is_chosen(db, it.other.id, seen.me.id, it, now) }
   }
 
   viewer = try access.find_viewer(db, user)
@@ -161,8 +170,17 @@ spec fn is_waiting_for(db: State, parcel_id: Str, owner_id: Str) -> Bool {
     and parcel.owner_id == owner_id
 }
 
-spec fn is_errand_for(db: State, parcel_id: Str, neighbor_id: Str, now: Moment) -> Bool {
-  db.parcels.row(parcel_id) is some(parcel)
-    and parcel.departure is none
-    and access.is_neighbor_for(db, neighbor_id, parcel, now)
+// The owner has chosen this neighbor for the days that are shown, and that hasn't ended.
+spec fn is_chosen(
+  db: State,
+  owner_id: Str,
+  neighbor_id: Str,
+  seen: Arrangement,
+  now: Moment,
+) -> Bool {
+  db.choices.row(owner_id) is some(choice)
+    and choice.neighbor_id == neighbor_id
+    and choice.days.first == seen.first_day
+    and choice.days.last == seen.last_day
+    and (choice.days.ends_at is not some(end) or now < end)
 }

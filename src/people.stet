@@ -114,6 +114,17 @@ export mutation set_disabled(
     }
   }
 
+  // It also ends their choice of a standing neighbor, and nobody else's.
+  claim if succeeds {
+    every owner_id: Text {
+      if is_disabled and (old db).resident_id_of(id) == owner_id {
+        db.choices.row(owner_id) is none
+      } else {
+        identical(db.choices.row(owner_id), (old db).choices.row(owner_id))
+      }
+    }
+  }
+
   if is_disabled {
     members.disable(edit tx, id, members.as_staff(staff), database)
 

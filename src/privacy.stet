@@ -16,8 +16,10 @@ fn outcome<T, E>(query: fn() -> T fails E) -> Outcome<T, E> {
 // This asks each query that doesn't take `Staff`, so add any new one here.
 fn look_the_same(user: User, now: Now, one: State, other: State) -> ProofOnly<Bool> fails nothing {
   (me, other_me) = (outcome(() => account.me(user, one)), outcome(() => account.me(user, other)))
-  (parcels, other_parcels) =
-    (outcome(() => my_parcels.overview(user, one, now)), outcome(() => my_parcels.overview(user, other, now)))
+  (parcels, other_parcels) = (
+    outcome(() => my_parcels.overview(user, one, now)),
+    outcome(() => my_parcels.overview(user, other, now)),
+  )
   (names, other_names) = (
     outcome(() => my_parcels.neighbors(user, one)),
     outcome(() => my_parcels.neighbors(user, other)),
@@ -28,8 +30,13 @@ fn look_the_same(user: User, now: Now, one: State, other: State) -> ProofOnly<Bo
 }
 
 // Only its owner can tell what's on a label. The user may be the neighbor who is named for it.
-pub fn label_is_hidden(user: User, now: Now, db: State, parcel_id: Str, other_label: Label) -> ProofOnly<Bool>
-    fails nothing {
+pub fn label_is_hidden(
+  user: User,
+  now: Now,
+  db: State,
+  parcel_id: Str,
+  other_label: Label,
+) -> ProofOnly<Bool> fails nothing {
   claim result
 
   stored = db.labels.get(parcel_id) else return proof_only(true)

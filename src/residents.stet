@@ -140,11 +140,7 @@ export mutation move_out(staff: Staff, edit db: State, id: Text) {
   }
 
   withdraw_neighbors(edit db, db.parcels.all_with_key(it => it.neighbor, id).keys())
-  for owner_id in db.choices.all_with_key(it => it.neighbor, id).keys() {
-    db.choices.remove(owner_id)
-  }
-
-  db.choices.remove(id)
+  end_choices_with(edit db, id)
   db.residents.put(id, Resident { ..saved, has_moved_out: true })
 }
 
@@ -152,6 +148,23 @@ export mutation move_back_in(staff: Staff, edit db: State, id: Text) {
   returned = Resident { ..access.resident(db, staff, id), has_moved_out: false }
   check_is_no_repeat(db, id, returned)
   db.residents.put(id, returned)
+}
+
+fn end_choices_with(edit db: State, resident_id: Str) {
+  db.choices.remove(resident_id)
+  owner_ids = db.choices.all_with_key(it => it.neighbor, resident_id).keys()
+  spec before = db
+  for done, owner_id in owner_ids {
+    invariant every id: Text {
+      if owner_ids[..done].has(id) {
+        db.choices.row(id) is none
+      } else {
+        identical(db.choices.row(id), before.choices.row(id))
+      }
+    }
+
+    db.choices.remove(owner_id)
+  }
 }
 
 // That includes their standing neighbor.

@@ -141,8 +141,8 @@ pub ParcelIndexes is store.Indexes<Text, Parcel> {
 }
 
 // A resident's choice of a standing neighbor. It's removed when it's ended early, but stays after
-// its last day, so always ask its days. `awaits_first_day` is only for the mail, and is true until a
-// job has seen that day begin.
+// its last day, so always ask its days. `awaits_first_day` is only for the mail, and is true until
+// a job has seen that day begin.
 pub data Choice { neighbor_id: Text, days: Days, awaits_first_day: Bool = false }
 
 pub data ChoiceIndexes { neighbor: store.Index<Text>, first_day: store.Due }

@@ -33,6 +33,21 @@ export mutation choose(
   first_day: Date?,
   last_day: Date?,
 ) {
+  claim succeeds
+    == ((old db).resident_id_of(user.id) is some(me)
+      and neighbor_id != me
+      and (old db).residents.row(neighbor_id)?.has_moved_out == false
+      and not Days(first_day, last_day, local).have_ended(old tx.now)
+      and (first_day is not some(first) or last_day is not some(last) or first <= last))
+  claim if succeeds {
+    (old db).resident_id_of(user.id) is some(me)
+      and db.choices.row(me)?.neighbor_id == neighbor_id
+      and db.choices.row(me)?.days == Days(first_day, last_day, local)
+      and db.choices.differs_only_at((old db).choices, me)
+  }
+
+  claim identical(db.parcels, (old db).parcels)
+
   viewer = access.viewer(db, user)
   access.check_is_neighbor(db, viewer, neighbor_id)
   chosen_days = Days(first_day, last_day, local)
@@ -48,7 +63,14 @@ export mutation choose(
   save(edit db, edit tx, viewer.id, Choice { neighbor_id, days: chosen_days, awaits_first_day })
 }
 
-export mutation end(user: User, edit db: State) { db.choices.remove(access.viewer(db, user).id) }
+export mutation end(user: User, edit db: State) {
+  claim succeeds == ((old db).resident_id_of(user.id) is not none)
+  claim if (old db).resident_id_of(user.id) is some(me) {
+    db.choices.row(me) is none and db.choices.differs_only_at((old db).choices, me)
+  }
+
+  db.choices.remove(access.viewer(db, user).id)
+}
 
 // The server may have been in another zone when a choice was made. Each keeps its dates.
 pub fn follow_zone(edit db: State, now: Moment, local: ServerZone) {

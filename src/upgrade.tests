@@ -2,7 +2,6 @@ import server/scenarios { checkpoint, send_sigterm, start_build, wait, write_fil
 import ./account { signed_in }
 import ./building { Floors, Tenant }
 import ./main { play }
-import ./my_parcels
 import ./residents
 import ./standing
 

@@ -67,8 +67,7 @@ view ResidentMenu(listing: Listing, on.change) {
   action move_out() {
     skip if running
 
-    detail =
-      "They can't get parcels after that, and are withdrawn wherever a neighbor has named them. Any choice of a standing neighbor, by them or of them, ends. Moving back in doesn't bring those back."
+    detail = "They can't get parcels after that, and are withdrawn wherever a neighbor has named them. Any choice of a standing neighbor, by them or of them, ends. Moving back in doesn't bring those back."
     if await dialog.confirm(
       "Has {listing.name} moved out?",
       detail: detail,

@@ -35,7 +35,9 @@ pub view StandingNeighbor(current: Arrangement?, waiting: [OwnParcel]) {
           </button>
         } else {
           <div>"Nobody"<small>"One choice covers later parcels too."</small></div>
-          <button class="small end" on.click={@is_choosing = true}>"Choose a standing neighbor"</button>
+          <button class="small end" on.click={@is_choosing = true}>
+            "Choose a standing neighbor"
+          </button>
         }
       </li>
     </ul>
@@ -56,6 +58,7 @@ view ChooseStanding(current: Arrangement?, uncovered_count: Int, on.close) {
 
   <dialog.Dialog aria-label="Standing neighbor" on.close={on.close()}>
     // The days show when a home is empty, so they aren't left on a device that others may use.
+    // allow(unchecked-edit): Each choice replaces the last whole, and only its owner can make one.
     <form
       data-never-store=""
       on.submit={
