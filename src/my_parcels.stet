@@ -65,6 +65,10 @@ export query overview(user: User, db: State, now: Now) -> Overview? {
     every it in seen.chosen_by { is_chosen(db, it.other.id, seen.me.id, it, now) }
   }
 
+  claim if succeeds and result is some(seen) {
+    every it in seen.waiting { has_only_days_of(db, seen.me.id, it) }
+  }
+
   viewer = try access.find_viewer(db, user)
   Overview {
     me: name_tag(db, viewer.id),
@@ -92,6 +96,8 @@ fn arrangement(db: State, other_id: Str, chosen: Days) -> Arrangement {
 }
 
 fn shown(db: State, viewer: Viewer, now: Moment, id: Str, parcel: Parcel) -> OwnParcel {
+  claim result.id == id and has_only_days_of(db, parcel.owner_id, result)
+
   OwnParcel {
     id,
     description: describe(db, viewer, id),
@@ -183,4 +189,8 @@ spec fn is_chosen(
     and choice.days.first == seen.first_day
     and choice.days.last == seen.last_day
     and (choice.days.ends_at is not some(end) or now < end)
+}
+
+spec fn has_only_days_of(db: State, owner_id: Str, seen: OwnParcel) -> Bool {
+  seen.neighbor?.last_day is not some(day) or db.choices.row(owner_id)?.days.last == day
 }
