@@ -68,6 +68,21 @@ async function collect(shelves, owner) {
   owner.waiting = 0;
 }
 
+// The manager lives here too, and a standing neighbor takes all that has piled up for them.
+async function collectBacklog(neighbor) {
+  const details = { given_name: "The", surname: "Manager", unit: "0", email: manager.email };
+  const delivery = { resident_id: await call("residents/add", { details }), description: { carrier: "ups", shape: "box" } };
+  for (let i = 0; i < 40; i++) await Promise.all(Array.from({ length: 50 }, () => call("deliveries/log", delivery)));
+
+  await call("standing/choose", { neighbor_id: neighbor.id, first_day: "0000-01-01", last_day: "9999-12-31" });
+  const { stops } = await call("pickups/prepare", { collector_id: neighbor.id });
+  const errands = stops.flatMap((stop) => stop.parcels).filter((parcel) => parcel.neighbor?.is_standing);
+  assert.equal(errands.length, 2000);
+
+  await call("pickups/hand_over", { collector_id: neighbor.id, parcel_ids: errands.map((parcel) => parcel.id) });
+  assert.deepEqual((await call("my_parcels/overview")).waiting, []);
+}
+
 // This is close to the largest request that the server takes.
 async function pasteLongList() {
   const text = Array.from({ length: 65_000 }, (_, i) => `"Jo","King, Jr.",${i}`).join("\n");
@@ -92,6 +107,7 @@ async function run() {
   const waiting = await call("desk/waiting");
   const history = await call("history/list", { query: { search: "ups" } });
   assert.equal(waiting.length + history.total, deliveryCount);
+  await collectBacklog(residents[0]);
   await pasteLongList();
 }
 
