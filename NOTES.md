@@ -61,7 +61,7 @@ None.
 - A resident sees the last 20 of their parcels to have left, but none that was logged by mistake. The desk's history has them all.
 - Changing a resident's email address withdraws the neighbors that they've named, since the old address may have been a stranger's.
 - An address that's replaced or cleared is emailed at once, each time, even if it has been put back or its resident has moved out. If the relay is down or refuses that mail, it's tried until it goes. A first address, a refused edit and a move out send nothing.
-- A resident whose account is disabled can still collect in person, for themselves and wherever others have named them.
+- A resident whose account is disabled can still collect in person, for themselves and wherever others have named or chosen them.
 - A resident can be moved out only when nothing is waiting for them. They then get no parcels, are withdrawn wherever they're named, and see nothing of the building.
 - A resident is emailed about two minutes after the last of their parcels is logged, if any is still waiting. They're also emailed when a neighbor collects one, or it's sent back. The mail about arrivals names their standing neighbor, if that neighbor may collect any of what's waiting.
 - A neighbor who has an address, standing or named, is emailed when parcels become theirs to collect: by the owner's choice, a delivery or a first day beginning. They get one mail for each owner, about two minutes after the last such event. It has the owner's name and unit, how many of that owner's parcels they may collect by then, and nothing from a label. If that's none, it isn't sent.
