@@ -1,7 +1,7 @@
 # Notes
 
 ## Open questions
-None.
+- A correction doesn't move a parcel, but no cubby may have parcels for two residents with the same surname. They clash if Ann Lee has two parcels in A1 and one is really Bo Lee's. The rule about surnames wins: that correction is refused, and the clerk is told to move the parcel first. Should the form offer the move itself?
 
 ## Rules that always hold
 
@@ -14,7 +14,9 @@ None.
 - Disabling an account always withdraws the neighbors on its resident's waiting parcels and ends their standing choice, and touches nobody else's. Enabling it brings nobody back.
 - Nothing waits for someone who has moved out.
 - A pickup lists all that the collector may take and nothing else, each under its own cubby. The log records who took each parcel.
-- A parcel never changes owner, and is never erased from the log.
+- A parcel's entry in the log never changes owner, and is never erased. A correction strikes out the wrong entry and adds one for the right resident.
+- A correction happens whole or not at all. The parcel never waits twice and never goes missing, and it keeps its label, its place and its time of arrival.
+- Once a parcel is corrected, the wrong resident can't see it or collect it as their own.
 
 ### The directory
 - One edit changes at most one of a listing's given name, surname and email address. Adding or clearing an address is a change, and the unit may change with any one.
@@ -33,7 +35,7 @@ None.
 - **A resident** sees their own parcels, says who may collect each, and chooses their standing neighbor. They can look up their neighbors' names and units, but not their email addresses or their parcels.
 - **A named neighbor** sees whose parcel they may collect and when it came, but not what's on its label.
 - **A standing neighbor** sees who has chosen them and for which days, until that ends. They see the parcels that they may collect now as a named neighbor does, and learn nothing of the owner's others. The days show when a home is empty, so only the owner, that neighbor and the desk can learn them.
-- **Desk staff** see every parcel. Only they keep the cubbies and the directory, log deliveries, move parcels and release them.
+- **Desk staff** see every parcel. Only they keep the cubbies and the directory, log deliveries, and move, correct and release parcels.
 - **A manager** is desk staff who can also give out roles, and load the sample building into an empty app.
 
 ## Other rules
@@ -52,10 +54,14 @@ None.
 - A resident has at most one standing neighbor, who needs no account, and can choose one with nothing waiting. On the chosen days that neighbor may collect each parcel that follows them, whenever it arrived.
 - A choice may have a first day, a last day, both or neither. Days are whole and inclusive, in the server's time zone. A last day that has passed or comes before the first is refused, and the old choice then stays.
 - If the server starts in another time zone, each choice that hasn't ended keeps its dates, in the new zone. One that has ended stays ended.
+- On "My parcels", a parcel that follows says "Follows your standing neighbor" only on the chosen days. Before the first it gives the neighbor's name and that day, and otherwise it says "No standing neighbor chosen".
 - The form for choosing counts the waiting parcels that won't be covered. Those are all that don't follow, even one that names the same neighbor.
 - The desk's list and a pickup mark a standing neighbor as "standing", with the last day if there is one. A hand-over is judged at the moment that it's made.
 - The clerk knows who is at the desk by sight or by an ID, and the app trusts them to pick the right name.
 - The desk can move a waiting parcel, send it back to its carrier, or strike it out as logged by mistake. Only a move can be undone.
+- The desk can correct a waiting parcel to another current resident, any number of times, with the same warning about look-alike names as for a delivery. The history has each wrong entry as "Logged by mistake", with the clerk and the time of the correction.
+- A correction is refused for the resident it's already logged for, anyone who has moved out, an entry that has left or been corrected, and a resident whose surname is that of someone else with another parcel in its cubby. A full cubby is no obstacle. The form stays open if the parcel drops off the list, so that the clerk is told why.
+- A corrected parcel follows the right resident's standing neighbor, as a new one does. Neither a named neighbor nor "Only me" carries over, or comes back if it's corrected back.
 - The sample building can't be unloaded. Its first resident gets the manager's email address, and the rest have none.
 - A pickup releases just the parcels that are ticked, and none of them if any may not go. If a ticked parcel drops off the list, the clerk has to say that they've kept it back before going on. But if that was by their own press, whose reply was lost, they're told to hand it over.
 - A resident sees the last 20 of their parcels to have left, but none that was logged by mistake. The desk's history has them all.
@@ -63,8 +69,9 @@ None.
 - An address that's replaced or cleared is emailed at once, each time, even if it has been put back or its resident has moved out. If the relay is down or refuses that mail, it's tried until it goes. A first address, a refused edit and a move out send nothing.
 - A resident whose account is disabled can still collect in person, for themselves and wherever others have named or chosen them.
 - A resident can be moved out only when nothing is waiting for them. They then get no parcels, are withdrawn wherever they're named, and see nothing of the building.
-- A resident is emailed about two minutes after the last of their parcels is logged, if any is still waiting. They're also emailed when a neighbor collects one, or it's sent back. The mail about arrivals names their standing neighbor, if that neighbor may collect any of what's waiting.
-- A neighbor who has an address, standing or named, is emailed when parcels become theirs to collect: by the owner's choice, a delivery or a first day beginning. They get one mail for each owner, about two minutes after the last such event. It has the owner's name and unit, how many of that owner's parcels they may collect by then, and nothing from a label. If that's none, it isn't sent.
+- A resident is emailed about two minutes after the last of their parcels is logged or corrected to them, if any is still waiting. They're also emailed when a neighbor collects one, or it's sent back. The mail about arrivals names their standing neighbor, if that neighbor may collect any of what's waiting.
+- A correction sends nothing to the wrong resident or their neighbors. As after a strike-out, a mail that was already on its way to one of them counts only the other parcels, and isn't sent if there are none.
+- A neighbor who has an address, standing or named, is emailed when parcels become theirs to collect: by the owner's choice, a delivery, a correction or a first day beginning. They get one mail for each owner, about two minutes after the last such event. It has the owner's name and unit, how many of that owner's parcels they may collect by then, and nothing from a label. If that's none, it isn't sent.
 - A change that gives a neighbor no parcel that they couldn't already collect sends them nothing and delays nothing, as when they're named again or their last day is moved.
 - A pasted list of residents is added whole or not at all. Anyone whose name and unit are listed already is skipped, even if they've moved out.
 - In a pasted list, a cell that starts with a double quote, after any spaces, runs to its closing quote, and two quotes inside it stand for one. If it isn't closed on that line, or more than spaces follow it, the list is refused with the line's number. Any other quote is kept.
