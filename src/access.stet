@@ -229,10 +229,14 @@ spec fn is_following(parcel: Parcel, owner_id: Str) -> Bool {
   parcel.departure is none and parcel.owner_id == owner_id and parcel.setting() is :follows_standing
 }
 
-// Someone else's parcel gets the same answer as one that doesn't exist.
+// Someone else's parcel gets the same answer as one that doesn't exist, even if it was once logged
+// for them.
 pub fn own_waiting_parcel(db: State, me: Viewer, id: Str) -> Parcel {
   parcel = db.parcels.get(id) else fail calls.not_found(no_such_parcel)
-  if parcel.owner_id != me.id { fail calls.not_found(no_such_parcel) }
+  if parcel.owner_id != me.id or parcel.departure?.outcome is some(:corrected(_)) {
+    fail calls.not_found(no_such_parcel)
+  }
+
   check_is_waiting(db, parcel)
   parcel
 }
@@ -255,5 +259,6 @@ fn check_is_waiting(db: State, parcel: Parcel) {
     :released(id) => "{db.resident(id).name()} has already collected that parcel."
     :sent_back => "That parcel has been sent back."
     :logged_by_mistake => "That parcel was logged by mistake, and has been struck out."
+    :corrected(_) => "That parcel has already been corrected to another resident. Look for it again on the desk's list."
   })
 }

@@ -53,8 +53,10 @@ pub fn Building.deliver(self, owner_id: Str, description: Description = a_box) -
 }
 
 // Describes each cubby that isn't empty, as in "A1: Ann Lee 2".
-pub fn shelves(b: Building) -> List<Text> {
-  b.desk.send(Server.cubbies.wall()).filter(cubby => cubby.count > 0).map(cubby => {
+pub fn shelves(b: Building) -> List<Text> { shelves_at(b.desk) }
+
+pub fn shelves_at(desk: TestClient) -> List<Text> {
+  desk.send(Server.cubbies.wall()).filter(cubby => cubby.count > 0).map(cubby => {
     owners = cubby.occupants.map(it => "{it.resident.name} {it.count}")
     "{cubby.label}: {owners.join(", ")}"
   })
@@ -117,16 +119,29 @@ pub data Tenant { id: Text, client: TestClient }
 // Ann Lee, Bo Park and Cy Diaz have accounts, and Ed Gray has no address. One parcel waits for Ann.
 // The mail about it has gone, so it's a little after 09:00.
 pub fn floors() -> Floors {
+  f = floors_with(signed_in("admin"), none, Description { ..a_box, note: "Medicine" })
+  scenarios.wait(3m)
+  f
+}
+
+pub const medicine_box = Description { ..a_box, tracking: "1Z77", note: "Medicine" }
+
+// The same residents, and three cubbies that hold two parcels each. Ann's parcel has just been
+// logged in A1.
+pub fn floors_with_cubbies() -> Floors {
   desk = signed_in("admin")
+  desk.send(Server.cubbies.add("A1", 3, 2))
+  floors_with(desk, desk.send(Server.cubbies.wall())[0].id, medicine_box)
+}
+
+fn floors_with(desk: TestClient, cubby_id: Text?, label: Description) -> Floors {
   tenants = [("Ann", "Lee", "4A"), ("Bo", "Park", "4B"), ("Cy", "Diaz", "5A")].map(it => Tenant {
     id: desk.send(Server.residents.add(details(it.0, it.1, it.2))),
     client: joined(it.0.lower_ascii()),
   })
 
   ed = desk.send(Server.residents.add(Details { given_name: "Ed", surname: "Gray", unit: "5B" }))
-  label = Description { ..a_box, note: "Medicine" }
-  medicine = desk.send(Server.deliveries.log(tenants[0].id, none, label))
-  scenarios.wait(3m)
+  medicine = desk.send(Server.deliveries.log(tenants[0].id, cubby_id, label))
   Floors { desk, ann: tenants[0], bo: tenants[1], cy: tenants[2], ed, medicine }
 }
 

@@ -1,4 +1,5 @@
 // The desk's list of what's waiting, and what it can do with a parcel short of handing it over.
+import calls
 import fields
 import server/backend { Now, Staff, Tx }
 import ./access
@@ -84,6 +85,42 @@ export mutation send_back(staff: Staff, edit db: State, edit tx: Tx, id: Text) {
 
 export mutation strike_out(staff: Staff, edit db: State, edit tx: Tx, id: Text) {
   db.parcels.put(id, departed(access.waiting_parcel(db, staff, id), tx, :logged_by_mistake))
+}
+
+// A parcel never changes owner, so this strikes out the wrong entry and adds one for the right
+// resident, whose id it returns. Any screen that still has the old id is then refused.
+export mutation correct(
+  staff: Staff,
+  edit db: State,
+  edit tx: Tx,
+  id: Text,
+  resident_id: Text,
+) -> Text {
+  wrong = access.waiting_parcel(db, staff, id)
+  owner = access.resident(db, staff, resident_id)
+  if resident_id == wrong.owner_id {
+    fail calls.invalid("It's already logged for {owner.name()}. Choose someone else, or cancel.")
+  }
+
+  if owner.has_moved_out {
+    fail calls.invalid(
+      "{owner.name()} has moved out. If they live here again, move them back in first. Otherwise choose someone else, or strike it out as logged by mistake."
+    )
+  }
+
+  // The wrong entry goes first, so that it doesn't count against the cubby.
+  new_id = tx.new_id()
+  db.parcels.put(id, departed(wrong, tx, :corrected(new_id)))
+  if wrong.cubby_id is some(cubby_id) and shelving.has_namesake(db, cubby_id, resident_id) {
+    label = shelving.label_of(db, cubby_id)
+    fail calls.invalid(
+      "{label} also has a parcel for someone else with {owner.name()}'s surname. Move this one to an empty cubby or behind the desk, and then correct it."
+    )
+  }
+
+  description = Description(access.label(db, staff, id))
+  deliveries.add_parcel(edit db, new_id, resident_id, wrong.cubby_id, description, wrong.arrived_at)
+  new_id
 }
 
 pub fn departed(parcel: Parcel, tx: Tx, outcome: Outcome) -> Parcel {

@@ -33,7 +33,7 @@ pub fn exit_of(db: State, parcel: Parcel) -> Exit {
     :released(id) if id == parcel.owner_id => :collected
     :released(id) => :collected_by(name_tag(db, id))
     :sent_back => :sent_back
-    :logged_by_mistake => :logged_by_mistake
+    :logged_by_mistake | :corrected(_) => :logged_by_mistake
   }
 
   Exit { ending, at }

@@ -157,7 +157,7 @@ fn departure_letter(db: State, parcel_id: Str) -> Letter? {
       subject: "A parcel of yours has been sent back",
       body: "The front desk has returned it to the carrier.",
     }
-    :logged_by_mistake => none
+    :logged_by_mistake | :corrected(_) => none
   }
 }
 

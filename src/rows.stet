@@ -72,7 +72,8 @@ pub CubbyIndexes is store.Indexes<Text, Cubby> {
 }
 
 // Why a parcel is no longer waiting. `released` has the id of the resident who took it.
-pub type Outcome = released(Text) | sent_back | logged_by_mistake
+// `corrected` is a mistake too, and has the id of the entry that took its place.
+pub type Outcome = released(Text) | sent_back | logged_by_mistake | corrected(Text)
 
 pub data Departure { outcome: Outcome, at: Moment, clerk_id: Text }
 
@@ -127,7 +128,7 @@ pub ParcelIndexes is store.Indexes<Text, Parcel> {
       @departed.add(departure.at)
 
       // One that was logged by mistake may really be someone else's.
-      if departure.outcome is not :logged_by_mistake {
+      if departure.outcome is not (:logged_by_mistake | :corrected(_)) {
         @departed_by_owner.add((parcel.owner_id, departure.at))
       }
 

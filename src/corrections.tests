@@ -1,0 +1,178 @@
+// Correcting a parcel that was logged for the wrong resident.
+import tasks
+import extra/data_table { Query }
+import server/scenarios { TestClient, kill, start, stored_rows }
+import ./building {
+  Floors, a_box, building, floors_with_cubbies, medicine_box, shelves, shelves_at, skip_to,
+}
+import ./days { utc }
+import ./desk
+import ./history { Entry }
+import ./main { play }
+import ./my_parcels
+import ./people { invited }
+import ./pickups
+import ./cubbies
+import ./deliveries
+import ./residents
+
+with scenarios
+
+fn entries(clerk: TestClient) -> List<Entry> { clerk.send(Server.history.list(Query {})).rows }
+
+// Describes each waiting parcel, newest first, as in "Bo Park: A1".
+fn waiting(clerk: TestClient) -> List<Text> {
+  clerk.send(Server.desk.waiting()).map(it => "{it.owner.name}: {it.place else "behind the desk"}")
+}
+
+fn saved_parcels() -> List<scenarios.StoredRow> { stored_rows("parcels") + stored_rows("labels") }
+
+test "a corrected parcel waits for the right resident, with its label, place and time of arrival" {
+  play(() => {
+    f = floors_with_cubbies()
+    arrived_at = f.ann.overview().waiting[0].arrived_at
+    skip_to(utc("03-09T10:00:00"))
+    (dee, _) = invited("dee", :staff)
+    id = dee.send(Server.desk.correct(f.medicine, f.bo.id))
+
+    listed = dee.send(Server.desk.waiting())
+    expect waiting(dee) == ["Bo Park: A1"] and listed[0].is_overdue
+    expect listed[0].description == medicine_box and listed[0].arrived_at == arrived_at
+    expect f.bo.overview().waiting.map(it => (it.description, it.arrived_at))
+      == [(medicine_box, arrived_at)]
+    expect f.pickup(f.bo.id) == [id] and f.pickup(f.ann.id).is_empty()
+    expect f.ann.overview().waiting.is_empty() and f.ann.overview().earlier.is_empty()
+
+    [mistake] = entries(dee) else panic("there should be one entry")
+    expect mistake.owner.id == f.ann.id and mistake.clerk == "dee"
+    expect mistake.exit.ending is :logged_by_mistake
+    expect "{mistake.exit.at}".starts_with("2027-03-09T10:00")
+
+    dee.send(Server.pickups.hand_over(f.bo.id, [id]))
+    expect entries(dee).map(it => (it.owner.name, it.exit.ending is :collected, it.arrived_at))
+      == [("Bo Park", true, arrived_at), ("Ann Lee", false, arrived_at)]
+  })
+}
+
+test "a corrected parcel stays in a full cubby or behind the desk, even after a restart" {
+  play(() => {
+    f = floors_with_cubbies()
+    a1 = f.desk.send(Server.cubbies.wall())[0].id
+    _ = f.desk.send(Server.deliveries.log(f.cy.id, a1, a_box))
+    other = f.deliver(f.ann.id)
+    _ = f.desk.send(Server.desk.correct(f.medicine, f.bo.id))
+    _ = f.desk.send(Server.desk.correct(other, f.ed))
+    if each(false, true) {
+      kill()
+      start([])
+    }
+
+    expect shelves_at(f.desk) == ["A1: Cy Diaz 1, Bo Park 1"]
+    expect waiting(f.desk) == ["Ed Gray: behind the desk", "Cy Diaz: A1", "Bo Park: A1"]
+    expect entries(f.desk).size == 2
+  })
+}
+
+test "a correction is refused for the same resident, one who has gone, or a parcel that has" {
+  play(() => {
+    f = floors_with_cubbies()
+    f.desk.send(Server.residents.move_out(f.ed))
+    before = saved_parcels()
+    expect before.size == 2
+    expect f.desk.send(Server.desk.correct(f.medicine, f.ann.id)) fails e
+      and e.message == "It's already logged for Ann Lee. Choose someone else, or cancel."
+    expect f.desk.send(Server.desk.correct(f.medicine, f.ed)) fails e
+      and e.message.starts_with("Ed Gray has moved out. If they live here again, move them back in")
+    expect f.desk.send(Server.desk.correct(f.medicine, "nobody")) fails e and e.kind is :not_found
+    to_bo = Server.desk.correct(f.medicine, f.bo.id)
+    expect f.bo.client.send(to_bo) fails e and e.kind is :forbidden
+    expect saved_parcels() == before
+
+    f.desk.send(Server.pickups.hand_over(f.ann.id, [f.medicine]))
+    expect f.desk.send(to_bo) fails e and e.message == "Ann Lee has already collected that parcel."
+    expect waiting(f.desk).is_empty() and entries(f.desk).size == 1
+  })
+}
+
+test "a parcel can go to a namesake, unless that would leave the two of them in one cubby" {
+  play(() => {
+    b = building()
+    ids = [b.deliver(b.ann), b.deliver(b.ann)]
+    before = saved_parcels()
+    expect b.desk.send(Server.desk.correct(ids[0], b.bo)) fails e
+      and e.message
+        == "A1 also has a parcel for someone else with Bo Lee's surname. Move this one to an empty cubby or behind the desk, and then correct it."
+    expect saved_parcels() == before
+
+    b.desk.send(Server.desk.move(ids[0], b.a2))
+    _ = b.desk.send(Server.desk.correct(ids[0], b.bo))
+    expect shelves(b) == ["A1: Ann Lee 1", "A2: Bo Lee 1"]
+  })
+}
+
+test "a parcel can't be corrected to the namesake of a third resident in its cubby" {
+  play(() => {
+    b = building()
+    ids = [b.cy, b.ann].map(owner => b.desk.send(Server.deliveries.log(owner, b.a1, a_box)))
+    expect b.desk.send(Server.desk.correct(ids[0], b.bo)) fails e
+      and e.message.starts_with("A1 also has a parcel")
+    _ = b.desk.send(Server.desk.correct(ids[0], b.ann))
+    expect shelves(b) == ["A1: Ann Lee 2"]
+  })
+}
+
+test "what the wrong resident chose stays behind, even if the parcel is corrected back" {
+  play(() => {
+    f = floors_with_cubbies()
+    f.ann.client.send(
+      each(
+        Server.my_parcels.name_neighbor([f.medicine], f.cy.id),
+        Server.my_parcels.withdraw_neighbor(f.medicine),
+      )
+    )
+    id = f.desk.send(Server.desk.correct(f.medicine, f.bo.id))
+    expect f.bo.overview().waiting[0].follows_standing and f.pickup(f.cy.id).is_empty()
+    for entry in [f.medicine, id] {
+      expect f.ann.client.send(Server.my_parcels.name_neighbor([entry], f.cy.id)) fails e
+        and e.message == "That parcel can't be found."
+      expect f.desk.send(Server.pickups.hand_over(f.ann.id, [entry])) fails _
+      expect f.desk.send(Server.pickups.hand_over(f.cy.id, [entry])) fails _
+    }
+
+    _ = f.desk.send(Server.desk.correct(id, f.ann.id))
+    expect f.ann.overview().waiting.map(it => it.follows_standing) == [true]
+    expect waiting(f.desk) == ["Ann Lee: A1"] and f.bo.overview().earlier.is_empty()
+  })
+}
+
+test "if two corrections race a pickup, just one of the three succeeds" {
+  play(() => {
+    f = floors_with_cubbies()
+    simulate(only: [], () => {
+      racers = [
+        f.desk.new_call(Server.desk.correct(f.medicine, f.bo.id)),
+        f.desk.new_call(Server.desk.correct(f.medicine, f.cy.id)),
+        f.desk.new_call(Server.pickups.hand_over(f.ann.id, [f.medicine])),
+      ]
+      statuses = tasks.map_index(3, i => racers[i].send().status())
+      expect statuses.sorted() == [200, 400, 400]
+      left: List<List<Text>> = [["Bo Park: A1"], ["Cy Diaz: A1"], []]
+      expect waiting(f.desk) == left[statuses.find(200) else panic("one of them won")]
+      expect entries(f.desk).size == 1
+    })
+  })
+}
+
+test "a correction happens whole or not at all, and once, even if the server crashes" {
+  set_time_limit(5m)
+  play(() => {
+    f = floors_with_cubbies()
+    same_call = f.desk.with_header("idempotency-key", "first-correction")
+    _ = simulate(() => same_call.post_call(Server.desk.correct(f.medicine, f.bo.id)))
+    expect waiting(f.desk)
+      == if entries(f.desk).is_empty() { ["Ann Lee: A1"] } else { ["Bo Park: A1"] }
+
+    _ = same_call.send(Server.desk.correct(f.medicine, f.bo.id))
+    expect waiting(f.desk) == ["Bo Park: A1"] and entries(f.desk).size == 1
+  })
+}
