@@ -77,7 +77,7 @@ pub fn is_removal_queued(tx: Tx, address: Email) -> Bool {
 
 pub fn add_senders(edit router: backend.Router) {
   router.background(() => Arrivals {}.run_calls(database, :one_peer, job => {
-    send(arrival_letter(database.state(), job.value, Clock.now()))
+    send(arrival_letter(database.state(), job.value, job.added_at, Clock.now()))
   }))
 
   router.background(() => Departures {}.run_calls(database, :one_peer, job => {
@@ -105,10 +105,11 @@ pub fn add_senders(edit router: backend.Router) {
 const removal_subject = "Your email address was taken off a listing"
 const removal_text = "The front desk has taken this address off a resident's listing. If that's unexpected, ask the building's manager.\n"
 
-fn arrival_letter(db: State, owner_id: Str, now: Moment) -> Letter? {
+// A corrected parcel may have arrived days before its job was added.
+fn arrival_letter(db: State, owner_id: Str, added_at: Moment, now: Moment) -> Letter? {
   waiting = db.parcels.all_with_key(it => it.owner, owner_id).values()
   latest = try waiting.map(parcel => parcel.arrived_at).max()
-  if now < latest + quiet_time { fail jobs.again_in(quiet_time) }
+  if now < max(latest, added_at) + quiet_time { fail jobs.again_in(quiet_time) }
 
   Letter {
     to: try db.resident(owner_id).email,

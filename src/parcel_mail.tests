@@ -1,7 +1,7 @@
 import calls { Edit }
 import server/scenarios { Checkpoint, checkpoint, day, kill, last_as_reply, set_peer, start, wait }
-import ./account { joined }
-import ./building { building, details, floors, neighbors, skip_to }
+import ./account { joined, signed_in }
+import ./building { building, details, floors, floors_with_cubbies, neighbors, skip_to }
 import ./days { march, utc }
 import ./desk
 import ./main { play }
@@ -286,5 +286,63 @@ test "the mail about an arrival names a standing neighbor only if they may colle
     wait(3m)
     expect only_mail(since, "bo").contains("Cy Diaz in 5A, can collect it.") == follows
     expect since.outgoing_calls("MAIL").size == if follows { 2 } else { 1 }
+  })
+}
+
+test "the right resident is mailed two minutes after the last correction, and nobody else is" {
+  play(() => {
+    (f, is_corrected_again) = (floors_with_cubbies(), each(false, true))
+    wait(3m)
+    skip_to(utc("03-09T10:00:00"))
+    (clerk, since) = (signed_in("admin"), checkpoint())
+    id = clerk.send(Server.desk.correct(f.medicine, f.bo.id))
+    if is_corrected_again {
+      wait(1m)
+      _ = clerk.send(Server.desk.correct(id, f.cy.id))
+    }
+
+    wait(118s)
+    expect since.outgoing_calls("MAIL").is_empty()
+    wait(7s)
+    expect only_mail(since, if is_corrected_again { "cy" } else { "bo" })
+      .starts_with("You have 1 parcel at the front desk.")
+    wait(10m)
+    expect since.outgoing_calls("MAIL").size == 1
+  })
+}
+
+test "after a quick correction, the wrong resident and their neighbor hear only of other parcels" {
+  play(() => {
+    (f, since, has_another) = (floors_with_cubbies(), checkpoint(), each(false, true))
+    f.ann.choose(f.cy.id)
+    if has_another { _ = f.deliver(f.ann.id) }
+    wait(1m)
+    _ = f.desk.send(Server.desk.correct(f.medicine, f.bo.id))
+    wait(10m)
+    expect only_mail(since, "bo").starts_with("You have 1 parcel at the front desk.")
+    expect since.outgoing_calls("MAIL").size == if has_another { 3 } else { 1 }
+    if has_another {
+      expect only_mail(since, "ann").starts_with("You have 1 parcel at the front desk.")
+      expect only_mail(since, "cy") == errand_mail("1 parcel")
+    }
+  })
+}
+
+test "the right resident's standing neighbor may collect a corrected parcel, and is mailed" {
+  play(() => {
+    f = floors_with_cubbies()
+    f.bo.choose(f.cy.id)
+    wait(5m)
+    since = checkpoint()
+    id = f.desk.send(Server.desk.correct(f.medicine, f.bo.id))
+    listed = f.desk.send(Server.pickups.prepare(f.cy.id)).stops.flat_map(stop => stop.parcels)
+    expect listed.map(it => (it.id, it.neighbor?.is_standing)) == [(id, some(true))]
+
+    wait(118s)
+    expect since.outgoing_calls("MAIL").is_empty()
+    wait(7s)
+    expect only_mail(since, "cy") == errand_mail("1 parcel", owner: "Bo Park in 4B")
+    expect only_mail(since, "bo").ends_with("neighbor, Cy Diaz in 5A, can collect it.")
+    expect since.outgoing_calls("MAIL").size == 2 and since.places_reached("Medicine").is_empty()
   })
 }
