@@ -1,9 +1,11 @@
 // Correcting a parcel that was logged for the wrong resident.
 import tasks
+import test_tabs { BrowserTab, css }
 import extra/data_table { Query }
-import server/scenarios { TestClient, kill, start, stored_rows }
+import server/scenarios { TestClient, becomes_true, kill, start, stored_rows, wait }
 import ./building {
-  Floors, a_box, building, floors_with_cubbies, medicine_box, shelves, shelves_at, skip_to,
+  Floors, a_box, building, details, floors_with_cubbies, medicine_box, pick, shelves, shelves_at,
+  skip_to,
 }
 import ./days { utc }
 import ./desk
@@ -173,6 +175,114 @@ test "a correction happens whole or not at all, and once, even if the server cra
       == if entries(f.desk).is_empty() { ["Ann Lee: A1"] } else { ["Bo Park: A1"] }
 
     _ = same_call.send(Server.desk.correct(f.medicine, f.bo.id))
+    expect waiting(f.desk) == ["Bo Park: A1"] and entries(f.desk).size == 1
+  })
+}
+
+const field = "Who is it really for?"
+
+fn open_form(clerk: TestClient, owner: Str = "Ann Lee") -> BrowserTab {
+  tab = clerk.open_tab("/desk")
+  tab.click("Actions for {owner}'s UPS box")
+  tab.click("Wrong resident")
+  tab
+}
+
+test "a clerk corrects a parcel from its row, and each screen shows it" with test_tabs {
+  play(() => {
+    f = floors_with_cubbies()
+    skip_to(utc("03-09T10:00:00"))
+    (ann, bo) = (f.ann.client.open_tab("/"), f.bo.client.open_tab("/"))
+    tab = open_form(invited("dee", :staff).0)
+    for shown in ["It's logged for Ann Lee, 4A.", "A1", "UPS box", "Medicine", "1Z77"] {
+      expect tab.has_text(css("dialog"), shown)
+    }
+
+    tab.click("Correct it")
+    expect tab.is_visible("Choose the right resident from the list.")
+    pick(tab, field, "ann")
+    tab.click("Correct it")
+    expect tab.has_text(css("dialog"), "It's already logged for Ann Lee.")
+    pick(tab, field, "bo")
+    expect tab.count(css("dialog .warning")) == 0
+    tab.click("Correct it")
+    expect tab.is_visible("It's now waiting for Bo Park, 4B.") and tab.count(css("dialog")) == 0
+    expect tab.texts(css("tbody td"))[..3] == ["Bo Park", "4B", "A1"]
+    expect tab.texts(css("tbody small")) == ["1Z77 · Medicine"]
+    expect tab.texts(css(".stats dd")) == ["1", "5", "0", "1"]
+
+    expect becomes_true(
+      15s,
+      () => bo.is_visible("Medicine") and ann.is_visible("Nothing is waiting"),
+    )
+    expect not ann.screen().contains("UPS")
+    tab.click("History")
+    expect tab.texts(css("tbody td"))[2..]
+      == ["Mar 1, 2027", "Mar 9, 2027, 10:00 AM", "Logged by mistake", "dee"]
+    expect tab.texts(css("tbody .who")) == ["Ann Lee, 4A"]
+  })
+}
+
+test "the form warns of a look-alike before it can be sent, and cancelling changes nothing"
+    with test_tabs {
+  play(() => {
+    f = floors_with_cubbies()
+    _ = f.desk.send(Server.residents.add(details("Al", "Parks", "6A")))
+    tab = open_form(f.desk)
+    tab.set_network(:late_request(5s), only: "deliveries/plan")
+    pick(tab, field, "bo")
+    expect tab.is_disabled("Correct it")
+    tab.press_in(field, "enter")
+    tab.set_network(:ok)
+    wait(10s)
+    expect tab.is_visible("Check the label. It's easy to mix up with Al Parks in 6A.")
+    expect not tab.is_disabled("Correct it")
+    tab.click("Cancel")
+    expect tab.count(css("dialog")) == 0
+    expect waiting(f.desk) == ["Ann Lee: A1"] and entries(f.desk).is_empty()
+  })
+}
+
+test "an open form follows a move, and stays to say that the last parcel has been collected"
+    with test_tabs {
+  play(() => {
+    f = floors_with_cubbies()
+    tab = open_form(f.desk)
+    pick(tab, field, "bo")
+    f.desk.send(Server.desk.move(f.medicine, none))
+    expect becomes_true(15s, () => tab.texts(css("dialog .place")) == ["Behind the desk"])
+
+    f.desk.send(Server.pickups.hand_over(f.ann.id, [f.medicine]))
+    wait(15s)
+    tab.click("Correct it")
+    expect tab.has_text(css("dialog"), "Ann Lee has already collected that parcel.")
+    expect waiting(f.desk).is_empty() and entries(f.desk).size == 1
+  })
+}
+
+test "once one clerk has corrected a parcel, another's form and a third's pickup are refused"
+    with test_tabs {
+  play(() => {
+    (f, hears_in_time) = (floors_with_cubbies(), each(false, true))
+    pickup = f.desk.open_tab("/desk/pickup/{f.ann.id}")
+    pickup.click(css(".tick input"))
+    (first, second) = (open_form(invited("dee", :staff).0), open_form(invited("flo", :staff).0))
+    pick(first, field, "bo")
+    pick(second, field, "cy")
+    if not hears_in_time {
+      for tab in [pickup, second] { tab.set_network(:late_request(5s)) }
+      pickup.click("Hand over 1 of 1")
+      second.click("Correct it")
+    }
+
+    first.click("Correct it")
+    wait(20s)
+    if hears_in_time { second.click("Correct it") }
+    expect second.has_text(
+      css("dialog"),
+      "That parcel has already been corrected to another resident.",
+    )
+    expect pickup.is_visible("Don't hand over Ann Lee's UPS box.")
     expect waiting(f.desk) == ["Bo Park: A1"] and entries(f.desk).size == 1
   })
 }

@@ -8,7 +8,7 @@ import ../../src/residents { NameTag }
 import ./layout { Shell }
 import ./parts { Field, PlaceTag }
 import ./place_picker { Choice, PlacePicker, reason_for }
-import ./resident_picker { ResidentPicker, with_unit }
+import ./resident_picker { LookAlikeWarning, ResidentPicker, with_unit }
 
 // `place` is a cubby's label, or none for behind the desk.
 data Logged { id: Text, owner: NameTag, place: Text? }
@@ -57,11 +57,7 @@ view DeliveryScreen() at "/delivery" in Shell {
         on.choose={set_owner(value)}
         on.clear={set_owner(none)}
       />
-      if @plan is some(plan) and not plan.look_alikes.is_empty() {
-        <p class="alert warning">
-          "Check the label. It's easy to mix up with {plan.look_alikes.map(it => "{it.name} in {it.unit}").join(" or ")}."
-        </p>
-      }
+      <LookAlikeWarning look_alikes={@plan?.look_alikes else []}/>
       <LabelFields carrier={@last_carrier}/>
       if @plan is some(plan) and @choice is not none {
         <div class="destination" role="status">

@@ -2,9 +2,10 @@
 import icons { Icon }
 import router
 import widgets/dialog
-import ../../src/desk { Room }
+import ../../src/desk { DeskParcel, Room }
 import ../../src/residents
 import ../../src/sample
+import ./correction_form { CorrectParcel }
 import ./layout { Shell }
 import ./parts { Empty }
 import ./resident_picker { ResidentPicker }
@@ -15,6 +16,9 @@ view DeskScreen() at "/desk" in Shell {
   live parcels = await Server.desk.waiting()
   live everyone = await Server.residents.names()
   live overdue_count = @parcels.count(parcel => parcel.is_overdue)
+
+  // This is kept whole, so that if it drops off the list, the form stays and can say why.
+  var correcting: DeskParcel? = none
 
   <title>"Front desk"</title>
   <header>
@@ -45,7 +49,14 @@ view DeskScreen() at "/desk" in Shell {
       "Each parcel that you log is listed here until it's collected."
     </Empty>
   } else {
-    <WaitingTable parcels={@parcels}/>
+    <WaitingTable parcels={@parcels} on.correct={@correcting = value}/>
+  }
+  if @correcting is some(opened) {
+    <CorrectParcel
+      parcel={@parcels.first_where(parcel => parcel.id == opened.id) else opened}
+      everyone={@everyone}
+      on.close={@correcting = none}
+    />
   }
 }
 

@@ -16,10 +16,10 @@ pub view Empty(icon: icons.Drawing, title: Str, children: view()) {
 }
 
 // The end of a form that's in a dialog.
-pub view FormButtons(accept: Str, on.cancel) {
+pub view FormButtons(accept: Str, is_ready: Bool = true, on.cancel) {
   <footer>
     <button type="button" on.click={on.cancel()}>"Cancel"</button>
-    <button class="primary">{accept}</button>
+    <button class="primary" disabled={not is_ready}>{accept}</button>
   </footer>
 }
 

@@ -39,6 +39,15 @@ pub view ResidentPicker(
   </label>
 }
 
+// Shows nothing if there's nobody to mistake the chosen resident for.
+pub view LookAlikeWarning(look_alikes: [NameTag]) {
+  if not look_alikes.is_empty() {
+    <p class="alert warning">
+      "Check the label. It's easy to mix up with {look_alikes.map(it => "{it.name} in {it.unit}").join(" or ")}."
+    </p>
+  }
+}
+
 pub fn with_unit(resident: NameTag) -> Text { "{resident.name}, {resident.unit}" }
 
 // Whole words come first, so that Enter after "chen" picks Chen and not Cheng.

@@ -8,7 +8,7 @@ import ./move_form { MoveParcel }
 import ./parcel_text { ParcelCell, StandingMark }
 import ./parts { PlaceTag, RowMenu }
 
-pub view WaitingTable(parcels: List<DeskParcel>) {
+pub view WaitingTable(parcels: List<DeskParcel>, on.correct: DeskParcel) {
   live columns = [
     data_table.column("owner.name", "Resident"),
     data_table.column("owner.unit", "Unit"),
@@ -35,7 +35,7 @@ pub view WaitingTable(parcels: List<DeskParcel>) {
         "neighbor.name" => if parcel.neighbor is some(neighbor) {
           {neighbor.name} <StandingMark neighbor={neighbor}/>
         }
-        "actions" => <ParcelMenu parcel={parcel} on.move={@moving_id = parcel.id}/>
+        "actions" => <ParcelMenu parcel={parcel} on.move={@moving_id = parcel.id} on.correct={on.correct(parcel)}/>
         else => "{@table.cell_text(parcel, field)}"
       }
     }
@@ -45,7 +45,7 @@ pub view WaitingTable(parcels: List<DeskParcel>) {
   }
 }
 
-view ParcelMenu(parcel: DeskParcel, on.move) {
+view ParcelMenu(parcel: DeskParcel, on.move, on.correct) {
   live about = "{parcel.owner.name}'s {parcel_text.title(parcel.description)}"
 
   fn is_sure(verb: Str) -> Bool {
@@ -67,6 +67,7 @@ view ParcelMenu(parcel: DeskParcel, on.move) {
 
   <RowMenu about={@about}>
     <menus.MenuItem on.click={on.move()}>"Move to another cubby"</menus.MenuItem>
+    <menus.MenuItem on.click={on.correct()}>"Wrong resident"</menus.MenuItem>
     <menus.MenuItem on.click={send_back()}>"Send back to the carrier"</menus.MenuItem>
     <menus.MenuItem on.click={strike_out()}>"Logged by mistake"</menus.MenuItem>
   </RowMenu>
