@@ -1,4 +1,4 @@
-import test_tabs { css, open_tab }
+import test_tabs { BrowserTab, css, open_tab }
 import server/scenarios { becomes_true, wait }
 import ./account { join_by_form, joined }
 import ./building { a_letter, building, details, floors, pick, restart_in_new_york, skip_to }
@@ -237,6 +237,29 @@ test "a standing neighbor's page has the days until they're over, and the parcel
     expect ann.is_visible("Only you can collect it")
       and ann.is_visible("Choose a standing neighbor")
   })
+}
+
+test "a parcel that follows says whether there's a standing neighbor, and from which day"
+    with test_tabs {
+  play(() => {
+    f = floors()
+    f.ann.client.send(Server.my_parcels.withdraw_neighbor(f.deliver(f.ann.id)))
+    tab = f.ann.client.open_tab("/")
+    expect_lines(tab, "Only you can collect it", "No standing neighbor chosen")
+    f.ann.choose(f.bo.id, first: march(3), last: march(4))
+    expect_lines(tab, "Only you can collect it", "Bo Park can collect it from Mar 3, 2027")
+    skip_to(utc("03-03T00:00:00"))
+    expect_lines(tab, "You or Bo Park in 4B can collect it", "Follows your standing neighbor")
+    skip_to(utc("03-05T00:00:00"))
+    expect_lines(tab, "Only you can collect it", "No standing neighbor chosen")
+  })
+}
+
+// These are the first parcel's lines. The second is on "Only me", so its own never change.
+fn expect_lines(tab: BrowserTab, who: Str, why: Str) {
+  wait(15s)
+  expect tab.texts(css(".parcel-card .status")) == [who, "Only you can collect it"]
+  expect tab.texts(css(".setting")) == [why, "Set to “Only me”"]
 }
 
 test "the days that are typed are the server's, whatever zone the browser is in" with test_tabs {

@@ -2,7 +2,7 @@
 import icons
 import locale
 import widgets/relative_time { RelativeTime }
-import ../../src/my_parcels { EarlierParcel, Errand, Overview, OwnParcel }
+import ../../src/my_parcels { Arrangement, EarlierParcel, Errand, Overview, OwnParcel }
 import ./layout { Shell }
 import ./neighbor_form { NameNeighbor }
 import ./parcel_text { ExitStatus, ParcelText, ShapeIcon }
@@ -46,7 +46,7 @@ view MyParcels(overview: Overview) {
     } else {
       <div class="stack">
         for parcel in @waiting {
-          <ParcelCard parcel={parcel} on.name={@naming_ids = [parcel.id]}/>
+          <ParcelCard parcel={parcel} standing={overview.standing} on.name={@naming_ids = [parcel.id]}/>
         }
       </div>
     }
@@ -68,7 +68,7 @@ fn headline(count: Int) -> Text {
   }
 }
 
-view ParcelCard(parcel: OwnParcel, on.name) {
+view ParcelCard(parcel: OwnParcel, standing: Arrangement?, on.name) {
   live title = parcel_text.title(parcel.description)
 
   fn withdraw() { await Server.my_parcels.withdraw_neighbor(parcel.id) }
@@ -85,7 +85,7 @@ view ParcelCard(parcel: OwnParcel, on.name) {
         } else {
           <span class="status">"Only you can collect it"</span>
         }
-        <small class="muted setting">{setting_text(parcel)}</small>
+        <small class="muted setting">{setting_text(parcel, standing)}</small>
       </div>
       <div class="row end">
         if not parcel.follows_standing {
@@ -118,9 +118,18 @@ view ParcelCard(parcel: OwnParcel, on.name) {
   </article>
 }
 
-fn setting_text(parcel: OwnParcel) -> Text {
-  if parcel.follows_standing { return "Follows your standing neighbor" }
-  if parcel.neighbor is none { "Set to “Only me”" } else { "Named for this parcel" }
+fn setting_text(parcel: OwnParcel, standing: Arrangement?) -> Text {
+  if not parcel.follows_standing {
+    return if parcel.neighbor is none { "Set to “Only me”" } else { "Named for this parcel" }
+  }
+
+  // The server sends no choice that has ended, and no neighbor before the first day.
+  choice = standing else return "No standing neighbor chosen"
+  if parcel.neighbor is none and choice.first_day is some(day) {
+    return "{choice.other.name} can collect it from {locale.date(day)}"
+  }
+
+  "Follows your standing neighbor"
 }
 
 view Errands(errands: [Errand]) {
