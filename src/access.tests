@@ -15,6 +15,7 @@ import ./sample
 import ./people { invited }
 import ./reset
 import ./standing
+import ./desk
 
 // This fails if a user can see or change what's another's, or use what's only for staff. It finds
 // each export by itself.
@@ -186,6 +187,27 @@ test "someone whose address was replaced can't tell what became of that resident
     expect stranger.send(Server.my_parcels.name_neighbor([box], b.cy)) fails e
       and e.kind is :forbidden
     try_other_calls([stranger])
+  })
+}
+
+test "the wrong resident and their neighbor can't tell what became of a corrected parcel"
+    with scenarios {
+  set_time_limit(5m)
+  two_worlds.run(play, worlds => {
+    f = floors()
+    f.ann.client.send(Server.my_parcels.name_neighbor([f.medicine], f.cy.id))
+    id = f.desk.send(Server.desk.correct(f.medicine, f.bo.id))
+    wait(5m)
+
+    (outsiders, collecting) = ([f.ann.client, f.cy.client], Server.pickups.hand_over(f.bo.id, [id]))
+    _ = worlds.secretly(
+      owner: f.bo.client,
+      outsiders: outsiders,
+      () => f.desk.post_call(collecting),
+    )
+    expect f.ann.client.send(Server.my_parcels.name_neighbor([f.medicine], f.cy.id)) fails e
+      and e.kind is :not_found
+    try_other_calls(outsiders)
   })
 }
 

@@ -31,6 +31,7 @@ type Step =
   | next_day
   | collect(parcel: u8, another: u8?, by: Who)
   | send_back(parcel: u8)
+  | correct(parcel: u8, to: Who)
   | move_out_or_in(Who)
   | swap_address(Who)
   | disable_or_enable(Who)
@@ -40,7 +41,14 @@ type Steps = List<Step> where it.size <= 25
 
 type Setting = follows | named(Who) | only_me
 
-data ModelParcel { id: Text, owner: Who, setting: Setting = :follows, is_waiting: Bool = true }
+data ModelParcel {
+  id: Text,
+  owner: Who,
+  cubby_id: Text?,
+  setting: Setting = :follows,
+  is_waiting: Bool = true,
+  is_mistake: Bool = false,
+}
 
 // Days are counted from March 1.
 data ModelChoice { neighbor: Who, first: Int?, last: Int? }
@@ -122,6 +130,7 @@ fn Model.follow(edit self, step: Step) {
     :collect(parcel, some(another), who) =>
       @collect([Int(parcel) % count, Int(another) % count], who)
     :send_back(parcel) => @send_back(Int(parcel) % count)
+    :correct(parcel, who) => @correct(Int(parcel) % count, who)
     :move_out_or_in(who) => @move_out_or_in(who)
     :swap_address(who) => @swap_address(who)
     :disable_or_enable(who) => @disable_or_enable(who)
@@ -138,9 +147,10 @@ fn expect_outcome(reply: Reply, is_allowed: Bool) {
 }
 
 fn Model.deliver(edit self, owner: Who) {
-  logging = Server.deliveries.log(@residents[Int(owner)].id, none, a_box)
+  cubby_id = @desk.send(Server.deliveries.plan(@residents[Int(owner)].id)).suggested_id
+  logging = Server.deliveries.log(@residents[Int(owner)].id, cubby_id, a_box)
   if @residents[Int(owner)].has_left { return expect_outcome(@desk.post_call(logging), false) }
-  @parcels.push(ModelParcel { id: @desk.send(logging), owner })
+  @parcels.push(ModelParcel { id: @desk.send(logging), owner, cubby_id })
 }
 
 fn Model.name(edit self, at: Int, neighbor: Who) {
@@ -214,6 +224,27 @@ fn Model.send_back(edit self, at: Int) {
   @parcels[at].is_waiting = false
 }
 
+fn Model.correct(edit self, at: Int, to: Who) {
+  ModelParcel { id, owner, cubby_id, is_waiting, .. } = copy @parcels[at]
+
+  // Ann and Bo are both called Lee.
+  meets_namesake = cubby_id is not none and @parcels.any(other => {
+    other.is_waiting
+      and other.id != id
+      and other.cubby_id == cubby_id
+      and (other.owner, to) is (:ann, :bo) | (:bo, :ann)
+  })
+
+  correcting = Server.desk.correct(id, @residents[Int(to)].id)
+  if not is_waiting or to == owner or @residents[Int(to)].has_left or meets_namesake {
+    return expect_outcome(@desk.post_call(correcting), false)
+  }
+
+  @parcels[at].is_waiting = false
+  @parcels[at].is_mistake = true
+  @parcels.push(ModelParcel { id: @desk.send(correcting), owner: to, cubby_id })
+}
+
 fn Model.move_out_or_in(edit self, who: Who) {
   edit resident = @residents[Int(who)]
   if resident.has_left {
@@ -272,8 +303,9 @@ fn Model.compare_for(self, who: Who) {
   expect (overview is not none) == @is_recognized(who)
   seen = overview else return
   expect (seen.waiting.map(it => it.id) + seen.errands.map(it => it.id)).sorted() == expected
-  expect seen.earlier.size
-    == @parcels.count(parcel => parcel.owner == who and not parcel.is_waiting)
+  expect seen.earlier.size == @parcels.count(
+    parcel => parcel.owner == who and not parcel.is_waiting and not parcel.is_mistake
+  )
   expect seen.waiting.map(it => (it.follows_standing, it.neighbor?.name))
     == @parcels
       .filter(parcel => parcel.owner == who and parcel.is_waiting)
@@ -295,25 +327,32 @@ table name_of(who: Who) -> Text {
   :cy  => "Cy Park"
 }
 
-// A neighbor gets one mail for each owner of whose parcels the step gave them any.
+// A resident gets one mail if the step gave them a parcel of their own, and one for each other
+// owner of whose parcels it gave them any.
 fn Model.compare_mail(self, earlier: Model, since: Checkpoint) {
   wait(3s)
   move_clock(2m)
   wait(3s)
-  for neighbor in Who.all {
-    domain = if @residents[Int(neighbor)].is_readdressed { "example.org" } else { "example.com" }
-    bodies = since.outgoing_calls("MAIL {neighbor.name}@{domain}")
+  for reader in Who.all {
+    domain = if @residents[Int(reader)].is_readdressed { "example.org" } else { "example.com" }
+    bodies = since.outgoing_calls("MAIL {reader.name}@{domain}")
       .map(call => scenarios.last_as_reply([call]).body)
-    for owner in Who.all.filter(it => it != neighbor) {
-      ids = @errand_ids(owner, neighbor)
-      has_gained = ids.any(id => not earlier.errand_ids(owner, neighbor).has(id))
-      mails = bodies.filter(it => it.contains("for a neighbor. {name_of(owner)} in"))
+    for owner in Who.all {
+      ids = @collectable_ids(owner, reader)
+      has_gained = ids.any(id => not earlier.collectable_ids(owner, reader).has(id))
+      (opening, mark) = if owner == reader {
+        ("You have", Text("at the front desk."))
+      } else {
+        ("You can collect", "for a neighbor. {name_of(owner)} in")
+      }
+
+      mails = bodies.filter(it => it.contains(mark))
       expect mails.size == if has_gained { 1 } else { 0 }
-      expect mails.all(it => it.starts_with("You can collect {ids.size} parcel"))
+      expect mails.all(it => it.starts_with("{opening} {ids.size} parcel"))
     }
   }
 }
 
-fn Model.errand_ids(self, owner: Who, neighbor: Who) -> List<Text> {
-  @parcels.filter(it => it.owner == owner and @may_go_to(it, neighbor)).map(it => it.id)
+fn Model.collectable_ids(self, owner: Who, reader: Who) -> List<Text> {
+  @parcels.filter(it => it.owner == owner and @may_go_to(it, reader)).map(it => it.id)
 }
