@@ -46,7 +46,11 @@ view MyParcels(overview: Overview) {
     } else {
       <div class="stack">
         for parcel in @waiting {
-          <ParcelCard parcel={parcel} standing={overview.standing} on.name={@naming_ids = [parcel.id]}/>
+          <ParcelCard
+            parcel={parcel}
+            standing={overview.standing}
+            on.name={@naming_ids = [parcel.id]}
+          />
         }
       </div>
     }

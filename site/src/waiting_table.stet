@@ -35,7 +35,11 @@ pub view WaitingTable(parcels: List<DeskParcel>, on.correct: DeskParcel) {
         "neighbor.name" => if parcel.neighbor is some(neighbor) {
           {neighbor.name} <StandingMark neighbor={neighbor}/>
         }
-        "actions" => <ParcelMenu parcel={parcel} on.move={@moving_id = parcel.id} on.correct={on.correct(parcel)}/>
+        "actions" => <ParcelMenu
+          parcel={parcel}
+          on.move={@moving_id = parcel.id}
+          on.correct={on.correct(parcel)}
+        />
         else => "{@table.cell_text(parcel, field)}"
       }
     }
