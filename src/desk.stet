@@ -2,6 +2,7 @@
 import calls
 import fields
 import server/backend { Now, Staff, Tx }
+import server/private_rows { Private }
 import ./access
 import ./deliveries { Description }
 import ./parcel_mail
@@ -96,6 +97,52 @@ export mutation correct(
   id: Text,
   resident_id: Text,
 ) -> Text {
+  claim succeeds
+    == ((old db).parcels.row(id) is some(was)
+      and was.departure is none
+      and resident_id != was.owner_id
+      and (old db).residents.row(resident_id)?.has_moved_out == false
+      and (was.cubby_id is not some(cubby_id)
+        or has_no_other_namesake(old db, cubby_id, id, resident_id)))
+
+  // One entry stops waiting and one starts, and no other changes.
+  claim if succeeds {
+    (old db).parcels.row(id) is some(was)
+      and db.parcels.row(id) == Parcel {
+        ..was,
+        departure: Departure {
+          outcome: :corrected(result),
+          at: old tx.now,
+          clerk_id: old tx.user_id,
+        },
+      }
+      and (old db).parcels.row(result) is none
+      and db.parcels.row(result)
+        == Parcel { owner_id: resident_id, cubby_id: was.cubby_id, arrived_at: was.arrived_at }
+      and every other: Text {
+        other == id
+          or other == result
+          or identical(db.parcels.row(other), (old db).parcels.row(other))
+      }
+  }
+
+  claim if succeeds {
+    db.labels.row(result) == Private(resident_id, access.label(old db, staff, id))
+  }
+
+  // Neither entry can then go to anyone but the right resident, or the neighbor whom they chose.
+  claim if succeeds {
+    every collector_id: Text {
+      every at: Moment {
+        if access.may_collect(db, collector_id, id, at)
+            or access.may_collect(db, collector_id, result, at) {
+          collector_id == resident_id
+            or (old db).choices.row(resident_id)?.neighbor_id == collector_id
+        }
+      }
+    }
+  }
+
   wrong = access.waiting_parcel(db, staff, id)
   owner = access.resident(db, staff, resident_id)
   if resident_id == wrong.owner_id {
@@ -106,6 +153,11 @@ export mutation correct(
     fail calls.invalid(
       "{owner.name()} has moved out. If they live here again, move them back in first. Otherwise choose someone else, or strike it out as logged by mistake."
     )
+  }
+
+  // The proofs can't take this from the invariants, and need it to know that a full cubby will do.
+  if wrong.cubby_id is some(cubby_id) and shelving.room_in(db, cubby_id) < 0 {
+    panic("a cubby is never overfull")
   }
 
   // The wrong entry goes first, so that it doesn't count against the cubby.
@@ -123,6 +175,17 @@ export mutation correct(
   parcel_mail.tell_of_arrival(edit tx, resident_id)
   parcel_mail.tell_new_neighbor(edit tx, db, access.any_parcel(db, staff, new_id), none)
   new_id
+}
+
+// Apart from this parcel, nothing in the cubby is for a namesake of this resident.
+spec fn has_no_other_namesake(db: State, cubby_id: Str, parcel_id: Str, resident_id: Str) -> Bool {
+  every id: Text {
+    if id != parcel_id
+        and db.parcels.row(id) is some(other)
+        and other.occupied_cubby() == cubby_id {
+      not shelving.are_namesakes(db, other.owner_id, resident_id)
+    }
+  }
 }
 
 pub fn departed(parcel: Parcel, tx: Tx, outcome: Outcome) -> Parcel {

@@ -9,6 +9,18 @@ pub fn keeps_owner(was: Parcel?, now: Parcel?) -> Bool {
   was is none or was?.owner_id == now?.owner_id
 }
 
+// An entry is only marked as corrected if the same change adds the one that takes its place.
+pub fn is_corrected_whole(was: Parcel?, now: Parcel?, before: State, after: State) -> Bool {
+  some(:corrected(new_id)) = now?.departure?.outcome else return true
+  wrong = was else return false
+  not before.parcels.has(new_id)
+    and after.parcels.get(new_id) is some(right)
+    and right.is_waiting()
+    and right.owner_id != wrong.owner_id
+    and right.cubby_id == wrong.cubby_id
+    and right.arrived_at == wrong.arrived_at
+}
+
 // It's `was` and `before` that count, since they say who may collect at the moment of the release.
 pub fn is_in_right_hands(was: Parcel?, now: Parcel?, before: State, at: Moment) -> Bool {
   some(:released(collector_id)) = now?.departure?.outcome else return true

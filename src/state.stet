@@ -127,6 +127,13 @@ pub State is saved_state.Stored {
     kept_owners = tx.keeps_rule("a parcel never changes owner, and is never erased", same_owners)
     proved require kept_owners
 
+    corrected_whole = parcels.all_changes(before.parcels, (_, was, now) => {
+      parcel_changes.is_corrected_whole(was, now, before, after)
+    })
+
+    kept_whole = tx.keeps_rule("a corrected parcel goes on waiting where it was", corrected_whole)
+    proved require kept_whole
+
     in_right_hands = parcels.all_changes(before.parcels, (_, was, now) => {
       parcel_changes.is_in_right_hands(was, now, before, tx.now)
     })

@@ -121,6 +121,29 @@ test "a parcel never changes owner, and is never erased" {
   expect broken_by("clerk", db => db.parcels.remove("bag")) == rule
 }
 
+// The clerk corrects Bo's bag to the entry "new", and then makes this edit in the same change.
+fn broken_by_correcting_with(make_edit: fn(edit State)) -> Text {
+  broken_by("clerk", db => {
+    depart(edit db, "bag", :corrected("new"))
+    shelve(edit db, "new", "ann", "a2")
+    make_edit(edit db)
+  })
+}
+
+test "a corrected parcel goes on waiting where it was" {
+  rule = "a corrected parcel goes on waiting where it was"
+  expect broken_by_correcting_with(_ => {}) == ""
+  expect broken_by_correcting_with(db => db.parcels.remove("new")) == rule
+  expect broken_by_correcting_with(db => depart(edit db, "new", :sent_back)) == rule
+  expect broken_by_correcting_with(db => shelve(edit db, "new", "bo", "a2")) == rule
+  expect broken_by_correcting_with(db => move(edit db, "new", "a3")) == rule
+  expect broken_by_correcting_with(db => {
+    _ = db.parcels.update("new", parcel => { parcel.arrived_at = utc("03-01T09:00:00") })
+  }) == rule
+
+  expect broken_by("clerk", db => depart(edit db, "tube", :corrected("box"))) == rule
+}
+
 test "a parcel goes only to its owner or the named neighbor" {
   rule = "a parcel goes only to its owner or the named neighbor"
   expect broken_by("clerk", db => depart(edit db, "box", :released(each("ann", "cy")))) == ""
