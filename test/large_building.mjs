@@ -1,6 +1,7 @@
 #!/usr/bin/env node
 // Runs the built server for a tower of 1,000 residents and 100 cubbies, which is busy enough that
-// the wall fills up. It checks each suggestion and each pickup against its own record of the shelves.
+// the wall fills up. It checks each suggestion, correction and pickup against its own record of the
+// shelves.
 import assert from "node:assert/strict";
 import { spawn } from "node:child_process";
 import { once } from "node:events";
@@ -14,14 +15,14 @@ const capacity = 4;
 const manager = { email: "manager@example.com", password: "a-long-password" };
 let cookie = "";
 
-async function call(name, args = {}) {
+async function call(name, args = {}, status = 200) {
   const reply = await fetch(`${process.env.URL}/_calls/${name}`, {
     method: "POST",
     headers: { "content-type": "application/json", cookie },
     body: JSON.stringify(args),
   });
   const body = await reply.text();
-  assert.equal(reply.status, 200, `${name}: ${body}`);
+  assert.equal(reply.status, status, `${name}: ${body}`);
   cookie ||= reply.headers.getSetCookie().map((line) => line.split(";")[0]).join("; ");
   return JSON.parse(body);
 }
@@ -53,9 +54,24 @@ async function deliver(shelves, owner) {
   assert.ok(shelf ? expected.includes(shelf) : expected.length === 0, "a suggestion is wrong");
 
   const description = { carrier: "ups", shape: "box" };
-  await call("deliveries/log", { resident_id: owner.id, cubby_id: suggested_id, description });
+  const id = await call("deliveries/log", { resident_id: owner.id, cubby_id: suggested_id, description });
   shelf?.push(owner);
   owner.waiting = (owner.waiting ?? 0) + 1;
+  return { id, owner, shelf: shelf ?? [owner] };
+}
+
+// Returns whether it was accepted.
+async function correct({ id, owner, shelf }, right) {
+  const at = shelf.indexOf(owner);
+  const meetsNamesake = shelf.some((other, i) => i !== at && other !== right && other.details.surname === right.details.surname);
+  const isAllowed = right !== owner && !meetsNamesake;
+  await call("desk/correct", { id, resident_id: right.id }, isAllowed ? 200 : 400);
+  if (!isAllowed) return false;
+
+  shelf[at] = right;
+  owner.waiting -= 1;
+  right.waiting = (right.waiting ?? 0) + 1;
+  return true;
 }
 
 async function collect(shelves, owner) {
@@ -96,17 +112,18 @@ async function run() {
   const residents = await call("residents/list");
   const shelves = new Map((await call("cubbies/wall")).map((cubby) => [cubby.id, []]));
 
-  let seed = 1;
+  let seed = 1, mistakeCount = 0;
   for (let i = 0; i < deliveryCount; i++) {
     seed = (seed * 48271) % 2147483647;
     const owner = residents[seed % residents.length];
-    await deliver(shelves, owner);
+    const parcel = await deliver(shelves, owner);
     if (i % 5 === 0) await collect(shelves, owner);
+    if (i % 5 === 1 && (await correct(parcel, residents[(seed >> 10) % residents.length]))) mistakeCount++;
   }
 
   const waiting = await call("desk/waiting");
   const history = await call("history/list", { query: { search: "ups" } });
-  assert.equal(waiting.length + history.total, deliveryCount);
+  assert.equal(waiting.length + history.total, deliveryCount + mistakeCount);
   await collectBacklog(residents[0]);
   await pasteLongList();
 }
