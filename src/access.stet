@@ -3,7 +3,7 @@
 // the desk.
 import calls
 import server/backend { Staff, User }
-import server/private_rows
+import server/private_rows { Private }
 import ./roles { Role }
 import ./rows { Choice, Label, Parcel, Resident }
 import ./state { State }
@@ -97,6 +97,8 @@ pub fn parcel_to_release(
 
 // The desk may read every label.
 pub fn label(db: State, _: Staff, parcel_id: Str) -> Label {
+  claim db.labels.row(parcel_id) is some(saved) and saved == Private(saved.owner, result)
+
   stored = db.labels.get(parcel_id) else panic("a label is saved with each parcel")
   copy (stored.read(private_rows.read_as(stored.owner)) else never)
 }
