@@ -23,6 +23,9 @@
 - An address never comes off a listing without a mail to it being sent or queued. That mail gives no name, unit, parcel or new address.
 - No change brings about two current residents with the same name and unit.
 
+### Finding things
+- A resident whose whole name is typed is never offered below one whose name is different.
+
 ### Cubbies
 - A suggested cubby always has room, and never holds parcels for a different resident with the same surname.
 - If such a cubby already has the resident's parcels, one of those is suggested. Nothing is suggested only when no cubby will do.
@@ -42,6 +45,8 @@
 - An account belongs to the resident who has its email address, so no two current residents may share one. An account's own address never changes.
 - No two cubbies have the same label, whatever its case. A row of cubbies that would repeat one is refused whole.
 - Surnames are the same if they differ only in case, accents, spaces or punctuation, which includes any kind of apostrophe, as in Saʿid and Sa'id. They look alike if they start with the same four letters, are one letter apart, or share a word. So Müller and Mueller, or Smith and Smith Jr., only look alike, and share a cubby if no other will do.
+- A field that finds a resident offers up to 30 whose name and unit have each word typed, whatever its case and accents. A name is also found without its apostrophes or hyphens, but a unit isn't.
+- It offers first those whose whole name is typed, alone or with their unit before or after it. Of those, a name with just the punctuation typed comes first, so `Pat Obrien` offers Pat Obrien and then Pat O'Brien. Last come the others who are only found without an apostrophe or a hyphen. A tie goes to the one with the most whole words typed, and then by the alphabet.
 - If no cubby with room has the resident's parcels, an empty one is suggested, then a shared one, and last one with a surname that looks alike. A tie goes to the one with the fewest parcels, and then to the first along the wall.
 - A clerk may overrule the suggestion, but only with another cubby that has room and nobody of the same surname.
 - If no cubby will do, the parcel is kept "behind the desk", which has no limit and may mix surnames. A clerk can also put a bulky parcel there.

@@ -1,6 +1,7 @@
 // Comparing surnames as a clerk in a hurry would read them.
 import text_search
 import unicode
+import ../share/name_marks { is_apostrophe }
 
 // Two surnames are the same if they have the same key. It leaves out case, accents, spaces and
 // punctuation, since a shipping label often does.
@@ -40,9 +41,4 @@ fn words(surname: Str) -> List<Text> {
 
 fn is_separator(c: Char) -> Bool {
   not unicode.is_word_char(c) or unicode.is_default_ignorable(c) or c == '_' or is_apostrophe(c)
-}
-
-// Unicode counts these apostrophes and stress marks as letters, such as the ʿ of Saʿid.
-fn is_apostrophe(c: Char) -> Bool {
-  c is '\u{2b9}'..='\u{2ff}' | '\u{559}' | '\u{7f4}' | '\u{7f5}' | '\u{a67f}' | '\u{a78c}'
 }

@@ -1,6 +1,8 @@
 // A field for finding a resident by their name or their unit.
 import text_search
+import unicode
 import widgets/combobox { Combobox }
+import ../../share/name_marks { is_apostrophe }
 import ../../src/residents { NameTag }
 
 const most_offered = 30
@@ -50,16 +52,66 @@ pub view LookAlikeWarning(look_alikes: [NameTag]) {
 
 pub fn with_unit(resident: NameTag) -> Text { "{resident.name}, {resident.unit}" }
 
-// Whole words come first, so that Enter after "chen" picks Chen and not Cheng.
+// How what's typed fits a resident, from best to worst.
+type Match =
+  | exact  // It's their whole name, or that and their unit as the field shows them.
+  | whole  // The same, but for commas, apostrophes, hyphens or where the unit is.
+  | part
+  | unmarked_part  // These come last, so that they crowd out nobody who shows what's typed.
+
+// Of those who fit equally well, whole words come first, so that Enter after "chen" picks Chen and
+// not Cheng.
 fn matching(residents: [NameTag], typed: Str) -> List<NameTag> {
   words = words_of(typed)
   if words.is_empty() { return [] }
 
-  var found = residents.filter(it => words.all(word => text_search.contains(with_unit(it), word)))
-  found.sort_by(it => -words_of(with_unit(it)).count(word => words.has(word)))
+  (exactly, loosely) = (folded(typed), words.join(" "))
+  var found = residents.filter_map(it => {
+    fit = try match_of(it, exactly, loosely, words)
+    some((Int(fit), -words_of(with_unit(it)).count(word => words.has(word)), it))
+  })
+
+  found.sort_by(it => (it.0, it.1))
   found.truncate(most_offered)
-  found
+  found.map(it => it.2)
 }
+
+fn match_of(resident: NameTag, exactly: Str, loosely: Str, words: [Text]) -> Match? {
+  shown = text_search.fold(with_unit(resident))
+  missing = words.filter(word => not shown.contains(word))
+  if not missing.all(word => is_in_unmarked(resident.name, word)) { return none }
+
+  NameTag { name, unit, .. } = resident
+  if exactly == folded(name) or exactly == folded(shown) { return :exact }
+  wholes = [name, "{name} {unit}", "{unit} {name}"]
+  if wholes.any(it => spells(loosely, words_of(it).join(" "))) { return :whole }
+  if missing.is_empty() { :part } else { :unmarked_part }
+}
+
+// Whether the word is in the name once its apostrophes are left out, or its hyphens, or both.
+fn is_in_unmarked(name: Str, word: Str) -> Bool {
+  plain = text_search.fold(name)
+  bare = unicode.split_where(plain, is_apostrophe).join("")
+  [bare, plain.replace("-", ""), bare.replace("-", "")].any(it => it.contains(word))
+}
+
+// Whether `typed` is all of `whole`, if any of its marks may be left out or typed as a space.
+fn spells(typed: Str, whole: Str) -> Bool {
+  var rest = typed
+  for i, piece in unicode.split_where(whole, is_mark) {
+    if i > 0 {
+      rest = unicode.split_prefix_where(rest, c => is_mark(c) or c == ' ').1
+    }
+
+    rest = rest.strip_prefix(piece.trim()) else return false
+  }
+
+  rest.is_empty()
+}
+
+fn is_mark(c: Char) -> Bool { c == '-' or is_apostrophe(c) }
+
+fn folded(text: Str) -> Text { text_search.fold(text).words().list().join(" ") }
 
 fn words_of(text: Str) -> List<Text> {
   plain = text_search.fold(text).replace(",", " ")
