@@ -3,7 +3,8 @@ import test_tabs { BrowserTab, css }
 import extra/data_table { Query }
 import server/scenarios { becomes_true, kill, start, wait }
 import ./account { joined }
-import ./building { a_box, a_letter, building, floors, pick, shelves, skip_to }
+import ./building { a_box, a_letter, building, floors, floors_with_cubbies, pick, shelves, skip_to }
+import ./cubbies
 import ./days { march, utc }
 import ./deliveries { Description }
 import ./history
@@ -309,5 +310,28 @@ test "a parcel that's ticked on a standing neighbor's last day isn't released af
     expect becomes_true(45s, () => tab.is_visible("Don't hand over Ann Lee's UPS box."))
     expect tab.has_text(css(".dropped"), "or this resident can no longer collect it.")
     expect f.pickup(f.ann.id) == [f.medicine]
+  })
+}
+
+test "the warning says which of two boxes in a cubby to keep back" with test_tabs {
+  play(() => {
+    f = floors_with_cubbies()
+    shoes = Description { ..a_box, tracking: "1Z88", note: "Shoes" }
+    _ = f.desk.send(
+      Server.deliveries.log(f.ann.id, f.desk.send(Server.cubbies.wall())[0].id, shoes)
+    )
+    f.ann.choose(f.bo.id)
+    tab = f.desk.open_tab("/desk/pickup/{f.bo.id}")
+    for note in ["Medicine", "Shoes"] { tab.click(css(".parcel-text span", text: note)) }
+    f.ann.client.send(Server.my_parcels.withdraw_neighbor(f.medicine))
+    expect becomes_true(15s, () => tab.count(css(".dropped")) == 1)
+    for shown in ["1Z77", "Medicine", "A1"] { expect tab.has_text(css(".dropped"), shown) }
+    for other in ["1Z88", "Shoes"] { expect not tab.has_text(css(".dropped"), other) }
+
+    tab.visit("/desk")
+    tab.click(css("tbody tr:first-child button"))
+    tab.click(each("Send back to the carrier", "Logged by mistake"))
+    for shown in ["1Z88", "Shoes"] { expect tab.has_text(css("dialog"), shown) }
+    for other in ["1Z77", "Medicine"] { expect not tab.has_text(css("dialog"), other) }
   })
 }
