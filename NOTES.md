@@ -69,6 +69,7 @@
 - A corrected parcel follows the right resident's standing neighbor, as a new one does. Neither a named neighbor nor "Only me" carries over, or comes back if it's corrected back.
 - The sample building can't be unloaded. Its first resident gets the manager's email address, and the rest have none.
 - A pickup releases just the parcels that are ticked, and none of them if any may not go. If a ticked parcel drops off the list, the clerk has to say that they've kept it back before going on. But if that was by their own press, whose reply was lost, they're told to hand it over.
+- A pickup's warnings and refusals about one parcel give its tracking number and note, if it has them. So do the questions before sending back and striking out.
 - A resident sees the last 20 of their parcels to have left, but none that was logged by mistake. The desk's history has them all.
 - Changing a resident's email address withdraws the neighbors that they've named, since the old address may have been a stranger's.
 - An address that's replaced or cleared is emailed at once, each time, even if it has been put back or its resident has moved out. If the relay is down or refuses that mail, it's tried until it goes. A first address, a refused edit and a move out send nothing.

@@ -20,3 +20,14 @@ pub fn summary(carrier: Carrier, shape: Shape) -> Text {
 }
 
 expect summary(:fedex, :envelope) == "FedEx envelope" and summary(:other, :box) == "Box"
+
+// What tells two parcels of one kind apart. Either may be blank.
+pub fn extras(tracking: Str, note: Str) -> Text {
+  [tracking.trim(), note.trim()].filter(it => not it.is_blank()).join(" · ")
+}
+
+// The same, to follow a parcel's name in a sentence.
+pub fn aside(tracking: Str, note: Str) -> Text {
+  text = extras(tracking, note)
+  if text.is_empty() { "" } else { " ({text})" }
+}

@@ -94,3 +94,6 @@ button.cubby:enabled:hover { box-shadow: 0 0 0 2px var(--primary) }
 .tick input { flex: none; width: 1.375rem; height: 1.375rem }
 .tick:hover, .tick:has(:checked) { background: var(--muted) }
 .dropped { display: grid; justify-items: start; gap: .5rem }
+
+/* A message that names a parcel may have a long tracking number. */
+dialog h2, [role=alert] { overflow-wrap: anywhere }

@@ -4,6 +4,7 @@
 import calls
 import server/backend { Staff, User }
 import server/private_rows { Private }
+import ../share/parcel_kinds
 import ./roles { Role }
 import ./rows { Choice, Label, Parcel, Resident }
 import ./state { State }
@@ -83,7 +84,10 @@ pub fn parcel_to_release(
   // The rules would all hold if every pickup were refused, so this says exactly when one isn't.
   claim succeeds == may_collect(db, collector_id, id, now)
 
-  parcel = waiting_parcel(db, staff, id)
+  parcel = any_parcel(db, staff, id)
+  Label { tracking, note, .. } = label(db, staff, id)
+  aside = parcel_kinds.aside(tracking, note)
+  check_is_waiting(db, parcel, aside: aside)
   if parcel.owner_id == collector_id or db.neighbor_for(parcel, now) == collector_id {
     return parcel
   }
@@ -91,7 +95,7 @@ pub fn parcel_to_release(
   (collector, owner) =
     (resident(db, staff, collector_id).name(), db.resident(parcel.owner_id).name())
   fail calls.invalid(
-    "Nothing was handed over. {collector} isn't named to collect that parcel for {owner}."
+    "Nothing was handed over. {collector} isn't named to collect that parcel{aside} for {owner}."
   )
 }
 
@@ -255,12 +259,13 @@ pub fn own_label(db: State, me: Viewer, id: Str) -> Label? {
 
 const no_such_parcel = "That parcel can't be found."
 
-fn check_is_waiting(db: State, parcel: Parcel) {
+// `aside` says which parcel, for a call that's about several.
+fn check_is_waiting(db: State, parcel: Parcel, aside: Str = "") {
   departure = parcel.departure else return
   fail calls.invalid(match departure.outcome {
-    :released(id) => "{db.resident(id).name()} has already collected that parcel."
-    :sent_back => "That parcel has been sent back."
-    :logged_by_mistake => "That parcel was logged by mistake, and has been struck out."
-    :corrected(_) => "That parcel has already been corrected to another resident. Look for it again on the desk's list."
+    :released(id) => "{db.resident(id).name()} has already collected that parcel{aside}."
+    :sent_back => "That parcel{aside} has been sent back."
+    :logged_by_mistake => "That parcel{aside} was logged by mistake, and has been struck out."
+    :corrected(_) => "That parcel{aside} has already been corrected to another resident. Look for it again on the desk's list."
   })
 }

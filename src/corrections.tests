@@ -282,7 +282,7 @@ test "once one clerk has corrected a parcel, another's form and a third's pickup
       css("dialog"),
       "That parcel has already been corrected to another resident.",
     )
-    expect pickup.is_visible("Don't hand over Ann Lee's UPS box.")
+    expect pickup.is_visible("Don't hand over Ann Lee's UPS box (1Z77 · Medicine).")
     expect waiting(f.desk) == ["Bo Park: A1"] and entries(f.desk).size == 1
   })
 }

@@ -39,12 +39,11 @@ test "a pickup says which parcel to hold on to, and then to keep back" {
     tab.set_network(:late_request(2s))
     tab.click("Hand over 1 of 1")
     f.ann.client.send(Server.my_parcels.withdraw_neighbor(id))
-    for message in [
-      "Hold on to Ann Lee's UPS box{label.aside} for a moment.",
-      "Don't hand over Ann Lee's UPS box{label.aside}.",
-    ] {
-      expect becomes_true(20s, () => tab.is_visible(message))
-    }
+    tab.set_network(:late_request(5s), only: "was_handed_over")
+    waiting: Text = "Hold on to Ann Lee's UPS box{label.aside} for a moment."
+    expect becomes_true(20s, () => tab.is_visible(waiting))
+    wait(20s)
+    expect tab.is_visible("Don't hand over Ann Lee's UPS box{label.aside}.")
   })
 }
 

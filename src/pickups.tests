@@ -92,7 +92,10 @@ test "the clerk is stopped if the neighbor is withdrawn after a parcel is ticked
     }
 
     ann.send(Server.my_parcels.withdraw_neighbor(letter))
-    expect becomes_true(15s, () => tab.is_visible("Don't hand over Ann Lee's USPS envelope."))
+    expect becomes_true(
+      15s,
+      () => tab.is_visible("Don't hand over Ann Lee's USPS envelope (9400 · Signed for)."),
+    )
     expect tab.has_text(css(".dropped"), "It came from A1.")
     expect tab.is_disabled("Hand over 1 of 1") and shelves(b).size == 2
     tab.click("I've kept it back")
@@ -307,7 +310,7 @@ test "a parcel that's ticked on a standing neighbor's last day isn't released af
       tab.set_network(:ok)
     }
 
-    expect becomes_true(45s, () => tab.is_visible("Don't hand over Ann Lee's UPS box."))
+    expect becomes_true(45s, () => tab.is_visible("Don't hand over Ann Lee's UPS box (Medicine)."))
     expect tab.has_text(css(".dropped"), "or this resident can no longer collect it.")
     expect f.pickup(f.ann.id) == [f.medicine]
   })

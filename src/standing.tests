@@ -172,9 +172,9 @@ test "a standing neighbor collects earlier and later parcels once, and their own
     wait(5s)
     mails = since.outgoing_calls("MAIL ann@example.com")
     expect mails.size == 2 and scenarios.last_as_reply(mails).contains("Bo Park in 4B has it.")
-    for id in ids {
+    for (id, which) in [(ids[0], "that parcel (Medicine)"), (ids[1], "that parcel")] {
       expect f.desk.send(Server.pickups.hand_over(f.bo.id, [id])) fails e
-        and e.message == "Bo Park has already collected that parcel."
+        and e.message == "Bo Park has already collected {which}."
     }
   })
 }

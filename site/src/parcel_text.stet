@@ -4,12 +4,19 @@ import locale
 import widgets/relative_time { RelativeTime }
 import ../../share/parcel_kinds { Shape }
 import ../../src/deliveries { Description }
+import ../../src/desk { DeskParcel }
 import ../../src/history { Exit }
 import ../../src/standing { Collector }
 import ./resident_picker { with_unit }
 
 pub fn title(description: Description) -> Text {
   parcel_kinds.summary(description.carrier, description.shape)
+}
+
+// Names a parcel in a message that the clerk has to act on.
+pub fn whose(parcel: DeskParcel) -> Text {
+  Description { tracking, note, .. } = parcel.description
+  "{parcel.owner.name}'s {title(parcel.description)}{parcel_kinds.aside(tracking, note)}"
 }
 
 pub view ParcelText(description: Description, arrived_at: Moment) {
@@ -25,8 +32,7 @@ pub view ParcelText(description: Description, arrived_at: Moment) {
 
 // The same in less room, for a table that has a column for the date.
 pub view ParcelCell(description: Description) {
-  live extras =
-    [description.tracking[..], description.note[..]].filter(it => not it.is_blank()).join(" · ")
+  live extras = parcel_kinds.extras(description.tracking, description.note)
 
   <span class="parcel-text">{title(description)}<small class="muted">{@extras}</small></span>
 }

@@ -7,7 +7,7 @@ import ../../src/desk { DeskParcel }
 import ../../src/pickups { Pickup, Stop }
 import ../../src/residents { NameTag }
 import ./layout { Shell }
-import ./parcel_text { ParcelText, StandingMark }
+import ./parcel_text { ParcelText, StandingMark, whose }
 import ./parts { Empty, PlaceTag }
 import ./resident_picker { with_unit }
 import ./wall { CubbyFace, Occupants, Wall }
@@ -133,10 +133,6 @@ view CheckWithLog(parcel: DeskParcel, collector: NameTag, on.dismiss) {
       <button type="button" class="small" on.click={on.dismiss()}>"I've handed it over"</button>
     </div>
   }
-}
-
-fn whose(parcel: DeskParcel) -> Text {
-  "{parcel.owner.name}'s {parcel_text.title(parcel.description)}"
 }
 
 view RouteMap(cubbies: [WallCubby], stops: [Stop]) {

@@ -5,7 +5,7 @@ import widgets/menus
 import widgets/relative_time { RelativeTime }
 import ../../src/desk { DeskParcel }
 import ./move_form { MoveParcel }
-import ./parcel_text { ParcelCell, StandingMark }
+import ./parcel_text { ParcelCell, StandingMark, whose }
 import ./parts { PlaceTag, RowMenu }
 
 pub view WaitingTable(parcels: List<DeskParcel>, on.correct: DeskParcel) {
@@ -54,7 +54,7 @@ view ParcelMenu(parcel: DeskParcel, on.move, on.correct) {
 
   fn is_sure(verb: Str) -> Bool {
     detail = "It can't be collected after that. It stays in the history."
-    await dialog.confirm("{verb} {@about}?", detail: detail, accept: verb, is_destructive: true)
+    await dialog.confirm("{verb} {whose(parcel)}?", detail: detail, accept: verb, is_destructive: true)
   }
 
   action send_back() {
