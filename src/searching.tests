@@ -1,13 +1,15 @@
 // The search box of each table.
 import test_tabs { BrowserTab, css }
+import text_search
 import time { Date }
-import server/scenarios { wait }
+import server/scenarios { TestClient, wait }
 import ./account { signed_in }
-import ./building { a_box, details, floors }
+import ./building { a_box, a_letter, details, floors, floors_with_cubbies }
 import ./cubbies
-import ./deliveries
+import ./deliveries { Description }
 import ./desk
 import ./main { play }
+import ./my_parcels
 import ./people { invited }
 import ./pickups
 import ./residents
@@ -70,5 +72,137 @@ test "the history is searched by what happened and by the clerk, and not by date
     for typed in ["Ann Lee, 4A", "in person"] { expect found(tab, typed) == ["Ann Lee, 4A"] }
     for typed in ["mistake", "dee"] { expect found(tab, typed) == ["Bo Park, 4B"] }
     expect found(tab, "2027").is_empty()
+  })
+}
+
+// Every kind of cell is in each table here, with commas and accents.
+fn busy_desk() -> TestClient {
+  f = floors_with_cubbies()
+  jose = f.desk.send(Server.residents.add(details("Jose", "Núñez, Jr.", "202")))
+  gone = f.desk.send(Server.residents.add(details("Gil", "Oak", "6B")))
+  f.desk.send(Server.residents.move_out(gone))
+  f.desk.send(Server.people.invite("José", "jose@example.com", :member))
+  (dee, _) = invited("dee", :staff)
+  f.ann.choose(f.bo.id, last: Date.parse("2027-12-31"))
+  f.bo.choose(f.cy.id)
+
+  tube = Description { carrier: :other, shape: :tube, note: "1,000 crêpes" }
+  ids = [f.ann.id, f.bo.id, f.cy.id, f.ed, f.bo.id, f.cy.id].map(owner_id => f.deliver(owner_id))
+  _ = (f.deliver(jose, description: tube), f.desk.send(Server.desk.correct(ids[3], f.cy.id)))
+  f.cy.client.send(Server.my_parcels.name_neighbor([ids[5]], f.ed))
+  dee.send(Server.pickups.hand_over(f.bo.id, ids[..2]))
+  f.desk.send(Server.desk.send_back(f.deliver(jose, description: tube)))
+  f.desk.send(Server.pickups.hand_over(f.cy.id, [
+    ids[2],
+    f.deliver(f.cy.id, description: a_letter),
+  ]))
+  f.desk.send(Server.people.set_disabled(people.id_of(f.desk, "cy"), true))
+  f.desk
+}
+
+// Reads each row's text from the screen, leaving out its dates and times. Its button has no text.
+fn shown_rows(tab: BrowserTab) -> List<Text> {
+  headings = tab.texts(css("thead th"))
+  List.filled_by(tab.count(css("tbody .who")), i => {
+    row: Text = "tbody tr:nth-child({i + 1})"
+    var text = ""
+    for column, cell in tab.texts(css("{row} td")) {
+      if headings[column] is not ("Arrived" | "Left") { text.add("{cell} ") }
+    }
+
+    // The small print is on a line of its own.
+    for small in tab.texts(css("{row} small")) {
+      if not small.is_empty() { text = text.replace(small, " {small}") }
+    }
+
+    text.replace("Dec 31, 2027", "")
+  })
+}
+
+// These are saved or sent but not shown, or are in a date, a time, a heading or a button.
+const unshown = "other staff admin has_account no_account moved_out logged_by true 2027 03-01 mar dec 31 09 now ago actions unit 0668"
+
+// The plain reading of the rule.
+fn shows(row: Str, typed: Str) -> Bool {
+  typed.replace(",", " ")
+    .split(' ')
+    .list()
+    .all(word => text_search.contains(row.replace(",", ""), word))
+}
+
+fn expect_finds_what_shows(tab: BrowserTab, rows: [Text], typed: Str) {
+  search(tab, typed)
+  expect (typed, shown_rows(tab)) == (typed, rows.filter(row => shows(row, typed)))
+}
+
+fn words_in(rows: [Text]) -> Set<Text> { Set.of(rows.join(" ").words().map(word => Text(word))) }
+
+test "each table finds just the rows that show each word, whatever the word" {
+  set_time_limit(2m)
+  play(() => {
+    tab = busy_desk().open_tab(each("/desk", "/residents", "/people", "/history"))
+    rows = shown_rows(tab)
+    expect rows.size >= 5
+    for word in words_in(rows + [Text(unshown)]) { expect_finds_what_shows(tab, rows, word) }
+    for typed in [
+      "NUNEZ JR",
+      "lée,ann",
+      "1000",
+      "00 cre",
+      "box1z",
+      "leeann",
+      "lee park",
+      ",",
+      "an\u{a0}le",
+      "a b c d e f g h i j k l m n o p q r s t u",
+      "{"e ".repeat(25)}zzz",
+    ] {
+      search(tab, typed)
+      expect shown_rows(tab) == rows.filter(row => shows(row, typed.replace("\u{a0}", " ")))
+    }
+
+    for row in rows { expect_finds_what_shows(tab, rows, row) }
+  })
+}
+
+test "a column that's hidden isn't searched, until it's shown again" {
+  set_time_limit(2m)
+  play(() => {
+    tab = busy_desk().open_tab(each("/desk", "/residents", "/people", "/history"))
+    all_shown = shown_rows(tab)
+    for heading in tab.texts(css("thead th"))[1..].filter(it => it != "Actions") {
+      toggle_column(tab, heading)
+      rows = shown_rows(tab)
+      lost = words_in(all_shown).keys().filter(word => not words_in(rows).has(word))
+      for word in lost[..min(lost.size, 3)] { expect_finds_what_shows(tab, rows, word) }
+
+      toggle_column(tab, heading)
+      wait(1s)
+      expect shown_rows(tab) == all_shown.filter(row => shows(row, tab.value("Search")))
+      search(tab, "")
+    }
+  })
+}
+
+fn toggle_column(tab: BrowserTab, heading: Str) {
+  tab.click("Columns")
+  tab.click(css("label", text: heading))
+  tab.press("escape")
+}
+
+test "a search starts at its first page, keeps the order, and can be cleared" {
+  play(() => {
+    desk = signed_in("admin")
+    lines = List.filled_by(60, i => "Jo, {if i % 2 == 0 { "Even" } else { "Odd" }}, {100 + i}")
+    _ = desk.send(Server.residents.add_list(lines.join("\n")))
+    tab = desk.open_tab("/residents")
+    for step in ["Unit", "Unit", "Next page"] { tab.click(step) }
+    search(tab, "odd")
+    expect tab.is_visible("1–25 of 30") and tab.texts(css("tbody td"))[..2] == ["Jo Odd", "159"]
+
+    search(tab, each("nobody,", "odd even"))
+    expect tab.is_visible("No results")
+    tab.click(each("Reset", "Clear filters"))
+    expect tab.value("Search") == "" and tab.is_visible("1–25 of 60")
   })
 }
