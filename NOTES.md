@@ -25,6 +25,7 @@
 
 ### Finding things
 - A resident whose whole name is typed is never offered below one whose name is different.
+- A table's search finds every row that shows the words typed, and no other, leaving aside dates, times and buttons.
 
 ### Cubbies
 - A suggested cubby always has room, and never holds parcels for a different resident with the same surname.
@@ -47,6 +48,7 @@
 - Surnames are the same if they differ only in case, accents, spaces or punctuation, which includes any kind of apostrophe, as in Saʿid and Sa'id. They look alike if they start with the same four letters, are one letter apart, or share a word. So Müller and Mueller, or Smith and Smith Jr., only look alike, and share a cubby if no other will do.
 - A field that finds a resident offers up to 30 whose name and unit have each word typed, whatever its case and accents. A name is also found without its apostrophes or hyphens, but a unit isn't.
 - It offers first those whose whole name is typed, alone or with their unit before or after it. Of those, a name with just the punctuation typed comes first, so `Pat Obrien` offers Pat Obrien and then Pat O'Brien. Last come the others who are only found without an apostrophe or a hyphen. A tie goes to the one with the most whole words typed, and then by the alphabet.
+- In all four tables, a row is found when each word typed occurs in its cells' text, even within a word, whatever its case and accents. A column that's hidden isn't searched. A comma that's typed parts two words, and one that's shown is skipped, so `Lee,4A` finds Ann Lee in 4A and `1000` finds "1,000".
 - If no cubby with room has the resident's parcels, an empty one is suggested, then a shared one, and last one with a surname that looks alike. A tie goes to the one with the fewest parcels, and then to the first along the wall.
 - A clerk may overrule the suggestion, but only with another cubby that has room and nobody of the same surname.
 - If no cubby will do, the parcel is kept "behind the desk", which has no limit and may mix surnames. A clerk can also put a bulky parcel there.

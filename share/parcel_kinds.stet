@@ -31,3 +31,8 @@ pub fn aside(tracking: Str, note: Str) -> Text {
   text = extras(tracking, note)
   if text.is_empty() { "" } else { " ({text})" }
 }
+
+// All the text of a parcel's cell in a table.
+pub fn in_full(carrier: Carrier, shape: Shape, tracking: Str, note: Str) -> Text {
+  "{summary(carrier, shape)} {extras(tracking, note)}"
+}

@@ -1,8 +1,9 @@
 // The desk's record of the parcels that have left.
 import fields
-import text_search
 import extra/data_table { Query, ServerPage }
 import server/backend { Staff }
+import ../share/parcel_kinds
+import ../share/row_search { RowText }
 import ./access
 import ./account
 import ./deliveries { Description }
@@ -12,8 +13,8 @@ import ./state { State }
 
 pub type Ending = collected | collected_by(NameTag) | sent_back | logged_by_mistake
 
-// How and when a parcel left.
-pub data Exit { ending: Ending, at: Moment }
+// How and when a parcel left. The server words the ending, since it has to search those words.
+pub data Exit { ending: Ending, words: Text, at: Moment }
 
 pub data Entry {
   key id: Text,
@@ -36,18 +37,39 @@ pub fn exit_of(db: State, parcel: Parcel) -> Exit {
     :logged_by_mistake | :corrected(_) => :logged_by_mistake
   }
 
-  Exit { ending, at }
+  Exit { words: words_for(ending), ending, at }
+}
+
+fn words_for(ending: Ending) -> Text {
+  match ending {
+    :collected => "Collected in person"
+    :collected_by(neighbor) => "Collected by {neighbor.name}, {neighbor.unit}"
+    :sent_back => "Sent back"
+    :logged_by_mistake => "Logged by mistake"
+  }
 }
 
 fn departure_of(parcel: Parcel) -> Departure {
   parcel.departure else panic("the history has only parcels that have left")
 }
 
-// Gives the latest first. Unless there's a search, only one page of the parcels is read.
-export query list(staff: Staff, db: State, query: Query) -> ServerPage<Entry> {
+// Gives the latest first. Unless there's a search, only one page of the parcels is read. The
+// search leaves out the columns that are `hidden`.
+export query list(
+  staff: Staff,
+  db: State,
+  query: Query,
+  hidden: List<Text> = [],
+) -> ServerPage<Entry> {
   var ids = access.departed_ids(db, staff)
-  words = query.search_words()
-  if not words.is_empty() { ids.retain(id => has_words(entry(db, staff, id), words)) }
+  words = row_search.words_of(query.search)
+  shown = searched_columns.filter(column => not hidden.has(column))
+  if not words.is_empty() {
+    ids.retain(id => {
+      row = entry(db, staff, id)
+      RowText(shown.map(column => text_of(row, column))).has_all(words)
+    })
+  }
 
   page = query.page_of(ids)
   ServerPage {
@@ -69,10 +91,15 @@ fn entry(db: State, staff: Staff, id: Str) -> Entry {
   }
 }
 
-fn has_words(found: Entry, words: [Text]) -> Bool {
-  Description { carrier, shape, tracking, note } = found.description
-  var people = "{found.owner.name} {found.owner.unit}"
-  if found.exit.ending is :collected_by(neighbor) { people += " {neighbor.name}" }
-  text = text_search.fold("{people} {carrier.title} {shape.title} {tracking} {note}")
-  words.all(word => text.contains(word))
+// The screen's other columns have dates.
+const searched_columns: List<Text> = ["owner", "parcel", "ending", "clerk"]
+
+fn text_of(row: Entry, column: Str) -> Text {
+  Description { carrier, shape, tracking, note } = row.description
+  match column {
+    "owner" => "{row.owner.name}, {row.owner.unit}"
+    "parcel" => parcel_kinds.in_full(carrier, shape, tracking, note)
+    "ending" => row.exit.words
+    else => row.clerk
+  }
 }

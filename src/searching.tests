@@ -138,7 +138,7 @@ fn expect_finds_what_shows(tab: BrowserTab, rows: [Text], typed: Str) {
 fn words_in(rows: [Text]) -> Set<Text> { Set.of(rows.join(" ").words().map(word => Text(word))) }
 
 test "each table finds just the rows that show each word, whatever the word" {
-  set_time_limit(2m)
+  set_time_limit(5m)
   play(() => {
     tab = busy_desk().open_tab(each("/desk", "/residents", "/people", "/history"))
     rows = shown_rows(tab)

@@ -10,9 +10,12 @@ view HistoryScreen(
   edit search: Text = "",
   edit page: Int = 1,
   edit page_size: Int = 25,
+  edit hidden: Text = "",
 ) at "/history" in Shell {
-  live found =
-    await Server.history.list(Query { search: @search, page: @page, page_size: @page_size })
+  live found = await Server.history.list(
+    Query { search: @search, page: @page, page_size: @page_size },
+    @hidden.words().map(it => Text(it)),
+  )
   live query = Query { search: @search, page: @page, page_size: @page_size }
   live columns = [
     data_table.column("owner", "For", sortable: false),
@@ -31,6 +34,14 @@ view HistoryScreen(
     is_loading: @found.query != @query,
     on.query: (@search, @page, @page_size) = (value.search, value.page, value.page_size),
   )
+  live hidden_now = @table.all_columns.filter(it => it.hidden).map(it => it.field).join(" ")
+
+  // The server has to know which columns not to search, and `found` can only read the address.
+  task follow_columns {
+    restart on @hidden_now, @hidden
+
+    @hidden = @hidden_now
+  }
 
   <title>"History"</title>
   <header>

@@ -7,7 +7,6 @@ import ../../src/deliveries { Description }
 import ../../src/desk { DeskParcel }
 import ../../src/history { Exit }
 import ../../src/standing { Collector }
-import ./resident_picker { with_unit }
 
 pub fn title(description: Description) -> Text {
   parcel_kinds.summary(description.carrier, description.shape)
@@ -53,18 +52,24 @@ pub view StandingMark(neighbor: Collector?) {
   if neighbor is some(it) and it.is_standing {
     " "
     <span class="badge standing">
-      "standing" if it.last_day is some(day) { " through {locale.date(day)}" }
+      {mark_of(it)} if it.last_day is some(day) { " {locale.date(day)}" }
     </span>
   }
 }
 
+// The words of that mark, without its date.
+pub fn mark_of(neighbor: Collector) -> Str {
+  if not neighbor.is_standing { return "" }
+  if neighbor.last_day is none { "standing" } else { "standing through" }
+}
+
 pub view ExitStatus(exit: Exit) {
-  match exit.ending {
-    :collected => <span class="status success">"Collected in person"</span>
-    :collected_by(neighbor) => <span class="status primary">
-      "Collected by {with_unit(neighbor)}"
-    </span>
-    :sent_back => <span class="status warning">"Sent back"</span>
-    :logged_by_mistake => <span class="status">"Logged by mistake"</span>
-  }
+  <span
+    class="status"
+    class.success={exit.ending is :collected}
+    class.primary={exit.ending is :collected_by(_)}
+    class.warning={exit.ending is :sent_back}
+  >
+    {exit.words}
+  </span>
 }

@@ -33,5 +33,7 @@ pub view RowMenu(about: Str, children: view()) {
 
 // Where a parcel is kept. `place` is a cubby's label, or none for behind the desk.
 pub view PlaceTag(place: Text?, ...span) {
-  <span class="place" class.no-cubby={place is none} ...>{place else "Behind the desk"}</span>
+  <span class="place" class.no-cubby={place is none} ...>{place_name(place)}</span>
 }
+
+pub fn place_name(place: Text?) -> Text { place else "Behind the desk" }

@@ -1,6 +1,6 @@
 // The desk's list of who can sign in, and with which role.
 import icons { Icon }
-import extra/data_table { DataTable }
+import extra/data_table
 import widgets/dialog
 import widgets/menus
 import ../../src/account
@@ -8,6 +8,7 @@ import ../../src/people { Person }
 import ../../src/roles { Role }
 import ./layout { Shell }
 import ./parts { Field, FormButtons, RowMenu }
+import ./searched_table { SearchedTable }
 
 table title_of(role: Role) -> Str {
   :member => "Member"
@@ -24,7 +25,6 @@ view PeopleScreen() at "/people" in Shell {
     data_table.column("role", "Role"),
     data_table.actions_column("Actions"),
   ]
-  live table = data_table.table(@everyone, person => person.id, @columns, default_sort: "-role")
   var is_inviting = false
 
   <title>"Accounts and roles"</title>
@@ -42,18 +42,39 @@ view PeopleScreen() at "/people" in Shell {
       <Icon name={icons.plus}/>"Invite someone"
     </button>
   </header>
-  <DataTable table={@table} label="Accounts">
+  <SearchedTable
+    rows={@everyone}
+    id_of={person => person.id}
+    columns={@columns}
+    text_of={text_of}
+    label="Accounts"
+    default_sort="-role"
+  >
     view cell(person, field) {
       match field {
         "name" => <span class="who">{person.name}</span>
         "role" => <RoleCell person={person}/>
         "actions" => if person.may_change { <PersonMenu person={person} is_admin={@me.is_admin}/> }
-        else => "{person.email}"
+        else => "{text_of(person, field)}"
       }
     }
-  </DataTable>
+  </SearchedTable>
   if @is_inviting {
     <InviteForm is_admin={@me.is_admin} on.close={@is_inviting = false}/>
+  }
+}
+
+fn text_of(person: Person, field: Str) -> Text {
+  match field {
+    "name" => person.name
+    "email" => person.email
+    "role" => {
+      var text = Text(title_of(person.role))
+      if person.is_invited { text += " Invited" }
+      if person.is_disabled { text += " Disabled" }
+      text
+    }
+    else => ""
   }
 }
 

@@ -1,23 +1,23 @@
 // The directory of residents.
 import icons { Icon }
-import extra/data_table { DataTable }
+import extra/data_table
 import widgets/dialog
 import widgets/menus
 import ../../src/residents { Listing, Status }
 import ./layout { Shell }
 import ./parts { Empty, RowMenu }
 import ./resident_forms { AddResident, EditResident, PasteResidents }
+import ./searched_table { SearchedTable }
 
 view ResidentsScreen() at "/residents" in Shell {
   live listings = await Server.residents.list()
   live columns = [
-    data_table.column("details.surname", "Name", also_shows: ["name"]),
+    data_table.column("details.surname", "Name"),
     data_table.column("details.unit", "Unit"),
     data_table.column("details.email", "Email"),
     data_table.column("status", "Status"),
     data_table.actions_column("Actions"),
   ]
-  live table = data_table.table(@listings, listing => listing.id, @columns)
   var is_adding = false
   var is_pasting = false
   var editing_id: Text? = none
@@ -35,16 +35,22 @@ view ResidentsScreen() at "/residents" in Shell {
       "Add the people who live here, so that you can log parcels for them."
     </Empty>
   } else {
-    <DataTable table={@table} label="Residents">
+    <SearchedTable
+      rows={@listings}
+      id_of={listing => listing.id}
+      columns={@columns}
+      text_of={text_of}
+      label="Residents"
+    >
       view cell(listing, field) {
         match field {
           "details.surname" => <span class="who">{listing.name}</span>
           "status" => <StatusDot status={listing.status}/>
           "actions" => <ResidentMenu listing={listing} on.change={@editing_id = listing.id}/>
-          else => "{@table.cell_text(listing, field)}"
+          else => "{text_of(listing, field)}"
         }
       }
-    </DataTable>
+    </SearchedTable>
   }
   if @is_adding { <AddResident on.close={@is_adding = false}/> }
   if @is_pasting { <PasteResidents on.close={@is_pasting = false}/> }
@@ -53,14 +59,29 @@ view ResidentsScreen() at "/residents" in Shell {
   }
 }
 
-view StatusDot(status: Status) {
-  match status {
-    :has_account => <span class="status success">"Has an account"</span>
-    :invited => <span class="status primary">"Invited"</span>
-    :disabled => <span class="status danger">"Disabled"</span>
-    :no_account => <span class="status muted">"No account"</span>
-    :moved_out => <span class="status warning">"Moved out"</span>
+fn text_of(listing: Listing, field: Str) -> Text {
+  match field {
+    "details.surname" => listing.name
+    "details.unit" => listing.details.unit
+    "details.email" => listing.details.email.map(address => "{address}") else ""
+    "status" => look_of(listing.status).0
+    else => ""
   }
+}
+
+// Gives its words and its class.
+table look_of(status: Status) -> (Text, Literal) {
+  :has_account => ("Has an account", "success")
+  :invited     => ("Invited", "primary")
+  :disabled    => ("Disabled", "danger")
+  :no_account  => ("No account", "muted")
+  :moved_out   => ("Moved out", "warning")
+}
+
+view StatusDot(status: Status) {
+  (words, tone) = look_of(status)
+
+  <span class="status {tone}">{words}</span>
 }
 
 view ResidentMenu(listing: Listing, on.change) {

@@ -1,29 +1,35 @@
 // The desk's table of waiting parcels, and what can be done from each row.
-import extra/data_table { DataTable }
+import extra/data_table
 import widgets/dialog
 import widgets/menus
 import widgets/relative_time { RelativeTime }
+import ../../share/parcel_kinds
+import ../../src/deliveries { Description }
 import ../../src/desk { DeskParcel }
 import ./move_form { MoveParcel }
 import ./parcel_text { ParcelCell, StandingMark, whose }
 import ./parts { PlaceTag, RowMenu }
+import ./searched_table { SearchedTable }
 
 pub view WaitingTable(parcels: List<DeskParcel>, on.correct: DeskParcel) {
   live columns = [
     data_table.column("owner.name", "Resident"),
     data_table.column("owner.unit", "Unit"),
     data_table.column("place", "Cubby", cell_class: "card-top"),
-    data_table.column("description.carrier", "Parcel", cell_class: "wrap", also_shows: [
-      "description.shape", "description.tracking", "description.note",
-    ]),
+    data_table.column("description.carrier", "Parcel", cell_class: "wrap"),
     data_table.column("arrived_at", "Arrived"),
     data_table.column("neighbor.name", "Named neighbor", cell_class: "wrap"),
     data_table.actions_column("Actions"),
   ]
-  live table = data_table.table(parcels, parcel => parcel.id, @columns)
   var moving_id: Text? = none
 
-  <DataTable table={@table} label="Waiting parcels">
+  <SearchedTable
+    rows={parcels}
+    id_of={parcel => parcel.id}
+    columns={@columns}
+    text_of={text_of}
+    label="Waiting parcels"
+  >
     view cell(parcel, field) {
       match field {
         "owner.name" => <a class="who" href="/desk/pickup/{parcel.owner.id}">{parcel.owner.name}</a>
@@ -40,12 +46,24 @@ pub view WaitingTable(parcels: List<DeskParcel>, on.correct: DeskParcel) {
           on.move={@moving_id = parcel.id}
           on.correct={on.correct(parcel)}
         />
-        else => "{@table.cell_text(parcel, field)}"
+        else => "{text_of(parcel, field)}"
       }
     }
-  </DataTable>
+  </SearchedTable>
   if parcels.first_where(parcel => parcel.id == @moving_id) is some(parcel) {
     <MoveParcel parcel={parcel} on.close={@moving_id = none}/>
+  }
+}
+
+fn text_of(parcel: DeskParcel, field: Str) -> Text {
+  Description { carrier, shape, tracking, note } = parcel.description
+  match field {
+    "owner.name" => parcel.owner.name
+    "owner.unit" => parcel.owner.unit
+    "place" => parts.place_name(parcel.place)
+    "description.carrier" => parcel_kinds.in_full(carrier, shape, tracking, note)
+    "neighbor.name" => parcel.neighbor.map(it => "{it.name} {parcel_text.mark_of(it)}") else ""
+    else => ""
   }
 }
 
@@ -54,7 +72,12 @@ view ParcelMenu(parcel: DeskParcel, on.move, on.correct) {
 
   fn is_sure(verb: Str) -> Bool {
     detail = "It can't be collected after that. It stays in the history."
-    await dialog.confirm("{verb} {whose(parcel)}?", detail: detail, accept: verb, is_destructive: true)
+    await dialog.confirm(
+      "{verb} {whose(parcel)}?",
+      detail: detail,
+      accept: verb,
+      is_destructive: true,
+    )
   }
 
   action send_back() {
