@@ -346,3 +346,45 @@ test "the right resident's standing neighbor may collect a corrected parcel, and
     expect since.outgoing_calls("MAIL").size == 2 and since.places_reached("Medicine").is_empty()
   })
 }
+
+test "a parcel that was logged while the clock was ahead doesn't hold up the mail about the next" {
+  play(() => {
+    f = floors()
+    scenarios.move_clock(24h)
+    _ = f.deliver(f.ann.id)
+    f.desk.send(Server.pickups.hand_over(f.ann.id, [f.medicine]))
+    wait(3m)
+    kill()
+    scenarios.move_clock(-24h)
+    start([])
+
+    since = checkpoint()
+    _ = f.deliver(f.ann.id)
+    wait(3m)
+    expect only_mail(since, "ann").starts_with("You have 2 parcels at the front desk.")
+    wait(day * 2)
+    expect since.outgoing_calls("MAIL").size == 1
+  })
+}
+
+test "after the relay has been down for 100 hours, residents are told what's true by then" {
+  set_time_limit(2m)
+  play(() => {
+    f = floors()
+    f.ann.client.send(Server.my_parcels.name_neighbor([f.medicine], f.bo.id))
+    wait(3m)
+    set_peer("smtp", :down)
+    f.desk.send(Server.pickups.hand_over(f.bo.id, [f.medicine]))
+    (_, for_bo) = (f.deliver(f.cy.id), f.deliver(f.bo.id))
+    wait(1h)
+    f.desk.send(Server.pickups.hand_over(f.bo.id, [for_bo]))
+    wait(99h)
+
+    since = checkpoint()
+    set_peer("smtp", :ok)
+    wait(1h)
+    expect only_mail(since, "cy").starts_with("You have 1 parcel at the front desk.")
+    expect only_mail(since, "ann").ends_with("Bo Park in 4B has it.")
+    expect since.outgoing_calls("MAIL").size == 2
+  })
+}
