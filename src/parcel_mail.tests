@@ -1,8 +1,9 @@
 import calls { Edit }
 import server/scenarios { Checkpoint, checkpoint, day, kill, last_as_reply, set_peer, start, wait }
 import ./account { joined, signed_in }
-import ./building { building, details, floors, floors_with_cubbies, neighbors, skip_to }
+import ./building { Floors, building, details, floors, floors_with_cubbies, neighbors, skip_to }
 import ./days { march, utc }
+import ./deliveries
 import ./desk
 import ./main { play }
 import ./my_parcels
@@ -386,5 +387,90 @@ test "after the relay has been down for 100 hours, residents are told what's tru
     expect only_mail(since, "cy").starts_with("You have 1 parcel at the front desk.")
     expect only_mail(since, "ann").ends_with("Bo Park in 4B has it.")
     expect since.outgoing_calls("MAIL").size == 2
+  })
+}
+
+// Each cause of a mail about parcels, who gets it, and how it begins. Ann already has one waiting.
+table Event    | reader: Str | opening: Str {
+  delivery     | "ann"       | "You have 2 parcels"
+  correction   | "bo"        | "You have 1 parcel"
+  naming       | "cy"        | "You can collect 1 parcel"
+  choosing     | "cy"        | "You can collect 1 parcel"
+  collection   | "ann"       | "A neighbor has collected"
+  sending_back | "ann"       | "A parcel of yours has been sent back"
+}
+
+fn Event.happen(self, f: Floors) {
+  (desk, ann) = (signed_in("admin"), signed_in("ann"))
+  match self {
+    :delivery => _ = desk.send(Server.deliveries.log(f.ann.id, none, building.a_box))
+    :correction => _ = desk.send(Server.desk.correct(f.medicine, f.bo.id))
+    :naming => ann.send(Server.my_parcels.name_neighbor([f.medicine], f.cy.id))
+    :choosing => ann.send(Server.standing.choose(f.cy.id, none, none))
+    :collection => {
+      ann.send(Server.my_parcels.name_neighbor([f.medicine], f.ed))
+      desk.send(Server.pickups.hand_over(f.ed, [f.medicine]))
+    }
+    :sending_back => desk.send(Server.desk.send_back(f.medicine))
+  }
+}
+
+fn Event.expect_one_mail(self, since: Checkpoint) {
+  expect only_mail(since, @reader).starts_with(@opening)
+  expect since.outgoing_calls("MAIL").size == 1
+}
+
+test "each mail comes within minutes, whenever a clock that was ahead is put right" {
+  set_time_limit(2m)
+  play(() => {
+    (event, ahead) = (each(Event.all), each(1m, 3m, 10m, 24h, day * 400))
+    (is_put_right_first, is_restarted) = (each(true, false), each(true, false))
+    scenarios.move_clock(ahead)
+    (f, since) = (floors(), checkpoint())
+    if not is_put_right_first {
+      event.happen(f)
+      wait(5s)
+    }
+
+    scenarios.move_clock(-ahead)
+    if is_restarted { start([]) }
+    if is_put_right_first { event.happen(f) }
+    wait(if is_put_right_first { 130s } else { 5m })
+    event.expect_one_mail(since)
+    wait(ahead + 1h, jumps: 10)
+    event.expect_one_mail(since)
+  })
+}
+
+test "each mail outlasts a relay that's down, in any way and for any time" {
+  set_time_limit(2m)
+  play(() => {
+    (f, event) = (floors(), each(Event.all))
+    set_peer("smtp", each(:down, :drop, :status(421)))
+    event.happen(f)
+    outage = each(74h, day * 1000)
+    for _ in 0..2 {
+      wait(outage / 2, jumps: 20)
+      start([])
+    }
+
+    since = checkpoint()
+    set_peer("smtp", :ok)
+    wait(1h)
+    event.expect_one_mail(since)
+  })
+}
+
+test "a mail about parcels that the relay refuses isn't tried forever" {
+  play(() => {
+    (f, event) = (floors(), each(Event.all))
+    set_peer("smtp", :status(550))
+    event.happen(f)
+    wait(5m)
+
+    since = checkpoint()
+    set_peer("smtp", :ok)
+    wait(1h)
+    expect since.outgoing_calls("MAIL").is_empty()
   })
 }
