@@ -17,6 +17,7 @@
 - A parcel's entry in the log never changes owner, and is never erased. A correction strikes out the wrong entry and adds one for the right resident.
 - A correction happens whole or not at all. The parcel never waits twice and never goes missing, and it keeps its label, its place and its time of arrival.
 - Once a parcel is corrected, the wrong resident can't see it or collect it as their own.
+- No mail about parcels is lost because the relay was down.
 
 ### The directory
 - One edit changes at most one of a listing's given name, surname and email address. Adding or clearing an address is a change, and the unit may change with any one.
@@ -77,10 +78,12 @@
 - An address that's replaced or cleared is emailed at once, each time, even if it has been put back or its resident has moved out. If the relay is down or refuses that mail, it's tried until it goes. A first address, a refused edit and a move out send nothing.
 - A resident whose account is disabled can still collect in person, for themselves and wherever others have named or chosen them.
 - A resident can be moved out only when nothing is waiting for them. They then get no parcels, are withdrawn wherever they're named, and see nothing of the building.
-- A resident is emailed about two minutes after the last of their parcels is logged or corrected to them, if any is still waiting. They're also emailed when a neighbor collects one, or it's sent back. The mail about arrivals names their standing neighbor, if that neighbor may collect any of what's waiting.
+- A resident is emailed about two minutes after the last of their parcels is logged or corrected to them, if any is still waiting, whatever time their earlier parcels carry. They're also emailed when a neighbor collects one, or it's sent back. The mail about arrivals names their standing neighbor, if that neighbor may collect any of what's waiting.
 - A correction sends nothing to the wrong resident or their neighbors. As after a strike-out, a mail that was already on its way to one of them counts only the other parcels, and isn't sent if there are none.
 - A neighbor who has an address, standing or named, is emailed when parcels become theirs to collect: by the owner's choice, a delivery, a correction or a first day beginning. They get one mail for each owner, about two minutes after the last such event. It has the owner's name and unit, how many of that owner's parcels they may collect by then, and nothing from a label. If that's none, it isn't sent.
 - A change that gives a neighbor no parcel that they couldn't already collect sends them nothing and delays nothing, as when they're named again or their last day is moved.
+- Mail about parcels, to owners and neighbors, is tried for as long as the relay is down, and is written from what's true when it's sent. If the relay refuses one, it's dropped.
+- If the server's clock is put back during a mail's two minutes, that mail still goes within about five.
 - A pasted list of residents is added whole or not at all. Anyone whose name and unit are listed already is skipped, even if they've moved out.
 - In a pasted list, a cell that starts with a double quote, after any spaces, runs to its closing quote, and two quotes inside it stand for one. If it isn't closed on that line, or more than spaces follow it, the list is refused with the line's number. Any other quote is kept.
 - A pasted line is split at tabs if it has one outside quotes, and else at commas. Every cell loses the spaces at its ends, even a quoted one.

@@ -75,41 +75,53 @@ pub fn is_removal_queued(tx: Tx, address: Email) -> Bool {
   Removals {}.count_for(tx, "{address}") > 0
 }
 
+const outlasts_any_outage = jobs.Options { give_up: :not_ever }
+
 pub fn add_senders(edit router: backend.Router) {
-  router.background(() => Arrivals {}.run_calls(database, :one_peer, job => {
-    send(arrival_letter(database.state(), job.value, job.added_at, Clock.now()))
-  }))
-
-  router.background(() => Departures {}.run_calls(database, :one_peer, job => {
-    send(departure_letter(database.state(), job.value))
-  }))
-
-  router.background(() => Errands {}.run_calls(database, :one_peer, job => {
-    (now, due) = (Clock.now(), job.added_at + quiet_time)
-    if now < due { fail jobs.again_in(due - now) }
-    send(errand_letter(database.state(), job.value, now))
-  }))
-
-  // This may be a resident's only warning of a theft, so it outlasts any outage.
   router.background(
-    () => Removals {}.run_calls(
-      database,
-      :one_peer,
-      job => send_text(job.value, removal_subject, removal_text),
-      options: jobs.Options { give_up: :not_ever },
-    )
+    () => Arrivals {}.run_calls(database, :one_peer, job => {
+      now = Clock.now()
+      check_is_quiet(job.added_at, now)
+      send(arrival_letter(database.state(), job.value, now))
+    }, options: outlasts_any_outage)
   )
+
+  router.background(
+    () => Departures {}.run_calls(database, :one_peer, job => {
+      send(departure_letter(database.state(), job.value))
+    }, options: outlasts_any_outage)
+  )
+
+  router.background(
+    () => Errands {}.run_calls(database, :one_peer, job => {
+      now = Clock.now()
+      check_is_quiet(job.added_at, now)
+      send(errand_letter(database.state(), job.value, now))
+    }, options: outlasts_any_outage)
+  )
+
+  // This may be a resident's only warning of a theft, so it's tried again even if it's refused.
+  router.background(
+    () => Removals {}.run_calls(database, :one_peer, job => {
+      jobs.require_sent(try_send(job.value, removal_subject, removal_text))
+    }, options: outlasts_any_outage)
+  )
+}
+
+// Each event replaces the job before it, so a job only has to wait from its own time. If that's
+// well in the future, the clock has been put back since, and it's no guide.
+fn check_is_quiet(added_at: Moment, now: Moment) {
+  left = added_at + quiet_time - now
+  if 0s < left <= quiet_time * 2 { fail jobs.again_in(left) }
 }
 
 // The address may be a stranger's, so these say nothing about the listing.
 const removal_subject = "Your email address was taken off a listing"
 const removal_text = "The front desk has taken this address off a resident's listing. If that's unexpected, ask the building's manager.\n"
 
-// A corrected parcel may have arrived days before its job was added.
-fn arrival_letter(db: State, owner_id: Str, added_at: Moment, now: Moment) -> Letter? {
+fn arrival_letter(db: State, owner_id: Str, now: Moment) -> Letter? {
   waiting = db.parcels.all_with_key(it => it.owner, owner_id).values()
-  latest = try waiting.map(parcel => parcel.arrived_at).max()
-  if now < max(latest, added_at) + quiet_time { fail jobs.again_in(quiet_time) }
+  if waiting.is_empty() { return none }
 
   Letter {
     to: try db.resident(owner_id).email,
@@ -165,10 +177,14 @@ fn departure_letter(db: State, parcel_id: Str) -> Letter? {
 fn send(written: Letter?) {
   letter = written else return
   text = "{letter.subject}. {letter.body}\n\n{invitation}\n{mail_settings.site_url()}\n"
-  send_text("{letter.to}", letter.subject, text)
+  verdict = try_send("{letter.to}", letter.subject, text)
+
+  // Otherwise the mail to a dead address would pile up, and be tried forever.
+  if verdict is :give_up(refusal, _) { fail jobs.give_up(refusal) }
+  jobs.require_sent(verdict)
 }
 
-fn send_text(to: Str, subject: Str, text: Str) {
+fn try_send(to: Str, subject: Str, text: Str) -> error.Verdict<Text> {
   mailer = mail_settings.mailer()
   address = smtp.Address.parse_international(to) else fail jobs.give_up(error.other("bad address"))
   message = smtp.Mail {
@@ -178,7 +194,7 @@ fn send_text(to: Str, subject: Str, text: Str) {
     text,
   }
 
-  with mail.Transport = mailer.relay { jobs.require_sent(mail.try_send("", message)) }
+  with mail.Transport = mailer.relay { mail.try_send("", message) }
 }
 
 const invitation = "To see your parcels, sign in or create an account with this email address:"
