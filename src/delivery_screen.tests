@@ -1,5 +1,6 @@
 import test_tabs { BrowserTab, css }
 import server/scenarios { becomes_true, wait }
+import ./account { signed_in }
 import ./building { a_box, a_letter, building, details, pick, shelves }
 import ./deliveries { Description }
 import ./desk
@@ -196,5 +197,32 @@ test "a parcel is logged once, whatever the network does" {
     tab.click("Log the parcel")
     wait(45s)
     expect shelves(b) == ["A1: Ann Lee 1"] and tab.is_visible("Logged for Ann Lee, 1A")
+  })
+}
+
+test "swapped letters get a warning and another cubby, but two single characters don't" {
+  play(() => {
+    (al, di, is_warned, cubby) = each(
+      ("Reid", "Ried", true, "A2"),
+      ("王", "李", false, "A1"),
+      ("Li", "Lu", true, "A2"),
+      ("王", "王", true, "A2"),
+    )
+    desk = signed_in("admin")
+    desk.send(Server.cubbies.add("A1", 2, 3))
+    wall = desk.send(Server.cubbies.wall())
+    ids = [("Al", al), ("Bo", "Park"), ("Di", di)].map(
+      it => desk.send(Server.residents.add(details(it.0, it.1, "1A")))
+    )
+    for at in [0, 1, 1] {
+      _ = desk.send(Server.deliveries.log(ids[at], wall[at].id, a_box))
+    }
+
+    tab = desk.open_tab("/delivery")
+    pick(tab, "Who is it for?", "di")
+    expect tab.is_visible("Check the label. It's easy to mix up with Al {al} in 1A.") == is_warned
+    expect tab.texts(css(".destination .place")) == [cubby]
+    expect desk.post_call(Server.deliveries.log(ids[2], wall[0].id, a_box)).status()
+      == if al == di { 400 } else { 200 }
   })
 }
