@@ -25,12 +25,25 @@ test "some different surnames look alike" {
     ("Wang", "Yang"),
     ("Johnson", "Johnstone"),
     ("García López", "Lopez"),
+    ("Reid", "Ried"),
+    ("O'Neil", "Oniel"),
+    ("Li", "Lu"),
+    ("王", "王子"),
   )
   expect key(one) != key(other) and look_alike(one, other)
 }
 
 test "other surnames don't" {
-  (one, other) = each(("Lee", "Park"), ("O'Neil", "O'Brien"), ("Park", "Patel"), ("田中", "佐藤"))
+  (one, other) = each(
+    ("Lee", "Park"),
+    ("O'Neil", "O'Brien"),
+    ("Park", "Patel"),
+    ("田中", "佐藤"),
+    ("Reid", "Deir"),
+    ("O.", "É"),
+    ("?", "王"),
+    ("\u{1100}\u{1175}\u{11b7}", "이"),
+  )
   expect key(one) != key(other) and not look_alike(one, other)
 }
 
@@ -128,6 +141,11 @@ test "no character's case, composition or punctuation makes a different surname"
 // The slow and obvious reading of NOTES.md, for surnames of one word.
 fn plainly_alike(one: Str, other: Str) -> Bool {
   if one == other or (one.size >= 4 and other.starts_with(one[..4])) { return true }
+  if one.size == 1 and other.size == 1 { return false }
+  for i in 1..one.size {
+    if other == "{one[..i - 1]}{one[i..i + 1]}{one[i - 1..i]}{one[i + 1..]}" { return true }
+  }
+
   for i in 0..max(one.size, other.size) {
     (shorter, other_shorter) = (without(one, i), without(other, i))
     if shorter == other or one == other_shorter or shorter == other_shorter { return true }
@@ -146,5 +164,19 @@ test "look-alikes agree with a plain model, for every word of up to five a's and
   for one in all {
     expect all.filter(other => look_alike(one, other))
       == all.filter(other => plainly_alike(one, other))
+  }
+}
+
+test "they agree in any script, for every word of up to four of three letters" {
+  set_time_limit(2m)
+  letters = each(["e", "Í", "r"], ["王", "李", "田"], ["김", "이", "박"])
+  var all: List<Text> = ["a", "b", "c"]
+  for i in 0..39 { all.extend(["{all[i]}a", "{all[i]}b", "{all[i]}c"]) }
+  written = all.map(word => word.bytes.map(byte => letters[Int(byte - 'a')]).join(""))
+  for i, one in all {
+    for j, other in all {
+      expect (one, other, look_alike(written[i], written[j]))
+        == (one, other, plainly_alike(one, other))
+    }
   }
 }
