@@ -46,7 +46,7 @@
 ## Other rules
 - An account belongs to the resident who has its email address, so no two current residents may share one. An account's own address never changes.
 - No two cubbies have the same label, whatever its case. A row of cubbies that would repeat one is refused whole.
-- Surnames are the same if they differ only in case, accents, spaces or punctuation, which includes any kind of apostrophe, as in Saʿid and Sa'id. They look alike if they start with the same four letters, are one letter apart, or share a word. So Müller and Mueller, or Smith and Smith Jr., only look alike, and share a cubby if no other will do.
+- Surnames are the same if they differ only in case, accents, spaces or punctuation, which includes any kind of apostrophe, as in Saʿid and Sa'id. They look alike if they start with the same four letters, are one letter apart, differ only by a swap of two adjacent letters, or share a word. Two different surnames of one character each never do, going by the same plain letters, so O. is one and Æ is two. Müller and Mueller, or Smith and Smith Jr., only look alike, and share a cubby if no other will do.
 - A field that finds a resident offers up to 30 whose name and unit have each word typed, whatever its case and accents. A name is also found without its apostrophes or hyphens, but a unit isn't.
 - It offers first those whose whole name is typed, alone or with their unit before or after it. Of those, a name with just the punctuation typed comes first, so `Pat Obrien` offers Pat Obrien and then Pat O'Brien. Last come the others who are only found without an apostrophe or a hyphen. A tie goes to the one with the most whole words typed, and then by the alphabet.
 - In all four tables, a row is found when each word typed occurs in its cells' text, even within a word, whatever its case and accents. A column that's hidden isn't searched. A comma that's typed parts two words, and one that's shown is skipped, so `Lee,4A` finds Ann Lee in 4A and `1000` finds "1,000".

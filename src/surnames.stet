@@ -8,14 +8,21 @@ import ../share/name_marks { is_apostrophe }
 pub fn key(surname: Str) -> Text { words(surname).join("") }
 
 // Whether one could be mistaken for the other: they start with the same four letters, are at most
-// one letter apart, or have a word in common.
+// one letter apart, have two adjacent letters swapped, or have a word in common.
 pub fn look_alike(one: Str, other: Str) -> Bool {
   (letters, other_letters) = (key(one).chars.list(), key(other).chars.list())
+
+  // Any two single characters are one letter apart, though they have nothing in common.
+  if letters.size <= 1 and other_letters.size <= 1 { return letters == other_letters }
+
   same_start = matching_count(letters, other_letters)
   same_end =
     matching_count(letters[same_start..].reversed(), other_letters[same_start..].reversed())
+  differing = letters[same_start..letters.size - same_end]
+  other_differing = other_letters[same_start..other_letters.size - same_end]
   same_start >= 4
-    or same_start + same_end >= max(letters.size, other_letters.size) - 1
+    or max(differing.size, other_differing.size) <= 1
+    or (differing.size == 2 and differing.reversed() == other_differing)
     or share_a_word(one, other)
 }
 
