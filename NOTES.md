@@ -1,7 +1,7 @@
 # Notes
 
 ## Open questions
-- A correction doesn't move a parcel, but no cubby may have parcels for two residents with the same surname. They clash if Ann Lee has two parcels in A1 and one is really Bo Lee's. The rule about surnames wins: that correction is refused, and the clerk is told to move the parcel first. Should the form offer the move itself?
+None.
 
 ## Rules that always hold
 
@@ -68,7 +68,7 @@
 - The clerk knows who is at the desk by sight or by an ID, and the app trusts them to pick the right name.
 - The desk can move a waiting parcel, send it back to its carrier, or strike it out as logged by mistake. Only a move can be undone.
 - The desk can correct a waiting parcel to another current resident, any number of times, with the same warning about look-alike names as for a delivery. The history has each wrong entry as "Logged by mistake", with the clerk and the time of the correction.
-- A correction is refused for the resident it's already logged for, anyone who has moved out, an entry that has left or been corrected, and a resident whose surname is that of someone else with another parcel in its cubby. A full cubby is no obstacle. The form stays open if the parcel drops off the list, so that the clerk is told why.
+- A correction is refused for the resident it's already logged for, anyone who has moved out, an entry that has left or been corrected, and a resident whose surname is that of someone else with another parcel in its cubby. In that last case the clerk is told to move the parcel first, and the form offers no move. A full cubby is no obstacle. The form stays open if the parcel drops off the list, so that the clerk is told why.
 - A corrected parcel follows the right resident's standing neighbor, as a new one does. Neither a named neighbor nor "Only me" carries over, or comes back if it's corrected back.
 - The sample building can't be unloaded. Its first resident gets the manager's email address, and the rest have none.
 - A pickup releases just the parcels that are ticked, and none of them if any may not go. If a ticked parcel drops off the list, the clerk has to say that they've kept it back before going on. But if that was by their own press, whose reply was lost, they're told to hand it over.
@@ -79,7 +79,7 @@
 - A resident whose account is disabled can still collect in person, for themselves and wherever others have named or chosen them.
 - A resident can be moved out only when nothing is waiting for them. They then get no parcels, are withdrawn wherever they're named, and see nothing of the building.
 - A resident is emailed about two minutes after the last of their parcels is logged or corrected to them, if any is still waiting, whatever time their earlier parcels carry. They're also emailed when a neighbor collects one, or it's sent back. The mail about arrivals names their standing neighbor, if that neighbor may collect any of what's waiting.
-- A correction sends nothing to the wrong resident or their neighbors. As after a strike-out, a mail that was already on its way to one of them counts only the other parcels, and isn't sent if there are none.
+- After a correction, the right resident's standing neighbor is mailed as usual, even if that's the wrong resident or their neighbor. Otherwise it sends nothing to the wrong resident or their neighbors. As after a strike-out, a mail that was already on its way to one of them counts only the other parcels, and isn't sent if there are none.
 - A neighbor who has an address, standing or named, is emailed when parcels become theirs to collect: by the owner's choice, a delivery, a correction or a first day beginning. They get one mail for each owner, about two minutes after the last such event. It has the owner's name and unit, how many of that owner's parcels they may collect by then, and nothing from a label. If that's none, it isn't sent.
 - A change that gives a neighbor no parcel that they couldn't already collect sends them nothing and delays nothing, as when they're named again or their last day is moved.
 - Mail about parcels, to owners and neighbors, is tried for as long as the relay is down, and is written from what's true when it's sent. If the relay refuses one, it's dropped.

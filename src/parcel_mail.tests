@@ -348,6 +348,21 @@ test "the right resident's standing neighbor may collect a corrected parcel, and
   })
 }
 
+test "the right resident's standing neighbor is mailed, though it's the wrong one or their neighbor" {
+  play(() => {
+    f = floors_with_cubbies()
+    (name, neighbor_id) = each(("ann", f.ann.id), ("cy", f.cy.id))
+    f.ann.choose(f.cy.id)
+    f.bo.choose(neighbor_id)
+    wait(5m)
+    since = checkpoint()
+    _ = f.desk.send(Server.desk.correct(f.medicine, f.bo.id))
+    wait(5m)
+    expect only_mail(since, name) == errand_mail("1 parcel", owner: "Bo Park in 4B")
+    expect since.outgoing_calls("MAIL").size == 2
+  })
+}
+
 test "a parcel that was logged while the clock was ahead doesn't hold up the mail about the next" {
   play(() => {
     f = floors()

@@ -1,7 +1,9 @@
 import test_tabs { open_tab }
 import server/scenarios { anonymous, checkpoint }
 import ./account { joined, mailed_code, sign_in_by_form }
+import ./building { floors }
 import ./main { play }
+import ./my_parcels
 
 test "a mailed link replaces a forgotten password, and works once" with scenarios, test_tabs {
   play(() => {
@@ -19,5 +21,20 @@ test "a mailed link replaces a forgotten password, and works once" with scenario
     expect tab.is_visible("Account menu")
     expect old_session.send(Server.account.me()) fails e and e.kind is :signed_out
     expect anonymous().send(Server.reset.set_password(code, "a-third-password")) fails _
+  })
+}
+
+test "a reset withdraws no neighbor, named or standing" with scenarios {
+  play(() => {
+    f = floors()
+    later = f.deliver(f.ann.id)
+    f.ann.client.send(Server.my_parcels.name_neighbor([f.medicine], f.ed))
+    f.ann.choose(f.bo.id)
+    scenarios.wait(3m)
+
+    since = checkpoint()
+    anonymous().send(Server.reset.send_link("ann@example.com"))
+    anonymous().send(Server.reset.set_password(mailed_code("ann", since), "another-password"))
+    expect f.pickup(f.ed) == [f.medicine] and f.pickup(f.bo.id) == [later]
   })
 }
