@@ -3,6 +3,7 @@ import text_search
 import unicode
 import widgets/combobox { Combobox }
 import ../../share/name_marks { is_apostrophe }
+import ../../share/row_search { words_of }
 import ../../src/residents { NameTag }
 
 const most_offered = 30
@@ -65,10 +66,14 @@ fn matching(residents: [NameTag], typed: Str) -> List<NameTag> {
   words = words_of(typed)
   if words.is_empty() { return [] }
 
-  (exactly, loosely) = (folded(typed), words.join(" "))
   var found = residents.filter_map(it => {
-    fit = try match_of(it, exactly, loosely, words)
-    some((Int(fit), -words_of(with_unit(it)).count(word => words.has(word)), it))
+    (name, unit) = (words_of(it.name), words_of(it.unit))
+    var fit = try match_of(name.join(" "), unit.join(" "), words)
+    if fit is :whole and [it.name, with_unit(it)].any(text => folded(text) == folded(typed)) {
+      fit = :exact
+    }
+
+    some((Int(fit), -(name + unit).count(word => words.has(word)), it))
   })
 
   found.sort_by(it => (it.0, it.1))
@@ -76,44 +81,38 @@ fn matching(residents: [NameTag], typed: Str) -> List<NameTag> {
   found.map(it => it.2)
 }
 
-fn match_of(resident: NameTag, exactly: Str, loosely: Str, words: [Text]) -> Match? {
-  shown = text_search.fold(with_unit(resident))
-  missing = words.filter(word => not shown.contains(word))
-  if not missing.all(word => is_in_unmarked(resident.name, word)) { return none }
+// These have all been through `words_of`.
+fn match_of(name: Str, unit: Str, words: [Text]) -> Match? {
+  missing = words.filter(word => not name.contains(word) and not unit.contains(word))
+  if not missing.all(word => is_in_unmarked(name, word)) { return none }
 
-  NameTag { name, unit, .. } = resident
-  if exactly == folded(name) or exactly == folded(shown) { return :exact }
-  wholes = [name, "{name} {unit}", "{unit} {name}"]
-  if wholes.any(it => spells(loosely, words_of(it).join(" "))) { return :whole }
-  if missing.is_empty() { :part } else { :unmarked_part }
+  typed = words.join(" ")
+  is_whole = (after_name(typed, name) is some(rest) and (rest == "" or rest == unit))
+    or (typed.strip_prefix("{unit} ") is some(after_unit) and after_name(after_unit, name) == "")
+  if is_whole { :whole } else if missing.is_empty() { :part } else { :unmarked_part }
 }
 
 // Whether the word is in the name once its apostrophes are left out, or its hyphens, or both.
 fn is_in_unmarked(name: Str, word: Str) -> Bool {
-  plain = text_search.fold(name)
-  bare = unicode.split_where(plain, is_apostrophe).join("")
-  [bare, plain.replace("-", ""), bare.replace("-", "")].any(it => it.contains(word))
+  bare = unicode.split_where(name, is_apostrophe).join("")
+  [bare, name.replace("-", ""), bare.replace("-", "")].any(it => it.contains(word))
 }
 
-// Whether `typed` is all of `whole`, if any of its marks may be left out or typed as a space.
-fn spells(typed: Str, whole: Str) -> Bool {
+// Returns the rest, if `typed` begins with the name. Each of its marks may be left out, or typed as
+// a space.
+fn after_name(typed: Str, name: Str) -> Text? {
   var rest = typed
-  for i, piece in unicode.split_where(whole, is_mark) {
+  for i, piece in unicode.split_where(name, is_mark) {
     if i > 0 {
       rest = unicode.split_prefix_where(rest, c => is_mark(c) or c == ' ').1
     }
 
-    rest = rest.strip_prefix(piece.trim()) else return false
+    rest = try rest.strip_prefix(piece.trim())
   }
 
-  rest.is_empty()
+  Text(rest.trim())
 }
 
 fn is_mark(c: Char) -> Bool { c == '-' or is_apostrophe(c) }
 
 fn folded(text: Str) -> Text { text_search.fold(text).words().list().join(" ") }
-
-fn words_of(text: Str) -> List<Text> {
-  plain = text_search.fold(text).replace(",", " ")
-  plain.words().map(word => Text(word))
-}
