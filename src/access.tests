@@ -49,25 +49,25 @@ test "only staff can tell what a member's email address is" with scenarios {
 test "a resident can't tell what a neighbor's email address is" with scenarios {
   set_time_limit(5m)
   two_worlds.run(play, worlds => {
-    (b, bo, di) = (building(), joined("bo"), details("Di", "Wu", "4D"))
+    (b, lou, di) = (building(), joined("lou"), details("Di", "Wu", "4D"))
     _ = worlds.secretly_either(
       owner: b.desk,
-      outsiders: [bo],
+      outsiders: [lou],
       () => b.desk.post_call(Server.residents.add(di)),
       () => b.desk.post_call(Server.residents.add(Details {
         ..di,
         email: Email.read("wu@example.com"),
       })),
     )
-    try_other_calls([bo])
+    try_other_calls([lou])
   })
 }
 
 test "neither a neighbor nor a stranger can tell that a resident has a parcel" with scenarios {
   set_time_limit(5m)
   two_worlds.run(play, worlds => {
-    (b, outsiders) = (building(), [joined("bo"), joined("mal"), anonymous()])
-    outsiders[0].send(Server.my_parcels.name_neighbor([b.deliver(b.bo)], b.cy))
+    (b, outsiders) = (building(), [joined("lou"), joined("mal"), anonymous()])
+    outsiders[0].send(Server.my_parcels.name_neighbor([b.deliver(b.lou)], b.cy))
     logging = Server.deliveries.log(b.ann, b.a2, a_box)
     _ = worlds.secretly(owner: joined("ann"), outsiders: outsiders, () => b.desk.post_call(logging))
     try_other_calls(outsiders)
@@ -148,7 +148,7 @@ test "someone who has moved out can't tell who has moved in" with scenarios {
     (b, ann, cy) = (building(), joined("ann"), joined("cy"))
     ann.send(Server.my_parcels.name_neighbor([b.deliver(b.ann)], b.cy))
     b.desk.send(Server.residents.move_out(b.cy))
-    adding = Server.residents.add(details("Di", "Wu", "3C"))
+    adding = Server.residents.add(details("Di", "Wu", "5A"))
     _ = worlds.secretly(owner: ann, outsiders: [cy], () => b.desk.post_call(adding))
     try_other_calls([cy])
   })
@@ -172,7 +172,7 @@ test "someone whose address was replaced can't tell what became of that resident
     with scenarios {
   set_time_limit(5m)
   two_worlds.run(play, worlds => {
-    (b, stranger, saved) = (building(), joined("ann"), details("Ann", "Lee", "1A"))
+    (b, stranger, saved) = (building(), joined("ann"), details("Ann", "Lee", "4A"))
     box = b.deliver(b.ann)
     stranger.send(Server.my_parcels.name_neighbor([box], b.cy))
     corrected = Details { ..saved, email: Email.read("annie@example.com") }

@@ -14,17 +14,30 @@ import ./residents { Details }
 import ./standing
 
 // The desk's client, and the ids of the residents and the cubbies.
-pub data Building { desk: TestClient, ann: Text, bo: Text, cy: Text, a1: Text, a2: Text, a3: Text }
+pub data Building {
+  desk: TestClient,
+  ann: Text,
+  bo: Text,
+  cy: Text,
+  lou: Text,
+  ed: Text,
+  a1: Text,
+  a2: Text,
+  a3: Text,
+}
 
-// Ann Lee, Bo Lee and Cy Park live here, and there are three cubbies that hold two parcels each.
+// Ann Lee, Bo Park, Cy Diaz, Lou Lee and Ed Gray live here, and there are three cubbies that hold
+// two parcels each. Ed has no address.
 pub fn building() -> Building {
   desk = signed_in("admin")
   desk.send(Server.cubbies.add("A1", 3, 2))
   wall = desk.send(Server.cubbies.wall())
   Building {
-    ann: desk.send(Server.residents.add(details("Ann", "Lee", "1A"))),
-    bo: desk.send(Server.residents.add(details("Bo", "Lee", "2B"))),
-    cy: desk.send(Server.residents.add(details("Cy", "Park", "3C"))),
+    ann: desk.send(Server.residents.add(details("Ann", "Lee", "4A"))),
+    bo: desk.send(Server.residents.add(details("Bo", "Park", "4B"))),
+    cy: desk.send(Server.residents.add(details("Cy", "Diaz", "5A"))),
+    lou: desk.send(Server.residents.add(details("Lou", "Lee", "2B"))),
+    ed: desk.send(Server.residents.add(Details { given_name: "Ed", surname: "Gray", unit: "5B" })),
     a1: wall[0].id,
     a2: wall[1].id,
     a3: wall[2].id,

@@ -101,14 +101,14 @@ test "a parcel can go to a namesake, unless that would leave the two of them in 
     b = building()
     ids = [b.deliver(b.ann), b.deliver(b.ann)]
     before = saved_parcels()
-    expect b.desk.send(Server.desk.correct(ids[0], b.bo)) fails e
+    expect b.desk.send(Server.desk.correct(ids[0], b.lou)) fails e
       and e.message
-        == "A1 also has a parcel for someone else with Bo Lee's surname. Move this one to an empty cubby or behind the desk, and then correct it."
+        == "A1 also has a parcel for someone else with Lou Lee's surname. Move this one to an empty cubby or behind the desk, and then correct it."
     expect saved_parcels() == before
 
     b.desk.send(Server.desk.move(ids[0], b.a2))
-    _ = b.desk.send(Server.desk.correct(ids[0], b.bo))
-    expect shelves(b) == ["A1: Ann Lee 1", "A2: Bo Lee 1"]
+    _ = b.desk.send(Server.desk.correct(ids[0], b.lou))
+    expect shelves(b) == ["A1: Ann Lee 1", "A2: Lou Lee 1"]
   })
 }
 
@@ -116,7 +116,7 @@ test "a parcel can't be corrected to the namesake of a third resident in its cub
   play(() => {
     b = building()
     ids = [b.cy, b.ann].map(owner => b.desk.send(Server.deliveries.log(owner, b.a1, a_box)))
-    expect b.desk.send(Server.desk.correct(ids[0], b.bo)) fails e
+    expect b.desk.send(Server.desk.correct(ids[0], b.lou)) fails e
       and e.message.starts_with("A1 also has a parcel")
     _ = b.desk.send(Server.desk.correct(ids[0], b.ann))
     expect shelves(b) == ["A1: Ann Lee 2"]

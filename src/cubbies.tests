@@ -59,12 +59,12 @@ test "a row that repeats a label is refused whole" {
 test "the wall shows how full each cubby is, and whose parcels it has" with test_tabs {
   play(() => {
     b = building()
-    for owner in [b.ann, b.bo, b.ann] { _ = b.deliver(owner) }
+    for owner in [b.ann, b.lou, b.ann] { _ = b.deliver(owner) }
     _ = b.desk.send(Server.deliveries.log(b.cy, none, a_box))
     tab = b.desk.open_tab("/cubbies")
     expect tab.has_text(css("hgroup"), "3 of 6 places taken")
     expect tab.texts(css(".cubby-count")) == ["2 of 2", "1 of 2", "0 of 2"]
-    expect tab.texts(css(".occupant")) == ["Ann Lee ×2", "Bo Lee"]
+    expect tab.texts(css(".occupant")) == ["Ann Lee ×2", "Lou Lee"]
     expect tab.count(css(".slots i")) == 6 and tab.count(css(".slots .taken")) == 3
   })
 }

@@ -10,8 +10,8 @@ with scenarios
 test "arrivals keep one person's parcels together, and the two Lees apart" {
   play(() => {
     b = building()
-    for owner in [b.ann, b.bo, b.cy, b.ann, b.ann] { _ = b.deliver(owner) }
-    expect shelves(b) == ["A1: Ann Lee 2", "A2: Bo Lee 1", "A3: Cy Park 1, Ann Lee 1"]
+    for owner in [b.ann, b.lou, b.cy, b.ann, b.ann] { _ = b.deliver(owner) }
+    expect shelves(b) == ["A1: Ann Lee 2", "A2: Lou Lee 1", "A3: Cy Diaz 1, Ann Lee 1"]
     expect b.desk.send(Server.deliveries.plan(b.ann)).suggested_id is none
   })
 }
@@ -19,7 +19,7 @@ test "arrivals keep one person's parcels together, and the two Lees apart" {
 test "a clerk can't choose a cubby that's full, has a namesake or doesn't exist" {
   play(() => {
     b = building()
-    for owner in [b.cy, b.cy, b.bo] { _ = b.deliver(owner) }
+    for owner in [b.cy, b.cy, b.lou] { _ = b.deliver(owner) }
     (cubby_id, message) = each(
       (b.a1, "A1 is now full. Use another cubby."),
       (b.a2, "A2 now has a parcel for someone with the same surname. Use another cubby."),
@@ -35,11 +35,11 @@ test "when six deliveries race for one cubby, it ends up with two for the same L
     b = building()
     simulate(only: [], () => {
       replies = tasks.map_index(6, i => {
-        b.desk.post_call(Server.deliveries.log(if i % 2 == 0 { b.ann } else { b.bo }, b.a1, a_box))
+        b.desk.post_call(Server.deliveries.log(if i % 2 == 0 { b.ann } else { b.lou }, b.a1, a_box))
       })
 
       expect replies.count(reply => reply.status() == 200) == 2
-      expect shelves(b)[0] is "A1: Ann Lee 2" | "A1: Bo Lee 2"
+      expect shelves(b)[0] is "A1: Ann Lee 2" | "A1: Lou Lee 2"
     })
   })
 }
@@ -59,7 +59,7 @@ test "a resident can't take the surname of someone whose cubby they share" {
   play(() => {
     b = building()
     for owner in [b.ann, b.cy] { _ = b.desk.send(Server.deliveries.log(owner, b.a1, a_box)) }
-    renaming = Edit.of(details("Cy", "Park", "3C"), details("Cy", "lee", "3C"))
+    renaming = Edit.of(details("Cy", "Diaz", "5A"), details("Cy", "lee", "5A"))
     expect b.desk.send(Server.residents.update(b.cy, renaming)) fails e
       and e.message == "They share A1 with someone who has that surname. Move their parcels first."
   })

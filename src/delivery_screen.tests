@@ -22,7 +22,7 @@ test "a clerk logs a van's parcels, and is told where each one goes and why" {
       ("ann", "A1: This cubby is empty."),
       ("2b", "A2: This cubby is empty."),
       ("lee ann", "A1: It joins their other parcels."),
-      ("park", "A3: This cubby is empty."),
+      ("diaz", "A3: This cubby is empty."),
       ("ann", "A3: There's room, and nobody with a similar name."),
       ("ann", "Behind the desk: No cubby both has room and is free of this surname."),
     ] {
@@ -34,7 +34,7 @@ test "a clerk logs a van's parcels, and is told where each one goes and why" {
     }
 
     expect tab.value("Carrier") == "dhl"
-    expect shelves(b) == ["A1: Ann Lee 2", "A2: Bo Lee 1", "A3: Cy Park 1, Ann Lee 1"]
+    expect shelves(b) == ["A1: Ann Lee 2", "A2: Lou Lee 1", "A3: Cy Diaz 1, Ann Lee 1"]
   })
 }
 
@@ -59,18 +59,18 @@ test "a label is saved as it's typed, and only its carrier carries over to the n
 test "a clerk is warned of similar names, and can choose any cubby but a namesake's" {
   play(() => {
     b = building()
-    _ = b.deliver(b.bo)
+    _ = b.deliver(b.lou)
     _ = b.deliver(b.desk.send(Server.residents.add(details("Di", "Le", "4D"))))
     tab = b.desk.open_tab("/delivery")
     pick(tab, "Who is it for?", "ann")
-    expect tab.is_visible("Check the label. It's easy to mix up with Bo Lee in 2B or Di Le in 4D.")
+    expect tab.is_visible("Check the label. It's easy to mix up with Di Le in 4D or Lou Lee in 2B.")
     expect tab.texts(css(".cubby-text b")) == ["Same surname", "Similar name", "Suggested"]
     expect tab.texts(css(".cubby[disabled] .cubby-label")) == ["A1"]
 
     tab.click(css(".cubby-label", text: "A2"))
     expect tab.texts(css(".cubby[aria-pressed=true] .cubby-label")) == ["A2"]
     tab.click("Log the parcel")
-    expect shelves(b) == ["A1: Bo Lee 1", "A2: Di Le 1, Ann Lee 1"]
+    expect shelves(b) == ["A1: Lou Lee 1", "A2: Di Le 1, Ann Lee 1"]
 
     pick(tab, "Who is it for?", "le")
     expect tab.value("Who is it for?") == "Di Le, 4D" and advice(tab) == "A3: This cubby is empty."
@@ -84,17 +84,17 @@ test "if another clerk gets to the cubby first, this one is told and given a new
     pick(tab, "Who is it for?", "ann")
     tab.set_network(:late_request(2s))
     tab.click("Log the parcel")
-    _ = b.desk.send(Server.deliveries.log(b.bo, b.a1, a_box))
+    _ = b.desk.send(Server.deliveries.log(b.lou, b.a1, a_box))
     wait(25s)
     expect tab.has_text(css("body"), "A1 now has a parcel for someone with the same surname.")
-    expect shelves(b) == ["A1: Bo Lee 1"]
+    expect shelves(b) == ["A1: Lou Lee 1"]
     expect advice(tab) == "A1: The same surname is now in there. Choose another."
     expect tab.texts(css(".cubby-text b")) == ["Same surname", "Suggested"]
 
     tab.click(css(".cubby-text b", text: "Suggested"))
     expect advice(tab) == "A2: This cubby is empty."
     tab.click("Log the parcel")
-    expect shelves(b) == ["A1: Bo Lee 1", "A2: Ann Lee 1"]
+    expect shelves(b) == ["A1: Lou Lee 1", "A2: Ann Lee 1"]
   })
 }
 
@@ -107,7 +107,7 @@ test "a parcel is logged where the clerk was told to put it, though a better cub
     _ = b.deliver(b.cy)
     wait(20s)
     tab.click("Log the parcel")
-    expect shelves(b) == ["A1: Cy Park 1, Ann Lee 1"]
+    expect shelves(b) == ["A1: Cy Diaz 1, Ann Lee 1"]
   })
 }
 
@@ -118,7 +118,7 @@ test "a cubby that the clerk chose is never swapped for another when it stops su
     pick(tab, "Who is it for?", "ann")
     tab.click(css(".cubby-label", text: "A3"))
     (owner, warning) = each(
-      (b.bo, "A3: The same surname is now in there. Choose another."),
+      (b.lou, "A3: The same surname is now in there. Choose another."),
       (b.cy, "A3: This cubby is now full. Choose another."),
     )
     for _ in 0..2 { _ = b.desk.send(Server.deliveries.log(owner, b.a3, a_box)) }
@@ -147,7 +147,7 @@ test "a full cubby can't be chosen, and one with a similar name comes with a war
     di = b.desk.send(Server.residents.add(details("Di", "Parks", "4D")))
     for owner in [b.ann, b.ann, di] { _ = b.deliver(owner) }
     tab = b.desk.open_tab("/delivery")
-    pick(tab, "Who is it for?", "cy")
+    pick(tab, "Who is it for?", "bo")
     expect tab.is_visible("Check the label. It's easy to mix up with Di Parks in 4D.")
     expect tab.texts(css(".cubby-text b")) == ["Full", "Similar name", "Suggested"]
     expect tab.texts(css(".cubby[disabled] .cubby-label")) == ["A1"]
@@ -171,7 +171,7 @@ test "a bulky parcel goes behind the desk, though a cubby is suggested" {
 test "the wall points behind the desk if no cubby will do" {
   play(() => {
     b = building()
-    for cubby in [b.a1, b.a2, b.a3] { _ = b.desk.send(Server.deliveries.log(b.bo, cubby, a_box)) }
+    for cubby in [b.a1, b.a2, b.a3] { _ = b.desk.send(Server.deliveries.log(b.lou, cubby, a_box)) }
     tab = b.desk.open_tab("/delivery")
     pick(tab, "Who is it for?", "ann")
     expect tab.texts(css(".cubby[aria-pressed=true] b")) == ["Behind the desk"]
@@ -196,7 +196,7 @@ test "a parcel is logged once, whatever the network does" {
     tab.set_network(each(:lost_request(1), :lost_reply(1), :repeat(5s)))
     tab.click("Log the parcel")
     wait(45s)
-    expect shelves(b) == ["A1: Ann Lee 1"] and tab.is_visible("Logged for Ann Lee, 1A")
+    expect shelves(b) == ["A1: Ann Lee 1"] and tab.is_visible("Logged for Ann Lee, 4A")
   })
 }
 

@@ -16,7 +16,7 @@ test "the desk sees what's waiting, how much room is left, and what's over a wee
     _ = b.deliver(b.ann)
     wait(2h)
     _ = (
-      b.deliver(b.bo),
+      b.deliver(b.lou),
       b.desk.send(Server.deliveries.log(b.cy, none, Description { ..a_box, tracking: "1Z77" })),
     )
     b.desk.send(Server.desk.send_back(b.deliver(b.cy)))
@@ -24,13 +24,13 @@ test "the desk sees what's waiting, how much room is left, and what's over a wee
 
     tab = signed_in("admin").open_tab("/")
     expect tab.texts(css(".stats dd")) == ["3", "4", "1", "1"]
-    expect tab.texts(css("tbody .who")) == ["Cy Park", "Bo Lee", "Ann Lee"]
+    expect tab.texts(css("tbody .who")) == ["Cy Diaz", "Lou Lee", "Ann Lee"]
     expect tab.texts(css("tbody .place")) == ["Behind the desk", "A2", "A1"]
     expect tab.count(css("tbody .warning")) == 1
     expect tab.count(css("tbody tr:last-child .warning")) == 1
     tab.type("Search", "1z77")
     wait(1s)
-    expect tab.texts(css("tbody .who")) == ["Cy Park"]
+    expect tab.texts(css("tbody .who")) == ["Cy Diaz"]
   })
 }
 
@@ -61,15 +61,15 @@ test "a row's move and its link are for that parcel's owner, and not for the nei
   play(() => {
     (b, ann) = (building(), joined("ann"))
     ann.send(Server.my_parcels.name_neighbor([b.deliver(b.ann)], b.cy))
-    _ = b.deliver(b.bo)
+    _ = b.deliver(b.lou)
     tab = b.desk.open_tab("/")
     tab.click("Actions for Ann Lee's UPS box")
     tab.click("Move to another cubby")
-    expect tab.is_visible("UPS box for Ann Lee, 1A, from A1")
+    expect tab.is_visible("UPS box for Ann Lee, 4A, from A1")
     expect tab.texts(css(".cubby[disabled] .cubby-label")) == ["A2"]
     tab.click(css(".floor"))
     tab.click("Move")
-    expect shelves(b) == ["A2: Bo Lee 1"] and tab.is_visible("Moved to behind the desk.")
+    expect shelves(b) == ["A2: Lou Lee 1"] and tab.is_visible("Moved to behind the desk.")
 
     tab.click("Actions for Ann Lee's UPS box")
     tab.click("Move to another cubby")
@@ -79,7 +79,7 @@ test "a row's move and its link are for that parcel's owner, and not for the nei
     tab.click("Cancel")
 
     tab.click("Ann Lee")
-    expect tab.texts(css("h1")) == ["Pickup for Ann Lee, 1A"]
+    expect tab.texts(css("h1")) == ["Pickup for Ann Lee, 4A"]
     expect tab.count(css(".tick")) == 1 and tab.count(css(".tick .badge")) == 0
   })
 }
@@ -104,7 +104,7 @@ test "a clerk sees who is named for a parcel, and strikes it out" with test_tabs
     wait(2h)
     tab = b.desk.open_tab("/")
     expect tab.texts(css("tbody td"))[..6]
-      == ["Ann Lee", "1A", "A1", "UPS box", "2 hours ago", "Cy Park"]
+      == ["Ann Lee", "4A", "A1", "UPS box", "2 hours ago", "Cy Diaz"]
 
     tab.click("Actions for Ann Lee's UPS box")
     tab.click("Logged by mistake")
@@ -131,7 +131,7 @@ test "a clerk undoes a delivery that they've just logged for the wrong Lee" with
 test "a parcel can't be moved in with a namesake or to a full cubby, but can stay in one" {
   play(() => {
     b = building()
-    ids = [b.cy, b.cy, b.bo, b.ann].map(owner => b.deliver(owner))
+    ids = [b.cy, b.cy, b.lou, b.ann].map(owner => b.deliver(owner))
     expect b.desk.send(Server.desk.move(ids[3], b.a1)) fails e and e.message.contains("full")
     expect b.desk.send(Server.desk.move(ids[3], b.a2)) fails e
       and e.message.contains("same surname")

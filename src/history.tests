@@ -13,7 +13,7 @@ with scenarios
 // A day after they arrive, four of Ann's parcels leave, each in its own way and not in the order
 // that they came. So does one of Bo's, and one of hers stays.
 fn a_busy_day(b: Building, ann: TestClient) {
-  ids = [b.ann, b.ann, b.ann, b.bo, b.ann].map(owner => b.deliver(owner))
+  ids = [b.ann, b.ann, b.ann, b.lou, b.ann].map(owner => b.deliver(owner))
   letter = b.deliver(b.ann, description: a_letter)
   ann.send(Server.my_parcels.name_neighbor([letter, ids[0]], b.cy))
   (clerk, _) = invited("dee", :staff)
@@ -23,7 +23,7 @@ fn a_busy_day(b: Building, ann: TestClient) {
     Server.desk.send_back(ids[1]),
     Server.desk.strike_out(ids[2]),
     Server.pickups.hand_over(b.ann, [ids[0]]),
-    Server.pickups.hand_over(b.bo, [ids[3]]),
+    Server.pickups.hand_over(b.lou, [ids[3]]),
   ] {
     clerk.send(call)
     wait(1m)
@@ -48,13 +48,13 @@ test "the history says who took each parcel, and can be searched" with test_tabs
       "Collected in person",
       "Logged by mistake",
       "Sent back",
-      "Collected by Cy Park, 3C",
+      "Collected by Cy Diaz, 5A",
     ]
 
-    tab.type("Search", each("9400", "park"))
+    tab.type("Search", each("9400", "diaz"))
     wait(1s)
     cells = tab.texts(css("tbody td"))
-    expect cells.size == 6 and cells[0] == "Ann Lee, 1A" and cells[5] == "dee"
+    expect cells.size == 6 and cells[0] == "Ann Lee, 4A" and cells[5] == "dee"
     expect tab.texts(css("tbody small")) == ["9400 · Signed for"]
     expect cells[2] == "Mar 1, 2027" and cells[3].starts_with("Mar 2, 2027")
   })
@@ -68,7 +68,7 @@ test "a resident sees what became of their own parcels, but not one that was nev
     tab = ann.open_tab("/")
     expect tab.texts(css(".earlier small")).count(date => date.starts_with("Mar 2, 2027")) == 3
     expect tab.texts(css(".earlier .status"))
-      == ["Collected in person", "Sent back", "Collected by Cy Park, 3C"]
+      == ["Collected in person", "Sent back", "Collected by Cy Diaz, 5A"]
     expect ann.send(Server.history.list(Query {})) fails e and e.kind is :forbidden
   })
 }

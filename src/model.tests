@@ -17,7 +17,7 @@ import ./pickups
 import ./residents { Details }
 import ./standing
 
-type Who = ann | bo | cy
+type Who = ann | lou | cy
 type DaysFromToday = Int where -1 <= it <= 2
 
 // A number picks one of the parcels that have been logged, whether or not it's still waiting.
@@ -74,13 +74,13 @@ test "who may collect what agrees with a plain model" (steps: Steps) with scenar
   set_time_limit(5m)
   play(() => {
     b = building()
-    residents = [(b.ann, "ann"), (b.bo, "bo"), (b.cy, "cy")].map(((id, name)) => ModelResident {
+    residents = [(b.ann, "ann"), (b.lou, "lou"), (b.cy, "cy")].map(((id, name)) => ModelResident {
       id,
       client: joined(name),
     })
 
     var model = Model { desk: b.desk, residents }
-    opening: List<Step> = [:deliver(:ann), :deliver(:bo), :name(0, :cy), :choose(:bo, :ann, 1, 2)]
+    opening: List<Step> = [:deliver(:ann), :deliver(:lou), :name(0, :cy), :choose(:lou, :ann, 1, 2)]
     for step in opening + steps {
       (earlier, since) = (copy model, checkpoint())
       model.follow(step)
@@ -227,12 +227,12 @@ fn Model.send_back(edit self, at: Int) {
 fn Model.correct(edit self, at: Int, to: Who) {
   ModelParcel { id, owner, cubby_id, is_waiting, .. } = copy @parcels[at]
 
-  // Ann and Bo are both called Lee.
+  // Ann and Lou are both called Lee.
   meets_namesake = cubby_id is not none and @parcels.any(other => {
     other.is_waiting
       and other.id != id
       and other.cubby_id == cubby_id
-      and (other.owner, to) is (:ann, :bo) | (:bo, :ann)
+      and (other.owner, to) is (:ann, :lou) | (:lou, :ann)
   })
 
   correcting = Server.desk.correct(id, @residents[Int(to)].id)
@@ -271,7 +271,8 @@ fn Model.swap_address(edit self, who: Who) {
   edit resident = @residents[Int(who)]
   resident.is_readdressed = not resident.is_readdressed
   domain = if resident.is_readdressed { "example.org" } else { "example.com" }
-  saved = @desk.send(Server.residents.list())[Int(who)].details
+  listings = @desk.send(Server.residents.list())
+  saved = (listings.first_where(it => it.id == resident.id) else panic("not listed")).details
   changed = Details { ..saved, email: Email.read("{who.name}@{domain}") }
   _ = @desk.send(Server.residents.update(resident.id, Edit.of(saved, changed)))
   @withdraw_all_of(who)
@@ -323,8 +324,8 @@ fn Model.compare_for(self, who: Who) {
 
 table name_of(who: Who) -> Text {
   :ann => "Ann Lee"
-  :bo  => "Bo Lee"
-  :cy  => "Cy Park"
+  :lou => "Lou Lee"
+  :cy  => "Cy Diaz"
 }
 
 // A resident gets one mail if the step gave them a parcel of their own, and one for each other

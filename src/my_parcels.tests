@@ -11,12 +11,12 @@ with scenarios
 test "a resident joins, and sees just their own parcels" with test_tabs {
   play(() => {
     b = building()
-    _ = (b.deliver(b.ann, description: a_letter), b.deliver(b.bo))
+    _ = (b.deliver(b.ann, description: a_letter), b.deliver(b.lou))
     wait(3h)
     _ = b.deliver(b.ann)
     tab = open_tab("/")
     join_by_form(tab, "ann")
-    expect tab.texts(css("hgroup > *")) == ["2 parcels are waiting", "Ann Lee, 1A"]
+    expect tab.texts(css("hgroup > *")) == ["2 parcels are waiting", "Ann Lee, 4A"]
     expect tab.count(css("nav")) == 0
     expect tab.texts(css(".parcel-text b")) == ["USPS envelope", "UPS box"]
     expect tab.is_visible("Arrived 3 hours ago · 9400") and tab.is_visible("Signed for")
@@ -44,14 +44,14 @@ test "a resident names a neighbor for everything, and then withdraws them from o
     expect ann.is_visible("Who can collect these 2 parcels?")
     ann.click("Let them collect")
     expect ann.is_visible("Choose a neighbor from the list.")
-    pick(ann, "Neighbor", "3c")
+    pick(ann, "Neighbor", "5a")
     ann.click("Let them collect")
     expect becomes_true(15s, () => cy.count(css(".errands li")) == 2)
 
-    ann.click("Withdraw Cy Park from UPS box")
+    ann.click("Withdraw Cy Diaz from UPS box")
     expect ann.texts(css(".parcel-card .status"))
-      == ["Only you can collect it", "You or Cy Park in 3C can collect it"]
-    expect becomes_true(15s, () => cy.texts(css(".errands b")) == ["A parcel for Ann Lee, 1A"])
+      == ["Only you can collect it", "You or Cy Diaz in 5A can collect it"]
+    expect becomes_true(15s, () => cy.texts(css(".errands b")) == ["A parcel for Ann Lee, 4A"])
   })
 }
 
@@ -64,7 +64,7 @@ test "a neighbor who is named for one parcel isn't named for the rest" with test
     pick(tab, "Neighbor", "lee")
     tab.click("Let them collect")
     expect tab.texts(css(".parcel-card .status"))
-      == ["You or Bo Lee in 2B can collect it", "Only you can collect it"]
+      == ["You or Lou Lee in 2B can collect it", "Only you can collect it"]
   })
 }
 
@@ -78,14 +78,14 @@ test "naming is for the parcel that was pressed, and the neighbor who is in the 
     wait(2h)
     ann = joined("ann").open_tab("/")
     ann.click("Name a neighbor for USPS envelope")
-    pick(ann, "Neighbor", "bo")
+    pick(ann, "Neighbor", "lou")
     ann.type("Neighbor", "nobody")
     ann.click("Let them collect")
     expect ann.is_visible("Choose a neighbor from the list.")
     pick(ann, "Neighbor", "cy")
     ann.click("Let them collect")
     expect ann.texts(css(".parcel-card .status"))
-      == ["Only you can collect it", "You or Cy Park in 3C can collect it"]
+      == ["Only you can collect it", "You or Cy Diaz in 5A can collect it"]
 
     cy = joined("cy").open_tab("/")
     expect cy.texts(css("h1")) == ["1 parcel is waiting"]
@@ -98,7 +98,7 @@ test "a neighbor who is named for all replaces any other, and is shown once they
   play(() => {
     (b, ann) = (building(), joined("ann"))
     ids = [b.deliver(b.ann), b.deliver(b.ann)]
-    ann.send(Server.my_parcels.name_neighbor([ids[0]], b.bo))
+    ann.send(Server.my_parcels.name_neighbor([ids[0]], b.lou))
     tab = ann.open_tab("/")
     tab.click("Name a neighbor for all")
     pick(tab, "Neighbor", "cy")
@@ -106,16 +106,19 @@ test "a neighbor who is named for all replaces any other, and is shown once they
     b.desk.send(Server.pickups.hand_over(b.cy, ids))
     expect becomes_true(15s, () => tab.is_visible("Nothing is waiting"))
     expect tab.texts(css(".earlier .status"))
-      == ["Collected by Cy Park, 3C", "Collected by Cy Park, 3C"]
+      == ["Collected by Cy Diaz, 5A", "Collected by Cy Diaz, 5A"]
   })
 }
 
 test "a resident is offered everyone else who lives here now" {
   play(() => {
     (b, ann) = (building(), joined("ann"))
-    b.desk.send(Server.residents.move_out(b.bo))
-    expect ann.send(Server.my_parcels.neighbors())
-      == [NameTag { id: b.cy, name: "Cy Park", unit: "3C" }]
+    b.desk.send(Server.residents.move_out(b.lou))
+    expect ann.send(Server.my_parcels.neighbors()) == [
+      NameTag { id: b.bo, name: "Bo Park", unit: "4B" },
+      NameTag { id: b.cy, name: "Cy Diaz", unit: "5A" },
+      NameTag { id: b.ed, name: "Ed Gray", unit: "5B" },
+    ]
   })
 }
 
@@ -124,7 +127,7 @@ test "nobody but the owner can name or withdraw a neighbor, not even the one who
     (b, ann, cy) = (building(), joined("ann"), joined("cy"))
     box = b.deliver(b.ann)
     ann.send(Server.my_parcels.name_neighbor([box], b.cy))
-    naming = Server.my_parcels.name_neighbor([box], b.bo)
+    naming = Server.my_parcels.name_neighbor([box], b.lou)
     expect cy.send(naming) fails e and e.kind is :not_found
     expect cy.send(Server.my_parcels.withdraw_neighbor(box)) fails e and e.kind is :not_found
     expect b.desk.send(naming) fails e and e.kind is :forbidden

@@ -23,21 +23,21 @@ fn only_mail(since: Checkpoint, name: Str) -> Text {
 test "parcels that arrive together make one mail, even across a crash, and an undone one makes none" {
   play(() => {
     (b, since) = (building(), checkpoint())
-    ids = [b.ann, b.bo, b.ann].map(owner => b.deliver(owner))
+    ids = [b.ann, b.lou, b.ann].map(owner => b.deliver(owner))
     wait(1m)
     b.desk.send(Server.desk.strike_out(ids[1]))
     kill()
     start([])
     wait(5m)
     expect only_mail(since, "ann").starts_with("You have 2 parcels at the front desk.")
-    expect since.outgoing_calls("MAIL bo@example.com").is_empty()
+    expect since.outgoing_calls("MAIL lou@example.com").is_empty()
   })
 }
 
 test "an owner is told if a neighbor collects or a parcel is sent back, but not of their own pickup" {
   play(() => {
     (b, ann) = (building(), joined("ann"))
-    ids = [b.ann, b.bo, b.cy].map(owner => b.deliver(owner))
+    ids = [b.ann, b.lou, b.cy].map(owner => b.deliver(owner))
     ann.send(Server.my_parcels.name_neighbor([ids[0]], b.cy))
     wait(5m)
 
@@ -45,15 +45,15 @@ test "an owner is told if a neighbor collects or a parcel is sent back, but not 
     b.desk.send(Server.pickups.hand_over(b.cy, [ids[0], ids[2]]))
     b.desk.send(Server.desk.send_back(ids[1]))
     wait(1m)
-    expect only_mail(since, "ann").ends_with("Cy Park in 3C has it.")
-    expect only_mail(since, "bo").starts_with("A parcel of yours has been sent back.")
+    expect only_mail(since, "ann").ends_with("Cy Diaz in 5A has it.")
+    expect only_mail(since, "lou").starts_with("A parcel of yours has been sent back.")
     expect since.outgoing_calls("MAIL cy@example.com").is_empty()
   })
 }
 
 test "a mail that's still to be sent doesn't go to an address that has been replaced" {
   play(() => {
-    (b, since, saved) = (building(), checkpoint(), details("Ann", "Lee", "1A"))
+    (b, since, saved) = (building(), checkpoint(), details("Ann", "Lee", "4A"))
     _ = b.deliver(b.ann)
     corrected = Details { ..saved, email: Email.read("annie@example.com") }
     _ = b.desk.send(Server.residents.update(b.ann, Edit.of(saved, corrected)))

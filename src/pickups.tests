@@ -21,7 +21,7 @@ test "the clerk sees every cubby to visit, and only what's ticked is released" w
     b = building()
     _ = b.desk.send(Server.deliveries.log(b.cy, none, Description { carrier: :dhl, shape: :tube }))
     _ = b.desk.send(Server.deliveries.log(b.cy, b.a3, a_box))
-    (letter, _, _) = (b.deliver(b.ann, description: a_letter), b.deliver(b.ann), b.deliver(b.bo))
+    (letter, _, _) = (b.deliver(b.ann, description: a_letter), b.deliver(b.ann), b.deliver(b.lou))
     joined("ann").send(Server.my_parcels.name_neighbor([letter], b.cy))
 
     tab = b.desk.open_tab("/")
@@ -29,13 +29,13 @@ test "the clerk sees every cubby to visit, and only what's ticked is released" w
     expect tab.texts(css(".stop .place")) == ["A1", "A3", "Behind the desk"]
     expect tab.texts(css(".visit .cubby-label")) == ["A1", "A3"]
     expect tab.texts(css(".tick b")) == ["USPS envelope", "UPS box", "DHL tube"]
-    expect tab.texts(css(".tick .badge")) == ["On behalf of Ann Lee, 1A"]
+    expect tab.texts(css(".tick .badge")) == ["On behalf of Ann Lee, 4A"]
     expect tab.is_disabled("Hand over 0 of 3")
 
     for title in ["USPS envelope", "UPS box", "DHL tube", "UPS box"] { tick(tab, title) }
     tab.click("Hand over 2 of 3")
-    expect tab.is_visible("Handed 2 parcels to Cy Park.")
-    expect shelves(b) == ["A1: Ann Lee 1", "A2: Bo Lee 1", "A3: Cy Park 1"]
+    expect tab.is_visible("Handed 2 parcels to Cy Diaz.")
+    expect shelves(b) == ["A1: Ann Lee 1", "A2: Lou Lee 1", "A3: Cy Diaz 1"]
 
     tick(tab, "UPS box")
     tab.click("Hand over 1 of 1")
@@ -48,12 +48,12 @@ test "a neighbor who takes one of two parcels in a cubby is the one on record" w
     b = building()
     ids = [b.deliver(b.ann), b.deliver(b.ann, description: a_letter)]
     joined("ann").send(Server.my_parcels.name_neighbor(ids, b.cy))
-    for _ in 0..2 { _ = b.deliver(b.bo) }
+    for _ in 0..2 { _ = b.deliver(b.lou) }
     wait(2h)
 
     tab = b.desk.open_tab("/")
     pick(tab, "Who is picking up?", "cy")
-    expect tab.texts(css("h1")) == ["Pickup for Cy Park, 3C"]
+    expect tab.texts(css("h1")) == ["Pickup for Cy Diaz, 5A"]
     expect tab.texts(css(".stop .place")) == ["A1"]
     expect tab.texts(css(".visit .cubby-label")) == ["A1"]
     expect tab.texts(css(".tick small")) == ["Arrived 2 hours ago", "Arrived 2 hours ago · 9400"]
@@ -62,7 +62,7 @@ test "a neighbor who takes one of two parcels in a cubby is the one on record" w
     expect tab.texts(css(".tick b")) == ["UPS box"]
 
     tab.click("History")
-    expect tab.texts(css("tbody .status")) == ["Collected by Cy Park, 3C"]
+    expect tab.texts(css("tbody .status")) == ["Collected by Cy Diaz, 5A"]
     expect tab.texts(css("tbody small")) == ["9400 · Signed for"]
   })
 }
@@ -71,7 +71,7 @@ test "a namesake is offered nothing" with test_tabs {
   play(() => {
     b = building()
     for _ in 0..2 { _ = b.deliver(b.ann) }
-    tab = b.desk.open_tab("/desk/pickup/{b.bo}")
+    tab = b.desk.open_tab("/desk/pickup/{b.lou}")
     expect tab.is_visible("Nothing to collect")
     expect tab.count(css(".tick")) == 0 and tab.count(css(".visit")) == 0
   })
@@ -179,7 +179,7 @@ test "whatever is lost, the clerk is told to give out a parcel just if the log s
     for _ in 0..60 {
       wait(2s)  // A toast doesn't stay for long.
       is_told_to_give = is_told_to_give
-        or tab.is_visible("Handed 1 parcel to Cy Park.")
+        or tab.is_visible("Handed 1 parcel to Cy Diaz.")
         or tab.is_visible("Hand over Ann Lee's UPS box.")
     }
 
@@ -195,15 +195,15 @@ test "a parcel goes only to the neighbor who is named now, and only once, even a
   play(() => {
     (b, ann) = (building(), joined("ann"))
     box = b.deliver(b.ann)
-    refusal = "Nothing was handed over. Bo Lee isn't named to collect that parcel for Ann Lee."
-    expect b.desk.send(Server.pickups.hand_over(b.bo, [box])) fails e and e.message == refusal
-    for neighbor in [b.bo, b.cy] { ann.send(Server.my_parcels.name_neighbor([box], neighbor)) }
-    expect b.desk.send(Server.pickups.hand_over(b.bo, [box])) fails e and e.message == refusal
+    refusal = "Nothing was handed over. Lou Lee isn't named to collect that parcel for Ann Lee."
+    expect b.desk.send(Server.pickups.hand_over(b.lou, [box])) fails e and e.message == refusal
+    for neighbor in [b.lou, b.cy] { ann.send(Server.my_parcels.name_neighbor([box], neighbor)) }
+    expect b.desk.send(Server.pickups.hand_over(b.lou, [box])) fails e and e.message == refusal
 
     b.desk.send(Server.pickups.hand_over(b.cy, [box]))
     kill()
     start([])
-    too_late = "Cy Park has already collected that parcel."
+    too_late = "Cy Diaz has already collected that parcel."
     expect b.desk.send(Server.pickups.hand_over(each(b.ann, b.cy), [box])) fails e
       and e.message == too_late
     expect ann.send(Server.my_parcels.withdraw_neighbor(box)) fails e and e.message == too_late
@@ -215,12 +215,12 @@ test "a parcel goes only to the neighbor who is named now, and only once, even a
 test "nothing is released if one tick is for someone else's parcel, for none, or is a repeat" {
   play(() => {
     b = building()
-    (own, other) = (b.deliver(b.ann), b.deliver(b.bo))
+    (own, other) = (b.deliver(b.ann), b.deliver(b.lou))
     expect b.desk.send(Server.pickups.hand_over(b.ann, [
       own,
       each(other, Text("nothing"), own),
     ])) fails _
-    expect shelves(b) == ["A1: Ann Lee 1", "A2: Bo Lee 1"]
+    expect shelves(b) == ["A1: Ann Lee 1", "A2: Lou Lee 1"]
   })
 }
 

@@ -17,8 +17,8 @@ table Screen | button: Str {
 
 type Cubby = a1 | a2 | a3
 
-// What a colleague does. Bo is Ann's namesake, and Cy isn't.
-type Step = log_for_bo(Cubby) | log_for_cy(Cubby) | empty(Cubby) | remove(Cubby)
+// What a colleague does. Lou is Ann's namesake, and Cy isn't.
+type Step = log_for_lou(Cubby) | log_for_cy(Cubby) | empty(Cubby) | remove(Cubby)
 type Steps = List<Step> where it.size <= 4
 
 test "a parcel is saved in the place that the clerk was shown, or refused if that no longer suits" (
@@ -64,7 +64,7 @@ fn follow(b: Building, steps: [Step]) {
   ids = [b.a1, b.a2, b.a3]
   for step in steps {
     match step {
-      :log_for_bo(it) => _ = b.desk.post_call(Server.deliveries.log(b.bo, ids[Int(it)], a_box))
+      :log_for_lou(it) => _ = b.desk.post_call(Server.deliveries.log(b.lou, ids[Int(it)], a_box))
       :log_for_cy(it) => _ = b.desk.post_call(Server.deliveries.log(b.cy, ids[Int(it)], a_box))
       :remove(it) => _ = b.desk.post_call(Server.cubbies.remove(ids[Int(it)]))
       :empty(it) => {
@@ -78,5 +78,5 @@ fn follow(b: Building, steps: [Step]) {
 
 fn suits_ann(b: Building, label: Str) -> Bool {
   cubby = b.desk.send(Server.cubbies.wall()).first_where(it => it.label == label) else return false
-  cubby.count < cubby.capacity and cubby.occupants.all(it => it.resident.id != b.bo)
+  cubby.count < cubby.capacity and cubby.occupants.all(it => it.resident.id != b.lou)
 }

@@ -39,7 +39,7 @@ test "the desk is warned before it replaces an address, and then the new one cou
       b.desk.open_tab("/residents"),
       "Changing the address withdraws any neighbors that they've named, and ends their choice of a standing neighbor. Putting it back doesn't undo that. The old address is sent an email to say that it was taken off.",
     )
-    tab.click("Actions for Cy Park, 3C")
+    tab.click("Actions for Cy Diaz, 5A")
     tab.click("Edit")
     expect not tab.is_visible(warning)
     tab.type(css("dialog input[type=email]"), "")
@@ -47,7 +47,8 @@ test "the desk is warned before it replaces an address, and then the new one cou
     tab.type(css("dialog input[type=email]"), "cyrus@example.com")
     expect tab.is_visible(warning)
     tab.click("Save")
-    expect tab.texts(css("tbody .status")) == ["No account", "No account", "Has an account"]
+    expect tab.texts(css("tbody .status"))
+      == ["Has an account"] + List.filled(4, Text("No account"))
   })
 }
 
@@ -55,14 +56,15 @@ test "a pasted list is added whole or not at all, and repeats are skipped" with 
   play(() => {
     (tab, field) = (building().desk.open_tab("/residents"), "Given name, surname, unit and email")
     tab.click("Paste a list")
-    tab.type(field, "Di, Wu, 4D\nEd, Abe, 5E, bo@example.com")
+    tab.type(field, "Di, Wu, 4D\nEd, Abe, 5E, lou@example.com")
     tab.click("Add")
-    expect tab.has_text(css("body"), "Bo Lee in 2B already has bo@example.com.")
+    expect tab.has_text(css("body"), "Lou Lee in 2B already has lou@example.com.")
 
-    tab.type(field, "Di, Wu, 4D\nEd, Abe, 5E\nann, lee, 1a\nDi, Wu, 4D")
+    tab.type(field, "Di, Wu, 4D\nEd, Abe, 5E\nann, lee, 4a\nDi, Wu, 4D")
     tab.click("Add")
     expect tab.is_visible("Added 2 residents.")
-    expect tab.texts(css("tbody .who")) == ["Ed Abe", "Ann Lee", "Bo Lee", "Cy Park", "Di Wu"]
+    expect tab.texts(css("tbody .who"))
+      == ["Ed Abe", "Cy Diaz", "Ed Gray", "Ann Lee", "Lou Lee", "Bo Park", "Di Wu"]
   })
 }
 
@@ -72,14 +74,14 @@ test "an account belongs to the resident who has its address" {
     expect ann.send(Server.account.me()).is_resident
     expect not stranger.send(Server.account.me()).is_resident
     expect b.desk.send(Server.residents.list()).map(it => it.status)
-      == [:has_account, :no_account, :no_account]
+      == [:no_account, :no_account, :has_account, :no_account, :no_account]
   })
 }
 
 test "two residents can't share an address, however it's typed" {
   play(() => {
     expect building().desk.send(Server.residents.add(details("ANN", "Wu", "9Z"))) fails e
-      and e.message == "Ann Lee in 1A already has ann@example.com."
+      and e.message == "Ann Lee in 4A already has ann@example.com."
   })
 }
 
@@ -94,12 +96,12 @@ test "someone can move out once nothing is waiting for them, and can move back i
     b = building()
     _ = b.deliver(b.ann)
     tab = b.desk.open_tab("/residents")
-    move_out_by_menu(tab, "Ann Lee, 1A")
+    move_out_by_menu(tab, "Ann Lee, 4A")
     expect tab.has_text(css("body"), "Hand over or send back what's waiting for Ann Lee first.")
-    for step in ["Actions for Bo Lee, 2B", "Move out", "Cancel"] { tab.click(step) }
-    move_out_by_menu(tab, "Cy Park, 3C")
-    expect tab.texts(css("tbody .status")) == ["No account", "No account", "Moved out"]
-    tab.click("Actions for Cy Park, 3C")
+    for step in ["Actions for Lou Lee, 2B", "Move out", "Cancel"] { tab.click(step) }
+    move_out_by_menu(tab, "Cy Diaz, 5A")
+    expect tab.texts(css("tbody .status")) == ["Moved out"] + List.filled(4, Text("No account"))
+    tab.click("Actions for Cy Diaz, 5A")
     tab.click("Move back in")
     expect not tab.is_visible("Moved out")
   })
@@ -112,12 +114,13 @@ test "someone who has moved out can't get parcels, collect them, be named or see
     ann.send(Server.my_parcels.name_neighbor([box], b.cy))
     b.desk.send(Server.residents.move_out(b.cy))
 
-    expect b.deliver(b.cy) fails e and e.message == "Cy Park has moved out."
+    expect b.deliver(b.cy) fails e and e.message == "Cy Diaz has moved out."
     expect b.desk.send(Server.pickups.hand_over(b.cy, [box])) fails e
       and e.message.contains("isn't named")
     expect ann.send(Server.my_parcels.name_neighbor([box], b.cy)) fails e and e.kind is :invalid
     expect cy.send(Server.my_parcels.neighbors()) fails e and e.kind is :forbidden
-    expect b.desk.send(Server.residents.names()).map(it => it.name) == ["Ann Lee", "Bo Lee"]
+    expect b.desk.send(Server.residents.names()).map(it => it.name)
+      == ["Ann Lee", "Bo Park", "Ed Gray", "Lou Lee"]
   })
 }
 
@@ -151,10 +154,10 @@ test "nobody moves back in while another resident has their address" {
 
 test "a former resident's listing can be corrected after their address has gone to another" {
   play(() => {
-    (b, saved) = (building(), details("Cy", "Park", "3C"))
+    (b, saved) = (building(), details("Cy", "Diaz", "5A"))
     b.desk.send(Server.residents.move_out(b.cy))
     _ = b.desk.send(Server.residents.add(details("Cy", "Young", "5E")))
-    corrected = Details { ..saved, unit: "3D" }
+    corrected = Details { ..saved, unit: "5D" }
     expect b.desk.send(Server.residents.update(b.cy, Edit.of(saved, corrected))) == corrected
   })
 }
@@ -163,7 +166,7 @@ type Change = add | paste | update | move_back_in
 
 test "a change to the directory is refused just if two current residents would share an address" {
   play(() => {
-    (b, saved) = (building(), details("Cy", "Park", "3C"))
+    (b, saved) = (building(), details("Cy", "Diaz", "5A"))
     as_ann = Details { ..saved, email: Email.read("ann@example.com") }
     readdressing = Server.residents.update(b.cy, Edit.of(saved, as_ann))
     (change, ann_is_here, cy_is_here) = (each(Change.all), each(true, false), each(true, false))
@@ -188,7 +191,7 @@ test "a change to the directory is refused just if two current residents would s
 
 test "correcting an address withdraws whoever was named from it, but correcting a unit doesn't" {
   play(() => {
-    (b, ann, saved) = (building(), joined("ann"), details("Ann", "Lee", "1A"))
+    (b, ann, saved) = (building(), joined("ann"), details("Ann", "Lee", "4A"))
     ann.send(Server.my_parcels.name_neighbor([b.deliver(b.ann)], b.cy))
     upstairs = Details { ..saved, unit: "9A" }
     _ = b.desk.send(Server.residents.update(b.ann, Edit.of(saved, upstairs)))
@@ -204,10 +207,10 @@ test "correcting an address withdraws whoever was named from it, but correcting 
 test "a resident can't read or change the directory" {
   play(() => {
     (b, ann) = (building(), joined("ann"))
-    change = Edit.of(details("Bo", "Lee", "2B"), details("Mal", "Lee", "2B"))
-    expect ann.send(Server.residents.move_out(b.bo)) fails e and e.kind is :forbidden
+    change = Edit.of(details("Lou", "Lee", "2B"), details("Mal", "Lee", "2B"))
+    expect ann.send(Server.residents.move_out(b.lou)) fails e and e.kind is :forbidden
     expect ann.send(Server.residents.list()) fails e and e.kind is :forbidden
-    expect ann.send(Server.residents.update(b.bo, change)) fails e and e.kind is :forbidden
+    expect ann.send(Server.residents.update(b.lou, change)) fails e and e.kind is :forbidden
   })
 }
 
@@ -454,7 +457,7 @@ test "the desk is warned that disabling or a move out ends a standing choice" wi
     tab = building().desk.open_tab("/people")
     expect tab.has_text(css("hgroup"), "and ends their choice of a standing neighbor.")
     tab.visit("/residents")
-    tab.click("Actions for Cy Park, 3C")
+    tab.click("Actions for Cy Diaz, 5A")
     tab.click("Move out")
     expect tab.screen().contains("Any choice of a standing neighbor, by them or of them, ends.")
   })
