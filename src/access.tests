@@ -49,27 +49,28 @@ test "only staff can tell what a member's email address is" with scenarios {
 test "a resident can't tell what a neighbor's email address is" with scenarios {
   set_time_limit(5m)
   two_worlds.run(play, worlds => {
-    (b, lou, di) = (building(), joined("lou"), details("Di", "Wu", "4D"))
+    (b, di) = (building(), details("Di", "Wu", "4D"))
     _ = worlds.secretly_either(
       owner: b.desk,
-      outsiders: [lou],
+      outsiders: [b.bo.client],
       () => b.desk.post_call(Server.residents.add(di)),
       () => b.desk.post_call(Server.residents.add(Details {
         ..di,
         email: Email.read("wu@example.com"),
       })),
     )
-    try_other_calls([lou])
+    try_other_calls([b.bo.client])
   })
 }
 
 test "neither a neighbor nor a stranger can tell that a resident has a parcel" with scenarios {
   set_time_limit(5m)
   two_worlds.run(play, worlds => {
-    (b, outsiders) = (building(), [joined("lou"), joined("mal"), anonymous()])
-    outsiders[0].send(Server.my_parcels.name_neighbor([b.deliver(b.lou)], b.cy))
-    logging = Server.deliveries.log(b.ann, b.a2, a_box)
-    _ = worlds.secretly(owner: joined("ann"), outsiders: outsiders, () => b.desk.post_call(logging))
+    b = building()
+    outsiders = [b.bo.client, joined("mal"), anonymous()]
+    b.bo.client.send(Server.my_parcels.name_neighbor([b.deliver(b.bo)], b.cy.id))
+    logging = Server.deliveries.log(b.ann.id, b.a2, a_box)
+    _ = worlds.secretly(owner: b.ann.client, outsiders: outsiders, () => b.desk.post_call(logging))
     try_other_calls(outsiders)
     for outsider in outsiders {
       _ = outsider.post_call(Server.account.me())
@@ -85,17 +86,17 @@ test "neither a neighbor nor a stranger can tell that a resident has a parcel" w
 test "a named neighbor can't tell what's on the parcel's label" with scenarios {
   set_time_limit(5m)
   two_worlds.run(play, worlds => {
-    (b, ann, cy) = (building(), joined("ann"), joined("cy"))
+    b = building()
     pills = Description { carrier: :dhl, shape: :bag, tracking: "77", note: "From the pharmacy" }
     _ = worlds.secretly_either(
-      owner: ann,
-      outsiders: [cy],
-      () => b.desk.post_call(Server.deliveries.log(b.ann, b.a1, a_box)),
-      () => b.desk.post_call(Server.deliveries.log(b.ann, b.a1, pills)),
+      owner: b.ann.client,
+      outsiders: [b.cy.client],
+      () => b.desk.post_call(Server.deliveries.log(b.ann.id, b.a1, a_box)),
+      () => b.desk.post_call(Server.deliveries.log(b.ann.id, b.a1, pills)),
     )
-    waiting = ann.send(Server.my_parcels.overview())?.waiting else []
-    ann.send(Server.my_parcels.name_neighbor([waiting[0].id], b.cy))
-    try_other_calls([cy])
+    waiting = b.ann.client.send(Server.my_parcels.overview())?.waiting else []
+    b.ann.client.send(Server.my_parcels.name_neighbor([waiting[0].id], b.cy.id))
+    try_other_calls([b.cy.client])
   })
 }
 
@@ -145,12 +146,16 @@ test "a standing neighbor can't tell what becomes of a parcel that they may not 
 test "someone who has moved out can't tell who has moved in" with scenarios {
   set_time_limit(5m)
   two_worlds.run(play, worlds => {
-    (b, ann, cy) = (building(), joined("ann"), joined("cy"))
-    ann.send(Server.my_parcels.name_neighbor([b.deliver(b.ann)], b.cy))
-    b.desk.send(Server.residents.move_out(b.cy))
+    b = building()
+    b.ann.client.send(Server.my_parcels.name_neighbor([b.deliver(b.ann)], b.cy.id))
+    b.desk.send(Server.residents.move_out(b.cy.id))
     adding = Server.residents.add(details("Di", "Wu", "5A"))
-    _ = worlds.secretly(owner: ann, outsiders: [cy], () => b.desk.post_call(adding))
-    try_other_calls([cy])
+    _ = worlds.secretly(
+      owner: b.ann.client,
+      outsiders: [b.cy.client],
+      () => b.desk.post_call(adding),
+    )
+    try_other_calls([b.cy.client])
   })
 }
 
@@ -158,13 +163,17 @@ test "someone who has moved out can't tell what became of a parcel that they wer
     with scenarios {
   set_time_limit(5m)
   two_worlds.run(play, worlds => {
-    (b, ann, cy) = (building(), joined("ann"), joined("cy"))
+    b = building()
     box = b.deliver(b.ann)
-    ann.send(Server.my_parcels.name_neighbor([box], b.cy))
-    b.desk.send(Server.residents.move_out(b.cy))
-    collecting = Server.pickups.hand_over(b.ann, [box])
-    _ = worlds.secretly(owner: ann, outsiders: [cy], () => b.desk.post_call(collecting))
-    try_other_calls([cy])
+    b.ann.client.send(Server.my_parcels.name_neighbor([box], b.cy.id))
+    b.desk.send(Server.residents.move_out(b.cy.id))
+    collecting = Server.pickups.hand_over(b.ann.id, [box])
+    _ = worlds.secretly(
+      owner: b.ann.client,
+      outsiders: [b.cy.client],
+      () => b.desk.post_call(collecting),
+    )
+    try_other_calls([b.cy.client])
   })
 }
 
@@ -172,19 +181,20 @@ test "someone whose address was replaced can't tell what became of that resident
     with scenarios {
   set_time_limit(5m)
   two_worlds.run(play, worlds => {
-    (b, stranger, saved) = (building(), joined("ann"), details("Ann", "Lee", "4A"))
+    (b, saved) = (building(), details("Ann", "Lee", "4A"))
+    stranger = b.ann.client
     box = b.deliver(b.ann)
-    stranger.send(Server.my_parcels.name_neighbor([box], b.cy))
+    stranger.send(Server.my_parcels.name_neighbor([box], b.cy.id))
     corrected = Details { ..saved, email: Email.read("annie@example.com") }
-    _ = b.desk.send(Server.residents.update(b.ann, Edit.of(saved, corrected)))
+    _ = b.desk.send(Server.residents.update(b.ann.id, Edit.of(saved, corrected)))
 
-    collecting = Server.pickups.hand_over(b.ann, [box])
+    collecting = Server.pickups.hand_over(b.ann.id, [box])
     _ = worlds.secretly(
       owner: joined("annie"),
       outsiders: [stranger],
       () => b.desk.post_call(collecting),
     )
-    expect stranger.send(Server.my_parcels.name_neighbor([box], b.cy)) fails e
+    expect stranger.send(Server.my_parcels.name_neighbor([box], b.cy.id)) fails e
       and e.kind is :forbidden
     try_other_calls([stranger])
   })

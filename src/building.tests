@@ -4,7 +4,7 @@ import email { Email }
 import test_tabs { BrowserTab }
 import time { Date }
 import tzdata
-import server/scenarios { TestClient }
+import server/scenarios { TestClient, anonymous }
 import ./account { joined, signed_in }
 import ./cubbies
 import ./deliveries { Description }
@@ -13,36 +13,44 @@ import ./pickups
 import ./residents { Details }
 import ./standing
 
-// The desk's client, and the ids of the residents and the cubbies.
+// A resident's id in the directory, and a client that makes calls as them. For someone who has no
+// account, that's a visitor's.
+pub data Tenant { id: Text, client: TestClient }
+
+// `desk` is the manager's client, and `a1` to `a3` are the cubbies' ids.
 pub data Building {
   desk: TestClient,
-  ann: Text,
-  bo: Text,
-  cy: Text,
-  lou: Text,
-  ed: Text,
+  ann: Tenant,
+  bo: Tenant,
+  cy: Tenant,
+  lou: Tenant,
+  ed: Tenant,
   a1: Text,
   a2: Text,
   a3: Text,
 }
 
-// Ann Lee, Bo Park, Cy Diaz, Lou Lee and Ed Gray live here, and there are three cubbies that hold
-// two parcels each. Ed has no address.
+// Ann, Bo and Cy have accounts. Lou, who is Ann's namesake, has only an address, and Ed has
+// neither. The three cubbies hold two parcels each, and nothing has been delivered.
 pub fn building() -> Building {
   desk = signed_in("admin")
   desk.send(Server.cubbies.add("A1", 3, 2))
   wall = desk.send(Server.cubbies.wall())
   Building {
-    ann: desk.send(Server.residents.add(details("Ann", "Lee", "4A"))),
-    bo: desk.send(Server.residents.add(details("Bo", "Park", "4B"))),
-    cy: desk.send(Server.residents.add(details("Cy", "Diaz", "5A"))),
-    lou: desk.send(Server.residents.add(details("Lou", "Lee", "2B"))),
-    ed: desk.send(Server.residents.add(Details { given_name: "Ed", surname: "Gray", unit: "5B" })),
+    ann: add_tenant(desk, details("Ann", "Lee", "4A"), client: joined("ann")),
+    bo: add_tenant(desk, details("Bo", "Park", "4B"), client: joined("bo")),
+    cy: add_tenant(desk, details("Cy", "Diaz", "5A"), client: joined("cy")),
+    lou: add_tenant(desk, details("Lou", "Lee", "2B")),
+    ed: add_tenant(desk, Details { given_name: "Ed", surname: "Gray", unit: "5B" }),
     a1: wall[0].id,
     a2: wall[1].id,
     a3: wall[2].id,
     desk,
   }
+}
+
+pub fn add_tenant(desk: TestClient, listing: Details, client: TestClient? = none) -> Tenant {
+  Tenant { id: desk.send(Server.residents.add(listing)), client: client else anonymous() }
 }
 
 // Their address is the one that `joined` uses for their given name.
@@ -60,16 +68,14 @@ pub const a_letter = Description {
 }
 
 // Logs a parcel in the cubby that's suggested for it, and returns its id.
-pub fn Building.deliver(self, owner_id: Str, description: Description = a_box) -> Text {
-  plan = @desk.send(Server.deliveries.plan(owner_id))
-  @desk.send(Server.deliveries.log(owner_id, plan.suggested_id, description))
+pub fn Building.deliver(self, owner: Tenant, description: Description = a_box) -> Text {
+  plan = @desk.send(Server.deliveries.plan(owner.id))
+  @desk.send(Server.deliveries.log(owner.id, plan.suggested_id, description))
 }
 
 // Describes each cubby that isn't empty, as in "A1: Ann Lee 2".
-pub fn shelves(b: Building) -> List<Text> { shelves_at(b.desk) }
-
-pub fn shelves_at(desk: TestClient) -> List<Text> {
-  desk.send(Server.cubbies.wall()).filter(cubby => cubby.count > 0).map(cubby => {
+pub fn Building.shelves(self) -> List<Text> {
+  @desk.send(Server.cubbies.wall()).filter(cubby => cubby.count > 0).map(cubby => {
     owners = cubby.occupants.map(it => "{it.resident.name} {it.count}")
     "{cubby.label}: {owners.join(", ")}"
   })
@@ -126,8 +132,6 @@ pub fn Neighbors.save(self, id: Str, changed: Details) {
 
 // A third building, for choosing standing neighbors.
 pub data Floors { desk: TestClient, ann: Tenant, bo: Tenant, cy: Tenant, ed: Text, medicine: Text }
-
-pub data Tenant { id: Text, client: TestClient }
 
 // Ann Lee, Bo Park and Cy Diaz have accounts, and Ed Gray has no address. One parcel waits for Ann.
 // The mail about it has gone, so it's a little after 09:00.

@@ -4,8 +4,7 @@ import test_tabs { BrowserTab, css }
 import extra/data_table { Query }
 import server/scenarios { TestClient, becomes_true, kill, start, stored_rows, wait }
 import ./building {
-  Floors, a_box, building, details, floors_with_cubbies, medicine_box, pick, shelves, shelves_at,
-  skip_to,
+  Floors, a_box, building, details, floors_with_cubbies, medicine_box, pick, skip_to,
 }
 import ./days { utc }
 import ./desk
@@ -14,7 +13,6 @@ import ./main { play }
 import ./my_parcels
 import ./people { invited }
 import ./pickups
-import ./cubbies
 import ./deliveries
 import ./residents
 
@@ -58,20 +56,20 @@ test "a corrected parcel waits for the right resident, with its label, place and
 
 test "a corrected parcel stays in a full cubby or behind the desk, even after a restart" {
   play(() => {
-    f = floors_with_cubbies()
-    a1 = f.desk.send(Server.cubbies.wall())[0].id
-    _ = f.desk.send(Server.deliveries.log(f.cy.id, a1, a_box))
-    other = f.deliver(f.ann.id)
-    _ = f.desk.send(Server.desk.correct(f.medicine, f.bo.id))
-    _ = f.desk.send(Server.desk.correct(other, f.ed))
+    b = building()
+    medicine = b.deliver(b.ann)
+    _ = b.desk.send(Server.deliveries.log(b.cy.id, b.a1, a_box))
+    other = b.desk.send(Server.deliveries.log(b.ann.id, none, a_box))
+    _ = b.desk.send(Server.desk.correct(medicine, b.bo.id))
+    _ = b.desk.send(Server.desk.correct(other, b.ed.id))
     if each(false, true) {
       kill()
       start([])
     }
 
-    expect shelves_at(f.desk) == ["A1: Cy Diaz 1, Bo Park 1"]
-    expect waiting(f.desk) == ["Ed Gray: behind the desk", "Cy Diaz: A1", "Bo Park: A1"]
-    expect entries(f.desk).size == 2
+    expect b.shelves() == ["A1: Cy Diaz 1, Bo Park 1"]
+    expect waiting(b.desk) == ["Ed Gray: behind the desk", "Cy Diaz: A1", "Bo Park: A1"]
+    expect entries(b.desk).size == 2
   })
 }
 
@@ -101,25 +99,25 @@ test "a parcel can go to a namesake, unless that would leave the two of them in 
     b = building()
     ids = [b.deliver(b.ann), b.deliver(b.ann)]
     before = saved_parcels()
-    expect b.desk.send(Server.desk.correct(ids[0], b.lou)) fails e
+    expect b.desk.send(Server.desk.correct(ids[0], b.lou.id)) fails e
       and e.message
         == "A1 also has a parcel for someone else with Lou Lee's surname. Move this one to an empty cubby or behind the desk, and then correct it."
     expect saved_parcels() == before
 
     b.desk.send(Server.desk.move(ids[0], b.a2))
-    _ = b.desk.send(Server.desk.correct(ids[0], b.lou))
-    expect shelves(b) == ["A1: Ann Lee 1", "A2: Lou Lee 1"]
+    _ = b.desk.send(Server.desk.correct(ids[0], b.lou.id))
+    expect b.shelves() == ["A1: Ann Lee 1", "A2: Lou Lee 1"]
   })
 }
 
 test "a parcel can't be corrected to the namesake of a third resident in its cubby" {
   play(() => {
     b = building()
-    ids = [b.cy, b.ann].map(owner => b.desk.send(Server.deliveries.log(owner, b.a1, a_box)))
-    expect b.desk.send(Server.desk.correct(ids[0], b.lou)) fails e
+    ids = [b.cy.id, b.ann.id].map(owner => b.desk.send(Server.deliveries.log(owner, b.a1, a_box)))
+    expect b.desk.send(Server.desk.correct(ids[0], b.lou.id)) fails e
       and e.message.starts_with("A1 also has a parcel")
-    _ = b.desk.send(Server.desk.correct(ids[0], b.ann))
-    expect shelves(b) == ["A1: Ann Lee 2"]
+    _ = b.desk.send(Server.desk.correct(ids[0], b.ann.id))
+    expect b.shelves() == ["A1: Ann Lee 2"]
   })
 }
 

@@ -60,7 +60,7 @@ test "the wall shows how full each cubby is, and whose parcels it has" with test
   play(() => {
     b = building()
     for owner in [b.ann, b.lou, b.ann] { _ = b.deliver(owner) }
-    _ = b.desk.send(Server.deliveries.log(b.cy, none, a_box))
+    _ = b.desk.send(Server.deliveries.log(b.cy.id, none, a_box))
     tab = b.desk.open_tab("/cubbies")
     expect tab.has_text(css("hgroup"), "3 of 6 places taken")
     expect tab.texts(css(".cubby-count")) == ["2 of 2", "1 of 2", "0 of 2"]
@@ -100,9 +100,9 @@ test "only an empty cubby can be removed" with test_tabs {
 
 test "only the desk can see or change the cubbies" {
   play(() => {
-    (b, ann) = (building(), joined("ann"))
-    expect ann.send(Server.cubbies.wall()) fails e and e.kind is :forbidden
-    expect ann.send(Server.cubbies.add("B1", 1, 4)) fails e and e.kind is :forbidden
-    expect ann.send(Server.cubbies.remove(b.a1)) fails e and e.kind is :forbidden
+    b = building()
+    expect b.ann.client.send(Server.cubbies.wall()) fails e and e.kind is :forbidden
+    expect b.ann.client.send(Server.cubbies.add("B1", 1, 4)) fails e and e.kind is :forbidden
+    expect b.ann.client.send(Server.cubbies.remove(b.a1)) fails e and e.kind is :forbidden
   })
 }

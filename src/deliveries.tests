@@ -1,8 +1,7 @@
 import calls { Edit }
 import tasks
 import server/scenarios
-import ./account { joined }
-import ./building { a_box, building, details, shelves }
+import ./building { a_box, building, details }
 import ./main { play }
 
 with scenarios
@@ -11,8 +10,8 @@ test "arrivals keep one person's parcels together, and the two Lees apart" {
   play(() => {
     b = building()
     for owner in [b.ann, b.lou, b.cy, b.ann, b.ann] { _ = b.deliver(owner) }
-    expect shelves(b) == ["A1: Ann Lee 2", "A2: Lou Lee 1", "A3: Cy Diaz 1, Ann Lee 1"]
-    expect b.desk.send(Server.deliveries.plan(b.ann)).suggested_id is none
+    expect b.shelves() == ["A1: Ann Lee 2", "A2: Lou Lee 1", "A3: Cy Diaz 1, Ann Lee 1"]
+    expect b.desk.send(Server.deliveries.plan(b.ann.id)).suggested_id is none
   })
 }
 
@@ -25,7 +24,7 @@ test "a clerk can't choose a cubby that's full, has a namesake or doesn't exist"
       (b.a2, "A2 now has a parcel for someone with the same surname. Use another cubby."),
       (Text("z9"), "That cubby has been removed. Choose another."),
     )
-    expect b.desk.send(Server.deliveries.log(b.ann, cubby_id, a_box)) fails e
+    expect b.desk.send(Server.deliveries.log(b.ann.id, cubby_id, a_box)) fails e
       and e.message == message
   })
 }
@@ -35,11 +34,13 @@ test "when six deliveries race for one cubby, it ends up with two for the same L
     b = building()
     simulate(only: [], () => {
       replies = tasks.map_index(6, i => {
-        b.desk.post_call(Server.deliveries.log(if i % 2 == 0 { b.ann } else { b.lou }, b.a1, a_box))
+        b.desk.post_call(
+          Server.deliveries.log(if i % 2 == 0 { b.ann.id } else { b.lou.id }, b.a1, a_box)
+        )
       })
 
       expect replies.count(reply => reply.status() == 200) == 2
-      expect shelves(b)[0] is "A1: Ann Lee 2" | "A1: Lou Lee 2"
+      expect b.shelves()[0] is "A1: Ann Lee 2" | "A1: Lou Lee 2"
     })
   })
 }
@@ -49,26 +50,27 @@ test "a delivery is logged once, even if the server crashes and it's sent again"
   play(() => {
     b = building()
     same_call = b.desk.with_header("idempotency-key", "first-delivery")
-    _ = simulate(() => same_call.post_call(Server.deliveries.log(b.ann, b.a1, a_box)))
-    _ = same_call.send(Server.deliveries.log(b.ann, b.a1, a_box))
-    expect shelves(b) == ["A1: Ann Lee 1"]
+    _ = simulate(() => same_call.post_call(Server.deliveries.log(b.ann.id, b.a1, a_box)))
+    _ = same_call.send(Server.deliveries.log(b.ann.id, b.a1, a_box))
+    expect b.shelves() == ["A1: Ann Lee 1"]
   })
 }
 
 test "a resident can't take the surname of someone whose cubby they share" {
   play(() => {
     b = building()
-    for owner in [b.ann, b.cy] { _ = b.desk.send(Server.deliveries.log(owner, b.a1, a_box)) }
+    for owner in [b.ann.id, b.cy.id] { _ = b.desk.send(Server.deliveries.log(owner, b.a1, a_box)) }
     renaming = Edit.of(details("Cy", "Diaz", "5A"), details("Cy", "lee", "5A"))
-    expect b.desk.send(Server.residents.update(b.cy, renaming)) fails e
+    expect b.desk.send(Server.residents.update(b.cy.id, renaming)) fails e
       and e.message == "They share A1 with someone who has that surname. Move their parcels first."
   })
 }
 
 test "a resident can't log a delivery, or ask where one would go" {
   play(() => {
-    (b, ann) = (building(), joined("ann"))
-    expect ann.send(Server.deliveries.plan(b.ann)) fails e and e.kind is :forbidden
-    expect ann.send(Server.deliveries.log(b.ann, b.a1, a_box)) fails e and e.kind is :forbidden
+    b = building()
+    expect b.ann.client.send(Server.deliveries.plan(b.ann.id)) fails e and e.kind is :forbidden
+    expect b.ann.client.send(Server.deliveries.log(b.ann.id, b.a1, a_box)) fails e
+      and e.kind is :forbidden
   })
 }

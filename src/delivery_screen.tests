@@ -1,7 +1,7 @@
 import test_tabs { BrowserTab, css }
 import server/scenarios { becomes_true, wait }
 import ./account { signed_in }
-import ./building { a_box, a_letter, building, details, pick, shelves }
+import ./building { a_box, a_letter, add_tenant, building, details, pick }
 import ./deliveries { Description }
 import ./desk
 import ./main { play }
@@ -34,7 +34,7 @@ test "a clerk logs a van's parcels, and is told where each one goes and why" {
     }
 
     expect tab.value("Carrier") == "dhl"
-    expect shelves(b) == ["A1: Ann Lee 2", "A2: Lou Lee 1", "A3: Cy Diaz 1, Ann Lee 1"]
+    expect b.shelves() == ["A1: Ann Lee 2", "A2: Lou Lee 1", "A3: Cy Diaz 1, Ann Lee 1"]
   })
 }
 
@@ -60,7 +60,7 @@ test "a clerk is warned of similar names, and can choose any cubby but a namesak
   play(() => {
     b = building()
     _ = b.deliver(b.lou)
-    _ = b.deliver(b.desk.send(Server.residents.add(details("Di", "Le", "4D"))))
+    _ = b.deliver(add_tenant(b.desk, details("Di", "Le", "4D")))
     tab = b.desk.open_tab("/delivery")
     pick(tab, "Who is it for?", "ann")
     expect tab.is_visible("Check the label. It's easy to mix up with Di Le in 4D or Lou Lee in 2B.")
@@ -70,7 +70,7 @@ test "a clerk is warned of similar names, and can choose any cubby but a namesak
     tab.click(css(".cubby-label", text: "A2"))
     expect tab.texts(css(".cubby[aria-pressed=true] .cubby-label")) == ["A2"]
     tab.click("Log the parcel")
-    expect shelves(b) == ["A1: Lou Lee 1", "A2: Di Le 1, Ann Lee 1"]
+    expect b.shelves() == ["A1: Lou Lee 1", "A2: Di Le 1, Ann Lee 1"]
 
     pick(tab, "Who is it for?", "le")
     expect tab.value("Who is it for?") == "Di Le, 4D" and advice(tab) == "A3: This cubby is empty."
@@ -84,17 +84,17 @@ test "if another clerk gets to the cubby first, this one is told and given a new
     pick(tab, "Who is it for?", "ann")
     tab.set_network(:late_request(2s))
     tab.click("Log the parcel")
-    _ = b.desk.send(Server.deliveries.log(b.lou, b.a1, a_box))
+    _ = b.desk.send(Server.deliveries.log(b.lou.id, b.a1, a_box))
     wait(25s)
     expect tab.has_text(css("body"), "A1 now has a parcel for someone with the same surname.")
-    expect shelves(b) == ["A1: Lou Lee 1"]
+    expect b.shelves() == ["A1: Lou Lee 1"]
     expect advice(tab) == "A1: The same surname is now in there. Choose another."
     expect tab.texts(css(".cubby-text b")) == ["Same surname", "Suggested"]
 
     tab.click(css(".cubby-text b", text: "Suggested"))
     expect advice(tab) == "A2: This cubby is empty."
     tab.click("Log the parcel")
-    expect shelves(b) == ["A1: Lou Lee 1", "A2: Ann Lee 1"]
+    expect b.shelves() == ["A1: Lou Lee 1", "A2: Ann Lee 1"]
   })
 }
 
@@ -107,7 +107,7 @@ test "a parcel is logged where the clerk was told to put it, though a better cub
     _ = b.deliver(b.cy)
     wait(20s)
     tab.click("Log the parcel")
-    expect shelves(b) == ["A1: Cy Diaz 1, Ann Lee 1"]
+    expect b.shelves() == ["A1: Cy Diaz 1, Ann Lee 1"]
   })
 }
 
@@ -118,8 +118,8 @@ test "a cubby that the clerk chose is never swapped for another when it stops su
     pick(tab, "Who is it for?", "ann")
     tab.click(css(".cubby-label", text: "A3"))
     (owner, warning) = each(
-      (b.lou, "A3: The same surname is now in there. Choose another."),
-      (b.cy, "A3: This cubby is now full. Choose another."),
+      (b.lou.id, "A3: The same surname is now in there. Choose another."),
+      (b.cy.id, "A3: This cubby is now full. Choose another."),
     )
     for _ in 0..2 { _ = b.desk.send(Server.deliveries.log(owner, b.a3, a_box)) }
     expect becomes_true(20s, () => advice(tab) == warning)
@@ -144,7 +144,7 @@ test "the clerk is told if the cubby that they chose is removed" {
 test "a full cubby can't be chosen, and one with a similar name comes with a warning" {
   play(() => {
     b = building()
-    di = b.desk.send(Server.residents.add(details("Di", "Parks", "4D")))
+    di = add_tenant(b.desk, details("Di", "Parks", "4D"))
     for owner in [b.ann, b.ann, di] { _ = b.deliver(owner) }
     tab = b.desk.open_tab("/delivery")
     pick(tab, "Who is it for?", "bo")
@@ -171,7 +171,10 @@ test "a bulky parcel goes behind the desk, though a cubby is suggested" {
 test "the wall points behind the desk if no cubby will do" {
   play(() => {
     b = building()
-    for cubby in [b.a1, b.a2, b.a3] { _ = b.desk.send(Server.deliveries.log(b.lou, cubby, a_box)) }
+    for cubby in [b.a1, b.a2, b.a3] {
+      _ = b.desk.send(Server.deliveries.log(b.lou.id, cubby, a_box))
+    }
+
     tab = b.desk.open_tab("/delivery")
     pick(tab, "Who is it for?", "ann")
     expect tab.texts(css(".cubby[aria-pressed=true] b")) == ["Behind the desk"]
@@ -196,7 +199,7 @@ test "a parcel is logged once, whatever the network does" {
     tab.set_network(each(:lost_request(1), :lost_reply(1), :repeat(5s)))
     tab.click("Log the parcel")
     wait(45s)
-    expect shelves(b) == ["A1: Ann Lee 1"] and tab.is_visible("Logged for Ann Lee, 4A")
+    expect b.shelves() == ["A1: Ann Lee 1"] and tab.is_visible("Logged for Ann Lee, 4A")
   })
 }
 

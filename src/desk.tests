@@ -1,7 +1,7 @@
 import test_tabs { css }
 import server/scenarios { wait }
 import ./account { joined, signed_in }
-import ./building { a_box, building, pick, shelves }
+import ./building { a_box, building, pick }
 import ./main { play }
 import ./my_parcels
 import ./people { invited }
@@ -17,7 +17,7 @@ test "the desk sees what's waiting, how much room is left, and what's over a wee
     wait(2h)
     _ = (
       b.deliver(b.lou),
-      b.desk.send(Server.deliveries.log(b.cy, none, Description { ..a_box, tracking: "1Z77" })),
+      b.desk.send(Server.deliveries.log(b.cy.id, none, Description { ..a_box, tracking: "1Z77" })),
     )
     b.desk.send(Server.desk.send_back(b.deliver(b.cy)))
     wait(167h)
@@ -45,12 +45,12 @@ test "a clerk moves a parcel, and later sends it back" with test_tabs {
     expect tab.has_text(css("dialog"), "It's there already. Choose another place.")
     tab.click(css(".cubby-label", text: "A3"))
     tab.click("Move")
-    expect shelves(b) == ["A3: Ann Lee 1"] and tab.is_visible("Moved to A3.")
+    expect b.shelves() == ["A3: Ann Lee 1"] and tab.is_visible("Moved to A3.")
 
     tab.click("Actions for Ann Lee's UPS box")
     tab.click("Send back to the carrier")
     tab.click("Send back")
-    expect shelves(b).is_empty() and tab.is_visible("The room is empty")
+    expect b.shelves().is_empty() and tab.is_visible("The room is empty")
     tab.click("History")
     expect tab.texts(css("tbody .status")) == ["Sent back"]
   })
@@ -59,8 +59,8 @@ test "a clerk moves a parcel, and later sends it back" with test_tabs {
 test "a row's move and its link are for that parcel's owner, and not for the neighbor"
     with test_tabs {
   play(() => {
-    (b, ann) = (building(), joined("ann"))
-    ann.send(Server.my_parcels.name_neighbor([b.deliver(b.ann)], b.cy))
+    b = building()
+    b.ann.client.send(Server.my_parcels.name_neighbor([b.deliver(b.ann)], b.cy.id))
     _ = b.deliver(b.lou)
     tab = b.desk.open_tab("/")
     tab.click("Actions for Ann Lee's UPS box")
@@ -69,7 +69,7 @@ test "a row's move and its link are for that parcel's owner, and not for the nei
     expect tab.texts(css(".cubby[disabled] .cubby-label")) == ["A2"]
     tab.click(css(".floor"))
     tab.click("Move")
-    expect shelves(b) == ["A2: Lou Lee 1"] and tab.is_visible("Moved to behind the desk.")
+    expect b.shelves() == ["A2: Lou Lee 1"] and tab.is_visible("Moved to behind the desk.")
 
     tab.click("Actions for Ann Lee's UPS box")
     tab.click("Move to another cubby")
@@ -93,14 +93,14 @@ test "a parcel stays if the clerk thinks better of removing it" with test_tabs {
     tab.click(each("Send back to the carrier", "Logged by mistake"))
     expect tab.has_text(css("dialog"), "Ann Lee's UPS box?")
     tab.click("Cancel")
-    expect shelves(b) == ["A1: Ann Lee 1"]
+    expect b.shelves() == ["A1: Ann Lee 1"]
   })
 }
 
 test "a clerk sees who is named for a parcel, and strikes it out" with test_tabs {
   play(() => {
-    (b, ann) = (building(), joined("ann"))
-    ann.send(Server.my_parcels.name_neighbor([b.deliver(b.ann)], b.cy))
+    b = building()
+    b.ann.client.send(Server.my_parcels.name_neighbor([b.deliver(b.ann)], b.cy.id))
     wait(2h)
     tab = b.desk.open_tab("/")
     expect tab.texts(css("tbody td"))[..6]
@@ -121,7 +121,7 @@ test "a clerk undoes a delivery that they've just logged for the wrong Lee" with
     pick(tab, "Who is it for?", "lee")
     tab.click("Log the parcel")
     tab.click("Undo")
-    expect shelves(b).is_empty() and not tab.is_visible("Undo")
+    expect b.shelves().is_empty() and not tab.is_visible("Undo")
     expect tab.value("Who is it for?") == ""
     tab.click("History")
     expect tab.texts(css("tbody .status")) == ["Logged by mistake"]
@@ -147,22 +147,22 @@ test "nothing more can be done with a parcel that has been sent back" {
     message = "That parcel has been sent back."
     expect b.desk.send(each(Server.desk.move(box, b.a2), Server.desk.strike_out(box))) fails e
       and e.message == message
-    expect joined("ann").send(Server.my_parcels.name_neighbor([box], b.cy)) fails e
+    expect b.ann.client.send(Server.my_parcels.name_neighbor([box], b.cy.id)) fails e
       and e.message == message
   })
 }
 
 test "a resident can't do the desk's work, even on their own parcel" {
   play(() => {
-    (b, ann) = (building(), joined("ann"))
+    b = building()
     box = b.deliver(b.ann)
-    expect ann.send(Server.desk.waiting()) fails e and e.kind is :forbidden
+    expect b.ann.client.send(Server.desk.waiting()) fails e and e.kind is :forbidden
     for call in [
       Server.desk.move(box, b.a2),
       Server.desk.send_back(box),
       Server.desk.strike_out(box),
     ] {
-      expect ann.send(call) fails e and e.kind is :forbidden
+      expect b.ann.client.send(call) fails e and e.kind is :forbidden
     }
   })
 }

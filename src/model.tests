@@ -6,7 +6,7 @@ import email { Email }
 import time { Date }
 import server/scenarios { Checkpoint, Reply, TestClient, checkpoint, kill, move_clock, start, wait }
 import ./account { joined, signed_in }
-import ./building { Building, a_box, building }
+import ./building { Tenant, a_box, building }
 import ./days { march }
 import ./deliveries
 import ./desk
@@ -74,10 +74,8 @@ test "who may collect what agrees with a plain model" (steps: Steps) with scenar
   set_time_limit(5m)
   play(() => {
     b = building()
-    residents = [(b.ann, "ann"), (b.lou, "lou"), (b.cy, "cy")].map(((id, name)) => ModelResident {
-      id,
-      client: joined(name),
-    })
+    tenants = [b.ann, Tenant { ..b.lou, client: joined("lou") }, b.cy]
+    residents = tenants.map(it => ModelResident { id: it.id, client: it.client })
 
     var model = Model { desk: b.desk, residents }
     opening: List<Step> = [:deliver(:ann), :deliver(:lou), :name(0, :cy), :choose(:lou, :ann, 1, 2)]

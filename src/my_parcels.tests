@@ -11,12 +11,12 @@ with scenarios
 test "a resident joins, and sees just their own parcels" with test_tabs {
   play(() => {
     b = building()
-    _ = (b.deliver(b.ann, description: a_letter), b.deliver(b.lou))
+    _ = (b.deliver(b.lou, description: a_letter), b.deliver(b.ann))
     wait(3h)
-    _ = b.deliver(b.ann)
+    _ = b.deliver(b.lou)
     tab = open_tab("/")
-    join_by_form(tab, "ann")
-    expect tab.texts(css("hgroup > *")) == ["2 parcels are waiting", "Ann Lee, 4A"]
+    join_by_form(tab, "lou")
+    expect tab.texts(css("hgroup > *")) == ["2 parcels are waiting", "Lou Lee, 2B"]
     expect tab.count(css("nav")) == 0
     expect tab.texts(css(".parcel-text b")) == ["USPS envelope", "UPS box"]
     expect tab.is_visible("Arrived 3 hours ago · 9400") and tab.is_visible("Signed for")
@@ -39,7 +39,7 @@ test "a resident names a neighbor for everything, and then withdraws them from o
   play(() => {
     b = building()
     _ = (b.deliver(b.ann), b.deliver(b.ann, description: a_letter))
-    (ann, cy) = (joined("ann").open_tab("/"), joined("cy").open_tab("/"))
+    (ann, cy) = (b.ann.client.open_tab("/"), b.cy.client.open_tab("/"))
     ann.click("Name a neighbor for all")
     expect ann.is_visible("Who can collect these 2 parcels?")
     ann.click("Let them collect")
@@ -59,7 +59,7 @@ test "a neighbor who is named for one parcel isn't named for the rest" with test
   play(() => {
     b = building()
     _ = (b.deliver(b.ann), b.deliver(b.ann, description: a_letter))
-    tab = joined("ann").open_tab("/")
+    tab = b.ann.client.open_tab("/")
     tab.click("Name a neighbor for UPS box")
     pick(tab, "Neighbor", "lee")
     tab.click("Let them collect")
@@ -76,7 +76,7 @@ test "naming is for the parcel that was pressed, and the neighbor who is in the 
     wait(1h)
     _ = (b.deliver(b.ann, description: a_letter), b.deliver(b.cy))
     wait(2h)
-    ann = joined("ann").open_tab("/")
+    ann = b.ann.client.open_tab("/")
     ann.click("Name a neighbor for USPS envelope")
     pick(ann, "Neighbor", "lou")
     ann.type("Neighbor", "nobody")
@@ -87,7 +87,7 @@ test "naming is for the parcel that was pressed, and the neighbor who is in the 
     expect ann.texts(css(".parcel-card .status"))
       == ["Only you can collect it", "You or Cy Diaz in 5A can collect it"]
 
-    cy = joined("cy").open_tab("/")
+    cy = b.cy.client.open_tab("/")
     expect cy.texts(css("h1")) == ["1 parcel is waiting"]
     expect cy.texts(css(".errands small")) == ["Arrived 2 hours ago"]
   })
@@ -96,14 +96,14 @@ test "naming is for the parcel that was pressed, and the neighbor who is in the 
 test "a neighbor who is named for all replaces any other, and is shown once they've collected"
     with test_tabs {
   play(() => {
-    (b, ann) = (building(), joined("ann"))
+    b = building()
     ids = [b.deliver(b.ann), b.deliver(b.ann)]
-    ann.send(Server.my_parcels.name_neighbor([ids[0]], b.lou))
-    tab = ann.open_tab("/")
+    b.ann.client.send(Server.my_parcels.name_neighbor([ids[0]], b.lou.id))
+    tab = b.ann.client.open_tab("/")
     tab.click("Name a neighbor for all")
     pick(tab, "Neighbor", "cy")
     tab.click("Let them collect")
-    b.desk.send(Server.pickups.hand_over(b.cy, ids))
+    b.desk.send(Server.pickups.hand_over(b.cy.id, ids))
     expect becomes_true(15s, () => tab.is_visible("Nothing is waiting"))
     expect tab.texts(css(".earlier .status"))
       == ["Collected by Cy Diaz, 5A", "Collected by Cy Diaz, 5A"]
@@ -112,24 +112,25 @@ test "a neighbor who is named for all replaces any other, and is shown once they
 
 test "a resident is offered everyone else who lives here now" {
   play(() => {
-    (b, ann) = (building(), joined("ann"))
-    b.desk.send(Server.residents.move_out(b.lou))
-    expect ann.send(Server.my_parcels.neighbors()) == [
-      NameTag { id: b.bo, name: "Bo Park", unit: "4B" },
-      NameTag { id: b.cy, name: "Cy Diaz", unit: "5A" },
-      NameTag { id: b.ed, name: "Ed Gray", unit: "5B" },
+    b = building()
+    b.desk.send(Server.residents.move_out(b.lou.id))
+    expect b.ann.client.send(Server.my_parcels.neighbors()) == [
+      NameTag { id: b.bo.id, name: "Bo Park", unit: "4B" },
+      NameTag { id: b.cy.id, name: "Cy Diaz", unit: "5A" },
+      NameTag { id: b.ed.id, name: "Ed Gray", unit: "5B" },
     ]
   })
 }
 
 test "nobody but the owner can name or withdraw a neighbor, not even the one who is named" {
   play(() => {
-    (b, ann, cy) = (building(), joined("ann"), joined("cy"))
+    b = building()
     box = b.deliver(b.ann)
-    ann.send(Server.my_parcels.name_neighbor([box], b.cy))
-    naming = Server.my_parcels.name_neighbor([box], b.lou)
-    expect cy.send(naming) fails e and e.kind is :not_found
-    expect cy.send(Server.my_parcels.withdraw_neighbor(box)) fails e and e.kind is :not_found
+    b.ann.client.send(Server.my_parcels.name_neighbor([box], b.cy.id))
+    naming = Server.my_parcels.name_neighbor([box], b.lou.id)
+    expect b.cy.client.send(naming) fails e and e.kind is :not_found
+    expect b.cy.client.send(Server.my_parcels.withdraw_neighbor(box)) fails e
+      and e.kind is :not_found
     expect b.desk.send(naming) fails e and e.kind is :forbidden
   })
 }
@@ -137,8 +138,8 @@ test "nobody but the owner can name or withdraw a neighbor, not even the one who
 test "a neighbor has to be another resident" {
   play(() => {
     b = building()
-    naming = Server.my_parcels.name_neighbor([b.deliver(b.ann)], each(b.ann, Text("nobody")))
-    expect joined("ann").send(naming) fails e
+    naming = Server.my_parcels.name_neighbor([b.deliver(b.ann)], each(b.ann.id, Text("nobody")))
+    expect b.ann.client.send(naming) fails e
       and e.message == "Choose someone else who lives in the building."
   })
 }

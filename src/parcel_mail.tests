@@ -36,13 +36,13 @@ test "parcels that arrive together make one mail, even across a crash, and an un
 
 test "an owner is told if a neighbor collects or a parcel is sent back, but not of their own pickup" {
   play(() => {
-    (b, ann) = (building(), joined("ann"))
+    b = building()
     ids = [b.ann, b.lou, b.cy].map(owner => b.deliver(owner))
-    ann.send(Server.my_parcels.name_neighbor([ids[0]], b.cy))
+    b.ann.client.send(Server.my_parcels.name_neighbor([ids[0]], b.cy.id))
     wait(5m)
 
     since = checkpoint()
-    b.desk.send(Server.pickups.hand_over(b.cy, [ids[0], ids[2]]))
+    b.desk.send(Server.pickups.hand_over(b.cy.id, [ids[0], ids[2]]))
     b.desk.send(Server.desk.send_back(ids[1]))
     wait(1m)
     expect only_mail(since, "ann").ends_with("Cy Diaz in 5A has it.")
@@ -56,7 +56,7 @@ test "a mail that's still to be sent doesn't go to an address that has been repl
     (b, since, saved) = (building(), checkpoint(), details("Ann", "Lee", "4A"))
     _ = b.deliver(b.ann)
     corrected = Details { ..saved, email: Email.read("annie@example.com") }
-    _ = b.desk.send(Server.residents.update(b.ann, Edit.of(saved, corrected)))
+    _ = b.desk.send(Server.residents.update(b.ann.id, Edit.of(saved, corrected)))
     wait(5m)
     expect only_mail(since, "annie").starts_with("You have 1 parcel at the front desk.")
     expect only_mail(since, "ann").starts_with("The front desk has taken this address off")

@@ -66,16 +66,16 @@ test "an admin sees each role, enables an account again, and withdraws an invita
 
 test "a resident's screen is hidden once they sign out or are disabled" with scenarios, test_tabs {
   play(() => {
-    (b, (ann, ann_id)) = (building(), invited("ann"))
-    _ = b.deliver(b.ann)
-    tab = ann.open_tab("/")
+    (b, (lou, lou_id)) = (building(), invited("lou"))
+    _ = b.deliver(b.lou)
+    tab = lou.open_tab("/")
     expect tab.is_visible("UPS box")
     if each(false, true) {
       tab.click("Account menu")
       tab.click("Sign out")
       expect tab.is_visible("Create an account") and not tab.is_visible("UPS box")
     } else {
-      b.desk.send(Server.people.set_disabled(ann_id, true))
+      b.desk.send(Server.people.set_disabled(lou_id, true))
       expect becomes_true(2m, () => tab.is_visible("Your session has ended."))
       expect tab.count(css(".signed-out")) == 1
     }

@@ -2,8 +2,7 @@ import tasks
 import test_tabs { BrowserTab, css }
 import extra/data_table { Query }
 import server/scenarios { becomes_true, kill, start, wait }
-import ./account { joined }
-import ./building { a_box, a_letter, building, floors, floors_with_cubbies, pick, shelves, skip_to }
+import ./building { a_box, a_letter, building, floors, floors_with_cubbies, pick, skip_to }
 import ./cubbies
 import ./days { march, utc }
 import ./deliveries { Description }
@@ -19,10 +18,14 @@ fn tick(tab: BrowserTab, title: Str) { tab.click(css(".tick b", text: title)) }
 test "the clerk sees every cubby to visit, and only what's ticked is released" with test_tabs {
   play(() => {
     b = building()
-    _ = b.desk.send(Server.deliveries.log(b.cy, none, Description { carrier: :dhl, shape: :tube }))
-    _ = b.desk.send(Server.deliveries.log(b.cy, b.a3, a_box))
+    _ = b.desk.send(Server.deliveries.log(b.cy.id, none, Description {
+      carrier: :dhl,
+      shape: :tube,
+    }))
+
+    _ = b.desk.send(Server.deliveries.log(b.cy.id, b.a3, a_box))
     (letter, _, _) = (b.deliver(b.ann, description: a_letter), b.deliver(b.ann), b.deliver(b.lou))
-    joined("ann").send(Server.my_parcels.name_neighbor([letter], b.cy))
+    b.ann.client.send(Server.my_parcels.name_neighbor([letter], b.cy.id))
 
     tab = b.desk.open_tab("/")
     pick(tab, "Who is picking up?", "cy")
@@ -35,7 +38,7 @@ test "the clerk sees every cubby to visit, and only what's ticked is released" w
     for title in ["USPS envelope", "UPS box", "DHL tube", "UPS box"] { tick(tab, title) }
     tab.click("Hand over 2 of 3")
     expect tab.is_visible("Handed 2 parcels to Cy Diaz.")
-    expect shelves(b) == ["A1: Ann Lee 1", "A2: Lou Lee 1", "A3: Cy Diaz 1"]
+    expect b.shelves() == ["A1: Ann Lee 1", "A2: Lou Lee 1", "A3: Cy Diaz 1"]
 
     tick(tab, "UPS box")
     tab.click("Hand over 1 of 1")
@@ -47,7 +50,7 @@ test "a neighbor who takes one of two parcels in a cubby is the one on record" w
   play(() => {
     b = building()
     ids = [b.deliver(b.ann), b.deliver(b.ann, description: a_letter)]
-    joined("ann").send(Server.my_parcels.name_neighbor(ids, b.cy))
+    b.ann.client.send(Server.my_parcels.name_neighbor(ids, b.cy.id))
     for _ in 0..2 { _ = b.deliver(b.lou) }
     wait(2h)
 
@@ -71,7 +74,7 @@ test "a namesake is offered nothing" with test_tabs {
   play(() => {
     b = building()
     for _ in 0..2 { _ = b.deliver(b.ann) }
-    tab = b.desk.open_tab("/desk/pickup/{b.lou}")
+    tab = b.desk.open_tab("/desk/pickup/{b.lou.id}")
     expect tab.is_visible("Nothing to collect")
     expect tab.count(css(".tick")) == 0 and tab.count(css(".visit")) == 0
   })
@@ -79,10 +82,10 @@ test "a namesake is offered nothing" with test_tabs {
 
 test "the clerk is stopped if the neighbor is withdrawn after a parcel is ticked" with test_tabs {
   play(() => {
-    (b, ann) = (building(), joined("ann"))
+    b = building()
     (letter, _) = (b.deliver(b.ann, description: a_letter), b.deliver(b.cy))
-    ann.send(Server.my_parcels.name_neighbor([letter], b.cy))
-    tab = b.desk.open_tab("/desk/pickup/{b.cy}")
+    b.ann.client.send(Server.my_parcels.name_neighbor([letter], b.cy.id))
+    tab = b.desk.open_tab("/desk/pickup/{b.cy.id}")
     for title in ["USPS envelope", "UPS box"] { tick(tab, title) }
 
     // The withdrawal comes before the clerk's press, or overtakes it.
@@ -91,17 +94,17 @@ test "the clerk is stopped if the neighbor is withdrawn after a parcel is ticked
       tab.click("Hand over 2 of 2")
     }
 
-    ann.send(Server.my_parcels.withdraw_neighbor(letter))
+    b.ann.client.send(Server.my_parcels.withdraw_neighbor(letter))
     expect becomes_true(
       15s,
       () => tab.is_visible("Don't hand over Ann Lee's USPS envelope (9400 · Signed for)."),
     )
     expect tab.has_text(css(".dropped"), "It came from A1.")
-    expect tab.is_disabled("Hand over 1 of 1") and shelves(b).size == 2
+    expect tab.is_disabled("Hand over 1 of 1") and b.shelves().size == 2
     tab.click("I've kept it back")
     tab.click("Hand over 1 of 1")
     wait(5s)
-    expect shelves(b) == ["A1: Ann Lee 1"]
+    expect b.shelves() == ["A1: Ann Lee 1"]
   })
 }
 
@@ -109,7 +112,7 @@ test "a hand-over whose reply is lost still counts, and raises no alarm" with te
   play(() => {
     b = building()
     _ = (b.deliver(b.ann), b.deliver(b.ann, description: a_letter))
-    tab = b.desk.open_tab("/desk/pickup/{b.ann}")
+    tab = b.desk.open_tab("/desk/pickup/{b.ann.id}")
     tick(tab, "UPS box")
     tab.set_network(:lost_reply(1))
     tab.click("Hand over 1 of 2")
@@ -118,7 +121,7 @@ test "a hand-over whose reply is lost still counts, and raises no alarm" with te
       tab.is_visible("Handed 1 parcel to Ann Lee.")
     })
 
-    expect tab.count(css(".dropped")) == 0 and shelves(b) == ["A1: Ann Lee 1"]
+    expect tab.count(css(".dropped")) == 0 and b.shelves() == ["A1: Ann Lee 1"]
   })
 }
 
@@ -127,12 +130,12 @@ test "a clerk isn't told to keep back a parcel that they signed out during an ou
   play(() => {
     b = building()
     _ = b.deliver(b.ann)
-    tab = b.desk.open_tab("/desk/pickup/{b.ann}")
+    tab = b.desk.open_tab("/desk/pickup/{b.ann.id}")
     tick(tab, "UPS box")
     tab.set_network(:lost_reply(100))
     tab.click("Hand over 1 of 1")
     wait(2m)
-    expect shelves(b).is_empty() and not tab.is_visible("I've kept it back")
+    expect b.shelves().is_empty() and not tab.is_visible("I've kept it back")
     expect tab.is_visible("Hand over Ann Lee's UPS box.")
     tab.click("I've handed it over")
     expect tab.count(css(".dropped")) == 0
@@ -144,9 +147,9 @@ test "a ticked parcel is kept back if the same account signs it out from another
   play(() => {
     b = building()
     box = b.deliver(b.ann)
-    tab = b.desk.open_tab("/desk/pickup/{b.ann}")
+    tab = b.desk.open_tab("/desk/pickup/{b.ann.id}")
     tick(tab, "UPS box")
-    b.desk.send(Server.pickups.hand_over(b.ann, [box]))
+    b.desk.send(Server.pickups.hand_over(b.ann.id, [box]))
     expect becomes_true(15s, () => tab.is_visible("Don't hand over Ann Lee's UPS box."))
   })
 }
@@ -158,20 +161,20 @@ test "whatever is lost, the clerk is told to give out a parcel just if the log s
     with test_tabs {
   set_time_limit(5m)
   play(() => {
-    (b, ann) = (building(), joined("ann"))
+    b = building()
     box = b.deliver(b.ann)
-    ann.send(Server.my_parcels.name_neighbor([box], b.cy))
-    tab = b.desk.open_tab("/desk/pickup/{b.cy}")
+    b.ann.client.send(Server.my_parcels.name_neighbor([box], b.cy.id))
+    tab = b.desk.open_tab("/desk/pickup/{b.cy.id}")
     tick(tab, "UPS box")
 
     tab.set_network(:lost_request(100))
     tab.click("Hand over 1 of 1")
     match each(Meanwhile.all) {
       :nothing => {}
-      :withdrawn => ann.send(Server.my_parcels.withdraw_neighbor(box))
+      :withdrawn => b.ann.client.send(Server.my_parcels.withdraw_neighbor(box))
       :sent_back => b.desk.send(Server.desk.send_back(box))
-      :given_to_owner => b.desk.send(Server.pickups.hand_over(b.ann, [box]))
-      :given_by_colleague => invited("dee", :staff).0.send(Server.pickups.hand_over(b.cy, [box]))
+      :given_to_owner => b.desk.send(Server.pickups.hand_over(b.ann.id, [box]))
+      :given_by_colleague => invited("dee", :staff).0.send(Server.pickups.hand_over(b.cy.id, [box]))
     }
 
     tab.set_network(each(:ok, :lost_reply(100), :lost_request(100)))
@@ -185,7 +188,7 @@ test "whatever is lost, the clerk is told to give out a parcel just if the log s
 
     is_logged = b.desk.send(Server.history.list(Query {})).rows
       .any(entry => entry.exit.ending is :collected_by(_) and entry.clerk == "Manager")
-    is_offered = not b.desk.send(Server.pickups.prepare(b.cy)).stops.is_empty()
+    is_offered = not b.desk.send(Server.pickups.prepare(b.cy.id)).stops.is_empty()
     expect is_told_to_give == is_logged
     expect tab.is_visible("I've kept it back") == (not is_logged and not is_offered)
   })
@@ -193,20 +196,24 @@ test "whatever is lost, the clerk is told to give out a parcel just if the log s
 
 test "a parcel goes only to the neighbor who is named now, and only once, even after a restart" {
   play(() => {
-    (b, ann) = (building(), joined("ann"))
+    b = building()
     box = b.deliver(b.ann)
     refusal = "Nothing was handed over. Lou Lee isn't named to collect that parcel for Ann Lee."
-    expect b.desk.send(Server.pickups.hand_over(b.lou, [box])) fails e and e.message == refusal
-    for neighbor in [b.lou, b.cy] { ann.send(Server.my_parcels.name_neighbor([box], neighbor)) }
-    expect b.desk.send(Server.pickups.hand_over(b.lou, [box])) fails e and e.message == refusal
+    expect b.desk.send(Server.pickups.hand_over(b.lou.id, [box])) fails e and e.message == refusal
+    for neighbor in [b.lou.id, b.cy.id] {
+      b.ann.client.send(Server.my_parcels.name_neighbor([box], neighbor))
+    }
 
-    b.desk.send(Server.pickups.hand_over(b.cy, [box]))
+    expect b.desk.send(Server.pickups.hand_over(b.lou.id, [box])) fails e and e.message == refusal
+
+    b.desk.send(Server.pickups.hand_over(b.cy.id, [box]))
     kill()
     start([])
     too_late = "Cy Diaz has already collected that parcel."
-    expect b.desk.send(Server.pickups.hand_over(each(b.ann, b.cy), [box])) fails e
+    expect b.desk.send(Server.pickups.hand_over(each(b.ann.id, b.cy.id), [box])) fails e
       and e.message == too_late
-    expect ann.send(Server.my_parcels.withdraw_neighbor(box)) fails e and e.message == too_late
+    expect b.ann.client.send(Server.my_parcels.withdraw_neighbor(box)) fails e
+      and e.message == too_late
   })
 }
 
@@ -216,11 +223,11 @@ test "nothing is released if one tick is for someone else's parcel, for none, or
   play(() => {
     b = building()
     (own, other) = (b.deliver(b.ann), b.deliver(b.lou))
-    expect b.desk.send(Server.pickups.hand_over(b.ann, [
+    expect b.desk.send(Server.pickups.hand_over(b.ann.id, [
       own,
       each(other, Text("nothing"), own),
     ])) fails _
-    expect shelves(b) == ["A1: Ann Lee 1", "A2: Lou Lee 1"]
+    expect b.shelves() == ["A1: Ann Lee 1", "A2: Lou Lee 1"]
   })
 }
 
@@ -228,9 +235,9 @@ test "if the owner and the neighbor are served at the same moment, just one gets
   play(() => {
     b = building()
     box = b.deliver(b.ann)
-    joined("ann").send(Server.my_parcels.name_neighbor([box], b.cy))
+    b.ann.client.send(Server.my_parcels.name_neighbor([box], b.cy.id))
     simulate(only: [], () => {
-      collectors = [b.ann, b.cy, b.ann, b.cy]
+      collectors = [b.ann.id, b.cy.id, b.ann.id, b.cy.id]
       replies =
         tasks.map_index(4, i => b.desk.post_call(Server.pickups.hand_over(collectors[i], [box])))
       expect replies.count(reply => reply.status() == 200) == 1
@@ -240,26 +247,26 @@ test "if the owner and the neighbor are served at the same moment, just one gets
 
 test "if a withdrawal races a pickup, just one of them succeeds" {
   play(() => {
-    (b, ann) = (building(), joined("ann"))
+    b = building()
     box = b.deliver(b.ann)
-    ann.send(Server.my_parcels.name_neighbor([box], b.cy))
+    b.ann.client.send(Server.my_parcels.name_neighbor([box], b.cy.id))
     simulate(only: [], () => {
       racers = [
-        (ann, Server.my_parcels.withdraw_neighbor(box)),
-        (b.desk, Server.pickups.hand_over(b.cy, [box])),
+        (b.ann.client, Server.my_parcels.withdraw_neighbor(box)),
+        (b.desk, Server.pickups.hand_over(b.cy.id, [box])),
       ]
       won = tasks.map_index(2, i => racers[i].0.post_call(racers[i].1).status() == 200)
-      expect won[0] != won[1] and won[1] == shelves(b).is_empty()
+      expect won[0] != won[1] and won[1] == b.shelves().is_empty()
     })
   })
 }
 
 test "a resident can't release their own parcel, or see the desk's list" {
   play(() => {
-    (b, ann) = (building(), joined("ann"))
-    expect ann.send(Server.pickups.hand_over(b.ann, [b.deliver(b.ann)])) fails e
+    b = building()
+    expect b.ann.client.send(Server.pickups.hand_over(b.ann.id, [b.deliver(b.ann)])) fails e
       and e.kind is :forbidden
-    expect ann.send(Server.pickups.prepare(b.ann)) fails e and e.kind is :forbidden
+    expect b.ann.client.send(Server.pickups.prepare(b.ann.id)) fails e and e.kind is :forbidden
   })
 }
 

@@ -37,7 +37,7 @@ test "a parcel is saved in the place that the clerk was shown, or refused if tha
     wait(5s)
     expected: List<Text> = if shown is some(label) and suits_ann(b, label) { [label] } else { [] }
     tab.click(screen.button)
-    hers = b.desk.send(Server.desk.waiting()).filter(parcel => parcel.owner.id == b.ann)
+    hers = b.desk.send(Server.desk.waiting()).filter(parcel => parcel.owner.id == b.ann.id)
     expect hers.filter_map(parcel => parcel.place) == expected
   })
 }
@@ -50,7 +50,7 @@ fn start_on_a_parcel_for_ann(b: Building, screen: Screen) -> BrowserTab {
       tab
     }
     :move => {
-      _ = b.desk.send(Server.deliveries.log(b.ann, none, a_box))
+      _ = b.desk.send(Server.deliveries.log(b.ann.id, none, a_box))
       tab = b.desk.open_tab("/desk")
       tab.click("Actions for Ann Lee's UPS box")
       tab.click("Move to another cubby")
@@ -64,8 +64,8 @@ fn follow(b: Building, steps: [Step]) {
   ids = [b.a1, b.a2, b.a3]
   for step in steps {
     match step {
-      :log_for_lou(it) => _ = b.desk.post_call(Server.deliveries.log(b.lou, ids[Int(it)], a_box))
-      :log_for_cy(it) => _ = b.desk.post_call(Server.deliveries.log(b.cy, ids[Int(it)], a_box))
+      :log_for_lou(it) => _ = b.desk.post_call(Server.deliveries.log(b.lou.id, ids[Int(it)], a_box))
+      :log_for_cy(it) => _ = b.desk.post_call(Server.deliveries.log(b.cy.id, ids[Int(it)], a_box))
       :remove(it) => _ = b.desk.post_call(Server.cubbies.remove(ids[Int(it)]))
       :empty(it) => {
         for parcel in b.desk.send(Server.desk.waiting()) {
@@ -78,5 +78,5 @@ fn follow(b: Building, steps: [Step]) {
 
 fn suits_ann(b: Building, label: Str) -> Bool {
   cubby = b.desk.send(Server.cubbies.wall()).first_where(it => it.label == label) else return false
-  cubby.count < cubby.capacity and cubby.occupants.all(it => it.resident.id != b.lou)
+  cubby.count < cubby.capacity and cubby.occupants.all(it => it.resident.id != b.lou.id)
 }

@@ -34,21 +34,21 @@ test "the desk adds a resident, and corrects their unit" with test_tabs {
 test "the desk is warned before it replaces an address, and then the new one counts"
     with test_tabs {
   play(() => {
-    (b, _) = (building(), joined("cyrus"))
+    (b, _) = (building(), joined("louis"))
     (tab, warning) = (
       b.desk.open_tab("/residents"),
       "Changing the address withdraws any neighbors that they've named, and ends their choice of a standing neighbor. Putting it back doesn't undo that. The old address is sent an email to say that it was taken off.",
     )
-    tab.click("Actions for Cy Diaz, 5A")
+    tab.click("Actions for Lou Lee, 2B")
     tab.click("Edit")
     expect not tab.is_visible(warning)
     tab.type(css("dialog input[type=email]"), "")
     expect tab.is_visible(warning)
-    tab.type(css("dialog input[type=email]"), "cyrus@example.com")
+    tab.type(css("dialog input[type=email]"), "louis@example.com")
     expect tab.is_visible(warning)
     tab.click("Save")
     expect tab.texts(css("tbody .status"))
-      == ["Has an account"] + List.filled(4, Text("No account"))
+      == ["Has an account", "No account", "Has an account", "Has an account", "Has an account"]
   })
 }
 
@@ -70,11 +70,11 @@ test "a pasted list is added whole or not at all, and repeats are skipped" with 
 
 test "an account belongs to the resident who has its address" {
   play(() => {
-    (b, ann, stranger) = (building(), joined("ann"), joined("mal"))
-    expect ann.send(Server.account.me()).is_resident
+    (b, stranger) = (building(), joined("mal"))
+    expect b.ann.client.send(Server.account.me()).is_resident
     expect not stranger.send(Server.account.me()).is_resident
     expect b.desk.send(Server.residents.list()).map(it => it.status)
-      == [:no_account, :no_account, :has_account, :no_account, :no_account]
+      == [:has_account, :no_account, :has_account, :no_account, :has_account]
   })
 }
 
@@ -100,7 +100,8 @@ test "someone can move out once nothing is waiting for them, and can move back i
     expect tab.has_text(css("body"), "Hand over or send back what's waiting for Ann Lee first.")
     for step in ["Actions for Lou Lee, 2B", "Move out", "Cancel"] { tab.click(step) }
     move_out_by_menu(tab, "Cy Diaz, 5A")
-    expect tab.texts(css("tbody .status")) == ["Moved out"] + List.filled(4, Text("No account"))
+    expect tab.texts(css("tbody .status"))
+      == ["Moved out", "No account", "Has an account", "No account", "Has an account"]
     tab.click("Actions for Cy Diaz, 5A")
     tab.click("Move back in")
     expect not tab.is_visible("Moved out")
@@ -109,16 +110,17 @@ test "someone can move out once nothing is waiting for them, and can move back i
 
 test "someone who has moved out can't get parcels, collect them, be named or see the building" {
   play(() => {
-    (b, ann, cy) = (building(), joined("ann"), joined("cy"))
+    b = building()
     box = b.deliver(b.ann)
-    ann.send(Server.my_parcels.name_neighbor([box], b.cy))
-    b.desk.send(Server.residents.move_out(b.cy))
+    b.ann.client.send(Server.my_parcels.name_neighbor([box], b.cy.id))
+    b.desk.send(Server.residents.move_out(b.cy.id))
 
     expect b.deliver(b.cy) fails e and e.message == "Cy Diaz has moved out."
-    expect b.desk.send(Server.pickups.hand_over(b.cy, [box])) fails e
+    expect b.desk.send(Server.pickups.hand_over(b.cy.id, [box])) fails e
       and e.message.contains("isn't named")
-    expect ann.send(Server.my_parcels.name_neighbor([box], b.cy)) fails e and e.kind is :invalid
-    expect cy.send(Server.my_parcels.neighbors()) fails e and e.kind is :forbidden
+    expect b.ann.client.send(Server.my_parcels.name_neighbor([box], b.cy.id)) fails e
+      and e.kind is :invalid
+    expect b.cy.client.send(Server.my_parcels.neighbors()) fails e and e.kind is :forbidden
     expect b.desk.send(Server.residents.names()).map(it => it.name)
       == ["Ann Lee", "Bo Park", "Ed Gray", "Lou Lee"]
   })
@@ -126,18 +128,18 @@ test "someone who has moved out can't get parcels, collect them, be named or see
 
 test "if moving out races a delivery and a naming, nothing is left for someone who has gone" {
   play(() => {
-    (b, ann) = (building(), joined("ann"))
+    b = building()
     box = b.deliver(b.ann)
     simulate(only: [], () => {
       statuses = tasks.map_index(3, i => match i {
-        0 => b.desk.post_call(Server.residents.move_out(b.cy)).status()
-        1 => b.desk.post_call(Server.deliveries.log(b.cy, none, a_box)).status()
-        else => ann.post_call(Server.my_parcels.name_neighbor([box], b.cy)).status()
+        0 => b.desk.post_call(Server.residents.move_out(b.cy.id)).status()
+        1 => b.desk.post_call(Server.deliveries.log(b.cy.id, none, a_box)).status()
+        else => b.ann.client.post_call(Server.my_parcels.name_neighbor([box], b.cy.id)).status()
       })
 
       has_left = statuses[0] == 200
       expect statuses.all(status => status < 500) and has_left != (statuses[1] == 200)
-      expect b.desk.send(Server.pickups.prepare(b.cy)).stops.size == if has_left { 0 } else { 2 }
+      expect b.desk.send(Server.pickups.prepare(b.cy.id)).stops.size == if has_left { 0 } else { 2 }
     })
   })
 }
@@ -145,9 +147,9 @@ test "if moving out races a delivery and a naming, nothing is left for someone w
 test "nobody moves back in while another resident has their address" {
   play(() => {
     b = building()
-    b.desk.send(Server.residents.move_out(b.cy))
+    b.desk.send(Server.residents.move_out(b.cy.id))
     _ = b.desk.send(Server.residents.add(details("Cy", "Young", "5E")))
-    expect b.desk.send(Server.residents.move_back_in(b.cy)) fails e
+    expect b.desk.send(Server.residents.move_back_in(b.cy.id)) fails e
       and e.message == "Cy Young in 5E already has cy@example.com."
   })
 }
@@ -155,10 +157,10 @@ test "nobody moves back in while another resident has their address" {
 test "a former resident's listing can be corrected after their address has gone to another" {
   play(() => {
     (b, saved) = (building(), details("Cy", "Diaz", "5A"))
-    b.desk.send(Server.residents.move_out(b.cy))
+    b.desk.send(Server.residents.move_out(b.cy.id))
     _ = b.desk.send(Server.residents.add(details("Cy", "Young", "5E")))
     corrected = Details { ..saved, unit: "5D" }
-    expect b.desk.send(Server.residents.update(b.cy, Edit.of(saved, corrected))) == corrected
+    expect b.desk.send(Server.residents.update(b.cy.id, Edit.of(saved, corrected))) == corrected
   })
 }
 
@@ -168,10 +170,10 @@ test "a change to the directory is refused just if two current residents would s
   play(() => {
     (b, saved) = (building(), details("Cy", "Diaz", "5A"))
     as_ann = Details { ..saved, email: Email.read("ann@example.com") }
-    readdressing = Server.residents.update(b.cy, Edit.of(saved, as_ann))
+    readdressing = Server.residents.update(b.cy.id, Edit.of(saved, as_ann))
     (change, ann_is_here, cy_is_here) = (each(Change.all), each(true, false), each(true, false))
-    if not ann_is_here { b.desk.send(Server.residents.move_out(b.ann)) }
-    if not cy_is_here { b.desk.send(Server.residents.move_out(b.cy)) }
+    if not ann_is_here { b.desk.send(Server.residents.move_out(b.ann.id)) }
+    if not cy_is_here { b.desk.send(Server.residents.move_out(b.cy.id)) }
 
     (reply, would_share) = match change {
       :add =>
@@ -181,7 +183,7 @@ test "a change to the directory is refused just if two current residents would s
       :update => (b.desk.post_call(readdressing), ann_is_here and cy_is_here)
       :move_back_in => {
         has_her_address = b.desk.post_call(readdressing).status() == 200
-        (b.desk.post_call(Server.residents.move_back_in(b.cy)), ann_is_here and has_her_address)
+        (b.desk.post_call(Server.residents.move_back_in(b.cy.id)), ann_is_here and has_her_address)
       }
     }
 
@@ -191,26 +193,27 @@ test "a change to the directory is refused just if two current residents would s
 
 test "correcting an address withdraws whoever was named from it, but correcting a unit doesn't" {
   play(() => {
-    (b, ann, saved) = (building(), joined("ann"), details("Ann", "Lee", "4A"))
-    ann.send(Server.my_parcels.name_neighbor([b.deliver(b.ann)], b.cy))
+    (b, saved) = (building(), details("Ann", "Lee", "4A"))
+    b.ann.client.send(Server.my_parcels.name_neighbor([b.deliver(b.ann)], b.cy.id))
     upstairs = Details { ..saved, unit: "9A" }
-    _ = b.desk.send(Server.residents.update(b.ann, Edit.of(saved, upstairs)))
-    expect b.desk.send(Server.pickups.prepare(b.cy)).stops.size == 1
+    _ = b.desk.send(Server.residents.update(b.ann.id, Edit.of(saved, upstairs)))
+    expect b.desk.send(Server.pickups.prepare(b.cy.id)).stops.size == 1
 
     corrected = Details { ..upstairs, email: Email.read("ann.lee@example.com") }
-    _ = b.desk.send(Server.residents.update(b.ann, Edit.of(upstairs, corrected)))
-    expect b.desk.send(Server.pickups.prepare(b.cy)).stops.is_empty()
-    expect ann.send(Server.my_parcels.overview()) is none
+    _ = b.desk.send(Server.residents.update(b.ann.id, Edit.of(upstairs, corrected)))
+    expect b.desk.send(Server.pickups.prepare(b.cy.id)).stops.is_empty()
+    expect b.ann.client.send(Server.my_parcels.overview()) is none
   })
 }
 
 test "a resident can't read or change the directory" {
   play(() => {
-    (b, ann) = (building(), joined("ann"))
+    b = building()
     change = Edit.of(details("Lou", "Lee", "2B"), details("Mal", "Lee", "2B"))
-    expect ann.send(Server.residents.move_out(b.lou)) fails e and e.kind is :forbidden
-    expect ann.send(Server.residents.list()) fails e and e.kind is :forbidden
-    expect ann.send(Server.residents.update(b.lou, change)) fails e and e.kind is :forbidden
+    expect b.ann.client.send(Server.residents.move_out(b.lou.id)) fails e and e.kind is :forbidden
+    expect b.ann.client.send(Server.residents.list()) fails e and e.kind is :forbidden
+    expect b.ann.client.send(Server.residents.update(b.lou.id, change)) fails e
+      and e.kind is :forbidden
   })
 }
 
