@@ -73,6 +73,26 @@ pub fn Building.deliver(self, owner: Tenant, description: Description = a_box) -
   @desk.send(Server.deliveries.log(owner.id, plan.suggested_id, description))
 }
 
+// Logs a parcel behind the desk, and returns its id.
+pub fn Building.deliver_behind_desk(self, owner: Tenant, description: Description = a_box) -> Text {
+  @desk.send(Server.deliveries.log(owner.id, none, description))
+}
+
+// The ids of the parcels that a pickup lists for them.
+pub fn Building.pickup(self, collector: Tenant) -> List<Text> {
+  stops = @desk.send(Server.pickups.prepare(collector.id)).stops
+  stops.flat_map(stop => stop.parcels.map(parcel => parcel.id))
+}
+
+pub fn Building.listing(self, tenant: Tenant) -> Details {
+  listings = @desk.send(Server.residents.list())
+  copy (listings.first_where(it => it.id == tenant.id) else panic("not listed")).details
+}
+
+pub fn Building.edit_listing(self, tenant: Tenant, changed: Details) {
+  _ = @desk.send(Server.residents.update(tenant.id, Edit.of(@listing(tenant), changed)))
+}
+
 // Describes each cubby that isn't empty, as in "A1: Ann Lee 2".
 pub fn Building.shelves(self) -> List<Text> {
   @desk.send(Server.cubbies.wall()).filter(cubby => cubby.count > 0).map(cubby => {
@@ -87,50 +107,7 @@ pub fn pick(tab: BrowserTab, field: Str, typed: Str) {
   tab.press_in(field, "enter")
 }
 
-// A second building, in which neighbors have been named already.
-pub data Neighbors {
-  desk: TestClient,
-  ann: Text,
-  bo: Text,
-  ed: Text,
-  ann_client: TestClient,
-  ann_parcel: Text,
-  bo_parcel: Text,
-}
-
-// Ann Lee and Bo Park have accounts, and a parcel each. Ed Gray has no address. Ann has named Ed,
-// and Bo has named Ann. The mail about their parcels has gone.
-pub fn neighbors() -> Neighbors {
-  (desk, ann_client, bo_client) = (signed_in("admin"), joined("ann"), joined("bo"))
-  ann = desk.send(Server.residents.add(details("Ann", "Lee", "4A")))
-  bo = desk.send(Server.residents.add(details("Bo", "Park", "4B")))
-  ed = desk.send(Server.residents.add(Details { given_name: "Ed", surname: "Gray", unit: "5B" }))
-  ann_parcel = desk.send(Server.deliveries.log(ann, none, a_box))
-  bo_parcel = desk.send(Server.deliveries.log(bo, none, a_box))
-  ann_client.send(Server.my_parcels.name_neighbor([ann_parcel], ed))
-  bo_client.send(Server.my_parcels.name_neighbor([bo_parcel], ann))
-  scenarios.wait(5m)
-  Neighbors { desk, ann, bo, ed, ann_client, ann_parcel, bo_parcel }
-}
-
-// The ids of the parcels that a pickup lists for them.
-pub fn Neighbors.pickup(self, collector_id: Str) -> List<Text> { pickup(@desk, collector_id) }
-
-fn pickup(desk: TestClient, collector_id: Str) -> List<Text> {
-  stops = desk.send(Server.pickups.prepare(collector_id)).stops
-  stops.flat_map(stop => stop.parcels.map(parcel => parcel.id))
-}
-
-pub fn Neighbors.listed(self, id: Str) -> Details {
-  listings = @desk.send(Server.residents.list())
-  copy (listings.first_where(it => it.id == id) else panic("not listed")).details
-}
-
-pub fn Neighbors.save(self, id: Str, changed: Details) {
-  _ = @desk.send(Server.residents.update(id, Edit.of(@listed(id), changed)))
-}
-
-// A third building, for choosing standing neighbors.
+// A second building, for choosing standing neighbors.
 pub data Floors { desk: TestClient, ann: Tenant, bo: Tenant, cy: Tenant, ed: Text, medicine: Text }
 
 // Ann Lee, Bo Park and Cy Diaz have accounts, and Ed Gray has no address. One parcel waits for Ann.
@@ -166,7 +143,10 @@ pub fn Floors.deliver(self, owner_id: Str, description: Description = a_box) -> 
   @desk.send(Server.deliveries.log(owner_id, none, description))
 }
 
-pub fn Floors.pickup(self, collector_id: Str) -> List<Text> { pickup(@desk, collector_id) }
+pub fn Floors.pickup(self, collector_id: Str) -> List<Text> {
+  stops = @desk.send(Server.pickups.prepare(collector_id)).stops
+  stops.flat_map(stop => stop.parcels.map(parcel => parcel.id))
+}
 
 pub fn Tenant.choose(self, neighbor_id: Str, first: Date? = none, last: Date? = none) {
   @client.send(Server.standing.choose(neighbor_id, first, last))
@@ -175,6 +155,9 @@ pub fn Tenant.choose(self, neighbor_id: Str, first: Date? = none, last: Date? = 
 pub fn Tenant.overview(self) -> my_parcels.Overview {
   @client.send(Server.my_parcels.overview()) else panic("they aren't in the directory")
 }
+
+// Waits until all the mail that's queued has gone, so that a scene sees only what comes after.
+pub fn let_mail_go() { scenarios.wait(3m) }
 
 // Sets the server's clock, and gives its jobs time to notice.
 pub fn skip_to(moment: Moment) {

@@ -1,7 +1,7 @@
 import calls { Edit }
 import server/scenarios { Checkpoint, checkpoint, day, kill, last_as_reply, set_peer, start, wait }
 import ./account { joined, signed_in }
-import ./building { Floors, building, details, floors, floors_with_cubbies, neighbors, skip_to }
+import ./building { Floors, building, details, floors, floors_with_cubbies, let_mail_go, skip_to }
 import ./days { march, utc }
 import ./deliveries
 import ./desk
@@ -65,9 +65,13 @@ test "a mail that's still to be sent doesn't go to an address that has been repl
 
 test "an address is told that it came off a listing, even if it's put straight back" {
   play(() => {
-    (n, since, ann) = (neighbors(), checkpoint(), details("Ann", "Lee", "4A"))
-    n.save(n.ann, Details { ..ann, email: Email.read("clerk@example.com") })
-    n.save(n.ann, ann)
+    b = building()
+    b.ann.client.send(Server.my_parcels.name_neighbor([b.deliver(b.ann)], b.ed.id))
+    let_mail_go()
+
+    (since, ann) = (checkpoint(), b.listing(b.ann))
+    b.edit_listing(b.ann, Details { ..ann, email: Email.read("clerk@example.com") })
+    b.edit_listing(b.ann, ann)
     wait(5s)
     expect since.outgoing_calls("MAIL").size == 2
     for name in ["ann", "clerk"] {
@@ -83,13 +87,13 @@ test "an address is told that it came off a listing, even if it's put straight b
 
 test "a first address sends no mail, and clearing it sends one" {
   play(() => {
-    (n, since) = (neighbors(), checkpoint())
-    saved = n.listed(n.ed)
-    n.save(n.ed, details("Ed", "Gray", "5B"))
+    (b, since) = (building(), checkpoint())
+    saved = b.listing(b.ed)
+    b.edit_listing(b.ed, details("Ed", "Gray", "5B"))
     wait(5m)
     expect since.outgoing_calls("MAIL").is_empty()
 
-    n.save(n.ed, saved)
+    b.edit_listing(b.ed, saved)
     wait(5s)
     expect only_mail(since, "ed").contains("has taken this address off a resident's listing")
   })
@@ -103,24 +107,24 @@ type Readdressings = List<Readdressing> where it.size <= 12
 test "an address gets one mail for each time that it came off a listing" (steps: Readdressings) {
   set_time_limit(5m)
   play(() => {
-    n = neighbors()
+    b = building()
     set_peer("smtp", :down, optional: true)
     var listed = Address.no_address, removed = List<Address>()
     opening: List<Readdressing> = [:give(:first), :give(:second)]
     for step in opening + steps {
-      saved = n.listed(n.ed)
+      saved = b.listing(b.ed)
       match step {
         :give(address) => {
-          n.save(n.ed, Details { ..saved, email: address.email() })
+          b.edit_listing(b.ed, Details { ..saved, email: address.email() })
           if listed is not :no_address and listed != address { removed.push(listed) }
           listed = address
         }
         :give_with_new_name(address) => {
           renamed = Details { ..saved, surname: "{saved.surname}s", email: address.email() }
-          reply = n.desk.post_call(Server.residents.update(n.ed, Edit.of(saved, renamed)))
+          reply = b.desk.post_call(Server.residents.update(b.ed.id, Edit.of(saved, renamed)))
           expect reply.status() == if address == listed { 200 } else { 400 }
         }
-        :move_out => n.desk.send(Server.residents.move_out(n.ed))
+        :move_out => b.desk.send(Server.residents.move_out(b.ed.id))
         :crash => {
           kill()
           start([])
@@ -147,9 +151,9 @@ fn Address.email(self) -> Email? {
 test "the mail about an address outlasts a relay that refuses it, or is down for days" {
   set_time_limit(2m)
   play(() => {
-    n = neighbors()
+    b = building()
     set_peer("smtp", each(:down, :status(550)))
-    n.save(n.ann, Details { ..n.listed(n.ann), email: none })
+    b.edit_listing(b.ann, Details { ..b.listing(b.ann), email: none })
     wait(100h)
 
     since = checkpoint()

@@ -2,7 +2,7 @@ import tasks
 import test_tabs { css, open_tab }
 import server/scenarios { TestClient, anonymous, becomes_true, checkpoint }
 import ./account { mailed_code, signed_in }
-import ./building { building, neighbors }
+import ./building { building, let_mail_go }
 import ./main { play }
 import ./my_parcels
 import ./people
@@ -105,40 +105,48 @@ test "an admin can disable another, even the first, but not themselves" with sce
 test "disabling an account withdraws the neighbor that it named, and enabling it brings nobody back"
     with scenarios, test_tabs {
   play(() => {
-    n = neighbors()
-    (office, counter) = (n.desk.open_tab("/people"), n.desk.open_tab("/desk/pickup/{n.ed}"))
+    b = building()
+    (for_ann, for_bo) = (b.deliver_behind_desk(b.ann), b.deliver_behind_desk(b.bo))
+    b.ann.client.send(Server.my_parcels.name_neighbor([for_ann], b.ed.id))
+    b.bo.client.send(Server.my_parcels.name_neighbor([for_bo], b.ann.id))
+    (office, counter) = (b.desk.open_tab("/people"), b.desk.open_tab("/desk/pickup/{b.ed.id}"))
     counter.click(css(".tick input"))
     expect office.has_text(css("hgroup"), "Disabling an account withdraws the neighbors")
     office.click("Actions for ann@example.com")
     office.click("Disable")
-    expect n.pickup(n.ed).is_empty()
-    expect n.desk.send(Server.pickups.hand_over(n.ed, [n.ann_parcel])) fails e
+    expect b.pickup(b.ed).is_empty()
+    expect b.desk.send(Server.pickups.hand_over(b.ed.id, [for_ann])) fails e
       and e.message.contains("Ed Gray isn't named")
     expect becomes_true(10s, () => counter.is_visible("Don't hand over Ann Lee's UPS box."))
-    expect n.pickup(n.ann) == [n.ann_parcel, n.bo_parcel]
+    expect b.pickup(b.ann) == [for_ann, for_bo]
 
     office.click("Actions for ann@example.com")
     office.click("Enable")
-    expect n.pickup(n.ed).is_empty()
-    signed_in("ann").send(Server.my_parcels.name_neighbor([n.ann_parcel], n.ed))
-    expect n.pickup(n.ed) == [n.ann_parcel]
+    expect b.pickup(b.ed).is_empty()
+    signed_in("ann").send(Server.my_parcels.name_neighbor([for_ann], b.ed.id))
+    expect b.pickup(b.ed) == [for_ann]
   })
 }
 
 test "if disabling races a naming and a pickup, nobody is left named" with scenarios {
   play(() => {
-    n = neighbors()
-    account_id = id_of(n.desk, "ann")
+    b = building()
+    (for_ann, for_bo) = (b.deliver_behind_desk(b.ann), b.deliver_behind_desk(b.bo))
+    b.ann.client.send(Server.my_parcels.name_neighbor([for_ann], b.ed.id))
+    b.bo.client.send(Server.my_parcels.name_neighbor([for_bo], b.ann.id))
+    let_mail_go()
+
+    account_id = id_of(b.desk, "ann")
     simulate(only: [], () => {
       statuses = tasks.map_index(3, i => match i {
-        0 => n.desk.post_call(Server.people.set_disabled(account_id, true)).status()
-        1 => n.ann_client.post_call(Server.my_parcels.name_neighbor([n.ann_parcel], n.bo)).status()
-        else => n.desk.post_call(Server.pickups.hand_over(n.ed, [n.ann_parcel])).status()
+        0 => b.desk.post_call(Server.people.set_disabled(account_id, true)).status()
+        1 => b.ann.client.post_call(Server.my_parcels.name_neighbor([for_ann], b.bo.id)).status()
+        else => b.desk.post_call(Server.pickups.hand_over(b.ed.id, [for_ann])).status()
       })
 
       expect statuses[0] == 200 and statuses.all(status => status < 500)
-      expect n.pickup(n.ed).is_empty() and n.pickup(n.bo) == [n.bo_parcel]
-      expect n.pickup(n.ann).has(n.ann_parcel) == (statuses[2] != 200)
+      expect b.pickup(b.ed).is_empty() and b.pickup(b.bo) == [for_bo]
+      expect b.pickup(b.ann).has(for_ann) == (statuses[2] != 200)
     })
   })
 }

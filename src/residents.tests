@@ -2,7 +2,7 @@ import tasks
 import test_tabs { BrowserTab, css }
 import server/scenarios { anonymous, becomes_true, checkpoint, wait }
 import ./account { joined, mailed_code, signed_in }
-import ./building { a_box, building, details, neighbors }
+import ./building { a_box, add_tenant, building, details, let_mail_go }
 import ./main { play }
 import ./my_parcels
 import ./people { id_of }
@@ -219,32 +219,37 @@ test "a resident can't read or change the directory" {
 
 test "a new tenant can't be typed over an old listing, but a surname and a unit can be corrected" {
   play(() => {
-    (n, since, ann) = (neighbors(), checkpoint(), details("Ann", "Lee", "4A"))
-    cy = details("Cy", "Diaz", "4A")
-    for typed in [cy, Details { ..cy, email: ann.email }, Details { ..cy, given_name: "Ann" }] {
-      expect n.save(n.ann, typed) fails e
+    b = building()
+    (for_ann, for_bo) = (b.deliver_behind_desk(b.ann), b.deliver_behind_desk(b.bo))
+    b.ann.client.send(Server.my_parcels.name_neighbor([for_ann], b.ed.id))
+    b.bo.client.send(Server.my_parcels.name_neighbor([for_bo], b.ann.id))
+    let_mail_go()
+
+    (since, ann, di) = (checkpoint(), b.listing(b.ann), details("Di", "Wu", "4A"))
+    for typed in [di, Details { ..di, email: ann.email }, Details { ..di, given_name: "Ann" }] {
+      expect b.edit_listing(b.ann, typed) fails e
         and e.message.contains("move the old resident out and add the new one")
         and e.message.contains("save each correction on its own")
     }
 
     wait(5m)
-    expect n.listed(n.ann) == ann and n.pickup(n.ed) == [n.ann_parcel]
+    expect b.listing(b.ann) == ann and b.pickup(b.ed) == [for_ann]
     expect since.outgoing_calls("MAIL").is_empty()
 
-    n.save(n.ann, details("Ann", "Diaz", "6C"))
-    expect n.listed(n.ann) == details("Ann", "Diaz", "6C")
-    expect n.pickup(n.ed) == [n.ann_parcel] and n.pickup(n.ann) == [n.ann_parcel, n.bo_parcel]
+    b.edit_listing(b.ann, details("Ann", "Wu", "6C"))
+    expect b.listing(b.ann) == details("Ann", "Wu", "6C")
+    expect b.pickup(b.ed) == [for_ann] and b.pickup(b.ann) == [for_ann, for_bo]
   })
 }
 
 test "an edit is refused just if it changes more than one of the given name, surname and address" {
   play(() => {
-    n = neighbors()
+    b = building()
     (has_address, has_moved_out) = (each(false, true), each(false, true))
-    if has_address { n.save(n.ed, details("Ed", "Gray", "5B")) }
-    if has_moved_out { n.desk.send(Server.residents.move_out(n.ed)) }
+    if has_address { b.edit_listing(b.ed, details("Ed", "Gray", "5B")) }
+    if has_moved_out { b.desk.send(Server.residents.move_out(b.ed.id)) }
 
-    saved = n.listed(n.ed)
+    saved = b.listing(b.ed)
     typed = Details {
       given_name: each("Ed", "Edwin", "ED"),
       surname: each("Gray", "Grey"),
@@ -254,16 +259,16 @@ test "an edit is refused just if it changes more than one of the given name, sur
 
     differences = [typed.given_name != "Ed", typed.surname != "Gray", typed.email != saved.email]
     is_allowed = differences.count(it => it) <= 1
-    reply = n.desk.post_call(Server.residents.update(n.ed, Edit.of(saved, typed)))
+    reply = b.desk.post_call(Server.residents.update(b.ed.id, Edit.of(saved, typed)))
     expect reply.status() == if is_allowed { 200 } else { 400 }
-    expect n.listed(n.ed) == if is_allowed { typed } else { saved }
+    expect b.listing(b.ed) == if is_allowed { typed } else { saved }
   })
 }
 
 test "one person can't be listed twice, by an add, an edit or a move back in" {
   play(() => {
-    (n, advice) = (neighbors(), `tell them apart, as with "Jr."`)
-    expect n.desk.send(Server.residents.add(Details {
+    (b, advice) = (building(), `tell them apart, as with "Jr."`)
+    expect b.desk.send(Server.residents.add(Details {
       given_name: "ed",
       surname: "GRAY",
       unit: "5b",
@@ -272,31 +277,32 @@ test "one person can't be listed twice, by an add, an edit or a move back in" {
       and e.message.contains(advice)
 
     next_door = Details { given_name: "Ed", surname: "Gray", unit: "5C" }
-    second = n.desk.send(Server.residents.add(next_door))
-    expect n.save(second, Details { ..next_door, unit: "5B" }) fails e
+    second = add_tenant(b.desk, next_door)
+    expect b.edit_listing(second, Details { ..next_door, unit: "5B" }) fails e
       and e.message.contains(advice)
 
-    n.desk.send(Server.residents.move_out(n.ed))
-    n.save(second, Details { ..next_door, unit: "5B" })
-    expect n.desk.send(Server.residents.move_back_in(n.ed)) fails e and e.message.contains(advice)
+    b.desk.send(Server.residents.move_out(b.ed.id))
+    b.edit_listing(second, Details { ..next_door, unit: "5B" })
+    expect b.desk.send(Server.residents.move_back_in(b.ed.id)) fails e
+      and e.message.contains(advice)
   })
 }
 
 test "if several clerks list the same person at once, only one of them does" {
   play(() => {
-    n = neighbors()
-    (ed, next_door) = (n.listed(n.ed), Details { ..n.listed(n.ed), unit: "5C" })
-    second = n.desk.send(Server.residents.add(next_door))
-    n.desk.send(Server.residents.move_out(n.ed))
+    b = building()
+    (ed, next_door) = (b.listing(b.ed), Details { ..b.listing(b.ed), unit: "5C" })
+    second = add_tenant(b.desk, next_door)
+    b.desk.send(Server.residents.move_out(b.ed.id))
     simulate(only: [], () => {
       statuses = tasks.map_index(3, i => match i {
-        0 => n.desk.post_call(Server.residents.add(ed)).status()
-        1 => n.desk.post_call(Server.residents.update(second, Edit.of(next_door, ed))).status()
-        else => n.desk.post_call(Server.residents.move_back_in(n.ed)).status()
+        0 => b.desk.post_call(Server.residents.add(ed)).status()
+        1 => b.desk.post_call(Server.residents.update(second.id, Edit.of(next_door, ed))).status()
+        else => b.desk.post_call(Server.residents.move_back_in(b.ed.id)).status()
       })
 
       expect statuses.sorted() == [200, 400, 400]
-      expect n.desk.send(Server.residents.names()).count(it => it.unit == "5B") == 1
+      expect b.desk.send(Server.residents.names()).count(it => it.unit == "5B") == 1
     })
   })
 }
@@ -325,65 +331,67 @@ test "one of a pair that an older release saved can be changed in any way that m
 
 test "a pasted list skips someone who has moved out, but the desk can add them afresh" {
   play(() => {
-    n = neighbors()
-    n.desk.send(Server.residents.move_out(n.ed))
-    expect n.desk.send(Server.residents.add_list("Ed, Gray, 5B")) == 0
-    expect n.desk.send(Server.residents.add(n.listed(n.ed))) != n.ed
+    b = building()
+    b.desk.send(Server.residents.move_out(b.ed.id))
+    expect b.desk.send(Server.residents.add_list("Ed, Gray, 5B")) == 0
+    expect b.desk.send(Server.residents.add(b.listing(b.ed))) != b.ed.id
   })
 }
 
 test "a pasted list's quotation marks are read as a spreadsheet means them" {
   play(() => {
-    n = neighbors()
+    b = building()
     lines = [
       `"Gus","Ito","7A","gus@example.com"`,
       `Jo, "King, Jr.", 5`,
       `"Al ""Red""",Moss,8`,
       `Al "Red",Moss,9`,
     ]
-    expect n.desk.send(Server.residents.add_list(lines.join("\n"))) == 4
-    added = n.desk.send(Server.residents.list()).filter(it => not [n.ann, n.bo, n.ed].has(it.id))
+    expect b.desk.send(Server.residents.add_list(lines.join("\n"))) == 4
+    earlier = [b.ann, b.bo, b.cy, b.lou, b.ed].map(tenant => tenant.id)
+    added = b.desk.send(Server.residents.list()).filter(it => not earlier.has(it.id))
     expect added.map(it => it.details) == [
       details("Gus", "Ito", "7A"),
       Details { given_name: "Jo", surname: "King, Jr.", unit: "5" },
       Details { given_name: `Al "Red"`, surname: "Moss", unit: "8" },
       Details { given_name: `Al "Red"`, surname: "Moss", unit: "9" },
     ]
-    expect n.desk.send(Server.residents.add_list(lines.join("\n"))) == 0
+    expect b.desk.send(Server.residents.add_list(lines.join("\n"))) == 0
   })
 }
 
 test "a pasted list is refused if a quoted cell isn't closed, or has more after it" {
   play(() => {
-    (n, line) = (neighbors(), each(`"Hal,Ives,9`, `"Hal"x,Ives,9`))
-    expect n.desk.send(Server.residents.add_list("Kim,Ng,2\n{line}")) fails e
+    (b, line) = (building(), each(`"Hal,Ives,9`, `"Hal"x,Ives,9`))
+    expect b.desk.send(Server.residents.add_list("Kim,Ng,2\n{line}")) fails e
       and e.message.starts_with("Nobody was added. Line 2 ")
-    expect n.desk.send(Server.residents.list()).size == 3
+    expect b.desk.send(Server.residents.list()).size == 5
   })
 }
 
-// The directory is in the order Ed Gray, Ann Lee, Bo Park.
+// The directory is in the order Cy Diaz, Ed Gray, Ann Lee, Lou Lee, Bo Park.
 fn expect_statuses(tab: BrowserTab, of_ed: Str, of_ann: Str) {
   expect becomes_true(
     10s,
-    () => tab.texts(css("tbody .status")) == [of_ed, of_ann, "Has an account"],
+    () => tab.texts(css("tbody .status"))
+      == ["Has an account", of_ed, of_ann, "No account", "Has an account"],
   )
 }
 
 test "the directory says who is only invited, and whose account is disabled" with test_tabs {
   play(() => {
-    n = neighbors()
-    (tab, since) = (n.desk.open_tab("/residents"), checkpoint())
-    n.save(n.ed, details("Ed", "Gray", "5B"))
+    b = building()
+    (tab, since) = (b.desk.open_tab("/residents"), checkpoint())
+    b.edit_listing(b.ed, details("Ed", "Gray", "5B"))
     expect_statuses(tab, "No account", "Has an account")
-    n.desk.send(Server.people.invite("Ed", "ed@example.com", :member))
+    b.desk.send(Server.people.invite("Ed", "ed@example.com", :member))
     expect_statuses(tab, "Invited", "Has an account")
     anonymous().send(Server.reset.set_password(mailed_code("ed", since), "a-password"))
     expect_statuses(tab, "Has an account", "Has an account")
 
-    n.desk.send(Server.people.set_disabled(id_of(n.desk, "ann"), true))
+    b.desk.send(Server.people.set_disabled(id_of(b.desk, "ann"), true))
     expect_statuses(tab, "Has an account", "Disabled")
-    n.desk.send(Server.people.set_disabled(id_of(n.desk, "ann"), false))
+    b.desk.send(Server.people.set_disabled(id_of(b.desk, "ann"), false))
     expect_statuses(tab, "Has an account", "Has an account")
   })
 }
@@ -435,10 +443,10 @@ test "the directory says that someone has an account just if they can sign in" w
 
 test "the desk is shown why an edit or a move back in is refused" with test_tabs {
   play(() => {
-    n = neighbors()
-    n.desk.send(Server.residents.move_out(n.ed))
-    _ = n.desk.send(Server.residents.add(Details { ..n.listed(n.ed), given_name: "ED " }))
-    tab = n.desk.open_tab("/residents")
+    b = building()
+    b.desk.send(Server.residents.move_out(b.ed.id))
+    _ = b.desk.send(Server.residents.add(Details { ..b.listing(b.ed), given_name: "ED " }))
+    tab = b.desk.open_tab("/residents")
     for step in ["Actions for Ed Gray, 5B", "Move back in"] { tab.click(step) }
     expect tab.has_text(css("body"), "ED Gray is already listed in 5B.")
 
