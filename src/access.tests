@@ -4,7 +4,7 @@ import server/access_test { Customer }
 import server/scenarios { TestClient, anonymous, checkpoint, wait }
 import server/two_worlds
 import ./account { joined, mailed_code, signed_in }
-import ./building { a_box, building, details, floors }
+import ./building { a_box, building, details, let_mail_go, medicine_box }
 import ./days { march }
 import ./deliveries { Description }
 import ./main { play }
@@ -104,15 +104,18 @@ test "a named neighbor can't tell what's on the parcel's label" with scenarios {
 test "no other resident can tell for which days a standing neighbor is chosen" with scenarios {
   set_time_limit(5m)
   two_worlds.run(play, worlds => {
-    f = floors()
-    f.ann.client.send(Server.my_parcels.name_neighbor([f.medicine], f.cy.id))
-    f.bo.choose(f.cy.id)
-    outsiders = [f.cy.client, anonymous()]
+    b = building()
+    medicine = b.deliver_behind_desk(b.ann, description: medicine_box)
+    let_mail_go()
+
+    b.ann.client.send(Server.my_parcels.name_neighbor([medicine], b.cy.id))
+    b.bo.choose(b.cy.id)
+    outsiders = [b.cy.client, anonymous()]
     _ = worlds.secretly_either(
-      owner: f.ann.client,
+      owner: b.ann.client,
       outsiders: outsiders,
-      () => f.ann.client.post_call(Server.standing.choose(f.bo.id, march(1), march(4))),
-      () => f.ann.client.post_call(Server.standing.choose(f.bo.id, march(3), march(9))),
+      () => b.ann.client.post_call(Server.standing.choose(b.bo.id, march(1), march(4))),
+      () => b.ann.client.post_call(Server.standing.choose(b.bo.id, march(3), march(9))),
     )
     try_other_calls(outsiders)
   })
@@ -124,21 +127,24 @@ test "a standing neighbor can't tell what becomes of a parcel that they may not 
   set_time_limit(5m)
   has_begun = each(false, true)
   two_worlds.run(play, worlds => {
-    f = floors()
-    f.ann.choose(f.bo.id, first: march(if has_begun { 1 } else { 3 }))
+    b = building()
+    medicine = b.deliver_behind_desk(b.ann, description: medicine_box)
+    let_mail_go()
+
+    b.ann.choose(b.bo.id, first: march(if has_begun { 1 } else { 3 }))
     if has_begun {
-      f.ann.client.send(Server.my_parcels.withdraw_neighbor(f.medicine))
+      b.ann.client.send(Server.my_parcels.withdraw_neighbor(medicine))
     }
 
-    collecting = Server.pickups.hand_over(f.ann.id, [f.medicine])
+    collecting = Server.pickups.hand_over(b.ann.id, [medicine])
     _ = worlds.secretly(
-      owner: f.ann.client,
-      outsiders: [f.bo.client],
-      () => f.desk.post_call(collecting),
+      owner: b.ann.client,
+      outsiders: [b.bo.client],
+      () => b.desk.post_call(collecting),
     )
-    expect f.bo.client.send(Server.my_parcels.name_neighbor([f.medicine], f.cy.id)) fails e
+    expect b.bo.client.send(Server.my_parcels.name_neighbor([medicine], b.cy.id)) fails e
       and e.kind is :not_found
-    try_other_calls([f.bo.client])
+    try_other_calls([b.bo.client])
   })
 }
 
@@ -204,20 +210,24 @@ test "the wrong resident and their neighbor can't tell what became of a correcte
     with scenarios {
   set_time_limit(5m)
   two_worlds.run(play, worlds => {
-    f = floors()
-    f.ann.client.send(Server.my_parcels.name_neighbor([f.medicine], f.cy.id))
-    id = f.desk.send(Server.desk.correct(f.medicine, f.bo.id))
+    b = building()
+    medicine = b.deliver_behind_desk(b.ann, description: medicine_box)
+    b.ann.client.send(Server.my_parcels.name_neighbor([medicine], b.cy.id))
+    id = b.desk.send(Server.desk.correct(medicine, b.bo.id))
     wait(5m)
 
-    (outsiders, collecting) = ([f.ann.client, f.cy.client], Server.pickups.hand_over(f.bo.id, [id]))
+    (outsiders, collecting) = ([b.ann.client, b.cy.client], Server.pickups.hand_over(b.bo.id, [id]))
     _ = worlds.secretly(
-      owner: f.bo.client,
+      owner: b.bo.client,
       outsiders: outsiders,
-      () => f.desk.post_call(collecting),
+      () => b.desk.post_call(collecting),
     )
-    expect f.ann.client.send(Server.my_parcels.name_neighbor([f.medicine], f.cy.id)) fails e
+    expect b.ann.client.send(Server.my_parcels.name_neighbor([medicine], b.cy.id)) fails e
       and e.kind is :not_found
     try_other_calls(outsiders)
+
+    // Until the server is idle, the two worlds can draw different random session tokens.
+    wait(1m)
   })
 }
 

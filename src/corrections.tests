@@ -3,9 +3,7 @@ import tasks
 import test_tabs { BrowserTab, css }
 import extra/data_table { Query }
 import server/scenarios { TestClient, becomes_true, kill, start, stored_rows, wait }
-import ./building {
-  Floors, a_box, building, details, floors_with_cubbies, medicine_box, pick, skip_to,
-}
+import ./building { a_box, building, details, medicine_box, pick, skip_to }
 import ./days { utc }
 import ./desk
 import ./history { Entry }
@@ -29,26 +27,27 @@ fn saved_parcels() -> List<scenarios.StoredRow> { stored_rows("parcels") + store
 
 test "a corrected parcel waits for the right resident, with its label, place and time of arrival" {
   play(() => {
-    f = floors_with_cubbies()
-    arrived_at = f.ann.overview().waiting[0].arrived_at
+    b = building()
+    medicine = b.deliver(b.ann, description: medicine_box)
+    arrived_at = b.ann.overview().waiting[0].arrived_at
     skip_to(utc("03-09T10:00:00"))
     (dee, _) = invited("dee", :staff)
-    id = dee.send(Server.desk.correct(f.medicine, f.bo.id))
+    id = dee.send(Server.desk.correct(medicine, b.bo.id))
 
     listed = dee.send(Server.desk.waiting())
     expect waiting(dee) == ["Bo Park: A1"] and listed[0].is_overdue
     expect listed[0].description == medicine_box and listed[0].arrived_at == arrived_at
-    expect f.bo.overview().waiting.map(it => (it.description, it.arrived_at))
+    expect b.bo.overview().waiting.map(it => (it.description, it.arrived_at))
       == [(medicine_box, arrived_at)]
-    expect f.pickup(f.bo.id) == [id] and f.pickup(f.ann.id).is_empty()
-    expect f.ann.overview().waiting.is_empty() and f.ann.overview().earlier.is_empty()
+    expect b.pickup(b.bo) == [id] and b.pickup(b.ann).is_empty()
+    expect b.ann.overview().waiting.is_empty() and b.ann.overview().earlier.is_empty()
 
     [mistake] = entries(dee) else panic("there should be one entry")
-    expect mistake.owner.id == f.ann.id and mistake.clerk == "dee"
+    expect mistake.owner.id == b.ann.id and mistake.clerk == "dee"
     expect mistake.exit.ending is :logged_by_mistake
     expect "{mistake.exit.at}".starts_with("2027-03-09T10:00")
 
-    dee.send(Server.pickups.hand_over(f.bo.id, [id]))
+    dee.send(Server.pickups.hand_over(b.bo.id, [id]))
     expect entries(dee).map(it => (it.owner.name, it.exit.ending is :collected, it.arrived_at))
       == [("Bo Park", true, arrived_at), ("Ann Lee", false, arrived_at)]
   })
@@ -59,7 +58,7 @@ test "a corrected parcel stays in a full cubby or behind the desk, even after a 
     b = building()
     medicine = b.deliver(b.ann)
     _ = b.desk.send(Server.deliveries.log(b.cy.id, b.a1, a_box))
-    other = b.desk.send(Server.deliveries.log(b.ann.id, none, a_box))
+    other = b.deliver_behind_desk(b.ann)
     _ = b.desk.send(Server.desk.correct(medicine, b.bo.id))
     _ = b.desk.send(Server.desk.correct(other, b.ed.id))
     if each(false, true) {
@@ -75,22 +74,23 @@ test "a corrected parcel stays in a full cubby or behind the desk, even after a 
 
 test "a correction is refused for the same resident, one who has gone, or a parcel that has" {
   play(() => {
-    f = floors_with_cubbies()
-    f.desk.send(Server.residents.move_out(f.ed))
+    b = building()
+    medicine = b.deliver(b.ann, description: medicine_box)
+    b.desk.send(Server.residents.move_out(b.ed.id))
     before = saved_parcels()
     expect before.size == 2
-    expect f.desk.send(Server.desk.correct(f.medicine, f.ann.id)) fails e
+    expect b.desk.send(Server.desk.correct(medicine, b.ann.id)) fails e
       and e.message == "It's already logged for Ann Lee. Choose someone else, or cancel."
-    expect f.desk.send(Server.desk.correct(f.medicine, f.ed)) fails e
+    expect b.desk.send(Server.desk.correct(medicine, b.ed.id)) fails e
       and e.message.starts_with("Ed Gray has moved out. If they live here again, move them back in")
-    expect f.desk.send(Server.desk.correct(f.medicine, "nobody")) fails e and e.kind is :not_found
-    to_bo = Server.desk.correct(f.medicine, f.bo.id)
-    expect f.bo.client.send(to_bo) fails e and e.kind is :forbidden
+    expect b.desk.send(Server.desk.correct(medicine, "nobody")) fails e and e.kind is :not_found
+    to_bo = Server.desk.correct(medicine, b.bo.id)
+    expect b.bo.client.send(to_bo) fails e and e.kind is :forbidden
     expect saved_parcels() == before
 
-    f.desk.send(Server.pickups.hand_over(f.ann.id, [f.medicine]))
-    expect f.desk.send(to_bo) fails e and e.message == "Ann Lee has already collected that parcel."
-    expect waiting(f.desk).is_empty() and entries(f.desk).size == 1
+    b.desk.send(Server.pickups.hand_over(b.ann.id, [medicine]))
+    expect b.desk.send(to_bo) fails e and e.message == "Ann Lee has already collected that parcel."
+    expect waiting(b.desk).is_empty() and entries(b.desk).size == 1
   })
 }
 
@@ -123,42 +123,44 @@ test "a parcel can't be corrected to the namesake of a third resident in its cub
 
 test "what the wrong resident chose stays behind, even if the parcel is corrected back" {
   play(() => {
-    f = floors_with_cubbies()
-    f.ann.client.send(
+    b = building()
+    medicine = b.deliver(b.ann, description: medicine_box)
+    b.ann.client.send(
       each(
-        Server.my_parcels.name_neighbor([f.medicine], f.cy.id),
-        Server.my_parcels.withdraw_neighbor(f.medicine),
+        Server.my_parcels.name_neighbor([medicine], b.cy.id),
+        Server.my_parcels.withdraw_neighbor(medicine),
       )
     )
-    id = f.desk.send(Server.desk.correct(f.medicine, f.bo.id))
-    expect f.bo.overview().waiting[0].follows_standing and f.pickup(f.cy.id).is_empty()
-    for entry in [f.medicine, id] {
-      expect f.ann.client.send(Server.my_parcels.name_neighbor([entry], f.cy.id)) fails e
+    id = b.desk.send(Server.desk.correct(medicine, b.bo.id))
+    expect b.bo.overview().waiting[0].follows_standing and b.pickup(b.cy).is_empty()
+    for entry in [medicine, id] {
+      expect b.ann.client.send(Server.my_parcels.name_neighbor([entry], b.cy.id)) fails e
         and e.message == "That parcel can't be found."
-      expect f.desk.send(Server.pickups.hand_over(f.ann.id, [entry])) fails _
-      expect f.desk.send(Server.pickups.hand_over(f.cy.id, [entry])) fails _
+      expect b.desk.send(Server.pickups.hand_over(b.ann.id, [entry])) fails _
+      expect b.desk.send(Server.pickups.hand_over(b.cy.id, [entry])) fails _
     }
 
-    _ = f.desk.send(Server.desk.correct(id, f.ann.id))
-    expect f.ann.overview().waiting.map(it => it.follows_standing) == [true]
-    expect waiting(f.desk) == ["Ann Lee: A1"] and f.bo.overview().earlier.is_empty()
+    _ = b.desk.send(Server.desk.correct(id, b.ann.id))
+    expect b.ann.overview().waiting.map(it => it.follows_standing) == [true]
+    expect waiting(b.desk) == ["Ann Lee: A1"] and b.bo.overview().earlier.is_empty()
   })
 }
 
 test "if two corrections race a pickup, just one of the three succeeds" {
   play(() => {
-    f = floors_with_cubbies()
+    b = building()
+    medicine = b.deliver(b.ann, description: medicine_box)
     simulate(only: [], () => {
       racers = [
-        f.desk.new_call(Server.desk.correct(f.medicine, f.bo.id)),
-        f.desk.new_call(Server.desk.correct(f.medicine, f.cy.id)),
-        f.desk.new_call(Server.pickups.hand_over(f.ann.id, [f.medicine])),
+        b.desk.new_call(Server.desk.correct(medicine, b.bo.id)),
+        b.desk.new_call(Server.desk.correct(medicine, b.cy.id)),
+        b.desk.new_call(Server.pickups.hand_over(b.ann.id, [medicine])),
       ]
       statuses = tasks.map_index(3, i => racers[i].send().status())
       expect statuses.sorted() == [200, 400, 400]
       left: List<List<Text>> = [["Bo Park: A1"], ["Cy Diaz: A1"], []]
-      expect waiting(f.desk) == left[statuses.find(200) else panic("one of them won")]
-      expect entries(f.desk).size == 1
+      expect waiting(b.desk) == left[statuses.find(200) else panic("one of them won")]
+      expect entries(b.desk).size == 1
     })
   })
 }
@@ -166,14 +168,15 @@ test "if two corrections race a pickup, just one of the three succeeds" {
 test "a correction happens whole or not at all, and once, even if the server crashes" {
   set_time_limit(5m)
   play(() => {
-    f = floors_with_cubbies()
-    same_call = f.desk.with_header("idempotency-key", "first-correction")
-    _ = simulate(() => same_call.post_call(Server.desk.correct(f.medicine, f.bo.id)))
-    expect waiting(f.desk)
-      == if entries(f.desk).is_empty() { ["Ann Lee: A1"] } else { ["Bo Park: A1"] }
+    b = building()
+    medicine = b.deliver(b.ann, description: medicine_box)
+    same_call = b.desk.with_header("idempotency-key", "first-correction")
+    _ = simulate(() => same_call.post_call(Server.desk.correct(medicine, b.bo.id)))
+    expect waiting(b.desk)
+      == if entries(b.desk).is_empty() { ["Ann Lee: A1"] } else { ["Bo Park: A1"] }
 
-    _ = same_call.send(Server.desk.correct(f.medicine, f.bo.id))
-    expect waiting(f.desk) == ["Bo Park: A1"] and entries(f.desk).size == 1
+    _ = same_call.send(Server.desk.correct(medicine, b.bo.id))
+    expect waiting(b.desk) == ["Bo Park: A1"] and entries(b.desk).size == 1
   })
 }
 
@@ -188,9 +191,10 @@ fn open_form(clerk: TestClient, owner: Str = "Ann Lee") -> BrowserTab {
 
 test "a clerk corrects a parcel from its row, and each screen shows it" with test_tabs {
   play(() => {
-    f = floors_with_cubbies()
+    b = building()
+    _ = b.deliver(b.ann, description: medicine_box)
     skip_to(utc("03-09T10:00:00"))
-    (ann, bo) = (f.ann.client.open_tab("/"), f.bo.client.open_tab("/"))
+    (ann, bo) = (b.ann.client.open_tab("/"), b.bo.client.open_tab("/"))
     tab = open_form(invited("dee", :staff).0)
     for shown in ["It's logged for Ann Lee, 4A.", "A1", "UPS box", "Medicine", "1Z77"] {
       expect tab.has_text(css("dialog"), shown)
@@ -224,9 +228,10 @@ test "a clerk corrects a parcel from its row, and each screen shows it" with tes
 test "the form warns of a look-alike before it can be sent, and cancelling changes nothing"
     with test_tabs {
   play(() => {
-    f = floors_with_cubbies()
-    _ = f.desk.send(Server.residents.add(details("Al", "Parks", "6A")))
-    tab = open_form(f.desk)
+    b = building()
+    _ = b.deliver(b.ann, description: medicine_box)
+    _ = b.desk.send(Server.residents.add(details("Al", "Parks", "6A")))
+    tab = open_form(b.desk)
     tab.set_network(:late_request(5s), only: "deliveries/plan")
     pick(tab, field, "bo")
     expect tab.is_disabled("Correct it")
@@ -237,32 +242,35 @@ test "the form warns of a look-alike before it can be sent, and cancelling chang
     expect not tab.is_disabled("Correct it")
     tab.click("Cancel")
     expect tab.count(css("dialog")) == 0
-    expect waiting(f.desk) == ["Ann Lee: A1"] and entries(f.desk).is_empty()
+    expect waiting(b.desk) == ["Ann Lee: A1"] and entries(b.desk).is_empty()
   })
 }
 
 test "an open form follows a move, and stays to say that the last parcel has been collected"
     with test_tabs {
   play(() => {
-    f = floors_with_cubbies()
-    tab = open_form(f.desk)
+    b = building()
+    medicine = b.deliver(b.ann, description: medicine_box)
+    tab = open_form(b.desk)
     pick(tab, field, "bo")
-    f.desk.send(Server.desk.move(f.medicine, none))
+    b.desk.send(Server.desk.move(medicine, none))
     expect becomes_true(15s, () => tab.texts(css("dialog .place")) == ["Behind the desk"])
 
-    f.desk.send(Server.pickups.hand_over(f.ann.id, [f.medicine]))
+    b.desk.send(Server.pickups.hand_over(b.ann.id, [medicine]))
     wait(15s)
     tab.click("Correct it")
     expect tab.has_text(css("dialog"), "Ann Lee has already collected that parcel.")
-    expect waiting(f.desk).is_empty() and entries(f.desk).size == 1
+    expect waiting(b.desk).is_empty() and entries(b.desk).size == 1
   })
 }
 
 test "once one clerk has corrected a parcel, another's form and a third's pickup are refused"
     with test_tabs {
   play(() => {
-    (f, hears_in_time) = (floors_with_cubbies(), each(false, true))
-    pickup = f.desk.open_tab("/desk/pickup/{f.ann.id}")
+    b = building()
+    _ = b.deliver(b.ann, description: medicine_box)
+    hears_in_time = each(false, true)
+    pickup = b.desk.open_tab("/desk/pickup/{b.ann.id}")
     pickup.click(css(".tick input"))
     (first, second) = (open_form(invited("dee", :staff).0), open_form(invited("flo", :staff).0))
     pick(first, field, "bo")
@@ -281,6 +289,6 @@ test "once one clerk has corrected a parcel, another's form and a third's pickup
       "That parcel has already been corrected to another resident.",
     )
     expect pickup.is_visible("Don't hand over Ann Lee's UPS box (1Z77 · Medicine).")
-    expect waiting(f.desk) == ["Bo Park: A1"] and entries(f.desk).size == 1
+    expect waiting(b.desk) == ["Bo Park: A1"] and entries(b.desk).size == 1
   })
 }

@@ -1,7 +1,7 @@
 import test_tabs { BrowserTab, css, open_tab }
 import server/scenarios { becomes_true, wait }
 import ./account { join_by_form, joined }
-import ./building { a_letter, building, details, floors, pick, restart_in_new_york, skip_to }
+import ./building { a_letter, building, details, medicine_box, pick, restart_in_new_york, skip_to }
 import ./days { march, utc }
 import ./main { play }
 import ./pickups
@@ -147,8 +147,9 @@ test "a neighbor has to be another resident" {
 test "a resident with nothing waiting chooses a standing neighbor, changes the days and ends it"
     with test_tabs {
   play(() => {
-    f = floors()
-    tab = f.bo.client.open_tab("/")
+    b = building()
+    _ = b.deliver_behind_desk(b.ann, description: medicine_box)
+    tab = b.bo.client.open_tab("/")
     tab.click("Choose a standing neighbor")
     tab.click("Let them collect")
     expect tab.is_visible("Choose a neighbor from the list.")
@@ -175,18 +176,19 @@ test "a resident with nothing waiting chooses a standing neighbor, changes the d
     }
 
     tab.click("End your choice of Ed Gray")
-    expect tab.is_visible("Choose a standing neighbor") and f.bo.overview().standing is none
+    expect tab.is_visible("Choose a standing neighbor") and b.bo.overview().standing is none
   })
 }
 
 test "each parcel says who may collect it, and the form counts those that it won't cover"
     with test_tabs {
   play(() => {
-    f = floors()
-    f.ann.choose(f.bo.id)
-    _ = f.deliver(f.ann.id, description: a_letter)
-    _ = f.deliver(f.ann.id, description: Description { carrier: :dhl, shape: :tube })
-    tab = f.ann.client.open_tab("/")
+    b = building()
+    _ = b.deliver_behind_desk(b.ann, description: medicine_box)
+    b.ann.choose(b.bo.id)
+    _ = b.deliver_behind_desk(b.ann, description: a_letter)
+    _ = b.deliver_behind_desk(b.ann, description: Description { carrier: :dhl, shape: :tube })
+    tab = b.ann.client.open_tab("/")
     tab.click("Change your standing neighbor")
     expect tab.has_text(css("dialog .alert"), "This covers all that's waiting")
     tab.click("Cancel")
@@ -206,7 +208,7 @@ test "each parcel says who may collect it, and the form counts those that it won
     expect tab.has_text(css("dialog .alert"), "This won't cover 2 waiting parcels.")
     tab.click("Cancel")
 
-    f.desk.send(Server.residents.move_out(f.ed))
+    b.desk.send(Server.residents.move_out(b.ed.id))
     expect becomes_true(15s, () => tab.texts(css(".setting"))[1] == "Set to “Only me”")
     wait(1s)  // A click is dropped if the screen has only just changed.
     tab.click("Follow my standing neighbor for USPS envelope")
@@ -222,10 +224,11 @@ test "each parcel says who may collect it, and the form counts those that it won
 test "a standing neighbor's page has the days until they're over, and the parcel only on them"
     with test_tabs {
   play(() => {
-    f = floors()
-    f.ann.choose(f.bo.id, first: march(3), last: march(4))
+    b = building()
+    _ = b.deliver_behind_desk(b.ann, description: medicine_box)
+    b.ann.choose(b.bo.id, first: march(3), last: march(4))
     (ann, bo, cy) =
-      (f.ann.client.open_tab("/"), f.bo.client.open_tab("/"), f.cy.client.open_tab("/"))
+      (b.ann.client.open_tab("/"), b.bo.client.open_tab("/"), b.cy.client.open_tab("/"))
     expect bo.texts(css(".chosen-by div > *"))
       == ["Ann Lee, 4A", "From Mar 3, 2027 through Mar 4, 2027"]
     expect bo.count(css(".errands li")) == 0 and ann.is_visible("Only you can collect it")
@@ -246,11 +249,12 @@ test "a standing neighbor's page has the days until they're over, and the parcel
 test "a parcel that follows says whether there's a standing neighbor, and from which day"
     with test_tabs {
   play(() => {
-    f = floors()
-    f.ann.client.send(Server.my_parcels.withdraw_neighbor(f.deliver(f.ann.id)))
-    tab = f.ann.client.open_tab("/")
+    b = building()
+    _ = b.deliver_behind_desk(b.ann, description: medicine_box)
+    b.ann.client.send(Server.my_parcels.withdraw_neighbor(b.deliver_behind_desk(b.ann)))
+    tab = b.ann.client.open_tab("/")
     expect_lines(tab, "Only you can collect it", "No standing neighbor chosen")
-    f.ann.choose(f.bo.id, first: march(3), last: march(4))
+    b.ann.choose(b.bo.id, first: march(3), last: march(4))
     expect_lines(tab, "Only you can collect it", "Bo Park can collect it from Mar 3, 2027")
     skip_to(utc("03-03T00:00:00"))
     expect_lines(tab, "You or Bo Park in 4B can collect it", "Follows your standing neighbor")
@@ -268,9 +272,10 @@ fn expect_lines(tab: BrowserTab, who: Str, why: Str) {
 
 test "the days that are typed are the server's, whatever zone the browser is in" with test_tabs {
   play(() => {
-    f = floors()
+    b = building()
+    _ = b.deliver_behind_desk(b.ann, description: medicine_box)
     restart_in_new_york()
-    f.ann.client.open_tab("/", browser: "laptop").close()  // This leaves her signed in there.
+    b.ann.client.open_tab("/", browser: "laptop").close()  // This leaves her signed in there.
     tab = test_tabs.open_blank_tab(browser: "laptop")
     tab.set_time_zone(each("Asia/Tokyo", "Pacific/Honolulu"))
     tab.visit("/")
@@ -283,7 +288,7 @@ test "the days that are typed are the server's, whatever zone the browser is in"
       ("03-14T04:59:50", 0), ("03-14T05:00:00", 1), ("03-15T03:59:50", 1), ("03-15T04:00:00", 0),
     ] {
       skip_to(utc(at))
-      expect f.pickup(f.bo.id).size == count
+      expect b.pickup(b.bo).size == count
     }
   })
 }

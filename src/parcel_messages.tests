@@ -2,7 +2,7 @@
 // UPS box, whose label mustn't show.
 import test_tabs { BrowserTab, css }
 import server/scenarios { becomes_true, checkpoint, wait }
-import ./building { Floors, a_box, floors }
+import ./building { Building, a_box, building, let_mail_go, medicine_box }
 import ./deliveries { Description }
 import ./desk
 import ./main { play }
@@ -20,25 +20,32 @@ table Written | tracking: Str | note: Str | aside: Str {
 }
 
 // Logs it behind the desk, where Bo may collect it, and returns its id.
-fn Written.deliver(self, f: Floors) -> Text {
-  id = f.deliver(f.ann.id, description: Description { ..a_box, tracking: @tracking, note: @note })
-  f.ann.client.send(Server.my_parcels.name_neighbor([id], f.bo.id))
+fn Written.deliver(self, b: Building) -> Text {
+  id = b.deliver_behind_desk(b.ann, description: Description {
+    ..a_box,
+    tracking: @tracking,
+    note: @note,
+  })
+
+  b.ann.client.send(Server.my_parcels.name_neighbor([id], b.bo.id))
   id
 }
 
-fn ticked_for_bo(f: Floors) -> BrowserTab {
-  tab = f.desk.open_tab("/desk/pickup/{f.bo.id}")
+fn ticked_for_bo(b: Building) -> BrowserTab {
+  tab = b.desk.open_tab("/desk/pickup/{b.bo.id}")
   tab.click(css(".tick input"))
   tab
 }
 
 test "a pickup says which parcel to hold on to, and then to keep back" {
   play(() => {
-    (f, label) = (floors(), each(Written.all))
-    (id, tab) = (label.deliver(f), ticked_for_bo(f))
+    b = building()
+    _ = b.deliver_behind_desk(b.ann, description: medicine_box)
+    label = each(Written.all)
+    (id, tab) = (label.deliver(b), ticked_for_bo(b))
     tab.set_network(:late_request(2s))
     tab.click("Hand over 1 of 1")
-    f.ann.client.send(Server.my_parcels.withdraw_neighbor(id))
+    b.ann.client.send(Server.my_parcels.withdraw_neighbor(id))
     tab.set_network(:late_request(5s), only: "was_handed_over")
     waiting: Text = "Hold on to Ann Lee's UPS box{label.aside} for a moment."
     expect becomes_true(20s, () => tab.is_visible(waiting))
@@ -49,8 +56,10 @@ test "a pickup says which parcel to hold on to, and then to keep back" {
 
 test "a pickup says which parcel to hand over after a lost reply" {
   play(() => {
-    (f, label) = (floors(), each(Written.all))
-    (_, tab) = (label.deliver(f), ticked_for_bo(f))
+    b = building()
+    _ = b.deliver_behind_desk(b.ann, description: medicine_box)
+    label = each(Written.all)
+    (_, tab) = (label.deliver(b), ticked_for_bo(b))
     tab.set_network(:lost_reply(100))
     tab.click("Hand over 1 of 1")
     wait(2m)
@@ -60,16 +69,20 @@ test "a pickup says which parcel to hand over after a lost reply" {
 
 test "a refused hand-over says which parcel may not go, and the log doesn't" {
   play(() => {
-    (f, label, since) = (floors(), each(Written.all), checkpoint())
-    f.ann.choose(f.bo.id)
-    ids = List.filled_by(5, _ => label.deliver(f))
-    f.ann.client.send(Server.my_parcels.withdraw_neighbor(ids[0]))
-    f.desk.send(Server.pickups.hand_over(f.ann.id, [ids[1]]))
-    f.desk.send(Server.desk.send_back(ids[2]))
-    f.desk.send(Server.desk.strike_out(ids[3]))
-    _ = f.desk.send(Server.desk.correct(ids[4], f.cy.id))
+    b = building()
+    medicine = b.deliver_behind_desk(b.ann, description: medicine_box)
+    let_mail_go()
+
+    (label, since) = (each(Written.all), checkpoint())
+    b.ann.choose(b.bo.id)
+    ids = List.filled_by(5, _ => label.deliver(b))
+    b.ann.client.send(Server.my_parcels.withdraw_neighbor(ids[0]))
+    b.desk.send(Server.pickups.hand_over(b.ann.id, [ids[1]]))
+    b.desk.send(Server.desk.send_back(ids[2]))
+    b.desk.send(Server.desk.strike_out(ids[3]))
+    _ = b.desk.send(Server.desk.correct(ids[4], b.cy.id))
     for id in ids {
-      expect f.desk.send(Server.pickups.hand_over(f.bo.id, [f.medicine, id])) fails e
+      expect b.desk.send(Server.pickups.hand_over(b.bo.id, [medicine, id])) fails e
         and e.message.contains("hat parcel{label.aside}")
         and e.message.contains("(") == (label is not :neither)
         and not e.message.contains("Medicine")
@@ -81,8 +94,10 @@ test "a refused hand-over says which parcel may not go, and the log doesn't" {
 
 test "the questions before sending back and striking out say which parcel" {
   play(() => {
-    (f, label) = (floors(), each(Written.all))
-    (_, tab) = (label.deliver(f), f.desk.open_tab("/desk"))
+    b = building()
+    _ = b.deliver_behind_desk(b.ann, description: medicine_box)
+    label = each(Written.all)
+    (_, tab) = (label.deliver(b), b.desk.open_tab("/desk"))
     for (item, verb) in [
       ("Send back to the carrier", "Send back"),
       ("Logged by mistake", "Strike out"),

@@ -2,8 +2,7 @@ import tasks
 import test_tabs { BrowserTab, css }
 import extra/data_table { Query }
 import server/scenarios { becomes_true, kill, start, wait }
-import ./building { a_box, a_letter, building, floors, floors_with_cubbies, pick, skip_to }
-import ./cubbies
+import ./building { a_box, a_letter, building, medicine_box, pick, skip_to }
 import ./days { march, utc }
 import ./deliveries { Description }
 import ./history
@@ -272,14 +271,15 @@ test "a resident can't release their own parcel, or see the desk's list" {
 
 test "the desk's list and the pickup mark a standing neighbor, with any last day" with test_tabs {
   play(() => {
-    f = floors()
-    f.ann.choose(f.bo.id)
-    f.cy.choose(f.bo.id, last: march(4))
-    f.bo.choose(f.ann.id, first: march(2))
-    ids = [f.ann.id, f.cy.id, f.cy.id, f.bo.id].map(owner_id => f.deliver(owner_id))
-    f.cy.client.send(Server.my_parcels.name_neighbor([ids[2]], f.bo.id))
+    b = building()
+    _ = b.deliver_behind_desk(b.ann, description: medicine_box)
+    b.ann.choose(b.bo.id)
+    b.cy.choose(b.bo.id, last: march(4))
+    b.bo.choose(b.ann.id, first: march(2))
+    ids = [b.ann, b.cy, b.cy, b.bo].map(owner => b.deliver_behind_desk(owner))
+    b.cy.client.send(Server.my_parcels.name_neighbor([ids[2]], b.bo.id))
 
-    tab = f.desk.open_tab("/desk")
+    tab = b.desk.open_tab("/desk")
     expect tab.texts(css("tbody td:nth-child(6)")) == [
       "",
       "Bo Park",
@@ -288,7 +288,7 @@ test "the desk's list and the pickup mark a standing neighbor, with any last day
       "Bo Park standing",
     ]
 
-    tab.visit("/desk/pickup/{f.bo.id}")
+    tab.visit("/desk/pickup/{b.bo.id}")
     expect tab.count(css(".tick")) == 5
     expect tab.texts(css(".tick .badge")) == [
       "On behalf of Cy Diaz, 5A",
@@ -302,10 +302,11 @@ test "the desk's list and the pickup mark a standing neighbor, with any last day
 test "a parcel that's ticked on a standing neighbor's last day isn't released after midnight"
     with test_tabs {
   play(() => {
-    f = floors()
-    f.ann.choose(f.bo.id, first: march(3), last: march(4))
+    b = building()
+    medicine = b.deliver_behind_desk(b.ann, description: medicine_box)
+    b.ann.choose(b.bo.id, first: march(3), last: march(4))
     skip_to(utc("03-04T23:59:00"))
-    tab = f.desk.open_tab("/desk/pickup/{f.bo.id}")
+    tab = b.desk.open_tab("/desk/pickup/{b.bo.id}")
     tick(tab, "UPS box")
 
     // The screen follows the clock, unless it's cut off until the press.
@@ -317,23 +318,25 @@ test "a parcel that's ticked on a standing neighbor's last day isn't released af
       tab.set_network(:ok)
     }
 
-    expect becomes_true(45s, () => tab.is_visible("Don't hand over Ann Lee's UPS box (Medicine)."))
+    expect becomes_true(
+      45s,
+      () => tab.is_visible("Don't hand over Ann Lee's UPS box (1Z77 · Medicine)."),
+    )
     expect tab.has_text(css(".dropped"), "or this resident can no longer collect it.")
-    expect f.pickup(f.ann.id) == [f.medicine]
+    expect b.pickup(b.ann) == [medicine]
   })
 }
 
 test "the warning says which of two boxes in a cubby to keep back" with test_tabs {
   play(() => {
-    f = floors_with_cubbies()
+    b = building()
+    medicine = b.deliver(b.ann, description: medicine_box)
     shoes = Description { ..a_box, tracking: "1Z88", note: "Shoes" }
-    _ = f.desk.send(
-      Server.deliveries.log(f.ann.id, f.desk.send(Server.cubbies.wall())[0].id, shoes)
-    )
-    f.ann.choose(f.bo.id)
-    tab = f.desk.open_tab("/desk/pickup/{f.bo.id}")
+    _ = b.deliver(b.ann, description: shoes)
+    b.ann.choose(b.bo.id)
+    tab = b.desk.open_tab("/desk/pickup/{b.bo.id}")
     for note in ["Medicine", "Shoes"] { tab.click(css(".parcel-text span", text: note)) }
-    f.ann.client.send(Server.my_parcels.withdraw_neighbor(f.medicine))
+    b.ann.client.send(Server.my_parcels.withdraw_neighbor(medicine))
     expect becomes_true(15s, () => tab.count(css(".dropped")) == 1)
     for shown in ["1Z77", "Medicine", "A1"] { expect tab.has_text(css(".dropped"), shown) }
     for other in ["1Z88", "Shoes"] { expect not tab.has_text(css(".dropped"), other) }

@@ -1,7 +1,7 @@
 import test_tabs { open_tab }
 import server/scenarios { anonymous, checkpoint }
 import ./account { joined, mailed_code, sign_in_by_form }
-import ./building { floors }
+import ./building { building, let_mail_go, medicine_box }
 import ./main { play }
 import ./my_parcels
 
@@ -26,15 +26,16 @@ test "a mailed link replaces a forgotten password, and works once" with scenario
 
 test "a reset withdraws no neighbor, named or standing" with scenarios {
   play(() => {
-    f = floors()
-    later = f.deliver(f.ann.id)
-    f.ann.client.send(Server.my_parcels.name_neighbor([f.medicine], f.ed))
-    f.ann.choose(f.bo.id)
-    scenarios.wait(3m)
+    b = building()
+    medicine = b.deliver_behind_desk(b.ann, description: medicine_box)
+    later = b.deliver_behind_desk(b.ann)
+    b.ann.client.send(Server.my_parcels.name_neighbor([medicine], b.ed.id))
+    b.ann.choose(b.bo.id)
+    let_mail_go()
 
     since = checkpoint()
     anonymous().send(Server.reset.send_link("ann@example.com"))
     anonymous().send(Server.reset.set_password(mailed_code("ann", since), "another-password"))
-    expect f.pickup(f.ed) == [f.medicine] and f.pickup(f.bo.id) == [later]
+    expect b.pickup(b.ed) == [medicine] and b.pickup(b.bo) == [later]
   })
 }

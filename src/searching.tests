@@ -4,7 +4,7 @@ import text_search
 import time { Date }
 import server/scenarios { TestClient, wait }
 import ./account { signed_in }
-import ./building { a_box, a_letter, details, floors, floors_with_cubbies }
+import ./building { a_box, a_letter, add_tenant, building, details, medicine_box }
 import ./cubbies
 import ./deliveries { Description }
 import ./desk
@@ -51,11 +51,11 @@ test "the desk's list is searched by unit, place and mark, and not by date" {
 
 test "the residents are searched by status, and the accounts by role" {
   play(() => {
-    f = floors()
+    b = building()
     _ = (invited("dee", :staff), invited("flo", :admin))
-    tab = f.desk.open_tab("/residents")
+    tab = b.desk.open_tab("/residents")
     expect found(tab, "Has an account") == ["Cy Diaz", "Ann Lee", "Bo Park"]
-    expect found(tab, "No account") == ["Ed Gray"]
+    expect found(tab, "No account") == ["Ed Gray", "Lou Lee"]
 
     tab.visit("/people")
     expect found(tab, "Clerk") == ["dee"] and found(tab, "Manager") == ["Manager", "flo"]
@@ -65,10 +65,11 @@ test "the residents are searched by status, and the accounts by role" {
 
 test "the history is searched by what happened and by the clerk, and not by date" {
   play(() => {
-    f = floors()
-    f.desk.send(Server.pickups.hand_over(f.ann.id, [f.deliver(f.ann.id)]))
-    _ = invited("dee", :staff).0.send(Server.desk.correct(f.deliver(f.bo.id), f.ed))
-    tab = f.desk.open_tab("/history")
+    b = building()
+    _ = b.deliver_behind_desk(b.ann, description: medicine_box)
+    b.desk.send(Server.pickups.hand_over(b.ann.id, [b.deliver_behind_desk(b.ann)]))
+    _ = invited("dee", :staff).0.send(Server.desk.correct(b.deliver_behind_desk(b.bo), b.ed.id))
+    tab = b.desk.open_tab("/history")
     for typed in ["Ann Lee, 4A", "in person"] { expect found(tab, typed) == ["Ann Lee, 4A"] }
     for typed in ["mistake", "dee"] { expect found(tab, typed) == ["Bo Park, 4B"] }
     expect found(tab, "2027").is_empty()
@@ -77,27 +78,31 @@ test "the history is searched by what happened and by the clerk, and not by date
 
 // Every kind of cell is in each table here, with commas and accents.
 fn busy_desk() -> TestClient {
-  f = floors_with_cubbies()
-  jose = f.desk.send(Server.residents.add(details("Jose", "Núñez, Jr.", "202")))
-  gone = f.desk.send(Server.residents.add(details("Gil", "Oak", "6B")))
-  f.desk.send(Server.residents.move_out(gone))
-  f.desk.send(Server.people.invite("José", "jose@example.com", :member))
+  b = building()
+  _ = b.deliver(b.ann, description: medicine_box)
+  jose = add_tenant(b.desk, details("Jose", "Núñez, Jr.", "202"))
+  gone = b.desk.send(Server.residents.add(details("Gil", "Oak", "6B")))
+  b.desk.send(Server.residents.move_out(gone))
+  b.desk.send(Server.people.invite("José", "jose@example.com", :member))
   (dee, _) = invited("dee", :staff)
-  f.ann.choose(f.bo.id, last: Date.parse("2027-12-31"))
-  f.bo.choose(f.cy.id)
+  b.ann.choose(b.bo.id, last: Date.parse("2027-12-31"))
+  b.bo.choose(b.cy.id)
 
   tube = Description { carrier: :other, shape: :tube, note: "1,000 crêpes" }
-  ids = [f.ann.id, f.bo.id, f.cy.id, f.ed, f.bo.id, f.cy.id].map(owner_id => f.deliver(owner_id))
-  _ = (f.deliver(jose, description: tube), f.desk.send(Server.desk.correct(ids[3], f.cy.id)))
-  f.cy.client.send(Server.my_parcels.name_neighbor([ids[5]], f.ed))
-  dee.send(Server.pickups.hand_over(f.bo.id, ids[..2]))
-  f.desk.send(Server.desk.send_back(f.deliver(jose, description: tube)))
-  f.desk.send(Server.pickups.hand_over(f.cy.id, [
+  ids = [b.ann, b.bo, b.cy, b.ed, b.bo, b.cy].map(owner => b.deliver_behind_desk(owner))
+  _ = (
+    b.deliver_behind_desk(jose, description: tube),
+    b.desk.send(Server.desk.correct(ids[3], b.cy.id)),
+  )
+  b.cy.client.send(Server.my_parcels.name_neighbor([ids[5]], b.ed.id))
+  dee.send(Server.pickups.hand_over(b.bo.id, ids[..2]))
+  b.desk.send(Server.desk.send_back(b.deliver_behind_desk(jose, description: tube)))
+  b.desk.send(Server.pickups.hand_over(b.cy.id, [
     ids[2],
-    f.deliver(f.cy.id, description: a_letter),
+    b.deliver_behind_desk(b.cy, description: a_letter),
   ]))
-  f.desk.send(Server.people.set_disabled(people.id_of(f.desk, "cy"), true))
-  f.desk
+  b.desk.send(Server.people.set_disabled(people.id_of(b.desk, "cy"), true))
+  b.desk
 }
 
 // Reads each row's text from the screen, leaving out its dates and times. Its button has no text.
