@@ -109,7 +109,7 @@ test "no other resident can tell for which days a standing neighbor is chosen" w
     let_mail_go()
 
     b.ann.client.send(Server.my_parcels.name_neighbor([medicine], b.cy.id))
-    b.bo.choose(b.cy.id)
+    b.bo.choose(b.cy)
     outsiders = [b.cy.client, anonymous()]
     _ = worlds.secretly_either(
       owner: b.ann.client,
@@ -131,7 +131,7 @@ test "a standing neighbor can't tell what becomes of a parcel that they may not 
     medicine = b.deliver_behind_desk(b.ann, description: medicine_box)
     let_mail_go()
 
-    b.ann.choose(b.bo.id, first: march(if has_begun { 1 } else { 3 }))
+    b.ann.choose(b.bo, first: march(if has_begun { 1 } else { 3 }))
     if has_begun {
       b.ann.client.send(Server.my_parcels.withdraw_neighbor(medicine))
     }

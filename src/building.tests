@@ -1,4 +1,5 @@
-// The building that most scenes start from.
+// The one building that most scenes start from. Each scene logs its own parcels, and names its own
+// neighbors.
 import calls { Edit }
 import email { Email }
 import test_tabs { BrowserTab }
@@ -60,6 +61,8 @@ pub fn details(given_name: Str, surname: Str, unit: Str) -> Details {
 
 pub const a_box = Description { carrier: :ups, shape: :box }
 
+pub const medicine_box = Description { ..a_box, tracking: "1Z77", note: "Medicine" }
+
 pub const a_letter = Description {
   carrier: :usps,
   shape: :envelope,
@@ -107,49 +110,8 @@ pub fn pick(tab: BrowserTab, field: Str, typed: Str) {
   tab.press_in(field, "enter")
 }
 
-// A second building, for choosing standing neighbors.
-pub data Floors { desk: TestClient, ann: Tenant, bo: Tenant, cy: Tenant, ed: Text, medicine: Text }
-
-// Ann Lee, Bo Park and Cy Diaz have accounts, and Ed Gray has no address. One parcel waits for Ann.
-// The mail about it has gone, so it's a little after 09:00.
-pub fn floors() -> Floors {
-  f = floors_with(signed_in("admin"), none, Description { ..a_box, note: "Medicine" })
-  scenarios.wait(3m)
-  f
-}
-
-pub const medicine_box = Description { ..a_box, tracking: "1Z77", note: "Medicine" }
-
-// The same residents, and three cubbies that hold two parcels each. Ann's parcel has just been
-// logged in A1.
-pub fn floors_with_cubbies() -> Floors {
-  desk = signed_in("admin")
-  desk.send(Server.cubbies.add("A1", 3, 2))
-  floors_with(desk, desk.send(Server.cubbies.wall())[0].id, medicine_box)
-}
-
-fn floors_with(desk: TestClient, cubby_id: Text?, label: Description) -> Floors {
-  tenants = [("Ann", "Lee", "4A"), ("Bo", "Park", "4B"), ("Cy", "Diaz", "5A")].map(it => Tenant {
-    id: desk.send(Server.residents.add(details(it.0, it.1, it.2))),
-    client: joined(it.0.lower_ascii()),
-  })
-
-  ed = desk.send(Server.residents.add(Details { given_name: "Ed", surname: "Gray", unit: "5B" }))
-  medicine = desk.send(Server.deliveries.log(tenants[0].id, cubby_id, label))
-  Floors { desk, ann: tenants[0], bo: tenants[1], cy: tenants[2], ed, medicine }
-}
-
-pub fn Floors.deliver(self, owner_id: Str, description: Description = a_box) -> Text {
-  @desk.send(Server.deliveries.log(owner_id, none, description))
-}
-
-pub fn Floors.pickup(self, collector_id: Str) -> List<Text> {
-  stops = @desk.send(Server.pickups.prepare(collector_id)).stops
-  stops.flat_map(stop => stop.parcels.map(parcel => parcel.id))
-}
-
-pub fn Tenant.choose(self, neighbor_id: Str, first: Date? = none, last: Date? = none) {
-  @client.send(Server.standing.choose(neighbor_id, first, last))
+pub fn Tenant.choose(self, neighbor: Tenant, first: Date? = none, last: Date? = none) {
+  @client.send(Server.standing.choose(neighbor.id, first, last))
 }
 
 pub fn Tenant.overview(self) -> my_parcels.Overview {

@@ -185,7 +185,7 @@ test "each parcel says who may collect it, and the form counts those that it won
   play(() => {
     b = building()
     _ = b.deliver_behind_desk(b.ann, description: medicine_box)
-    b.ann.choose(b.bo.id)
+    b.ann.choose(b.bo)
     _ = b.deliver_behind_desk(b.ann, description: a_letter)
     _ = b.deliver_behind_desk(b.ann, description: Description { carrier: :dhl, shape: :tube })
     tab = b.ann.client.open_tab("/")
@@ -226,7 +226,7 @@ test "a standing neighbor's page has the days until they're over, and the parcel
   play(() => {
     b = building()
     _ = b.deliver_behind_desk(b.ann, description: medicine_box)
-    b.ann.choose(b.bo.id, first: march(3), last: march(4))
+    b.ann.choose(b.bo, first: march(3), last: march(4))
     (ann, bo, cy) =
       (b.ann.client.open_tab("/"), b.bo.client.open_tab("/"), b.cy.client.open_tab("/"))
     expect bo.texts(css(".chosen-by div > *"))
@@ -254,7 +254,7 @@ test "a parcel that follows says whether there's a standing neighbor, and from w
     b.ann.client.send(Server.my_parcels.withdraw_neighbor(b.deliver_behind_desk(b.ann)))
     tab = b.ann.client.open_tab("/")
     expect_lines(tab, "Only you can collect it", "No standing neighbor chosen")
-    b.ann.choose(b.bo.id, first: march(3), last: march(4))
+    b.ann.choose(b.bo, first: march(3), last: march(4))
     expect_lines(tab, "Only you can collect it", "Bo Park can collect it from Mar 3, 2027")
     skip_to(utc("03-03T00:00:00"))
     expect_lines(tab, "You or Bo Park in 4B can collect it", "Follows your standing neighbor")

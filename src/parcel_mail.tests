@@ -1,7 +1,7 @@
 import calls { Edit }
 import server/scenarios { Checkpoint, checkpoint, day, kill, last_as_reply, set_peer, start, wait }
 import ./account { joined, signed_in }
-import ./building { Floors, building, details, floors, floors_with_cubbies, let_mail_go, skip_to }
+import ./building { Building, a_box, building, details, let_mail_go, medicine_box, skip_to }
 import ./days { march, utc }
 import ./deliveries
 import ./desk
@@ -169,12 +169,16 @@ fn errand_mail(count: Str, owner: Str = "Ann Lee in 4A") -> Text {
 
 test "a standing neighbor gets one mail two minutes after the last event, unless the choice has ended" {
   play(() => {
-    (f, since, is_ended) = (floors(), checkpoint(), each(false, true))
-    f.ann.choose(f.bo.id)
+    b = building()
+    _ = b.deliver_behind_desk(b.ann, description: medicine_box)
+    let_mail_go()
+
+    (since, is_ended) = (checkpoint(), each(false, true))
+    b.ann.choose(b.bo)
     wait(1m)
-    _ = f.deliver(f.ann.id)
+    _ = b.deliver_behind_desk(b.ann)
     wait(1m)
-    if is_ended { f.ann.client.send(Server.standing.end()) }
+    if is_ended { b.ann.client.send(Server.standing.end()) }
     wait(55s)
     expect since.outgoing_calls("MAIL").is_empty()
 
@@ -194,9 +198,13 @@ test "a standing neighbor gets one mail two minutes after the last event, unless
 
 test "a first day mails the neighbor at about 00:02, even after a restart" {
   play(() => {
-    (f, since) = (floors(), checkpoint())
-    f.ann.choose(f.bo.id, first: march(3))
-    _ = f.deliver(f.ann.id)
+    b = building()
+    _ = b.deliver_behind_desk(b.ann, description: medicine_box)
+    let_mail_go()
+
+    since = checkpoint()
+    b.ann.choose(b.bo, first: march(3))
+    _ = b.deliver_behind_desk(b.ann)
     wait(3m)
     expect not only_mail(since, "ann").contains("Bo")
     skip_to(utc("03-02T12:00:00"))
@@ -214,8 +222,12 @@ test "a first day mails the neighbor at about 00:02, even after a restart" {
 
 test "a first day that begins while the server is down is mailed, unless the days are over" {
   play(() => {
-    (f, since, is_over) = (floors(), checkpoint(), each(false, true))
-    f.ann.choose(f.bo.id, first: march(3), last: march(3))
+    b = building()
+    _ = b.deliver_behind_desk(b.ann, description: medicine_box)
+    let_mail_go()
+
+    (since, is_over) = (checkpoint(), each(false, true))
+    b.ann.choose(b.bo, first: march(3), last: march(3))
     kill()
     skip_to(utc(if is_over { "03-04T08:00:00" } else { "03-03T08:00:00" }))
     start([])
@@ -226,13 +238,17 @@ test "a first day that begins while the server is down is mailed, unless the day
 
 test "a change that races the start of the first day doesn't lose its mail" {
   play(() => {
-    (f, since) = (floors(), checkpoint())
-    f.ann.choose(f.bo.id, first: march(3))
+    b = building()
+    medicine = b.deliver_behind_desk(b.ann, description: medicine_box)
+    let_mail_go()
+
+    since = checkpoint()
+    b.ann.choose(b.bo, first: march(3))
     scenarios.move_clock(48h)
     if each(false, true) {
-      f.ann.choose(f.bo.id)
+      b.ann.choose(b.bo)
     } else {
-      f.ann.client.send(Server.my_parcels.name_neighbor([f.medicine], f.bo.id))
+      b.ann.client.send(Server.my_parcels.name_neighbor([medicine], b.bo.id))
     }
 
     wait(3m)
@@ -242,12 +258,16 @@ test "a change that races the start of the first day doesn't lose its mail" {
 
 test "a named neighbor gets a mail for each owner, which counts only what they may collect" {
   play(() => {
-    (f, since) = (floors(), checkpoint())
-    ids = [f.deliver(f.bo.id), f.deliver(f.bo.id), f.deliver(f.ann.id)]
-    f.ann.client.send(Server.my_parcels.name_neighbor([f.medicine], f.cy.id))
-    f.ann.client.send(Server.my_parcels.name_neighbor([ids[2]], f.ed))
+    b = building()
+    medicine = b.deliver_behind_desk(b.ann, description: medicine_box)
+    let_mail_go()
+
+    since = checkpoint()
+    ids = [b.deliver_behind_desk(b.bo), b.deliver_behind_desk(b.bo), b.deliver_behind_desk(b.ann)]
+    b.ann.client.send(Server.my_parcels.name_neighbor([medicine], b.cy.id))
+    b.ann.client.send(Server.my_parcels.name_neighbor([ids[2]], b.ed.id))
     wait(1m)
-    f.bo.client.send(Server.my_parcels.name_neighbor(ids[..2], f.cy.id))
+    b.bo.client.send(Server.my_parcels.name_neighbor(ids[..2], b.cy.id))
     wait(65s)
     expect only_mail(since, "cy") == errand_mail("1 parcel")
 
@@ -259,21 +279,24 @@ test "a named neighbor gets a mail for each owner, which counts only what they m
 
 test "a neighbor is mailed again only when they gain a parcel" {
   play(() => {
-    f = floors()
-    f.ann.choose(f.bo.id)
-    second = f.deliver(f.ann.id)
-    f.ann.client.send(Server.my_parcels.withdraw_neighbor(second))
+    b = building()
+    medicine = b.deliver_behind_desk(b.ann, description: medicine_box)
+    let_mail_go()
+
+    b.ann.choose(b.bo)
+    second = b.deliver_behind_desk(b.ann)
+    b.ann.client.send(Server.my_parcels.withdraw_neighbor(second))
     wait(3m)
 
     since = checkpoint()
-    f.ann.choose(f.bo.id, last: march(9))
-    f.ann.client.send(Server.my_parcels.name_neighbor([f.medicine], f.bo.id))
-    f.ann.choose(f.bo.id, first: march(2))
+    b.ann.choose(b.bo, last: march(9))
+    b.ann.client.send(Server.my_parcels.name_neighbor([medicine], b.bo.id))
+    b.ann.choose(b.bo, first: march(2))
     skip_to(utc("03-02T00:00:00"))
     wait(3m)
     expect since.outgoing_calls("MAIL").is_empty()
 
-    f.ann.client.send(Server.my_parcels.follow_standing(second))
+    b.ann.client.send(Server.my_parcels.follow_standing(second))
     wait(3m)
     expect only_mail(since, "bo") == errand_mail("2 parcels")
   })
@@ -281,11 +304,15 @@ test "a neighbor is mailed again only when they gain a parcel" {
 
 test "the mail about an arrival names a standing neighbor only if they may collect something" {
   play(() => {
-    (f, since, follows) = (floors(), checkpoint(), each(false, true))
-    f.bo.choose(f.cy.id)
-    box = f.deliver(f.bo.id)
+    b = building()
+    _ = b.deliver_behind_desk(b.ann, description: medicine_box)
+    let_mail_go()
+
+    (since, follows) = (checkpoint(), each(false, true))
+    b.bo.choose(b.cy)
+    box = b.deliver_behind_desk(b.bo)
     if not follows {
-      f.bo.client.send(Server.my_parcels.name_neighbor([box], f.ed))
+      b.bo.client.send(Server.my_parcels.name_neighbor([box], b.ed.id))
     }
 
     wait(3m)
@@ -296,14 +323,16 @@ test "the mail about an arrival names a standing neighbor only if they may colle
 
 test "the right resident is mailed two minutes after the last correction, and nobody else is" {
   play(() => {
-    (f, is_corrected_again) = (floors_with_cubbies(), each(false, true))
+    b = building()
+    medicine = b.deliver(b.ann, description: medicine_box)
+    is_corrected_again = each(false, true)
     wait(3m)
     skip_to(utc("03-09T10:00:00"))
     (clerk, since) = (signed_in("admin"), checkpoint())
-    id = clerk.send(Server.desk.correct(f.medicine, f.bo.id))
+    id = clerk.send(Server.desk.correct(medicine, b.bo.id))
     if is_corrected_again {
       wait(1m)
-      _ = clerk.send(Server.desk.correct(id, f.cy.id))
+      _ = clerk.send(Server.desk.correct(id, b.cy.id))
     }
 
     wait(118s)
@@ -318,11 +347,13 @@ test "the right resident is mailed two minutes after the last correction, and no
 
 test "after a quick correction, the wrong resident and their neighbor hear only of other parcels" {
   play(() => {
-    (f, since, has_another) = (floors_with_cubbies(), checkpoint(), each(false, true))
-    f.ann.choose(f.cy.id)
-    if has_another { _ = f.deliver(f.ann.id) }
+    b = building()
+    medicine = b.deliver(b.ann, description: medicine_box)
+    (since, has_another) = (checkpoint(), each(false, true))
+    b.ann.choose(b.cy)
+    if has_another { _ = b.deliver_behind_desk(b.ann) }
     wait(1m)
-    _ = f.desk.send(Server.desk.correct(f.medicine, f.bo.id))
+    _ = b.desk.send(Server.desk.correct(medicine, b.bo.id))
     wait(10m)
     expect only_mail(since, "bo").starts_with("You have 1 parcel at the front desk.")
     expect since.outgoing_calls("MAIL").size == if has_another { 3 } else { 1 }
@@ -335,12 +366,13 @@ test "after a quick correction, the wrong resident and their neighbor hear only 
 
 test "the right resident's standing neighbor may collect a corrected parcel, and is mailed" {
   play(() => {
-    f = floors_with_cubbies()
-    f.bo.choose(f.cy.id)
+    b = building()
+    medicine = b.deliver(b.ann, description: medicine_box)
+    b.bo.choose(b.cy)
     wait(5m)
     since = checkpoint()
-    id = f.desk.send(Server.desk.correct(f.medicine, f.bo.id))
-    listed = f.desk.send(Server.pickups.prepare(f.cy.id)).stops.flat_map(stop => stop.parcels)
+    id = b.desk.send(Server.desk.correct(medicine, b.bo.id))
+    listed = b.desk.send(Server.pickups.prepare(b.cy.id)).stops.flat_map(stop => stop.parcels)
     expect listed.map(it => (it.id, it.neighbor?.is_standing)) == [(id, some(true))]
 
     wait(118s)
@@ -354,13 +386,14 @@ test "the right resident's standing neighbor may collect a corrected parcel, and
 
 test "the right resident's standing neighbor is mailed, though it's the wrong one or their neighbor" {
   play(() => {
-    f = floors_with_cubbies()
-    (name, neighbor_id) = each(("ann", f.ann.id), ("cy", f.cy.id))
-    f.ann.choose(f.cy.id)
-    f.bo.choose(neighbor_id)
+    b = building()
+    medicine = b.deliver(b.ann, description: medicine_box)
+    (name, neighbor) = each(("ann", b.ann), ("cy", b.cy))
+    b.ann.choose(b.cy)
+    b.bo.choose(neighbor)
     wait(5m)
     since = checkpoint()
-    _ = f.desk.send(Server.desk.correct(f.medicine, f.bo.id))
+    _ = b.desk.send(Server.desk.correct(medicine, b.bo.id))
     wait(5m)
     expect only_mail(since, name) == errand_mail("1 parcel", owner: "Bo Park in 4B")
     expect since.outgoing_calls("MAIL").size == 2
@@ -369,17 +402,20 @@ test "the right resident's standing neighbor is mailed, though it's the wrong on
 
 test "a parcel that was logged while the clock was ahead doesn't hold up the mail about the next" {
   play(() => {
-    f = floors()
+    b = building()
+    medicine = b.deliver_behind_desk(b.ann, description: medicine_box)
+    let_mail_go()
+
     scenarios.move_clock(24h)
-    _ = f.deliver(f.ann.id)
-    f.desk.send(Server.pickups.hand_over(f.ann.id, [f.medicine]))
+    _ = b.deliver_behind_desk(b.ann)
+    b.desk.send(Server.pickups.hand_over(b.ann.id, [medicine]))
     wait(3m)
     kill()
     scenarios.move_clock(-24h)
     start([])
 
     since = checkpoint()
-    _ = f.deliver(f.ann.id)
+    _ = b.deliver_behind_desk(b.ann)
     wait(3m)
     expect only_mail(since, "ann").starts_with("You have 2 parcels at the front desk.")
     wait(day * 2)
@@ -390,14 +426,17 @@ test "a parcel that was logged while the clock was ahead doesn't hold up the mai
 test "after the relay has been down for 100 hours, residents are told what's true by then" {
   set_time_limit(2m)
   play(() => {
-    f = floors()
-    f.ann.client.send(Server.my_parcels.name_neighbor([f.medicine], f.bo.id))
+    b = building()
+    medicine = b.deliver_behind_desk(b.ann, description: medicine_box)
+    let_mail_go()
+
+    b.ann.client.send(Server.my_parcels.name_neighbor([medicine], b.bo.id))
     wait(3m)
     set_peer("smtp", :down)
-    f.desk.send(Server.pickups.hand_over(f.bo.id, [f.medicine]))
-    (_, for_bo) = (f.deliver(f.cy.id), f.deliver(f.bo.id))
+    b.desk.send(Server.pickups.hand_over(b.bo.id, [medicine]))
+    (_, for_bo) = (b.deliver_behind_desk(b.cy), b.deliver_behind_desk(b.bo))
     wait(1h)
-    f.desk.send(Server.pickups.hand_over(f.bo.id, [for_bo]))
+    b.desk.send(Server.pickups.hand_over(b.bo.id, [for_bo]))
     wait(99h)
 
     since = checkpoint()
@@ -419,18 +458,18 @@ table Event    | reader: Str | opening: Str {
   sending_back | "ann"       | "A parcel of yours has been sent back"
 }
 
-fn Event.happen(self, f: Floors) {
+fn Event.happen(self, b: Building, medicine: Text) {
   (desk, ann) = (signed_in("admin"), signed_in("ann"))
   match self {
-    :delivery => _ = desk.send(Server.deliveries.log(f.ann.id, none, building.a_box))
-    :correction => _ = desk.send(Server.desk.correct(f.medicine, f.bo.id))
-    :naming => ann.send(Server.my_parcels.name_neighbor([f.medicine], f.cy.id))
-    :choosing => ann.send(Server.standing.choose(f.cy.id, none, none))
+    :delivery => _ = desk.send(Server.deliveries.log(b.ann.id, none, a_box))
+    :correction => _ = desk.send(Server.desk.correct(medicine, b.bo.id))
+    :naming => ann.send(Server.my_parcels.name_neighbor([medicine], b.cy.id))
+    :choosing => ann.send(Server.standing.choose(b.cy.id, none, none))
     :collection => {
-      ann.send(Server.my_parcels.name_neighbor([f.medicine], f.ed))
-      desk.send(Server.pickups.hand_over(f.ed, [f.medicine]))
+      ann.send(Server.my_parcels.name_neighbor([medicine], b.ed.id))
+      desk.send(Server.pickups.hand_over(b.ed.id, [medicine]))
     }
-    :sending_back => desk.send(Server.desk.send_back(f.medicine))
+    :sending_back => desk.send(Server.desk.send_back(medicine))
   }
 }
 
@@ -445,15 +484,19 @@ test "each mail comes within minutes, whenever a clock that was ahead is put rig
     (event, ahead) = (each(Event.all), each(1m, 3m, 10m, 24h, day * 400))
     (is_put_right_first, is_restarted) = (each(true, false), each(true, false))
     scenarios.move_clock(ahead)
-    (f, since) = (floors(), checkpoint())
+    b = building()
+    medicine = b.deliver_behind_desk(b.ann, description: medicine_box)
+    let_mail_go()
+
+    since = checkpoint()
     if not is_put_right_first {
-      event.happen(f)
+      event.happen(b, medicine)
       wait(5s)
     }
 
     scenarios.move_clock(-ahead)
     if is_restarted { start([]) }
-    if is_put_right_first { event.happen(f) }
+    if is_put_right_first { event.happen(b, medicine) }
     wait(if is_put_right_first { 130s } else { 5m })
     event.expect_one_mail(since)
     wait(ahead + 1h, jumps: 10)
@@ -464,9 +507,13 @@ test "each mail comes within minutes, whenever a clock that was ahead is put rig
 test "each mail outlasts a relay that's down, in any way and for any time" {
   set_time_limit(2m)
   play(() => {
-    (f, event) = (floors(), each(Event.all))
+    b = building()
+    medicine = b.deliver_behind_desk(b.ann, description: medicine_box)
+    let_mail_go()
+
+    event = each(Event.all)
     set_peer("smtp", each(:down, :drop, :status(421)))
-    event.happen(f)
+    event.happen(b, medicine)
     outage = each(74h, day * 1000)
     for _ in 0..2 {
       wait(outage / 2, jumps: 20)
@@ -482,9 +529,13 @@ test "each mail outlasts a relay that's down, in any way and for any time" {
 
 test "a mail about parcels that the relay refuses isn't tried forever" {
   play(() => {
-    (f, event) = (floors(), each(Event.all))
+    b = building()
+    medicine = b.deliver_behind_desk(b.ann, description: medicine_box)
+    let_mail_go()
+
+    event = each(Event.all)
     set_peer("smtp", :status(550))
-    event.happen(f)
+    event.happen(b, medicine)
     wait(5m)
 
     since = checkpoint()

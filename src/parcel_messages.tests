@@ -74,7 +74,7 @@ test "a refused hand-over says which parcel may not go, and the log doesn't" {
     let_mail_go()
 
     (label, since) = (each(Written.all), checkpoint())
-    b.ann.choose(b.bo.id)
+    b.ann.choose(b.bo)
     ids = List.filled_by(5, _ => label.deliver(b))
     b.ann.client.send(Server.my_parcels.withdraw_neighbor(ids[0]))
     b.desk.send(Server.pickups.hand_over(b.ann.id, [ids[1]]))

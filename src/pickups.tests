@@ -273,9 +273,9 @@ test "the desk's list and the pickup mark a standing neighbor, with any last day
   play(() => {
     b = building()
     _ = b.deliver_behind_desk(b.ann, description: medicine_box)
-    b.ann.choose(b.bo.id)
-    b.cy.choose(b.bo.id, last: march(4))
-    b.bo.choose(b.ann.id, first: march(2))
+    b.ann.choose(b.bo)
+    b.cy.choose(b.bo, last: march(4))
+    b.bo.choose(b.ann, first: march(2))
     ids = [b.ann, b.cy, b.cy, b.bo].map(owner => b.deliver_behind_desk(owner))
     b.cy.client.send(Server.my_parcels.name_neighbor([ids[2]], b.bo.id))
 
@@ -304,7 +304,7 @@ test "a parcel that's ticked on a standing neighbor's last day isn't released af
   play(() => {
     b = building()
     medicine = b.deliver_behind_desk(b.ann, description: medicine_box)
-    b.ann.choose(b.bo.id, first: march(3), last: march(4))
+    b.ann.choose(b.bo, first: march(3), last: march(4))
     skip_to(utc("03-04T23:59:00"))
     tab = b.desk.open_tab("/desk/pickup/{b.bo.id}")
     tick(tab, "UPS box")
@@ -333,7 +333,7 @@ test "the warning says which of two boxes in a cubby to keep back" with test_tab
     medicine = b.deliver(b.ann, description: medicine_box)
     shoes = Description { ..a_box, tracking: "1Z88", note: "Shoes" }
     _ = b.deliver(b.ann, description: shoes)
-    b.ann.choose(b.bo.id)
+    b.ann.choose(b.bo)
     tab = b.desk.open_tab("/desk/pickup/{b.bo.id}")
     for note in ["Medicine", "Shoes"] { tab.click(css(".parcel-text span", text: note)) }
     b.ann.client.send(Server.my_parcels.withdraw_neighbor(medicine))

@@ -30,7 +30,7 @@ test "a reset withdraws no neighbor, named or standing" with scenarios {
     medicine = b.deliver_behind_desk(b.ann, description: medicine_box)
     later = b.deliver_behind_desk(b.ann)
     b.ann.client.send(Server.my_parcels.name_neighbor([medicine], b.ed.id))
-    b.ann.choose(b.bo.id)
+    b.ann.choose(b.bo)
     let_mail_go()
 
     since = checkpoint()

@@ -85,8 +85,8 @@ fn busy_desk() -> TestClient {
   b.desk.send(Server.residents.move_out(gone))
   b.desk.send(Server.people.invite("José", "jose@example.com", :member))
   (dee, _) = invited("dee", :staff)
-  b.ann.choose(b.bo.id, last: Date.parse("2027-12-31"))
-  b.bo.choose(b.cy.id)
+  b.ann.choose(b.bo, last: Date.parse("2027-12-31"))
+  b.bo.choose(b.cy)
 
   tube = Description { carrier: :other, shape: :tube, note: "1,000 crêpes" }
   ids = [b.ann, b.bo, b.cy, b.ed, b.bo, b.cy].map(owner => b.deliver_behind_desk(owner))
