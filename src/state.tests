@@ -5,10 +5,10 @@ import zone { Zone }
 import ./days { march, utc, Days }
 import ./rows { Departure, Outcome, Setting }
 
-// Ann Lee, Bo Lee and Cy Park have accounts with the same ids. Cubbies a1 to a3 hold two parcels.
+// Ann Lee, Lou Lee and Cy Diaz have accounts with the same ids. Cubbies a1 to a3 hold two parcels.
 pub fn empty_room() -> State {
   var db = State {}
-  for (id, surname) in [("ann", "Lee"), ("bo", "LEE"), ("cy", "Park")] {
+  for (id, surname) in [("ann", "Lee"), ("lou", "LEE"), ("cy", "Diaz")] {
     move_in(edit db, id, surname)
   }
 
@@ -59,7 +59,7 @@ fn choose(edit db: State, owner_id: Str, neighbor_id: Str, last_day: Int = 4) {
 const di = Resident { given_name: "Di", surname: "Wu", unit: "4d" }
 
 // Returns the name of the rule that this edit breaks, or "". Ann's "box" and Cy's "tube" fill a1,
-// and she has named Cy for the box. Bo's "bag" is in a2, Ann has collected "gone", Ex has moved
+// and she has named Cy for the box. Lou's "bag" is in a2, Ann has collected "gone", Ex has moved
 // out, and an older release listed Di twice. Fay has chosen Gus as her standing neighbor for March
 // 3 and 4. Her parcel "follows" follows him, and "hers" is on "Only me". The same change disables
 // the account at `disabled_address`, if there is one, and queues a mail of removal to everyone but
@@ -75,8 +75,8 @@ fn broken_by(
   shelve(edit before, "box", "ann", "a1")
   name(edit before, "box", "cy")
   shelve(edit before, "tube", "cy", "a1")
-  shelve(edit before, "bag", "bo", "a2")
-  before.labels.put("bag", Private("bo", Label { carrier: :dhl, shape: :bag }))
+  shelve(edit before, "bag", "lou", "a2")
+  before.labels.put("bag", Private("lou", Label { carrier: :dhl, shape: :bag }))
   shelve(edit before, "gone", "ann", "a3")
   name(edit before, "gone", "cy")
   depart(edit before, "gone", :released("ann"))
@@ -121,7 +121,7 @@ test "a parcel never changes owner, and is never erased" {
   expect broken_by("clerk", db => db.parcels.remove("bag")) == rule
 }
 
-// The clerk corrects Bo's bag to the entry "new", and then makes this edit in the same change.
+// The clerk corrects Lou's bag to the entry "new", and then makes this edit in the same change.
 fn broken_by_correcting_with(make_edit: fn(edit State)) -> Text {
   broken_by("clerk", db => {
     depart(edit db, "bag", :corrected("new"))
@@ -135,7 +135,7 @@ test "a corrected parcel goes on waiting where it was" {
   expect broken_by_correcting_with(_ => {}) == ""
   expect broken_by_correcting_with(db => db.parcels.remove("new")) == rule
   expect broken_by_correcting_with(db => depart(edit db, "new", :sent_back)) == rule
-  expect broken_by_correcting_with(db => shelve(edit db, "new", "bo", "a2")) == rule
+  expect broken_by_correcting_with(db => shelve(edit db, "new", "lou", "a2")) == rule
   expect broken_by_correcting_with(db => move(edit db, "new", "a3")) == rule
   expect broken_by_correcting_with(db => {
     _ = db.parcels.update("new", parcel => { parcel.arrived_at = utc("03-01T09:00:00") })
@@ -147,7 +147,7 @@ test "a corrected parcel goes on waiting where it was" {
 test "a parcel goes only to its owner or the named neighbor" {
   rule = "a parcel goes only to its owner or the named neighbor"
   expect broken_by("clerk", db => depart(edit db, "box", :released(each("ann", "cy")))) == ""
-  expect broken_by("clerk", db => depart(edit db, "box", :released("bo"))) == rule
+  expect broken_by("clerk", db => depart(edit db, "box", :released("lou"))) == rule
   expect broken_by("clerk", db => depart(edit db, "tube", :released("ann"))) == rule
 }
 
@@ -162,8 +162,8 @@ test "a parcel goes to a standing neighbor only on the chosen days, and only if 
 
 test "only a parcel's owner can name a neighbor" {
   rule = "only a parcel's owner can name a neighbor"
-  expect broken_by("ann", db => name(edit db, "box", "bo")) == ""
-  expect broken_by(each("bo", "cy", "clerk", ""), db => name(edit db, "box", "bo")) == rule
+  expect broken_by("ann", db => name(edit db, "box", "lou")) == ""
+  expect broken_by(each("lou", "cy", "clerk", ""), db => name(edit db, "box", "lou")) == rule
 }
 
 test "only its owner switches a parcel to or from following" {
@@ -207,9 +207,9 @@ test "only the owner, a new address, a disabled account or a move out withdraws 
 
 test "nobody chooses a standing neighbor for another" {
   rule = "nobody chooses a standing neighbor for another"
-  other = each("gus", "bo", "clerk", "")
-  expect broken_by("fay", db => choose(edit db, "fay", "bo")) == ""
-  expect broken_by(other, db => choose(edit db, "fay", "bo")) == rule
+  other = each("gus", "lou", "clerk", "")
+  expect broken_by("fay", db => choose(edit db, "fay", "lou")) == ""
+  expect broken_by(other, db => choose(edit db, "fay", "lou")) == rule
   expect broken_by(other, db => choose(edit db, "fay", "gus", last_day: 5)) == rule
   expect broken_by(other, db => choose(edit db, "ann", "gus")) == rule
 }
@@ -271,7 +271,7 @@ test "a resident's new address withdraws their neighbors" {
 
 test "an address that comes off a listing is mailed" {
   rule = "an address that comes off a listing is mailed"
-  (id, address) = (each("bo", "ex"), each("new@example.com", ""))
+  (id, address) = (each("lou", "ex"), each("new@example.com", ""))
   expect broken_by("clerk", db => readdress(edit db, id, address), untold: id) == rule
   expect broken_by("clerk", db => readdress(edit db, id, address), untold: "cy") == ""
 }
@@ -298,9 +298,9 @@ test "a named neighbor is another current resident" {
 
 test "only the desk logs, moves and releases parcels" {
   rule = "only the desk logs, moves and releases parcels"
-  expect broken_by("bo", db => shelve(edit db, each("new", "bag"), "bo", "a3")) == rule
-  expect broken_by("bo", db => depart(edit db, "bag", :released("bo"))) == rule
-  expect broken_by("bo", db => name(edit db, "box", none)) == rule
+  expect broken_by("lou", db => shelve(edit db, each("new", "bag"), "lou", "a3")) == rule
+  expect broken_by("lou", db => depart(edit db, "bag", :released("lou"))) == rule
+  expect broken_by("lou", db => name(edit db, "box", none)) == rule
 }
 
 test "no cubby has more parcels than it holds" {
@@ -314,7 +314,7 @@ test "no cubby has more parcels than it holds" {
 
 test "namesakes never share a cubby" {
   rule = "namesakes never share a cubby"
-  expect broken_by("clerk", db => shelve(edit db, "new", "bo", each("a2", "a3"))) == ""
+  expect broken_by("clerk", db => shelve(edit db, "new", "lou", each("a2", "a3"))) == ""
   expect broken_by("clerk", db => shelve(edit db, "new", "ann", "a2")) == rule
   expect broken_by("clerk", db => move(edit db, "box", "a2")) == rule
   expect broken_by("clerk", db => move_in(edit db, "cy", "Lée")) == rule
@@ -328,19 +328,19 @@ test "only the desk keeps the cubbies and the directory" {
 }
 
 test "a listing is never edited into someone else" {
-  (given_name, surname, unit) = (each("bo", "Di"), each("LEE", "Wu"), each("1", "2"))
-  address = each("bo@example.com", "di@example.com", "")
+  (given_name, surname, unit) = (each("lou", "Di"), each("LEE", "Wu"), each("1", "2"))
+  address = each("lou@example.com", "di@example.com", "")
   broken = broken_by("clerk", db => {
-    db.residents.put("bo", Resident { given_name, surname, unit, email: Email.read(address) })
+    db.residents.put("lou", Resident { given_name, surname, unit, email: Email.read(address) })
   })
 
-  kept = [given_name == "bo", surname == "LEE", address == "bo@example.com"].count(it => it)
+  kept = [given_name == "lou", surname == "LEE", address == "lou@example.com"].count(it => it)
   expect broken == if kept >= 2 { "" } else { "a listing is never edited into someone else" }
 }
 
 test "nobody comes to be listed twice, but a pair that's saved can stay" {
   rule = "nobody comes to be listed twice"
-  as_cy = Resident { given_name: " CY", surname: "park", unit: "1" }
+  as_cy = Resident { given_name: " CY", surname: "diaz", unit: "1" }
   expect broken_by("clerk", db => db.residents.put("new", each(as_cy, di))) == rule
   expect broken_by("clerk", db => db.residents.put("new", Resident { ..as_cy, unit: "2" })) == ""
   expect broken_by("clerk", db => db.residents.put("new", Resident { ..di, has_moved_out: true }))
@@ -362,24 +362,24 @@ test "only the desk can change someone else's account" {
   rule = "only the desk can change someone else's account"
   account = Account { name: "Annie", email: Email.read("ann@example.com") }
   expect broken_by(each("ann", "clerk"), db => db.accounts.put("ann", account)) == ""
-  expect broken_by("bo", db => db.accounts.put("ann", account)) == rule
+  expect broken_by("lou", db => db.accounts.put("ann", account)) == rule
 }
 
 test "a parcel's owner is in the directory, and stays" {
   rule = "a parcel's owner is in the directory, and stays"
   expect broken_by("clerk", db => shelve(edit db, "new", "nobody", "a3")) == rule
-  expect broken_by("clerk", db => db.residents.remove("bo")) == rule
+  expect broken_by("clerk", db => db.residents.remove("lou")) == rule
 }
 
 test "a label belongs to its parcel's owner, and never changes" {
   rule = "a label belongs to its parcel's owner, and never changes"
   label = Label { carrier: :ups, shape: :box }
   expect broken_by("clerk", db => db.labels.put("box", Private("ann", label))) == ""
-  expect broken_by("clerk", db => db.labels.put(each("box", "bag"), Private("bo", label))) == rule
+  expect broken_by("clerk", db => db.labels.put(each("box", "bag"), Private("lou", label))) == rule
 }
 
 test "an account's address never changes" {
-  account = Account { name: "Bo", email: Email.read("ann@example.com") }
-  expect broken_by(each("bo", "clerk"), db => db.accounts.put("bo", account))
+  account = Account { name: "Lou", email: Email.read("ann@example.com") }
+  expect broken_by(each("lou", "clerk"), db => db.accounts.put("lou", account))
     == "an account's address never changes"
 }

@@ -17,14 +17,14 @@ test "a resident's parcels are kept together until their cubby is full" {
 
 test "an empty cubby is better than a shared one, which is better than one with a look-alike" {
   expect suggest(room_with([("di", "a1"), ("cy", "a2")]), "ann") == "a3"
-  expect suggest(room_with([("di", "a1"), ("cy", "a2"), ("bo", "a3")]), "ann") == "a2"
-  expect suggest(room_with([("bo", "a1"), ("di", "a2"), ("bo", "a3")]), "ann") == "a2"
+  expect suggest(room_with([("di", "a1"), ("cy", "a2"), ("lou", "a3")]), "ann") == "a2"
+  expect suggest(room_with([("lou", "a1"), ("di", "a2"), ("lou", "a3")]), "ann") == "a2"
 }
 
 test "nothing is suggested if every cubby is full or has a namesake, until a parcel leaves" {
-  var db = room_with([("bo", "a1"), ("cy", "a2"), ("cy", "a2"), ("bo", "a3")])
+  var db = room_with([("lou", "a1"), ("cy", "a2"), ("cy", "a2"), ("lou", "a3")])
   expect suggest(db, "ann") is none
-  depart(edit db, "3", :released("bo"))
+  depart(edit db, "3", :released("lou"))
   expect suggest(db, "ann") == "a3"
 }
 
@@ -35,7 +35,7 @@ test "a tie goes to the first cubby along the wall, and not to the first that wa
   expect suggest(State {}, "ann") is none
 }
 
-type Who = ann | bo | cy | di
+type Who = ann | lou | cy | di
 type Step = arrive(Who) | collect(Who)
 
 // The model is a plain list of what's on the shelves, and shares no code with the rules.
@@ -48,7 +48,7 @@ test "following the suggestions never overfills a cubby or mixes the two Lees" (
         shelve(edit db, "{i}", who.name, cubby_id)
         shelved.push(("{i}", who, cubby_id))
         owners = shelved.filter(it => it.2 == cubby_id).map(it => it.1)
-        expect owners.size <= 2 and not (owners.has(:ann) and owners.has(:bo))
+        expect owners.size <= 2 and not (owners.has(:ann) and owners.has(:lou))
       }
       :collect(who) => {
         for (id, owner, _) in shelved {
