@@ -110,3 +110,19 @@ test "a whole name and unit come before a longer name in that unit" {
       == ["Mary Lee, 2A", "Mary Ann Lee, 2A"]
   })
 }
+
+test "a resident with only one name comes before those who have it as a part of theirs" {
+  play(() => {
+    desk = signed_in("admin")
+    for (given_name, surname, unit) in [
+      ("Cher", "Cherry", "2A"), ("Al", "Cher", "1A"), ("", "Cher", "9B"),
+    ] {
+      _ = listed(desk, given_name, surname, unit)
+    }
+
+    (tab, field) = Form.pickup.open(desk)
+    expect offered(tab, field, "cher") == ["Cher, 9B", "Al Cher, 1A", "Cher Cherry, 2A"]
+    tab.press_in(field, "enter")
+    expect tab.texts(css("h1")) == ["Pickup for Cher, 9B"]
+  })
+}

@@ -277,6 +277,24 @@ test "a named neighbor gets a mail for each owner, which counts only what they m
   })
 }
 
+test "an owner and two neighbors each get one mail, which counts what they may collect by then" {
+  play(() => {
+    b = building()
+    _ = b.deliver(b.ann)
+    b.ann.choose(b.bo)
+    let_mail_go()
+
+    (since, second, third) = (checkpoint(), b.deliver(b.ann), b.deliver(b.ann))
+    b.ann.client.send(Server.my_parcels.name_neighbor([second], b.cy.id))
+    b.ann.client.send(Server.my_parcels.withdraw_neighbor(third))
+    wait(10m)
+    expect only_mail(since, "ann")
+      == "You have 3 parcels at the front desk. You can come yourself, or your standing neighbor, Bo Park in 4B, can collect 1 of them."
+    for name in ["bo", "cy"] { expect only_mail(since, name) == errand_mail("1 parcel") }
+    expect since.outgoing_calls("MAIL").size == 3
+  })
+}
+
 test "a neighbor is mailed again only when they gain a parcel" {
   play(() => {
     b = building()

@@ -2,7 +2,9 @@ import tasks
 import test_tabs { BrowserTab, css }
 import extra/data_table { Query }
 import server/scenarios { becomes_true, kill, start, wait }
-import ./building { a_box, a_letter, building, medicine_box, pick, skip_to }
+import ./account { signed_in }
+import ./building { a_box, a_letter, add_tenant, details, building, medicine_box, pick, skip_to }
+import ./cubbies
 import ./days { march, utc }
 import ./deliveries { Description }
 import ./history
@@ -66,6 +68,24 @@ test "a neighbor who takes one of two parcels in a cubby is the one on record" w
     tab.click("History")
     expect tab.texts(css("tbody .status")) == ["Collected by Cy Diaz, 5A"]
     expect tab.texts(css("tbody small")) == ["9400 · Signed for"]
+  })
+}
+
+test "the stops are in the order of the wall, whatever was added or logged first" with test_tabs {
+  play(() => {
+    desk = signed_in("admin")
+    ann = add_tenant(desk, details("Ann", "Lee", "4A"))
+    labels = ["B1", "A10", "A2"]
+    for label in labels { desk.send(Server.cubbies.add(label, 1, 2)) }
+    wall = desk.send(Server.cubbies.wall())
+    _ = desk.send(Server.deliveries.log(ann.id, none, a_box))
+    for label in labels {
+      cubby = wall.first_where(it => it.label == label) else panic("it was added")
+      _ = desk.send(Server.deliveries.log(ann.id, cubby.id, a_box))
+    }
+
+    expect desk.open_tab("/desk/pickup/{ann.id}").texts(css(".stop .place"))
+      == ["A2", "A10", "B1", "Behind the desk"]
   })
 }
 

@@ -49,6 +49,40 @@ test "the desk's list is searched by unit, place and mark, and not by date" {
   })
 }
 
+test "a standing neighbor who is also named has the mark on one parcel, and keeps the other" {
+  play(() => {
+    b = building()
+    b.ann.choose(b.bo)
+    (_, letter) = (b.deliver(b.ann), b.deliver(b.ann, description: a_letter))
+    b.ann.client.send(Server.my_parcels.name_neighbor([letter], b.bo.id))
+    (ann, desk) = (b.ann.client.open_tab("/"), b.desk.open_tab("/desk"))
+    expect ann.texts(css(".setting")) == ["Follows your standing neighbor", "Named for this parcel"]
+    expect found(desk, "bo park").size == 2
+    expect found(desk, "standing").size == 1 and desk.is_visible("UPS box")
+
+    ann.click("End your choice of Bo Park")
+    expect b.pickup(b.bo) == [letter]
+    expect ann.texts(css(".setting")) == ["No standing neighbor chosen", "Named for this parcel"]
+  })
+}
+
+test "an account is found by its role and by each of its badges, as words of their own" {
+  play(() => {
+    desk = signed_in("admin")
+    for name in ["Dee", "Flo"] {
+      desk.send(Server.people.invite(name, "{name}@example.com", :staff))
+    }
+
+    desk.send(Server.people.set_disabled(people.id_of(desk, "dee"), true))
+    tab = desk.open_tab("/people")
+    expect found(tab, "invited") == ["Dee", "Flo"]
+    expect found(tab, "clerk invited disabled") == ["Dee"]
+    expect tab.texts(css("tbody .row")) == ["Clerk Invited Disabled"]
+    expect tab.texts(css("tbody .badge.warning")) == ["Disabled"]
+    expect found(tab, "inviteddisabled").is_empty()
+  })
+}
+
 test "the residents are searched by status, and the accounts by role" {
   play(() => {
     b = building()
@@ -73,6 +107,20 @@ test "the history is searched by what happened and by the clerk, and not by date
     for typed in ["Ann Lee, 4A", "in person"] { expect found(tab, typed) == ["Ann Lee, 4A"] }
     for typed in ["mistake", "dee"] { expect found(tab, typed) == ["Bo Park, 4B"] }
     expect found(tab, "2027").is_empty()
+  })
+}
+
+test "the history is searched by the name and unit that a collector has now" {
+  play(() => {
+    b = building()
+    box = b.deliver(b.ann)
+    b.ann.client.send(Server.my_parcels.name_neighbor([box], b.bo.id))
+    b.desk.send(Server.pickups.hand_over(b.bo.id, [box]))
+    b.edit_listing(b.bo, details("Bo", "Stone", "7C"))
+    tab = b.desk.open_tab("/history")
+    expect tab.texts(css("tbody .status")) == ["Collected by Bo Stone, 7C"]
+    expect found(tab, "Bo Stone, 7C") == ["Ann Lee, 4A"]
+    for typed in ["park", "4B"] { expect found(tab, typed).is_empty() }
   })
 }
 

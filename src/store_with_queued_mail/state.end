@@ -1,0 +1,2 @@
+
+1901780000 22608 39 2 5239
