@@ -2,7 +2,7 @@
 // synced to a log on disk before the reply is sent.
 import server/members
 import server/private_rows { Private }
-import server/saved_state
+import server/saved_state { Tx }
 import server/store
 import ./choice_changes
 import ./involvement
@@ -82,139 +82,18 @@ pub State is saved_state.Stored {
   staff_role = Role.staff.rank()  // The lowest rank for an export that takes `Staff`.
 
   // These run after every change, and one that breaks a rule isn't saved. Those that say
-  // `keeps_rule` are also proved for every mutation, including any that's added later.
-  fn rules(before: State, after: State, edit tx: saved_state.Tx) {
-    State { accounts, residents, cubbies, parcels, labels, choices } = after
-    is_desk = tx.role >= Role.staff.rank()
+  // `keeps_rule` are also proved for every mutation, including any that's added later. The log
+  // names the first that's broken.
+  fn rules(before: State, after: State, edit tx: Tx) {
+    // A new table won't compile until it's listed here, so that nobody forgets its rules.
+    State { accounts: _, residents: _, cubbies: _, parcels: _, labels: _, choices: _ } = after
     acting_resident = before.resident_id_of(tx.user_id)
 
-    only_own_account = accounts.all_changes(before.accounts, (id, _, _) => id == tx.user_id)
-    tx.guard_rule("only the desk can change someone else's account", is_desk or only_own_account)
-
-    // The address is what makes an account a resident's.
-    same_addresses = accounts.all_changes(before.accounts, (_, was, now) => {
-      was is none or now is none or was?.email == now?.email
-    })
-
-    tx.guard_rule("an account's address never changes", same_addresses)
-
-    same_building = cubbies.all_changes(before.cubbies, (_, _, _) => false)
-      and residents.all_changes(before.residents, (_, _, _) => false)
-    kept_building =
-      tx.keeps_rule("only the desk keeps the cubbies and the directory", is_desk or same_building)
-    proved require kept_building
-
-    same_people = residents.all_changes(before.residents, (_, was, now) => {
-      listing_changes.is_same_person(was, now)
-    })
-
-    kept_people = tx.keeps_rule("a listing is never edited into someone else", same_people)
-    proved require kept_people
-
-    no_new_pairs = residents.all_changes(before.residents, (id, was, now) => {
-      listing_changes.makes_no_new_pair(after, id, was, now)
-    })
-
-    kept_single = tx.keeps_rule("nobody comes to be listed twice", no_new_pairs)
-    proved require kept_single
-
-    were_waiting = parcels.all_old_rows(before.parcels, parcel => parcel.departure is none)
-    kept_once = tx.keeps_rule("a parcel that has left never changes", were_waiting)
-    proved require kept_once
-
-    same_owners =
-      parcels.all_changes(before.parcels, (_, was, now) => parcel_changes.keeps_owner(was, now))
-    kept_owners = tx.keeps_rule("a parcel never changes owner, and is never erased", same_owners)
-    proved require kept_owners
-
-    corrected_whole = parcels.all_changes(before.parcels, (_, was, now) => {
-      parcel_changes.is_corrected_whole(was, now, before, after)
-    })
-
-    kept_whole = tx.keeps_rule("a corrected parcel goes on waiting where it was", corrected_whole)
-    proved require kept_whole
-
-    in_right_hands = parcels.all_changes(before.parcels, (_, was, now) => {
-      parcel_changes.is_in_right_hands(was, now, before, tx.now)
-    })
-
-    kept_hands =
-      tx.keeps_rule("a parcel goes only to its owner or the named neighbor", in_right_hands)
-    proved require kept_hands
-
-    named_by_owner = parcels.all_changes(before.parcels, (_, was, now) => {
-      parcel_changes.is_named_by_owner(was, now, acting_resident)
-    })
-
-    kept_naming = tx.keeps_rule("only a parcel's owner can name a neighbor", named_by_owner)
-    proved require kept_naming
-
-    only_own_setting = parcels.all_changes(before.parcels, (_, was, now) => {
-      parcel_changes.only_changes_own_setting(was, now, acting_resident)
-    })
-
-    kept_desk =
-      tx.keeps_rule("only the desk logs, moves and releases parcels", is_desk or only_own_setting)
-    proved require kept_desk
-
-    switched_by_owner = parcels.all_changes(before.parcels, (_, was, now) => {
-      parcel_changes.is_switched_by_owner(was, now, acting_resident)
-    })
-
-    kept_switching =
-      tx.keeps_rule("only its owner switches a parcel to or from following", switched_by_owner)
-    proved require kept_switching
-
-    withdrawn_with_cause = parcels.all_changes(before.parcels, (_, was, now) => {
-      parcel_changes.is_withdrawn_with_cause(was, now, acting_resident, before, after, tx.members)
-    })
-
-    kept_withdrawal = tx.keeps_rule(
-      "only the owner, a new address, a disabled account or a move out withdraws a neighbor",
-      withdrawn_with_cause,
-    )
-    proved require kept_withdrawal
-
-    chosen_by_owner = choices.all_changes(before.choices, (id, was, now) => {
-      choice_changes.is_made_by_owner(id, was, now, acting_resident, tx)
-    })
-
-    kept_choosing = tx.keeps_rule("nobody chooses a standing neighbor for another", chosen_by_owner)
-    proved require kept_choosing
-
-    ended_with_cause = choices.all_changes(before.choices, (id, was, now) => {
-      choice_changes.is_ended_with_cause(id, was, now, acting_resident, before, after, tx.members)
-    })
-
-    kept_ending = tx.keeps_rule(
-      "only the owner, a new address, a disabled account or a move out ends a standing choice",
-      ended_with_cause,
-    )
-    proved require kept_ending
-
-    none_left_named = residents.all_changes(before.residents, (id, was, now) => {
-      was is none
-        or was?.email == now?.email
-        or (involvement.has_named_nobody(after, id) and not choices.has(id))
-    })
-
-    kept_address =
-      tx.keeps_rule("a resident's new address withdraws their neighbors", none_left_named)
-    proved require kept_address
-
-    all_told = residents.all_changes(before.residents, (_, was, now) => {
-      was?.email is not some(address)
-        or now?.email == address
-        or parcel_mail.is_removal_queued(tx, address)
-    })
-
-    tx.guard_rule("an address that comes off a listing is mailed", all_told)
-
-    labels_match = labels.all_changes(before.labels, (id, was, now) => {
-      was is none and now?.owner == parcels.get(id)?.owner_id
-    })
-
-    tx.guard_rule("a label belongs to its parcel's owner, and never changes", labels_match)
+    account_rules(before, after, edit tx)
+    building_rules(before, after, edit tx)
+    parcel_record_rules(before, after, edit tx)
+    parcel_permission_rules(before, after, edit tx, acting_resident)
+    standing_choice_rules(before, after, edit tx, acting_resident)
   }
 
   // These are proved too, and a new release tests them on the rows that it starts with.
@@ -308,4 +187,161 @@ pub State is saved_state.Stored {
     kept_apart = checks.keeps_rule("namesakes never share a cubby", placed_apart and still_apart)
     proved require kept_apart
   }
+}
+
+fn is_desk(tx: Tx) -> Bool { tx.role >= Role.staff.rank() }
+
+fn account_rules(before: State, after: State, edit tx: Tx) {
+  State { accounts, .. } = after
+
+  only_own_account = accounts.all_changes(before.accounts, (id, _, _) => id == tx.user_id)
+  tx.guard_rule("only the desk can change someone else's account", is_desk(tx) or only_own_account)
+
+  // The address is what makes an account a resident's.
+  same_addresses = accounts.all_changes(before.accounts, (_, was, now) => {
+    was is none or now is none or was?.email == now?.email
+  })
+
+  tx.guard_rule("an account's address never changes", same_addresses)
+}
+
+// These are about the cubbies and the listings.
+fn building_rules(before: State, after: State, edit tx: Tx) {
+  State { residents, cubbies, choices, .. } = after
+
+  same_building = cubbies.all_changes(before.cubbies, (_, _, _) => false)
+    and residents.all_changes(before.residents, (_, _, _) => false)
+  kept_building =
+    tx.keeps_rule("only the desk keeps the cubbies and the directory", is_desk(tx) or same_building)
+  proved require kept_building
+
+  same_people = residents.all_changes(before.residents, (_, was, now) => {
+    listing_changes.is_same_person(was, now)
+  })
+
+  kept_people = tx.keeps_rule("a listing is never edited into someone else", same_people)
+  proved require kept_people
+
+  no_new_pairs = residents.all_changes(before.residents, (id, was, now) => {
+    listing_changes.makes_no_new_pair(after, id, was, now)
+  })
+
+  kept_single = tx.keeps_rule("nobody comes to be listed twice", no_new_pairs)
+  proved require kept_single
+
+  none_left_named = residents.all_changes(before.residents, (id, was, now) => {
+    was is none
+      or was?.email == now?.email
+      or (involvement.has_named_nobody(after, id) and not choices.has(id))
+  })
+
+  kept_address =
+    tx.keeps_rule("a resident's new address withdraws their neighbors", none_left_named)
+  proved require kept_address
+
+  all_told = residents.all_changes(before.residents, (_, was, now) => {
+    was?.email is not some(address)
+      or now?.email == address
+      or parcel_mail.is_removal_queued(tx, address)
+  })
+
+  tx.guard_rule("an address that comes off a listing is mailed", all_told)
+}
+
+// These say what may become of a parcel and its label, whoever makes the change.
+fn parcel_record_rules(before: State, after: State, edit tx: Tx) {
+  State { parcels, labels, .. } = after
+
+  were_waiting = parcels.all_old_rows(before.parcels, parcel => parcel.departure is none)
+  kept_once = tx.keeps_rule("a parcel that has left never changes", were_waiting)
+  proved require kept_once
+
+  same_owners =
+    parcels.all_changes(before.parcels, (_, was, now) => parcel_changes.keeps_owner(was, now))
+  kept_owners = tx.keeps_rule("a parcel never changes owner, and is never erased", same_owners)
+  proved require kept_owners
+
+  corrected_whole = parcels.all_changes(before.parcels, (_, was, now) => {
+    parcel_changes.is_corrected_whole(was, now, before, after)
+  })
+
+  kept_whole = tx.keeps_rule("a corrected parcel goes on waiting where it was", corrected_whole)
+  proved require kept_whole
+
+  in_right_hands = parcels.all_changes(before.parcels, (_, was, now) => {
+    parcel_changes.is_in_right_hands(was, now, before, tx.now)
+  })
+
+  kept_hands = tx.keeps_rule(
+    "a parcel goes only to its owner, or to its named or standing neighbor",
+    in_right_hands,
+  )
+  proved require kept_hands
+
+  labels_match = labels.all_changes(before.labels, (id, was, now) => {
+    was is none and now?.owner == parcels.get(id)?.owner_id
+  })
+
+  tx.guard_rule("a label belongs to its parcel's owner, and never changes", labels_match)
+}
+
+// These say who may make each change to a parcel.
+fn parcel_permission_rules(before: State, after: State, edit tx: Tx, acting_resident: Text?) {
+  State { parcels, .. } = after
+
+  named_by_owner = parcels.all_changes(before.parcels, (_, was, now) => {
+    parcel_changes.is_named_by_owner(was, now, acting_resident)
+  })
+
+  kept_naming = tx.keeps_rule("only a parcel's owner can name a neighbor", named_by_owner)
+  proved require kept_naming
+
+  only_own_setting = parcels.all_changes(before.parcels, (_, was, now) => {
+    parcel_changes.only_changes_own_setting(was, now, acting_resident)
+  })
+
+  kept_desk = tx.keeps_rule(
+    "only the desk logs, moves, corrects and releases parcels",
+    is_desk(tx) or only_own_setting,
+  )
+  proved require kept_desk
+
+  switched_by_owner = parcels.all_changes(before.parcels, (_, was, now) => {
+    parcel_changes.is_switched_by_owner(was, now, acting_resident)
+  })
+
+  kept_switching =
+    tx.keeps_rule("only its owner switches a parcel to or from following", switched_by_owner)
+  proved require kept_switching
+
+  withdrawn_with_cause = parcels.all_changes(before.parcels, (_, was, now) => {
+    parcel_changes.is_withdrawn_with_cause(was, now, acting_resident, before, after, tx.members)
+  })
+
+  kept_withdrawal = tx.keeps_rule(
+    "only the owner, a new address, a disabled account or a move out withdraws a neighbor",
+    withdrawn_with_cause,
+  )
+  proved require kept_withdrawal
+}
+
+fn standing_choice_rules(before: State, after: State, edit tx: Tx, acting_resident: Text?) {
+  State { choices, .. } = after
+
+  chosen_by_owner = choices.all_changes(before.choices, (id, was, now) => {
+    choice_changes.is_made_by_owner(id, was, now, acting_resident, tx)
+  })
+
+  kept_choosing = tx.keeps_rule("nobody chooses a standing neighbor for another", chosen_by_owner)
+  proved require kept_choosing
+
+  ended_with_cause = choices.all_changes(before.choices, (id, was, now) => {
+    choice_changes.is_ended_with_cause(id, was, now, acting_resident, before, after, tx.members)
+  })
+
+  kept_ending = tx.keeps_rule(
+    "only the owner, a new address, a disabled account or a move out ends a standing choice",
+    ended_with_cause,
+  )
+  proved require kept_ending
 }

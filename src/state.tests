@@ -144,15 +144,15 @@ test "a corrected parcel goes on waiting where it was" {
   expect broken_by("clerk", db => depart(edit db, "tube", :corrected("box"))) == rule
 }
 
-test "a parcel goes only to its owner or the named neighbor" {
-  rule = "a parcel goes only to its owner or the named neighbor"
+test "a parcel goes only to its owner, or to its named or standing neighbor" {
+  rule = "a parcel goes only to its owner, or to its named or standing neighbor"
   expect broken_by("clerk", db => depart(edit db, "box", :released(each("ann", "cy")))) == ""
   expect broken_by("clerk", db => depart(edit db, "box", :released("lou"))) == rule
   expect broken_by("clerk", db => depart(edit db, "tube", :released("ann"))) == rule
 }
 
 test "a parcel goes to a standing neighbor only on the chosen days, and only if it follows them" {
-  rule = "a parcel goes only to its owner or the named neighbor"
+  rule = "a parcel goes only to its owner, or to its named or standing neighbor"
   (id, collector) = (each("follows", "hers", "bag"), each("gus", "cy"))
   at = each("03-02T23:59:59.999", "03-03T00:00:00", "03-04T23:59:59.999", "03-05T00:00:00")
   is_chosen_day = at.starts_with("03-03") or at.starts_with("03-04")
@@ -296,10 +296,15 @@ test "a named neighbor is another current resident" {
     == "a named neighbor is another current resident"
 }
 
-test "only the desk logs, moves and releases parcels" {
-  rule = "only the desk logs, moves and releases parcels"
+test "only the desk logs, moves, corrects and releases parcels" {
+  rule = "only the desk logs, moves, corrects and releases parcels"
   expect broken_by("lou", db => shelve(edit db, each("new", "bag"), "lou", "a3")) == rule
   expect broken_by("lou", db => depart(edit db, "bag", :released("lou"))) == rule
+  expect broken_by("lou", db => {
+    depart(edit db, "bag", :corrected("new"))
+    shelve(edit db, "new", "ann", "a2")
+  }) == rule
+
   expect broken_by("lou", db => name(edit db, "box", none)) == rule
 }
 
