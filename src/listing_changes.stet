@@ -35,22 +35,10 @@ pub fn double_of(db: State, id: Str, resident: Resident) -> Text? {
   copy try ids.first_where(other_id => other_id != id)
 }
 
-spec fn is_listed_as(db: State, id: Str, resident: Resident) -> Bool {
+pub spec fn is_listed_as(db: State, id: Str, resident: Resident) -> Bool {
   db.residents.row(id) is some(listed)
     and not listed.has_moved_out
     and unicode.name_key(listed.given_name) == unicode.name_key(resident.given_name)
     and unicode.name_key(listed.surname) == unicode.name_key(resident.surname)
     and unicode.name_key(listed.unit) == unicode.name_key(resident.unit)
-}
-
-// Every earlier listing is as it was, and each new one is current and has no double.
-pub spec fn only_adds_newcomers(before: State, after: State) -> Bool {
-  every id: Text {
-    if before.residents.row(id) is not none {
-      identical(after.residents.row(id), before.residents.row(id))
-    } else if after.residents.row(id) is some(added) {
-      not added.has_moved_out
-        and every other_id: Text { other_id == id or not is_listed_as(after, other_id, added) }
-    }
-  }
 }

@@ -9,7 +9,6 @@ import ./days { Days }
 import ./rows { Parcel, Setting }
 import ./standing { Collector }
 import ./state { State }
-import ./parcel_changes
 import ./parcel_mail
 
 pub data OwnParcel {
@@ -130,16 +129,14 @@ export mutation name_neighbor(
       and neighbor_id != me
       and (old db).residents.row(neighbor_id)?.has_moved_out == false
       and every id in parcel_ids { is_waiting_for(old db, id, me) })
-  claim if succeeds {
-    parcel_changes.are_set(old db, db, parcel_ids, :named(neighbor_id))
-  }
+  claim if succeeds { are_set(old db, db, parcel_ids, :named(neighbor_id)) }
 
   viewer = access.viewer(db, user)
   access.check_is_neighbor(db, viewer, neighbor_id)
 
   spec before = db
   for done, id in parcel_ids {
-    invariant parcel_changes.are_set(before, db, parcel_ids[..done], :named(neighbor_id))
+    invariant are_set(before, db, parcel_ids[..done], :named(neighbor_id))
 
     switch(edit db, edit tx, viewer, id, :named(neighbor_id))
   }
@@ -149,7 +146,7 @@ export mutation name_neighbor(
 export mutation withdraw_neighbor(user: User, edit db: State, edit tx: Tx, id: Text) {
   claim succeeds
     == ((old db).resident_id_of(user.id) is some(me) and is_waiting_for(old db, id, me))
-  claim if succeeds { parcel_changes.are_set(old db, db, [id], :only_me) }
+  claim if succeeds { are_set(old db, db, [id], :only_me) }
 
   switch(edit db, edit tx, access.viewer(db, user), id, :only_me)
 }
@@ -157,7 +154,7 @@ export mutation withdraw_neighbor(user: User, edit db: State, edit tx: Tx, id: T
 export mutation follow_standing(user: User, edit db: State, edit tx: Tx, id: Text) {
   claim succeeds
     == ((old db).resident_id_of(user.id) is some(me) and is_waiting_for(old db, id, me))
-  claim if succeeds { parcel_changes.are_set(old db, db, [id], :follows_standing) }
+  claim if succeeds { are_set(old db, db, [id], :follows_standing) }
 
   switch(edit db, edit tx, access.viewer(db, user), id, :follows_standing)
 }
@@ -168,6 +165,20 @@ fn switch(edit db: State, edit tx: Tx, viewer: Viewer, id: Str, setting: Setting
   switched = parcel.set_to(setting)
   db.parcels.put(id, switched)
   parcel_mail.tell_new_neighbor(edit tx, db, switched, told_id)
+}
+
+// These parcels now have this setting. No parcel differs in any other way.
+spec fn are_set(before: State, after: State, ids: [Text], setting: Setting) -> Bool {
+  every id: Text {
+    if ids.has(id) {
+      before.parcels.row(id) is some(was)
+        and after.parcels.row(id) is some(now)
+        and now.setting() == setting
+        and now == Parcel { ..was, neighbor_id: now.neighbor_id, is_owner_only: now.is_owner_only }
+    } else {
+      identical(after.parcels.row(id), before.parcels.row(id))
+    }
+  }
 }
 
 spec fn is_waiting_for(db: State, parcel_id: Str, owner_id: Str) -> Bool {

@@ -2,7 +2,7 @@
 // `now` is none for one that's being removed. `by` is the resident who is making the change, if
 // any.
 import server/members { Members }
-import ./rows { Parcel, Setting }
+import ./rows { Parcel }
 import ./state { State }
 
 pub fn keeps_owner(was: Parcel?, now: Parcel?) -> Bool {
@@ -85,35 +85,6 @@ fn has_disabled_account(db: State, members: Members, resident_id: Str) -> Bool {
 
 pub fn only_changes_own_setting(was: Parcel?, now: Parcel?, by: Text?) -> Bool {
   (some(earlier), some(later)) = (was, now) else return false
-  by == earlier.owner_id and differs_only_in_setting(earlier, later)
-}
-
-fn differs_only_in_setting(was: Parcel, now: Parcel) -> Bool {
-  now == Parcel { ..was, neighbor_id: now.neighbor_id, is_owner_only: now.is_owner_only }
-}
-
-// These parcels now have this setting. No parcel differs in any other way.
-pub spec fn are_set(before: State, after: State, ids: [Text], setting: Setting) -> Bool {
-  every id: Text {
-    if ids.has(id) {
-      before.parcels.row(id) is some(was)
-        and after.parcels.row(id) is some(now)
-        and now.setting() == setting
-        and differs_only_in_setting(was, now)
-    } else {
-      identical(after.parcels.row(id), before.parcels.row(id))
-    }
-  }
-}
-
-// Those of these parcels that named a neighbor are now on "Only me". No parcel differs in any other
-// way.
-pub spec fn are_withdrawn(before: State, after: State, ids: [Text]) -> Bool {
-  every id: Text {
-    if ids.has(id) and before.parcels.row(id) is some(was) and was.neighbor_id is not none {
-      after.parcels.row(id) == Parcel { ..was, neighbor_id: none, is_owner_only: true }
-    } else {
-      identical(after.parcels.row(id), before.parcels.row(id))
-    }
-  }
+  by == earlier.owner_id
+    and later == Parcel { ..earlier, neighbor_id: later.neighbor_id, is_owner_only: later.is_owner_only }
 }

@@ -7,10 +7,9 @@ import server/backend { Staff, Tx }
 import server/members { Members }
 import ./access
 import ./listing_changes
-import ./parcel_changes
 import ./parcel_mail
 import ./resident_list
-import ./rows { GivenName, Resident, Surname, Unit }
+import ./rows { GivenName, Parcel, Resident, Surname, Unit }
 import ./shelving
 import ./state { database, State }
 
@@ -87,13 +86,25 @@ export mutation add_list(staff: Staff, edit db: State, edit tx: Tx, text: Text) 
   count_before = listed.size
   spec before = db
   for details in resident_list.parse(text) {
-    invariant listing_changes.only_adds_newcomers(before, db)
+    invariant only_adds_newcomers(before, db)
 
     resident = details.to_resident()
     if listed.add(resident.identity()) { insert(edit db, tx.new_id(), resident) }
   }
 
   listed.size - count_before
+}
+
+// Every earlier listing is as it was, and each new one is current and has no double.
+pub spec fn only_adds_newcomers(before: State, after: State) -> Bool {
+  every id: Text {
+    if before.residents.row(id) is not none {
+      identical(after.residents.row(id), before.residents.row(id))
+    } else if after.residents.row(id) is some(added) {
+      not added.has_moved_out
+        and every other_id: Text { other_id == id or not listing_changes.is_listed_as(after, other_id, added) }
+    }
+  }
 }
 
 pub fn insert(edit db: State, id: Str, resident: Resident) {
@@ -175,14 +186,26 @@ pub fn withdraw_named_by(edit db: State, owner_id: Str) {
 
 fn withdraw_neighbors(edit db: State, parcel_ids: [Text]) {
   proved require every id in parcel_ids { db.parcels.row(id) is not none }
-  claim parcel_changes.are_withdrawn(old db, db, parcel_ids)
+  claim are_withdrawn(old db, db, parcel_ids)
 
   spec before = db
   for done, id in parcel_ids {
-    invariant parcel_changes.are_withdrawn(before, db, parcel_ids[..done])
+    invariant are_withdrawn(before, db, parcel_ids[..done])
 
     parcel = db.parcels.get(id) else never
     if parcel.setting() is :named(_) { db.parcels.put(id, parcel.set_to(:only_me)) }
+  }
+}
+
+// Those of these parcels that named a neighbor are now on "Only me". No parcel differs in any other
+// way.
+spec fn are_withdrawn(before: State, after: State, ids: [Text]) -> Bool {
+  every id: Text {
+    if ids.has(id) and before.parcels.row(id) is some(was) and was.neighbor_id is not none {
+      after.parcels.row(id) == Parcel { ..was, neighbor_id: none, is_owner_only: true }
+    } else {
+      identical(after.parcels.row(id), before.parcels.row(id))
+    }
   }
 }
 

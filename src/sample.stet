@@ -4,7 +4,6 @@ import server/backend { Staff, Tx }
 import ../share/parcel_kinds { Carrier, Shape }
 import ./access
 import ./deliveries { Description }
-import ./listing_changes
 import ./residents
 import ./rows { Cubby, Resident }
 import ./shelving
@@ -106,7 +105,7 @@ fn add_residents(edit db: State, edit tx: Tx) -> List<Text> {
   var ids = List<Text>()
   spec before = db
   for (given_name, surname, unit) in people {
-    invariant listing_changes.only_adds_newcomers(before, db)
+    invariant residents.only_adds_newcomers(before, db)
 
     address = if ids.is_empty() { db.accounts.get(tx.user_id)?.email } else { none }
     id = tx.new_id()
