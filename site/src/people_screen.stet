@@ -16,6 +16,19 @@ table title_of(role: Role) -> Str {
   :admin  => "Manager"
 }
 
+// These follow the role in its cell.
+table Badge | title: Str | is_warning: Bool {
+  invited   | "Invited"  | false
+  disabled  | "Disabled" | true
+}
+
+fn badges_of(person: Person) -> List<Badge> {
+  Badge.all.filter(badge => match badge {
+    :invited => person.is_invited
+    :disabled => person.is_disabled
+  })
+}
+
 view PeopleScreen() at "/people" in Shell {
   live everyone = await Server.people.list()
   live me = await Server.account.me()
@@ -68,12 +81,7 @@ fn text_of(person: Person, field: Str) -> Text {
   match field {
     "name" => person.name
     "email" => person.email
-    "role" => {
-      var text = Text(title_of(person.role))
-      if person.is_invited { text += " Invited" }
-      if person.is_disabled { text += " Disabled" }
-      text
-    }
+    "role" => "{title_of(person.role)} {badges_of(person).map(badge => badge.title).join(" ")}"
     else => ""
   }
 }
@@ -81,8 +89,9 @@ fn text_of(person: Person, field: Str) -> Text {
 view RoleCell(person: Person) {
   <span class="row">
     {title_of(person.role)}
-    if person.is_invited { <span class="badge">"Invited"</span> }
-    if person.is_disabled { <span class="badge warning">"Disabled"</span> }
+    for badge in badges_of(person) key badge {
+      <span class="badge" class.warning={badge.is_warning}>{badge.title}</span>
+    }
   </span>
 }
 
