@@ -4,7 +4,6 @@
 import calls
 import server/backend { Staff, User }
 import server/private_rows { Private }
-import ../share/parcel_kinds
 import ./roles { Role }
 import ./rows { Choice, Label, Parcel, Resident }
 import ./state { State }
@@ -85,8 +84,7 @@ pub fn parcel_to_release(
   claim succeeds == may_collect(db, collector_id, id, now)
 
   parcel = any_parcel(db, staff, id)
-  Label { tracking, note, .. } = label(db, staff, id)
-  aside = parcel_kinds.aside(tracking, note)
+  aside = label(db, staff, id).description().aside()
   check_is_waiting(db, parcel, aside: aside)
   if parcel.owner_id == collector_id or db.neighbor_for(parcel, now) == collector_id {
     return parcel

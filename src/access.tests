@@ -3,10 +3,11 @@ import email { Email }
 import server/access_test { Customer }
 import server/scenarios { TestClient, anonymous, checkpoint, wait }
 import server/two_worlds
+import ../share/descriptions { Description }
 import ./account { joined, mailed_code, signed_in }
 import ./building { a_box, building, details, let_mail_go, medicine_box }
 import ./days { march }
-import ./deliveries { Description }
+import ./deliveries
 import ./main { play }
 import ./my_parcels
 import ./pickups

@@ -6,9 +6,10 @@ import test_tabs { BrowserTab }
 import time { Date }
 import tzdata
 import server/scenarios { TestClient, anonymous }
+import ../share/descriptions { Description }
 import ./account { joined, signed_in }
 import ./cubbies
-import ./deliveries { Description }
+import ./deliveries
 import ./my_parcels
 import ./pickups
 import ./residents { Details }

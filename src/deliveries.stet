@@ -1,28 +1,17 @@
 // Logging a parcel that has arrived, and choosing where it goes.
 import calls
-import fields
 import server/backend { Staff, Tx }
 import server/private_rows { Private }
-import ../share/parcel_kinds { Carrier, Shape }
+import ../share/descriptions { Description }
 import ./access
 import ./parcel_mail
 import ./residents { NameTag }
-import ./rows { Label, Note, Parcel, Tracking }
+import ./rows { Label, Parcel }
 import ./shelving
 import ./state { State }
 import ./suggesting
 
 pub type Fit = suggesting.Fit
-
-// A parcel's label, as the page has it.
-pub data Description { carrier: Carrier, shape: Shape, tracking: Tracking = "", note: Note = "" }
-
-pub Description is fields.Fields
-
-pub fn Description.new(label: Label) -> Description {
-  Label { carrier, shape, tracking, note } = label
-  Description { carrier, shape, tracking, note }
-}
 
 // `fits` is by cubby id. `look_alikes` are the residents for whom this one could be mistaken.
 pub data Plan { suggested_id: Text?, fits: Map<Text, Fit>, look_alikes: List<NameTag> }

@@ -1,8 +1,9 @@
 import test_tabs { BrowserTab, css }
 import server/scenarios { becomes_true, wait }
+import ../share/descriptions { Description }
 import ./account { signed_in }
 import ./building { a_box, a_letter, add_tenant, building, details, pick }
-import ./deliveries { Description }
+import ./deliveries
 import ./desk
 import ./main { play }
 import ./residents

@@ -3,8 +3,9 @@ import calls
 import fields
 import server/backend { Now, Staff, Tx }
 import server/private_rows { Private }
+import ../share/descriptions { Description }
 import ./access
-import ./deliveries { Description }
+import ./deliveries
 import ./parcel_mail
 import ./residents { name_tag, NameTag }
 import ./rows { Departure, Outcome, Parcel }
@@ -33,7 +34,7 @@ pub fn shown(db: State, staff: Staff, now: Moment, id: Str, parcel: Parcel) -> D
   DeskParcel {
     id,
     owner: name_tag(db, parcel.owner_id),
-    description: Description(access.label(db, staff, id)),
+    description: access.label(db, staff, id).description(),
     place: parcel.cubby_id.map(cubby_id => shelving.label_of(db, cubby_id)),
     arrived_at: parcel.arrived_at,
     neighbor: standing.collector_of(db, parcel, now),
@@ -170,7 +171,7 @@ export mutation correct(
     )
   }
 
-  description = Description(access.label(db, staff, id))
+  description = access.label(db, staff, id).description()
   deliveries.add_parcel(edit db, new_id, resident_id, wrong.cubby_id, description, wrong.arrived_at)
   parcel_mail.tell_of_arrival(edit tx, resident_id)
   parcel_mail.tell_new_neighbor(edit tx, db, access.any_parcel(db, staff, new_id), none)

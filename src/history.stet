@@ -2,11 +2,11 @@
 import fields
 import extra/data_table { Query, ServerPage }
 import server/backend { Staff }
-import ../share/parcel_kinds
+import ../share/descriptions { Description }
 import ../share/row_search { RowText }
 import ./access
 import ./account
-import ./deliveries { Description }
+import ./deliveries
 import ./residents { name_tag, NameTag }
 import ./rows { Departure, Parcel }
 import ./state { State }
@@ -84,7 +84,7 @@ fn entry(db: State, staff: Staff, id: Str) -> Entry {
   Entry {
     id,
     owner: name_tag(db, parcel.owner_id),
-    description: Description(access.label(db, staff, id)),
+    description: access.label(db, staff, id).description(),
     arrived_at: parcel.arrived_at,
     exit: exit_of(db, parcel),
     clerk: account.name_of(db, departure_of(parcel).clerk_id),
@@ -95,10 +95,9 @@ fn entry(db: State, staff: Staff, id: Str) -> Entry {
 const searched_columns: List<Text> = ["owner", "parcel", "ending", "clerk"]
 
 fn text_of(row: Entry, column: Str) -> Text {
-  Description { carrier, shape, tracking, note } = row.description
   match column {
     "owner" => "{row.owner.name}, {row.owner.unit}"
-    "parcel" => parcel_kinds.in_full(carrier, shape, tracking, note)
+    "parcel" => row.description.cell_text()
     "ending" => row.exit.words
     else => row.clerk
   }

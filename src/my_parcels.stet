@@ -1,8 +1,9 @@
 // What a resident sees of the package room, and naming a neighbor to collect for them.
 import time { Date }
 import server/backend { Now, Tx, User }
+import ../share/descriptions { Description }
 import ./access { Viewer }
-import ./deliveries { Description }
+import ./deliveries
 import ./history { Exit }
 import ./residents { name_tag, NameTag }
 import ./days { Days }
@@ -107,7 +108,8 @@ fn shown(db: State, viewer: Viewer, now: Moment, id: Str, parcel: Parcel) -> Own
 }
 
 fn describe(db: State, viewer: Viewer, id: Str) -> Description {
-  Description(access.own_label(db, viewer, id) else panic("a label belongs to its parcel's owner"))
+  label = access.own_label(db, viewer, id) else panic("a label belongs to its parcel's owner")
+  label.description()
 }
 
 export query neighbors(user: User, db: State) -> List<NameTag> {

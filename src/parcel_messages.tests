@@ -2,8 +2,8 @@
 // UPS box, whose label mustn't show.
 import test_tabs { BrowserTab, css }
 import server/scenarios { becomes_true, checkpoint, wait }
+import ../share/descriptions { Description }
 import ./building { Building, a_box, building, let_mail_go, medicine_box }
-import ./deliveries { Description }
 import ./desk
 import ./main { play }
 import ./my_parcels

@@ -2,11 +2,12 @@ import tasks
 import test_tabs { BrowserTab, css }
 import extra/data_table { Query }
 import server/scenarios { becomes_true, kill, start, wait }
+import ../share/descriptions { Description }
 import ./account { signed_in }
 import ./building { a_box, a_letter, add_tenant, details, building, medicine_box, pick, skip_to }
 import ./cubbies
 import ./days { march, utc }
-import ./deliveries { Description }
+import ./deliveries
 import ./history
 import ./main { play }
 import ./my_parcels

@@ -2,6 +2,7 @@
 import email { Email }
 import unicode
 import server/store
+import ../share/descriptions { Description, Note, Tracking }
 import ../share/parcel_kinds { Carrier, Shape }
 import ./days { Days }
 
@@ -155,8 +156,10 @@ pub ChoiceIndexes is store.Indexes<Text, Choice> {
   }
 }
 
-pub type Tracking = Text where it.char_count() <= 60, "Keep the tracking number to 60 characters."
-pub type Note = Text where it.char_count() <= 200, "Keep the note to 200 characters."
-
 // What the clerk copied from a parcel. It can say a lot about its owner, so it's saved apart.
 pub data Label { carrier: Carrier, shape: Shape, tracking: Tracking = "", note: Note = "" }
+
+pub fn Label.description(self) -> Description {
+  Label { carrier, shape, tracking, note } = self
+  Description { carrier, shape, tracking, note }
+}

@@ -1,9 +1,10 @@
 // A made-up building, for trying the app.
 import calls
 import server/backend { Staff, Tx }
+import ../share/descriptions { Description }
 import ../share/parcel_kinds { Carrier, Shape }
 import ./access
-import ./deliveries { Description }
+import ./deliveries
 import ./residents
 import ./rows { Cubby, Resident }
 import ./shelving

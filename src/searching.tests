@@ -3,10 +3,11 @@ import test_tabs { BrowserTab, css }
 import text_search
 import time { Date }
 import server/scenarios { TestClient, wait }
+import ../share/descriptions { Description }
 import ./account { signed_in }
 import ./building { a_box, a_letter, add_tenant, building, details, medicine_box }
 import ./cubbies
-import ./deliveries { Description }
+import ./deliveries
 import ./desk
 import ./main { play }
 import ./my_parcels

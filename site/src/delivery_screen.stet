@@ -1,8 +1,9 @@
 // Where a clerk logs what has arrived, one parcel after another.
 import widgets/toasts
+import ../../share/descriptions { Description }
 import ../../share/parcel_kinds { Carrier, Shape }
 import ../../src/cubbies
-import ../../src/deliveries { Description }
+import ../../src/deliveries
 import ../../src/desk
 import ../../src/residents { NameTag }
 import ./layout { Shell }

@@ -13,7 +13,7 @@ import ./resident_picker { with_unit }
 pub view MoveParcel(parcel: DeskParcel, on.close) {
   live wall = Server.cubbies.wall()
   live plan = Server.deliveries.plan(parcel.owner.id)
-  live about = "{parcel_text.title(parcel.description)} for {with_unit(parcel.owner)}"
+  live about = "{parcel.description.title()} for {with_unit(parcel.owner)}"
   var choice: Choice? = none
 
   fn move() {

@@ -73,7 +73,7 @@ fn headline(count: Int) -> Text {
 }
 
 view ParcelCard(parcel: OwnParcel, standing: Arrangement?, on.name) {
-  live title = parcel_text.title(parcel.description)
+  live title = parcel.description.title()
 
   fn withdraw() { await Server.my_parcels.withdraw_neighbor(parcel.id) }
 
@@ -159,7 +159,7 @@ view Earlier(parcels: [EarlierParcel]) {
       for parcel in parcels {
         <li>
           <div>
-            {parcel_text.title(parcel.description)}<small>{locale.date_time(parcel.exit.at)}</small>
+            {parcel.description.title()}<small>{locale.date_time(parcel.exit.at)}</small>
           </div>
           <ExitStatus exit={parcel.exit}/>
         </li>

@@ -2,25 +2,21 @@
 import icons { Icon }
 import locale
 import widgets/relative_time { RelativeTime }
+import ../../share/descriptions { Description }
 import ../../share/parcel_kinds { Shape }
-import ../../src/deliveries { Description }
+import ../../src/deliveries
 import ../../src/desk { DeskParcel }
 import ../../src/history { Exit }
 import ../../src/standing { Collector }
 
-pub fn title(description: Description) -> Text {
-  parcel_kinds.summary(description.carrier, description.shape)
-}
-
 // Names a parcel in a message that the clerk has to act on.
 pub fn whose(parcel: DeskParcel) -> Text {
-  Description { tracking, note, .. } = parcel.description
-  "{parcel.owner.name}'s {title(parcel.description)}{parcel_kinds.aside(tracking, note)}"
+  "{parcel.owner.name}'s {parcel.description.title()}{parcel.description.aside()}"
 }
 
 pub view ParcelText(description: Description, arrived_at: Moment) {
   <span class="parcel-text">
-    <b>{title(description)}</b>
+    <b>{description.title()}</b>
     if not description.note.is_blank() { <span>{description.note}</span> }
     <small class="muted">
       "Arrived " <RelativeTime at={arrived_at} is_past={true}/>
@@ -31,9 +27,9 @@ pub view ParcelText(description: Description, arrived_at: Moment) {
 
 // The same in less room, for a table that has a column for the date.
 pub view ParcelCell(description: Description) {
-  live extras = parcel_kinds.extras(description.tracking, description.note)
+  (title, small_print) = description.cell_lines()
 
-  <span class="parcel-text">{title(description)}<small class="muted">{@extras}</small></span>
+  <span class="parcel-text">{title}<small class="muted">{small_print}</small></span>
 }
 
 pub view ShapeIcon(shape: Shape) {

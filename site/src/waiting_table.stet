@@ -3,8 +3,6 @@ import extra/data_table
 import widgets/dialog
 import widgets/menus
 import widgets/relative_time { RelativeTime }
-import ../../share/parcel_kinds
-import ../../src/deliveries { Description }
 import ../../src/desk { DeskParcel }
 import ./move_form { MoveParcel }
 import ./parcel_text { ParcelCell, StandingMark, whose }
@@ -56,19 +54,18 @@ pub view WaitingTable(parcels: List<DeskParcel>, on.correct: DeskParcel) {
 }
 
 fn text_of(parcel: DeskParcel, field: Str) -> Text {
-  Description { carrier, shape, tracking, note } = parcel.description
   match field {
     "owner.name" => parcel.owner.name
     "owner.unit" => parcel.owner.unit
     "place" => parts.place_name(parcel.place)
-    "description.carrier" => parcel_kinds.in_full(carrier, shape, tracking, note)
+    "description.carrier" => parcel.description.cell_text()
     "neighbor.name" => parcel.neighbor.map(it => "{it.name} {parcel_text.mark_of(it)}") else ""
     else => ""
   }
 }
 
 view ParcelMenu(parcel: DeskParcel, on.move, on.correct) {
-  live about = "{parcel.owner.name}'s {parcel_text.title(parcel.description)}"
+  live about = "{parcel.owner.name}'s {parcel.description.title()}"
 
   fn is_sure(verb: Str) -> Bool {
     detail = "It can't be collected after that. It stays in the history."
