@@ -86,5 +86,6 @@ fn has_disabled_account(db: State, members: Members, resident_id: Str) -> Bool {
 pub fn only_changes_own_setting(was: Parcel?, now: Parcel?, by: Text?) -> Bool {
   (some(earlier), some(later)) = (was, now) else return false
   by == earlier.owner_id
-    and later == Parcel { ..earlier, neighbor_id: later.neighbor_id, is_owner_only: later.is_owner_only }
+    and later
+      == Parcel { ..earlier, neighbor_id: later.neighbor_id, is_owner_only: later.is_owner_only }
 }

@@ -101,8 +101,9 @@ pub spec fn only_adds_newcomers(before: State, after: State) -> Bool {
     if before.residents.row(id) is not none {
       identical(after.residents.row(id), before.residents.row(id))
     } else if after.residents.row(id) is some(added) {
-      not added.has_moved_out
-        and every other_id: Text { other_id == id or not listing_changes.is_listed_as(after, other_id, added) }
+      not added.has_moved_out and every other_id: Text {
+        other_id == id or not listing_changes.is_listed_as(after, other_id, added)
+      }
     }
   }
 }

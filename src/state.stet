@@ -86,11 +86,21 @@ pub State is saved_state.Stored {
   // names the first that's broken.
   fn rules(before: State, after: State, edit tx: Tx) {
     // A new table won't compile until it's listed here, so that nobody forgets its rules.
-    State { accounts: _, residents: _, cubbies: _, parcels: _, labels: _, choices: _ } = after
-    acting_resident = before.resident_id_of(tx.user_id)
+    State { accounts: _, residents, cubbies, parcels: _, labels: _, choices: _ } = after
 
+    // Keep one proved rule here. Without a `proved require` of its own, this function would have to
+    // prove the groups' rules for any two states, and couldn't leave them to each mutation.
+    same_building = cubbies.all_changes(before.cubbies, (_, _, _) => false)
+      and residents.all_changes(before.residents, (_, _, _) => false)
+    kept_building = tx.keeps_rule(
+      "only the desk keeps the cubbies and the directory",
+      is_desk(tx) or same_building,
+    )
+    proved require kept_building
+
+    acting_resident = before.resident_id_of(tx.user_id)
     account_rules(before, after, edit tx)
-    building_rules(before, after, edit tx)
+    listing_rules(before, after, edit tx)
     parcel_record_rules(before, after, edit tx)
     parcel_permission_rules(before, after, edit tx, acting_resident)
     standing_choice_rules(before, after, edit tx, acting_resident)
@@ -205,15 +215,8 @@ fn account_rules(before: State, after: State, edit tx: Tx) {
   tx.guard_rule("an account's address never changes", same_addresses)
 }
 
-// These are about the cubbies and the listings.
-fn building_rules(before: State, after: State, edit tx: Tx) {
-  State { residents, cubbies, choices, .. } = after
-
-  same_building = cubbies.all_changes(before.cubbies, (_, _, _) => false)
-    and residents.all_changes(before.residents, (_, _, _) => false)
-  kept_building =
-    tx.keeps_rule("only the desk keeps the cubbies and the directory", is_desk(tx) or same_building)
-  proved require kept_building
+fn listing_rules(before: State, after: State, edit tx: Tx) {
+  State { residents, choices, .. } = after
 
   same_people = residents.all_changes(before.residents, (_, was, now) => {
     listing_changes.is_same_person(was, now)
