@@ -3,6 +3,7 @@ import fields
 import extra/data_table { Query, ServerPage }
 import server/backend { Staff }
 import ../share/descriptions { Description }
+import ../share/history_columns { HistoryColumn }
 import ../share/row_search { RowText }
 import ./access
 import ./account
@@ -63,11 +64,11 @@ export query list(
 ) -> ServerPage<Entry> {
   var ids = access.departed_ids(db, staff)
   words = row_search.words_of(query.search)
-  shown = searched_columns.filter(column => not hidden.has(column))
+  shown = HistoryColumn.all.filter(column => not hidden.has(column.name))
   if not words.is_empty() {
     ids.retain(id => {
       row = entry(db, staff, id)
-      RowText(shown.map(column => text_of(row, column))).has_all(words)
+      RowText(shown.filter_map(column => text_of(row, column))).has_all(words)
     })
   }
 
@@ -91,14 +92,13 @@ fn entry(db: State, staff: Staff, id: Str) -> Entry {
   }
 }
 
-// The screen's other columns have dates.
-const searched_columns: List<Text> = ["owner", "parcel", "ending", "clerk"]
-
-fn text_of(row: Entry, column: Str) -> Text {
+// Returns none for a date, since those aren't searched.
+fn text_of(row: Entry, column: HistoryColumn) -> Text? {
   match column {
-    "owner" => "{row.owner.name}, {row.owner.unit}"
-    "parcel" => row.description.cell_text()
-    "ending" => row.exit.words
-    else => row.clerk
+    :owner => "{row.owner.name}, {row.owner.unit}"
+    :parcel => row.description.cell_text()
+    :arrived | :left => none
+    :ending => row.exit.words
+    :clerk => row.clerk
   }
 }

@@ -1,6 +1,7 @@
 // The desk's record of who took each parcel, and when.
 import locale
 import extra/data_table { DataTable, Query }
+import ../../share/history_columns { HistoryColumn }
 import ../../src/history
 import ./layout { Shell }
 import ./parcel_text { ExitStatus, ParcelCell }
@@ -12,19 +13,13 @@ view HistoryScreen(
   edit page_size: Int = 25,
   edit hidden: Text = "",
 ) at "/history" in Shell {
+  // An awaited query can only read the address, and so can't be given `@query`.
   live found = await Server.history.list(
-    Query { search: @search, page: @page, page_size: @page_size },
+    query_of(@search, @page, @page_size),
     @hidden.words().map(it => Text(it)),
   )
-  live query = Query { search: @search, page: @page, page_size: @page_size }
-  live columns = [
-    data_table.column("owner", "For", sortable: false),
-    data_table.column("parcel", "Parcel", sortable: false, cell_class: "wrap"),
-    data_table.column("arrived", "Arrived", sortable: false),
-    data_table.column("left", "Left", sortable: false),
-    data_table.column("ending", "What happened", sortable: false),
-    data_table.column("clerk", "Signed out by", sortable: false),
-  ]
+  live query = query_of(@search, @page, @page_size)
+  live columns = HistoryColumn.all.map(column => table_column(column))
   live table = data_table.table(
     @found.rows,
     entry => entry.id,
@@ -49,14 +44,21 @@ view HistoryScreen(
   </header>
   <DataTable table={@table} label="History" empty="No parcel has left the room yet.">
     view cell(entry, field) {
-      match field {
-        "owner" => <span class="who">{with_unit(entry.owner)}</span>
-        "parcel" => <ParcelCell description={entry.description}/>
-        "arrived" => "{locale.moment_date(entry.arrived_at)}"
-        "left" => "{locale.date_time(entry.exit.at)}"
-        "ending" => <ExitStatus exit={entry.exit}/>
-        else => "{entry.clerk}"
+      match HistoryColumn.from_name(field) else panic("the table has only these columns") {
+        :owner => <span class="who">{with_unit(entry.owner)}</span>
+        :parcel => <ParcelCell description={entry.description}/>
+        :arrived => "{locale.moment_date(entry.arrived_at)}"
+        :left => "{locale.date_time(entry.exit.at)}"
+        :ending => <ExitStatus exit={entry.exit}/>
+        :clerk => "{entry.clerk}"
       }
     }
   </DataTable>
+}
+
+fn query_of(search: Text, page: Int, page_size: Int) -> Query { Query { search, page, page_size } }
+
+fn table_column(column: HistoryColumn) -> data_table.Column {
+  cell_class: HtmlName? = if column is :parcel { "wrap" } else { none }
+  data_table.column(column.name, column.heading, sortable: false, cell_class: cell_class)
 }
