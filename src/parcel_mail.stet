@@ -1,14 +1,12 @@
 // Tells residents by email what has happened to their parcels, and what they may collect for
 // others. Such a job holds only ids, and its letter is written when it's sent, so it goes to their
-// current address and is still true. This also tells an address that it has come off a listing.
+// current address and is still true.
 import email { Email }
-import error
 import json { Json }
-import smtp
 import server/backend { Tx }
 import server/jobs
-import server/mail
 import ./mail_settings
+import ./outbox
 import ./rows { Parcel }
 import ./state { database, State }
 
@@ -32,10 +30,6 @@ Errands is jobs.Queue {
   name = "errands"
   Value = Errand
 }
-
-// Each job has an address that came off a listing. It's sent whatever the listing has by then.
-data Removals {}
-Removals is jobs.Queue { name = "removals" }
 
 data Letter { to: Email, subject: Text, body: Text }
 
@@ -67,57 +61,31 @@ pub fn tell_new_neighbor(edit tx: Tx, db: State, parcel: Parcel, told_id: Text?)
   Errands {}.add(edit tx, pair, Errand { owner_id: parcel.owner_id, neighbor_id })
 }
 
-pub fn tell_of_removal(edit tx: Tx, address: Email) {
-  Removals {}.add(edit tx, "{address}", "{address}")
-}
-
-pub fn is_removal_queued(tx: Tx, address: Email) -> Bool {
-  Removals {}.count_for(tx, "{address}") > 0
-}
-
-const outlasts_any_outage = jobs.Options { give_up: :not_ever }
-
 pub fn add_senders(edit router: backend.Router) {
-  router.background(
-    () => Arrivals {}.run_calls(database, :one_peer, job => {
-      now = Clock.now()
-      check_is_quiet(job.added_at, now)
-      send(arrival_letter(database.state(), job.value, now))
-    }, options: outlasts_any_outage)
-  )
+  router.background(() => send_letters(Arrivals {}, quiet_time, arrival_letter))
+  router.background(() => send_letters(Departures {}, 0s, (db, id, _) => departure_letter(db, id)))
+  router.background(() => send_letters(Errands {}, quiet_time, errand_letter))
+}
 
-  router.background(
-    () => Departures {}.run_calls(database, :one_peer, job => {
-      send(departure_letter(database.state(), job.value))
-    }, options: outlasts_any_outage)
-  )
-
-  router.background(
-    () => Errands {}.run_calls(database, :one_peer, job => {
-      now = Clock.now()
-      check_is_quiet(job.added_at, now)
-      send(errand_letter(database.state(), job.value, now))
-    }, options: outlasts_any_outage)
-  )
-
-  // This may be a resident's only warning of a theft, so it's tried again even if it's refused.
-  router.background(
-    () => Removals {}.run_calls(database, :one_peer, job => {
-      jobs.require_sent(try_send(job.value, removal_subject, removal_text))
-    }, options: outlasts_any_outage)
-  )
+// Until the server stops, this writes and sends each job's letter once the job is `delay` old.
+fn send_letters<Q: jobs.Queue>(
+  queue: Q,
+  delay: Duration,
+  write: concurrent fn(State, Q.Value, Moment) -> Letter?,
+) {
+  queue.run_calls(database, :one_peer, job => {
+    now = Clock.now()
+    check_is_due(job.added_at, delay, now)
+    send(write(database.state(), job.value, now))
+  }, options: outbox.outlasts_any_outage)
 }
 
 // Each event replaces the job before it, so a job only has to wait from its own time. If that's
 // well in the future, the clock has been put back since, and it's no guide.
-fn check_is_quiet(added_at: Moment, now: Moment) {
-  left = added_at + quiet_time - now
-  if 0s < left <= quiet_time * 2 { fail jobs.again_in(left) }
+fn check_is_due(added_at: Moment, delay: Duration, now: Moment) {
+  left = added_at + delay - now
+  if 0s < left <= delay * 2 { fail jobs.again_in(left) }
 }
-
-// The address may be a stranger's, so these say nothing about the listing.
-const removal_subject = "Your email address was taken off a listing"
-const removal_text = "The front desk has taken this address off a resident's listing. If that's unexpected, ask the building's manager.\n"
 
 fn arrival_letter(db: State, owner_id: Str, now: Moment) -> Letter? {
   waiting = db.parcels.all_with_key(it => it.owner, owner_id).values()
@@ -177,24 +145,11 @@ fn departure_letter(db: State, parcel_id: Str) -> Letter? {
 fn send(written: Letter?) {
   letter = written else return
   text = "{letter.subject}. {letter.body}\n\n{invitation}\n{mail_settings.site_url()}\n"
-  verdict = try_send("{letter.to}", letter.subject, text)
+  verdict = outbox.try_send("{letter.to}", letter.subject, text)
 
   // Otherwise the mail to a dead address would pile up, and be tried forever.
   if verdict is :give_up(refusal, _) { fail jobs.give_up(refusal) }
   jobs.require_sent(verdict)
-}
-
-fn try_send(to: Str, subject: Str, text: Str) -> error.Verdict<Text> {
-  mailer = mail_settings.mailer()
-  address = smtp.Address.parse_international(to) else fail jobs.give_up(error.other("bad address"))
-  message = smtp.Mail {
-    sender: smtp.Mailbox { name: "The Package Room", address: mailer.sender },
-    to: [smtp.Mailbox { name: "", address }],
-    subject,
-    text,
-  }
-
-  with mail.Transport = mailer.relay { mail.try_send("", message) }
 }
 
 const invitation = "To see your parcels, sign in or create an account with this email address:"

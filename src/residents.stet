@@ -7,7 +7,7 @@ import server/backend { Staff, Tx }
 import server/members { Members }
 import ./access
 import ./listing_changes
-import ./parcel_mail
+import ./removal_mail
 import ./resident_list
 import ./rows { GivenName, Parcel, Resident, Surname, Unit }
 import ./shelving
@@ -130,7 +130,7 @@ export mutation update(
   // The old address may have been a stranger's, so whoever was named from it can't be trusted.
   if details.email != saved.email {
     withdraw_named_by(edit db, id)
-    if saved.email is some(removed) { parcel_mail.tell_of_removal(edit tx, removed) }
+    if saved.email is some(removed) { removal_mail.tell(edit tx, removed) }
   }
 
   db.residents.put(id, edited)

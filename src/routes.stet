@@ -11,6 +11,7 @@ import ./my_parcels
 import ./parcel_mail
 import ./people
 import ./pickups
+import ./removal_mail
 import ./reset
 import ./residents
 import ./sample
@@ -43,6 +44,7 @@ pub fn add(edit router: backend.Router) {
   router.background(() => account_mail.send_links(database))
   router.background(() => standing.watch_first_days())
   parcel_mail.add_senders(edit router)
+  router.background(() => removal_mail.send_queued())
 }
 
 // Says who sent each request.

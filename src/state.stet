@@ -8,7 +8,7 @@ import ./choice_changes
 import ./involvement
 import ./listing_changes
 import ./parcel_changes
-import ./parcel_mail
+import ./removal_mail
 import ./roles { Role }
 import ./rows {
   Account, AccountIndexes, Choice, ChoiceIndexes, Cubby, CubbyIndexes, Label, Parcel, ParcelIndexes,
@@ -243,9 +243,7 @@ fn listing_rules(before: State, after: State, edit tx: Tx) {
   proved require kept_address
 
   all_told = residents.all_changes(before.residents, (_, was, now) => {
-    was?.email is not some(address)
-      or now?.email == address
-      or parcel_mail.is_removal_queued(tx, address)
+    was?.email is not some(address) or now?.email == address or removal_mail.is_queued(tx, address)
   })
 
   tx.guard_rule("an address that comes off a listing is mailed", all_told)

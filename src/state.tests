@@ -98,9 +98,7 @@ fn broken_by(
   }
 
   for id, resident in before.residents.all().to_map() {
-    if id != untold and resident.email is some(address) {
-      parcel_mail.tell_of_removal(edit tx, address)
-    }
+    if id != untold and resident.email is some(address) { removal_mail.tell(edit tx, address) }
   }
 
   var after = copy before
