@@ -70,8 +70,7 @@ export mutation log(
 
   id = tx.new_id()
   add_parcel(edit db, id, resident_id, cubby_id, description, tx.now)
-  parcel_mail.tell_of_arrival(edit tx, resident_id)
-  parcel_mail.tell_new_neighbor(edit tx, db, access.any_parcel(db, staff, id), none)
+  parcel_mail.tell_of_arrival(edit tx, db, resident_id)
   id
 }
 

@@ -173,8 +173,7 @@ export mutation correct(
 
   description = access.label(db, staff, id).description()
   deliveries.add_parcel(edit db, new_id, resident_id, wrong.cubby_id, description, wrong.arrived_at)
-  parcel_mail.tell_of_arrival(edit tx, resident_id)
-  parcel_mail.tell_new_neighbor(edit tx, db, access.any_parcel(db, staff, new_id), none)
+  parcel_mail.tell_of_arrival(edit tx, db, resident_id)
   new_id
 }
 

@@ -163,10 +163,9 @@ export mutation follow_standing(user: User, edit db: State, edit tx: Tx, id: Tex
 
 fn switch(edit db: State, edit tx: Tx, viewer: Viewer, id: Str, setting: Setting) {
   parcel = access.own_waiting_parcel(db, viewer, id)
-  told_id = parcel_mail.neighbor_to_tell(db, parcel, tx.now)
   switched = parcel.set_to(setting)
   db.parcels.put(id, switched)
-  parcel_mail.tell_new_neighbor(edit tx, db, switched, told_id)
+  parcel_mail.tell_of_switch(edit tx, db, parcel, switched)
 }
 
 // These parcels now have this setting. No parcel differs in any other way.

@@ -1,13 +1,15 @@
 // Tells residents by email what has happened to their parcels, and what they may collect for
 // others. Such a job holds only ids, and its letter is written when it's sent, so it goes to their
 // current address and is still true.
+//
+// A change makes one call of a `tell_of_` function, which works out who needs a mail.
 import email { Email }
 import json { Json }
 import server/backend { Tx }
 import server/jobs
 import ./mail_settings
 import ./outbox
-import ./rows { Parcel }
+import ./rows { Choice, Parcel, Setting }
 import ./state { database, State }
 
 // A clerk has this long to undo a mistake, or to log more for the same resident.
@@ -33,32 +35,65 @@ Errands is jobs.Queue {
 
 data Letter { to: Email, subject: Text, body: Text }
 
-pub fn tell_of_arrival(edit tx: Tx, owner_id: Str) {
+// For a parcel that's new to this owner, by a delivery or a correction. A new parcel always follows
+// their standing neighbor, who is told too.
+pub fn tell_of_arrival(edit tx: Tx, db: State, owner_id: Str) {
   Arrivals {}.remove_for(edit tx, owner_id)
   Arrivals {}.add(edit tx, owner_id, Text(owner_id))
+  tell_if_new(edit tx, owner_id, none, standing_to_tell(db.choices.get(owner_id), tx.now))
 }
 
 pub fn tell_of_departure(edit tx: Tx, owner_id: Str, parcel_id: Str) {
   Departures {}.add(edit tx, owner_id, Text(parcel_id))
 }
 
-// This is the parcel's neighbor, except that a first day only counts once its job has run. So a
-// change that comes just ahead of that job doesn't take the neighbor to have been told.
-pub fn neighbor_to_tell(db: State, parcel: Parcel, now: Moment) -> Text? {
-  is_early = parcel.setting() is :follows_standing
-    and db.choices.get(parcel.owner_id)?.awaits_first_day == true
-  if is_early { none } else { db.neighbor_for(parcel, now) }
+// For a parcel whose owner has changed who may collect it.
+pub fn tell_of_switch(edit tx: Tx, db: State, earlier: Parcel, later: Parcel) {
+  standing_id = standing_to_tell(db.choices.get(later.owner_id), tx.now)
+  tell_if_new(
+    edit tx,
+    later.owner_id,
+    neighbor_under(earlier.setting(), standing_id),
+    neighbor_under(later.setting(), standing_id),
+  )
 }
 
-// Call this after a change that may have given the parcel a new neighbor. `told_id` is what
-// `neighbor_to_tell` gave before it.
-pub fn tell_new_neighbor(edit tx: Tx, db: State, parcel: Parcel, told_id: Text?) {
-  neighbor_id = neighbor_to_tell(db, parcel, tx.now) else return
-  if neighbor_id == told_id { return }
+// For a choice of a standing neighbor that has been made or replaced, or has reached its first day.
+pub fn tell_of_choice(edit tx: Tx, db: State, owner_id: Str, earlier: Choice?, later: Choice) {
+  waiting = db.parcels.all_with_key(it => it.owner, owner_id).values()
+  if waiting.any(parcel => parcel.setting() is :follows_standing) {
+    tell_if_new(
+      edit tx,
+      owner_id,
+      standing_to_tell(earlier, tx.now),
+      standing_to_tell(later, tx.now),
+    )
+  }
+}
 
-  pair = "{parcel.owner_id} {neighbor_id}"
+// A first day only counts once its job has run. So a change that comes just ahead of that job
+// doesn't take the neighbor to have been told.
+fn standing_to_tell(choice: Choice?, now: Moment) -> Text? {
+  Choice { neighbor_id, days, awaits_first_day } = try choice
+  if days.include(now) and not awaits_first_day { neighbor_id } else { none }
+}
+
+fn neighbor_under(setting: Setting, standing_id: Text?) -> Text? {
+  match setting {
+    :follows_standing => standing_id
+    :named(id) => id
+    :only_me => none
+  }
+}
+
+// The ids are of the neighbor who could collect before the change, and the one who can after it.
+fn tell_if_new(edit tx: Tx, owner_id: Str, earlier_id: Text?, later_id: Text?) {
+  neighbor_id = later_id else return
+  if neighbor_id == earlier_id { return }
+
+  pair = "{owner_id} {neighbor_id}"
   Errands {}.remove_for(edit tx, pair)
-  Errands {}.add(edit tx, pair, Errand { owner_id: parcel.owner_id, neighbor_id })
+  Errands {}.add(edit tx, pair, Errand { owner_id, neighbor_id })
 }
 
 pub fn add_senders(edit router: backend.Router) {

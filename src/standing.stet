@@ -95,11 +95,7 @@ fn begin_first_day(edit db: State, edit tx: Tx, owner_id: Str) {
 }
 
 fn save(edit db: State, edit tx: Tx, owner_id: Str, choice: Choice) {
-  // The parcels that follow all have the same neighbor, so any one of them speaks for the rest.
-  waiting = db.parcels.all_with_key(it => it.owner, owner_id).values()
-  parcel = waiting.first_where(it => it.setting() is :follows_standing)
-    else return db.choices.put(owner_id, choice)
-  told_id = parcel_mail.neighbor_to_tell(db, parcel, tx.now)
+  replaced = db.choices.get(owner_id)
   db.choices.put(owner_id, choice)
-  parcel_mail.tell_new_neighbor(edit tx, db, parcel, told_id)
+  parcel_mail.tell_of_choice(edit tx, db, owner_id, replaced, choice)
 }
