@@ -4,7 +4,8 @@ import unicode
 import extra/text_order
 import server/backend { Staff, Tx }
 import ../share/labels
-import ./residents { name_tag, NameTag }
+import ../share/name_tags { NameTag }
+import ./residents { name_tag }
 import ./rows { Cubby }
 import ./shelving
 import ./state { State }

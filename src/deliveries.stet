@@ -3,9 +3,10 @@ import calls
 import server/backend { Staff, Tx }
 import server/private_rows { Private }
 import ../share/descriptions { Description }
+import ../share/name_tags { NameTag }
 import ./access
 import ./parcel_mail
-import ./residents { NameTag }
+import ./residents
 import ./rows { Label, Parcel }
 import ./shelving
 import ./state { State }

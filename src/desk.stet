@@ -4,10 +4,11 @@ import fields
 import server/backend { Now, Staff, Tx }
 import server/private_rows { Private }
 import ../share/descriptions { Description }
+import ../share/name_tags { NameTag }
 import ./access
 import ./deliveries
 import ./parcel_mail
-import ./residents { name_tag, NameTag }
+import ./residents { name_tag }
 import ./rows { Departure, Outcome, Parcel }
 import ./sample
 import ./shelving

@@ -1,6 +1,6 @@
 import test_tabs { css }
 import server/scenarios { wait }
-import ./account { joined, signed_in }
+import ./account { signed_in }
 import ./building { a_box, building, pick }
 import ./main { play }
 import ./my_parcels

@@ -4,11 +4,11 @@ import extra/data_table { Query, ServerPage }
 import server/backend { Staff }
 import ../share/descriptions { Description }
 import ../share/history_columns { HistoryColumn }
+import ../share/name_tags { NameTag }
 import ../share/row_search { RowText }
 import ./access
 import ./account
-import ./deliveries
-import ./residents { name_tag, NameTag }
+import ./residents { name_tag }
 import ./rows { Departure, Parcel }
 import ./state { State }
 
@@ -44,7 +44,7 @@ pub fn exit_of(db: State, parcel: Parcel) -> Exit {
 fn words_for(ending: Ending) -> Text {
   match ending {
     :collected => "Collected in person"
-    :collected_by(neighbor) => "Collected by {neighbor.name}, {neighbor.unit}"
+    :collected_by(neighbor) => "Collected by {neighbor.with_unit()}"
     :sent_back => "Sent back"
     :logged_by_mistake => "Logged by mistake"
   }
@@ -95,7 +95,7 @@ fn entry(db: State, staff: Staff, id: Str) -> Entry {
 // Returns none for a date, since those aren't searched.
 fn text_of(row: Entry, column: HistoryColumn) -> Text? {
   match column {
-    :owner => "{row.owner.name}, {row.owner.unit}"
+    :owner => row.owner.with_unit()
     :parcel => row.description.cell_text()
     :arrived | :left => none
     :ending => row.exit.words

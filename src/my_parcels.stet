@@ -2,10 +2,10 @@
 import time { Date }
 import server/backend { Now, Tx, User }
 import ../share/descriptions { Description }
+import ../share/name_tags { NameTag }
 import ./access { Viewer }
-import ./deliveries
 import ./history { Exit }
-import ./residents { name_tag, NameTag }
+import ./residents { name_tag }
 import ./days { Days }
 import ./rows { Parcel, Setting }
 import ./standing { Collector }

@@ -1,6 +1,6 @@
 import calls { Edit }
 import server/scenarios { Checkpoint, checkpoint, day, kill, last_as_reply, set_peer, start, wait }
-import ./account { joined, signed_in }
+import ./account { signed_in }
 import ./building { Building, a_box, building, details, let_mail_go, medicine_box, skip_to }
 import ./days { march, utc }
 import ./deliveries

@@ -2,10 +2,11 @@
 import calls
 import extra/text_order
 import server/backend { Now, Staff, Tx }
+import ../share/name_tags { NameTag }
 import ./access
 import ./desk { DeskParcel }
 import ./parcel_mail
-import ./residents { name_tag, NameTag }
+import ./residents { name_tag }
 import ./rows { Departure, Parcel }
 import ./state { State }
 

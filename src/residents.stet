@@ -5,6 +5,7 @@ import fields
 import extra/text_order
 import server/backend { Staff, Tx }
 import server/members { Members }
+import ../share/name_tags { NameTag }
 import ./access
 import ./listing_changes
 import ./removal_mail
@@ -30,11 +31,6 @@ fn Details.new(resident: Resident) -> Details {
 fn Details.to_resident(self) -> Resident {
   Resident { given_name: @given_name, surname: @surname, unit: @unit, email: @email }
 }
-
-// All that's shown of a resident beside a parcel or in a picker.
-pub data NameTag { key id: Text, name: Text, unit: Text }
-
-pub NameTag is fields.Fields
 
 pub fn name_tag(db: State, id: Str) -> NameTag {
   resident = db.resident(id)

@@ -2,12 +2,12 @@
 import calls
 import widgets/dialog
 import widgets/toasts
+import ../../share/name_tags { NameTag }
 import ../../src/deliveries
 import ../../src/desk { DeskParcel }
-import ../../src/residents { NameTag }
 import ./parcel_text { ParcelText }
 import ./parts { FormButtons, PlaceTag }
-import ./resident_picker { LookAlikeWarning, ResidentPicker, with_unit }
+import ./resident_picker { LookAlikeWarning, ResidentPicker }
 
 pub view CorrectParcel(parcel: DeskParcel, everyone: [NameTag], on.close) {
   var chosen: NameTag? = none
@@ -16,7 +16,7 @@ pub view CorrectParcel(parcel: DeskParcel, everyone: [NameTag], on.close) {
   fn correct() {
     owner = copy (@chosen else fail calls.invalid("Choose the right resident from the list."))
     _ = await Server.desk.correct(parcel.id, owner.id)
-    toasts.show("It's now waiting for {with_unit(owner)}.", kind: :success)
+    toasts.show("It's now waiting for {owner.with_unit()}.", kind: :success)
     await on.close()
   }
 
@@ -24,7 +24,7 @@ pub view CorrectParcel(parcel: DeskParcel, everyone: [NameTag], on.close) {
     <form on.submit={await correct()}>
       <hgroup>
         <h2>"Whose parcel is this?"</h2>
-        <p>"It's logged for {with_unit(parcel.owner)}."</p>
+        <p>"It's logged for {parcel.owner.with_unit()}."</p>
       </hgroup>
       <div class="stop">
         <PlaceTag place={parcel.place}/>

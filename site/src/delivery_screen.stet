@@ -1,15 +1,16 @@
 // Where a clerk logs what has arrived, one parcel after another.
 import widgets/toasts
 import ../../share/descriptions { Description }
+import ../../share/name_tags { NameTag }
 import ../../share/parcel_kinds { Carrier, Shape }
 import ../../src/cubbies
 import ../../src/deliveries
 import ../../src/desk
-import ../../src/residents { NameTag }
+import ../../src/residents
 import ./layout { Shell }
 import ./parts { Field, PlaceTag }
 import ./place_picker { Choice, PlacePicker, reason_for }
-import ./resident_picker { LookAlikeWarning, ResidentPicker, with_unit }
+import ./resident_picker { LookAlikeWarning, ResidentPicker }
 
 // `place` is a cubby's label, or none for behind the desk.
 data Logged { id: Text, owner: NameTag, place: Text? }
@@ -108,7 +109,7 @@ view JustLogged(logged: Logged, on.undone) {
 
   <div class="alert success just-logged" role="status">
     <PlaceTag place={logged.place}/>
-    <b>"Logged for {with_unit(logged.owner)}"</b>
+    <b>"Logged for {logged.owner.with_unit()}"</b>
     <button class="small end" on.click={await undo()}>"Undo"</button>
   </div>
 }

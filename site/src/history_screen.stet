@@ -5,7 +5,6 @@ import ../../share/history_columns { HistoryColumn }
 import ../../src/history
 import ./layout { Shell }
 import ./parcel_text { ExitStatus, ParcelCell }
-import ./resident_picker { with_unit }
 
 view HistoryScreen(
   edit search: Text = "",
@@ -45,7 +44,7 @@ view HistoryScreen(
   <DataTable table={@table} label="History" empty="No parcel has left the room yet.">
     view cell(entry, field) {
       match HistoryColumn.from_name(field) else panic("the table has only these columns") {
-        :owner => <span class="who">{with_unit(entry.owner)}</span>
+        :owner => <span class="who">{entry.owner.with_unit()}</span>
         :parcel => <ParcelCell description={entry.description}/>
         :arrived => "{locale.moment_date(entry.arrived_at)}"
         :left => "{locale.date_time(entry.exit.at)}"

@@ -5,15 +5,13 @@ import widgets/toasts
 import ../../src/cubbies
 import ../../src/deliveries
 import ../../src/desk { DeskParcel }
-import ./parcel_text
 import ./parts { FormButtons }
 import ./place_picker { Choice, PlacePicker }
-import ./resident_picker { with_unit }
 
 pub view MoveParcel(parcel: DeskParcel, on.close) {
   live wall = Server.cubbies.wall()
   live plan = Server.deliveries.plan(parcel.owner.id)
-  live about = "{parcel.description.title()} for {with_unit(parcel.owner)}"
+  live about = "{parcel.description.title()} for {parcel.owner.with_unit()}"
   var choice: Choice? = none
 
   fn move() {

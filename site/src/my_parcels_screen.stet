@@ -7,7 +7,6 @@ import ./layout { Shell }
 import ./neighbor_form { NameNeighbor }
 import ./parcel_text { ExitStatus, ParcelText, ShapeIcon }
 import ./parts { Empty }
-import ./resident_picker { with_unit }
 import ./standing_neighbor { ChosenBy, StandingNeighbor }
 
 view MyParcelsScreen() at "/my-parcels" in Shell {
@@ -31,7 +30,7 @@ view MyParcels(overview: Overview) {
     <header class="row">
       <hgroup>
         <h1>{headline(@waiting.size)}</h1>
-        <p>{with_unit(overview.me)}</p>
+        <p>{overview.me.with_unit()}</p>
       </hgroup>
       if @waiting.size > 1 {
         <button class="end" on.click={@naming_ids = @waiting.map(parcel => parcel.id)}>
@@ -143,7 +142,7 @@ view Errands(errands: [Errand]) {
       for errand in errands {
         <li>
           <div>
-            <b>"A parcel for {with_unit(errand.owner)}"</b>
+            <b>"A parcel for {errand.owner.with_unit()}"</b>
             <small>"Arrived " <RelativeTime at={errand.arrived_at} is_past={true}/></small>
           </div>
         </li>

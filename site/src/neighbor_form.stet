@@ -1,8 +1,8 @@
 // The form in which a resident names a neighbor to collect some of their parcels.
 import calls
 import widgets/dialog
+import ../../share/name_tags { NameTag }
 import ../../src/my_parcels
-import ../../src/residents { NameTag }
 import ./parts { FormButtons }
 import ./resident_picker { ResidentPicker }
 

@@ -4,7 +4,6 @@ import locale
 import widgets/relative_time { RelativeTime }
 import ../../share/descriptions { Description }
 import ../../share/parcel_kinds { Shape }
-import ../../src/deliveries
 import ../../src/desk { DeskParcel }
 import ../../src/history { Exit }
 import ../../src/standing { Collector }

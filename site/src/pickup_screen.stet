@@ -2,14 +2,13 @@
 import icons
 import router
 import widgets/toasts
+import ../../share/name_tags { NameTag }
 import ../../src/cubbies { WallCubby }
 import ../../src/desk { DeskParcel }
 import ../../src/pickups { Pickup, Stop }
-import ../../src/residents { NameTag }
 import ./layout { Shell }
 import ./parcel_text { ParcelText, StandingMark, whose }
 import ./parts { Empty, PlaceTag }
-import ./resident_picker { with_unit }
 import ./wall { CubbyFace, Occupants, Wall }
 
 view PickupScreen(collector_id: Text) at "/desk/pickup/{collector_id}" in Shell {
@@ -19,7 +18,7 @@ view PickupScreen(collector_id: Text) at "/desk/pickup/{collector_id}" in Shell 
   <title>"Pickup"</title>
   <header>
     <hgroup>
-      <h1>"Pickup for {with_unit(@pickup.collector)}"</h1>
+      <h1>"Pickup for {@pickup.collector.with_unit()}"</h1>
       <p>"Check who they are, and tick each parcel as you fetch it."</p>
     </hgroup>
     <a class="button" href="/desk">"Back to the desk"</a>
@@ -103,7 +102,7 @@ view ParcelTick(parcel: DeskParcel, is_own: Bool, ...input) {
     <span>
       <ParcelText description={parcel.description} arrived_at={parcel.arrived_at}/>
       if not is_own {
-        <span class="badge primary">"On behalf of {with_unit(parcel.owner)}"</span>
+        <span class="badge primary">"On behalf of {parcel.owner.with_unit()}"</span>
         <StandingMark neighbor={parcel.neighbor}/>
       }
     </span>

@@ -3,8 +3,9 @@ import text_search
 import unicode
 import widgets/combobox { Combobox }
 import ../../share/name_marks { is_apostrophe }
+import ../../share/name_tags { NameTag }
 import ../../share/row_search { words_of }
-import ../../src/residents { NameTag }
+import ../../src/residents
 
 const most_offered = 30
 
@@ -22,7 +23,7 @@ pub view ResidentPicker(
   <label>
     {label}
     <Combobox
-      text={if chosen is some(resident) { with_unit(resident) } else { @typed }}
+      text={if chosen is some(resident) { resident.with_unit() } else { @typed }}
       options={matching(among, @typed)}
       mode={:auto_highlight}
       placeholder="Type a name or a unit"
@@ -37,7 +38,7 @@ pub view ResidentPicker(
       }
       ...
     >
-      view row(resident) { {with_unit(resident)} }
+      view row(resident) { {resident.with_unit()} }
     </Combobox>
   </label>
 }
@@ -50,8 +51,6 @@ pub view LookAlikeWarning(look_alikes: [NameTag]) {
     </p>
   }
 }
-
-pub fn with_unit(resident: NameTag) -> Text { "{resident.name}, {resident.unit}" }
 
 // How what's typed fits a resident, from best to worst.
 type Match =
@@ -69,7 +68,7 @@ fn matching(residents: [NameTag], typed: Str) -> List<NameTag> {
   var found = residents.filter_map(it => {
     (name, unit) = (words_of(it.name), words_of(it.unit))
     var fit = try match_of(name.join(" "), unit.join(" "), words)
-    if fit is :whole and [it.name, with_unit(it)].any(text => folded(text) == folded(typed)) {
+    if fit is :whole and [it.name, it.with_unit()].any(text => folded(text) == folded(typed)) {
       fit = :exact
     }
 

@@ -2,11 +2,11 @@
 import calls
 import locale
 import widgets/dialog
+import ../../share/name_tags { NameTag }
 import ../../src/my_parcels { Arrangement, OwnParcel }
-import ../../src/residents { NameTag }
 import ../../src/standing
 import ./parts { Field, FormButtons }
-import ./resident_picker { ResidentPicker, with_unit }
+import ./resident_picker { ResidentPicker }
 
 pub view StandingNeighbor(current: Arrangement?, waiting: [OwnParcel]) {
   var is_choosing = false
@@ -17,7 +17,7 @@ pub view StandingNeighbor(current: Arrangement?, waiting: [OwnParcel]) {
       <li>
         if current is some(choice) {
           <div>
-            <b>{with_unit(choice.other)}</b><small>{days_text(choice)}</small>
+            <b>{choice.other.with_unit()}</b><small>{days_text(choice)}</small>
           </div>
           <button
             class="small end"
@@ -100,7 +100,7 @@ pub view ChosenBy(choices: [Arrangement]) {
     <h2>"You're the standing neighbor for"</h2>
     <ul class="list chosen-by">
       for choice in choices key choice.other.id {
-        <li><div><b>{with_unit(choice.other)}</b><small>{days_text(choice)}</small></div></li>
+        <li><div><b>{choice.other.with_unit()}</b><small>{days_text(choice)}</small></div></li>
       }
     </ul>
   </section>
