@@ -1,4 +1,4 @@
-// Each field that finds a resident. site/src/resident_picker.tests tries generated names.
+// Each field that finds a resident. site/src/resident_ranking.tests tries generated names.
 import calls { Edit }
 import test_tabs { BrowserTab, css }
 import server/scenarios { TestClient }

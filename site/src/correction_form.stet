@@ -5,9 +5,10 @@ import widgets/toasts
 import ../../share/name_tags { NameTag }
 import ../../src/deliveries
 import ../../src/desk { DeskParcel }
+import ./look_alike_warning { LookAlikeWarning }
 import ./parcel_text { ParcelText }
 import ./parts { FormButtons, PlaceTag }
-import ./resident_picker { LookAlikeWarning, ResidentPicker }
+import ./resident_picker { ResidentPicker }
 
 pub view CorrectParcel(parcel: DeskParcel, everyone: [NameTag], on.close) {
   var chosen: NameTag? = none

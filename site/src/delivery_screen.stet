@@ -8,9 +8,10 @@ import ../../src/deliveries
 import ../../src/desk
 import ../../src/residents
 import ./layout { Shell }
+import ./look_alike_warning { LookAlikeWarning }
 import ./parts { Field, PlaceTag }
 import ./place_picker { Choice, PlacePicker, reason_for }
-import ./resident_picker { LookAlikeWarning, ResidentPicker }
+import ./resident_picker { ResidentPicker }
 
 // `place` is a cubby's label, or none for behind the desk.
 data Logged { id: Text, owner: NameTag, place: Text? }
