@@ -8,11 +8,11 @@ import ../share/name_tags { NameTag }
 import ./access
 import ./deliveries
 import ./parcel_mail
+import ./parcel_neighbor { ParcelNeighbor }
 import ./residents { name_tag }
 import ./rows { Departure, Outcome, Parcel }
 import ./sample
 import ./shelving
-import ./standing { Collector }
 import ./state { State }
 import ./suggesting
 
@@ -25,7 +25,7 @@ pub data DeskParcel {
   description: Description,
   place: Text?,
   arrived_at: Moment,
-  neighbor: Collector?,
+  neighbor: ParcelNeighbor?,
   is_overdue: Bool,
 }
 
@@ -38,7 +38,7 @@ pub fn shown(db: State, staff: Staff, now: Moment, id: Str, parcel: Parcel) -> D
     description: access.label(db, staff, id).description(),
     place: parcel.cubby_id.map(cubby_id => shelving.label_of(db, cubby_id)),
     arrived_at: parcel.arrived_at,
-    neighbor: standing.collector_of(db, parcel, now),
+    neighbor: parcel_neighbor.shown(db, parcel, now),
     is_overdue: now - parcel.arrived_at > a_week,
   }
 }

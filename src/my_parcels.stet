@@ -8,15 +8,15 @@ import ./history { Exit }
 import ./residents { name_tag }
 import ./days { Days }
 import ./rows { Parcel, Setting }
-import ./standing { Collector }
 import ./state { State }
 import ./parcel_mail
+import ./parcel_neighbor { ParcelNeighbor }
 
 pub data OwnParcel {
   key id: Text,
   description: Description,
   arrived_at: Moment,
-  neighbor: Collector?,
+  neighbor: ParcelNeighbor?,
   follows_standing: Bool,
 }
 
@@ -102,7 +102,7 @@ fn shown(db: State, viewer: Viewer, now: Moment, id: Str, parcel: Parcel) -> Own
     id,
     description: describe(db, viewer, id),
     arrived_at: parcel.arrived_at,
-    neighbor: standing.collector_of(db, parcel, now),
+    neighbor: parcel_neighbor.shown(db, parcel, now),
     follows_standing: parcel.setting() is :follows_standing,
   }
 }

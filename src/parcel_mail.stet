@@ -23,14 +23,16 @@ Arrivals is jobs.Queue { name = "arrivals" }
 data Departures {}
 Departures is jobs.Queue { name = "departures" }
 
-data Errand { owner_id: Text, neighbor_id: Text }
-Errand is Json { is_saved = true }
+data OwnerAndNeighbor { owner_id: Text, neighbor_id: Text }
+OwnerAndNeighbor is Json { is_saved = true }
 
-data Errands {}
+// Each job tells a neighbor what they may collect for one owner. Saved jobs go by the queue's
+// `name`, so that has to stay.
+data NeighborNotices {}
 
-Errands is jobs.Queue {
+NeighborNotices is jobs.Queue {
   name = "errands"
-  Value = Errand
+  Value = OwnerAndNeighbor
 }
 
 data Letter { to: Email, subject: Text, body: Text }
@@ -91,15 +93,15 @@ fn tell_if_new(edit tx: Tx, owner_id: Str, earlier_id: Text?, later_id: Text?) {
   neighbor_id = later_id else return
   if neighbor_id == earlier_id { return }
 
-  pair = "{owner_id} {neighbor_id}"
-  Errands {}.remove_for(edit tx, pair)
-  Errands {}.add(edit tx, pair, Errand { owner_id, neighbor_id })
+  pair_key = "{owner_id} {neighbor_id}"
+  NeighborNotices {}.remove_for(edit tx, pair_key)
+  NeighborNotices {}.add(edit tx, pair_key, OwnerAndNeighbor { owner_id, neighbor_id })
 }
 
 pub fn add_senders(edit router: backend.Router) {
   router.background(() => send_letters(Arrivals {}, quiet_time, arrival_letter))
   router.background(() => send_letters(Departures {}, 0s, (db, id, _) => departure_letter(db, id)))
-  router.background(() => send_letters(Errands {}, quiet_time, errand_letter))
+  router.background(() => send_letters(NeighborNotices {}, quiet_time, neighbor_letter))
 }
 
 // Until the server stops, this writes and sends each job's letter once the job is `delay` old.
@@ -146,14 +148,14 @@ fn who_can_come(db: State, owner_id: Str, waiting: [Parcel], now: Moment) -> Tex
   "You can come yourself, or name a neighbor to collect for you."
 }
 
-fn errand_letter(db: State, errand: Errand, now: Moment) -> Letter? {
-  waiting = db.parcels.all_with_key(it => it.owner, errand.owner_id).values()
-  count = waiting.count(parcel => db.neighbor_for(parcel, now) == errand.neighbor_id)
+fn neighbor_letter(db: State, pair: OwnerAndNeighbor, now: Moment) -> Letter? {
+  waiting = db.parcels.all_with_key(it => it.owner, pair.owner_id).values()
+  count = waiting.count(parcel => db.neighbor_for(parcel, now) == pair.neighbor_id)
   if count == 0 { return none }
 
-  owner = db.resident(errand.owner_id)
+  owner = db.resident(pair.owner_id)
   Letter {
-    to: try db.resident(errand.neighbor_id).email,
+    to: try db.resident(pair.neighbor_id).email,
     subject: "You can collect {count.with_noun("parcel", "parcels")} for a neighbor",
     body: "{owner.name()} in {owner.unit} has chosen you to collect from the front desk.",
   }

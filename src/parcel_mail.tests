@@ -63,7 +63,7 @@ test "a mail that's still to be sent doesn't go to an address that has been repl
   })
 }
 
-fn errand_mail(count: Str, owner: Str = "Ann Lee in 4A") -> Text {
+fn neighbor_mail(count: Str, owner: Str = "Ann Lee in 4A") -> Text {
   "You can collect {count} for a neighbor. {owner} has chosen you to collect from the front desk."
 }
 
@@ -86,7 +86,7 @@ test "a standing neighbor gets one mail two minutes after the last event, unless
     if is_ended {
       expect only_mail(since, "ann").ends_with("or name a neighbor to collect for you.")
     } else {
-      expect only_mail(since, "bo") == errand_mail("2 parcels")
+      expect only_mail(since, "bo") == neighbor_mail("2 parcels")
       expect only_mail(since, "ann").ends_with("neighbor, Bo Park in 4B, can collect 2 of them.")
     }
 
@@ -114,7 +114,7 @@ test "a first day mails the neighbor at about 00:02, even after a restart" {
     wait(170s)
     expect since.outgoing_calls("MAIL bo@example.com").is_empty()
     wait(20s)
-    expect only_mail(since, "bo") == errand_mail("2 parcels")
+    expect only_mail(since, "bo") == neighbor_mail("2 parcels")
     wait(day * 2)
     expect since.outgoing_calls("MAIL").size == 2
   })
@@ -152,7 +152,7 @@ test "a change that races the start of the first day doesn't lose its mail" {
     }
 
     wait(3m)
-    expect only_mail(since, "bo") == errand_mail("1 parcel")
+    expect only_mail(since, "bo") == neighbor_mail("1 parcel")
   })
 }
 
@@ -169,11 +169,11 @@ test "a named neighbor gets a mail for each owner, which counts only what they m
     wait(1m)
     b.bo.client.send(Server.my_parcels.name_neighbor(ids[..2], b.cy.id))
     wait(65s)
-    expect only_mail(since, "cy") == errand_mail("1 parcel")
+    expect only_mail(since, "cy") == neighbor_mail("1 parcel")
 
     later = checkpoint()
     wait(5m)
-    expect only_mail(later, "cy") == errand_mail("2 parcels", owner: "Bo Park in 4B")
+    expect only_mail(later, "cy") == neighbor_mail("2 parcels", owner: "Bo Park in 4B")
   })
 }
 
@@ -190,7 +190,7 @@ test "an owner and two neighbors each get one mail, which counts what they may c
     wait(10m)
     expect only_mail(since, "ann")
       == "You have 3 parcels at the front desk. You can come yourself, or your standing neighbor, Bo Park in 4B, can collect 1 of them."
-    for name in ["bo", "cy"] { expect only_mail(since, name) == errand_mail("1 parcel") }
+    for name in ["bo", "cy"] { expect only_mail(since, name) == neighbor_mail("1 parcel") }
     expect since.outgoing_calls("MAIL").size == 3
   })
 }
@@ -216,7 +216,7 @@ test "a neighbor is mailed again only when they gain a parcel" {
 
     b.ann.client.send(Server.my_parcels.follow_standing(second))
     wait(3m)
-    expect only_mail(since, "bo") == errand_mail("2 parcels")
+    expect only_mail(since, "bo") == neighbor_mail("2 parcels")
   })
 }
 
@@ -277,7 +277,7 @@ test "after a quick correction, the wrong resident and their neighbor hear only 
     expect since.outgoing_calls("MAIL").size == if has_another { 3 } else { 1 }
     if has_another {
       expect only_mail(since, "ann").starts_with("You have 1 parcel at the front desk.")
-      expect only_mail(since, "cy") == errand_mail("1 parcel")
+      expect only_mail(since, "cy") == neighbor_mail("1 parcel")
     }
   })
 }
@@ -296,7 +296,7 @@ test "the right resident's standing neighbor may collect a corrected parcel, and
     wait(118s)
     expect since.outgoing_calls("MAIL").is_empty()
     wait(7s)
-    expect only_mail(since, "cy") == errand_mail("1 parcel", owner: "Bo Park in 4B")
+    expect only_mail(since, "cy") == neighbor_mail("1 parcel", owner: "Bo Park in 4B")
     expect only_mail(since, "bo").ends_with("neighbor, Cy Diaz in 5A, can collect it.")
     expect since.outgoing_calls("MAIL").size == 2 and since.places_reached("Medicine").is_empty()
   })
@@ -313,7 +313,7 @@ test "the right resident's standing neighbor is mailed, though it's the wrong on
     since = checkpoint()
     _ = b.desk.send(Server.desk.correct(medicine, b.bo.id))
     wait(5m)
-    expect only_mail(since, name) == errand_mail("1 parcel", owner: "Bo Park in 4B")
+    expect only_mail(since, name) == neighbor_mail("1 parcel", owner: "Bo Park in 4B")
     expect since.outgoing_calls("MAIL").size == 2
   })
 }

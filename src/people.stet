@@ -131,7 +131,7 @@ export mutation set_disabled(
     // The library doesn't claim this, and the proof that a withdrawal has a cause needs it.
     if tx.members.get(id)?.disabled != true { panic("the account has just been disabled") }
     if db.resident_id_of(id) is some(resident_id) {
-      residents.withdraw_named_by(edit db, resident_id)
+      residents.withdraw_named_and_standing(edit db, resident_id)
     }
   } else {
     members.enable(edit tx, id, members.as_staff(staff), database)

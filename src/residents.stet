@@ -125,7 +125,7 @@ export mutation update(
 
   // The old address may have been a stranger's, so whoever was named from it can't be trusted.
   if details.email != saved.email {
-    withdraw_named_by(edit db, id)
+    withdraw_named_and_standing(edit db, id)
     if saved.email is some(removed) { removal_mail.tell(edit tx, removed) }
   }
 
@@ -147,7 +147,7 @@ export mutation move_out(staff: Staff, edit db: State, id: Text) {
     fail calls.invalid("Hand over or send back what's waiting for {saved.name()} first.")
   }
 
-  withdraw_neighbors(edit db, db.parcels.all_with_key(it => it.neighbor, id).keys())
+  withdraw_named(edit db, db.parcels.all_with_key(it => it.neighbor, id).keys())
   end_choices_with(edit db, id)
   db.residents.put(id, Resident { ..saved, has_moved_out: true })
 }
@@ -175,13 +175,12 @@ fn end_choices_with(edit db: State, resident_id: Str) {
   }
 }
 
-// That includes their standing neighbor.
-pub fn withdraw_named_by(edit db: State, owner_id: Str) {
+pub fn withdraw_named_and_standing(edit db: State, owner_id: Str) {
   db.choices.remove(owner_id)
-  withdraw_neighbors(edit db, db.parcels.all_with_key(it => it.owner, owner_id).keys())
+  withdraw_named(edit db, db.parcels.all_with_key(it => it.owner, owner_id).keys())
 }
 
-fn withdraw_neighbors(edit db: State, parcel_ids: [Text]) {
+fn withdraw_named(edit db: State, parcel_ids: [Text]) {
   proved require every id in parcel_ids { db.parcels.row(id) is not none }
   claim are_withdrawn(old db, db, parcel_ids)
 

@@ -1,27 +1,13 @@
 // Choosing a standing neighbor, who may collect a resident's later parcels too.
 import calls
-import fields
 import time { Date }
 import server/backend { ServerZone, Tx, User }
 import server/jobs
 import ./access
 import ./days { Days }
 import ./parcel_mail
-import ./rows { Choice, Parcel }
+import ./rows { Choice }
 import ./state { database, State }
-
-// The neighbor who may collect a parcel now. Only a standing one can have a last day.
-pub data Collector { name: Text, unit: Text, is_standing: Bool, last_day: Date? }
-
-pub Collector is fields.Fields
-
-// This gives away the last day, so it's only for the parcel's owner and the desk.
-pub fn collector_of(db: State, parcel: Parcel, now: Moment) -> Collector? {
-  neighbor = db.resident(try db.neighbor_for(parcel, now))
-  is_standing = parcel.setting() is :follows_standing
-  last_day = if is_standing { db.choices.get(parcel.owner_id)?.days.last } else { none }
-  Collector { name: neighbor.name(), unit: neighbor.unit, is_standing, last_day }
-}
 
 // This takes the place of any earlier choice.
 export mutation choose(

@@ -72,8 +72,8 @@ pub fn suggest(db: State, resident_id: Str) -> Text? {
   allowed =
     db.cubbies.all().keys().filter(id => fit(db, id, resident_id) is not (:full | :namesake))
   theirs = allowed.filter(id => shelving.has_parcel_for(db, id, resident_id))
-  choices = if theirs.is_empty() { allowed } else { theirs }
-  choices.min_by(id => preference(db, id, resident_id))
+  candidates = if theirs.is_empty() { allowed } else { theirs }
+  candidates.min_by(id => preference(db, id, resident_id))
 }
 
 fn preference(db: State, cubby_id: Str, resident_id: Str) -> (Int, Int, Text) {

@@ -10,7 +10,7 @@ import ../../src/residents
 import ./layout { Shell }
 import ./look_alike_warning { LookAlikeWarning }
 import ./parts { Field, PlaceTag }
-import ./place_picker { Choice, PlacePicker, reason_for }
+import ./place_picker { Destination, PlacePicker, reason_for }
 import ./resident_picker { ResidentPicker }
 
 // `place` is a cubby's label, or none for behind the desk.
@@ -20,16 +20,16 @@ view DeliveryScreen() at "/delivery" in Shell {
   live everyone = await Server.residents.names()
   live wall = await Server.cubbies.wall()
   var owner: NameTag? = none
-  var choice: Choice? = none
+  var destination: Destination? = none
   var last_carrier = Carrier.amazon
   var last_logged: Logged? = none
 
   live answer = Server.deliveries.plan(@owner?.id)
   live plan = if @owner is not none { @answer } else { none }
-  live cubby_id = @choice?.cubby_id()
+  live cubby_id = @destination?.cubby_id()
   live place = place_picker.label_on(@wall, @cubby_id)
 
-  fn set_owner(resident: NameTag?) { (@owner, @choice) = (resident, none) }
+  fn set_owner(resident: NameTag?) { (@owner, @destination) = (resident, none) }
 
   fn log(description: Description) {
     (resident, where_to) = (copy (@owner else return), copy @place)
@@ -62,19 +62,19 @@ view DeliveryScreen() at "/delivery" in Shell {
       />
       <LookAlikeWarning look_alikes={@plan?.look_alikes else []}/>
       <LabelFields carrier={@last_carrier}/>
-      if @plan is some(plan) and @choice is not none {
+      if @plan is some(plan) and @destination is not none {
         <div class="destination" role="status">
           <PlaceTag place={@place} class="large"/>
           <p>{reason_for(plan, @cubby_id)}</p>
         </div>
       }
-      <button class="primary" disabled={@choice is none}>"Log the parcel"</button>
+      <button class="primary" disabled={@destination is none}>"Log the parcel"</button>
     </form>
     <div class="stack">
       if @last_logged is some(logged) {
         <JustLogged logged={logged} key={logged.id} on.undone={@last_logged = none}/>
       }
-      <PlacePicker cubbies={@wall} plan={@plan} choice={edit @choice}/>
+      <PlacePicker cubbies={@wall} plan={@plan} destination={edit @destination}/>
     </div>
   </div>
 }

@@ -6,16 +6,16 @@ import ../../src/cubbies
 import ../../src/deliveries
 import ../../src/desk { DeskParcel }
 import ./parts { FormButtons }
-import ./place_picker { Choice, PlacePicker }
+import ./place_picker { Destination, PlacePicker }
 
 pub view MoveParcel(parcel: DeskParcel, on.close) {
   live wall = Server.cubbies.wall()
   live plan = Server.deliveries.plan(parcel.owner.id)
   live about = "{parcel.description.title()} for {parcel.owner.with_unit()}"
-  var choice: Choice? = none
+  var destination: Destination? = none
 
   fn move() {
-    cubby_id = (@choice else return).cubby_id()
+    cubby_id = (@destination else return).cubby_id()
     place = place_picker.label_on(@wall else [], cubby_id)
     if place == parcel.place {
       fail calls.invalid("It's there already. Choose another place.")
@@ -33,7 +33,7 @@ pub view MoveParcel(parcel: DeskParcel, on.close) {
           <h2>"Where is it going?"</h2>
           <p>"{@about}, from {parcel.place else "behind the desk"}"</p>
         </hgroup>
-        <PlacePicker cubbies={wall} plan={plan} choice={edit @choice}/>
+        <PlacePicker cubbies={wall} plan={plan} destination={edit @destination}/>
         <FormButtons accept="Move" on.cancel={on.close()}/>
       </form>
     }

@@ -6,7 +6,7 @@ import ../../share/descriptions { Description }
 import ../../share/parcel_kinds { Shape }
 import ../../src/desk { DeskParcel }
 import ../../src/history { Exit }
-import ../../src/standing { Collector }
+import ../../src/parcel_neighbor { ParcelNeighbor }
 
 // Names a parcel in a message that the clerk has to act on.
 pub fn whose(parcel: DeskParcel) -> Text {
@@ -43,7 +43,7 @@ pub view ShapeIcon(shape: Shape) {
 }
 
 // Shows nothing unless the parcel's neighbor is a standing one.
-pub view StandingMark(neighbor: Collector?) {
+pub view StandingMark(neighbor: ParcelNeighbor?) {
   if neighbor is some(it) and it.is_standing {
     " "
     <span class="badge standing">
@@ -53,7 +53,7 @@ pub view StandingMark(neighbor: Collector?) {
 }
 
 // The words of that mark, without its date.
-pub fn mark_of(neighbor: Collector) -> Str {
+pub fn mark_of(neighbor: ParcelNeighbor) -> Str {
   if not neighbor.is_standing { return "" }
   if neighbor.last_day is none { "standing" } else { "standing through" }
 }

@@ -3,9 +3,9 @@ import ../../src/cubbies { WallCubby }
 import ../../src/deliveries { Fit, Plan }
 import ./wall { CubbyFace, Occupants, Wall }
 
-pub type Choice = cubby(Text) | behind_desk
+pub type Destination = cubby(Text) | behind_desk
 
-pub fn Choice.cubby_id(self) -> Text? {
+pub fn Destination.cubby_id(self) -> Text? {
   match self {
     :cubby(id) => id
     :behind_desk => none
@@ -22,12 +22,16 @@ pub fn label_on(cubbies: [WallCubby], cubby_id: Text?) -> Text? {
 }
 
 // Nothing can be chosen until there's a plan.
-pub view PlacePicker(cubbies: [WallCubby], plan: Plan?, edit choice: Choice?) {
-  // The choice doesn't follow later suggestions, since the parcel may be on the shelf by then.
+pub view PlacePicker(cubbies: [WallCubby], plan: Plan?, edit destination: Destination?) {
+  // The destination doesn't follow later suggestions, since the parcel may be on the shelf by then.
   task start_from_suggestion {
-    run while plan is not none and @choice is none
+    run while plan is not none and @destination is none
 
-    @choice = if plan?.suggested_id is some(id) { Choice.cubby(id) } else { Choice.behind_desk }
+    @destination = if plan?.suggested_id is some(id) {
+      Destination.cubby(id)
+    } else {
+      Destination.behind_desk
+    }
   }
 
   <Wall cubbies={cubbies} class="compact">
@@ -38,8 +42,8 @@ pub view PlacePicker(cubbies: [WallCubby], plan: Plan?, edit choice: Choice?) {
         class="plain cubby"
         class.ruled-out={fit is some(:full | :namesake)}
         disabled={fit is none | some(:full | :namesake)}
-        aria-pressed={@choice == Choice.cubby(cubby.id)}
-        on.click={@choice = :cubby(cubby.id)}
+        aria-pressed={@destination == Destination.cubby(cubby.id)}
+        on.click={@destination = :cubby(cubby.id)}
       >
         <CubbyFace cubby={cubby}>
           <Occupants cubby={cubby}/>
@@ -56,8 +60,8 @@ pub view PlacePicker(cubbies: [WallCubby], plan: Plan?, edit choice: Choice?) {
       type="button"
       class="plain cubby floor"
       disabled={plan is none}
-      aria-pressed={@choice == Choice.behind_desk}
-      on.click={@choice = :behind_desk}
+      aria-pressed={@destination == Destination.behind_desk}
+      on.click={@destination = :behind_desk}
     >
       <b>"Behind the desk"</b><span>"For anything that's too big for a cubby"</span>
     </button>
