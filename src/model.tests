@@ -17,7 +17,8 @@ import ./pickups
 import ./residents { Details }
 import ./standing
 
-type Who = ann | lou | cy
+// These are in the order that the building lists them, which is also that of `chosen_by`.
+type Who = ann | cy | lou
 type DaysFromToday = Int where -1 <= it <= 2
 
 // A number picks one of the parcels that have been logged, whether or not it's still waiting.
@@ -74,7 +75,7 @@ test "who may collect what agrees with a plain model" (steps: Steps) with scenar
   set_time_limit(5m)
   play(() => {
     b = building()
-    tenants = [b.ann, Tenant { ..b.lou, client: joined("lou") }, b.cy]
+    tenants = [b.ann, b.cy, Tenant { ..b.lou, client: joined("lou") }]
     residents = tenants.map(it => ModelResident { id: it.id, client: it.client })
 
     var model = Model { desk: b.desk, residents }
@@ -322,8 +323,8 @@ fn Model.compare_for(self, who: Who) {
 
 table name_of(who: Who) -> Text {
   :ann => "Ann Lee"
-  :lou => "Lou Lee"
   :cy  => "Cy Diaz"
+  :lou => "Lou Lee"
 }
 
 // A resident gets one mail if the step gave them a parcel of their own, and one for each other
