@@ -2,10 +2,11 @@
 // neighbors.
 import calls { Edit }
 import email { Email }
+import tasks
 import test_tabs { BrowserTab }
 import time { Date }
 import tzdata
-import server/scenarios { TestClient, anonymous }
+import server/scenarios { Call, TestClient, anonymous }
 import ../share/descriptions { Description }
 import ./account { joined, signed_in }
 import ./cubbies
@@ -117,6 +118,16 @@ pub fn Tenant.choose(self, neighbor: Tenant, first: Date? = none, last: Date? = 
 
 pub fn Tenant.overview(self) -> my_parcels.Overview {
   @client.send(Server.my_parcels.overview()) else panic("they aren't in the directory")
+}
+
+// Makes these calls at once, and returns their statuses. A scene is long, so few orders are tried
+// of each case. Starting them from either end makes two cases.
+pub fn race(racers: List<Call>) -> List<Int> {
+  is_reversed = each(false, true)
+  started = if is_reversed { racers.reversed() } else { racers }
+  statuses =
+    simulate(only: [], () => tasks.map_index(started.size, i => started[i].send().status()))
+  if is_reversed { statuses.reversed() } else { statuses }
 }
 
 // Waits until all the mail that's queued has gone, so that a scene sees only what comes after.

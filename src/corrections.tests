@@ -1,9 +1,8 @@
 // Correcting a parcel that was logged for the wrong resident.
-import tasks
 import test_tabs { BrowserTab, css }
 import extra/data_table { Query }
 import server/scenarios { TestClient, becomes_true, kill, start, stored_rows, wait }
-import ./building { a_box, building, details, medicine_box, pick, skip_to }
+import ./building { a_box, building, details, medicine_box, pick, race, skip_to }
 import ./days { utc }
 import ./desk
 import ./history { Entry }
@@ -150,18 +149,15 @@ test "if two corrections race a pickup, just one of the three succeeds" {
   play(() => {
     b = building()
     medicine = b.deliver(b.ann, description: medicine_box)
-    simulate(only: [], () => {
-      racers = [
-        b.desk.new_call(Server.desk.correct(medicine, b.bo.id)),
-        b.desk.new_call(Server.desk.correct(medicine, b.cy.id)),
-        b.desk.new_call(Server.pickups.hand_over(b.ann.id, [medicine])),
-      ]
-      statuses = tasks.map_index(3, i => racers[i].send().status())
-      expect statuses.sorted() == [200, 400, 400]
-      left: List<List<Text>> = [["Bo Park: A1"], ["Cy Diaz: A1"], []]
-      expect waiting(b.desk) == left[statuses.find(200) else panic("one of them won")]
-      expect entries(b.desk).size == 1
-    })
+    statuses = race([
+      b.desk.new_call(Server.desk.correct(medicine, b.bo.id)),
+      b.desk.new_call(Server.desk.correct(medicine, b.cy.id)),
+      b.desk.new_call(Server.pickups.hand_over(b.ann.id, [medicine])),
+    ])
+    expect statuses.sorted() == [200, 400, 400]
+    left: List<List<Text>> = [["Bo Park: A1"], ["Cy Diaz: A1"], []]
+    expect waiting(b.desk) == left[statuses.find(200) else panic("one of them won")]
+    expect entries(b.desk).size == 1
   })
 }
 

@@ -1,7 +1,6 @@
 import calls { Edit }
-import tasks
 import server/scenarios
-import ./building { a_box, building, details }
+import ./building { a_box, building, details, race }
 import ./main { play }
 
 with scenarios
@@ -32,16 +31,10 @@ test "a clerk can't choose a cubby that's full, has a namesake or doesn't exist"
 test "when six deliveries race for one cubby, it ends up with two for the same Lee" {
   play(() => {
     b = building()
-    simulate(only: [], () => {
-      replies = tasks.map_index(6, i => {
-        b.desk.post_call(
-          Server.deliveries.log(if i % 2 == 0 { b.ann.id } else { b.lou.id }, b.a1, a_box)
-        )
-      })
-
-      expect replies.count(reply => reply.status() == 200) == 2
-      expect b.shelves()[0] is "A1: Ann Lee 2" | "A1: Lou Lee 2"
-    })
+    owners = [b.ann, b.lou, b.ann, b.lou, b.ann, b.lou]
+    statuses = race(owners.map(it => b.desk.new_call(Server.deliveries.log(it.id, b.a1, a_box))))
+    expect statuses.count(status => status == 200) == 2
+    expect b.shelves()[0] is "A1: Ann Lee 2" | "A1: Lou Lee 2"
   })
 }
 

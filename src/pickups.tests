@@ -1,10 +1,11 @@
-import tasks
 import test_tabs { BrowserTab, css }
 import extra/data_table { Query }
 import server/scenarios { becomes_true, kill, start, wait }
 import ../share/descriptions { Description }
 import ./account { signed_in }
-import ./building { a_box, a_letter, add_tenant, details, building, medicine_box, pick, skip_to }
+import ./building {
+  a_box, a_letter, add_tenant, building, details, medicine_box, pick, race, skip_to,
+}
 import ./cubbies
 import ./days { march, utc }
 import ./deliveries
@@ -256,12 +257,9 @@ test "if the owner and the neighbor are served at the same moment, just one gets
     b = building()
     box = b.deliver(b.ann)
     b.ann.client.send(Server.my_parcels.name_neighbor([box], b.cy.id))
-    simulate(only: [], () => {
-      collectors = [b.ann.id, b.cy.id, b.ann.id, b.cy.id]
-      replies =
-        tasks.map_index(4, i => b.desk.post_call(Server.pickups.hand_over(collectors[i], [box])))
-      expect replies.count(reply => reply.status() == 200) == 1
-    })
+    collectors = [b.ann, b.cy, b.ann, b.cy]
+    statuses = race(collectors.map(it => b.desk.new_call(Server.pickups.hand_over(it.id, [box]))))
+    expect statuses.count(status => status == 200) == 1
   })
 }
 
@@ -270,14 +268,12 @@ test "if a withdrawal races a pickup, just one of them succeeds" {
     b = building()
     box = b.deliver(b.ann)
     b.ann.client.send(Server.my_parcels.name_neighbor([box], b.cy.id))
-    simulate(only: [], () => {
-      racers = [
-        (b.ann.client, Server.my_parcels.withdraw_neighbor(box)),
-        (b.desk, Server.pickups.hand_over(b.cy.id, [box])),
-      ]
-      won = tasks.map_index(2, i => racers[i].0.post_call(racers[i].1).status() == 200)
-      expect won[0] != won[1] and won[1] == b.shelves().is_empty()
-    })
+    statuses = race([
+      b.ann.client.new_call(Server.my_parcels.withdraw_neighbor(box)),
+      b.desk.new_call(Server.pickups.hand_over(b.cy.id, [box])),
+    ])
+    won = statuses.map(status => status == 200)
+    expect won[0] != won[1] and won[1] == b.shelves().is_empty()
   })
 }
 

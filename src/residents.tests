@@ -2,7 +2,7 @@ import tasks
 import test_tabs { BrowserTab, css }
 import server/scenarios { anonymous, becomes_true, checkpoint, wait }
 import ./account { joined, mailed_code, signed_in }
-import ./building { a_box, add_tenant, building, details, let_mail_go }
+import ./building { a_box, add_tenant, building, details, let_mail_go, race }
 import ./main { play }
 import ./my_parcels
 import ./people { id_of }
@@ -130,17 +130,14 @@ test "if moving out races a delivery and a naming, nothing is left for someone w
   play(() => {
     b = building()
     box = b.deliver(b.ann)
-    simulate(only: [], () => {
-      statuses = tasks.map_index(3, i => match i {
-        0 => b.desk.post_call(Server.residents.move_out(b.cy.id)).status()
-        1 => b.desk.post_call(Server.deliveries.log(b.cy.id, none, a_box)).status()
-        else => b.ann.client.post_call(Server.my_parcels.name_neighbor([box], b.cy.id)).status()
-      })
-
-      has_left = statuses[0] == 200
-      expect statuses.all(status => status < 500) and has_left != (statuses[1] == 200)
-      expect b.desk.send(Server.pickups.prepare(b.cy.id)).stops.size == if has_left { 0 } else { 2 }
-    })
+    statuses = race([
+      b.desk.new_call(Server.residents.move_out(b.cy.id)),
+      b.desk.new_call(Server.deliveries.log(b.cy.id, none, a_box)),
+      b.ann.client.new_call(Server.my_parcels.name_neighbor([box], b.cy.id)),
+    ])
+    has_left = statuses[0] == 200
+    expect statuses.all(status => status < 500) and has_left != (statuses[1] == 200)
+    expect b.desk.send(Server.pickups.prepare(b.cy.id)).stops.size == if has_left { 0 } else { 2 }
   })
 }
 
